@@ -1,0 +1,14 @@
+# Notes
+
+## Open questions about the spec
+- **Should a chase get as near as it can?** A player who stands against a wall is somewhere that an ogre doesn't fit. The spec says that the engine is told when there's no route, so that's what happens, with a reason that says that the goal is the trouble. The engine can then pick a spot nearby. The same goes for a character that already overlaps a wall, as when a barricade goes up on top of it.
+- **Is a gap that's exactly as wide as the character wide enough?** Taken as yes, since designers build 1-wide corridors for 1-wide characters. Touching a wall isn't clipping it.
+- **Can floors lie above each other?** Taken as no. A level is flat, and floors that overlap are one floor.
+
+## What must always hold
+1. A character that follows its path never clips a wall or steps off the floor, even on a tight corner.
+2. If there's a way through that's wide enough, the character gets a route. Otherwise the engine is told that there's none.
+3. A route is pulled taut: it bends only to get around a corner.
+4. Sloppy outlines, which touch, overlap or cross themselves, never crash the game.
+5. A barricade blocks the way from when it goes up until it comes down, and then the level is as if it had never been there.
+6. A call that's refused changes nothing.
