@@ -1,0 +1,68 @@
+// Points on a fine integer grid. Whatever decides the shape of the level is worked out exactly on
+// this grid, so that no two tests can disagree about which side of a line a point is on.
+
+import vectors { Vec2, vec2 }
+
+// The grid's step is called a tick. This is the number of them in one of the engine's units.
+pub const ticks_per_unit = 1_000_000
+
+// How far from the origin an outline may reach, in ticks. Finding where two edges cross multiplies
+// three distances, and that has to fit an i128.
+pub const max_ticks = 1_000_000_000_000
+
+// This leaves room for the frame that's put around a level.
+pub type Coordinate = Int where -max_ticks - ticks_per_unit <= it <= max_ticks + ticks_per_unit
+
+pub data Point { x: Coordinate, y: Coordinate }
+pub data Segment { from: Point, to: Point }
+
+// A position or an offset in ticks that needn't be on the grid.
+pub type Vector = Vec2<F64>
+
+pub fn Point.vector(self) -> Vector { vec2(F64(@x), F64(@y)) }
+
+// Returns twice the area of a triangle, which is positive if c is to the left of the line from a
+// to b, and negative if it's to the right.
+pub fn turn(a: Point, b: Point, c: Point) -> i128 {
+  i128(b.x - a.x) * i128(c.y - a.y) - i128(b.y - a.y) * i128(c.x - a.x)
+}
+
+// Returns a number that grows as a point moves in the segment's direction, and is 0 at its start.
+pub fn Segment.progress(self, point: Point) -> i128 {
+  i128(@to.x - @from.x) * i128(point.x - @from.x) + i128(@to.y - @from.y) * i128(point.y - @from.y)
+}
+
+// Returns the sides of a closed outline, leaving out those of no length.
+pub fn sides(outline: [Point]) -> List<Segment> {
+  var found = List<Segment>()
+  for i, from in outline {
+    to = outline[(i + 1) % outline.size]
+    if from != to { found.push(Segment { from, to }) }
+  }
+
+  found
+}
+
+// An upright rectangle, which includes its edges.
+pub data Bounds { left: Int, bottom: Int, right: Int, top: Int }
+
+pub fn Point.bounds(self) -> Bounds { Bounds { left: @x, bottom: @y, right: @x, top: @y } }
+
+pub fn Segment.bounds(self) -> Bounds { @from.bounds().joined(@to.bounds()) }
+
+pub fn Bounds.joined(self, other: Bounds) -> Bounds {
+  Bounds {
+    left: min(@left, other.left),
+    bottom: min(@bottom, other.bottom),
+    right: max(@right, other.right),
+    top: max(@top, other.top),
+  }
+}
+
+pub fn Bounds.grown(self, by: Int) -> Bounds {
+  Bounds { left: @left - by, bottom: @bottom - by, right: @right + by, top: @top + by }
+}
+
+pub fn Bounds.overlaps(self, other: Bounds) -> Bool {
+  (@left <= other.right) & (other.left <= @right) & (@bottom <= other.top) & (other.bottom <= @top)
+}
