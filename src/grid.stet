@@ -11,7 +11,7 @@ pub const ticks_per_unit = 1_000_000
 pub const max_ticks = 1_000_000_000_000
 
 // This leaves room for the frame that's put around a level.
-pub type Coordinate = Int where -max_ticks - ticks_per_unit <= it <= max_ticks + ticks_per_unit
+pub type Coordinate = Int where -4 * max_ticks <= it <= 4 * max_ticks
 
 pub data Point { x: Coordinate, y: Coordinate }
 pub data Segment { from: Point, to: Point }
