@@ -32,6 +32,15 @@ pub fn Segment.progress(self, point: Point) -> i128 {
   i128(@to.x - @from.x) * i128(point.x - @from.x) + i128(@to.y - @from.y) * i128(point.y - @from.y)
 }
 
+// Says whether two segments pass through each other. Touching or overlapping isn't crossing.
+pub fn Segment.crosses(self, other: Segment) -> Bool {
+  @has_ends_either_side_of(other) and other.has_ends_either_side_of(self)
+}
+
+fn Segment.has_ends_either_side_of(self, line: Segment) -> Bool {
+  turn(line.from, line.to, @from).sign() * turn(line.from, line.to, @to).sign() < 0
+}
+
 // Returns the sides of a closed outline, leaving out those of no length.
 pub fn sides(outline: [Point]) -> List<Segment> {
   var found = List<Segment>()

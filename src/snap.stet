@@ -51,13 +51,10 @@ fn hot_cells(segments: [Segment]) -> List<Point> {
 
 // Returns the cell in which two segments cross. Segments that only touch or overlap give none.
 fn crossing(a: Segment, b: Segment) -> Point? {
-  before = turn(b.from, b.to, a.from)
-  after = turn(b.from, b.to, a.to)
-  if before.sign() * after.sign() >= 0 { return none }
-  if turn(a.from, a.to, b.from).sign() * turn(a.from, a.to, b.to).sign() >= 0 { return none }
+  if not a.crosses(b) { return none }
 
-  part = before.abs()
-  whole = part + after.abs()
+  part = turn(b.from, b.to, a.from).abs()
+  whole = part + turn(b.from, b.to, a.to).abs()
   Point {
     x: a.from.x + rounded_share(a.to.x - a.from.x, part, whole),
     y: a.from.y + rounded_share(a.to.y - a.from.y, part, whole),

@@ -1,4 +1,4 @@
-// A Delaunay triangulation of grid points.
+// A constrained Delaunay triangulation of grid points.
 //
 // Triangle t has the edges 3t, 3t + 1 and 3t + 2, which run counterclockwise, so an edge has its
 // triangle on its left. Its twin is the same line, seen from the triangle on the other side.
@@ -103,6 +103,85 @@ pub fn Triangulation.locate(self, point: Point, from: Int = outside + 1) -> Int 
   }
 
   triangle
+}
+
+// Makes each pair of vertices the ends of a fixed edge. No two of those may cross, and none may
+// pass through another vertex.
+pub fn Triangulation.constrain(edit self, pairs: [(Int, Int)]) {
+  for (from, to) in pairs {
+    if @find_edge(from, to) is none { @clear_way(from, to) }
+    edge = @edge_between(from, to)
+    @link(edge, @twin(edge), is_fixed: true)
+  }
+
+  var pending = List<Int>()
+  for first in 0..@edges.size {
+    if first < @twin(first) { pending.push(first) }
+    while pending.pop() is some(edge) {
+      if @needs_flip(edge) {
+        pending.extend([edge, next(edge), @twin(edge), next(@twin(edge))])
+        @flip(edge)
+      }
+    }
+  }
+}
+
+// Returns the edge from one vertex to another, which must exist.
+pub fn Triangulation.edge_between(self, from: Int, to: Int) -> Int {
+  @find_edge(from, to) else panic("an edge that should be in the triangulation isn't")
+}
+
+// Looks around both ends at once, since one of them may have a great many edges.
+fn Triangulation.find_edge(self, from: Int, to: Int) -> Int? {
+  var forward = Int(@outgoing[from]), backward = Int(@outgoing[to])
+  loop {
+    if @origin(next(forward)) == to { return forward }
+    if @origin(next(backward)) == from { return @twin(backward) }
+    (forward, backward) = (@rotated(forward), @rotated(backward))
+    if forward == @outgoing[from] or backward == @outgoing[to] { return none }
+  }
+}
+
+// Flips the edges that cross the line between two vertices until none does (Sloan's method).
+fn Triangulation.clear_way(edit self, from: Int, to: Int) {
+  var in_the_way = @edges_crossing(from, to)
+  line = Segment { from: @points[from], to: @points[to] }
+  while in_the_way.pop_front() is some((a, b)) {
+    edge = @edge_between(a, b)
+    if @edges[edge].is_fixed { panic("two fixed edges cross") }
+
+    // An edge can only be flipped if its other diagonal crosses it. One of those in the way can be.
+    (c, d) = (@origin(previous(edge)), @origin(previous(@twin(edge))))
+    diagonal = Segment { from: @points[c], to: @points[d] }
+    if diagonal.crosses(@segment(edge)) {
+      @flip(edge)
+      if diagonal.crosses(line) { in_the_way.push_back((c, d)) }
+    } else {
+      in_the_way.push_back((a, b))
+    }
+  }
+}
+
+// Returns the ends of each edge that's crossed on the way between two vertices that aren't joined.
+fn Triangulation.edges_crossing(self, from: Int, to: Int) -> Deque<(Int, Int)> {
+  goal = @points[to]
+  var edge = Int(@outgoing[from])
+  while @side(edge, goal) <= 0 or @side(previous(edge), goal) <= 0 {
+    edge = @rotated(edge)
+    if edge == @outgoing[from] { panic("a fixed edge passes through a vertex") }
+  }
+
+  var crossed = Deque<(Int, Int)>()
+  edge = next(edge)
+  loop {
+    crossed.push_back((@origin(edge), @origin(next(edge))))
+    entered = @twin(edge)
+    if @origin(previous(entered)) == to { return crossed }
+
+    side = turn(@points[from], goal, @start(previous(entered)))
+    if side == 0 { panic("a fixed edge passes through a vertex") }
+    edge = if side > 0 { next(entered) } else { previous(entered) }
+  }
 }
 
 // Splits a triangle in three at a new vertex, and flips edges until all are Delaunay again.

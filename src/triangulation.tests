@@ -1,5 +1,6 @@
 import random
-import ./grid { max_ticks }
+import ./snap
+import ./grid { max_ticks, sides }
 
 // Expects that the triangles fit together and fill the frame, and that no edge needs a flip.
 fn expect_sound(mesh: Triangulation) {
@@ -53,4 +54,27 @@ test "a point is located in a triangle that holds it" (seed: u32) {
 test "an edge and its twin agree when four points are very nearly on a circle" {
   var rng = random.new(2741193655)
   expect_sound(Triangulation(lattice_points(edit rng, max_ticks / 5)))
+}
+
+test "every piece of an untangled scribble becomes an edge" (seed: u32) {
+  var rng = random.new(seed)
+  scribble = lattice_points(edit rng, each(1, 1000, max_ticks / 5))
+  arrangement = snap.untangle(sides(scribble.first_items(14)))
+  var mesh = Triangulation(arrangement.points)
+  mesh.constrain(arrangement.pieces.map(piece => (piece.from, piece.to)))
+
+  expect_sound(mesh)
+  for piece in arrangement.pieces {
+    edge = mesh.edge_between(piece.from, piece.to)
+    expect mesh.origin(edge) == piece.from and mesh.origin(next(edge)) == piece.to
+    expect mesh.edges[edge].is_fixed
+  }
+}
+
+test "a long edge is forced between two close rows" {
+  rows = List.filled_by(100, i => Point { x: i / 2 * 10, y: i % 2 * 2 - 1 })
+  var mesh = Triangulation(rows + [Point { x: -50, y: 0 }, Point { x: 550, y: 0 }])
+  mesh.constrain([(100, 101)])
+  expect_sound(mesh)
+  expect mesh.find_edge(100, 101) is not none
 }
