@@ -1,0 +1,134 @@
+// The walkable ground: whatever is inside some floor and outside every obstacle, as triangles, and
+// the walls around it.
+
+import ./grid { Point, Segment, sides }
+import ./snap { Piece }
+import ./triangulation { Triangulation, edges_of, next, outside, previous, triangle_of }
+
+pub type Outline = List<Point>
+
+pub type Ground {
+  pub readonly mesh: Triangulation,
+  // For each triangle.
+  pub readonly is_walkable: List<Bool>,
+  // For each edge. Both twins are marked.
+  pub readonly is_wall: List<Bool>,
+  pub readonly walls: List<Segment>,
+}
+
+// An outline may run either way around. If it crosses itself, it covers all that it winds around.
+pub fn Ground.new(floors: [Outline], obstacles: [Outline]) -> Ground {
+  var segments = List<Segment>(), outline_of = List<Int>()
+  for outline in 0..floors.size + obstacles.size {
+    segments.append(
+      if outline < floors.size {
+        sides(floors[outline])
+      } else {
+        obstacle_sides(obstacles[outline - floors.size])
+      }
+    )
+
+    outline_of.grow_to(segments.size, outline)
+  }
+
+  arrangement = snap.untangle(segments)
+  var mesh = Triangulation(arrangement.points)
+  mesh.constrain(arrangement.pieces.map(piece => (piece.from, piece.to)))
+  borders = Borders(mesh, arrangement.pieces, outline_of)
+  is_walkable = find_walkable(mesh, borders, Cover(floors.size, obstacles.size))
+
+  var is_wall = List.filled(mesh.edge_count(), false), walls = List<Segment>()
+  for edge in 0..mesh.edge_count() {
+    twin = mesh.twin(edge)
+    if not is_walkable[triangle_of(edge)] or is_wall[edge] { continue }
+
+    // An obstacle that's only a line has ground on both sides, and still has to block the way.
+    is_obstacle =
+      [edge, twin].any(side => borders.along(side).any(outline => outline >= floors.size))
+    if is_obstacle or not is_walkable[triangle_of(twin)] {
+      (is_wall[edge], is_wall[twin]) = (true, true)
+      walls.push(mesh.segment(edge))
+    }
+  }
+
+  Ground { mesh, is_walkable, is_wall, walls }
+}
+
+// An obstacle that's only a point becomes the shortest possible line, so that it still blocks.
+fn obstacle_sides(outline: [Point]) -> List<Segment> {
+  found = sides(outline)
+  if found.is_empty() and outline.first() is some(post) {
+    return sides([post, Point { x: post.x + 1, y: post.y }])
+  }
+
+  found
+}
+
+// Says which outlines run along each edge, in the edge's direction. Those of edge e are
+// outlines[starts[e]..starts[e + 1]].
+type Borders { starts: List<Int>, outlines: List<Int> }
+
+fn Borders.new(mesh: Triangulation, pieces: [Piece], outline_of: [Int]) -> Borders {
+  edges = pieces.map(piece => mesh.edge_between(piece.from, piece.to))
+  var starts = List.filled(mesh.edge_count() + 1, 0), outlines = List.filled(pieces.size, 0)
+  for edge in edges { starts[edge] += 1 }
+  for edge in 1..starts.size { starts[edge] += starts[edge - 1] }
+  for i, edge in edges {
+    starts[edge] -= 1
+    outlines[starts[edge]] = outline_of[pieces[i].segment]
+  }
+
+  Borders { starts, outlines }
+}
+
+fn Borders.along(self, edge: Int) -> [Int] { @outlines[@starts[edge]..@starts[edge + 1]] }
+
+// Tracks which outlines cover a spot as it moves. Each has its own winding number, since in a sum,
+// a loop that runs backward would cancel another outline that it overlaps.
+type Cover { floor_count: Int, windings: List<Int>, floors: Int = 0, obstacles: Int = 0 }
+
+fn Cover.new(floor_count: Int, obstacle_count: Int) -> Cover {
+  Cover { floor_count, windings: List.filled(floor_count + obstacle_count, 0) }
+}
+
+fn Cover.wind(edit self, outline: Int, turns: Int) {
+  before = @windings[outline]
+  @windings[outline] = before + turns
+  change = Int(before + turns != 0) - Int(before != 0)
+  if outline < @floor_count { @floors += change } else { @obstacles += change }
+}
+
+type Move = explore(Int) | go_back(Int)
+
+// Tours every triangle from the outside, depth first, counting the outlines that are crossed.
+fn find_walkable(mesh: Triangulation, borders: Borders, take cover: Cover) -> List<Bool> {
+  var is_walkable = List.filled(mesh.triangle_count(), false)
+  var is_visited = List.filled_by(mesh.triangle_count(), triangle => triangle == outside)
+  var moves: List<Move> = [:explore(edges_of(outside)[0])]
+  while moves.pop() is some(move) {
+    exit = match move {
+      :explore(edge) | :go_back(edge) => edge
+    }
+
+    entry = mesh.twin(exit)
+    triangle = triangle_of(entry)
+    if move is :explore(_) and is_visited[triangle] { continue }
+
+    for outline in borders.along(exit) { cover.wind(outline, -1) }
+    for outline in borders.along(entry) { cover.wind(outline, 1) }
+    if move is :explore(_) {
+      is_visited[triangle] = true
+      is_walkable[triangle] = cover.floors > 0 and cover.obstacles == 0
+      moves.extend([:go_back(entry), :explore(next(entry)), :explore(previous(entry))])
+    }
+  }
+
+  is_walkable
+}
+
+// Returns the walkable triangle that a point is in, if there is one. For a point that's on a wall,
+// it may give either answer.
+pub fn Ground.triangle_at(self, point: Point) -> Int? {
+  triangle = @mesh.locate(point)
+  if @is_walkable[triangle] { triangle } else { none }
+}

@@ -1,0 +1,76 @@
+import random
+import ./grid { turn }
+import ./shapes { outline, rectangle }
+
+fn Ground.area(self) -> Int {
+  var doubled: i128 = 0
+  for triangle, is_walkable in @is_walkable {
+    [a, b, c] = edges_of(triangle)
+    if is_walkable {
+      doubled += turn(@mesh.start(a), @mesh.start(b), @mesh.start(c))
+    }
+  }
+
+  Int(doubled / 2)
+}
+
+test "an obstacle makes a hole, whichever way the outlines run" {
+  floor = rectangle(0, 0, 10, 10)
+  pillar = rectangle(4, 4, 6, 6)
+  ground = Ground([each(floor, floor.reversed())], [each(pillar, pillar.reversed())])
+  expect ground.area() == 96 and ground.walls.size == 8
+}
+
+test "floors that touch or overlap have no wall between them" {
+  expect Ground([rectangle(0, 0, 10, 10), rectangle(10, 0, 20, 10)], []).walls.size == 6
+  overlapping = Ground([rectangle(0, 0, 10, 10), rectangle(5, 5, 15, 15)], [])
+  expect overlapping.area() == 175 and overlapping.walls.size == 8
+}
+
+test "the backward loop of a twisted obstacle doesn't cancel the obstacle under it" {
+  bow_tie = outline([(2, 2), (8, 8), (8, 2), (2, 8)])
+  expect Ground([rectangle(0, 0, 10, 10)], [rectangle(2, 2, 8, 8), bow_tie]).area() == 64
+}
+
+test "an obstacle that's only a line or a point is a wall" {
+  ground = Ground([rectangle(0, 0, 10, 10)], [each(outline([(2, 2), (8, 5)]), outline([(5, 5)]))])
+  expect ground.area() == 100 and ground.walls.size == 5
+}
+
+test "a level with no floor has no ground" {
+  ground = Ground([[], outline([(1, 1)])], [[], rectangle(0, 0, 5, 5)])
+  expect ground.area() == 0 and ground.walls.is_empty()
+}
+
+fn winds_around(corners: [Point], point: Point) -> Bool {
+  var winding = 0
+  for side in sides(corners) {
+    is_on_left = turn(side.from, side.to, point) > 0
+    if side.from.y <= point.y < side.to.y and is_on_left { winding += 1 }
+    if side.to.y <= point.y < side.from.y and not is_on_left { winding -= 1 }
+  }
+
+  winding != 0
+}
+
+fn scribbles(edit rng: random.Rng) -> List<Outline> {
+  List.filled_by(rng.below(4), _ => {
+    List.filled_by(rng.below(8), _ => Point { x: rng.below(7) * 1000, y: rng.below(7) * 1000 })
+  })
+}
+
+test "the ground is what's inside a floor and outside every obstacle" (seed: u32) {
+  var rng = random.new(seed)
+  floors = scribbles(edit rng)
+  obstacles = scribbles(edit rng)
+  ground = Ground(floors, obstacles)
+
+  // No line between two lattice points comes within several ticks of these.
+  for i in 0..36 {
+    point = Point { x: i % 6 * 1000 + 71, y: i / 6 * 1000 + 500 }
+    is_ground = floors.any(floor => winds_around(floor, point))
+      and not obstacles.any(obstacle => winds_around(obstacle, point))
+
+    expect (ground.triangle_at(point) is not none) == is_ground
+  }
+}
