@@ -32,6 +32,17 @@ pub fn Segment.progress(self, point: Point) -> i128 {
   i128(@to.x - @from.x) * i128(point.x - @from.x) + i128(@to.y - @from.y) * i128(point.y - @from.y)
 }
 
+// Returns the shortest offset from a position to the segment.
+pub fn Segment.offset_from(self, position: Vector) -> Vector {
+  start = @from.vector() - position
+  along = @to.vector() - @from.vector()
+  progress = -start.dot(along)
+  if progress <= 0.0 { return start }
+  start + along.scale(min(progress / along.length_squared(), 1.0))
+}
+
+pub fn Segment.distance_to(self, position: Vector) -> F64 { @offset_from(position).length() }
+
 // Says whether two segments pass through each other. Touching or overlapping isn't crossing.
 pub fn Segment.crosses(self, other: Segment) -> Bool {
   @has_ends_either_side_of(other) and other.has_ends_either_side_of(self)
