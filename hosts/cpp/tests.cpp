@@ -1,0 +1,44 @@
+// Tests the built library the way that an engine calls it.
+#include <cmath>
+#include <cstdio>
+#include <cstdlib>
+
+#include "walkways.hpp"
+
+using namespace walkways;
+
+#define EXPECT(condition)                                               \
+  do {                                                                  \
+    if (!(condition)) {                                                 \
+      std::printf("%s:%d: failed: %s\n", __FILE__, __LINE__, #condition); \
+      std::exit(1);                                                     \
+    }                                                                   \
+  } while (false)
+
+static Outline rectangle(double left, double bottom, double right, double top) {
+  return {{left, bottom}, {right, bottom}, {right, top}, {left, top}};
+}
+
+static void a_level_is_built_and_can_be_moved() {
+  auto built = Level::build({rectangle(0, 0, 10, 10), {}}, {rectangle(4, 4, 6, 6)});
+  EXPECT(built);
+  Level level;
+  level = std::move(built.value);
+  EXPECT(level.triangles().value.size() == 8);
+  EXPECT(built.value.triangles().status == Status::aborted);
+  EXPECT(Level::build({}, {}).value.triangles());
+}
+
+static void a_bad_outline_is_named() {
+  std::size_t culprit = 9;
+  EXPECT(Level::build({rectangle(0, 0, 1, 1), {{NAN, 0}}}, {}, &culprit).status == Status::bad_floor);
+  EXPECT(culprit == 1);
+  EXPECT(Level::build({}, {{{0, 2e6}}}, &culprit).status == Status::bad_obstacle);
+  EXPECT(culprit == 0);
+}
+
+int main() {
+  a_level_is_built_and_can_be_moved();
+  a_bad_outline_is_named();
+  std::puts("The C++ tests passed.");
+}

@@ -1,0 +1,98 @@
+// The C++17 face of the library. It owns the library's memory for you, and reports every problem
+// as a Status, so it works in an engine that's built without exceptions.
+#pragma once
+
+#include <cstddef>
+#include <optional>
+#include <utility>
+#include <vector>
+
+// With hidden visibility, GCC would warn about every class of the engine's that holds a Level.
+#ifndef STET_HIDES_NOTHING
+#define STET_HIDES_NOTHING
+#endif
+#include "walkways.h"
+
+namespace walkways {
+
+using Point = walkways_Point;
+using Triangle = walkways_Triangle;
+using Outline = std::vector<Point>;
+
+enum class Status {
+  ok,
+  // A coordinate isn't a number, or is beyond walkways_max_coordinate.
+  bad_floor,
+  bad_obstacle,
+  // The library ran out of memory or met a bug of its own. walkways_stopped() says which.
+  aborted,
+};
+
+// The value is empty unless the status is ok.
+template <typename T>
+struct [[nodiscard]] Result {
+  Status status;
+  T value{};
+  explicit operator bool() const { return status == Status::ok; }
+};
+
+// A triangulated level. Its const methods may be called from several threads at once.
+class Level {
+ public:
+  // An empty handle, like one that's been moved from. Its calls give Status::aborted.
+  Level() = default;
+  Level(Level &&other) noexcept : handle_(std::exchange(other.handle_, std::nullopt)) {}
+  Level &operator=(Level other) noexcept {
+    std::swap(handle_, other.handle_);
+    return *this;
+  }
+  ~Level() {
+    if (handle_) walkways_drop_Level(&*handle_);
+  }
+
+  // If an outline is refused, its position is written to `culprit`.
+  static Result<Level> build(const std::vector<Outline> &floors, const std::vector<Outline> &obstacles,
+                             std::size_t *culprit = nullptr) {
+    const auto floor_views = views_of(floors), obstacle_views = views_of(obstacles);
+    const walkways_PointListSlice floor_slice{floor_views.data(), floor_views.size()};
+    const walkways_PointListSlice obstacle_slice{obstacle_views.data(), obstacle_views.size()};
+    walkways_LevelOrBadOutline made;
+    if (!returns([&] { made = walkways_Level_new(floor_slice, obstacle_slice); })) return {Status::aborted};
+
+    if (made.kind == walkways_LevelOrBadOutline_failed) {
+      const bool is_floor = made.failed.kind == walkways_BadOutline_floor;
+      if (culprit) *culprit = static_cast<std::size_t>(is_floor ? made.failed.floor : made.failed.obstacle);
+      return {is_floor ? Status::bad_floor : Status::bad_obstacle};
+    }
+    Level level;
+    level.handle_ = made.ok;
+    return {Status::ok, std::move(level)};
+  }
+
+  Result<std::vector<Triangle>> triangles() const {
+    walkways_TriangleList list;
+    if (!handle_ || !returns([&] { list = walkways_Level_triangles(&*handle_); })) return {Status::aborted};
+
+    std::vector<Triangle> copied(list.data, list.data + list.size);
+    walkways_drop_TriangleList(&list);
+    return {Status::ok, std::move(copied)};
+  }
+
+ private:
+  // A call that stops jumps back here, so it mustn't create anything that has a destructor.
+  template <typename Call>
+  static bool returns(Call call) {
+    return walkways_TRY(nullptr, call()) == walkways_RETURNED;
+  }
+
+  // A list whose capacity is 0 is only read, and stays the caller's.
+  static std::vector<walkways_PointList> views_of(const std::vector<Outline> &outlines) {
+    std::vector<walkways_PointList> views;
+    for (const Outline &outline : outlines) views.push_back({const_cast<Point *>(outline.data()), outline.size(), 0});
+    return views;
+  }
+
+  std::optional<walkways_Level> handle_;
+};
+
+}  // namespace walkways

@@ -1,0 +1,14 @@
+#!/bin/sh
+# Builds the library, and runs the C++ programs that call it. It runs in the package's folder.
+set -eu
+
+stet build --lib c walkways.stet -o dist/c
+cc -O2 -c dist/c/walkways_rt.c -o dist/c/walkways_rt.o
+
+compile() {
+  c++ -std=c++17 -O2 -Wall -Wextra -Werror -fno-exceptions -Idist/c "hosts/cpp/$1.cpp" \
+    dist/c/walkways_rt.o dist/c/libwalkways.a -pthread -o "dist/$1"
+}
+
+compile tests
+dist/tests
