@@ -21,6 +21,8 @@ pub type Vector = Vec2<F64>
 
 pub fn Point.vector(self) -> Vector { vec2(F64(@x), F64(@y)) }
 
+pub fn turned_left(vector: Vector) -> Vector { vec2(-vector.y, vector.x) }
+
 // Returns twice the area of a triangle, which is positive if c is to the left of the line from a
 // to b, and negative if it's to the right.
 pub fn turn(a: Point, b: Point, c: Point) -> i128 {
@@ -31,6 +33,9 @@ pub fn turn(a: Point, b: Point, c: Point) -> i128 {
 pub fn Segment.progress(self, point: Point) -> i128 {
   i128(@to.x - @from.x) * i128(point.x - @from.x) + i128(@to.y - @from.y) * i128(point.y - @from.y)
 }
+
+// Returns a vector of length 1, or of length 0 if the segment has none.
+pub fn Segment.direction(self) -> Vector { (@to.vector() - @from.vector()).normalize_or_zero() }
 
 // Returns the shortest offset from a position to the segment.
 pub fn Segment.offset_from(self, position: Vector) -> Vector {

@@ -1,0 +1,115 @@
+// The corners that stick out into the ground, which are the only places where a taut route bends,
+// and which of them can be seen from where.
+
+import ./grid { Point, Vector, turn, turned_left }
+import ./ground { Ground }
+import ./triangulation { edges_of, next, previous, triangle_of }
+
+// The vectors have length 1. Two run along the corner's walls, and `facing` points out into the
+// ground, halfway between them.
+pub data Corner {
+  point: Point,
+  triangle: Int,
+  first_wall: Vector,
+  last_wall: Vector,
+  facing: Vector,
+}
+
+pub type Corners {
+  pub readonly all: List<Corner>,
+  // For each of the mesh's points. Only one corner there can have over half of the way around.
+  at_vertex: List<u32?>,
+}
+
+pub fn Corners.new(ground: Ground) -> Corners {
+  mesh = ground.mesh
+  var corners = Corners { all: [], at_vertex: List.filled(mesh.points.size, none) }
+  for first in 0..mesh.edge_count() {
+    if not ground.is_wall[first] or not ground.is_walkable[triangle_of(first)] { continue }
+
+    var last = mesh.rotated(first)
+    while not ground.is_wall[last] { last = mesh.rotated(last) }
+
+    // If the two are the same, this is the end of a fence.
+    if last != first and mesh.side(first, mesh.start(next(last))) >= 0 { continue }
+
+    first_wall = mesh.segment(first).direction()
+    last_wall = mesh.segment(last).direction()
+
+    // Both terms point the right way. The first vanishes at a spike, and the second at a flat.
+    outward = turned_left(first_wall - last_wall) - (first_wall + last_wall)
+    corners.at_vertex[mesh.origin(first)] = u32(corners.all.size)
+    corners.all.push(Corner {
+      point: mesh.start(first),
+      triangle: triangle_of(first),
+      first_wall,
+      last_wall,
+      facing: outward.scale(1.0 / outward.length()),
+    })
+  }
+
+  corners
+}
+
+// The part of an edge that the eye sees, which is between the rays through two points.
+type View { edge: Int, right: Point, left: Point }
+
+// Returns the corners that can be seen from a point in or on a walkable triangle, some of them
+// more than once. A line of sight may graze a wall.
+pub fn Corners.seen_from(self, ground: Ground, eye: Point, triangle: Int) -> List<Int> {
+  mesh = ground.mesh
+  var seen = List<Int>(), views = List<View>()
+  for edge in edges_around(ground, eye, triangle) {
+    views.push(View { edge, right: mesh.start(edge), left: mesh.start(next(edge)) })
+    for end in [edge, next(edge)] {
+      if @at_vertex[mesh.origin(end)] is some(corner) { seen.push(corner) }
+    }
+  }
+
+  while views.pop() is some(widest) {
+    var view = copy widest
+    while not ground.is_wall[view.edge] {
+      entry = mesh.twin(view.edge)
+      apex = mesh.start(previous(entry))
+      from_right = turn(eye, view.right, apex)
+      from_left = turn(eye, view.left, apex)
+      if from_right >= 0
+          and from_left <= 0
+          and @at_vertex[mesh.origin(previous(entry))] is some(corner) {
+        seen.push(corner)
+      }
+
+      if from_right <= 0 {
+        view.edge = previous(entry)
+      } else if from_left >= 0 {
+        view.edge = next(entry)
+      } else {
+        views.push(View { edge: previous(entry), right: apex, left: view.left })
+        view = View { edge: next(entry), right: view.right, left: apex }
+      }
+    }
+  }
+
+  seen
+}
+
+// Returns the edges that face the eye, from the triangles that touch it. It may be on an edge or a
+// vertex, so this goes around it both ways, until it meets a wall or is back where it began.
+fn edges_around(ground: Ground, eye: Point, triangle: Int) -> List<Int> {
+  mesh = ground.mesh
+  var facing = edges_of(triangle).filter(edge => mesh.side(edge, eye) > 0)
+  for first in edges_of(triangle) {
+    var exit: Int? = if mesh.side(first, eye) == 0 { first } else { none }
+    while exit is some(edge) and not ground.is_wall[edge] {
+      entry = mesh.twin(edge)
+      if triangle_of(entry) == triangle { return facing }
+
+      exit = none
+      for other in [next(entry), previous(entry)] {
+        if mesh.side(other, eye) > 0 { facing.push(other) } else { exit = other }
+      }
+    }
+  }
+
+  facing
+}

@@ -1,0 +1,41 @@
+import random
+import vectors { vec2 }
+import ./grid { Segment }
+import ./shapes { outline, rectangle }
+
+test "a pillar's corners and a fence's ends stick out, and a room's corners don't" {
+  ground =
+    Ground([rectangle(0, 0, 20, 20)], [rectangle(2, 2, 4, 4), outline([(9, 9), (12, 9), (15, 9)])])
+  corners = Corners(ground).all
+  expected = rectangle(2, 2, 4, 4) + outline([(9, 9), (15, 9)])
+  expect corners.size == 6 and Set.of(corners.map(corner => corner.point)) == Set.of(expected)
+  expect corners.any(corner => corner.point.x == 15 and corner.facing == vec2(1.0, 0.0))
+}
+
+fn points_seen(ground: Ground, eye: Point) -> Set<Point> {
+  corners = Corners(ground)
+  triangle = ground.triangle_at(eye) else panic("the eye is off the ground")
+  Set.of(corners.seen_from(ground, eye, triangle).map(corner => corners.all[corner].point))
+}
+
+test "sight grazes a row of pillars, even from where four floors meet" {
+  floors = [(0, 0), (-20, 0), (0, -20), (-20, -20)].map(((x, y)) => rectangle(x, y, x + 20, y + 20))
+  ground = Ground(floors, [rectangle(2, 0, 4, 2), rectangle(6, 0, 8, 2)])
+  expected = outline([(2, 2), (2, 0), (4, 0), (6, 0), (8, 0)])
+  expect points_seen(ground, Point { x: each(0, -1), y: 0 }) == Set.of(expected)
+}
+
+test "a corner is seen unless a wall is in the way" (seed: u32) {
+  var rng = random.new(seed)
+  fences = List.filled_by(8, _ => {
+    List.filled_by(2, _ => Point { x: rng.below(1 << 30), y: rng.below(1 << 30) })
+  })
+
+  ground = Ground([rectangle(-1, -1, 1 << 30, 1 << 30)], fences)
+  eye = Point { x: rng.below(1 << 30), y: rng.below(1 << 30) }
+  seen = points_seen(ground, eye)
+  for corner in Corners(ground).all {
+    is_hidden = ground.walls.any(wall => wall.crosses(Segment { from: eye, to: corner.point }))
+    expect seen.has(corner.point) != is_hidden
+  }
+}
