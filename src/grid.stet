@@ -21,6 +21,13 @@ pub type Vector = Vec2<F64>
 
 pub fn Point.vector(self) -> Vector { vec2(F64(@x), F64(@y)) }
 
+pub fn nearest_point(position: Vector) -> Point {
+  Point {
+    x: position.x.round().to_int() else panic("a position isn't finite"),
+    y: position.y.round().to_int() else panic("a position isn't finite"),
+  }
+}
+
 pub fn turned_left(vector: Vector) -> Vector { vec2(-vector.y, vector.x) }
 
 // Returns twice the area of a triangle, which is positive if c is to the left of the line from a

@@ -1,6 +1,7 @@
 // The walkable ground: whatever is inside some floor and outside every obstacle, as triangles, and
 // the walls around it.
 
+import ./box_tree { BoxTree }
 import ./grid { Point, Segment, sides }
 import ./snap { Piece }
 import ./triangulation { Triangulation, edges_of, next, outside, previous, triangle_of }
@@ -14,6 +15,7 @@ pub type Ground {
   // For each edge. Both twins are marked.
   pub readonly is_wall: List<Bool>,
   pub readonly walls: List<Segment>,
+  wall_tree: BoxTree,
 }
 
 // An outline may run either way around. If it crosses itself, it covers all that it winds around.
@@ -51,7 +53,8 @@ pub fn Ground.new(floors: [Outline], obstacles: [Outline]) -> Ground {
     }
   }
 
-  Ground { mesh, is_walkable, is_wall, walls }
+  wall_tree = BoxTree(walls.map(wall => wall.bounds()))
+  Ground { mesh, is_walkable, is_wall, walls, wall_tree }
 }
 
 // An obstacle that's only a point becomes the shortest possible line, so that it still blocks.
@@ -131,4 +134,22 @@ fn find_walkable(mesh: Triangulation, borders: Borders, take cover: Cover) -> Li
 pub fn Ground.triangle_at(self, point: Point) -> Int? {
   triangle = @mesh.locate(point)
   if @is_walkable[triangle] { triangle } else { none }
+}
+
+// Says whether a segment stays at least a given distance from every wall.
+pub fn Ground.is_clear(self, leg: Segment, distance: Int) -> Bool {
+  limit = F64(distance) * F64(distance)
+  not @wall_tree.any_near(leg, distance, at => {
+    wall = @walls[at]
+    wall.offset_from(leg.from.vector()).length_squared() < limit
+      or wall.offset_from(leg.to.vector()).length_squared() < limit
+      or leg.offset_from(wall.from.vector()).length_squared() < limit
+      or leg.offset_from(wall.to.vector()).length_squared() < limit
+      or leg.crosses(wall)
+  })
+}
+
+// Visits every wall that's within reach of a point, and some that are a little farther.
+pub fn Ground.each_wall_near(self, point: Point, reach: Int, visit: fn(Segment)) {
+  @wall_tree.each_near(Segment { from: point, to: point }, reach, at => visit(@walls[at]))
 }

@@ -74,3 +74,13 @@ test "the ground is what's inside a floor and outside every obstacle" (seed: u32
     expect (ground.triangle_at(point) is not none) == is_ground
   }
 }
+
+test "a leg is clear if no part of it is too near a wall" {
+  ground = Ground([rectangle(0, 0, 100, 100)], [outline([(50, 20), (50, 60)])])
+  above = Segment { from: Point { x: 20, y: 70 }, to: Point { x: 80, y: 70 } }
+  expect ground.is_clear(above, 10) and not ground.is_clear(above, 11)
+
+  toward = Segment { from: Point { x: 20, y: 40 }, to: Point { x: 45, y: 40 } }
+  expect ground.is_clear(toward, 5) and not ground.is_clear(toward, 6)
+  expect not ground.is_clear(Segment { ..toward, to: Point { x: 80, y: 40 } }, 1)
+}

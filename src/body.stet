@@ -1,0 +1,93 @@
+// How a round character fits among the walls, and how it swings around a corner.
+//
+// Rounding to the grid moves walls and waypoints by a tick or two. The margins here are chosen so
+// that this neither makes a route cut a corner nor closes a door that fits the character exactly.
+
+import ./corners { Corner }
+import ./grid { Point, Segment, Vector, max_ticks, nearest_point }
+import ./ground { Ground }
+
+// The smallest radius is well above the margins.
+pub const min_radius = 50
+pub type Radius = Int where min_radius <= it <= max_ticks
+
+pub data Body { radius: Radius }
+
+// The radius of the circle that a route follows around a corner. It's a little more than the
+// body's, to cover the rounding of both the corner and the waypoints.
+pub fn Body.orbit(self) -> F64 { F64(@radius + 3) }
+
+// How near a wall a route may pass. In an exact fit, it's pushed toward one side by the orbit's 3
+// ticks, and rounding may take 4 more.
+pub fn Body.clearance(self) -> Int { @radius - 7 }
+
+// How much nearer than the orbit a wall may be.
+pub fn Body.slack(self) -> F64 { @orbit() - F64(@clearance()) }
+
+pub fn Body.can_walk(self, ground: Ground, from: Point, to: Point) -> Bool {
+  ground.is_clear(Segment { from, to }, @clearance())
+}
+
+// Returns where the body stands when it's on a corner's orbit, in a direction of length 1.
+pub fn Body.on_orbit(self, center: Point, direction: Vector) -> Point {
+  nearest_point(center.vector() + direction.scale(@orbit()))
+}
+
+// Returns a quick test's limit: the body overlaps a corner's own wall if it stands in a direction
+// whose dot product with that wall's is more than this.
+pub fn Body.max_lean(self) -> F64 { (1.0 - (F64(@clearance()) / @orbit()).powi(2)).sqrt() }
+
+// Returns the directions in which a wall squeezes a corner's orbit. If the body fits at both ends
+// of an arc of the orbit, then it can follow the arc unless that includes one of these.
+pub fn Body.pinches(self, ground: Ground, corner: Corner) -> List<Vector> {
+  center = corner.point.vector()
+  reach = @orbit() + F64(@clearance())
+  var found = List<Vector>()
+  ground.each_wall_near(corner.point, 2 * @radius, wall => {
+    nearest = wall.offset_from(center)
+    if nearest.length() > @slack() {
+      if nearest.length() < reach { found.push(nearest) }
+    } else {
+      // This wall all but touches the corner, so what matters is where it heads from there.
+      for end in [wall.from, wall.to] {
+        offset = end.vector() - center
+        if offset.length() > @slack() {
+          found.push(nearest.mix(offset, min(@orbit() / (offset - nearest).length(), 1.0)))
+        }
+      }
+    }
+  })
+
+  found
+}
+
+// A circle that a route goes around. The radius is positive for a left turn, negative for a right
+// turn, and 0 for a point that the route starts or ends at.
+pub data Pivot { center: Point, radius: F64 }
+
+// A straight line that leaves one pivot and meets another without a kink. `left` has length 1, and
+// points to the left of the direction of travel.
+pub data Tangent { left: Vector, length: F64 }
+
+// If the circles overlap by no more than the slack, they're taken to touch.
+pub fn Body.tangent(self, from: Pivot, to: Pivot) -> Tangent? {
+  between = to.center.vector() - from.center.vector()
+  shift = to.radius - from.radius
+  squared = between.length_squared()
+  if squared > shift * shift {
+    length = (squared - shift * shift).sqrt()
+    left = (grid.turned_left(between).scale(length) + between.scale(shift)).scale(1.0 / squared)
+    return Tangent { left, length }
+  }
+
+  distance = squared.sqrt()
+  if distance == 0.0 or distance < shift.abs() - @slack() { return none }
+  Tangent { left: between.scale(shift.sign() / distance), length: 0.0 }
+}
+
+// Returns the direction from the pivot's center to where the tangent touches it.
+pub fn Pivot.toward(self, tangent: Tangent) -> Vector { tangent.left.scale(-@radius.sign()) }
+
+pub fn Pivot.contact(self, tangent: Tangent) -> Point {
+  nearest_point(@center.vector() - tangent.left.scale(@radius))
+}
