@@ -1,0 +1,236 @@
+// Finds the shortest way for a body.
+//
+// That's always made of arcs around corners and the tangents between them, so this is an A* search
+// whose steps are those tangents. The triangulation says which corners are in sight of each other.
+// Searching the triangles themselves would be quicker, but a chain of triangles that are each wide
+// enough may have no way through it, and its taut path may clip a corner from outside the chain.
+
+import ./body { Body, Pivot, Tangent }
+import ./corners { Corner, Corners }
+import ./grid { Point, Vector }
+import ./ground { Ground }
+
+// An arc of a corner's orbit. `from` and `to` are the directions of its ends, and `sweep` is its
+// angle, which is positive for a left turn.
+pub data Bend { center: Point, from: Vector, to: Vector, sweep: F64 }
+
+// A point where the body fits, and its triangle.
+pub data Spot { point: Point, triangle: Int }
+
+table Turn | sign: F64 {
+  left     | 1.0
+  right    | -1.0
+}
+
+// Where a leg starts or ends.
+type Stop = start | goal | corner(u32, Turn)
+
+// A tangent that the route might follow. `angle` says where it leaves its corner. `cost` is the
+// shortest way found to its far end, which gets there from the leg `previous`.
+type Leg {
+  from: Stop,
+  to: Stop,
+  tangent: Tangent,
+  angle: F64,
+  cost: F64 = F64.infinity(),
+  previous: u32? = none,
+  is_tried: Bool = false,
+}
+
+// What's known of a corner that the search has reached. Its legs are first_leg..last_leg. All
+// angles are measured counterclockwise from the way that the corner faces.
+type Visit { first_leg: Int, last_leg: Int, pinches: List<F64>, arrivals: List<Arrival> }
+type Arrival { angle: F64, turn: Turn, cost: F64 }
+
+type Candidate { estimate: F64, leg: Int }
+
+// Rounding can turn an arc of nothing, between corners that are in line, into one this far
+// backward.
+pub const angle_noise = 1e-9
+
+type Search {
+  ground: read Ground,
+  corners: read Corners,
+  body: Body,
+  max_lean: F64,
+  start: Point,
+  goal: Point,
+  sees_goal: Set<Int>,
+  legs: List<Leg> = [],
+  queue: Heap<Candidate> = Heap(),
+  visits: List<Visit> = [],
+  // For each corner, its position in `visits`.
+  visit_of: List<u32?>,
+}
+
+// Returns the bends of the shortest way, in order, or none if there's no way.
+pub fn find_bends(
+  ground: Ground,
+  corners: Corners,
+  body: Body,
+  start: Spot,
+  goal: Spot,
+) -> List<Bend>? {
+  if body.can_walk(ground, start.point, goal.point) { return [] }
+
+  var search = Search {
+    ground,
+    corners,
+    body,
+    max_lean: body.max_lean(),
+    start: start.point,
+    goal: goal.point,
+    sees_goal: Set.of(corners.seen_from(ground, goal.point, goal.triangle)),
+    visit_of: List.filled(corners.all.size, none),
+  }
+
+  search.add_legs(:start, corners.seen_from(ground, start.point, start.triangle))
+  for leg in 0..search.legs.size { search.offer(leg, 0.0, none) }
+
+  last = try search.run()
+  search.bends_before(last)
+}
+
+// Returns the leg that reaches the goal. Most legs are never needed, so whether one is clear of the
+// walls isn't tested until its turn comes.
+fn Search.run(edit self) -> Int? {
+  while @queue.pop(is_better) is some(candidate) {
+    leg = @legs[candidate.leg]
+    if leg.is_tried { continue }
+    @legs[candidate.leg].is_tried = true
+    if @is_beaten(leg) { continue }
+
+    from = @pivot(leg.from).contact(leg.tangent)
+    if not @body.can_walk(@ground, from, @pivot(leg.to).contact(leg.tangent)) { continue }
+
+    :corner(corner, turn) = leg.to else return candidate.leg
+    @go_around(
+      corner,
+      Arrival { angle: @angle_at(leg.to, leg.tangent), turn, cost: leg.cost },
+      candidate.leg,
+    )
+  }
+
+  none
+}
+
+fn is_better(a: Candidate, b: Candidate) -> Bool { a.estimate < b.estimate }
+
+// Offers each leg that can be reached by following a corner's orbit onward from an arrival.
+fn Search.go_around(edit self, corner: u32, arrival: Arrival, previous: Int) {
+  at = @visit_of[corner] else @visit(corner)
+  @visits[at].arrivals.push(arrival)
+  for next in @visits[at].first_leg..@visits[at].last_leg {
+    leg = @legs[next]
+    if leg.is_tried or leg.from != :corner(corner, arrival.turn) { continue }
+
+    sweep = arrival.turn.sign * (leg.angle - arrival.angle)
+    if sweep >= -angle_noise and @visits[at].is_open(arrival.angle, leg.angle) {
+      @offer(next, arrival.cost + sweep.abs() * @body.orbit(), u32(previous))
+    }
+  }
+}
+
+fn Search.offer(edit self, at: Int, cost_before: F64, previous: u32?) {
+  leg = Leg { ..@legs[at], cost: cost_before + @legs[at].tangent.length, previous }
+  if leg.cost >= @legs[at].cost or @is_beaten(leg) { return }
+
+  @legs[at] = leg
+  remaining = (@goal.vector() - @pivot(leg.to).contact(leg.tangent).vector()).length()
+  @queue.push(Candidate { estimate: leg.cost + remaining, leg: at }, is_better)
+}
+
+// Says whether a leg's end can be reached more cheaply from an earlier arrival at its corner. That
+// may mean doubling back along the orbit. The search never does so, but a way that did could be
+// pulled tauter, so the leg still can't be part of the shortest one.
+fn Search.is_beaten(self, leg: Leg) -> Bool {
+  :corner(corner, turn) = leg.to else return false
+  visit = @visits[@visit_of[corner] else return false]
+  angle = @angle_at(leg.to, leg.tangent)
+  visit.arrivals.any(earlier => {
+    // A tie goes to the earlier arrival only if the search can really follow on from that.
+    is_onward = earlier.turn == turn and turn.sign * (angle - earlier.angle) >= -angle_noise / 100.0
+    margin = if is_onward { -0.01 } else { 10.0 * @body.slack() }
+    leg.cost >= earlier.cost + (angle - earlier.angle).abs() * @body.orbit() + margin
+      and visit.is_open(earlier.angle, angle)
+  })
+}
+
+fn Visit.is_open(self, from: F64, to: F64) -> Bool {
+  not @pinches.any(pinch => min(from, to) <= pinch <= max(from, to))
+}
+
+// Finds the legs that leave a corner, and returns its position in `visits`.
+fn Search.visit(edit self, index: u32) -> u32 {
+  corner = @corners.all[index]
+  first_leg = @legs.size
+  seen = @corners.seen_from(@ground, corner.point, corner.triangle)
+  for turn in Turn.all {
+    @add_legs(:corner(index, turn), seen)
+    if @sees_goal.has(index) { @add_leg(:corner(index, turn), :goal) }
+  }
+
+  at = u32(@visits.size)
+  pinches = @body.pinches(@ground, corner).map(pinch => angle_from_facing(corner, pinch))
+  @visits.push(Visit { first_leg, last_leg: @legs.size, pinches, arrivals: [] })
+  @visit_of[index] = at
+  at
+}
+
+fn Search.add_legs(edit self, from: Stop, seen: [Int]) {
+  for corner in seen {
+    for turn in Turn.all { @add_leg(from, :corner(u32(corner), turn)) }
+  }
+}
+
+fn Search.add_leg(edit self, from: Stop, to: Stop) {
+  tangent = @body.tangent(@pivot(from), @pivot(to)) else return
+  if @avoids_own_walls(from, tangent) and @avoids_own_walls(to, tangent) {
+    @legs.push(Leg { from, to, tangent, angle: @angle_at(from, tangent) })
+  }
+}
+
+fn Search.avoids_own_walls(self, stop: Stop, tangent: Tangent) -> Bool {
+  :corner(index, _) = stop else return true
+  corner = @corners.all[index]
+  direction = @pivot(stop).toward(tangent)
+  direction.dot(corner.first_wall) <= @max_lean
+    and direction.dot(corner.last_wall) <= @max_lean
+    and direction.dot(corner.facing) >= -@max_lean
+}
+
+fn Search.pivot(self, stop: Stop) -> Pivot {
+  match stop {
+    :start => Pivot { center: @start, radius: 0.0 }
+    :goal => Pivot { center: @goal, radius: 0.0 }
+    :corner(at, turn) => Pivot { center: @corners.all[at].point, radius: turn.sign * @body.orbit() }
+  }
+}
+
+fn Search.angle_at(self, stop: Stop, tangent: Tangent) -> F64 {
+  :corner(index, _) = stop else return 0.0
+  angle_from_facing(@corners.all[index], @pivot(stop).toward(tangent))
+}
+
+fn angle_from_facing(corner: Corner, direction: Vector) -> F64 {
+  corner.facing.cross(direction).atan2(corner.facing.dot(direction))
+}
+
+fn Search.bends_before(self, last: Int) -> List<Bend> {
+  var bends = List<Bend>(), leaving = copy @legs[last]
+  while leaving.previous is some(previous) {
+    arriving = @legs[previous]
+    pivot = @pivot(arriving.to)
+    bends.push(Bend {
+      center: pivot.center,
+      from: pivot.toward(arriving.tangent),
+      to: pivot.toward(leaving.tangent),
+      sweep: leaving.angle - @angle_at(arriving.to, arriving.tangent),
+    })
+
+    leaving = arriving
+  }
+
+  bends.reverse()
+  bends
+}
