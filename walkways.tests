@@ -30,3 +30,69 @@ test "an outline with a bad coordinate is named" {
   expect Level([room, [at(bad, 0.0)]], []) fails BadOutline.floor(1)
   expect Level([room], [[at(0.0, bad)]]) fails BadOutline.obstacle(0)
 }
+
+// A wall across a yard, with a crack at y = 2, a side door at y = 8 and a gate at y = 16.
+fn castle() -> Level {
+  walls = [(0.0, 1.85), (2.15, 7.5), (8.5, 14.5), (17.5, 20.0)]
+  Level(
+    [rectangle(0.0, 0.0, 20.0, 20.0)],
+    walls.map(((low, high)) => rectangle(9.0, low, 11.0, high)),
+  )
+}
+
+// Returns the height at which a route across the castle goes through its wall.
+fn Level.opening_taken(self, width: F64) -> F64 {
+  route = @find_path(at(3.0, 2.0), at(17.0, 2.0), width)
+  after = route.find_where(point => point.x > 10.0) else panic("the route doesn't cross the wall")
+  route[after - 1].y.round_to(1)
+}
+
+test "the rat takes the crack, the knight the side door and the ogre the gate" {
+  expect castle().opening_taken(0.2) == 2.0
+  expect castle().opening_taken(0.8) == 7.9
+  expect castle().opening_taken(2.4) == 15.7
+  expect castle().opening_taken(3.1) fails :no_way
+}
+
+test "a door fits a character that's exactly as wide, and none that's wider" {
+  expect castle().opening_taken(1.0) == 8.0
+  expect castle().opening_taken(1.0001) == 15.0
+}
+
+test "a straight route is just the start and the goal, as they were given" {
+  start = at(1.000_000_1, 1.0 + 1.0 / 3.0)
+  goal = each(at(7.0, 19.0), start)
+  expect castle().find_path(start, goal, 1.0) == [start, goal]
+}
+
+test "a right angle is rounded in four even steps" {
+  level = Level([rectangle(0.0, 0.0, 10.0, 10.0)], [rectangle(0.0, 5.0, 5.0, 10.0)])
+  route = level.find_path(at(1.0, 3.999_997), at(6.000_003, 9.0), 2.0)
+  expect route[1..route.size - 1].map(point => (point.x.round_to(2), point.y.round_to(2)))
+    == [(5.2, 4.0), (5.57, 4.15), (5.85, 4.43), (6.0, 4.8)]
+}
+
+test "a character has to fit at both ends" {
+  blocked = each(at(10.0, 5.0), at(8.7, 5.0), at(0.0, 0.0), at(-5.0, 5.0), at(1e6, 1e6))
+  expect castle().find_path(blocked, at(3.0, 3.0), 1.0) fails :start_blocked
+  expect castle().find_path(at(3.0, 3.0), blocked, 1.0) fails :goal_blocked
+  expect castle().find_path(at(3.0, 3.0), at(4.0, 4.0), each(2e6, 1e308)) fails :start_blocked
+}
+
+test "a character may start and end touching a wall" {
+  expect castle().find_path(at(8.5, 5.0), at(11.5, 5.0), 1.0) succeeds
+}
+
+test "a character with no width can't slip between obstacles that touch" {
+  blocks = [rectangle(0.0, 4.0, 5.0, 5.0), rectangle(5.0, 5.0, 10.0, 6.0)]
+  level = Level([rectangle(0.0, 0.0, 10.0, 10.0)], blocks)
+  expect level.find_path(at(9.0, 1.0), at(1.0, 9.0), 0.0) fails :no_way
+  expect castle().opening_taken(0.0) == 2.0
+}
+
+test "a request that isn't numbers is refused" {
+  bad = each(F64.nan(), F64.infinity(), -1e7)
+  expect castle().find_path(at(bad, 3.0), at(3.0, 3.0), 1.0) fails :bad_position
+  expect castle().find_path(at(3.0, 3.0), at(3.0, bad), 1.0) fails :bad_position
+  expect castle().find_path(at(3.0, 3.0), at(4.0, 4.0), bad) fails :bad_width
+}

@@ -10,9 +10,9 @@ import ./corners { Corner, Corners }
 import ./grid { Point, Vector }
 import ./ground { Ground }
 
-// An arc of a corner's orbit. `from` and `to` are the directions of its ends, and `sweep` is its
-// angle, which is positive for a left turn.
-pub data Bend { center: Point, from: Vector, to: Vector, sweep: F64 }
+// An arc of a corner's orbit. It starts in the direction `from`, and `sweep` is its angle, which is
+// positive for a left turn.
+pub data Bend { center: Point, from: Vector, sweep: F64 }
 
 // A point where the body fits, and its triangle.
 pub data Spot { point: Point, triangle: Int }
@@ -224,7 +224,6 @@ fn Search.bends_before(self, last: Int) -> List<Bend> {
     bends.push(Bend {
       center: pivot.center,
       from: pivot.toward(arriving.tangent),
-      to: pivot.toward(leaving.tangent),
       sweep: leaving.angle - @angle_at(arriving.to, arriving.tangent),
     })
 

@@ -37,8 +37,25 @@ static void a_bad_outline_is_named() {
   EXPECT(culprit == 0);
 }
 
+// Two rooms, and a door between them that's 1 wide.
+static Level two_rooms() {
+  return Level::build({rectangle(0, 0, 5, 6), rectangle(5, 4, 6, 5), rectangle(6, 0, 11, 6)}, {}).value;
+}
+
+static void a_path_or_a_reason_comes_back() {
+  const Level level = two_rooms();
+  const auto path = level.find_path({1, 1}, {10, 1}, 1);
+  EXPECT(path && path.value.size() > 2 && path.value.front().x == 1 && path.value.back().x == 10);
+  EXPECT(level.find_path({1, 1}, {10, 1}, 1.01).status == Status::no_way);
+  EXPECT(level.find_path({-1, 1}, {10, 1}, 1).status == Status::start_blocked);
+  EXPECT(level.find_path({1, 1}, {10.9, 1}, 1).status == Status::goal_blocked);
+  EXPECT(level.find_path({NAN, 1}, {10, 1}, 1).status == Status::bad_position);
+  EXPECT(level.find_path({1, 1}, {10, 1}, -1).status == Status::bad_width);
+}
+
 int main() {
   a_level_is_built_and_can_be_moved();
   a_bad_outline_is_named();
+  a_path_or_a_reason_comes_back();
   std::puts("The C++ tests passed.");
 }

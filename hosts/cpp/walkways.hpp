@@ -24,6 +24,14 @@ enum class Status {
   // A coordinate isn't a number, or is beyond walkways_max_coordinate.
   bad_floor,
   bad_obstacle,
+  bad_position,
+  // The width is negative, or isn't a finite number.
+  bad_width,
+  // There, the character would be off the ground or overlap a wall.
+  start_blocked,
+  goal_blocked,
+  // The character fits at both ends, but no way between them is wide enough.
+  no_way,
   // The library ran out of memory or met a bug of its own. walkways_stopped() says which.
   aborted,
 };
@@ -69,6 +77,19 @@ class Level {
     return {Status::ok, std::move(level)};
   }
 
+  // Returns the waypoints for a character that's a disc of this width, from the start to the goal.
+  Result<std::vector<Point>> find_path(Point start, Point goal, double width) const {
+    walkways_PointListOrNoPath found;
+    if (!handle_ || !returns([&] { found = walkways_Level_find_path(&*handle_, &start, &goal, width); })) {
+      return {Status::aborted};
+    }
+    if (found.kind == walkways_PointListOrNoPath_failed) return {status_of(found.failed)};
+
+    std::vector<Point> waypoints(found.ok.data, found.ok.data + found.ok.size);
+    walkways_drop_PointList(&found.ok);
+    return {Status::ok, std::move(waypoints)};
+  }
+
   Result<std::vector<Triangle>> triangles() const {
     walkways_TriangleList list;
     if (!handle_ || !returns([&] { list = walkways_Level_triangles(&*handle_); })) return {Status::aborted};
@@ -83,6 +104,17 @@ class Level {
   template <typename Call>
   static bool returns(Call call) {
     return walkways_TRY(nullptr, call()) == walkways_RETURNED;
+  }
+
+  static Status status_of(walkways_NoPath reason) {
+    switch (reason) {
+      case walkways_NoPath_bad_position: return Status::bad_position;
+      case walkways_NoPath_bad_width: return Status::bad_width;
+      case walkways_NoPath_start_blocked: return Status::start_blocked;
+      case walkways_NoPath_goal_blocked: return Status::goal_blocked;
+      case walkways_NoPath_no_way: return Status::no_way;
+    }
+    return Status::aborted;
   }
 
   // A list whose capacity is 0 is only read, and stays the caller's.
