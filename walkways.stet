@@ -3,7 +3,7 @@
 import arrays
 import ./src/body { Body, min_radius }
 import ./src/corners { Corners }
-import ./src/search { Spot, find_bends }
+import ./src/search { find_bends }
 import ./src/waypoints { trace_route }
 import ./src/grid { max_ticks, ticks_per_unit }
 import ./src/ground { Ground }
@@ -75,15 +75,10 @@ export fn Level.find_path(self, start: Point, goal: Point, width: F64) -> List<P
 }
 
 fn Level.route(self, body: Body, start: grid.Point, goal: grid.Point) -> List<grid.Point> {
-  from = @spot(body, start) else fail NoPath.start_blocked
-  to = @spot(body, goal) else fail NoPath.goal_blocked
+  from = body.spot_at(@ground, start) else fail NoPath.start_blocked
+  to = body.spot_at(@ground, goal) else fail NoPath.goal_blocked
   bends = find_bends(@ground, @corners, body, from, to) else fail NoPath.no_way
-  trace_route(@ground, body, start, bends, goal)
-}
-
-fn Level.spot(self, body: Body, point: grid.Point) -> Spot? {
-  triangle = try @ground.triangle_at(point)
-  if body.can_walk(@ground, point, point) { Spot { point, triangle } } else { none }
+  trace_route(@ground, body, from.point, bends, to.point)
 }
 
 // Returns the walkable ground, for the engine to draw.

@@ -28,6 +28,24 @@ pub fn Body.can_walk(self, ground: Ground, from: Point, to: Point) -> Bool {
   ground.is_clear(Segment { from, to }, @clearance())
 }
 
+// A point where the body fits, and its triangle.
+pub data Spot { point: Point, triangle: Int }
+
+const nudges = [(0, 0), (3, 0), (0, 3), (-3, 0), (0, -3), (2, 2), (-2, 2), (-2, -2), (2, -2)]
+
+// Returns a spot at the point or within 3 ticks of it. A chase asks again from partway along its
+// last route, and rounding may put that just too near a wall.
+pub fn Body.spot_at(self, ground: Ground, wanted: Point) -> Spot? {
+  for (dx, dy) in nudges {
+    point = Point { x: wanted.x + dx, y: wanted.y + dy }
+    if @can_walk(ground, point, point) {
+      return Spot { point, triangle: try ground.triangle_at(point) }
+    }
+  }
+
+  none
+}
+
 // Returns where the body stands when it's on a corner's orbit, in a direction of length 1.
 pub fn Body.on_orbit(self, center: Point, direction: Vector) -> Point {
   nearest_point(center.vector() + direction.scale(@orbit()))

@@ -5,7 +5,7 @@
 // Searching the triangles themselves would be quicker, but a chain of triangles that are each wide
 // enough may have no way through it, and its taut path may clip a corner from outside the chain.
 
-import ./body { Body, Pivot, Tangent }
+import ./body { Body, Pivot, Spot, Tangent }
 import ./corners { Corner, Corners }
 import ./grid { Point, Vector }
 import ./ground { Ground }
@@ -13,9 +13,6 @@ import ./ground { Ground }
 // An arc of a corner's orbit. It starts in the direction `from`, and `sweep` is its angle, which is
 // positive for a left turn.
 pub data Bend { center: Point, from: Vector, sweep: F64 }
-
-// A point where the body fits, and its triangle.
-pub data Spot { point: Point, triangle: Int }
 
 table Turn | sign: F64 {
   left     | 1.0

@@ -1,0 +1,150 @@
+// A slow, plain model of a level, written from the spec. It works on the outlines as they were
+// given, with no grid, triangles or search, and calls nothing of the library's.
+
+import vectors { Vec2, vec2 }
+
+pub type Place = Vec2<F64>
+pub data Wall { from: Place, to: Place }
+pub data Model { floors: List<List<Place>>, obstacles: List<List<Place>>, walls: List<Wall> }
+
+pub fn Model.new(floors: [List<Place>], obstacles: [List<Place>]) -> Model {
+  var walls = obstacles.flat_map(sides_of)
+
+  // Part of a floor's side is a wall unless there's floor on both sides of it.
+  floor_sides = floors.flat_map(sides_of).filter(side => side.from != side.to)
+  for side in floor_sides {
+    along = side.to - side.from
+    var cuts: List<F64> = [0.0, 1.0]
+    for other in floor_sides {
+      (on_side, on_other) = closest_places(side, other)
+      if (on_side - on_other).length() < 1e-9 { cuts.push(side.fraction_at(on_side)) }
+      cuts.push(side.fraction_at(other.from))
+    }
+
+    cuts.sort_by(cut => cut)
+    aside = vec2(-along.y, along.x).scale(1e-8)
+    for i in 1..cuts.size {
+      middle = side.at((cuts[i - 1] + cuts[i]) / 2.0)
+      is_seam = covers(floors, middle + aside) and covers(floors, middle - aside)
+      if cuts[i] - cuts[i - 1] > 1e-6 and not is_seam {
+        walls.push(Wall { from: side.at(cuts[i - 1]), to: side.at(cuts[i]) })
+      }
+    }
+  }
+
+  Model { floors, obstacles, walls }
+}
+
+fn sides_of(corners: List<Place>) -> List<Wall> {
+  List.filled_by(corners.size, i => Wall { from: corners[i], to: corners[(i + 1) % corners.size] })
+}
+
+fn covers(outlines: [List<Place>], place: Place) -> Bool {
+  outlines.any(corners => {
+    var angle = 0.0
+    for side in sides_of(corners) {
+      angle += (side.from - place).cross(side.to - place)
+        .atan2((side.from - place).dot(side.to - place))
+    }
+
+    angle.abs() > 3.0
+  })
+}
+
+fn Wall.at(self, fraction: F64) -> Place { @from.mix(@to, fraction) }
+
+fn Wall.fraction_at(self, place: Place) -> F64 {
+  if @from == @to { return 0.0 }
+  ((place - @from).dot(@to - @from) / (@to - @from).length_squared()).clamp(0.0, 1.0)
+}
+
+fn Wall.height_of(self, place: Place) -> F64 { (@to - @from).cross(place - @from) }
+
+fn Wall.is_crossed_by(self, other: Wall) -> Bool {
+  (@height_of(other.from) > 0.0) != (@height_of(other.to) > 0.0)
+    and (other.height_of(@from) > 0.0) != (other.height_of(@to) > 0.0)
+}
+
+fn closest_places(a: Wall, b: Wall) -> (Place, Place) {
+  var tried: List<Place> = [a.from, a.to, a.at(a.fraction_at(b.from)), a.at(a.fraction_at(b.to))]
+  if a.is_crossed_by(b) {
+    tried.push(a.at(b.height_of(a.from) / (b.height_of(a.from) - b.height_of(a.to))))
+  }
+
+  pairs = tried.map(place => (place, b.at(b.fraction_at(place))))
+  pairs.min_by(((p, q)) => (p - q).length()) else panic("nothing was tried")
+}
+
+// Returns how near a straight walk comes to a wall, or 0 if it starts off the ground.
+pub fn Model.clearance(self, from: Place, to: Place) -> F64 {
+  if not covers(@floors, from) or covers(@obstacles, from) { return 0.0 }
+
+  var least = F64.infinity()
+  for wall in @walls {
+    (p, q) = closest_places(Wall { from, to }, wall)
+    least = min(least, (p - q).length())
+  }
+
+  least
+}
+
+// Returns the width of the widest character that can get from one place to another.
+//
+// A character can't pass between two walls that are closer than its width, so they may as well be
+// joined. It's cut off exactly when joined walls make a ring with one of the places inside, and
+// such a ring crosses the line between the places an odd number of times.
+pub fn Model.widest(self, start: Place, goal: Place) -> F64 {
+  at_ends = 2.0 * min(@clearance(start, start), @clearance(goal, goal))
+  line = Wall { from: start, to: goal }
+
+  var joins = List<(F64, Int, Int, Int)>()
+  for i, a in @walls {
+    for j, b in @walls[..i] {
+      (p, q) = closest_places(a, b)
+      if (p - q).length() >= at_ends { continue }
+      steps = [Wall { from: a.from, to: p }, Wall { from: p, to: q }, Wall { from: q, to: b.from }]
+      joins.push(((p - q).length(), i, j, steps.count(step => line.is_crossed_by(step))))
+    }
+  }
+
+  // A wall's parity counts the crossings on the way to it from the first wall of its group.
+  var group = List.filled_by(@walls.size, i => i), parity = List.filled(@walls.size, 0)
+  for (gap, i, j, crossings) in joins.sorted_by(join => join.0) {
+    mismatch = (parity[i] + parity[j] + crossings) % 2
+    (kept, merged) = (group[i], group[j])
+    if kept == merged and mismatch == 1 { return gap }
+    for k in 0..group.size {
+      if group[k] == merged { (group[k], parity[k]) = (kept, (parity[k] + mismatch) % 2) }
+    }
+  }
+
+  at_ends
+}
+
+// Returns the length of the shortest route that only turns at places on rings around the corners.
+// That's a little longer than the best one, and it's infinite if no such route fits.
+pub fn Model.rough_length(self, start: Place, goal: Place, width: F64) -> F64 {
+  var places: List<Place> = [goal, start]
+  for corner in (@floors + @obstacles).flat_map(corners => corners) {
+    for step in 0..12 {
+      angle = F64(30 * step).to_radians()
+      place = corner + vec2(angle.cos(), angle.sin()).scale(0.52 * width)
+      if @clearance(place, place) >= width / 2.0 { places.push(place) }
+    }
+  }
+
+  var lengths = List.filled(places.size, F64.infinity()), left = List.filled_by(places.size, i => i)
+  lengths[1] = 0.0
+  loop {
+    nearest =
+      left.find_min_by(i => lengths[i] + (places[i] - goal).length()) else panic("the goal is left")
+    from = left.remove(nearest)
+    if from == 0 { return lengths[0] }
+    for to in left {
+      length = lengths[from] + (places[to] - places[from]).length()
+      if length < lengths[to] and @clearance(places[from], places[to]) >= width / 2.0 {
+        lengths[to] = length
+      }
+    }
+  }
+}

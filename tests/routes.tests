@@ -1,0 +1,150 @@
+// Compares routes through made-up levels with the model.
+
+import random { Rng }
+import vectors { vec2 }
+import ../walkways { Level, Point }
+import ./model { Model, Place }
+
+// README.md promises this.
+const tolerance = 0.00002
+
+type Style =
+  // Blocks on a lattice, which touch, line up and leave many gaps of just the same width.
+  | blocks
+  // Triangles, fences and posts at any position.
+  | rubble
+  // Floors and obstacles that cross themselves and each other.
+  | scribbles
+
+fn box(corner: Place, width: Int, height: Int) -> List<Place> {
+  [(0, 0), (width, 0), (width, height), (0, height)].map(((x, y)) => corner + vec2(F64(x), F64(y)))
+}
+
+fn lattice_place(edit rng: Rng) -> Place { vec2(F64(rng.below(13)), F64(rng.below(13))) }
+
+fn any_place(edit rng: Rng, size: F64) -> Place { vec2(rng.float(), rng.float()).scale(size) }
+
+fn made_up(edit rng: Rng, style: Style, obstacle_count: Int) -> Model {
+  var floors: List<List<Place>> = [box(vec2(0.0, 0.0), 12, 12)], obstacles = List<List<Place>>()
+  for _ in 0..obstacle_count {
+    obstacles.push(match style {
+      :blocks => box(lattice_place(edit rng) - vec2(1.0, 1.0), rng.below(4), rng.below(4))
+      :rubble => {
+        corner = any_place(edit rng, 12.0) - vec2(2.0, 2.0)
+        List.filled_by(rng.between(1, 3), _ => corner + any_place(edit rng, 4.0))
+      }
+      :scribbles => {
+        corner = lattice_place(edit rng)
+        List.filled_by(rng.below(6), _ => corner + lattice_place(edit rng).scale(0.25))
+      }
+    })
+  }
+
+  if style == :scribbles {
+    floors = List.filled_by(3, _ => List.filled_by(rng.between(3, 5), _ => lattice_place(edit rng)))
+    floors.push(box(lattice_place(edit rng).scale(0.5), 6, 6))
+  }
+
+  Model(floors, obstacles)
+}
+
+// Turns, scales and moves a level so that no corner is on the library's grid.
+fn Model.transformed(self, change: pure fn(Place) -> Place) -> Model {
+  Model(@floors.map(floor => floor.map(change)), @obstacles.map(obstacle => obstacle.map(change)))
+}
+
+// The roomiest of several places is chosen, so that it's usually a gap that limits the width.
+fn Model.roomy_place(self, edit rng: Rng) -> Place {
+  places = List.filled_by(5, _ => any_place(edit rng, 12.0))
+  places.max_by(place => @clearance(place, place)) else panic("there are five")
+}
+
+fn point(place: Place) -> Point { Point { x: place.x, y: place.y } }
+
+fn Model.level(self) -> Level {
+  Level(@floors.map(floor => floor.map(point)), @obstacles.map(obstacle => obstacle.map(point)))
+}
+
+// Expects a route that clips no wall, and returns it.
+fn expect_route(model: Model, level: Level, start: Place, goal: Place, width: F64) -> List<Place> {
+  route = level.find_path(point(start), point(goal), width).map(stop => vec2(stop.x, stop.y))
+  expect route[0] == start and route[route.size - 1] == goal
+  for i in 1..route.size {
+    expect model.clearance(route[i - 1], route[i]) >= width / 2.0 - tolerance
+  }
+
+  route
+}
+
+fn expect_agreement(model: Model, start: Place, goal: Place, share: F64) {
+  level = model.level()
+  widest = model.widest(start, goal)
+  expect level.find_path(point(start), point(goal), widest + 0.0001) fails :start_blocked
+    | :goal_blocked | :no_way
+
+  if widest < 0.001 { return }
+  for width in [widest, widest * share, 0.0001] {
+    route = expect_route(model, level, start, goal, width)
+
+    // A chase asks again from wherever the character has got to.
+    at = route.size / 2
+    _ = expect_route(model, level, route[at - 1].mix(route[at], share), goal, width)
+  }
+}
+
+test "the widest character that fits gets a clear route, and a wider one gets none" (seed: u64) {
+  var rng = random.new(seed)
+  model = made_up(edit rng, each(Style.all), rng.below(25))
+  expect_agreement(model, model.roomy_place(edit rng), model.roomy_place(edit rng), rng.float())
+}
+
+test "the same holds at any angle and size, and far from the origin" (seed: u64) {
+  check_transformed(seed, each(Style.blocks, Style.rubble))
+}
+
+fn check_transformed(seed: u64, style: Style) {
+  var rng = random.new(seed)
+  model = made_up(edit rng, style, rng.below(25))
+  angle = rng.float() * 7.0
+  across = vec2(angle.cos(), angle.sin()).scale(10.0.pow(rng.float() * 5.0 - 1.0))
+  origin = any_place(edit rng, 700_000.0)
+  expect_agreement(
+    model.transformed(place => moved(place, origin, across)),
+    moved(model.roomy_place(edit rng), origin, across),
+    moved(model.roomy_place(edit rng), origin, across),
+    rng.float(),
+  )
+}
+
+fn moved(place: Place, origin: Place, across: Place) -> Place {
+  origin + across.scale(place.x) + vec2(-across.y, across.x).scale(place.y)
+}
+
+test "a route only turns around a wall, and is as short as the model's" (seed: u64) {
+  var rng = random.new(seed)
+  model = made_up(edit rng, each(Style.blocks, Style.rubble), 7)
+  (start, goal) = (model.roomy_place(edit rng), model.roomy_place(edit rng))
+  width = model.widest(start, goal) * rng.float()
+  if width < 0.01 { return }
+
+  route = expect_route(model, model.level(), start, goal, width)
+  var length = 0.0
+  for i in 1..route.size { length += (route[i] - route[i - 1]).length() }
+
+  // Legs around the outside of an arc are up to 1.3% longer than it.
+  expect length
+    <= model.rough_length(start, goal, width)
+      + 0.013 * width * F64(route.size - 2) / 4.0
+      + tolerance
+
+  for i in 1..route.size - 1 {
+    inward =
+      (route[i - 1] - route[i]).normalize_or_zero() + (route[i + 1] - route[i]).normalize_or_zero()
+    pulled = route[i] + inward.normalize_or_zero().scale(0.011 * width + tolerance)
+    expect model.clearance(pulled, pulled) < width / 2.0
+  }
+}
+
+test "a chase can go on from a point that rounding has put too near a wall" {
+  check_transformed(5170425328138, :rubble)
+}
