@@ -2,6 +2,7 @@
 
 import arrays
 import ./src/body { Body, min_radius }
+import ./src/clipping
 import ./src/corners { Corners }
 import ./src/search { find_bends }
 import ./src/waypoints { trace_route }
@@ -75,10 +76,17 @@ export fn Level.find_path(self, start: Point, goal: Point, width: F64) -> List<P
 }
 
 fn Level.route(self, body: Body, start: grid.Point, goal: grid.Point) -> List<grid.Point> {
+  // The 10 ticks allow for rounding, and are a hundred-thousandth of a unit.
+  claim if succeeds {
+    clipping.never_clips(result, @ground.walls, body.radius - 10)
+  }
+
   from = body.spot_at(@ground, start) else fail NoPath.start_blocked
   to = body.spot_at(@ground, goal) else fail NoPath.goal_blocked
   bends = find_bends(@ground, @corners, body, from, to) else fail NoPath.no_way
-  trace_route(@ground, body, from.point, bends, to.point)
+  route = trace_route(@ground, body, from.point, bends, to.point)
+  if not clipping.is_safe(route, @ground.walls, body.radius - 10) { panic("a route clips a wall") }
+  route
 }
 
 // Returns the walkable ground, for the engine to draw.
