@@ -7,7 +7,7 @@ import ./src/corners { Corners }
 import ./src/search { find_bends }
 import ./src/waypoints { trace_route }
 import ./src/grid { max_ticks, ticks_per_unit }
-import ./src/ground { Ground }
+import ./src/ground { Ground, Outline }
 import ./src/triangulation { edges_of }
 import ./src/weld { weld }
 
@@ -36,14 +36,40 @@ pub type NoPath =
   // The character fits at both ends, but no way between them is wide enough.
   | no_way
 
+// A barricade's outline has a coordinate that's out of range or isn't a number.
+pub type BadBarricade = bad_corner
+
+type Barricade { id: Int, outline: Outline }
+
 // A triangulated level. Any number of threads may read one at the same time.
-pub type Level { ground: Ground, corners: Corners }
+pub type Level {
+  floors: List<Outline>,
+  obstacles: List<Outline>,
+  barricades: List<Barricade> = [],
+  next_id: Int = 1,
+  terrain: Terrain,
+}
+  // A barricade leaves no trace, since the terrain depends only on those that are up.
+  claim identical(@terrain, Terrain(@floors, @obstacles, @barricades))
+  // An id is never used again, so a stale one can't bring down another barricade.
+  claim every barricade in @barricades { barricade.id < @next_id }
+  claim every method { @next_id >= old @next_id }
+  claim every method { @floors == old @floors and @obstacles == old @obstacles }
+
+// All that's worked out from the outlines. It's made afresh for each change. Patching it would be
+// quicker, but each patch would round the walls that it crosses again, and they'd drift.
+type Terrain { ground: Ground, corners: Corners }
+
+fn Terrain.new(floors: [Outline], obstacles: [Outline], barricades: [Barricade]) -> Terrain {
+  walkable = Ground(floors, copy obstacles + barricades.map(barricade => barricade.outline))
+  Terrain { corners: Corners(walkable), ground: walkable }
+}
 
 // The ground is whatever is inside some floor and outside every obstacle. An outline is a list of
 // corners, in either direction, and its last corner is joined to its first. Outlines may touch,
 // overlap or cross themselves. An obstacle with two corners is a fence, and with one, a post.
 export fn Level.new(floors: [List<Point>], obstacles: [List<Point>]) -> Level fails BadOutline {
-  var floor_outlines = List<ground.Outline>(), obstacle_outlines = List<ground.Outline>()
+  var floor_outlines = List<Outline>(), obstacle_outlines = List<Outline>()
   for i, corners in floors {
     floor_outlines.push(outline_on_grid(corners) else fail BadOutline.floor(i))
   }
@@ -52,8 +78,39 @@ export fn Level.new(floors: [List<Point>], obstacles: [List<Point>]) -> Level fa
     obstacle_outlines.push(outline_on_grid(corners) else fail BadOutline.obstacle(i))
   }
 
-  walkable = Ground(weld(floor_outlines), obstacle_outlines)
-  Level { corners: Corners(walkable), ground: walkable }
+  welded = weld(floor_outlines)
+  terrain = Terrain(welded, obstacle_outlines, [])
+  Level { floors: welded, obstacles: obstacle_outlines, terrain }
+}
+
+// Adds an obstacle until it's lowered, and returns its id. Routes that were found
+// earlier may now be blocked, so ask for them again.
+export fn Level.raise_barricade(edit self, corners: [Point]) -> Int fails BadBarricade {
+  claim fails == corners.any(corner => on_grid(corner) is none)
+  claim if fails { identical(self, old self) }
+  claim if succeeds { result == old @next_id and result < @next_id }
+  claim if succeeds and outline_on_grid(corners) is some(outline) {
+    @barricades == old @barricades + [Barricade { id: result, outline }]
+  }
+
+  outline = outline_on_grid(corners) else fail BadBarricade.bad_corner
+  id = @next_id
+  @next_id += 1
+  @barricades.push(Barricade { id, outline })
+  @terrain = Terrain(@floors, @obstacles, @barricades)
+  id
+}
+
+// Takes a barricade down. Returns false if none with that id is up.
+export fn Level.lower_barricade(edit self, id: Int) -> Bool {
+  claim result == (old @barricades).any(barricade => barricade.id == id)
+  claim @barricades == (old @barricades).filter(barricade => barricade.id != id)
+  claim result or identical(self, old self)
+
+  if not @barricades.any(barricade => barricade.id == id) { return false }
+  @barricades.retain(barricade => barricade.id != id)
+  @terrain = Terrain(@floors, @obstacles, @barricades)
+  true
 }
 
 // Returns the shortest route for a character that's a disc of the given width. Its first waypoint
@@ -67,7 +124,7 @@ export fn Level.find_path(self, start: Point, goal: Point, width: F64) -> List<P
   // A character that's wider than the whole grid fits nowhere.
   radius =
     (width * F64(ticks_per_unit) / 2.0).round().to_int(0, max_ticks) else fail NoPath.start_blocked
-  var route = @route(Body { radius: max(radius, min_radius) }, from, to).map(in_units)
+  var route = @terrain.route(Body { radius: max(radius, min_radius) }, from, to).map(in_units)
 
   // The engine gets its own points back, so that it can compare them.
   route[0] = start
@@ -75,7 +132,7 @@ export fn Level.find_path(self, start: Point, goal: Point, width: F64) -> List<P
   route
 }
 
-fn Level.route(self, body: Body, start: grid.Point, goal: grid.Point) -> List<grid.Point> {
+fn Terrain.route(self, body: Body, start: grid.Point, goal: grid.Point) -> List<grid.Point> {
   // The 10 ticks allow for rounding, and are a hundred-thousandth of a unit.
   claim if succeeds {
     clipping.never_clips(result, @ground.walls, body.radius - 10)
@@ -92,16 +149,18 @@ fn Level.route(self, body: Body, start: grid.Point, goal: grid.Point) -> List<gr
 // Returns the walkable ground, for the engine to draw.
 export fn Level.triangles(self) -> List<Triangle> {
   var found = List<Triangle>()
-  for triangle, is_walkable in @ground.is_walkable {
+  for triangle, is_walkable in @terrain.ground.is_walkable {
     if not is_walkable { continue }
-    [a, b, c] = arrays.map(edges_of(triangle), edge => in_units(@ground.mesh.start(edge)))
+    [a, b, c] = arrays.map(edges_of(triangle), edge => in_units(@terrain.ground.mesh.start(edge)))
     found.push(Triangle { a, b, c })
   }
 
   found
 }
 
-fn outline_on_grid(corners: [Point]) -> ground.Outline? {
+fn outline_on_grid(corners: [Point]) -> Outline? {
+  claim (result is none) == corners.any(corner => on_grid(corner) is none)
+
   var outline = List<grid.Point>()
   for corner in corners { outline.push(try on_grid(corner)) }
   outline

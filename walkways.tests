@@ -96,3 +96,33 @@ test "a request that isn't numbers is refused" {
   expect castle().find_path(at(3.0, 3.0), at(3.0, bad), 1.0) fails :bad_position
   expect castle().find_path(at(3.0, 3.0), at(4.0, 4.0), bad) fails :bad_width
 }
+
+test "barricades send the knight to the gate, shut him out, and let him back in" {
+  var level = castle()
+  door = level.raise_barricade(rectangle(8.5, 7.0, 9.5, 9.0))
+  expect level.opening_taken(0.8) == 14.9
+
+  gate = level.raise_barricade([at(10.0, 14.0), at(10.0, 18.0)])
+  expect level.opening_taken(0.8) fails :no_way
+  expect level.opening_taken(0.2) == 2.0
+
+  expect level.lower_barricade(door)
+  expect level.opening_taken(0.8) == 7.9
+  expect level.lower_barricade(gate)
+  expect level.triangles() == castle().triangles()
+}
+
+test "a stale id doesn't bring down a later barricade in the same place" {
+  var level = castle()
+  first = level.raise_barricade(rectangle(8.5, 7.0, 9.5, 9.0))
+  expect level.lower_barricade(first)
+  _ = level.raise_barricade(rectangle(8.5, 7.0, 9.5, 9.0))
+  expect not level.lower_barricade(first)
+  expect level.opening_taken(0.8) == 14.9
+}
+
+test "a barricade that's refused changes nothing" {
+  var level = castle()
+  expect level.raise_barricade([at(1.0, 1.0), at(F64.nan(), 2.0)]) fails :bad_corner
+  expect level.barricades.is_empty() and level.triangles() == castle().triangles()
+}

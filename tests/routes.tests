@@ -76,8 +76,7 @@ fn expect_route(model: Model, level: Level, start: Place, goal: Place, width: F6
   route
 }
 
-fn expect_agreement(model: Model, start: Place, goal: Place, share: F64) {
-  level = model.level()
+fn expect_agreement(model: Model, level: Level, start: Place, goal: Place, share: F64) {
   widest = model.widest(start, goal)
   expect level.find_path(point(start), point(goal), widest + 0.0001) fails :start_blocked
     | :goal_blocked | :no_way
@@ -95,7 +94,8 @@ fn expect_agreement(model: Model, start: Place, goal: Place, share: F64) {
 test "the widest character that fits gets a clear route, and a wider one gets none" (seed: u64) {
   var rng = random.new(seed)
   model = made_up(edit rng, each(Style.all), rng.below(25))
-  expect_agreement(model, model.roomy_place(edit rng), model.roomy_place(edit rng), rng.float())
+  (start, goal) = (model.roomy_place(edit rng), model.roomy_place(edit rng))
+  expect_agreement(model, model.level(), start, goal, rng.float())
 }
 
 test "the same holds at any angle and size, and far from the origin" (seed: u64) {
@@ -108,8 +108,10 @@ fn check_transformed(seed: u64, style: Style) {
   angle = rng.float() * 7.0
   across = vec2(angle.cos(), angle.sin()).scale(10.0.pow(rng.float() * 5.0 - 1.0))
   origin = any_place(edit rng, 700_000.0)
+  transformed = model.transformed(place => moved(place, origin, across))
   expect_agreement(
-    model.transformed(place => moved(place, origin, across)),
+    transformed,
+    transformed.level(),
     moved(model.roomy_place(edit rng), origin, across),
     moved(model.roomy_place(edit rng), origin, across),
     rng.float(),
@@ -147,4 +149,23 @@ test "a route only turns around a wall, and is as short as the model's" (seed: u
 
 test "a chase can go on from a point that rounding has put too near a wall" {
   check_transformed(5170425328138, :rubble)
+}
+
+test "routes respect just the barricades that are up" (seed: u64) {
+  var rng = random.new(seed), standing = List<(Int, List<Place>)>()
+  bare = made_up(edit rng, each(Style.all), 8)
+  var level = bare.level()
+  for outline in made_up(edit rng, rng.choice(Style.all) else panic("no styles"), 8).obstacles {
+    standing.push((level.raise_barricade(outline.map(point)), outline))
+    if rng.chance(0.4) {
+      expect level.lower_barricade(standing.remove(rng.below(standing.size)).0)
+    }
+  }
+
+  model = Model(bare.floors, bare.obstacles + standing.map(((_, outline)) => outline))
+  (start, goal) = (model.roomy_place(edit rng), model.roomy_place(edit rng))
+  expect_agreement(model, level, start, goal, rng.float())
+
+  for (id, _) in standing { expect level.lower_barricade(id) }
+  expect level.triangles() == bare.level().triangles()
 }

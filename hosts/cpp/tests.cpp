@@ -2,6 +2,7 @@
 #include <cmath>
 #include <cstdio>
 #include <cstdlib>
+#include <thread>
 
 #include "walkways.hpp"
 
@@ -53,9 +54,36 @@ static void a_path_or_a_reason_comes_back() {
   EXPECT(level.find_path({1, 1}, {10, 1}, -1).status == Status::bad_width);
 }
 
+static void a_barricade_goes_up_and_comes_down() {
+  Level level = two_rooms();
+  EXPECT(level.raise_barricade({{INFINITY, 0}}).status == Status::bad_barricade);
+  const auto barricade = level.raise_barricade(rectangle(5.2, 3, 5.8, 6));
+  EXPECT(barricade && level.find_path({1, 1}, {10, 1}, 0.1).status == Status::no_way);
+  EXPECT(level.lower_barricade(barricade.value) == Status::ok);
+  EXPECT(level.lower_barricade(barricade.value) == Status::unknown_barricade);
+  EXPECT(level.find_path({1, 1}, {10, 1}, 1));
+}
+
+static void threads_share_a_level() {
+  const Level level = two_rooms();
+  std::vector<std::thread> threads;
+  for (double width : {0.1, 0.5, 1.0, 1.5}) {
+    threads.emplace_back([&level, width, alone = level.find_path({1, 1}, {10, 1}, width)] {
+      for (int i = 0; i < 5000; i++) {
+        const auto path = level.find_path({1, 1}, {10, 1}, width);
+        EXPECT(path.status == alone.status && path.value.size() == alone.value.size());
+        EXPECT(!path || path.value[1].y == alone.value[1].y);
+      }
+    });
+  }
+  for (std::thread &thread : threads) thread.join();
+}
+
 int main() {
   a_level_is_built_and_can_be_moved();
   a_bad_outline_is_named();
   a_path_or_a_reason_comes_back();
+  a_barricade_goes_up_and_comes_down();
+  threads_share_a_level();
   std::puts("The C++ tests passed.");
 }

@@ -3,6 +3,7 @@
 #pragma once
 
 #include <cstddef>
+#include <cstdint>
 #include <optional>
 #include <utility>
 #include <vector>
@@ -19,11 +20,14 @@ using Point = walkways_Point;
 using Triangle = walkways_Triangle;
 using Outline = std::vector<Point>;
 
+enum class BarricadeId : std::int64_t {};
+
 enum class Status {
   ok,
   // A coordinate isn't a number, or is beyond walkways_max_coordinate.
   bad_floor,
   bad_obstacle,
+  bad_barricade,
   bad_position,
   // The width is negative, or isn't a finite number.
   bad_width,
@@ -32,7 +36,10 @@ enum class Status {
   goal_blocked,
   // The character fits at both ends, but no way between them is wide enough.
   no_way,
-  // The library ran out of memory or met a bug of its own. walkways_stopped() says which.
+  // That barricade isn't up.
+  unknown_barricade,
+  // The library ran out of memory or met a bug of its own, and walkways_stopped() says which. If it
+  // was raising or lowering a barricade, the Level is now empty and has to be built again.
   aborted,
 };
 
@@ -44,7 +51,8 @@ struct [[nodiscard]] Result {
   explicit operator bool() const { return status == Status::ok; }
 };
 
-// A triangulated level. Its const methods may be called from several threads at once.
+// A triangulated level. Its const methods may be called from several threads at once, but nothing
+// else may use it while a barricade is being raised or lowered.
 class Level {
  public:
   // An empty handle, like one that's been moved from. Its calls give Status::aborted.
@@ -90,6 +98,23 @@ class Level {
     return {Status::ok, std::move(waypoints)};
   }
 
+  // Paths that were found earlier may now be blocked, so ask for them again.
+  Result<BarricadeId> raise_barricade(const Outline &outline) {
+    const walkways_PointSlice corners{outline.data(), outline.size()};
+    walkways_IntOrBadBarricade raised;
+    if (!edits([&] { raised = walkways_Level_raise_barricade(&*handle_, corners); })) return {Status::aborted};
+    if (raised.kind == walkways_IntOrBadBarricade_failed) return {Status::bad_barricade};
+    return {Status::ok, BarricadeId{raised.ok}};
+  }
+
+  Status lower_barricade(BarricadeId id) {
+    bool was_up = false;
+    if (!edits([&] { was_up = walkways_Level_lower_barricade(&*handle_, static_cast<std::int64_t>(id)); })) {
+      return Status::aborted;
+    }
+    return was_up ? Status::ok : Status::unknown_barricade;
+  }
+
   Result<std::vector<Triangle>> triangles() const {
     walkways_TriangleList list;
     if (!handle_ || !returns([&] { list = walkways_Level_triangles(&*handle_); })) return {Status::aborted};
@@ -104,6 +129,13 @@ class Level {
   template <typename Call>
   static bool returns(Call call) {
     return walkways_TRY(nullptr, call()) == walkways_RETURNED;
+  }
+
+  // A handle that was being edited when its call stopped can't be used again, or even freed.
+  template <typename Call>
+  bool edits(Call call) {
+    if (handle_ && !returns(call)) handle_.reset();
+    return handle_.has_value();
   }
 
   static Status status_of(walkways_NoPath reason) {
