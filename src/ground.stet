@@ -14,6 +14,8 @@ pub type Ground {
   pub readonly is_walkable: List<Bool>,
   // For each edge. Both twins are marked.
   pub readonly is_wall: List<Bool>,
+  // For each of the mesh's points.
+  is_on_wall: List<Bool>,
   pub readonly walls: List<Segment>,
   wall_tree: BoxTree,
 }
@@ -40,6 +42,7 @@ pub fn Ground.new(floors: [Outline], obstacles: [Outline]) -> Ground {
   is_walkable = find_walkable(mesh, borders, Cover(floors.size, obstacles.size))
 
   var is_wall = List.filled(mesh.edge_count(), false), walls = List<Segment>()
+  var is_on_wall = List.filled(mesh.points.size, false)
   for edge in 0..mesh.edge_count() {
     twin = mesh.twin(edge)
     if not is_walkable[triangle_of(edge)] or is_wall[edge] { continue }
@@ -49,12 +52,13 @@ pub fn Ground.new(floors: [Outline], obstacles: [Outline]) -> Ground {
       [edge, twin].any(side => borders.along(side).any(outline => outline >= floors.size))
     if is_obstacle or not is_walkable[triangle_of(twin)] {
       (is_wall[edge], is_wall[twin]) = (true, true)
+      (is_on_wall[mesh.origin(edge)], is_on_wall[mesh.origin(twin)]) = (true, true)
       walls.push(mesh.segment(edge))
     }
   }
 
   wall_tree = BoxTree(walls.map(wall => wall.bounds()))
-  Ground { mesh, is_walkable, is_wall, walls, wall_tree }
+  Ground { mesh, is_walkable, is_wall, is_on_wall, walls, wall_tree }
 }
 
 // An obstacle that's only a point becomes the shortest possible line, so that it still blocks.
@@ -152,4 +156,41 @@ pub fn Ground.is_clear(self, leg: Segment, distance: Int) -> Bool {
 // Visits every wall that's within reach of a point, and some that are a little farther.
 pub fn Ground.each_wall_near(self, point: Point, reach: Int, visit: fn(Segment)) {
   @wall_tree.each_near(Segment { from: point, to: point }, reach, at => visit(@walls[at]))
+}
+
+// Returns false if every way between two triangles crosses a wall, or an edge between walls that's
+// shorter than `width`. True only means that there may be a way. This floods from both ends, so it
+// stops as soon as they meet or the smaller side is full.
+pub fn Ground.may_connect(self, first: Int, second: Int, width: Int) -> Bool {
+  if first == second { return true }
+
+  var flooded_by = List.filled(@is_walkable.size, u8(0))
+  var fronts = [Deque<Int>(), Deque<Int>()]
+  for end, triangle in [first, second] {
+    flooded_by[triangle] = u8(end + 1)
+    fronts[end].push_back(triangle)
+  }
+
+  loop {
+    for end in 0..2 {
+      triangle = fronts[end].pop_front() else return false
+      for edge in edges_of(triangle) {
+        beyond = triangle_of(@mesh.twin(edge))
+        if flooded_by[beyond] == end + 1 or @is_too_narrow(edge, width) { continue }
+        if flooded_by[beyond] != 0 { return true }
+        flooded_by[beyond] = u8(end + 1)
+        fronts[end].push_back(beyond)
+      }
+    }
+  }
+}
+
+fn Ground.is_too_narrow(self, edge: Int, width: Int) -> Bool {
+  if @is_wall[edge] { return true }
+
+  // Where floors meet, an edge may end in the open.
+  line = @mesh.segment(edge)
+  line.progress(line.to) < i128(width) * width
+    and @is_on_wall[@mesh.origin(edge)]
+    and @is_on_wall[@mesh.origin(next(edge))]
 }

@@ -84,3 +84,18 @@ test "a leg is clear if no part of it is too near a wall" {
   expect ground.is_clear(toward, 5) and not ground.is_clear(toward, 6)
   expect not ground.is_clear(Segment { ..toward, to: Point { x: 80, y: 40 } }, 1)
 }
+
+test "two rooms may connect only if the door between them is wide enough" {
+  // The door is made of two floors, whose short edges end in the open.
+  door = [rectangle(100, 40, 110, 50), rectangle(100, 50, 110, 60)]
+  ground = Ground([rectangle(0, 0, 100, 100), rectangle(110, 0, 210, 100)] + door, [])
+  left = ground.triangle_at(Point { x: 30, y: 50 }) else panic("off the ground")
+  right = ground.triangle_at(Point { x: 180, y: 50 }) else panic("off the ground")
+  expect ground.may_connect(left, right, 20)
+
+  walled =
+    Ground([rectangle(0, 0, 210, 100)], [rectangle(100, 0, 110, 40), rectangle(100, 60, 110, 100)])
+  near = walled.triangle_at(Point { x: 30, y: 50 }) else panic("off the ground")
+  far = walled.triangle_at(Point { x: 180, y: 50 }) else panic("off the ground")
+  expect walled.may_connect(near, far, 20) and not walled.may_connect(near, far, 21)
+}

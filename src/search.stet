@@ -70,6 +70,9 @@ pub fn find_bends(
 ) -> List<Bend>? {
   if body.can_walk(ground, start.point, goal.point) { return [] }
 
+  // The search would have to try every corner that it can reach before it gave up.
+  if not ground.may_connect(start.triangle, goal.triangle, 2 * body.clearance()) { return none }
+
   var search = Search {
     ground,
     corners,

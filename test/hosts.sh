@@ -12,3 +12,6 @@ compile() {
 
 compile tests
 dist/tests
+
+compile large_levels
+dist/large_levels

@@ -1,0 +1,139 @@
+// Runs large and hostile levels through the built library, and prints how long the calls take.
+#include <algorithm>
+#include <chrono>
+#include <cmath>
+#include <cstdio>
+#include <cstdlib>
+#include <random>
+
+#include "walkways.hpp"
+
+using namespace walkways;
+
+struct Plan {
+  const char *name;
+  double size;
+  std::vector<Outline> floors, obstacles;
+};
+
+static std::mt19937_64 dice(1);
+
+static double up_to(double limit) { return limit * static_cast<double>(dice() >> 11) * 0x1p-53; }
+
+static Outline box(double x, double y, double width, double height) {
+  return {{x, y}, {x + width, y}, {x + width, y + height}, {x, y + height}};
+}
+
+// Rooms that are 10 across. Most walls have a door, of any width up to 3.
+static Plan rooms(int side) {
+  Plan plan{"rooms", 10.0 * side, {box(0, 0, 10 * side, 10 * side)}, {}};
+  for (int i = 0; i < side * side; i++) {
+    const double x = i % side * 10, y = i / side * 10;
+    const double at = 1 + up_to(5), door = std::max(up_to(3.5) - 0.5, 0.0);
+    plan.obstacles.push_back(box(x, y, at, 0.5));
+    plan.obstacles.push_back(box(x + at + door, y, 10 - at - door, 0.5));
+    const double other_at = 1 + up_to(5), other_door = std::max(up_to(3.5) - 0.5, 0.0);
+    plan.obstacles.push_back(box(x, y, 0.5, other_at));
+    plan.obstacles.push_back(box(x, y + other_at + other_door, 0.5, 10 - other_at - other_door));
+  }
+  return plan;
+}
+
+// Long lines of sight, and many corners in line.
+static Plan pillars(int side) {
+  Plan plan{"pillars", 5.0 * side, {box(0, 0, 5 * side, 5 * side)}, {}};
+  for (int i = 0; i < side * side; i++) plan.obstacles.push_back(box(i % side * 5 + 2, i / side * 5 + 2, 1, 1));
+  return plan;
+}
+
+// A floor for each tile, with some missing.
+static Plan tiles(int side) {
+  Plan plan{"tiles", 2.0 * side, {}, {}};
+  for (int i = 0; i < side * side; i++) {
+    if (up_to(1) < 0.8) plan.floors.push_back(box(i % side * 2, i / side * 2, 2, 2));
+  }
+  return plan;
+}
+
+// One floor and one obstacle, which each cross themselves thousands of times.
+static Plan scribble(int corners) {
+  Plan plan{"scribble", 1000, {{}}, {{}}};
+  for (int i = 0; i < corners; i++) plan.floors[0].push_back({up_to(1000), up_to(1000)});
+  for (int i = 0; i < corners; i++) plan.obstacles[0].push_back({up_to(300), up_to(300)});
+  return plan;
+}
+
+// A round tower in a round yard, with all of their corners on two circles.
+static Plan tower(int corners) {
+  Plan plan{"tower", 100, {{}}, {{}}};
+  for (int i = 0; i < corners; i++) {
+    const double angle = 2 * M_PI * i / corners;
+    plan.floors[0].push_back({50 + 50 * std::cos(angle), 50 + 50 * std::sin(angle)});
+    plan.obstacles[0].push_back({50 + 20 * std::cos(angle), 50 + 20 * std::sin(angle)});
+  }
+  return plan;
+}
+
+template <typename Call>
+static double milliseconds(Call call) {
+  const auto start = std::chrono::steady_clock::now();
+  call();
+  return std::chrono::duration<double, std::milli>(std::chrono::steady_clock::now() - start).count();
+}
+
+static void expect(bool is_true, const char *what) {
+  if (is_true) return;
+  std::printf("FAILED: %s\n", what);
+  std::exit(1);
+}
+
+static void run(const Plan &plan) {
+  Result<Level> built{Status::aborted};
+  const double build = milliseconds([&] { built = Level::build(plan.floors, plan.obstacles); });
+  expect(bool(built), "the level is built");
+  Level &level = built.value;
+
+  // Each request is between two places where the character fits.
+  std::vector<double> times;
+  int routes = 0;
+  while (times.size() < 50) {
+    const Point start{up_to(plan.size), up_to(plan.size)}, goal{up_to(plan.size), up_to(plan.size)};
+    const double width = 0.2 + up_to(1.8);
+    Status status{};
+    const double time = milliseconds([&] { status = level.find_path(start, goal, width).status; });
+    if (status == Status::start_blocked || status == Status::goal_blocked) continue;
+    expect(status == Status::ok || status == Status::no_way, "a request is answered");
+    expect(level.find_path(goal, start, width).status == status, "the way back gets the same answer");
+    routes += status == Status::ok;
+    times.push_back(time);
+  }
+  std::sort(times.begin(), times.end());
+
+  const Outline across = box(-1, plan.size / 2, plan.size + 2, 0.1);
+  const double barricade = milliseconds([&] { expect(bool(level.raise_barricade(across)), "a barricade goes up"); });
+  int refusals = 0;
+  double refusal = 0;
+  while (refusals < 5) {
+    const Point start{up_to(plan.size), up_to(plan.size / 2)}, goal{up_to(plan.size), plan.size - up_to(plan.size / 2)};
+    Status status{};
+    refusal = std::max(refusal, milliseconds([&] { status = level.find_path(start, goal, 0.5).status; }));
+    expect(status != Status::ok && status != Status::aborted, "nobody gets past the barricade");
+    refusals += status == Status::no_way;
+  }
+
+  std::size_t corners = 0;
+  for (const Outline &outline : plan.floors) corners += outline.size();
+  for (const Outline &outline : plan.obstacles) corners += outline.size();
+  std::printf("%-9s %8zu %8.2f %10.2f %8.2f %8.2f %8.2f %7d\n", plan.name, corners, build, barricade,
+              times[times.size() / 2], times.back(), refusal, routes);
+}
+
+int main() {
+  std::puts("Times are in milliseconds. Each level gets 50 requests, and is then cut in two.");
+  std::puts("level      corners    build  barricade   median  slowest  cut off  routes");
+  for (int side : {8, 25, 80}) run(rooms(side));
+  for (int side : {16, 50}) run(pillars(side));
+  run(tiles(100));
+  run(scribble(400));
+  for (int corners : {100, 2000}) run(tower(corners));
+}
