@@ -45,6 +45,9 @@ type Candidate { estimate: F64, leg: Int }
 // backward.
 pub const angle_noise = 1e-9
 
+// Costs that differ by less than this, in ticks, are a tie.
+const cost_noise = 0.01
+
 type Search {
   ground: read Ground,
   corners: read Corners,
@@ -140,18 +143,18 @@ fn Search.offer(edit self, at: Int, cost_before: F64, previous: u32?) {
   @queue.push(Candidate { estimate: leg.cost + remaining, leg: at }, is_better)
 }
 
-// Says whether a leg's end can be reached more cheaply from an earlier arrival at its corner. That
-// may mean doubling back along the orbit. The search never does so, but a way that did could be
-// pulled tauter, so the leg still can't be part of the shortest one.
+// Says whether a leg's end can be reached as cheaply by going on around its corner from an earlier
+// arrival. Doubling back from one mustn't count. That arrival may have come through a gap that's a
+// few ticks too narrow, which can let one tangent through and not the one that's needed.
 fn Search.is_beaten(self, leg: Leg) -> Bool {
   :corner(corner, turn) = leg.to else return false
   visit = @visits[@visit_of[corner] else return false]
   angle = @angle_at(leg.to, leg.tangent)
   visit.arrivals.any(earlier => {
-    // A tie goes to the earlier arrival only if the search can really follow on from that.
-    is_onward = earlier.turn == turn and turn.sign * (angle - earlier.angle) >= -angle_noise / 100.0
-    margin = if is_onward { -0.01 } else { 10.0 * @body.slack() }
-    leg.cost >= earlier.cost + (angle - earlier.angle).abs() * @body.orbit() + margin
+    sweep = turn.sign * (angle - earlier.angle)
+    earlier.turn == turn
+      and sweep >= -angle_noise / 100.0
+      and earlier.cost + sweep * @body.orbit() <= leg.cost + cost_noise
       and visit.is_open(earlier.angle, angle)
   })
 }

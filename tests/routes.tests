@@ -169,3 +169,55 @@ test "routes respect just the barricades that are up" (seed: u64) {
   for (id, _) in standing { expect level.lower_barricade(id) }
   expect level.triangles() == bare.level().triangles()
 }
+
+// Scales outlines, repeats some of their corners, and moves each by up to `size`.
+fn smudged(
+  edit rng: Rng,
+  outlines: [List<Place>],
+  size: F64,
+  scale: F64 = 1.0,
+) -> List<List<Place>> {
+  outlines.map(outline => outline.flat_map(corner => {
+    List.filled_by(rng.between(1, 2), _ => corner.scale(scale) + any_place(edit rng, size))
+  }))
+}
+
+test "obstacles that miss each other by a hair are handled like any others" (seed: u64) {
+  check_smudged(seed, each(0.000_002, 0.000_015, 0.001))
+}
+
+test "a gap that's a hair too narrow doesn't hide the way around it" {
+  check_smudged(6511903010007596852, 0.000_015)
+}
+
+fn check_smudged(seed: u64, smudge: F64) {
+  var rng = random.new(seed)
+  neat = made_up(edit rng, :blocks, rng.below(20))
+  model = Model(neat.floors, smudged(edit rng, neat.obstacles, smudge))
+  (start, goal) = (model.roomy_place(edit rng), model.roomy_place(edit rng))
+  expect_agreement(model, model.level(), start, goal, rng.float())
+}
+
+// The model can't judge these, since they're welded or are only a few ticks across. But a route
+// that clipped a wall would panic.
+test "smudged and microscopic scribbles get an answer" (seed: u64) {
+  var rng = random.new(seed)
+  neat = made_up(edit rng, :scribbles, rng.below(12))
+  scale = each(0.000_001, 0.000_05, 0.001, 1.0, 50_000.0)
+  smudge = rng.choice([0.0, 0.000_003, 0.002]) else panic("no sizes")
+  level = Level(
+    smudged(edit rng, neat.floors, smudge, scale).map(floor => floor.map(point)),
+    smudged(edit rng, neat.obstacles, smudge, scale).map(obstacle => obstacle.map(point)),
+  )
+
+  for _ in 0..10 {
+    (start, goal) = (lattice_place(edit rng).scale(scale), any_place(edit rng, 12.0 * scale))
+    width = F64(rng.below(5)) * scale / 4.0
+    route = level.find_path(point(start), point(goal), width) catch :start_blocked | :goal_blocked
+        | :no_way {
+      continue
+    }
+
+    expect route.first() == point(start) and route.last() == point(goal)
+  }
+}
