@@ -15,3 +15,6 @@ dist/tests
 
 compile large_levels
 dist/large_levels
+
+compile demo
+dist/demo dist/routes.svg
