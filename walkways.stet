@@ -1,6 +1,5 @@
 // Turns a level's outlines into walkable ground, and finds routes that fit a character's width.
 
-import arrays
 import ./src/body { Body, min_radius }
 import ./src/clipping
 import ./src/corners { Corners }
@@ -148,11 +147,16 @@ fn Terrain.route(self, body: Body, start: grid.Point, goal: grid.Point) -> List<
 
 // Returns the walkable ground, for the engine to draw.
 export fn Level.triangles(self) -> List<Triangle> {
+  mesh = @terrain.ground.mesh
   var found = List<Triangle>()
   for triangle, is_walkable in @terrain.ground.is_walkable {
     if not is_walkable { continue }
-    [a, b, c] = arrays.map(edges_of(triangle), edge => in_units(@terrain.ground.mesh.start(edge)))
-    found.push(Triangle { a, b, c })
+    [a, b, c] = edges_of(triangle)
+    found.push(Triangle {
+      a: in_units(mesh.start(a)),
+      b: in_units(mesh.start(b)),
+      c: in_units(mesh.start(c)),
+    })
   }
 
   found
