@@ -51,46 +51,59 @@ pub fn Corners.new(ground: Ground) -> Corners {
   corners
 }
 
-// The part of an edge that the eye sees, which is between the rays through two points.
-type View { edge: Int, right: Point, left: Point }
+// A line of sight, through a point. It ends at the first corner on it, since a route to one that's
+// farther along can go by way of that. Otherwise, every pillar in a row would see all the others.
+type Ray { through: Point, has_ended: Bool }
 
-// Returns the corners that can be seen from a point in or on a walkable triangle, some of them
-// more than once. A line of sight may graze a wall.
+// The part of an edge that the eye sees, which is between two rays.
+type View { edge: Int, right: Ray, left: Ray }
+
+// Returns the corners that can be seen from a point in or on a walkable triangle, some of them more
+// than once. A line of sight may run along a wall.
 pub fn Corners.seen_from(self, ground: Ground, eye: Point, triangle: Int) -> List<Int> {
   mesh = ground.mesh
   var seen = List<Int>(), views = List<View>()
   for edge in edges_around(ground, eye, triangle) {
-    views.push(View { edge, right: mesh.start(edge), left: mesh.start(next(edge)) })
-    for end in [edge, next(edge)] {
-      if @at_vertex[mesh.origin(end)] is some(corner) { seen.push(corner) }
-    }
+    right = @look_at(ground, edge, edit seen)
+    left = @look_at(ground, next(edge), edit seen)
+    views.push(View { edge, right, left })
   }
 
   while views.pop() is some(widest) {
     var view = copy widest
     while not ground.is_wall[view.edge] {
       entry = mesh.twin(view.edge)
-      apex = mesh.start(previous(entry))
-      from_right = turn(eye, view.right, apex)
-      from_left = turn(eye, view.left, apex)
-      if from_right >= 0
-          and from_left <= 0
-          and @at_vertex[mesh.origin(previous(entry))] is some(corner) {
-        seen.push(corner)
-      }
-
+      apex = previous(entry)
+      from_right = turn(eye, view.right.through, mesh.start(apex))
+      from_left = turn(eye, view.left.through, mesh.start(apex))
       if from_right <= 0 {
-        view.edge = previous(entry)
+        if from_right == 0 and not view.right.has_ended {
+          view.right = @look_at(ground, apex, edit seen)
+        }
+
+        view.edge = apex
       } else if from_left >= 0 {
+        if from_left == 0 and not view.left.has_ended {
+          view.left = @look_at(ground, apex, edit seen)
+        }
+
         view.edge = next(entry)
       } else {
-        views.push(View { edge: previous(entry), right: apex, left: view.left })
-        view = View { edge: next(entry), right: view.right, left: apex }
+        middle = @look_at(ground, apex, edit seen)
+        views.push(View { edge: apex, right: middle, left: view.left })
+        view = View { edge: next(entry), right: view.right, left: middle }
       }
     }
   }
 
   seen
+}
+
+// Returns the ray through the start of an edge, and records the corner that's there, if any.
+fn Corners.look_at(self, ground: Ground, edge: Int, edit seen: List<Int>) -> Ray {
+  corner = @at_vertex[ground.mesh.origin(edge)]
+  if corner is some(index) { seen.push(index) }
+  Ray { through: ground.mesh.start(edge), has_ended: corner is not none }
 }
 
 // Returns the edges that face the eye, from the triangles that touch it. It may be on an edge or a

@@ -18,11 +18,22 @@ fn points_seen(ground: Ground, eye: Point) -> Set<Point> {
   Set.of(corners.seen_from(ground, eye, triangle).map(corner => corners.all[corner].point))
 }
 
-test "sight grazes a row of pillars, even from where four floors meet" {
+test "sight along a row of pillars ends at the first, even from where four floors meet" {
   floors = [(0, 0), (-20, 0), (0, -20), (-20, -20)].map(((x, y)) => rectangle(x, y, x + 20, y + 20))
   ground = Ground(floors, [rectangle(2, 0, 4, 2), rectangle(6, 0, 8, 2)])
-  expected = outline([(2, 2), (2, 0), (4, 0), (6, 0), (8, 0)])
+  expected = outline([(2, 2), (2, 0)])
   expect points_seen(ground, Point { x: each(0, -1), y: 0 }) == Set.of(expected)
+}
+
+test "sight runs along a wall that's made of several blocks" {
+  blocks = [rectangle(0, 0, 4, 2), rectangle(4, 0, 8, 2), rectangle(8, 0, 12, 2)]
+  ground = Ground([rectangle(-20, -20, 20, 20)], blocks)
+  corners = Corners(ground)
+  from =
+    corners.all.first_where(corner => corner.point == Point { x: 0, y: 0 }) else panic("no corner")
+  seen =
+    corners.seen_from(ground, from.point, from.triangle).map(corner => corners.all[corner].point)
+  expect Set.of(seen) == Set.of(outline([(12, 0), (0, 2)]))
 }
 
 test "a corner is seen unless a wall is in the way" (seed: u32) {

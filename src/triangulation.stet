@@ -57,18 +57,25 @@ pub fn Triangulation.side(self, edge: Int, point: Point) -> i128 {
 // The points must all be different. It's quickest if they're in spatial order.
 pub fn Triangulation.new(points: [Point]) -> Triangulation {
   var mesh = framed(points), triangle = outside + 1, pending = List<Int>()
-
-  // A thin sample goes in first, and then denser ones. In plain order, each point of a long row
-  // would flip most of the edges that the one before it had made.
-  for stride in [4096, 256, 16, 1] {
-    for vertex in 0..points.size by stride {
-      if stride < 4096 and vertex % (16 * stride) == 0 { continue }
-      triangle = mesh.locate(points[vertex], triangle)
-      mesh.insert(vertex, triangle, edit pending)
-    }
+  for vertex in coarse_to_fine(points.size) {
+    triangle = mesh.locate(points[vertex], triangle)
+    mesh.insert(vertex, triangle, edit pending)
   }
 
   mesh
+}
+
+// Returns the numbers below `count`: a thin sample first, and then denser ones. In plain order,
+// each of a long row of points or edges would flip most of what the one before it had made.
+fn coarse_to_fine(count: Int) -> List<Int> {
+  var order = List<Int>()
+  for stride in [4096, 256, 16, 1] {
+    for i in 0..count by stride {
+      if stride == 4096 or i % (16 * stride) != 0 { order.push(i) }
+    }
+  }
+
+  order
 }
 
 // Returns one empty triangle that surrounds the points.
@@ -108,7 +115,8 @@ pub fn Triangulation.locate(self, point: Point, from: Int = outside + 1) -> Int 
 // Makes each pair of vertices the ends of a fixed edge. No two of those may cross, and none may
 // pass through another vertex.
 pub fn Triangulation.constrain(edit self, pairs: [(Int, Int)]) {
-  for (from, to) in pairs {
+  for i in coarse_to_fine(pairs.size) {
+    (from, to) = pairs[i]
     if @find_edge(from, to) is none { @clear_way(from, to) }
     edge = @edge_between(from, to)
     @link(edge, @twin(edge), is_fixed: true)

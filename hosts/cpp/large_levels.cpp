@@ -74,6 +74,13 @@ static Plan tower(int corners) {
   return plan;
 }
 
+// Long fences, side by side, whose ends are in two rows.
+static Plan fences(int count) {
+  Plan plan{"fences", 100, {box(0, 0, 100, 100)}, {}};
+  for (int i = 0; i < count; i++) plan.obstacles.push_back({{3 + i * 0.01, 3}, {50 + i * 0.01, 90}});
+  return plan;
+}
+
 template <typename Call>
 static double milliseconds(Call call) {
   const auto start = std::chrono::steady_clock::now();
@@ -135,5 +142,6 @@ int main() {
   for (int side : {16, 50}) run(pillars(side));
   run(tiles(100));
   run(scribble(400));
+  run(fences(500));
   for (int corners : {100, 2000}) run(tower(corners));
 }
