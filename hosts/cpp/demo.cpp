@@ -61,7 +61,7 @@ static Level cave() {
           {{8, 19}, {21, 24}, {20.5, 25.6}, {7.5, 20.6}}, {{25, 24}, {40, 19}, {40.5, 20.6}, {25.5, 25.6}},
           {{10, 16}, {24, 17}, {38, 15.6}, {38, 16.2}, {24, 17.6}, {10, 16.6}},
       },
-      {blob(15, 6, 2, 0.3), blob(17, 7.5, 1.6, 0.3), {{34, 4.5}, {38, 8.5}, {38, 4.5}, {34, 8.5}}, blob(23, 24, 1.6, 0.2)}));
+      {blob(14, 6, 2, 0.3), blob(16, 7.5, 1.6, 0.3), {{34, 4.5}, {38, 8.5}, {38, 4.5}, {34, 8.5}}, blob(23, 24, 1.6, 0.2)}));
 }
 
 static void put_points(std::FILE *svg, const char *element, const std::vector<Point> &points) {
