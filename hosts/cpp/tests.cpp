@@ -79,11 +79,44 @@ static void threads_share_a_level() {
   for (std::thread &thread : threads) thread.join();
 }
 
+// If this is negative, there's no limit.
+static long allocations_left = -1;
+
+static bool may_allocate() { return allocations_left < 0 || (allocations_left > 0 && allocations_left--); }
+
+static const walkways_Allocator rationed_allocator = {
+    [](std::size_t size) { return may_allocate() ? std::malloc(size) : nullptr; },
+    [](std::size_t size) { return may_allocate() ? std::calloc(size, 1) : nullptr; },
+    [](void *block, std::size_t size) { return may_allocate() ? std::realloc(block, size) : nullptr; },
+    std::free,
+};
+
+// Memory runs out at each allocation in turn, until there's enough for both calls.
+static void running_out_of_memory_is_survived() {
+  for (long ration = 0;; ration++) {
+    Level level = two_rooms();
+    allocations_left = ration;
+    const Status found = level.find_path({1, 1}, {10, 1}, 1).status;
+    allocations_left = -1;
+    EXPECT(found == Status::ok || (found == Status::aborted && level.find_path({1, 1}, {10, 1}, 1)));
+
+    allocations_left = ration;
+    const Status raised = level.raise_barricade(rectangle(2, 2, 3, 3)).status;
+    allocations_left = -1;
+    EXPECT(raised == Status::ok || (raised == Status::aborted && level.triangles().status == Status::aborted));
+
+    if (ration == 0) EXPECT(found == Status::aborted && raised == Status::aborted);
+    if (found == Status::ok && raised == Status::ok) return;
+  }
+}
+
 int main() {
+  walkways_use_allocator(&rationed_allocator);
   a_level_is_built_and_can_be_moved();
   a_bad_outline_is_named();
   a_path_or_a_reason_comes_back();
   a_barricade_goes_up_and_comes_down();
   threads_share_a_level();
+  running_out_of_memory_is_survived();
   std::puts("The C++ tests passed.");
 }
