@@ -188,8 +188,9 @@ proof fn far_at(
   leg_to = x * leg.to.x + y * leg.to.y
   wall_from = x * wall.from.x + y * wall.from.y
   wall_to = x * wall.to.x + y * wall.to.y
-  prove x * dx + y * dy == between(leg_from, leg_to, s, n) - between(wall_from, wall_to, t, n)
 
+  // A point partway along a segment casts its shadow as far along the segment's shadow.
+  prove x * dx + y * dy == between(leg_from, leg_to, s, n) - between(wall_from, wall_to, t, n)
   gap_between(leg_from, leg_to, wall_from, wall_to, distance * length, n, s, t)
   shadow_is_shorter(x, y, length, dx, dy, distance * n)
 }
@@ -198,10 +199,6 @@ proof fn far_at(
 proof fn gap_between(a: Int, b: Int, c: Int, d: Int, gap: Int, n: Int, s: Int, t: Int) {
   require 0 <= s <= n, 0 <= t <= n, min(a, b) - max(c, d) >= gap
   claim between(a, b, s, n) - between(c, d, t, n) >= gap * n
-
-  low = min(a, b)
-  prove a * (n - s) >= low * (n - s) and b * s >= low * s
-  prove c * (n - t) <= (low - gap) * (n - t) and d * t <= (low - gap) * t
 }
 
 // This is the Cauchy-Schwarz inequality.
@@ -215,17 +212,15 @@ proof fn shadow_is_shorter(x: Int, y: Int, length: Int, dx: Int, dy: Int, least:
   along = x * dx + y * dy
   across = x * dy - y * dx
   squared = dx * dx + dy * dy
+
+  // This is Pythagoras, measured along the axis and across it.
   prove along * along + across * across == (x * x + y * y) * squared
   prove across * across >= 0 and squared >= 0
   prove (x * x + y * y) * squared <= (length * length) * squared
   squares_keep_order(least * length, along)
-  prove (length * length) * squared >= (length * length) * (least * least)
 }
 
 proof fn squares_keep_order(small: Int, large: Int) {
   require 0 <= small <= large
   claim small * small <= large * large
-
-  prove small * small <= small * large
-  prove small * large <= large * large
 }
