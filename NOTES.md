@@ -12,3 +12,12 @@
 4. Sloppy outlines, which touch, overlap or cross themselves, never crash the game.
 5. A barricade blocks the way from when it goes up until it comes down, and then the level is as if it had never been there.
 6. A call that's refused changes nothing.
+
+## Other rules
+- An outline that crosses itself covers everything that it winds around, in either direction.
+- An outline with no corners is ignored, and so is a floor with no area.
+- Obstacles and barricades may reach beyond the floor, and barricades may overlap each other.
+- A character that's narrower than 0.0001 counts as that wide, so even one of no width can't slip between obstacles that touch.
+- If both ends of a request are blocked, the start is the one that's reported.
+- A route always has at least two waypoints, even if the start is the goal.
+- A route turns by about 22.5 degrees at most at each waypoint.

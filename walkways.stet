@@ -3,11 +3,11 @@
 import ./src/body { Body, min_radius }
 import ./src/clipping
 import ./src/corners { Corners }
-import ./src/search { find_bends }
-import ./src/waypoints { trace_route }
 import ./src/grid { max_ticks, ticks_per_unit }
 import ./src/ground { Ground, Outline }
+import ./src/search { find_bends }
 import ./src/triangulation { edges_of }
+import ./src/waypoints { trace_route }
 import ./src/weld { weld }
 
 // A position on the ground, in the engine's own units. It's rounded to a millionth of a unit.
@@ -82,8 +82,8 @@ export fn Level.new(floors: [List<Point>], obstacles: [List<Point>]) -> Level fa
   Level { floors: welded, obstacles: obstacle_outlines, terrain }
 }
 
-// Adds an obstacle until it's lowered, and returns its id. Routes that were found
-// earlier may now be blocked, so ask for them again.
+// Adds an obstacle until it's lowered, and returns its id. Routes that were found earlier may now
+// be blocked, so ask for them again.
 export fn Level.raise_barricade(edit self, corners: [Point]) -> Int fails BadBarricade {
   claim fails == corners.any(corner => on_grid(corner) is none)
   claim if fails { identical(self, old self) }
