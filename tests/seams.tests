@@ -1,0 +1,72 @@
+// Sends characters over the seams between floors.
+
+import math { tau }
+import random { Rng }
+import vectors { vec2 }
+import ../walkways { Level, Point }
+import ./model { Place }
+
+fn point(place: Place) -> Point { Point { x: place.x, y: place.y } }
+
+fn level_of(floors: [List<Place>]) -> Level { Level(floors.map(floor => floor.map(point)), []) }
+
+fn rectangle(left: F64, bottom: F64, right: F64, top: F64) -> List<Place> {
+  [vec2(left, bottom), vec2(right, bottom), vec2(right, top), vec2(left, top)]
+}
+
+// Paves a hall of 12 by 8 with rows of tiles. Their lengths differ, so that some of their corners
+// meet other corners, and some meet the middle of a side.
+fn paving(edit rng: Rng) -> List<List<Place>> {
+  var tiles = List<List<Place>>()
+  for bottom in 0..8 by 2 {
+    var left = 0
+    while left < 12 {
+      right = min(left + rng.between(1, 4), 12)
+      tile = rectangle(F64(left), F64(bottom), F64(right), F64(bottom + 2))
+      tiles.push(if rng.chance(0.5) { tile } else { tile.reversed() })
+      left = right
+    }
+  }
+
+  rng.shuffle(edit tiles)
+  tiles
+}
+
+// Where a hall is put in the world.
+type Placement { origin: Place, along: Place }
+
+fn Placement.new(edit rng: Rng, reach: F64) -> Placement {
+  angle = rng.float() * tau
+  Placement {
+    origin: vec2(rng.float() - 0.5, rng.float() - 0.5).scale(2.0 * reach),
+    along: vec2(angle.cos(), angle.sin()),
+  }
+}
+
+fn Placement.of(self, place: Place) -> Place {
+  @origin + @along.scale(place.x) + vec2(-@along.y, @along.x).scale(place.y)
+}
+
+fn in_32_bits(place: Place) -> Place { vec2(F64(F32(place.x)), F64(F32(place.y))) }
+
+// A character that all but fills the hall sweeps over every seam, so any crack would stop it.
+fn expect_open_hall(tiles: [List<Place>], hall: Placement) {
+  level = level_of(tiles)
+  (start, goal) = (point(hall.of(vec2(4.0, 4.0))), point(hall.of(vec2(8.0, 4.0))))
+  expect level.find_path(start, goal, 7.99) == [start, goal]
+  expect level.find_path(start, goal, 8.01) fails :start_blocked
+
+  for (from, to) in [(vec2(0.1, 0.1), vec2(11.9, 7.9)), (vec2(0.1, 7.9), vec2(11.9, 0.1))] {
+    ends = [from, to].map(end => point(hall.of(end)))
+    expect level.find_path(ends[0], ends[1], 0.1) == ends
+  }
+}
+
+test "slanted tiles that were kept in 32-bit floats are one floor" (seed: u64) {
+  var rng = random.new(seed)
+  hall = Placement(edit rng, each(10.0, 500.0, 8000.0))
+  expect_open_hall(
+    paving(edit rng).map(tile => tile.map(corner => in_32_bits(hall.of(corner)))),
+    hall,
+  )
+}
