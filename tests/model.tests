@@ -75,9 +75,20 @@ fn closest_places(a: Wall, b: Wall) -> (Place, Place) {
   pairs.min_by(((p, q)) => (p - q).length()) else panic("nothing was tried")
 }
 
+pub fn Model.is_ground(self, place: Place) -> Bool {
+  covers(@floors, place) and not covers(@obstacles, place)
+}
+
+// This counts every side, even a seam between floors.
+pub fn Model.distance_to_outlines(self, place: Place) -> F64 {
+  distances = (@floors + @obstacles).flat_map(sides_of)
+    .map(side => (side.at(side.fraction_at(place)) - place).length())
+  distances.min() else F64.infinity()
+}
+
 // Returns how near a straight walk comes to a wall, or 0 if it starts off the ground.
 pub fn Model.clearance(self, from: Place, to: Place) -> F64 {
-  if not covers(@floors, from) or covers(@obstacles, from) { return 0.0 }
+  if not @is_ground(from) { return 0.0 }
 
   var least = F64.infinity()
   for wall in @walls {

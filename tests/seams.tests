@@ -1,10 +1,11 @@
-// Sends characters over the seams between floors.
+// Sends characters over the seams between floors. The distances here are README.md's, written out
+// so that they don't follow a change to the library's constants.
 
 import math { tau }
 import random { Rng }
 import vectors { vec2 }
 import ../walkways { Level, Point }
-import ./model { Place }
+import ./model { Model, Place }
 
 fn point(place: Place) -> Point { Point { x: place.x, y: place.y } }
 
@@ -69,4 +70,61 @@ test "slanted tiles that were kept in 32-bit floats are one floor" (seed: u64) {
     paving(edit rng).map(tile => tile.map(corner => in_32_bits(hall.of(corner)))),
     hall,
   )
+}
+
+test "a crack of 0.001 is closed, and one that's any wider is a wall" {
+  // The porch's corners meet either the hall's corners or the middle of its side.
+  (bottom, top) = each((0.0, 4.0), (1.0, 3.0))
+  hall = rectangle(0.0, 0.0, 4.0, 4.0)
+  (start, goal) = (Point { x: 2.0, y: 2.0 }, Point { x: 6.0, y: 2.0 })
+  expect level_of([hall, rectangle(4.001, bottom, 8.0, top)]).find_path(start, goal, 1.0)
+    == [start, goal]
+  expect level_of([hall, rectangle(4.001_001, bottom, 8.0, top)])
+    .find_path(start, goal, 0.0) fails :no_way
+}
+
+fn Level.has_ground_at(self, place: Place) -> Bool {
+  _ = @find_path(point(place), point(place), 0.0) catch :start_blocked { return false }
+  true
+}
+
+test "a row of close corners doesn't drag a floor's edge along" {
+  // Each spike's tip is 0.0009 farther into the hall than the last.
+  spikes = List.filled_by(6, i => {
+    tip = vec2(2.0, 0.000_9 * F64(i + 1))
+    [vec2(0.0, 0.0), vec2(-0.1, 1.0), vec2(0.1, 1.0)].map(offset => tip + offset)
+  })
+
+  hall: List<Place> = [
+    vec2(2.0, 0.0),
+    vec2(4.0, 0.0),
+    vec2(4.0, 4.0),
+    vec2(0.0, 4.0),
+    vec2(0.0, 0.0),
+  ]
+  level = level_of(each([hall] + spikes, spikes.reversed() + [hall]))
+  for step in 1..40 {
+    expect level.has_ground_at(vec2(F64(step) / 10.0, 0.002_1))
+    expect not level.has_ground_at(vec2(F64(step) / 10.0, -0.002))
+  }
+}
+
+test "welding moves no floor's edge by more than 0.002" (seed: u64) {
+  // These floors are so small that most of their corners are welded to something.
+  var rng = random.new(seed)
+  size = each(0.01, 0.03)
+  floors = List.filled_by(rng.between(1, 6), _ => {
+    List.filled_by(rng.between(3, 6), _ => vec2(rng.float(), rng.float()).scale(size))
+  })
+
+  (level, model) = (level_of(floors), Model(floors, []))
+  for _ in 0..300 {
+    place =
+      vec2(rng.float() - 0.5, rng.float() - 0.5).scale(size + 0.006) + vec2(size, size).scale(0.5)
+
+    // Even the narrowest character needs another 0.00005 to stand in.
+    if model.distance_to_outlines(place) > 0.002_05 {
+      expect level.has_ground_at(place) == model.is_ground(place)
+    }
+  }
 }
