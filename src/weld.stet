@@ -2,49 +2,121 @@
 // any slanted seam, and to a character, a crack of any size is a wall.
 
 import ./box_tree { BoxTree }
-import ./grid { Point, Segment, sides, ticks_per_unit }
+import ./grid { Point, Segment, sides, ticks_per_unit, turn }
 
 // This is more than the error in an engine's 32-bit floats, within thousands of units of the
 // origin.
 pub const weld_distance = ticks_per_unit / 1000
 
+// Each side of a crack may move by twice the weld distance, so a crack can open to this.
+const widest_crack = 5 * weld_distance
+
 // Merges corners that nearly meet, and then bends each side through the corners that it nearly
-// touches. The two sides of a seam then go through the same points.
+// touches. The two sides of a seam then go through the same points. The floors come back in the
+// same order, followed by any patches.
 pub fn weld(floors: [List<Point>]) -> List<List<Point>> {
-  merged = merge_corners(floors)
-  corners = Set.of(merged.flat_map(floor => floor)).keys()
-  tree = BoxTree(corners.map(corner => corner.bounds()))
+  given = CornerTree(floors)
+  moved_to = merge_corners(given)
+  merged = CornerTree(floors.map(floor => floor.map(corner => moved_to[corner])))
 
-  merged.map(floor => sides(floor).flat_map(side => {
-    var stops: List<Point> = [side.from]
-    tree.each_near(side, weld_distance, at => {
-      is_beside = 0 < side.progress(corners[at]) < side.progress(side.to)
-      if is_beside and side.distance_to(corners[at].vector()) <= F64(weld_distance) {
-        stops.push(corners[at])
-      }
-    })
+  var welded = List<List<Point>>(), bent_sides = List<BentSide>(), near_misses = Set<Point>()
+  for floor in floors {
+    var outline = List<Point>()
+    for side in sides(floor) {
+      moved = Segment { from: moved_to[side.from], to: moved_to[side.to] }
+      stops = bend(moved, merged, edit near_misses)
+      outline.extend(stops[..stops.size - 1])
+      bent_sides.push(BentSide { given: side, stops })
+    }
 
-    stops.sort_with((a, b) => side.progress(a) < side.progress(b))
-    stops
-  }))
+    welded.push(outline)
+  }
+
+  // Where corners are about the weld distance apart, some are joined and others aren't, which can
+  // leave a crack or even open one. Only those places are patched, since patches slow down both
+  // building and searching.
+  for side in bent_sides {
+    if side.stops.any(stop => near_misses.has(stop))
+        and side.patch(given, moved_to) is some(patch) {
+      welded.push(patch)
+    }
+  }
+
+  welded
 }
 
-// A corner that others have moved to stays where it is, so a row of close corners can't creep.
-fn merge_corners(floors: [List<Point>]) -> List<List<Point>> {
-  corners = Set.of(floors.flat_map(floor => floor)).keys()
-  tree = BoxTree(corners.map(corner => corner.bounds()))
+// The corners of some floors, each of them once.
+type CornerTree { corners: List<Point>, tree: BoxTree }
 
+fn CornerTree.new(floors: [List<Point>]) -> CornerTree {
+  corners = Set.of(floors.flat_map(floor => floor)).keys()
+  CornerTree { tree: BoxTree(corners.map(corner => corner.bounds())), corners }
+}
+
+fn CornerTree.each_within(self, reach: Int, side: Segment, visit: fn(Point)) {
+  @tree.each_near(side, reach, at => {
+    if is_within(reach, side, @corners[at]) { visit(@corners[at]) }
+  })
+}
+
+fn is_within(reach: Int, side: Segment, corner: Point) -> Bool {
+  side.distance_to(corner.vector()) <= F64(reach)
+}
+
+// Returns where each corner goes. A corner that others have moved to stays where it is, so a row of
+// close corners can't creep.
+fn merge_corners(given: CornerTree) -> Map<Point, Point> {
   var moved_to = Map<Point, Point>()
-  for corner in corners {
+  for corner in given.corners {
     if moved_to.has(corner) { continue }
-    tree.each_near(Segment { from: corner, to: corner }, weld_distance, at => {
-      if (corners[at].vector() - corner.vector()).length() <= F64(weld_distance) {
-        _ = moved_to.get_or_insert(corners[at], corner)
-      }
+    given.each_within(weld_distance, Segment { from: corner, to: corner }, other => {
+      _ = moved_to.get_or_insert(other, corner)
     })
   }
 
-  floors.map(
-    floor => floor.map(corner => moved_to.get(corner) else panic("a corner wasn't visited"))
-  )
+  moved_to
+}
+
+// Returns the points that a side goes through, from its start to its end. If it passes close by a
+// corner that isn't one of those, that corner and the side's ends are added to the near misses.
+fn bend(side: Segment, merged: CornerTree, edit near_misses: Set<Point>) -> List<Point> {
+  var stops: List<Point> = [side.from]
+  if side.from == side.to { return stops }
+
+  merged.each_within(widest_crack, side, corner => {
+    is_beside = 0 < side.progress(corner) < side.progress(side.to)
+    if is_beside and is_within(weld_distance, side, corner) {
+      stops.push(corner)
+    } else if corner != side.from and corner != side.to {
+      near_misses.extend([corner, side.from, side.to])
+    }
+  })
+
+  stops.sort_with((a, b) => side.progress(a) < side.progress(b))
+  stops.push(side.to)
+  stops
+}
+
+type BentSide { given: Segment, stops: List<Point> }
+
+// Returns a sliver of floor between the side and every corner that it nearly touched as it was
+// given, wherever that corner has gone since. Returns none if that has no area.
+fn BentSide.patch(self, given: CornerTree, moved_to: Map<Point, Point>) -> List<Point>? {
+  var points = copy @stops
+  given.each_within(weld_distance, @given, corner => points.push(moved_to[corner]))
+  points.sort_by(point => (point.x, point.y))
+  hull = half_hull(points) + half_hull(points.reversed())
+  if hull.size >= 3 { hull } else { none }
+}
+
+// Returns one side of the convex hull of some sorted points, without its last corner.
+fn half_hull(points: [Point]) -> List<Point> {
+  var chain = List<Point>()
+  for point in points {
+    while chain is [.., before, last] and turn(before, last, point) <= 0 { _ = chain.pop() }
+    chain.push(point)
+  }
+
+  _ = chain.pop()
+  chain
 }

@@ -72,6 +72,53 @@ test "slanted tiles that were kept in 32-bit floats are one floor" (seed: u64) {
   )
 }
 
+// Moves each corner outward in both directions, by amounts from `least` to `most`.
+fn grown(edit rng: Rng, tile: [Place], least: F64, most: F64) -> List<Place> {
+  middle = tile[0].mix(tile[2], 0.5)
+  tile.map(corner => {
+    [x, y] = [least + (most - least) * rng.float(), least + (most - least) * rng.float()]
+    corner + vec2(x.copysign(corner.x - middle.x), y.copysign(corner.y - middle.y))
+  })
+}
+
+fn check_grown(seed: u64, least: F64, most: F64) {
+  var rng = random.new(seed)
+  hall = Placement(edit rng, 10.0)
+  tiles = paving(edit rng).map(tile => grown(edit rng, tile, least, most))
+  expect_open_hall(tiles.map(tile => tile.map(corner => hall.of(corner))), hall)
+}
+
+test "tiles that overlap, or miss each other by less than 0.001, are one floor" (seed: u64) {
+  check_grown(seed, each(-0.000_49, 0.000_01), each(0.000_02, 0.000_5, 0.001, 0.002))
+}
+
+test "so are triangles, whose sides meet at sharp angles" (seed: u64) {
+  var rng = random.new(seed), triangles = List<List<Place>>()
+  hall = Placement(edit rng, 10.0)
+  overlap = each(0.0, 0.001, 0.003)
+  for tile in paving(edit rng) {
+    for triangle in [[tile[0], tile[1], tile[2]], [tile[2], tile[3], tile[0]]] {
+      middle = (triangle[0] + triangle[1] + triangle[2]).scale(1.0 / 3.0)
+      triangles.push(triangle.map(corner => {
+        outward = (corner - middle).normalize_or_zero()
+        hall.of(corner + outward.scale(rng.float() * (overlap + 0.000_49) - 0.000_49))
+      }))
+    }
+  }
+
+  expect_open_hall(triangles, hall)
+}
+
+test "welding doesn't open a crack between tiles that overlap" {
+  check_grown(13919192201689112431, 0.000_01, 0.001)
+}
+
+test "a corner is joined to a side that it nearly touches, though that side is welded away from it" {
+  ledge = rectangle(-1.0, 0.000_9, 0.0, 1.0)
+  level = level_of([ledge, rectangle(0.0, 0.0, 10.0, 4.0), rectangle(1.0, -3.0, 4.0, -0.000_9)])
+  expect level.find_path(Point { x: 2.5, y: 2.0 }, Point { x: 2.5, y: -1.5 }, 2.9) succeeds
+}
+
 test "a crack of 0.001 is closed, and one that's any wider is a wall" {
   // The porch's corners meet either the hall's corners or the middle of its side.
   (bottom, top) = each((0.0, 4.0), (1.0, 3.0))
