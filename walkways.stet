@@ -116,22 +116,73 @@ export fn Level.lower_barricade(edit self, id: Int) -> Bool {
 // is the start, its last is the goal, and the character's center goes straight from each to the
 // next. A width under 0.0001 counts as that.
 export fn Level.find_path(self, start: Point, goal: Point, width: F64) -> List<Point> fails NoPath {
+  // A request is only called bad if it is.
+  spec has_bad_position = on_grid(start) is none or on_grid(goal) is none
+  claim (fails NoPath.bad_position) == has_bad_position
+  claim (fails NoPath.bad_width)
+    == (not has_bad_position and not (width.is_finite() and width >= 0.0))
+
+  claim if succeeds {
+    result.size >= 2 and identical(result[0], start) and identical(result[result.size - 1], goal)
+  }
+
+  // Nothing is so large that `millionths` would clamp it, so the claims below only round.
+  claim if succeeds {
+    width <= 4e6 and every waypoint in result { is_in_reach(waypoint) }
+  }
+
+  claim if succeeds {
+    clipping.never_clips(result.map(nearest), @terrain.ground.walls, room_for(width))
+  }
+
   from = on_grid(start) else fail NoPath.bad_position
   to = on_grid(goal) else fail NoPath.bad_position
   if not width.is_finite() or width < 0.0 { fail NoPath.bad_width }
 
   // A character that's wider than the whole grid fits nowhere.
-  radius =
-    (width * F64(ticks_per_unit) / 2.0).round().to_int(0, max_ticks) else fail NoPath.start_blocked
-  var route = @terrain.route(Body { radius: max(radius, min_radius) }, from, to).map(in_units)
+  if width > F64(2 * max_coordinate) { fail NoPath.start_blocked }
+  radius = (width / 2.0 * F64(ticks_per_unit)).round().to_int() else panic("a width isn't finite")
+  route = @terrain.route(Body { radius: max(radius, min_radius) }, from, to)
+  var waypoints = route.map(in_units)
 
   // The engine gets its own points back, so that it can compare them.
-  route[0] = start
-  route[route.size - 1] = goal
-  route
+  waypoints[0] = start
+  waypoints[waypoints.size - 1] = goal
+  prove every i in 0..route.size { nearest(waypoints[i]) == route[i] }
+  prove waypoints.map(nearest) == route
+  waypoints
 }
 
 fn Terrain.route(self, body: Body, start: grid.Point, goal: grid.Point) -> List<grid.Point> {
+  claim if succeeds {
+    result.size >= 2 and result[0] == start and result[result.size - 1] == goal
+  }
+
+  claim if succeeds {
+    clipping.never_clips(result, @ground.walls, body.radius - 15)
+  }
+
+  var route = @route_between_spots(body, start, goal)
+  spec found = route
+  route[0] = start
+  route[route.size - 1] = goal
+  proof clipping.nudged_route(found, route, @ground.walls, body.radius - 10)
+  route
+}
+
+// The route's ends are the spots beside the start and the goal at which the body fits.
+fn Terrain.route_between_spots(
+  self,
+  body: Body,
+  start: grid.Point,
+  goal: grid.Point,
+) -> List<grid.Point> {
+  claim if succeeds {
+    result.size >= 2
+      and clipping.is_beside(result[0], start)
+      and clipping.is_beside(result[result.size - 1], goal)
+  }
+
   // The 10 ticks allow for rounding, and are a hundred-thousandth of a unit.
   claim if succeeds {
     clipping.never_clips(result, @ground.walls, body.radius - 10)
@@ -171,11 +222,33 @@ fn outline_on_grid(corners: [Point]) -> Outline? {
 }
 
 fn on_grid(point: Point) -> grid.Point? {
+  claim if point.x.abs() <= 1e6 and point.y.abs() <= 1e6 { result is not none }
+  claim if result is some(found) { is_in_reach(point) and found == nearest(point) }
+
   x = try (point.x * F64(ticks_per_unit)).round().to_int(-max_ticks, max_ticks)
   y = try (point.y * F64(ticks_per_unit)).round().to_int(-max_ticks, max_ticks)
   grid.Point { x, y }
 }
 
 fn in_units(point: grid.Point) -> Point {
+  claim is_in_reach(result) and nearest(result) == point
+
   Point { x: F64(point.x) / F64(ticks_per_unit), y: F64(point.y) / F64(ticks_per_unit) }
 }
+
+// The claims measure in millionths of a unit. They have README.md's numbers written out, so that a
+// change to one of the code's constants can't change what's promised.
+spec fn millionths(units: F64) -> grid.Coordinate {
+  claim if units.abs() <= 4e6 { (F64(result) - units * 1e6).abs() <= 0.501 }
+
+  (units * 1e6).round().to_int_clamped(-4_000_000_000_000, 4_000_000_000_000)
+}
+
+spec fn is_in_reach(point: Point) -> Bool { point.x.abs() <= 4e6 and point.y.abs() <= 4e6 }
+
+spec fn nearest(point: Point) -> grid.Point {
+  grid.Point { x: millionths(point.x), y: millionths(point.y) }
+}
+
+// Half the width, which counts as at least 0.0001, less 0.000015 for rounding.
+spec fn room_for(width: F64) -> Int { max(millionths(width / 2.0), 50) - 15 }

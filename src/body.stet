@@ -3,6 +3,7 @@
 // Rounding to the grid moves walls and waypoints by a tick or two. The margins here are chosen so
 // that this neither makes a route cut a corner nor closes a door that fits the character exactly.
 
+import ./clipping
 import ./corners { Corner }
 import ./grid { Point, Segment, Vector, max_ticks, nearest_point }
 import ./ground { Ground }
@@ -36,6 +37,8 @@ const nudges = [(0, 0), (3, 0), (0, 3), (-3, 0), (0, -3), (2, 2), (-2, 2), (-2, 
 // Returns a spot at the point or within 3 ticks of it. A chase asks again from partway along its
 // last route, and rounding may put that just too near a wall.
 pub fn Body.spot_at(self, ground: Ground, wanted: Point) -> Spot? {
+  claim if result is some(spot) { clipping.is_beside(spot.point, wanted) }
+
   for (dx, dy) in nudges {
     point = Point { x: wanted.x + dx, y: wanted.y + dy }
     if @can_walk(ground, point, point) {

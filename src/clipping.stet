@@ -32,6 +32,8 @@ pub spec fn never_clips(route: [Point], walls: [Segment], distance: Int) -> Bool
   }
 }
 
+pub spec fn is_beside(a: Point, b: Point) -> Bool { -3 <= a.x - b.x <= 3 and -3 <= a.y - b.y <= 3 }
+
 // If this returns false, some leg is within a tick of being too near a wall, or nearer.
 pub fn is_safe(route: [Point], walls: [Segment], distance: Distance) -> Bool {
   claim if result { never_clips(route, walls, distance) }
@@ -223,4 +225,78 @@ proof fn shadow_is_shorter(x: Int, y: Int, length: Int, dx: Int, dy: Int, least:
 proof fn squares_keep_order(small: Int, large: Int) {
   require 0 <= small <= large
   claim small * small <= large * large
+}
+
+// Moving each waypoint by up to 3 ticks in x and in y brings the route at most 5 ticks nearer.
+pub proof fn nudged_route(route: [Point], nudged: [Point], walls: [Segment], distance: Int) {
+  require distance >= 5, never_clips(route, walls, distance)
+  require nudged.size == route.size, every i in 0..route.size { is_beside(route[i], nudged[i]) }
+  claim never_clips(nudged, walls, distance - 5)
+
+  prove every i in 1..route.size, wall in walls {
+    stays_away(Segment { from: nudged[i - 1], to: nudged[i] }, wall, distance - 5)
+  } by {
+    nudged_leg(
+      Segment { from: route[i - 1], to: route[i] },
+      Segment { from: nudged[i - 1], to: nudged[i] },
+      wall,
+      distance,
+    )
+  }
+}
+
+proof fn nudged_leg(leg: Segment, nudged: Segment, wall: Segment, distance: Int) {
+  require distance >= 5, stays_away(leg, wall, distance)
+  require is_beside(leg.from, nudged.from), is_beside(leg.to, nudged.to)
+  claim stays_away(nudged, wall, distance - 5)
+
+  prove every n: Int, s: Int, t: Int {
+    if 0 <= s <= n and 0 <= t <= n { is_far_at(nudged, wall, distance - 5, n, s, t) }
+  } by {
+    prove is_far_at(leg, wall, distance, n, s, t)
+    nudged_at(leg, nudged, wall, distance, n, s, t)
+  }
+}
+
+proof fn nudged_at(
+  leg: Segment,
+  nudged: Segment,
+  wall: Segment,
+  distance: Int,
+  n: Int,
+  s: Int,
+  t: Int,
+) {
+  require distance >= 5, 0 <= s <= n, is_far_at(leg, wall, distance, n, s, t)
+  require is_beside(leg.from, nudged.from), is_beside(leg.to, nudged.to)
+  claim is_far_at(nudged, wall, distance - 5, n, s, t)
+
+  dx = between(nudged.from.x, nudged.to.x, s, n) - between(wall.from.x, wall.to.x, t, n)
+  dy = between(nudged.from.y, nudged.to.y, s, n) - between(wall.from.y, wall.to.y, t, n)
+  back_x = between(leg.from.x, leg.to.x, s, n) - between(nudged.from.x, nudged.to.x, s, n)
+  back_y = between(leg.from.y, leg.to.y, s, n) - between(nudged.from.y, nudged.to.y, s, n)
+  moves_little(leg.from.x, leg.to.x, nudged.from.x, nudged.to.x, n, s)
+  moves_little(leg.from.y, leg.to.y, nudged.from.y, nudged.to.y, n, s)
+  triangle_inequality(dx, dy, (distance - 5) * n, back_x, back_y, 5 * n)
+}
+
+proof fn moves_little(a: Int, b: Int, c: Int, d: Int, n: Int, s: Int) {
+  require 0 <= s <= n, -3 <= a - c <= 3, -3 <= b - d <= 3
+
+  spec move = between(a, b, s, n) - between(c, d, s, n)
+  claim move * move <= 9 * n * n
+
+  prove -3 * n <= move <= 3 * n
+  squares_keep_order(move.abs(), 3 * n)
+}
+
+// If (x, y) is shorter than a, and (u, v) is no longer than b, their sum is shorter than a + b.
+proof fn triangle_inequality(x: Int, y: Int, a: Int, u: Int, v: Int, b: Int) {
+  require a >= 0, b >= 0, u * u + v * v <= b * b
+  claim if x * x + y * y < a * a { (x + u) * (x + u) + (y + v) * (y + v) < (a + b) * (a + b) }
+
+  if x * x + y * y < a * a and x * u + y * v > a * b {
+    prove b > 0
+    shadow_is_shorter(u, v, b, x, y, a)
+  }
 }

@@ -21,6 +21,8 @@ pub fn trace_route(
   bends: [Bend],
   goal: Point,
 ) -> List<Point> {
+  claim result.size >= 2 and result[0] == start and result[result.size - 1] == goal
+
   var stops = List<Stop>()
   for bend in bends {
     stops.push(Stop { point: body.on_orbit(bend.center, bend.from), is_needed: false })
