@@ -5,6 +5,7 @@ import ./src/clipping
 import ./src/corners { Corners }
 import ./src/grid { max_ticks, ticks_per_unit }
 import ./src/ground { Ground, Outline }
+import ./src/outlines { Outlines, avoids, is_on }
 import ./src/search { find_bends }
 import ./src/triangulation { edges_of }
 import ./src/waypoints { trace_route }
@@ -50,18 +51,31 @@ pub type Level {
 }
   // A barricade leaves no trace, since the terrain depends only on those that are up.
   claim identical(@terrain, Terrain(@floors, @obstacles, @barricades))
+  // A route is checked against these outlines and no others.
+  claim @terrain.floors.all == @floors
+  claim @terrain.obstacles.all == @obstacles + @barricades.map(barricade => barricade.outline)
   // An id is never used again, so a stale one can't bring down another barricade.
   claim every barricade in @barricades { barricade.id < @next_id }
   claim every method { @next_id >= old @next_id }
   claim every method { @floors == old @floors and @obstacles == old @obstacles }
 
 // All that's worked out from the outlines. It's made afresh for each change. Patching it would be
-// quicker, but each patch would round the walls that it crosses again, and they'd drift.
-type Terrain { ground: Ground, corners: Corners }
+// quicker, but each patch would round the walls that it crosses again, and they'd drift. Its
+// obstacles include the barricades.
+type Terrain { ground: Ground, corners: Corners, floors: Outlines, obstacles: Outlines }
 
 fn Terrain.new(floors: [Outline], obstacles: [Outline], barricades: [Barricade]) -> Terrain {
-  walkable = Ground(floors, copy obstacles + barricades.map(barricade => barricade.outline))
-  Terrain { corners: Corners(walkable), ground: walkable }
+  claim result.floors.all == floors
+  claim result.obstacles.all == obstacles + barricades.map(barricade => barricade.outline)
+
+  in_the_way = copy obstacles + barricades.map(barricade => barricade.outline)
+  walkable = Ground(floors, in_the_way)
+  Terrain {
+    corners: Corners(walkable),
+    ground: walkable,
+    floors: Outlines(floors),
+    obstacles: Outlines(in_the_way),
+  }
 }
 
 // The ground is whatever is inside some floor and outside every obstacle. An outline is a list of
@@ -131,9 +145,7 @@ export fn Level.find_path(self, start: Point, goal: Point, width: F64) -> List<P
     width <= 4e6 and every waypoint in result { is_in_reach(waypoint) }
   }
 
-  claim if succeeds {
-    clipping.never_clips(result.map(nearest), @terrain.ground.walls, room_for(width))
-  }
+  claim if succeeds { @has_room_along(result.map(nearest), room_for(width)) }
 
   from = on_grid(start) else fail NoPath.bad_position
   to = on_grid(goal) else fail NoPath.bad_position
@@ -153,6 +165,17 @@ export fn Level.find_path(self, start: Point, goal: Point, width: F64) -> List<P
   waypoints
 }
 
+// A route has room if it starts and ends on a floor, and keeps its distance from every obstacle,
+// every barricade that's up, and every wall. Only the walls say where the floors end.
+spec fn Level.has_room_along(self, route: [grid.Point], room: Int) -> Bool {
+  route.size >= 2
+    and (any floor in @floors { is_on(floor, route[0]) })
+    and (any floor in @floors { is_on(floor, route[route.size - 1]) })
+    and (every obstacle in @obstacles { avoids(route, obstacle, room) })
+    and (every barricade in @barricades { avoids(route, barricade.outline, room) })
+    and clipping.never_clips(route, @terrain.ground.walls, room)
+}
+
 fn Terrain.route(self, body: Body, start: grid.Point, goal: grid.Point) -> List<grid.Point> {
   claim if succeeds {
     result.size >= 2 and result[0] == start and result[result.size - 1] == goal
@@ -162,11 +185,26 @@ fn Terrain.route(self, body: Body, start: grid.Point, goal: grid.Point) -> List<
     clipping.never_clips(result, @ground.walls, body.radius - 15)
   }
 
+  claim if succeeds {
+    any floor in @floors.all { is_on(floor, start) }
+  }
+
+  claim if succeeds {
+    any floor in @floors.all { is_on(floor, goal) }
+  }
+
+  claim if succeeds {
+    every obstacle in @obstacles.all { avoids(result, obstacle, body.radius - 15) }
+  }
+
   var route = @route_between_spots(body, start, goal)
   spec found = route
   route[0] = start
   route[route.size - 1] = goal
   proof clipping.nudged_route(found, route, @ground.walls, body.radius - 10)
+
+  if not @floors.cover(start) or not @floors.cover(goal) { panic("a route is off the floor") }
+  if not @obstacles.are_avoided_by(route, body.radius - 15) { panic("a route clips an obstacle") }
   route
 }
 

@@ -57,14 +57,14 @@ pub fn is_safe(route: [Point], walls: [Segment], distance: Distance) -> Bool {
   is_safe(route[..middle + 1], near, distance) and is_safe(route[middle..], near, distance)
 }
 
-fn is_beyond(bounds: Bounds, wall: Segment, distance: Distance) -> Bool {
+pub fn is_beyond(bounds: Bounds, wall: Segment, distance: Distance) -> Bool {
   min(wall.from.x, wall.to.x) - distance >= bounds.right
     or max(wall.from.x, wall.to.x) + distance <= bounds.left
     or min(wall.from.y, wall.to.y) - distance >= bounds.top
     or max(wall.from.y, wall.to.y) + distance <= bounds.bottom
 }
 
-fn bounds_of(route: [Point]) -> Bounds {
+pub fn bounds_of(route: [Point]) -> Bounds {
   require route.size > 0
   claim every point in route { holds(result, point) }
 
@@ -73,7 +73,7 @@ fn bounds_of(route: [Point]) -> Bounds {
   bounds
 }
 
-spec fn holds(bounds: Bounds, point: Point) -> Bool {
+pub spec fn holds(bounds: Bounds, point: Point) -> Bool {
   bounds.left <= point.x <= bounds.right and bounds.bottom <= point.y <= bounds.top
 }
 
@@ -144,7 +144,7 @@ spec fn ends_are_apart(x: Int, y: Int, leg: Segment, wall: Segment, gap: Int) ->
     and shadow_gap(x, y, leg.to, wall.to) >= gap
 }
 
-proof fn beyond_bounds(bounds: Bounds, leg: Segment, wall: Segment, distance: Distance) {
+pub proof fn beyond_bounds(bounds: Bounds, leg: Segment, wall: Segment, distance: Distance) {
   require holds(bounds, leg.from), holds(bounds, leg.to)
   claim if is_beyond(bounds, wall, distance) { stays_away(leg, wall, distance) }
 
