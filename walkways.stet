@@ -82,6 +82,19 @@ fn Terrain.new(floors: [Outline], obstacles: [Outline], barricades: [Barricade])
 // corners, in either direction, and its last corner is joined to its first. Outlines may touch,
 // overlap or cross themselves. An obstacle with two corners is a fence, and with one, a post.
 export fn Level.new(floors: [List<Point>], obstacles: [List<Point>]) -> Level fails BadOutline {
+  claim fails
+    == (floors.any(floor => outline_on_grid(floor) is none)
+      or obstacles.any(obstacle => outline_on_grid(obstacle) is none))
+  claim if succeeds {
+    result.floors == weld(floors.map(floor => floor.map(nearest)))
+  }
+
+  claim if succeeds {
+    result.obstacles == obstacles.map(obstacle => obstacle.map(nearest))
+  }
+
+  claim if succeeds { result.barricades.is_empty() }
+
   var floor_outlines = List<Outline>(), obstacle_outlines = List<Outline>()
   for i, corners in floors {
     floor_outlines.push(outline_on_grid(corners) else fail BadOutline.floor(i))
@@ -91,6 +104,7 @@ export fn Level.new(floors: [List<Point>], obstacles: [List<Point>]) -> Level fa
     obstacle_outlines.push(outline_on_grid(corners) else fail BadOutline.obstacle(i))
   }
 
+  prove floor_outlines == floors.map(floor => floor.map(nearest))
   welded = weld(floor_outlines)
   terrain = Terrain(welded, obstacle_outlines, [])
   Level { floors: welded, obstacles: obstacle_outlines, terrain }
@@ -253,6 +267,7 @@ export fn Level.triangles(self) -> List<Triangle> {
 
 fn outline_on_grid(corners: [Point]) -> Outline? {
   claim (result is none) == corners.any(corner => on_grid(corner) is none)
+  claim if result is some(outline) { outline == corners.map(nearest) }
 
   var outline = List<grid.Point>()
   for corner in corners { outline.push(try on_grid(corner)) }
