@@ -147,6 +147,73 @@ test "a route only turns around a wall, and is as short as the model's" (seed: u
   }
 }
 
+// Returns the angle by which a route turns at one of its waypoints.
+fn turn_at(route: [Place], i: Int) -> F64 {
+  (before, after) = (route[i] - route[i - 1], route[i + 1] - route[i])
+  before.cross(after).atan2(before.dot(after)).abs()
+}
+
+// Returns a route's length if the legs at each turn were the arc that they go around.
+fn curved_length(route: [Place], width: F64) -> F64 {
+  var length = 0.0
+  for i in 1..route.size { length += (route[i] - route[i - 1]).length() }
+  for i in 1..route.size - 1 {
+    length -= width * ((turn_at(route, i) / 2.0).tan() - turn_at(route, i) / 2.0)
+  }
+
+  length
+}
+
+test "the narrowest character's route is just as short as the model's" (seed: u64) {
+  var rng = random.new(seed)
+  model = made_up(edit rng, :rubble, 10)
+  level = model.level()
+  for _ in 0..3 {
+    (start, goal) = (model.roomy_place(edit rng), model.roomy_place(edit rng))
+    if model.widest(start, goal) < 0.001 { continue }
+    route = expect_route(model, level, start, goal, 0.0001)
+    expect (curved_length(route, 0.0001) - model.rough_length(start, goal, 0.0001)).abs() < 0.001
+  }
+}
+
+// The model's lengths are rough for a wide character. But where two ways are nearly as long, a
+// search that misjudged one would switch between them too soon or too late, and the length would
+// jump.
+test "a step to the side changes the length of a route by no more than that step" (seed: u64) {
+  var rng = random.new(seed)
+  model = made_up(edit rng, each(Style.all), 10)
+  (start, first) = (model.roomy_place(edit rng), model.roomy_place(edit rng))
+  width = model.widest(start, first) * (0.3 + 0.7 * rng.float())
+  if width < 0.01 { return }
+
+  level = model.level()
+  step = (any_place(edit rng, 12.0) - first).normalize_or_zero().scale(0.05)
+  var goal = first, length = curved_length(expect_route(model, level, start, goal, width), width)
+  while model.clearance(goal, goal + step) >= width / 2.0 {
+    goal += step
+    route = level.find_path(point(start), point(goal), width).map(stop => vec2(stop.x, stop.y))
+    expect (curved_length(route, width) - length).abs() <= 0.05 + 0.001
+    length = curved_length(route, width)
+  }
+}
+
+test "a route turns by about 22.5 degrees at most, and never repeats a waypoint" (seed: u64) {
+  var rng = random.new(seed)
+  model = made_up(edit rng, each(Style.all), rng.below(25))
+  (start, goal) = (model.roomy_place(edit rng), model.roomy_place(edit rng))
+  width = model.widest(start, goal) * each(1.0, 0.5)
+  if width < 0.01 { return }
+
+  route = expect_route(model, model.level(), start, goal, width)
+  for i in 1..route.size - 1 {
+    shorter = min((route[i] - route[i - 1]).length(), (route[i + 1] - route[i]).length())
+    expect shorter > 0.0
+
+    // Rounding its ends to a millionth swings a short leg around.
+    expect turn_at(route, i) <= 22.5.to_radians() + 2.0 * tolerance / shorter
+  }
+}
+
 test "a chase can go on from a point that rounding has put too near a wall" {
   check_transformed(5170425328138, :rubble)
 }
