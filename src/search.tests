@@ -42,3 +42,10 @@ test "the way bends for a post that's beside the straight line and not across it
   expect turns([outline([(5000, 5200), (5000, 9999)])], 500, (1000, 5000), (9000, 5000))
     == [(5000, 5200, 1.0)]
 }
+
+test "the way comes back to a corner that it couldn't get around the first time" {
+  // The fence's end can be reached from the start, but the short fence stands too near to pass.
+  fences = [outline([(0, 0), (5000, 5000)]), outline([(5950, 5000), (7000, 4500)])]
+  expect turns(fences, 500, (4000, 1000), (1000, 4000))
+    == [(7000, 4500, 1.0), (5950, 5000, 1.0), (5000, 5000, 1.0)]
+}

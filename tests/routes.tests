@@ -122,6 +122,23 @@ fn moved(place: Place, origin: Place, across: Place) -> Place {
   origin + across.scale(place.x) + vec2(-across.y, across.x).scale(place.y)
 }
 
+// In an open level, a search that wrongly rules one way out usually finds another. Here, every way
+// doubles back around the end of one long fence, and there are posts crowded around that.
+test "the same holds for a hairpin turn through a crowd of posts" (seed: u64) {
+  var rng = random.new(seed)
+  tip = vec2(20.0, 5.0) + any_place(edit rng, 2.0)
+  var obstacles: List<List<Place>> = [[vec2(-1.0, 6.0), tip]]
+  for _ in 0..rng.between(1, 8) {
+    post = tip + any_place(edit rng, 4.0) - vec2(1.5, 2.5)
+    obstacles.push(List.filled_by(rng.between(1, 2), _ => post + any_place(edit rng, 1.0)))
+  }
+
+  model = Model([box(vec2(0.0, 0.0), 26, 12)], obstacles)
+  (start, goal) =
+    (vec2(3.0, 2.0) + any_place(edit rng, 2.0), vec2(3.0, 8.0) + any_place(edit rng, 2.0))
+  expect_agreement(model, model.level(), start, goal, rng.float())
+}
+
 test "a route only turns around a wall, and is as short as the model's" (seed: u64) {
   var rng = random.new(seed)
   model = made_up(edit rng, each(Style.blocks, Style.rubble), 7)
