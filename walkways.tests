@@ -76,6 +76,7 @@ test "a character has to fit at both ends" {
   blocked = each(at(10.0, 5.0), at(8.7, 5.0), at(0.0, 0.0), at(-5.0, 5.0), at(1e6, 1e6))
   expect castle().find_path(blocked, at(3.0, 3.0), 1.0) fails :start_blocked
   expect castle().find_path(at(3.0, 3.0), blocked, 1.0) fails :goal_blocked
+  expect castle().find_path(blocked, at(10.0, 12.0), 1.0) fails :start_blocked
   expect castle().find_path(at(3.0, 3.0), at(4.0, 4.0), each(2e6, 1e308)) fails :start_blocked
 }
 
@@ -88,6 +89,45 @@ test "a character with no width can't slip between obstacles that touch" {
   level = Level([rectangle(0.0, 0.0, 10.0, 10.0)], blocks)
   expect level.find_path(at(9.0, 1.0), at(1.0, 9.0), 0.0) fails :no_way
   expect castle().opening_taken(0.0) == 2.0
+}
+
+test "a character that's narrower than 0.0001 counts as that wide" {
+  (gap, fits) = each((0.000_1, true), (0.000_08, false))
+  walls = [rectangle(0.0, 4.0, 5.0, 6.0), rectangle(5.0 + gap, 4.0, 10.0, 6.0)]
+  level = Level([rectangle(0.0, 0.0, 10.0, 10.0)], walls)
+  width = each(0.0, -0.0, 0.000_01, 0.000_1)
+  if fits {
+    expect level.find_path(at(1.0, 1.0), at(9.0, 9.0), width) succeeds
+  } else {
+    expect level.find_path(at(1.0, 1.0), at(9.0, 9.0), width) fails :no_way
+  }
+}
+
+test "the largest level has room for the largest characters" {
+  floor = rectangle(-1e6, -1e6, 1e6, 1e6)
+  expect Level([floor], []).find_path(at(0.0, 0.0), at(0.0, 0.0), 2e6) succeeds
+
+  divided = Level([floor], [[at(0.0, -1e6), at(0.0, 0.0)]])
+  expect divided.find_path(at(-5e5, -5e5), at(5e5, -5e5), 1e6) succeeds
+  expect divided.find_path(at(-5e5, -5e5), at(5e5, -5e5), 1e6 + 0.000_1) fails :start_blocked
+}
+
+test "a character gets through a thousand hairpin turns that are just wide enough" {
+  fences = List.filled_by(1000, i => {
+    x = F64(i + 1)
+    [0.0, 2.0].map(y => at(x, y + F64(i % 2)))
+  })
+
+  level = Level([rectangle(0.0, 0.0, 1001.0, 3.0)], fences)
+  route = level.find_path(at(0.5, 0.5), at(1000.5, 0.5), 1.0)
+  for i in 1..route.size {
+    (from, to) = (route[i - 1], route[i])
+    if from.x.floor() != to.x.floor() {
+      // It passes each fence through the middle of the gap, which is at the top of every other one.
+      y = from.y + (to.y - from.y) * (to.x.floor() - from.x) / (to.x - from.x)
+      expect y.is_near(if to.x.floor().floor_mod(2.0) == 1.0 { 2.5 } else { 0.5 }, 0.000_02)
+    }
+  }
 }
 
 test "a request that isn't numbers is refused" {

@@ -2,7 +2,7 @@
 
 import random { Rng }
 import vectors { vec2 }
-import ../walkways { Level, Point }
+import ../walkways { Level, NoPath, Point }
 import ./model { Model, Place }
 
 // README.md promises this.
@@ -137,6 +137,36 @@ test "the same holds for a hairpin turn through a crowd of posts" (seed: u64) {
   (start, goal) =
     (vec2(3.0, 2.0) + any_place(edit rng, 2.0), vec2(3.0, 8.0) + any_place(edit rng, 2.0))
   expect_agreement(model, model.level(), start, goal, rng.float())
+}
+
+test "a refusal gives the right reason" (seed: u64) {
+  var rng = random.new(seed)
+  model = made_up(edit rng, each(Style.all), rng.below(25))
+  level = model.level()
+  for _ in 0..5 {
+    (start, goal) = (any_place(edit rng, 13.0), any_place(edit rng, 13.0))
+    (at_start, at_goal) = (2.0 * model.clearance(start, start), 2.0 * model.clearance(goal, goal))
+    widest = model.widest(start, goal)
+    for width in [at_start, at_goal, widest].map(limit => limit + 0.0001) {
+      // Just over one limit may be too near another to call.
+      if [at_start, at_goal].any(limit => (width - limit).abs() < 2.0 * tolerance) { continue }
+
+      reason: NoPath = if width > at_start {
+        :start_blocked
+      } else if width > at_goal {
+        :goal_blocked
+      } else {
+        :no_way
+      }
+
+      expect refusal(level, start, goal, width) == reason
+    }
+  }
+}
+
+fn refusal(level: Level, start: Place, goal: Place, width: F64) -> NoPath? {
+  _ = level.find_path(point(start), point(goal), width) catch reason { return reason }
+  none
 }
 
 test "a route only turns around a wall, and is as short as the model's" (seed: u64) {
