@@ -27,6 +27,9 @@ test "bricks that are each a little off leave no crack or pinhole" (seed: u32) {
     }
   }
 
+  // A patch where none is needed would only slow the level down.
+  expect weld(bricks).size == bricks.size
+
   for wall in Ground(weld(bricks), []).walls {
     middle = wall.from.vector().mix(wall.to.vector(), 0.5).scale(1.0 / F64(unit))
     expect not (1.1 < middle.x < 7.9 and 0.1 < middle.y < 3.9)

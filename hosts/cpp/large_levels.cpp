@@ -135,6 +135,24 @@ static void run(const Plan &plan) {
               times[times.size() / 2], times.back(), refusal, routes);
 }
 
+// A slanted square of staggered bricks, each of which the engine has placed in 32-bit floats and
+// grown by up to `overlap`. A character that all but fills it would be stopped by any crack.
+static void cross_paving(int side, double overlap) {
+  const auto placed = [](float x, float y) { return Point{0.8f * x - 0.6f * y + 300, 0.6f * x + 0.8f * y - 700}; };
+  std::vector<Outline> bricks;
+  for (int i = 0; i < side * side; i++) {
+    const double x = i % side * 2 + i / side % 2, y = i / side * 2, grown = up_to(overlap);
+    bricks.push_back(box(x - grown, y - grown, 2 + 2 * grown, 2 + 2 * grown));
+    for (Point &corner : bricks.back()) corner = placed(corner.x, corner.y);
+  }
+
+  Result<Level> built{Status::aborted};
+  const double build = milliseconds([&] { built = Level::build(bricks, {}); });
+  const auto path = built.value.find_path(placed(side, side), placed(side + 1, side), 2 * side - 2.1);
+  expect(path && path.value.size() == 2, "the paving has no cracks");
+  std::printf("%-9s %8zu %8.2f\n", "paving", 4 * bricks.size(), build);
+}
+
 int main() {
   std::puts("Times are in milliseconds. Each level gets 50 requests, and is then cut in two.");
   std::puts("level      corners    build  barricade   median  slowest  cut off  routes");
@@ -144,4 +162,5 @@ int main() {
   run(scribble(400));
   run(fences(500));
   for (int corners : {100, 2000}) run(tower(corners));
+  for (double overlap : {0.0, 0.001}) cross_paving(100, overlap);
 }

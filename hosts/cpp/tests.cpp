@@ -1,4 +1,5 @@
 // Tests the built library the way that an engine calls it.
+#include <atomic>
 #include <cmath>
 #include <cstdio>
 #include <cstdlib>
@@ -84,12 +85,39 @@ static long allocations_left = -1;
 
 static bool may_allocate() { return allocations_left < 0 || (allocations_left > 0 && allocations_left--); }
 
+static std::atomic<long> blocks_in_use{0};
+
+static void *counted(void *block) {
+  if (block) blocks_in_use++;
+  return block;
+}
+
 static const walkways_Allocator rationed_allocator = {
-    [](std::size_t size) { return may_allocate() ? std::malloc(size) : nullptr; },
-    [](std::size_t size) { return may_allocate() ? std::calloc(size, 1) : nullptr; },
-    [](void *block, std::size_t size) { return may_allocate() ? std::realloc(block, size) : nullptr; },
-    std::free,
+    [](std::size_t size) { return may_allocate() ? counted(std::malloc(size)) : nullptr; },
+    [](std::size_t size) { return may_allocate() ? counted(std::calloc(size, 1)) : nullptr; },
+    [](void *block, std::size_t size) {
+      if (!may_allocate()) return static_cast<void *>(nullptr);
+      return block ? std::realloc(block, size) : counted(std::malloc(size));
+    },
+    [](void *block) {
+      if (block) blocks_in_use--;
+      std::free(block);
+    },
 };
+
+// A game asks for paths all day, so even a small leak would end it.
+static void every_call_gives_its_memory_back() {
+  const long before = blocks_in_use;
+  {
+    const Level level = two_rooms();
+    EXPECT(blocks_in_use > before);
+  }
+  a_level_is_built_and_can_be_moved();
+  a_bad_outline_is_named();
+  a_path_or_a_reason_comes_back();
+  a_barricade_goes_up_and_comes_down();
+  EXPECT(blocks_in_use == before);
+}
 
 // Memory runs out at each allocation in turn, until there's enough for both calls.
 static void running_out_of_memory_is_survived() {
@@ -117,6 +145,7 @@ int main() {
   a_path_or_a_reason_comes_back();
   a_barricade_goes_up_and_comes_down();
   threads_share_a_level();
+  every_call_gives_its_memory_back();
   running_out_of_memory_is_survived();
   std::puts("The C++ tests passed.");
 }
