@@ -82,8 +82,8 @@ pub spec fn holds(bounds: Bounds, point: Point) -> Bool {
 fn are_apart(leg: Segment, wall: Segment, distance: Distance) -> Bool {
   claim if result { stays_away(leg, wall, distance) }
 
-  for axis in axes_to_try(leg, wall) {
-    if separates(axis, leg, wall, distance) { return true }
+  for direction in directions_to_try(leg, wall) {
+    if separates(axis_along(direction), leg, wall, distance) { return true }
   }
 
   false
@@ -95,24 +95,24 @@ type Component = Int where -axis_length <= it <= axis_length
 // A direction, as a vector that's no longer than axis_length.
 type Axis { x: Component, y: Component }
 
-fn axes_to_try(leg: Segment, wall: Segment) -> [Axis; 8] {
-  across_leg = turned_left(leg.direction())
-  across_wall = turned_left(wall.direction())
+fn directions_to_try(leg: Segment, wall: Segment) -> [Vector; 8] {
+  across_leg = turned_left(leg.to.vector() - leg.from.vector())
+  across_wall = turned_left(wall.to.vector() - wall.from.vector())
   [
-    axis_along(across_leg),
-    axis_along(-across_leg),
-    axis_along(across_wall),
-    axis_along(-across_wall),
-    axis_along(Segment { from: wall.from, to: leg.from }.direction()),
-    axis_along(Segment { from: wall.from, to: leg.to }.direction()),
-    axis_along(Segment { from: wall.to, to: leg.from }.direction()),
-    axis_along(Segment { from: wall.to, to: leg.to }.direction()),
+    across_leg,
+    -across_leg,
+    across_wall,
+    -across_wall,
+    leg.from.vector() - wall.from.vector(),
+    leg.to.vector() - wall.from.vector(),
+    leg.from.vector() - wall.to.vector(),
+    leg.to.vector() - wall.to.vector(),
   ]
 }
 
 // It's made a little short, so that rounding can't make it too long.
 fn axis_along(direction: Vector) -> Axis {
-  scaled = direction.scale(F64(axis_length - 64))
+  scaled = direction.normalize_or_zero().scale(F64(axis_length - 64))
   Axis {
     x: scaled.x.round().to_int(-axis_length, axis_length) else panic("a direction is too long"),
     y: scaled.y.round().to_int(-axis_length, axis_length) else panic("a direction is too long"),
