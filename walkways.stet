@@ -174,7 +174,6 @@ export fn Level.find_path(self, start: Point, goal: Point, width: F64) -> List<P
   // The engine gets its own points back, so that it can compare them.
   waypoints[0] = start
   waypoints[waypoints.size - 1] = goal
-  prove every i in 0..route.size { nearest(waypoints[i]) == route[i] }
   prove waypoints.map(nearest) == route
   waypoints
 }

@@ -253,7 +253,6 @@ proof fn nudged_leg(leg: Segment, nudged: Segment, wall: Segment, distance: Int)
   prove every n: Int, s: Int, t: Int {
     if 0 <= s <= n and 0 <= t <= n { is_far_at(nudged, wall, distance - 5, n, s, t) }
   } by {
-    prove is_far_at(leg, wall, distance, n, s, t)
     nudged_at(leg, nudged, wall, distance, n, s, t)
   }
 }
@@ -287,7 +286,6 @@ proof fn moves_little(a: Int, b: Int, c: Int, d: Int, n: Int, s: Int) {
   claim move * move <= 9 * n * n
 
   prove -3 * n <= move <= 3 * n
-  squares_keep_order(move.abs(), 3 * n)
 }
 
 // If (x, y) is shorter than a, and (u, v) is no longer than b, their sum is shorter than a + b.
@@ -295,8 +293,5 @@ proof fn triangle_inequality(x: Int, y: Int, a: Int, u: Int, v: Int, b: Int) {
   require a >= 0, b >= 0, u * u + v * v <= b * b
   claim if x * x + y * y < a * a { (x + u) * (x + u) + (y + v) * (y + v) < (a + b) * (a + b) }
 
-  if x * x + y * y < a * a and x * u + y * v > a * b {
-    prove b > 0
-    shadow_is_shorter(u, v, b, x, y, a)
-  }
+  if x * x + y * y < a * a and x * u + y * v > a * b { shadow_is_shorter(u, v, b, x, y, a) }
 }

@@ -141,8 +141,6 @@ fn count_windings(outline: [Point], point: Point) -> Int {
 
   var count = 0
   for i in 0..outline.size {
-    invariant count == range_list(0, i).sum(k => crossing(side_at(outline, k), point))
-
     side = side_of(outline, i)
     if side.from.y <= point.y < side.to.y and turn(side.from, side.to, point) > 0 { count += 1 }
     if side.to.y <= point.y < side.from.y and turn(side.from, side.to, point) < 0 { count -= 1 }
@@ -203,6 +201,7 @@ proof fn crossing_from_outside(side: Segment, box: Bounds, point: Point) {
   require holds(box, side.from), holds(box, side.to), not holds(box, point)
   claim crossing(side, point) == level_of(box, point, side.to) - level_of(box, point, side.from)
 
+  // If the side passes the point's height, both terms have one sign, set by where the box is.
   prove leftness(side, point)
     == (side.to.x - point.x) * (point.y - side.from.y)
       + (side.from.x - point.x) * (side.to.y - point.y)
