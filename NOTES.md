@@ -12,10 +12,12 @@
 4. Sloppy outlines, which touch, overlap or cross themselves, never crash the game.
 5. A barricade blocks the way from when it goes up until it comes down, and then the level is as if it had never been there.
 6. A call that's refused changes nothing.
+7. Floors whose seams overlap, or miss by no more than 0.001, are one floor. Welding them moves no edge by more than 0.002.
 
 ## Other rules
 - An outline that crosses itself covers everything that it winds around, in either direction.
 - An outline with no corners is ignored, and so is a floor with no area.
+- Welding only looks at floors' corners. A pinhole where three sides cross, with no corner near, stays a hole, and cracks between obstacles aren't closed.
 - Obstacles and barricades may reach beyond the floor, and barricades may overlap each other.
 - A character that's narrower than 0.0001 counts as that wide, so even one of no width can't slip between obstacles that touch.
 - If both ends of a request are blocked, the start is the one that's reported.

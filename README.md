@@ -50,7 +50,9 @@ out/routes.svg. Build your own program in the same way, with GCC or Clang.
 - **Outlines can be sloppy.** They may run either way, touch, overlap or cross themselves. An
   obstacle with two corners is a fence, and with one, a post.
 - **Floors that nearly meet are welded.** A floor's corner within 0.001 of another corner or side
-  is joined to it, which can move the floor's edge there by up to 0.002.
+  is joined to it, which can move the floor's edge there by up to 0.002. That's enough for corners
+  that were kept in 32-bit floats, up to 8,000 from the origin. Seams that are off by about 0.001
+  need patches too, and a level that's full of them is several times slower.
 - **Units are yours,** though the small numbers here suit meters. Coordinates can be up to 1,000,000
   either way, and are rounded to a millionth. A gap that's exactly as wide as the character is wide
   enough. To allow for that, a path may overlap a wall by up to 0.00002.
@@ -69,26 +71,47 @@ Times in milliseconds on one core, from hosts/cpp/large_levels.cpp:
 
 ## What's proved, and what isn't
 
-**Checked on every call, by a check that's proved.** Before a path is returned, each leg is compared
-with each wall in exact arithmetic. It's proved that if the check passes, no point of the path is
-nearer to a wall than half the width, less 0.00001. If it ever failed, you'd get `aborted` and no
-path. Finding the walls from the outlines is only tested. So is converting from and to your
-coordinates, which puts your own start and goal back on the ends.
+The proofs are about the Stet library's calls that return, and not about the C++ class. They measure
+on a grid of millionths, and it's proved that your coordinates and width are only rounded to that.
 
-**Proved.** The ground is always what a fresh build from the floors, the obstacles and the standing
-barricades would give, so a lowered barricade leaves no trace. Raising one adds just that one, under
-an id that was never used before, and lowering removes just the one with that id. A barricade that's
-refused, or an id that isn't up, changes nothing.
+**Checked on every call, by checks that are proved.** The search isn't proved. Its route is checked
+in exact arithmetic, and if a check ever failed, you'd get `aborted` and no path. So for the
+waypoints that `find_path` returns, and the width that you asked for:
 
-**Only tested.** These are compared with a separate, slow model (tests/model.tests), on random levels:
+- No point of the path is nearer than half the width, less 0.000015, to a side of an obstacle or of
+  a barricade that's up, and both ends are outside all of those. So the path never enters one. This
+  is checked against the outlines themselves.
+- Both ends are on a floor, as welded, to within a millionth in x and in y.
+- The path keeps that same distance from every wall that was found. Finding the walls where the
+  floors end is only tested, and so is the welding. So it's only tested that a path stays on the
+  floor between its ends.
 
-- The widest character that can get through gets a path, and one that's 0.0001 wider gets none.
+**Proved.**
+
+- A path has at least two waypoints. The first is exactly your start, and the last your goal.
+- A level holds just the obstacles that you gave it, and what welding makes of your floors.
+- A level or a barricade is refused for its coordinates, and a request gets `bad_position`, only if
+  a coordinate is out of range or isn't a number. Only a width that's negative or not finite gets
+  `bad_width`.
+- The ground is always what a fresh build from the floors, the obstacles and the standing
+  barricades would give, so a lowered barricade leaves no trace. Raising one adds just that one,
+  under an id that was never used before, and lowering removes just the one with that id. A
+  barricade that's refused, or an id that isn't up, changes nothing.
+
+**Only tested.** Nothing proves that a character ever gets a path. These are compared with a
+separate, slow model (tests/model.tests), on random levels:
+
+- The widest character that can get through gets a path, and one that's 0.0001 wider gets none, with
+  the right reason.
 - A path stays on the floor and clear of the outlines as you gave them, including barricades.
 - A path only turns around a wall, and is no longer than the model's, apart from the little that
   straight legs add to a curve.
+- Welding moves no edge by more than 0.002.
 
-That sloppy outlines never crash is tested too, on scribbles of every size, as are welding and the
-C++ class. That class turns a bug in the library, or its running out of memory, into `aborted`.
+Other tests send characters over slanted tiles that were kept in 32-bit floats, that overlap, or that
+miss each other by up to 0.001 (tests/seams.tests). That sloppy outlines never crash is tested on
+scribbles of every size. The C++ class is tested with several threads, and for leaks. It turns a bug
+in the library, or its running out of memory, into `aborted`.
 
 ## How it works
 
@@ -99,5 +122,5 @@ C++ class. That class turns a bug in the library, or its running out of memory, 
 | corners | Find the corners that stick out, and look through the triangles for those in sight |
 | body, search | Run A* over the tangents between circles around those corners |
 | waypoints | Replace each arc with short legs around its outside |
-| clipping | Check the finished route |
+| clipping, outlines | Check the finished route against the walls, and against the outlines |
 | grid, box_tree | Exact geometry, and finding what's nearby |
