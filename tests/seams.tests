@@ -175,3 +175,14 @@ test "welding moves no floor's edge by more than 0.002" (seed: u64) {
     }
   }
 }
+
+test "a floor with no area is no bridge over a chasm" {
+  banks = [rectangle(0.0, 0.0, 4.0, 4.0), rectangle(10.0, 0.0, 14.0, 4.0)]
+  level = level_of([banks[0], banks[1], [vec2(2.0, 3.998_5), vec2(12.0, 3.999_5)]])
+  expect level.find_path(Point { x: 2.0, y: 2.0 }, Point { x: 12.0, y: 2.0 }, 0.0) fails :no_way
+}
+
+test "a floor with no area doesn't narrow a corridor" {
+  level = level_of([rectangle(0.0, 0.0, 10.0, 1.0), [vec2(5.0, 0.000_9)]])
+  expect level.find_path(Point { x: 0.5, y: 0.5 }, Point { x: 9.5, y: 0.5 }, 1.0) succeeds
+}
