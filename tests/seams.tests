@@ -186,3 +186,23 @@ test "a floor with no area doesn't narrow a corridor" {
   level = level_of([rectangle(0.0, 0.0, 10.0, 1.0), [vec2(5.0, 0.000_9)]])
   expect level.find_path(Point { x: 0.5, y: 0.5 }, Point { x: 9.5, y: 0.5 }, 1.0) succeeds
 }
+
+test "floors with no area change nothing, wherever they are in the list" (seed: u64) {
+  var rng = random.new(seed)
+  hall = Placement(edit rng, 10.0)
+  tiles = paving(edit rng)[..8].map(tile => tile.map(corner => hall.of(corner)))
+  corners = tiles.flat_map(tile => grown(edit rng, tile, -0.002, 0.002))
+
+  var floors = copy tiles
+  for _ in 0..5 {
+    stops = List.filled_by(rng.between(1, 4), _ => corners[rng.below(corners.size)])
+    there_and_back = stops + stops.reversed()
+    in_line = stops.map(_ => stops[0].mix(stops[stops.size - 1], rng.float()))
+    floors.insert(
+      rng.below(floors.size + 1),
+      if rng.chance(0.5) { there_and_back } else { in_line },
+    )
+  }
+
+  expect level_of(floors).triangles() == level_of(tiles).triangles()
+}
