@@ -133,6 +133,17 @@ fn find_walkable(mesh: Triangulation, borders: Borders, take cover: Cover) -> Li
   is_walkable
 }
 
+// Returns the walkable area in square ticks, rounded down.
+pub fn Ground.area(self) -> i128 {
+  var doubled: i128 = 0
+  for triangle, is_walkable in @is_walkable {
+    [a, _, c] = edges_of(triangle)
+    if is_walkable { doubled += @mesh.side(a, @mesh.start(c)) }
+  }
+
+  doubled / 2
+}
+
 // Returns the walkable triangle that a point is in, if there is one. For a point that's on a wall,
 // it may give either answer.
 pub fn Ground.triangle_at(self, point: Point) -> Int? {

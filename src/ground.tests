@@ -2,18 +2,6 @@ import random
 import ./grid { turn }
 import ./shapes { outline, rectangle }
 
-fn Ground.area(self) -> Int {
-  var doubled: i128 = 0
-  for triangle, is_walkable in @is_walkable {
-    [a, b, c] = edges_of(triangle)
-    if is_walkable {
-      doubled += turn(@mesh.start(a), @mesh.start(b), @mesh.start(c))
-    }
-  }
-
-  Int(doubled / 2)
-}
-
 test "an obstacle makes a hole, whichever way the outlines run" {
   floor = rectangle(0, 0, 10, 10)
   pillar = rectangle(4, 4, 6, 6)

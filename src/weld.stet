@@ -3,6 +3,7 @@
 
 import ./box_tree { BoxTree }
 import ./grid { Point, Segment, sides, ticks_per_unit, turn }
+import ./ground { Ground }
 
 // This is more than the error in an engine's 32-bit floats, within thousands of units of the
 // origin.
@@ -11,10 +12,26 @@ pub const weld_distance = ticks_per_unit / 1000
 // Each side of a crack may move by twice the weld distance, so a crack can open to this.
 const widest_crack = 5 * weld_distance
 
+// Returns outlines that cover the floors and the cracks between them. A floor with no area is left
+// out, since welding could widen it into a bridge, or pull other floors toward it.
+pub fn weld(floors: [List<Point>]) -> List<List<Point>> { join_seams(floors.filter(has_area)) }
+
+// Rounding can give a line an area, but of less than two ticks for each tick of its outline.
+fn has_area(floor: [Point]) -> Bool {
+  var doubled: i128 = 0, from_rounding = 0.0
+  for side in sides(floor) {
+    doubled += turn(floor[0], side.from, side.to)
+    from_rounding += 2.0 * (side.to.vector() - side.from.vector()).length()
+  }
+
+  // The sum is quick, but the loops of a twisted floor cancel each other in it.
+  F64(doubled.abs() / 2) > from_rounding or F64(Ground([floor], []).area()) > from_rounding
+}
+
 // Merges corners that nearly meet, and then bends each side through the corners that it nearly
 // touches. The two sides of a seam then go through the same points. The floors come back in the
 // same order, followed by any patches.
-pub fn weld(floors: [List<Point>]) -> List<List<Point>> {
+fn join_seams(floors: [List<Point>]) -> List<List<Point>> {
   given = CornerTree(floors)
   moved_to = merge_corners(given)
   merged = CornerTree(floors.map(floor => floor.map(corner => moved_to[corner])))
