@@ -206,3 +206,9 @@ test "floors with no area change nothing, wherever they are in the list" (seed: 
 
   expect level_of(floors).triangles() == level_of(tiles).triangles()
 }
+
+test "a side passage that overlaps a corridor almost to its far wall doesn't narrow it" {
+  level = level_of([rectangle(0.0, 0.0, 10.0, 1.0), rectangle(4.0, 0.000_5, 5.0, 9.0)])
+  (start, goal) = (Point { x: 0.5, y: 0.5 }, Point { x: 9.5, y: 0.5 })
+  expect level.find_path(start, goal, 1.0) == [start, goal]
+}
