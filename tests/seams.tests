@@ -212,3 +212,21 @@ test "a side passage that overlaps a corridor almost to its far wall doesn't nar
   (start, goal) = (Point { x: 0.5, y: 0.5 }, Point { x: 9.5, y: 0.5 })
   expect level.find_path(start, goal, 1.0) == [start, goal]
 }
+
+test "a character that just fits a floor still does, whatever other floors are drawn" (seed: u64) {
+  var rng = random.new(seed)
+  hall = Placement(edit rng, 10.0)
+  width = each(0.000_5, 0.01, 1.0)
+  corridor = rectangle(0.0, 0.0, 10.0, width)
+
+  // Each of the other corners is near one of the corridor's corners or sides.
+  var floors = List.filled_by(rng.between(1, 4), _ => List.filled_by(rng.between(3, 5), _ => {
+    near = vec2(2.5 * F64(rng.below(5)), width * F64(rng.below(2)))
+    near + vec2(rng.float() - 0.5, rng.float() - 0.5).scale(0.004)
+  }))
+
+  floors.insert(rng.below(floors.size + 1), corridor)
+  level = level_of(floors.map(floor => floor.map(corner => hall.of(corner))))
+  ends = [width / 2.0, 10.0 - width / 2.0].map(x => point(hall.of(vec2(x, width / 2.0))))
+  expect level.find_path(ends[0], ends[1], width) == ends
+}
