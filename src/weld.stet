@@ -2,7 +2,7 @@
 // any slanted seam, and to a character, a crack of any size is a wall.
 
 import ./box_tree { BoxTree }
-import ./grid { Point, Segment, sides, ticks_per_unit, turn }
+import ./grid { Point, Segment, nearest_point, sides, ticks_per_unit, turn }
 import ./ground { Ground }
 
 // This is more than the error in an engine's 32-bit floats, within thousands of units of the
@@ -59,7 +59,35 @@ fn join_seams(floors: [List<Point>]) -> List<List<Point>> {
     }
   }
 
+  welded.append(lost_strips(welded, bent_sides))
   welded
+}
+
+// A wall that has moved inward leaves a strip of its floor behind, and narrows the way past it.
+// Returns the strip that each side has swept, unless the ground still covers where the side was.
+fn lost_strips(welded: [List<Point>], bent_sides: [BentSide]) -> List<List<Point>> {
+  moved = bent_sides.filter(side => side.has_moved())
+  if moved.is_empty() { return [] }
+
+  ground = Ground(welded, [])
+  moved
+    .filter(side => not is_covered(side.given, ground))
+    .map(side => side.stops + [side.given.to, side.given.from])
+}
+
+// Says whether a side is on the ground, with no wall as near as it could have moved. Its ends are
+// let off, or every seam that ends at a wall would get a strip, and searching would be far slower.
+fn is_covered(side: Segment, ground: Ground) -> Bool {
+  middle = trimmed(side, widest_crack)
+  ground.is_clear(trimmed(side, 10), 2)
+    and ground.is_clear(middle, 2 * weld_distance)
+    and ground.triangle_at(middle.from) is not none
+}
+
+fn trimmed(side: Segment, at_each_end: Int) -> Segment {
+  (from, to) = (side.from.vector(), side.to.vector())
+  share = min(F64(at_each_end) / (to - from).length(), 0.5)
+  Segment { from: nearest_point(from.mix(to, share)), to: nearest_point(to.mix(from, share)) }
 }
 
 // The corners of some floors, each of them once.
@@ -115,6 +143,9 @@ fn bend(side: Segment, merged: CornerTree, edit near_misses: Set<Point>) -> List
 }
 
 type BentSide { given: Segment, stops: List<Point> }
+
+// Sliding along its own line doesn't count.
+fn BentSide.has_moved(self) -> Bool { @stops.any(stop => turn(@given.from, @given.to, stop) != 0) }
 
 // Returns a sliver of floor between the side and every corner that it nearly touched as it was
 // given, wherever that corner has gone since. Returns none if that has no area.

@@ -27,11 +27,16 @@ test "bricks that are each a little off leave no crack or pinhole" (seed: u32) {
     }
   }
 
-  // A patch where none is needed would only slow the level down.
-  expect weld(bricks).size == bricks.size
+  // A patch where none is needed would only slow the level down. Only the outer walls need any.
+  for patch in weld(bricks)[bricks.size..] {
+    expect not patch.all(corner => is_inner(corner.vector()))
+  }
 
   for wall in Ground(weld(bricks), []).walls {
-    middle = wall.from.vector().mix(wall.to.vector(), 0.5).scale(1.0 / F64(unit))
-    expect not (1.1 < middle.x < 7.9 and 0.1 < middle.y < 3.9)
+    expect not is_inner(wall.from.vector().mix(wall.to.vector(), 0.5))
   }
+}
+
+fn is_inner(position: grid.Vector) -> Bool {
+  1.1 < position.x / F64(unit) < 7.9 and 0.1 < position.y / F64(unit) < 3.9
 }
