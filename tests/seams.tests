@@ -230,3 +230,10 @@ test "a character that just fits a floor still does, whatever other floors are d
   ends = [width / 2.0, 10.0 - width / 2.0].map(x => point(hall.of(vec2(x, width / 2.0))))
   expect level.find_path(ends[0], ends[1], width) == ends
 }
+
+test "a pinhole where three floors cross doesn't stand in a hall like a post" {
+  wing: List<Place> = [vec2(6.0, -1.0), vec2(1.000_2, -1.0), vec2(-0.999_8, 1.0), vec2(6.0, 1.0)]
+  level = level_of([rectangle(-6.0, -1.0, 6.0, 0.0), wing, wing.map(at => vec2(-at.x, at.y))])
+  (start, goal) = (Point { x: -4.0, y: 0.0 }, Point { x: 4.0, y: 0.0 })
+  expect level.find_path(start, goal, 1.5) == [start, goal]
+}
