@@ -237,3 +237,25 @@ test "a pinhole where three floors cross doesn't stand in a hall like a post" {
   (start, goal) = (Point { x: -4.0, y: 0.0 }, Point { x: 4.0, y: 0.0 })
   expect level.find_path(start, goal, 1.5) == [start, goal]
 }
+
+// Returns floors that leave just a hole between them, and whose corners are all far from it. The
+// hole has to be convex, and run counterclockwise.
+fn floors_around(hole: [Place]) -> List<List<Place>> {
+  List.filled_by(hole.size, i => {
+    along = (hole[(i + 1) % hole.size] - hole[i]).normalize_or_zero()
+    rectangle(-9.0, -5.0, 9.0, 0.0).map(corner => Placement { origin: hole[i], along }.of(corner))
+  })
+}
+
+test "a hole up to 0.001 across is closed with no corner near, and a wider one isn't" (seed: u64) {
+  var rng = random.new(seed)
+  hall = Placement(edit rng, 10.0)
+  across = each(0.000_001, 0.000_005, 0.000_9 * rng.float(), 0.000_99, 0.001_01)
+  length = each(0.005, 1.0)
+  var hole: List<Place> = [vec2(0.0, across), vec2(-length, 0.0), vec2(length, 0.0)]
+  if rng.chance(0.5) { hole.push(vec2(length, across * (0.2 + 0.6 * rng.float()))) }
+  level = level_of(floors_around(hole).map(floor => floor.map(corner => hall.of(corner))))
+
+  (start, goal) = (point(hall.of(vec2(0.0, -2.0))), point(hall.of(vec2(0.0, 2.0))))
+  expect (level.find_path(start, goal, 3.0) == [start, goal]) == (across <= 0.001)
+}
