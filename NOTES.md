@@ -17,7 +17,7 @@
 ## Other rules
 - An outline that crosses itself covers everything that it winds around, in either direction.
 - An outline with no corners is ignored, and so is a floor with no area.
-- Welding only looks at floors' corners. A pinhole where three sides cross, with no corner near, stays a hole, and cracks between obstacles aren't closed.
+- Cracks between obstacles aren't closed, so a character that's narrow enough goes through one.
 - Obstacles and barricades may reach beyond the floor, and barricades may overlap each other.
 - A character that's narrower than 0.0001 counts as that wide, so even one of no width can't slip between obstacles that touch.
 - If both ends of a request are blocked, the start is the one that's reported.

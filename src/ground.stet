@@ -1,6 +1,7 @@
 // The walkable ground: whatever is inside some floor and outside every obstacle, as triangles, and
 // the walls around it.
 
+import graph { UnionFind }
 import ./box_tree { BoxTree }
 import ./grid { Point, Segment, sides }
 import ./snap { Piece }
@@ -142,6 +143,26 @@ pub fn Ground.area(self) -> i128 {
   }
 
   doubled / 2
+}
+
+// Returns the corners of each hole that the ground surrounds, in no order, and with repeats.
+pub fn Ground.holes(self) -> List<List<Point>> {
+  var regions = UnionFind()
+  for edge in 0..@mesh.edge_count() {
+    if not @is_wall[edge] {
+      _ = regions.union(triangle_of(edge), triangle_of(@mesh.twin(edge)))
+    }
+  }
+
+  var corners = Map<Int, List<Point>>()
+  for edge in 0..@mesh.edge_count() {
+    region = regions.find(triangle_of(edge))
+    if not @is_walkable[region] and region != regions.find(outside) {
+      corners.get_or_insert(region, []).push(@mesh.start(edge))
+    }
+  }
+
+  corners.values()
 }
 
 // Returns the walkable triangle that a point is in, if there is one. For a point that's on a wall,

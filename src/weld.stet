@@ -14,7 +14,13 @@ const widest_crack = 5 * weld_distance
 
 // Returns outlines that cover the floors and the cracks between them. A floor with no area is left
 // out, since welding could widen it into a bridge, or pull other floors toward it.
-pub fn weld(floors: [List<Point>]) -> List<List<Point>> { join_seams(floors.filter(has_area)) }
+pub fn weld(floors: [List<Point>]) -> List<List<Point>> {
+  (joined, bent_sides) = join_seams(floors.filter(has_area))
+  var ground = Ground(joined, [])
+  strips = lost_strips(bent_sides, ground)
+  if not strips.is_empty() { ground = Ground(joined + strips, []) }
+  joined + strips + ground.holes().map(hull_of).filter(is_pinhole).map(plug_for)
+}
 
 // Rounding can give a line an area, but of less than two ticks for each tick of its outline.
 fn has_area(floor: [Point]) -> Bool {
@@ -30,8 +36,8 @@ fn has_area(floor: [Point]) -> Bool {
 
 // Merges corners that nearly meet, and then bends each side through the corners that it nearly
 // touches. The two sides of a seam then go through the same points. The floors come back in the
-// same order, followed by any patches.
-fn join_seams(floors: [List<Point>]) -> List<List<Point>> {
+// same order, followed by any patches, along with what became of each side.
+fn join_seams(floors: [List<Point>]) -> (List<List<Point>>, List<BentSide>) {
   given = CornerTree(floors)
   moved_to = merge_corners(given)
   merged = CornerTree(floors.map(floor => floor.map(corner => moved_to[corner])))
@@ -59,19 +65,14 @@ fn join_seams(floors: [List<Point>]) -> List<List<Point>> {
     }
   }
 
-  welded.append(lost_strips(welded, bent_sides))
-  welded
+  (welded, bent_sides)
 }
 
 // A wall that has moved inward leaves a strip of its floor behind, and narrows the way past it.
 // Returns the strip that each side has swept, unless the ground still covers where the side was.
-fn lost_strips(welded: [List<Point>], bent_sides: [BentSide]) -> List<List<Point>> {
-  moved = bent_sides.filter(side => side.has_moved())
-  if moved.is_empty() { return [] }
-
-  ground = Ground(welded, [])
-  moved
-    .filter(side => not is_covered(side.given, ground))
+fn lost_strips(bent_sides: [BentSide], ground: Ground) -> List<List<Point>> {
+  bent_sides
+    .filter(side => side.has_moved() and not is_covered(side.given, ground))
     .map(side => side.stops + [side.given.to, side.given.from])
 }
 
@@ -152,9 +153,33 @@ fn BentSide.has_moved(self) -> Bool { @stops.any(stop => turn(@given.from, @give
 fn BentSide.patch(self, given: CornerTree, moved_to: Map<Point, Point>) -> List<Point>? {
   var points = copy @stops
   given.each_within(weld_distance, @given, corner => points.push(moved_to[corner]))
-  points.sort_by(point => (point.x, point.y))
-  hull = half_hull(points) + half_hull(points.reversed())
+  hull = hull_of(points)
   if hull.size >= 3 { hull } else { none }
+}
+
+// Sides that cross can leave a hole with no corner near it to weld. This says whether a convex one
+// fits between two lines that are the weld distance apart.
+fn is_pinhole(hole: [Point]) -> Bool {
+  sides(hole).any(side => {
+    hole.all(
+      corner => side.direction().cross(corner.vector() - side.from.vector()) <= F64(weld_distance)
+    )
+  })
+}
+
+// A plug is a few ticks larger than its hole, whose corners have been rounded.
+fn plug_for(hole: [Point]) -> List<Point> {
+  margins: List<(Int, Int)> = [(3, 0), (0, 3), (-3, 0), (0, -3)]
+  hull_of(hole.flat_map(corner => margins.map(((x, y)) => Point {
+    x: corner.x + x,
+    y: corner.y + y,
+  })))
+}
+
+// Returns the convex hull, counterclockwise.
+fn hull_of(points: [Point]) -> List<Point> {
+  sorted = points.sorted_by(point => (point.x, point.y))
+  half_hull(sorted) + half_hull(sorted.reversed())
 }
 
 // Returns one side of the convex hull of some sorted points, without its last corner.
