@@ -248,10 +248,18 @@ fn floors_around(hole: [Place]) -> List<List<Place>> {
 }
 
 test "a hole up to 0.001 across is closed with no corner near, and a wider one isn't" (seed: u64) {
+  var rng = random.new(~seed)
+  any_size = 0.000_9 * rng.float()
+  check_hole(seed, each(0.000_001, 0.000_005, any_size, 0.000_99, 0.001_01), each(0.005, 1.0))
+}
+
+test "plugging a hole doesn't open the end of it that rounding had shut" {
+  check_hole(12054016771048308057, 0.000_001, 0.005)
+}
+
+fn check_hole(seed: u64, across: F64, length: F64) {
   var rng = random.new(seed)
   hall = Placement(edit rng, 10.0)
-  across = each(0.000_001, 0.000_005, 0.000_9 * rng.float(), 0.000_99, 0.001_01)
-  length = each(0.005, 1.0)
   var hole: List<Place> = [vec2(0.0, across), vec2(-length, 0.0), vec2(length, 0.0)]
   if rng.chance(0.5) { hole.push(vec2(length, across * (0.2 + 0.6 * rng.float()))) }
   level = level_of(floors_around(hole).map(floor => floor.map(corner => hall.of(corner))))
