@@ -12,14 +12,26 @@ pub const weld_distance = ticks_per_unit / 1000
 // Each side of a crack may move by twice the weld distance, so a crack can open to this.
 const widest_crack = 5 * weld_distance
 
+// A plug can open the end of a crack that rounding had shut, which then needs a plug too. That's
+// rare, and the limit keeps plugs from creeping along a crack for a few ticks at a time.
+const plug_rounds = 4
+
 // Returns outlines that cover the floors and the cracks between them. A floor with no area is left
 // out, since welding could widen it into a bridge, or pull other floors toward it.
 pub fn weld(floors: [List<Point>]) -> List<List<Point>> {
   (joined, bent_sides) = join_seams(floors.filter(has_area))
   var ground = Ground(joined, [])
-  strips = lost_strips(bent_sides, ground)
-  if not strips.is_empty() { ground = Ground(joined + strips, []) }
-  joined + strips + ground.holes().map(hull_of).filter(is_pinhole).map(plug_for)
+  var welded = joined + lost_strips(bent_sides, ground)
+  if welded.size > joined.size { ground = Ground(welded, []) }
+
+  for _ in 0..plug_rounds {
+    plugs = ground.holes().map(hull_of).filter(is_pinhole).map(plug_for)
+    if plugs.is_empty() { break }
+    welded.append(plugs)
+    ground = Ground(welded, [])
+  }
+
+  welded
 }
 
 // Rounding can give a line an area, but of less than two ticks for each tick of its outline.
