@@ -231,6 +231,18 @@ test "a character that just fits a floor still does, whatever other floors are d
   expect level.find_path(ends[0], ends[1], width) == ends
 }
 
+test "a corner that's welded inward leaves no notch, though its side is all but covered" {
+  tip = vec2(0.000_033, 0.000_002)
+  level = level_of([
+    rectangle(-1.0, 0.0, 0.0, 1.0),
+    [vec2(0.000_027, -1.0), vec2(2.0, -1.0), vec2(2.0, 0.0), vec2(-0.000_004, -0.000_004)],
+    [tip, vec2(1.0, -1.0), vec2(-2.0, -1.0), vec2(-1.0, 2.0)],
+  ])
+
+  center = vec2(-0.28, -0.23)
+  expect level.find_path(point(center), point(center), 2.0 * (tip - center).length()) succeeds
+}
+
 test "a pinhole where three floors cross doesn't stand in a hall like a post" {
   wing: List<Place> = [vec2(6.0, -1.0), vec2(1.000_2, -1.0), vec2(-0.999_8, 1.0), vec2(6.0, 1.0)]
   level = level_of([rectangle(-6.0, -1.0, 6.0, 0.0), wing, wing.map(at => vec2(-at.x, at.y))])
