@@ -279,3 +279,25 @@ fn check_hole(seed: u64, across: F64, length: F64) {
   (start, goal) = (point(hall.of(vec2(0.0, -2.0))), point(hall.of(vec2(0.0, 2.0))))
   expect (level.find_path(start, goal, 3.0) == [start, goal]) == (across <= 0.001)
 }
+
+test "a character that just fits inside any one floor fits in the level" (seed: u64) {
+  var rng = random.new(seed)
+  smudge = each(0.000_05, 0.002)
+  floors = List.filled_by(rng.between(2, 6), _ => List.filled_by(rng.between(3, 5), _ => {
+    vec2(F64(rng.below(4)), F64(rng.below(4))) + vec2(rng.float(), rng.float()).scale(smudge)
+  }))
+
+  level = level_of(floors)
+  for floor in floors {
+    alone = Model([floor], [])
+    for corner in floor {
+      for reach in [0.003, 0.003, 1.0, 1.0] {
+        place = corner + vec2(rng.float() - 0.5, rng.float() - 0.5).scale(2.0 * reach)
+        width = 2.0 * alone.distance_to_outlines(place)
+        if width >= 0.000_1 and alone.is_ground(place) {
+          expect level.find_path(point(place), point(place), width) succeeds
+        }
+      }
+    }
+  }
+}
