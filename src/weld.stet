@@ -84,15 +84,21 @@ fn join_seams(floors: [List<Point>]) -> (List<List<Point>>, List<BentSide>) {
 // Returns the strip that each side has swept, unless the ground still covers where the side was.
 fn lost_strips(bent_sides: [BentSide], ground: Ground) -> List<List<Point>> {
   bent_sides
-    .filter(side => side.has_moved() and not is_covered(side.given, ground))
+    .filter(side => side.has_moved() and not side.is_covered(ground))
     .map(side => side.stops + [side.given.to, side.given.from])
 }
 
-// Says whether a side is on the ground, with no wall as near as it could have moved. Its ends are
-// let off, or every seam that ends at a wall would get a strip, and searching would be far slower.
-fn is_covered(side: Segment, ground: Ground) -> Bool {
-  middle = trimmed(side, widest_crack)
-  ground.is_clear(trimmed(side, 10), 2)
+// Says whether the side as it was given is on the ground, with no wall as near as it could have
+// moved. It may end at a wall, since a strip for every seam that does makes searching far slower.
+fn BentSide.is_covered(self, ground: Ground) -> Bool {
+  inner = trimmed(@given, 4)
+  without_fixed_ends = Segment {
+    from: if @stops.first() == @given.from { inner.from } else { @given.from },
+    to: if @stops.last() == @given.to { inner.to } else { @given.to },
+  }
+
+  middle = trimmed(@given, widest_crack)
+  ground.is_clear(without_fixed_ends, 1)
     and ground.is_clear(middle, 2 * weld_distance)
     and ground.triangle_at(middle.from) is not none
 }
