@@ -153,6 +153,28 @@ static void cross_paving(int side, double overlap) {
   std::printf("%-9s %8zu %8.2f\n", "paving", 4 * bricks.size(), build);
 }
 
+// A field of 2,500 posts that's 250 across, with room for a barrier down its middle.
+static Plan field() {
+  Plan plan{"field", 250, {box(0, 0, 250, 250)}, {}};
+  for (int i = 0; i < 2500; i++) plan.obstacles.push_back({{i % 2 * 130 + up_to(120), up_to(250)}});
+  return plan;
+}
+
+// The time allowed is a multiple of the build's, so that it suits any machine. A search that tries
+// every post takes 500 times as long as the build.
+static void expect_prompt_refusal(const char *name, const std::vector<Outline> &barrier) {
+  Plan plan = field();
+  plan.obstacles.insert(plan.obstacles.end(), barrier.begin(), barrier.end());
+
+  Result<Level> built{Status::aborted};
+  const double build = milliseconds([&] { built = Level::build(plan.floors, plan.obstacles); });
+  Status status{};
+  const double refusal = milliseconds([&] { status = built.value.find_path({122, 125}, {128, 125}, 1.5).status; });
+  std::printf("%-9s %17.2f %37.2f\n", name, build, refusal);
+  expect(status == Status::no_way, "the ogre doesn't fit through");
+  expect(refusal < 100 * build, "the ogre is told so promptly");
+}
+
 int main() {
   std::puts("Times are in milliseconds. Each level gets 50 requests, and is then cut in two.");
   std::puts("level      corners    build  barricade   median  slowest  cut off  routes");
@@ -163,4 +185,5 @@ int main() {
   run(fences(500));
   for (int corners : {100, 2000}) run(tower(corners));
   for (double overlap : {0.0, 0.001}) cross_paving(100, overlap);
+  expect_prompt_refusal("side door", {box(125, 1, 0.5, 250)});
 }
