@@ -160,6 +160,18 @@ static Plan field() {
   return plan;
 }
 
+// Slanted fences down the middle of the field. Each stops less than 1.5 short of a crosspiece or
+// the field's side, at both ends.
+static std::vector<Outline> gapped_fences(int count) {
+  std::vector<Outline> barrier;
+  for (int i = 0; i < count; i++) {
+    const double bottom = 250.0 * i / count, top = 250.0 * (i + 1) / count;
+    barrier.push_back({{123, top}, {127, top}});
+    barrier.push_back({{124 + up_to(2), bottom + up_to(1.4999)}, {124 + up_to(2), top - 1.4999}});
+  }
+  return barrier;
+}
+
 // The time allowed is a multiple of the build's, so that it suits any machine. A search that tries
 // every post takes 500 times as long as the build.
 static void expect_prompt_refusal(const char *name, const std::vector<Outline> &barrier) {
@@ -185,5 +197,6 @@ int main() {
   run(fences(500));
   for (int corners : {100, 2000}) run(tower(corners));
   for (double overlap : {0.0, 0.001}) cross_paving(100, overlap);
+  for (int count : {1, 3, 10, 40}) expect_prompt_refusal("gaps", gapped_fences(count));
   expect_prompt_refusal("side door", {box(125, 1, 0.5, 250)});
 }
