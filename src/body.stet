@@ -64,7 +64,8 @@ pub fn Body.pinches(self, ground: Ground, corner: Corner) -> List<Vector> {
   center = corner.point.vector()
   reach = @orbit() + F64(@clearance())
   var found = List<Vector>()
-  ground.each_wall_near(corner.point, 2 * @radius, wall => {
+  ground.each_wall_near(corner.point, 2 * @radius, at => {
+    wall = ground.walls[at]
     nearest = wall.offset_from(center)
     if nearest.length() > @slack() {
       if nearest.length() < reach { found.push(nearest) }

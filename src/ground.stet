@@ -185,9 +185,9 @@ pub fn Ground.is_clear(self, leg: Segment, distance: Int) -> Bool {
   })
 }
 
-// Visits every wall that's within reach of a point, and some that are a little farther.
-pub fn Ground.each_wall_near(self, point: Point, reach: Int, visit: fn(Segment)) {
-  @wall_tree.each_near(Segment { from: point, to: point }, reach, at => visit(@walls[at]))
+// Visits the position in `walls` of each that's within reach of a point, or a little farther.
+pub fn Ground.each_wall_near(self, point: Point, reach: Int, visit: fn(Int)) {
+  @wall_tree.each_near(Segment { from: point, to: point }, reach, visit)
 }
 
 // Returns false if every way between two triangles crosses a wall, or an edge between walls that's

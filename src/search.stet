@@ -9,6 +9,7 @@ import ./body { Body, Pivot, Spot, Tangent }
 import ./corners { Corner, Corners }
 import ./grid { Point, Vector }
 import ./ground { Ground }
+import ./rings { Rings }
 
 // An arc of a corner's orbit. It starts in the direction `from`, and `sweep` is its angle, which is
 // positive for a left turn.
@@ -48,6 +49,10 @@ pub const angle_noise = 1e-9
 // Costs that differ by less than this, in ticks, are a tie.
 const cost_noise = 0.01
 
+// In the open, trying every corner takes time that grows with the square of their number. So the
+// search spends about a tenth of its time looking for a ring of walls that would let it give up.
+const tangents_per_comparison = 24
+
 type Search {
   ground: read Ground,
   corners: read Corners,
@@ -57,6 +62,7 @@ type Search {
   goal: Point,
   sees_goal: Set<Int>,
   legs: List<Leg> = [],
+  tangents_tried: Int = 0,
   queue: Heap<Candidate> = Heap(),
   visits: List<Visit> = [],
   // For each corner, its position in `visits`.
@@ -97,7 +103,10 @@ pub fn find_bends(
 // Returns the leg that reaches the goal. Most legs are never needed, so whether one is clear of the
 // walls isn't tested until its turn comes.
 fn Search.run(edit self) -> Int? {
+  var rings = Rings(@ground, @body, @start, @goal)
   while @queue.pop(is_better) is some(candidate) {
+    if rings.find_cut(@tangents_tried / tangents_per_comparison) { return none }
+
     leg = @legs[candidate.leg]
     if leg.is_tried { continue }
     @legs[candidate.leg].is_tried = true
@@ -187,6 +196,7 @@ fn Search.add_legs(edit self, from: Stop, seen: [Int]) {
 }
 
 fn Search.add_leg(edit self, from: Stop, to: Stop) {
+  @tangents_tried += 1
   tangent = @body.tangent(@pivot(from), @pivot(to)) else return
   if @avoids_own_walls(from, tangent) and @avoids_own_walls(to, tangent) {
     @legs.push(Leg { from, to, tangent, angle: @angle_at(from, tangent) })

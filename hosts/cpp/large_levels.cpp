@@ -153,10 +153,17 @@ static void cross_paving(int side, double overlap) {
   std::printf("%-9s %8zu %8.2f\n", "paving", 4 * bricks.size(), build);
 }
 
-// A field of 2,500 posts that's 250 across, with room for a barrier down its middle.
-static Plan field() {
-  Plan plan{"field", 250, {box(0, 0, 250, 250)}, {}};
-  for (int i = 0; i < 2500; i++) plan.obstacles.push_back({{i % 2 * 130 + up_to(120), up_to(250)}});
+// A field that's 250 across, with room for a barrier down its middle. It has 2,500 posts or trees,
+// with this many corners each.
+static Plan field(int corners) {
+  Plan plan{"field", 250, {box(0, 0, 250, 250)}, std::vector<Outline>(2500)};
+  for (int i = 0; i < 2500; i++) {
+    const double x = i % 2 * 130 + up_to(120), y = up_to(250);
+    for (int corner = 0; corner < corners; corner++) {
+      const double angle = 2 * M_PI * corner / corners;
+      plan.obstacles[i].push_back({x + 0.1 * std::cos(angle), y + 0.1 * std::sin(angle)});
+    }
+  }
   return plan;
 }
 
@@ -173,9 +180,8 @@ static std::vector<Outline> gapped_fences(int count) {
 }
 
 // The time allowed is a multiple of the build's, so that it suits any machine. A search that tries
-// every post takes 500 times as long as the build.
-static void expect_prompt_refusal(const char *name, const std::vector<Outline> &barrier) {
-  Plan plan = field();
+// every corner takes over 100 times as long as the build.
+static void expect_prompt_refusal(const char *name, Plan plan, const std::vector<Outline> &barrier) {
   plan.obstacles.insert(plan.obstacles.end(), barrier.begin(), barrier.end());
 
   Result<Level> built{Status::aborted};
@@ -184,7 +190,7 @@ static void expect_prompt_refusal(const char *name, const std::vector<Outline> &
   const double refusal = milliseconds([&] { status = built.value.find_path({122, 125}, {128, 125}, 1.5).status; });
   std::printf("%-9s %17.2f %37.2f\n", name, build, refusal);
   expect(status == Status::no_way, "the ogre doesn't fit through");
-  expect(refusal < 100 * build, "the ogre is told so promptly");
+  expect(refusal < 50 * build, "the ogre is told so promptly");
 }
 
 int main() {
@@ -197,6 +203,6 @@ int main() {
   run(fences(500));
   for (int corners : {100, 2000}) run(tower(corners));
   for (double overlap : {0.0, 0.001}) cross_paving(100, overlap);
-  for (int count : {1, 3, 10, 40}) expect_prompt_refusal("gaps", gapped_fences(count));
-  expect_prompt_refusal("side door", {box(125, 1, 0.5, 250)});
+  for (int count : {1, 3, 10, 40}) expect_prompt_refusal("gaps", field(1), gapped_fences(count));
+  for (int corners : {1, 6}) expect_prompt_refusal("side door", field(corners), {box(125, 1, 0.5, 250)});
 }
