@@ -12,10 +12,6 @@ pub const weld_distance = ticks_per_unit / 1000
 // Each side of a crack may move by twice the weld distance, so a crack can open to this.
 const widest_crack = 5 * weld_distance
 
-// A plug can open the end of a crack that rounding had shut, which then needs a plug too. That's
-// rare, and the limit keeps plugs from creeping along a crack for a few ticks at a time.
-const plug_rounds = 4
-
 // Returns outlines that cover the floors and the cracks between them. A floor with no area is left
 // out, since welding could widen it into a bridge, or pull other floors toward it.
 pub fn weld(floors: [List<Point>]) -> List<List<Point>> {
@@ -24,14 +20,12 @@ pub fn weld(floors: [List<Point>]) -> List<List<Point>> {
   var welded = joined + lost_strips(bent_sides, ground)
   if welded.size > joined.size { ground = Ground(welded, []) }
 
-  for _ in 0..plug_rounds {
-    plugs = ground.holes().map(hull_of).filter(is_pinhole).map(plug_for)
-    if plugs.is_empty() { break }
-    welded.append(plugs)
-    ground = Ground(welded, [])
-  }
+  plugs = find_plugs(ground)
+  if plugs.is_empty() { return welded }
 
-  welded
+  // A plug can open the end of a crack that rounding had shut, which then needs a plug too.
+  welded.append(plugs)
+  welded + find_plugs(Ground(welded, []))
 }
 
 // Rounding can give a line an area, but of less than two ticks for each tick of its outline.
@@ -175,8 +169,12 @@ fn BentSide.patch(self, given: CornerTree, moved_to: Map<Point, Point>) -> List<
   if hull.size >= 3 { hull } else { none }
 }
 
-// Sides that cross can leave a hole with no corner near it to weld. This says whether a convex one
-// fits between two lines that are the weld distance apart.
+// Sides that cross can leave a hole with no corner near it to weld.
+fn find_plugs(ground: Ground) -> List<List<Point>> {
+  ground.holes().map(hull_of).filter(is_pinhole).map(plug_for)
+}
+
+// Says whether a convex hole fits between two lines that are the weld distance apart.
 fn is_pinhole(hole: [Point]) -> Bool {
   sides(hole).any(side => {
     hole.all(
