@@ -1,9 +1,13 @@
 # Notes
 
 ## Open questions about the spec
-- **Should a chase get as near as it can?** A player who stands against a wall is somewhere that an ogre doesn't fit. The spec says that the engine is told when there's no route, so that's what happens, with a reason that says that the goal is the trouble. The engine can then pick a spot nearby. The same goes for a character that already overlaps a wall, as when a barricade goes up on top of it.
+- **Should a chase get as near as it can?** A player who stands against a wall is somewhere that an ogre doesn't fit. The spec says that the engine is told when there's no route, so that's what happens, with a reason that says that the goal is the trouble. The engine can then pick a spot nearby. The same goes for a character that already overlaps a wall, as when a barricade goes up on top of it, or when its position on a path is rounded to a 32-bit float hundreds of units from the origin.
 - **Is a gap that's exactly as wide as the character wide enough?** Taken as yes, since designers build 1-wide corridors for 1-wide characters. Touching a wall isn't clipping it.
 - **Can floors lie above each other?** Taken as no. A level is flat, and floors that overlap are one floor.
+- **Does a call have to fit in a frame?** The spec gives no times, so a search runs until it has the shortest route, and a barricade rebuilds the level. A long detour through thousands of posts takes seconds. The alternatives are a limit on a search's work, with a status for giving up, or routes that are only nearly the shortest.
+- **May a character overhang a welded edge?** Taken as yes, by up to 0.002, since closing a crack can move a floor's edge outward. Obstacles are never moved. The alternative is to let the engine choose the weld distance, or turn welding off.
+- **Should a level survive running out of memory while a barricade goes up or down?** Today it's lost, its memory isn't freed, and the engine has to build it again. Keeping it would need calls that return a new level in place of editing one.
+- **Should a level refuse another level's barricade id?** Each level counts from 1, so an id that's kept from another level, or from before a rebuild, can lower the wrong barricade. The alternative is for the C++ class to mark each id with its level.
 
 ## What must always hold
 1. A character that follows its path never clips a wall or steps off the floor, even on a tight corner.
@@ -12,11 +16,11 @@
 4. Sloppy outlines, which touch, overlap or cross themselves, never crash the game.
 5. A barricade blocks the way from when it goes up until it comes down, and then the level is as if it had never been there.
 6. A call that's refused changes nothing.
-7. Floors whose seams overlap, or miss by no more than 0.001, are one floor. Welding them moves no edge by more than 0.002.
+7. Floors whose seams overlap, or miss by no more than 0.001, are one floor. Welding them takes no ground away and moves no edge by more than 0.002, though a hole that's then no more than 0.001 across is filled.
 
 ## Other rules
 - An outline that crosses itself covers everything that it winds around, in either direction.
-- An outline with no corners is ignored, and so is a floor with no area.
+- An outline with no corners is ignored, and so is a floor with no area, or one that's only a few millionths thick.
 - Cracks between obstacles aren't closed, so a character that's narrow enough goes through one.
 - Obstacles and barricades may reach beyond the floor, and barricades may overlap each other.
 - A character that's narrower than 0.0001 counts as that wide, so even one of no width can't slip between obstacles that touch.

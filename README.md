@@ -50,9 +50,10 @@ out/routes.svg. Build your own program in the same way, with GCC or Clang.
 - **Outlines can be sloppy.** They may run either way, touch, overlap or cross themselves. An
   obstacle with two corners is a fence, and with one, a post.
 - **Floors that nearly meet are welded.** A floor's corner within 0.001 of another corner or side
-  is joined to it, which can move the floor's edge there by up to 0.002. That's enough for corners
-  that were kept in 32-bit floats, up to 8,000 from the origin. Seams that are off by about 0.001
-  need patches too, and a level that's full of them is several times slower.
+  is joined to it, and a hole that's no more than 0.001 across is filled. That's enough for corners
+  that were kept in 32-bit floats, up to 8,000 from the origin. Welding only adds ground. It can move
+  a floor's edge outward by up to 0.002, and a character may then overhang your edge by that much.
+  A level that's full of seams that don't quite meet is several times slower to build and search.
 - **Units are yours,** though the small numbers here suit meters. Coordinates can be up to 1,000,000
   either way, and are rounded to a millionth. A gap that's exactly as wide as the character is wide
   enough. To allow for that, a path may overlap a wall by up to 0.00002.
@@ -68,6 +69,12 @@ Times in milliseconds on one core, from hosts/cpp/large_levels.cpp:
 | 625 rooms | 10,000 | 17 | 0.5 | 6 |
 | 6,400 rooms | 100,000 | 180 | 8 | 90 |
 | 2,500 pillars in one hall | 10,000 | 13 | 6 | 60 |
+
+**Those aren't the worst cases, and a call has no time limit.** Where thousands of corners can see
+each other, a long detour takes time and memory that grow with the square of their number. Going
+around a wall that crosses the level takes 0.6 s among 2,500 pillars, and 5 s and 300 MB among as many
+scattered posts. If the gate is too narrow, the refusal takes 0.1 s or less there, and 1 s among
+2,500 eight-sided trees. Hundreds of outlines that all cross in one spot can take seconds too.
 
 ## What's proved, and what isn't
 
@@ -89,7 +96,8 @@ waypoints that `find_path` returns, and the width that you asked for:
 **Proved.**
 
 - A path has at least two waypoints. The first is exactly your start, and the last your goal.
-- A level holds just the obstacles that you gave it, and what welding makes of your floors.
+- A level holds just the obstacles that you gave it, and what welding makes of your floors. Nothing
+  is proved about what that is.
 - A level or a barricade is refused for its coordinates, and a request gets `bad_position`, only if
   a coordinate is out of range or isn't a number. Only a width that's negative or not finite gets
   `bad_width`.
@@ -106,12 +114,13 @@ separate, slow model (tests/model.tests), on random levels:
 - A path stays on the floor and clear of the outlines as you gave them, including barricades.
 - A path only turns around a wall, and is no longer than the model's, apart from the little that
   straight legs add to a curve.
-- Welding moves no edge by more than 0.002.
+- Welding moves no edge by more than 0.002, and a character that fits inside a floor still does.
 
 Other tests send characters over slanted tiles that were kept in 32-bit floats, that overlap, or that
-miss each other by up to 0.001 (tests/seams.tests). That sloppy outlines never crash is tested on
-scribbles of every size. The C++ class is tested with several threads, and for leaks. It turns a bug
-in the library, or its running out of memory, into `aborted`.
+miss each other by up to 0.001, and over pinholes (tests/seams.tests). That sloppy outlines never
+crash is tested on scribbles of every size. The C++ class is tested with several threads, and for
+leaks. It turns a bug in the Stet library, or that library's running out of memory, into `aborted`.
+The class's own `std::vector`s run out of memory as any of yours would, with `std::bad_alloc`.
 
 ## How it works
 
@@ -121,6 +130,7 @@ in the library, or its running out of memory, into `aborted`.
 | triangulation, ground | Make a constrained Delaunay triangulation, and find its walkable part and the walls |
 | corners | Find the corners that stick out, and look through the triangles for those in sight |
 | body, search | Run A* over the tangents between circles around those corners |
+| rings | Find a ring of walls and narrow gaps, so that a hopeless search can stop early |
 | waypoints | Replace each arc with short legs around its outside |
 | clipping, outlines | Check the finished route against the walls, and against the outlines |
 | grid, box_tree | Exact geometry, and finding what's nearby |

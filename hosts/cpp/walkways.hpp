@@ -1,5 +1,6 @@
 // The C++17 face of the library. It owns the library's memory for you, and reports every problem
-// as a Status, so it works in an engine that's built without exceptions.
+// as a Status, so it works in an engine that's built without exceptions. The one thing that it
+// doesn't catch is a std::vector's running out of memory.
 #pragma once
 
 #include <cstddef>
@@ -20,6 +21,7 @@ using Point = walkways_Point;
 using Triangle = walkways_Triangle;
 using Outline = std::vector<Point>;
 
+// An id only means something to the Level that gave it. Another Level may use the same number.
 enum class BarricadeId : std::int64_t {};
 
 enum class Status {
