@@ -1,17 +1,12 @@
 # Notes
 
 ## Open questions about the spec
-- **Should a chase get as near as it can?** A player who stands against a wall is somewhere that an ogre doesn't fit. The spec says that the engine is told when there's no route, so that's what happens, with a reason that says that the goal is the trouble. The engine can then pick a spot nearby. The same goes for a character that already overlaps a wall, as when a barricade goes up on top of it, or when its position on a path is rounded to a 32-bit float hundreds of units from the origin.
-- **Is a gap that's exactly as wide as the character wide enough?** Taken as yes, since designers build 1-wide corridors for 1-wide characters. Touching a wall isn't clipping it.
-- **Can floors lie above each other?** Taken as no. A level is flat, and floors that overlap are one floor.
 - **Does a call have to fit in a frame?** The spec gives no times, so a search runs until it has the shortest route, and a barricade rebuilds the level. A long detour through thousands of posts takes seconds. The alternatives are a limit on a search's work, with a status for giving up, or routes that are only nearly the shortest.
-- **May a character overhang a welded edge?** Taken as yes, by up to 0.002, since closing a crack can move a floor's edge outward. Obstacles are never moved. The alternative is to let the engine choose the weld distance, or turn welding off.
-- **Should a level survive running out of memory while a barricade goes up or down?** Today it's lost, its memory isn't freed, and the engine has to build it again. Keeping it would need calls that return a new level in place of editing one.
 - **Should a level refuse another level's barricade id?** Each level counts from 1, so an id that's kept from another level, or from before a rebuild, can lower the wrong barricade. The alternative is for the C++ class to mark each id with its level.
 
 ## What must always hold
-1. A character that follows its path never clips a wall or steps off the floor, even on a tight corner.
-2. If there's a way through that's wide enough, the character gets a route. Otherwise the engine is told that there's none.
+1. A character that follows its path never clips a wall or steps off the floor, even on a tight corner. It may overhang a welded edge by 0.002.
+2. If there's a way through that's wide enough, the character gets a route, and a gap that's exactly as wide as the character is wide enough. Otherwise the engine is told that there's none.
 3. A route is pulled taut: it bends only to get around a corner.
 4. Sloppy outlines, which touch, overlap or cross themselves, never crash the game.
 5. A barricade blocks the way from when it goes up until it comes down, and then the level is as if it had never been there.
@@ -19,6 +14,10 @@
 7. Floors whose seams overlap, or miss by no more than 0.001, are one floor. Welding them takes no ground away and moves no edge by more than 0.002, though a hole that's then no more than 0.001 across is filled.
 
 ## Other rules
+- A level is flat, and floors that overlap are one floor.
+- The weld distance is fixed, so the engine can't change it or turn welding off.
+- A level that runs out of memory while a barricade goes up or down is lost, and says so with `aborted`. Its memory isn't freed, and the engine has to build it again.
+- `find_path` goes exactly to the goal or refuses, and never just gets as near as it can. It refuses a start or a goal that overlaps a wall, as when a barricade goes up on top of a character.
 - An outline that crosses itself covers everything that it winds around, in either direction.
 - An outline with no corners is ignored, and so is a floor with no area, or one that's only a few millionths thick.
 - Cracks between obstacles aren't closed, so a character that's narrow enough goes through one.
