@@ -65,6 +65,64 @@ static void a_barricade_goes_up_and_comes_down() {
   EXPECT(level.find_path({1, 1}, {10, 1}, 1));
 }
 
+// A wall runs most of the way across, and the gate shuts the rest.
+static Level yard() { return Level::build({rectangle(0, 0, 20, 10)}, {rectangle(9, 0, 11, 8)}).value; }
+
+static BarricadeId raise_gate(Level &level) {
+  const auto gate = level.raise_barricade(rectangle(9, 7, 11, 11));
+  EXPECT(gate);
+  return gate.value;
+}
+
+static Status crossing(const Level &level) { return level.find_path({2, 2}, {18, 2}, 1).status; }
+
+static void an_id_from_before_a_reload_is_unknown() {
+  const auto old = yard().raise_barricade(rectangle(1, 8, 2, 9));
+  EXPECT(old);
+  Level level = yard();
+  const BarricadeId gate = raise_gate(level);
+  EXPECT(level.lower_barricade(old.value) == Status::unknown_barricade);
+  EXPECT(crossing(level) == Status::no_way);
+  EXPECT(level.lower_barricade(gate) == Status::ok);
+  EXPECT(crossing(level) == Status::ok);
+}
+
+static void twin_levels_keep_their_own_ids_when_moved() {
+  Level first = yard(), second = yard();
+  const BarricadeId first_gate = raise_gate(first), second_gate = raise_gate(second);
+  EXPECT(first.lower_barricade(second_gate) == Status::unknown_barricade);
+  EXPECT(second.lower_barricade(first_gate) == Status::unknown_barricade);
+  EXPECT(crossing(first) == Status::no_way && crossing(second) == Status::no_way);
+
+  Level moved = std::move(first);
+  EXPECT(moved.lower_barricade(first_gate) == Status::ok);
+  EXPECT(moved.lower_barricade(first_gate) == Status::unknown_barricade);
+  EXPECT(crossing(moved) == Status::ok && crossing(second) == Status::no_way);
+}
+
+static void levels_built_at_once_keep_their_own_ids() {
+  constexpr int count = 8;
+  Level levels[count];
+  BarricadeId gates[count];
+  std::atomic<int> ready{0};
+  std::vector<std::thread> threads;
+  for (int i = 0; i < count; i++) {
+    threads.emplace_back([&, i] {
+      for (ready++; ready < count;) std::this_thread::yield();
+      levels[i] = yard();
+      gates[i] = raise_gate(levels[i]);
+    });
+  }
+  for (std::thread &thread : threads) thread.join();
+
+  for (int i = 0; i < count; i++) {
+    for (int other = 0; other < count; other++) {
+      if (other != i) EXPECT(levels[i].lower_barricade(gates[other]) == Status::unknown_barricade);
+    }
+    EXPECT(levels[i].lower_barricade(gates[i]) == Status::ok);
+  }
+}
+
 static void threads_share_a_level() {
   const Level level = two_rooms();
   std::vector<std::thread> threads;
@@ -144,6 +202,9 @@ int main() {
   a_bad_outline_is_named();
   a_path_or_a_reason_comes_back();
   a_barricade_goes_up_and_comes_down();
+  an_id_from_before_a_reload_is_unknown();
+  twin_levels_keep_their_own_ids_when_moved();
+  for (int round = 0; round < 100; round++) levels_built_at_once_keep_their_own_ids();
   threads_share_a_level();
   every_call_gives_its_memory_back();
   running_out_of_memory_is_survived();
