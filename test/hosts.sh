@@ -3,14 +3,17 @@
 set -eu
 
 stet build --lib c walkways.stet -o dist/c
-cc -O2 -c dist/c/walkways_rt.c -o dist/c/walkways_rt.o
+cc -O2 -fPIC -c dist/c/walkways_rt.c -o dist/c/walkways_rt.o
 
 compile() {
-  c++ -std=c++17 -O2 -Wall -Wextra -Werror -fno-exceptions -Idist/c "hosts/cpp/$1.cpp" \
-    dist/c/walkways_rt.o dist/c/libwalkways.a -pthread -o "dist/$1"
+  name=$1
+  shift
+  c++ -std=c++17 -O2 -Wall -Wextra -Werror -fno-exceptions -Idist/c "hosts/cpp/$name.cpp" \
+    dist/c/walkways_rt.o dist/c/libwalkways.a -pthread -o "dist/$name" "$@"
 }
 
-compile tests
+compile plugin -shared -fPIC -fvisibility=hidden
+compile tests dist/plugin
 dist/tests
 
 compile large_levels

@@ -3,6 +3,8 @@
 #include <cmath>
 #include <cstdio>
 #include <cstdlib>
+#include <map>
+#include <random>
 #include <thread>
 
 #include "walkways.hpp"
@@ -123,6 +125,53 @@ static void levels_built_at_once_keep_their_own_ids() {
   }
 }
 
+// From plugin.cpp, which is built as a shared library.
+Result<BarricadeId> raise_in_plugin(Level &level, const Outline &outline);
+
+// A corridor with four doorways in a row, and the barricades that should be up in those.
+struct Storey {
+  Level level = Level::build({rectangle(0, 0, 10, 2)}, {}).value;
+  std::map<BarricadeId, int> doorway_of;
+
+  void expect_just_those_shut() const {
+    for (int doorway = 0; doorway < 4; doorway++) {
+      bool is_shut = false;
+      for (const auto &barricade : doorway_of) is_shut |= barricade.second == doorway;
+      const Status status = level.find_path({2.0 * doorway + 1, 1}, {2.0 * doorway + 3, 1}, 1).status;
+      EXPECT(status == (is_shut ? Status::no_way : Status::ok));
+    }
+  }
+};
+
+// Levels are reloaded, moved and assigned at random, and are offered any id that was ever given.
+static void a_barricade_comes_down_only_by_its_own_id(unsigned seed) {
+  std::mt19937 dice(seed);
+  Storey storeys[3];
+  std::vector<BarricadeId> given{BarricadeId{}};
+  for (int step = 0; step < 100; step++) {
+    Storey &storey = storeys[dice() % 3];
+    const unsigned choice = dice() % 12;
+    if (choice == 0) {
+      storey = Storey();
+    } else if (choice == 1) {
+      std::swap(storey, storeys[dice() % 3]);
+    } else if (choice < 5) {
+      const int doorway = dice() % 4;
+      const Outline fence{{2.0 * doorway + 2, 0}, {2.0 * doorway + 2, 2}};
+      const auto raised = choice == 2 ? raise_in_plugin(storey.level, fence) : storey.level.raise_barricade(fence);
+      EXPECT(raised);
+      for (BarricadeId id : given) EXPECT(id != raised.value);
+      given.push_back(raised.value);
+      storey.doorway_of[raised.value] = doorway;
+    } else {
+      const BarricadeId id = given[dice() % given.size()];
+      const bool was_up = storey.doorway_of.erase(id);
+      EXPECT(storey.level.lower_barricade(id) == (was_up ? Status::ok : Status::unknown_barricade));
+    }
+    for (const Storey &each : storeys) each.expect_just_those_shut();
+  }
+}
+
 static void threads_share_a_level() {
   const Level level = two_rooms();
   std::vector<std::thread> threads;
@@ -202,6 +251,7 @@ int main() {
   a_bad_outline_is_named();
   a_path_or_a_reason_comes_back();
   a_barricade_goes_up_and_comes_down();
+  for (unsigned seed = 0; seed < 100; seed++) a_barricade_comes_down_only_by_its_own_id(seed);
   an_id_from_before_a_reload_is_unknown();
   twin_levels_keep_their_own_ids_when_moved();
   for (int round = 0; round < 100; round++) levels_built_at_once_keep_their_own_ids();
