@@ -2,20 +2,20 @@
 
 ## Open questions about the spec
 - **Does a call have to fit in a frame?** The spec gives no times, so a search runs until it has the shortest route, and a barricade rebuilds the level. A long detour through thousands of posts takes seconds. The alternatives are a limit on a search's work, with a status for giving up, or routes that are only nearly the shortest.
-- **Should a level refuse another level's barricade id?** Each level counts from 1, so an id that's kept from another level, or from before a rebuild, can lower the wrong barricade. The alternative is for the C++ class to mark each id with its level.
 
 ## What must always hold
 1. A character that follows its path never clips a wall or steps off the floor, even on a tight corner. It may overhang a welded edge by 0.002.
 2. If there's a way through that's wide enough, the character gets a route, and a gap that's exactly as wide as the character is wide enough. Otherwise the engine is told that there's none.
 3. A route is pulled taut: it bends only to get around a corner.
 4. Sloppy outlines, which touch, overlap or cross themselves, never crash the game.
-5. A barricade blocks the way from when it goes up until it comes down, and then the level is as if it had never been there.
+5. A barricade blocks the way from when it goes up until it comes down, and then the level is as if it had never been there, in every route. It comes down only by the id that was given for it.
 6. A call that's refused changes nothing.
 7. Floors whose seams overlap, or miss by no more than 0.001, are one floor. Welding them takes no ground away and moves no edge by more than 0.002, though a hole that's then no more than 0.001 across is filled.
 
 ## Other rules
 - A level is flat, and floors that overlap are one floor.
 - The weld distance is fixed, so the engine can't change it or turn welding off.
+- An id that a level didn't give gets `unknown_barricade`, even if it's from a level with the same outlines. A level that's moved or assigned keeps its ids. An id means nothing in another run of the game.
 - A level that runs out of memory while a barricade goes up or down is lost, and says so with `aborted`. Its memory isn't freed, and the engine has to build it again.
 - `find_path` goes exactly to the goal or refuses, and never just gets as near as it can. It refuses a start or a goal that overlaps a wall, as when a barricade goes up on top of a character.
 - An outline that crosses itself covers everything that it winds around, in either direction.

@@ -60,6 +60,9 @@ out/routes.svg. Build your own program in the same way, with GCC or Clang.
 - **Threads** may find paths on one level at once, but not while a barricade goes up or down.
   Leave each call a megabyte of stack if you can, though the demo runs in 128 KB.
 - **A barricade rebuilds the level,** and doesn't change the paths that you already have.
+- **A barricade's id is unique in the running program,** so any other level refuses it. The ids come
+  from one counter in walkways.hpp. If a plugin that you `dlopen` raises barricades too, link the
+  game with `-rdynamic`, so that they share that.
 
 Times in milliseconds on one core, from hosts/cpp/large_levels.cpp:
 
@@ -103,8 +106,9 @@ waypoints that `find_path` returns, and the width that you asked for:
   `bad_width`.
 - The ground is always what a fresh build from the floors, the obstacles and the standing
   barricades would give, so a lowered barricade leaves no trace. Raising one adds just that one,
-  under an id that was never used before, and lowering removes just the one with that id. A
-  barricade that's refused, or an id that isn't up, changes nothing.
+  under an id that the level never used before, and lowering removes just the one with that id. A
+  barricade that's refused, or an id that isn't up, changes nothing. That two levels never give the
+  same id is up to the C++ class, and is only tested.
 
 **Only tested.** Nothing proves that a character ever gets a path. These are compared with a
 separate, slow model (tests/model.tests), on random levels:

@@ -111,18 +111,23 @@ export fn Level.new(floors: [List<Point>], obstacles: [List<Point>]) -> Level fa
 }
 
 // Adds an obstacle until it's lowered, and returns its id. Routes that were found earlier may now
-// be blocked, so ask for them again.
-export fn Level.raise_barricade(edit self, corners: [Point]) -> Int fails BadBarricade {
+// be blocked, so ask for them again. The id is `wanted_id` if that's above all that this level has
+// given, so a caller that counts up across its levels never gets the same id from two of them.
+export fn Level.raise_barricade(edit self, corners: [Point], wanted_id: Int = 1) -> Int
+    fails BadBarricade {
   claim fails == corners.any(corner => on_grid(corner) is none)
   claim if fails { identical(self, old self) }
-  claim if succeeds { result == old @next_id and result < @next_id }
+  claim if succeeds {
+    result == max(wanted_id, old @next_id) and @next_id == result + 1
+  }
+
   claim if succeeds and outline_on_grid(corners) is some(outline) {
     @barricades == old @barricades + [Barricade { id: result, outline }]
   }
 
   outline = outline_on_grid(corners) else fail BadBarricade.bad_corner
-  id = @next_id
-  @next_id += 1
+  id = max(wanted_id, @next_id)
+  @next_id = id + 1
   @barricades.push(Barricade { id, outline })
   @terrain = Terrain(@floors, @obstacles, @barricades)
   id

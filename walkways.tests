@@ -161,6 +161,12 @@ test "a stale id doesn't bring down a later barricade in the same place" {
   expect level.opening_taken(0.8) == 14.9
 }
 
+test "a barricade gets the id that's wanted, unless the level has counted past it" {
+  var level = castle()
+  expect [7, 9, 9, 2].map(id => level.raise_barricade([at(1.0, 1.0)], id)) == [7, 9, 10, 11]
+  expect not level.lower_barricade(8)
+}
+
 test "a barricade that's refused changes nothing" {
   var level = castle()
   expect level.raise_barricade([at(1.0, 1.0), at(F64.nan(), 2.0)]) fails :bad_corner

@@ -3,6 +3,7 @@
 // doesn't catch is a std::vector's running out of memory.
 #pragma once
 
+#include <atomic>
 #include <cstddef>
 #include <cstdint>
 #include <optional>
@@ -21,8 +22,13 @@ using Point = walkways_Point;
 using Triangle = walkways_Triangle;
 using Outline = std::vector<Point>;
 
-// An id only means something to the Level that gave it. Another Level may use the same number.
+// No two barricades get the same id in one run of the program, whichever Levels they're in.
 enum class BarricadeId : std::int64_t {};
+
+namespace detail {
+// With hidden visibility, each of the engine's shared libraries would count by itself.
+[[gnu::visibility("default")]] inline std::atomic<std::int64_t> next_barricade_id{1};
+}  // namespace detail
 
 enum class Status {
   ok,
@@ -38,7 +44,7 @@ enum class Status {
   goal_blocked,
   // The character fits at both ends, but no way between them is wide enough.
   no_way,
-  // That barricade isn't up.
+  // That barricade isn't up, or another Level gave its id.
   unknown_barricade,
   // The library ran out of memory or met a bug of its own, and walkways_stopped() says which. If it
   // was raising or lowering a barricade, the Level is now empty and has to be built again.
@@ -103,8 +109,9 @@ class Level {
   // Paths that were found earlier may now be blocked, so ask for them again.
   Result<BarricadeId> raise_barricade(const Outline &outline) {
     const walkways_PointSlice corners{outline.data(), outline.size()};
+    const std::int64_t id = detail::next_barricade_id++;
     walkways_IntOrBadBarricade raised;
-    if (!edits([&] { raised = walkways_Level_raise_barricade(&*handle_, corners); })) return {Status::aborted};
+    if (!edits([&] { raised = walkways_Level_raise_barricade(&*handle_, corners, id); })) return {Status::aborted};
     if (raised.kind == walkways_IntOrBadBarricade_failed) return {Status::bad_barricade};
     return {Status::ok, BarricadeId{raised.ok}};
   }
