@@ -19,5 +19,8 @@ dist/tests
 compile large_levels
 dist/large_levels
 
+compile detours
+dist/detours
+
 compile demo
 dist/demo dist/routes.svg

@@ -1,0 +1,116 @@
+// Sends characters the long way through open woods, and checks that they're answered promptly.
+#include <algorithm>
+#include <cmath>
+#include <cstdio>
+#include <cstdlib>
+#include <ctime>
+#include <string>
+
+#include "walkways.hpp"
+
+using namespace walkways;
+
+using Path = Result<std::vector<Point>>;
+
+static void expect(bool is_true, const char *what) {
+  if (is_true) return;
+  std::printf("FAILED: %s\n", what);
+  std::exit(1);
+}
+
+// Returns the least processor time of three tries, so that a busy machine doesn't fail a test.
+template <typename Call>
+static double milliseconds(Call call) {
+  double least = INFINITY;
+  for (int i = 0; i < 3; i++) {
+    const std::clock_t start = std::clock();
+    call();
+    least = std::min(least, 1000.0 * (std::clock() - start) / CLOCKS_PER_SEC);
+  }
+  return least;
+}
+
+static Outline rectangle(double left, double bottom, double right, double top) {
+  return {{left, bottom}, {right, bottom}, {right, top}, {left, top}};
+}
+
+// Returns 2,500 trees with this many corners each. A tree with one corner is a post.
+static std::vector<Outline> trees(int corners) {
+  std::vector<Outline> trees(2500);
+  for (int k = 0; k < 2500; k++) {
+    const double x = 7 * (k / 50) + 2 + k * k % 31 / 10.0, y = 7 * (k % 50) + 2 + k * k % 29 / 10.0;
+    const double radius = corners == 1 ? 0 : 0.5;
+    for (int corner = 0; corner < corners; corner++) {
+      const double angle = 2 * M_PI * corner / corners;
+      trees[k].push_back({x + radius * std::cos(angle), y + radius * std::sin(angle)});
+    }
+  }
+  return trees;
+}
+
+static Level wood(std::vector<Outline> obstacles, const std::vector<Outline> &walls = {}) {
+  obstacles.insert(obstacles.end(), walls.begin(), walls.end());
+  auto built = Level::build({rectangle(0, 0, 350, 350)}, obstacles);
+  expect(bool(built), "the level is built");
+  return std::move(built.value);
+}
+
+static double length_of(const Path &path) {
+  double length = 0;
+  for (std::size_t i = 1; i < path.value.size(); i++) {
+    length += std::hypot(path.value[i].x - path.value[i - 1].x, path.value[i].y - path.value[i - 1].y);
+  }
+  return length;
+}
+
+static bool are_the_same(const Path &a, const Path &b) {
+  return a.status == b.status && std::equal(a.value.begin(), a.value.end(), b.value.begin(), b.value.end(),
+                                            [](Point p, Point q) { return p.x == q.x && p.y == q.y; });
+}
+
+// The time allowed is a multiple of this, so that it suits any machine. A search that tries every
+// corner takes 40 times as long, or more.
+static const double build_time = milliseconds([] { wood(trees(8)); });
+
+static Path expect_prompt(const std::string &name, const Level &level, Point start, Point goal, double width,
+                          double builds) {
+  const Path first = level.find_path(start, goal, width);
+  const double time = milliseconds([&] {
+    expect(are_the_same(level.find_path(start, goal, width), first), "the same request gets the same route");
+  });
+  std::printf("%-26s %5.2f %8.1f %8.1f\n", name.c_str(), width, length_of(first), time);
+  expect(time < builds * build_time, "the answer is prompt");
+  return first;
+}
+
+// The lengths are those of the shortest routes.
+static void around_a_wall(const std::string &name, int corners, double shortest) {
+  const Level level = wood(trees(corners), {rectangle(174.5, 0, 175.5, 348.5)});
+  const Path path = expect_prompt(name + ", one wall", level, {150, 1}, {200, 1}, 0.8, 4);
+  expect(path && std::abs(length_of(path) - shortest) < 0.0001, "the way around the wall is the shortest");
+  expect(bool(expect_prompt(name + ", exact fit", level, {150, 1}, {200, 1}, 1.5, 8)), "the gate is wide enough");
+  expect(expect_prompt(name + ", too wide", level, {150, 1}, {200, 1}, 1.6, 1).status == Status::no_way,
+         "the gate is too narrow");
+}
+
+static void around_two_barricades(const std::string &name, int corners, double shortest) {
+  Level level = wood(trees(corners));
+  const Path before = level.find_path({100, 1}, {250, 349}, 0.8);
+  const auto first = level.raise_barricade(rectangle(118.5, 0, 119.5, 348.5));
+  const auto second = level.raise_barricade(rectangle(230.5, 1.5, 231.5, 350));
+  const Path path = expect_prompt(name + ", two barricades", level, {100, 1}, {250, 349}, 0.8, 4);
+  expect(path && std::abs(length_of(path) - shortest) < 0.0001, "the way around the barricades is the shortest");
+
+  expect(level.lower_barricade(first.value) == Status::ok && level.lower_barricade(second.value) == Status::ok,
+         "the barricades come down");
+  expect(before && are_the_same(level.find_path({100, 1}, {250, 349}, 0.8), before), "they leave no trace");
+}
+
+int main() {
+  std::printf("Times are in milliseconds. The wood takes %.1f to build.\n", build_time);
+  std::puts("detour                     width   length     time");
+  around_a_wall("wood", 8, 699.2745);
+  around_a_wall("field", 1, 698.9538);
+  around_two_barricades("wood", 8, 1064.98899);
+  around_two_barricades("field", 1, 1064.58213);
+}
