@@ -4,6 +4,7 @@
 #include <cstdio>
 #include <cstdlib>
 #include <ctime>
+#include <random>
 #include <string>
 
 #include "walkways.hpp"
@@ -69,7 +70,7 @@ static bool are_the_same(const Path &a, const Path &b) {
 }
 
 // The time allowed is a multiple of this, so that it suits any machine. A search that tries every
-// corner takes 40 times as long, or more.
+// corner takes 15 to 200 times as long.
 static const double build_time = milliseconds([] { wood(trees(8)); });
 
 static Path expect_prompt(const std::string &name, const Level &level, Point start, Point goal, double width,
@@ -106,9 +107,55 @@ static void around_two_barricades(const std::string &name, int corners, double s
   expect(before && are_the_same(level.find_path({100, 1}, {250, 349}, 0.8), before), "they leave no trace");
 }
 
+static std::mt19937_64 dice(1);
+
+static double between(double low, double high) { return low + (high - low) * static_cast<double>(dice() >> 11) * 0x1p-53; }
+
+// Returns a barrier from the wood's bottom side nearly to its top, at any slant. It's made of this
+// many pieces, whose joints wander, and it's a fence if it has no thickness.
+static std::vector<Outline> barrier(int pieces, double thickness) {
+  const double bottom = between(140, 210), top = between(50, 300);
+  std::vector<Outline> found;
+  Point from{bottom, -1};
+  for (int i = 1; i <= pieces; i++) {
+    const Point to{bottom + (top - bottom) * i / pieces + between(-1, 1), 346.0 * i / pieces};
+    found.push_back({from, to, {to.x + thickness, to.y}, {from.x + thickness, from.y}});
+    from = to;
+  }
+  return found;
+}
+
+static void around_any_barrier(int corners, int pieces, double thickness) {
+  const double angle = between(0, 2 * M_PI), width = between(0, 1.2);
+  const auto turned = [&](Outline outline) {
+    for (Point &p : outline) p = {p.x * std::cos(angle) - p.y * std::sin(angle), p.x * std::sin(angle) + p.y * std::cos(angle)};
+    return outline;
+  };
+
+  // The barrier's last piece is a barricade.
+  std::vector<Outline> obstacles = trees(corners);
+  for (const Outline &piece : barrier(pieces, thickness)) obstacles.push_back(piece);
+  for (Outline &obstacle : obstacles) obstacle = turned(obstacle);
+  Level level = Level::build({turned(rectangle(0, 0, 350, 350))}, {obstacles.begin(), obstacles.end() - 1}).value;
+  expect(bool(level.raise_barricade(obstacles.back())), "the barricade goes up");
+
+  const Outline ends = turned({{between(1, 120), 0.7}, {between(230, 349), 0.7}});
+  const std::string name = std::string(corners == 1 ? "field, " : "wood, ") + (thickness > 0 ? "wall" : "fence") +
+                           " of " + std::to_string(pieces);
+  const Path there = expect_prompt(name, level, ends[0], ends[1], width, 4);
+  const Path back = level.find_path(ends[1], ends[0], width);
+  expect(there && back && length_of(there) > 690, "there's a way around");
+  expect(std::abs(length_of(there) - length_of(back)) < 0.001, "the way back is as long");
+}
+
 int main() {
   std::printf("Times are in milliseconds. The wood takes %.1f to build.\n", build_time);
   std::puts("detour                     width   length     time");
+  for (int corners : {8, 1}) {
+    for (int pieces : {1, 1, 4, 30, 200}) {
+      for (double thickness : {0.0, 1.0}) around_any_barrier(corners, pieces, thickness);
+    }
+  }
   around_a_wall("wood", 8, 699.2745);
   around_a_wall("field", 1, 698.9538);
   around_two_barricades("wood", 8, 1064.98899);
