@@ -44,6 +44,9 @@ fn split_point(items: [Ranked]) -> Int {
   items.partition_point(item => (item.rank >> bit) == (first >> bit))
 }
 
+// Returns the box around all of the items, if there are any.
+pub fn BoxTree.bounds(self) -> Bounds? { @nodes.first()?.bounds }
+
 // Calls `matches` on every item whose box comes within `reach` of the segment, and on some that
 // are a little farther, until it returns true.
 pub fn BoxTree.any_near(self, segment: Segment, reach: Int, matches: fn(Int) -> Bool) -> Bool {

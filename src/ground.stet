@@ -2,7 +2,7 @@
 // the walls around it.
 
 import graph { UnionFind }
-import ./box_tree { BoxTree }
+import ./box_tree { BoxTree, in_spatial_order }
 import ./grid { Point, Segment, sides }
 import ./snap { Piece }
 import ./triangulation { Triangulation, edges_of, next, outside, previous, triangle_of }
@@ -42,16 +42,43 @@ pub fn Ground.new(floors: [Outline], obstacles: [Outline]) -> Ground {
   borders = Borders(mesh, arrangement.pieces, outline_of)
   is_walkable = find_walkable(mesh, borders, Cover(floors.size, obstacles.size))
 
+  // An obstacle that's only a line has ground on both sides, and still has to block the way.
+  with_walls(mesh, is_walkable, edge => borders.along(edge).any(outline => outline >= floors.size))
+}
+
+// Returns a ground that has just some of these walls, given by their positions in `walls`. They
+// stand as fences on a floor that's larger than this ground. They're already untangled, and doing
+// that again could move them.
+pub fn Ground.with_only(self, kept: [Int]) -> Ground {
+  whole = @wall_tree.bounds() else panic("there's no ground")
+  var ends =
+    Set.of([Point { x: whole.left, y: whole.bottom }, Point { x: whole.right, y: whole.top }])
+  for at in kept { ends.extend([@walls[at].from, @walls[at].to]) }
+
+  points = in_spatial_order(ends.keys())
+  var vertex_at = Map<Point, Int>()
+  for vertex, point in points { vertex_at[point] = vertex }
+
+  var mesh = Triangulation(points)
+  mesh.constrain(kept.map(at => (vertex_at[@walls[at].from], vertex_at[@walls[at].to])))
+  is_walkable = List.filled_by(mesh.triangle_count(), triangle => triangle != outside)
+  is_fence = List.filled_by(mesh.edge_count(), edge => mesh.is_fixed(edge))
+  with_walls(mesh, is_walkable, edge => is_fence[edge])
+}
+
+// There's a wall wherever the walkable triangles end, and along each fence among them.
+fn with_walls(
+  take mesh: Triangulation,
+  take is_walkable: List<Bool>,
+  is_fence: fn(Int) -> Bool,
+) -> Ground {
   var is_wall = List.filled(mesh.edge_count(), false), walls = List<Segment>()
   var is_on_wall = List.filled(mesh.points.size, false)
   for edge in 0..mesh.edge_count() {
     twin = mesh.twin(edge)
     if not is_walkable[triangle_of(edge)] or is_wall[edge] { continue }
 
-    // An obstacle that's only a line has ground on both sides, and still has to block the way.
-    is_obstacle =
-      [edge, twin].any(side => borders.along(side).any(outline => outline >= floors.size))
-    if is_obstacle or not is_walkable[triangle_of(twin)] {
+    if is_fence(edge) or is_fence(twin) or not is_walkable[triangle_of(twin)] {
       (is_wall[edge], is_wall[twin]) = (true, true)
       (is_on_wall[mesh.origin(edge)], is_on_wall[mesh.origin(twin)]) = (true, true)
       walls.push(mesh.segment(edge))
@@ -174,15 +201,23 @@ pub fn Ground.triangle_at(self, point: Point) -> Int? {
 
 // Says whether a segment stays at least a given distance from every wall.
 pub fn Ground.is_clear(self, leg: Segment, distance: Int) -> Bool {
-  limit = F64(distance) * F64(distance)
-  not @wall_tree.any_near(leg, distance, at => {
-    wall = @walls[at]
-    wall.offset_from(leg.from.vector()).length_squared() < limit
-      or wall.offset_from(leg.to.vector()).length_squared() < limit
-      or leg.offset_from(wall.from.vector()).length_squared() < limit
-      or leg.offset_from(wall.to.vector()).length_squared() < limit
-      or leg.crosses(wall)
+  not @wall_tree.any_near(leg, distance, at => are_within(leg, @walls[at], distance))
+}
+
+// Visits the position in `walls` of each that's nearer than a given distance to a segment.
+pub fn Ground.each_wall_within(self, leg: Segment, distance: Int, visit: fn(Int)) {
+  @wall_tree.each_near(leg, distance, at => {
+    if are_within(leg, @walls[at], distance) { visit(at) }
   })
+}
+
+fn are_within(leg: Segment, wall: Segment, distance: Int) -> Bool {
+  limit = F64(distance) * F64(distance)
+  wall.offset_from(leg.from.vector()).length_squared() < limit
+    or wall.offset_from(leg.to.vector()).length_squared() < limit
+    or leg.offset_from(wall.from.vector()).length_squared() < limit
+    or leg.offset_from(wall.to.vector()).length_squared() < limit
+    or leg.crosses(wall)
 }
 
 // Visits the position in `walls` of each that's within reach of a point, or a little farther.

@@ -1,5 +1,5 @@
 import random
-import ./grid { turn }
+import ./grid { max_ticks, turn }
 import ./shapes { outline, rectangle }
 
 test "an obstacle makes a hole, whichever way the outlines run" {
@@ -71,6 +71,42 @@ test "a leg is clear if no part of it is too near a wall" {
   toward = Segment { from: Point { x: 20, y: 40 }, to: Point { x: 45, y: 40 } }
   expect ground.is_clear(toward, 5) and not ground.is_clear(toward, 6)
   expect not ground.is_clear(Segment { ..toward, to: Point { x: 80, y: 40 } }, 1)
+}
+
+test "the walls within a distance of a leg are those that keep it from being clear" {
+  fences = [outline([(50, 20), (50, 60)]), outline([(30, 81), (70, 81)])]
+  ground = Ground([rectangle(0, 0, 100, 100)], fences)
+  leg = Segment { from: Point { x: 20, y: 70 }, to: Point { x: 80, y: 70 } }
+  (distance, expected) = each((10, 0), (11, 1), (12, 2), (21, 4))
+  var count = 0
+  ground.each_wall_within(leg, distance, _ => { count += 1 })
+  expect count == expected
+}
+
+fn ends_of(walls: [Segment]) -> Set<(Point, Point)> {
+  Set.of(walls.flat_map(wall => [(wall.from, wall.to), (wall.to, wall.from)]))
+}
+
+test "a ground with only some walls has just those, unmoved, inside a frame" (seed: u32) {
+  var rng = random.new(seed)
+  size = each(10, 1000, max_ticks)
+  obstacles = List.filled_by(6, _ => {
+    List.filled_by(rng.below(5), _ => {
+      Point { x: rng.between(-size, size), y: rng.between(-size, size) }
+    })
+  })
+
+  floor = rectangle(-size, -size, size, size)
+  ground = Ground([floor], obstacles)
+  var kept = List<Int>()
+  for at in 0..ground.walls.size {
+    if rng.chance(0.6) { kept.push(at) }
+  }
+
+  fewer = ground.with_only(kept)
+  expect fewer.walls.size == kept.size + 3
+  expect ends_of(fewer.walls).has_all(ends_of(kept.map(at => ground.walls[at])))
+  expect ground.walls.all(wall => fewer.triangle_at(wall.from) is not none)
 }
 
 test "two rooms may connect only if the door between them is wide enough" {

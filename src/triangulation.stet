@@ -37,6 +37,8 @@ pub fn Triangulation.triangle_count(self) -> Int { @edges.size / 3 }
 
 pub fn Triangulation.twin(self, edge: Int) -> Int { @edges[edge].twin }
 
+pub fn Triangulation.is_fixed(self, edge: Int) -> Bool { @edges[edge].is_fixed }
+
 // Returns the position in `points` at which an edge starts.
 pub fn Triangulation.origin(self, edge: Int) -> Int { @edges[edge].origin }
 
