@@ -6,9 +6,8 @@ import ./src/corners { Corners }
 import ./src/grid { max_ticks, ticks_per_unit }
 import ./src/ground { Ground, Outline }
 import ./src/outlines { Outlines, avoids, is_on }
-import ./src/search { find_bends }
+import ./src/sketch { find_route }
 import ./src/triangulation { edges_of }
-import ./src/waypoints { trace_route }
 import ./src/weld { weld }
 
 // A position on the ground, in the engine's own units. It's rounded to a millionth of a unit.
@@ -246,8 +245,7 @@ fn Terrain.route_between_spots(
 
   from = body.spot_at(@ground, start) else fail NoPath.start_blocked
   to = body.spot_at(@ground, goal) else fail NoPath.goal_blocked
-  bends = find_bends(@ground, @corners, body, from, to) else fail NoPath.no_way
-  route = trace_route(@ground, body, from.point, bends, to.point)
+  route = find_route(@ground, @corners, body, from, to) else fail NoPath.no_way
   if not clipping.is_safe(route, @ground.walls, body.radius - 10) { panic("a route clips a wall") }
   route
 }

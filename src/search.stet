@@ -40,6 +40,9 @@ type Leg {
 type Visit { first_leg: Int, last_leg: Int, pinches: List<F64>, arrivals: List<Arrival> }
 type Arrival { angle: F64, turn: Turn, cost: F64 }
 
+// How many tangents a search has tried so far, and from how many corners.
+pub data Work { tangents: Int, corners: Int }
+
 type Candidate { estimate: F64, leg: Int }
 
 // Rounding can turn an arc of nothing, between corners that are in line, into one this far
@@ -69,13 +72,15 @@ type Search {
   visit_of: List<u32?>,
 }
 
-// Returns the bends of the shortest way, in order, or none if there's no way.
+// Returns the bends of the shortest way, in order, or none if there's no way. It asks `should_stop`
+// before each step, and returns none if that's true.
 pub fn find_bends(
   ground: Ground,
   corners: Corners,
   body: Body,
   start: Spot,
   goal: Spot,
+  should_stop: fn(Work) -> Bool,
 ) -> List<Bend>? {
   if body.can_walk(ground, start.point, goal.point) { return [] }
 
@@ -96,16 +101,17 @@ pub fn find_bends(
   search.add_legs(:start, corners.seen_from(ground, start.point, start.triangle))
   for leg in 0..search.legs.size { search.offer(leg, 0.0, none) }
 
-  last = try search.run()
+  last = try search.run(should_stop)
   search.bends_before(last)
 }
 
 // Returns the leg that reaches the goal. Most legs are never needed, so whether one is clear of the
 // walls isn't tested until its turn comes.
-fn Search.run(edit self) -> Int? {
+fn Search.run(edit self, should_stop: fn(Work) -> Bool) -> Int? {
   var rings = Rings(@ground, @body, @start, @goal)
   while @queue.pop(is_better) is some(candidate) {
     if rings.find_cut(@tangents_tried / tangents_per_comparison) { return none }
+    if should_stop(Work { tangents: @tangents_tried, corners: @visits.size }) { return none }
 
     leg = @legs[candidate.leg]
     if leg.is_tried { continue }

@@ -13,7 +13,7 @@ fn turns(
     Spot { point, triangle: ground.triangle_at(point) else panic("a spot is off the ground") }
   })
 
-  bends = try find_bends(ground, Corners(ground), Body { radius }, spots[0], spots[1])
+  bends = try find_bends(ground, Corners(ground), Body { radius }, spots[0], spots[1], _ => false)
   bends.map(bend => (bend.center.x, bend.center.y, bend.sweep.sign()))
 }
 

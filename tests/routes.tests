@@ -186,11 +186,34 @@ test "a route only turns around a wall, and is as short as the model's" (seed: u
       + 0.013 * width * F64(route.size - 2) / 4.0
       + tolerance
 
+  expect_taut(model, route, width)
+}
+
+fn expect_taut(model: Model, route: [Place], width: F64) {
   for i in 1..route.size - 1 {
     inward =
       (route[i - 1] - route[i]).normalize_or_zero() + (route[i + 1] - route[i]).normalize_or_zero()
     pulled = route[i] + inward.normalize_or_zero().scale(0.011 * width + tolerance)
     expect model.clearance(pulled, pulled) < width / 2.0
+  }
+}
+
+// The other levels are so small that the search seldom turns to sketches.
+test "a detour through a field of posts fits the widest character, and is taut" (seed: u64) {
+  var rng = random.new(seed)
+  var obstacles: List<List<Place>> = [
+    [vec2(25.0, -1.0), vec2(20.0, 40.0) + any_place(edit rng, 9.0)],
+  ]
+  for _ in 0..120 { obstacles.push([vec2(0.0, 5.0) + any_place(edit rng, 50.0)]) }
+
+  model = Model([box(vec2(0.0, 0.0), 50, 50)], obstacles)
+  level = model.level()
+  (start, goal) = (vec2(15.0, 2.5), vec2(35.0, 2.5))
+  expect_agreement(model, level, start, goal, rng.float())
+
+  width = model.widest(start, goal) * rng.float()
+  if width >= 0.01 {
+    expect_taut(model, expect_route(model, level, start, goal, width), width)
   }
 }
 

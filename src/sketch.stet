@@ -1,0 +1,130 @@
+// Finds the shortest route without trying every corner of an open level.
+//
+// Where thousands of corners see each other, the search's work grows with the square of their
+// number, though few of them matter. A sketch is a ground that has only some of the walls. Leaving
+// walls out can only shorten a route, so if the shortest one through a sketch is clear of the walls
+// that were left out, it's the shortest of all. If it isn't, those walls are drawn in, and the
+// sketch is searched again. And if a sketch has no way, neither does the level.
+
+import arrays
+import ./body { Body, Spot }
+import ./corners { Corners }
+import ./grid { Point, Segment }
+import ./ground { Ground }
+import ./search { Work, find_bends }
+import ./waypoints { trace_route }
+
+// These only affect how long a request takes, and are all counted in tangents tried.
+//
+// Among rooms, a corner sees few others and nearly every wall matters, so sketches would only waste
+// time. The whole level's search therefore gets a head start, and an allowance for each corner.
+const head_start = 20_000
+const allowance_per_corner = 200
+
+// Past that, sketches get this many times the work that it does. It isn't dropped, since it may be
+// about to finish, and sketches of a crowded level can take many rounds.
+const share = 4
+const cost_of_drawing_a_wall = 20
+
+// Returns the start, each point where the shortest route turns, and the goal, or none if there's no
+// way. The same request always takes the same steps, since work is counted and not timed.
+pub fn find_route(
+  ground: Ground,
+  corners: Corners,
+  body: Body,
+  start: Spot,
+  goal: Spot,
+) -> List<Point>? {
+  claim if result is some(route) {
+    route.size >= 2 and route[0] == start.point and route[route.size - 1] == goal.point
+  }
+
+  var sketch = Sketch(ground, body, start.point, goal.point), is_solved = false
+  bends = find_bends(ground, corners, body, start, goal, work => {
+    excess = work.tangents - head_start - allowance_per_corner * work.corners
+    if excess * share <= sketch.cost { return false }
+    if not sketch.redraw() { return true }
+    is_solved = sketch.is_enough()
+    is_solved
+  })
+
+  if is_solved { return sketch.route }
+  trace_route(ground, body, start.point, try bends, goal.point)
+}
+
+type Sketch {
+  ground: read Ground,
+  body: Body,
+  start: Point,
+  goal: Point,
+  // Positions in the ground's walls.
+  drawn: Set<Int> = Set(),
+  // The shortest route among those.
+  route: List<Point>,
+  // Walls this near the route are drawn next. It grows, since a route that's put off one wall often
+  // runs into its neighbor, and finding those one by one would take a round each.
+  margin: Int,
+  cost: Int = 0,
+}
+  claim @route.size >= 2 and @route[0] == @start and @route[@route.size - 1] == @goal
+  claim every method { @start == old @start and @goal == old @goal }
+
+fn Sketch.new(ground: Ground, body: Body, start: Point, goal: Point) -> Sketch {
+  claim result.start == start and result.goal == goal
+
+  Sketch { ground, body, start, goal, route: [start, goal], margin: body.clearance() }
+}
+
+// Says whether the route is clear of the walls that were left out.
+fn Sketch.is_enough(self) -> Bool { @undrawn_within(@body.clearance()).is_empty() }
+
+// Draws the walls in the route's way, and finds a new route. Returns false if there's no way.
+fn Sketch.redraw(edit self) -> Bool {
+  @draw(@undrawn_within(@margin))
+  @margin += @margin / 2
+
+  ground = @ground.with_only(@drawn.keys())
+  [start, goal] = arrays.map([@start, @goal], point => {
+    Spot { point, triangle: ground.triangle_at(point) else panic("a sketch's floor is too small") }
+  })
+
+  var tangents = 0
+  bends = find_bends(ground, Corners(ground), @body, start, goal, work => {
+    tangents = work.tangents
+    false
+  })
+
+  @cost += tangents + cost_of_drawing_a_wall * @drawn.size
+  @route = trace_route(ground, @body, @start, bends else return false, @goal)
+  true
+}
+
+// Some walls are returned more than once.
+fn Sketch.undrawn_within(self, distance: Int) -> List<Int> {
+  var found = List<Int>()
+  for i in 1..@route.size {
+    @ground.each_wall_within(Segment { from: @route[i - 1], to: @route[i] }, distance, wall => {
+      if not @drawn.has(wall) { found.push(wall) }
+    })
+  }
+
+  found
+}
+
+// Also draws the walls that are too near these to pass between, and so on, so that a barrier of
+// many pieces is drawn in one round. That could lead all over a castle, so the rest of a very large
+// one waits until a route runs into it.
+fn Sketch.draw(edit self, walls: [Int]) {
+  var pending = Deque<Int>()
+  for wall in walls {
+    if @drawn.add(wall) { pending.push_back(wall) }
+  }
+
+  ground = @ground
+  limit = @drawn.size * 3 / 2 + 1000
+  while @drawn.size < limit and pending.pop_front() is some(wall) {
+    ground.each_wall_within(ground.walls[wall], 2 * @body.clearance(), other => {
+      if @drawn.add(other) { pending.push_back(other) }
+    })
+  }
+}

@@ -1,0 +1,80 @@
+import random { Rng }
+import ./clipping
+import ./shapes { outline, rectangle }
+
+const unit = 1_000_000
+
+// Returns none if there's no way.
+fn by_sketches(edit sketch: Sketch) -> List<Point>? {
+  while not sketch.is_enough() {
+    if not sketch.redraw() { return none }
+  }
+
+  sketch.route
+}
+
+// Returns a route's length if the legs at each turn were the arc that they go around.
+fn curved_length(route: [Point], body: Body) -> F64 {
+  legs = List.filled_by(route.size - 1, i => route[i + 1].vector() - route[i].vector())
+  var length = legs.sum(leg => leg.length())
+  for i in 1..legs.size {
+    half_turn = legs[i - 1].cross(legs[i]).atan2(legs[i - 1].dot(legs[i])).abs() / 2.0
+    length -= 2.0 * body.orbit() * (half_turn.tan() - half_turn)
+  }
+
+  length
+}
+
+// With a coarse step, walls line up and many gaps fit a body exactly.
+fn place(edit rng: Rng, size: Int, step: Int) -> Point {
+  Point { x: rng.below(size * unit / step) * step, y: rng.below(size * unit / step) * step }
+}
+
+test "sketches give as short a route as the whole level does, or none if it has none" (seed: u64) {
+  var rng = random.new(seed)
+  step = each(1, unit / 2)
+  obstacles = List.filled_by(rng.below(50), _ => {
+    corner = place(edit rng, 30, step)
+    size = if rng.chance(0.1) { 20 } else { 3 }
+    List.filled_by(rng.between(1, 4), _ => {
+      offset = place(edit rng, size, step)
+      Point { x: corner.x + offset.x - size * unit / 2, y: corner.y + offset.y - size * unit / 2 }
+    })
+  })
+
+  floors = [rectangle(0, 0, 30 * unit, 20 * unit), rectangle(0, 0, 20 * unit, 30 * unit)]
+  ground = Ground(floors, obstacles)
+  for radius in [50, unit / 4, unit / 2, unit] {
+    body = Body { radius }
+    start = body.spot_at(ground, place(edit rng, 30, step)) else continue
+    goal = body.spot_at(ground, place(edit rng, 30, step)) else continue
+    bends = find_bends(ground, Corners(ground), body, start, goal, _ => false)
+
+    var sketch = Sketch(ground, body, start.point, goal.point)
+    sketched = by_sketches(edit sketch)
+    expect (sketched is none) == (bends is none)
+    route = sketched else continue
+    expect clipping.is_safe(route, ground.walls, radius - 10)
+    plain = trace_route(ground, body, start.point, bends else continue, goal.point)
+    expect curved_length(route, body).is_near(curved_length(plain, body), 100.0)
+  }
+}
+
+// A fence of this many pieces runs up the middle of a hall, and stops 2 short of the top. There's a
+// post far off to each side.
+fn across_a_fence(pieces: Int, radius: Int) -> (List<Point>?, Int) {
+  fence = List.filled_by(pieces, i => outline([(0, i * unit), (0, (i + 1) * unit)]))
+  posts = [outline([(-14 * unit, 5 * unit)]), outline([(14 * unit, 5 * unit)])]
+  ground = Ground([rectangle(-20 * unit, 0, 20 * unit, (pieces + 2) * unit)], fence + posts)
+  ends = outline([(-3 * unit, 2 * unit), (3 * unit, 2 * unit)])
+  var sketch = Sketch(ground, Body { radius }, ends[0], ends[1])
+  (by_sketches(edit sketch), ground.walls.size - sketch.drawn.size)
+}
+
+test "a barrier is drawn to its end, however many pieces it has, and far posts are left out" {
+  pieces = each(10, 3000)
+  (route, left_out) = across_a_fence(pieces, unit)
+  expect route is some(found) and found.any(point => point.y > pieces * unit)
+  expect left_out == 2
+  expect across_a_fence(pieces, unit + 50).0 is none
+}
