@@ -18,6 +18,9 @@ fn curved_length(route: [Point], body: Body) -> F64 {
   legs = List.filled_by(route.size - 1, i => route[i + 1].vector() - route[i].vector())
   var length = legs.sum(leg => leg.length())
   for i in 1..legs.size {
+    // An exact fit can leave a jog of a few ticks, which isn't an arc.
+    if min(legs[i - 1].length(), legs[i].length()) < 1000.0 { continue }
+
     half_turn = legs[i - 1].cross(legs[i]).atan2(legs[i - 1].dot(legs[i])).abs() / 2.0
     length -= 2.0 * body.orbit() * (half_turn.tan() - half_turn)
   }
