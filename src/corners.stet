@@ -19,11 +19,13 @@ pub type Corners {
   pub readonly all: List<Corner>,
   // For each of the mesh's points. Only one corner there can have over half of the way around.
   at_vertex: List<u32?>,
+  // If these are for just one body, its width, and otherwise 0.
+  width: Int,
 }
 
-pub fn Corners.new(ground: Ground) -> Corners {
+pub fn Corners.new(ground: Ground, width: Int = 0) -> Corners {
   mesh = ground.mesh
-  var corners = Corners { all: [], at_vertex: List.filled(mesh.points.size, none) }
+  var corners = Corners { all: [], at_vertex: List.filled(mesh.points.size, none), width }
   for first in 0..mesh.edge_count() {
     if not ground.is_wall[first] or not ground.is_walkable[triangle_of(first)] { continue }
 
@@ -55,11 +57,13 @@ pub fn Corners.new(ground: Ground) -> Corners {
 // farther along can go by way of that. Otherwise, every pillar in a row would see all the others.
 type Ray { through: Point, has_ended: Bool }
 
-// The part of an edge that the eye sees, which is between two rays.
-type View { edge: Int, right: Ray, left: Ray }
+// The part of an edge that the eye sees, which is between two rays. Nothing matters that's farther
+// from the eye than `reach`.
+type View { edge: Int, right: Ray, left: Ray, reach: F64? = none }
 
 // Returns the corners that can be seen from a point in or on a walkable triangle, some of them more
-// than once. A line of sight may run along a wall.
+// than once. A line of sight may run along a wall. It may leave out those that are seen through
+// a gap that's narrower than `width`, since a body that wide can't go straight to them.
 pub fn Corners.seen_from(self, ground: Ground, eye: Point, triangle: Int) -> List<Int> {
   mesh = ground.mesh
   var seen = List<Int>(), views = List<View>()
@@ -72,6 +76,8 @@ pub fn Corners.seen_from(self, ground: Ground, eye: Point, triangle: Int) -> Lis
   while views.pop() is some(widest) {
     var view = copy widest
     while not ground.is_wall[view.edge] {
+      if @width > 0 and not view.is_worth_following(ground, eye, @width) { break }
+
       entry = mesh.twin(view.edge)
       apex = previous(entry)
       from_right = turn(eye, view.right.through, mesh.start(apex))
@@ -90,13 +96,30 @@ pub fn Corners.seen_from(self, ground: Ground, eye: Point, triangle: Int) -> Lis
         view.edge = next(entry)
       } else {
         middle = @look_at(ground, apex, edit seen)
-        views.push(View { edge: apex, right: middle, left: view.left })
-        view = View { edge: next(entry), right: view.right, left: middle }
+        views.push(View { ..view, edge: apex, right: middle })
+        view = View { ..view, edge: next(entry), left: middle }
       }
     }
   }
 
   seen
+}
+
+// Ends a view soon after it passes through a narrow gap, or else every post in a palisade would see
+// all the others. A body may lean into such a gap to touch a corner that's just behind it, so the
+// gap only counts if it's well away from both the eye and the corner.
+fn View.is_worth_following(edit self, ground: Ground, eye: Point, width: Int) -> Bool {
+  if @reach is some(reach) {
+    return ground.mesh.segment(@edge).distance_to(eye.vector()) <= reach
+  }
+
+  if ground.is_too_narrow(@edge, width) {
+    distance = (ground.mesh.start(@edge).vector() - eye.vector()).length()
+    well_away = 3.0 * F64(width)
+    if distance > well_away { @reach = distance + well_away }
+  }
+
+  true
 }
 
 // Returns the ray through the start of an edge, and records the corner that's there, if any.

@@ -1,5 +1,6 @@
 import random
 import vectors { vec2 }
+import ./body { Body, Pivot }
 import ./grid { Segment }
 import ./shapes { outline, rectangle }
 
@@ -12,8 +13,8 @@ test "a pillar's corners and a fence's ends stick out, and a room's corners don'
   expect corners.any(corner => corner.point.x == 15 and corner.facing == vec2(1.0, 0.0))
 }
 
-fn points_seen(ground: Ground, eye: Point) -> Set<Point> {
-  corners = Corners(ground)
+fn points_seen(ground: Ground, eye: Point, width: Int = 0) -> Set<Point> {
+  corners = Corners(ground, width)
   triangle = ground.triangle_at(eye) else panic("the eye is off the ground")
   Set.of(corners.seen_from(ground, eye, triangle).map(corner => corners.all[corner].point))
 }
@@ -48,5 +49,36 @@ test "a corner is seen unless a wall is in the way" (seed: u32) {
   for corner in Corners(ground).all {
     is_hidden = ground.walls.any(wall => wall.crosses(Segment { from: eye, to: corner.point }))
     expect seen.has(corner.point) != is_hidden
+  }
+}
+
+test "sight through a palisade ends soon after it, for a body that can't get through" {
+  posts = List.filled_by(19, i => outline([(5000, 500 * i + 500)]))
+  (near, far) = (Point { x: 5600, y: 5300 }, Point { x: 9000, y: 5500 })
+  others = outline([(7500, 4000), (7500, 7000)]) + [near, far]
+  ground = Ground([rectangle(0, 0, 10_000, 10_000)], posts + others.map(post => [post]))
+  eye = Point { x: 1000, y: 5100 }
+  expect points_seen(ground, eye, 600).has(near) and not points_seen(ground, eye, 600).has(far)
+  expect points_seen(ground, eye, 400).has(far)
+}
+
+test "a narrow gap never hides a corner that a body can go straight to" (seed: u32) {
+  var rng = random.new(seed)
+  posts = List.filled_by(60, _ => outline([(rng.below(1 << 25), rng.below(1 << 22))]))
+  ground = Ground([rectangle(-(1 << 22), -(1 << 22), 1 << 26, 1 << 23)], posts)
+  body = Body { radius: rng.between(1 << 17, 1 << 19) }
+  for eye in posts[..10].map(post => post[0]) {
+    seen = points_seen(ground, eye, 2 * body.clearance())
+    for hidden in points_seen(ground, eye).difference(seen) {
+      for (first, second) in [(1.0, 1.0), (1.0, -1.0), (-1.0, 1.0), (-1.0, -1.0)] {
+        from = Pivot { center: eye, radius: first * body.orbit() }
+        to = Pivot { center: hidden, radius: second * body.orbit() }
+        tangent = body.tangent(from, to) else continue
+
+        // A leg that only just grazes a post can bend around that instead.
+        leg = Segment { from: from.contact(tangent), to: to.contact(tangent) }
+        expect not ground.is_clear(leg, body.radius + 1)
+      }
+    }
   }
 }

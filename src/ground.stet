@@ -252,7 +252,8 @@ pub fn Ground.may_connect(self, first: Int, second: Int, width: Int) -> Bool {
   }
 }
 
-fn Ground.is_too_narrow(self, edge: Int, width: Int) -> Bool {
+// Says whether an edge is a wall, or a gap between walls that's narrower than `width`.
+pub fn Ground.is_too_narrow(self, edge: Int, width: Int) -> Bool {
   if @is_wall[edge] { return true }
 
   // Where floors meet, an edge may end in the open.

@@ -88,8 +88,11 @@ fn Sketch.redraw(edit self) -> Bool {
     Spot { point, triangle: ground.triangle_at(point) else panic("a sketch's floor is too small") }
   })
 
+  // Minding the width slows each look a little. It pays in a sketch, whose triangles are long and
+  // thin.
+  corners = Corners(ground, 2 * @body.clearance())
   var tangents = 0
-  bends = find_bends(ground, Corners(ground), @body, start, goal, work => {
+  bends = find_bends(ground, corners, @body, start, goal, work => {
     tangents = work.tangents
     false
   })

@@ -107,6 +107,14 @@ static void around_two_barricades(const std::string &name, int corners, double s
   expect(before && are_the_same(level.find_path({100, 1}, {250, 349}, 0.8), before), "they leave no trace");
 }
 
+// Its posts are nearly in line, and too close together to pass between.
+static void around_a_palisade() {
+  std::vector<Outline> posts;
+  for (double y = 0; y < 345; y += 0.5) posts.push_back({{175 + 0.1 * std::sin(y), y}});
+  const Path path = expect_prompt("field, palisade", wood(trees(1), posts), {150, 1}, {200, 1}, 0.8, 25);
+  expect(path && std::abs(length_of(path) - 690.03601) < 0.0001, "the way around the palisade is the shortest");
+}
+
 static std::mt19937_64 dice(1);
 
 static double between(double low, double high) { return low + (high - low) * static_cast<double>(dice() >> 11) * 0x1p-53; }
@@ -160,4 +168,5 @@ int main() {
   around_a_wall("field", 1, 698.9538);
   around_two_barricades("wood", 8, 1064.98899);
   around_two_barricades("field", 1, 1064.58213);
+  around_a_palisade();
 }
