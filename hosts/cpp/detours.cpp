@@ -108,11 +108,18 @@ static void around_two_barricades(const std::string &name, int corners, double s
 }
 
 // Its posts are nearly in line, and too close together to pass between.
-static void around_a_palisade() {
+static void around_a_palisade(const std::string &name, int corners, double shortest, double builds) {
   std::vector<Outline> posts;
   for (double y = 0; y < 345; y += 0.5) posts.push_back({{175 + 0.1 * std::sin(y), y}});
-  const Path path = expect_prompt("field, palisade", wood(trees(1), posts), {150, 1}, {200, 1}, 0.8, 25);
-  expect(path && std::abs(length_of(path) - 690.03601) < 0.0001, "the way around the palisade is the shortest");
+  const Path path = expect_prompt(name + ", palisade", wood(trees(corners), posts), {150, 1}, {200, 1}, 0.8, builds);
+  expect(path && std::abs(length_of(path) - shortest) < 0.0001, "the way around the palisade is the shortest");
+}
+
+// The giant is over half as wide as the trees are apart, so few of them can be left out of a sketch.
+static void with_a_giant(const std::string &name, int corners, double shortest) {
+  const Level level = wood(trees(corners), {rectangle(174.5, 0, 175.5, 340)});
+  const Path path = expect_prompt(name + ", giant", level, {147, 7}, {203, 7}, 4, 60);
+  expect(path && std::abs(length_of(path) - shortest) < 0.0001, "the giant's way is the shortest");
 }
 
 static std::mt19937_64 dice(1);
@@ -168,5 +175,8 @@ int main() {
   around_a_wall("field", 1, 698.9538);
   around_two_barricades("wood", 8, 1064.98899);
   around_two_barricades("field", 1, 1064.58213);
-  around_a_palisade();
+  around_a_palisade("wood", 8, 690.36852, 100);
+  around_a_palisade("field", 1, 690.03601, 25);
+  with_a_giant("wood", 8, 693.25942);
+  with_a_giant("field", 1, 680.28276);
 }
