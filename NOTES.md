@@ -1,7 +1,7 @@
 # Notes
 
 ## Open questions about the spec
-- **Does a call have to fit in a frame?** The spec gives no times, so a search runs until it has the shortest route, and a barricade rebuilds the level. A long detour through thousands of posts takes seconds. The alternatives are a limit on a search's work, with a status for giving up, or routes that are only nearly the shortest.
+None.
 
 ## What must always hold
 1. A character that follows its path never clips a wall or steps off the floor, even on a tight corner. It may overhang a welded edge by 0.002.
@@ -13,6 +13,7 @@
 7. Floors whose seams overlap, or miss by no more than 0.001, are one floor. Welding them takes no ground away and moves no edge by more than 0.002, though a hole that's then no more than 0.001 across is filled.
 
 ## Other rules
+- A call has no time limit and never gives up. The owner would accept a taut route that's up to 5% longer than the shortest in a level of over 1,000 corners, if README.md said so, but today every route is the shortest.
 - A level is flat, and floors that overlap are one floor.
 - The weld distance is fixed, so the engine can't change it or turn welding off.
 - An id that a level didn't give gets `unknown_barricade`, even if it's from a level with the same outlines. A level that's moved or assigned keeps its ids. An id means nothing in another run of the game.

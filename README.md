@@ -47,6 +47,8 @@ out/routes.svg. Build your own program in the same way, with GCC or Clang.
 - **Paths touch the corners that they go around.** If your characters stray from their paths, or you
   keep positions in 32-bit floats, ask for a little more than the true width. If that gives
   `start_blocked`, ask again with the true one.
+- **A path is the shortest in a level of any size,** and the same request on the same ground always
+  gets the same one.
 - **Outlines can be sloppy.** They may run either way, touch, overlap or cross themselves. An
   obstacle with two corners is a fence, and with one, a post.
 - **Floors that nearly meet are welded.** A floor's corner within 0.001 of another corner or side
@@ -68,16 +70,36 @@ Times in milliseconds on one core, from hosts/cpp/large_levels.cpp:
 
 | Level | Corners | Build or barricade | Median path | Slowest of 50 |
 |-|-:|-:|-:|-:|
-| 64 rooms | 1,000 | 2 | 0.05 | 0.4 |
-| 625 rooms | 10,000 | 17 | 0.5 | 6 |
-| 6,400 rooms | 100,000 | 180 | 8 | 90 |
-| 2,500 pillars in one hall | 10,000 | 13 | 6 | 60 |
+| 64 rooms | 1,000 | 2 | 0.1 | 0.7 |
+| 625 rooms | 10,000 | 18 | 0.6 | 8 |
+| 6,400 rooms | 100,000 | 210 | 10 | 120 |
+| 2,500 pillars in one hall | 10,000 | 15 | 6 | 80 |
 
-**Those aren't the worst cases, and a call has no time limit.** Where thousands of corners can see
-each other, a long detour takes time and memory that grow with the square of their number. Going
-around a wall that crosses the level takes 0.6 s among 2,500 pillars, and 5 s and 300 MB among as many
-scattered posts. If the gate is too narrow, the refusal takes 0.1 s or less there, and 1 s among
-2,500 eight-sided trees. Hundreds of outlines that all cross in one spot can take seconds too.
+Long detours, from hosts/cpp/detours.cpp. The level is 350 across, with 2,500 eight-sided trees or
+as many posts, about 7 apart:
+
+| Detour | Width | Among trees | Among posts |
+|-|-:|-:|-:|
+| Around a wall across the level, by a gate at its far end | 0.8 | 14 | 8 |
+| The same, when the gate just fits | 1.5 | 55 | 17 |
+| The same, when it's too narrow (`no_way`) | 1.6 | 3 | 5 |
+| Around two such barricades, in a zigzag | 0.8 | 60 | 7 |
+| Around a wall or a fence at any slant, slowest of 10 | up to 1.2 | 40 | 22 |
+| Around a palisade of 690 posts | 0.8 | 620 | 95 |
+| A giant, around one wall | 4 | 450 | 260 |
+
+**Those aren't the worst cases, and a call has no time limit.** A detour is quick when most of the
+level's corners are nowhere near it. These are still slow:
+
+- **A character that's wide for the gaps around it,** like the giant, since nearly every tree then
+  matters. That can take a second or more among thousands of obstacles, and the time and memory can
+  grow with the square of the number of corners that see each other.
+- **A barrier of hundreds of separate posts,** like the palisade. Give it as one fence if nobody is
+  meant to slip through.
+- **A route that winds through the whole level.** Around nine walls among those trees, it takes 0.35 s.
+- **A much larger wood.** The detour around one wall takes 0.1 s among 10,000 trees, 1 s among
+  40,000, and 3.5 s among 160,000, or 6 s if they're posts.
+- **Hundreds of outlines that all cross in one spot** can take a second or more to build.
 
 ## What's proved, and what isn't
 
@@ -120,6 +142,10 @@ separate, slow model (tests/model.tests), on random levels:
   straight legs add to a curve.
 - Welding moves no edge by more than 0.002, and a character that fits inside a floor still does.
 
+That a route through sketches is as short as one through the whole level is tested on random levels
+too (src/sketch.tests). That a request gets the same route again, and promptly, is tested on the
+detours in the table above.
+
 Other tests send characters over slanted tiles that were kept in 32-bit floats, that overlap, or that
 miss each other by up to 0.001, and over pinholes (tests/seams.tests). That sloppy outlines never
 crash is tested on scribbles of every size. The C++ class is tested with several threads, and for
@@ -134,6 +160,7 @@ The class's own `std::vector`s run out of memory as any of yours would, with `st
 | triangulation, ground | Make a constrained Delaunay triangulation, and find its walkable part and the walls |
 | corners | Find the corners that stick out, and look through the triangles for those in sight |
 | body, search | Run A* over the tangents between circles around those corners |
+| sketch | If that bogs down, search just the walls that get in the way, adding more until the route clears the rest |
 | rings | Find a ring of walls and narrow gaps, so that a hopeless search can stop early |
 | waypoints | Replace each arc with short legs around its outside |
 | clipping, outlines | Check the finished route against the walls, and against the outlines |
