@@ -6,7 +6,6 @@
 // that were left out, it's the shortest of all. If it isn't, those walls are drawn in, and the
 // sketch is searched again. And if a sketch has no way, neither does the level.
 
-import arrays
 import ./body { Body, Spot }
 import ./corners { Corners }
 import ./grid { Point, Segment }
@@ -84,9 +83,7 @@ fn Sketch.redraw(edit self) -> Bool {
   @margin += @margin / 2
 
   ground = @ground.with_only(@drawn.keys())
-  [start, goal] = arrays.map([@start, @goal], point => {
-    Spot { point, triangle: ground.triangle_at(point) else panic("a sketch's floor is too small") }
-  })
+  (start, goal) = (spot_on(ground, @start), spot_on(ground, @goal))
 
   // Minding the width slows each look a little. It pays in a sketch, whose triangles are long and
   // thin.
@@ -100,6 +97,10 @@ fn Sketch.redraw(edit self) -> Bool {
   @cost += tangents + cost_of_drawing_a_wall * @drawn.size
   @route = trace_route(ground, @body, @start, bends else return false, @goal)
   true
+}
+
+fn spot_on(ground: Ground, point: Point) -> Spot {
+  Spot { point, triangle: ground.triangle_at(point) else panic("a sketch's floor is too small") }
 }
 
 // Some walls are returned more than once.
