@@ -11,6 +11,9 @@ None.
 5. A barricade blocks the way from when it goes up until it comes down, and then the level is as if it had never been there, in every route. It comes down only by the id that was given for it.
 6. A call that's refused changes nothing.
 7. Floors whose seams overlap, or miss by no more than 0.001, are one floor. Welding them takes no ground away and moves no edge by more than 0.002, though a hole that's then no more than 0.001 across is filled.
+8. An approach's route never clips a wall, and its step never takes a character through one, except out of a barricade that covers its center.
+9. No spot that the character could walk to is nearer the goal than where an approach stops, by more than 0.002.
+10. An approach says that it arrives only when its last waypoint is exactly the goal.
 
 ## Other rules
 - A call has no time limit and never gives up. The owner would accept a taut route that's up to 5% longer than the shortest in a level of over 1,000 corners, if README.md said so, but today every route is the shortest.
@@ -18,7 +21,7 @@ None.
 - The weld distance is fixed, so the engine can't change it or turn welding off.
 - An id that a level didn't give gets `unknown_barricade`, even if it's from a level with the same outlines. A level that's moved or assigned keeps its ids. An id means nothing in another run of the game.
 - A level that runs out of memory while a barricade goes up or down is lost, and says so with `aborted`. Its memory isn't freed, and the engine has to build it again.
-- `find_path` goes exactly to the goal or refuses, and never just gets as near as it can. It refuses a start or a goal that overlaps a wall, as when a barricade goes up on top of a character.
+- `find_path` goes exactly to the goal or refuses, and only `approach` steps clear or gets as near as it can. `find_path` refuses a start or a goal that overlaps a wall, as when a barricade goes up on top of a character.
 - An outline that crosses itself covers everything that it winds around, in either direction.
 - An outline with no corners is ignored, and so is a floor with no area, or one that's only a few millionths thick.
 - Cracks between obstacles aren't closed, so a character that's narrow enough goes through one.
@@ -27,3 +30,6 @@ None.
 - If both ends of a request are blocked, the start is the one that's reported.
 - A route always has at least two waypoints, even if the start is the goal.
 - A route turns by about 22.5 degrees at most at each waypoint.
+- For a step, a center that's within a millionth of an obstacle's or a barricade's side, in x and in y, is on it. So is one that's less than two millionths from the floor's edge.
+- A step that's exactly as long as the limit is allowed, and both are measured to the nearest millionth.
+- Spots whose distances from the goal differ by 0.0001 or less are a tie, and a character that can't arrive stays where it is unless it can get 0.0002 nearer.
