@@ -225,6 +225,14 @@ pub fn Ground.each_wall_near(self, point: Point, reach: Int, visit: fn(Int)) {
   @wall_tree.each_near(Segment { from: point, to: point }, reach, visit)
 }
 
+// Like each_wall_near, but stops as soon as `matches` returns true.
+pub fn Ground.any_wall_near(self, point: Point, reach: Int, matches: fn(Int) -> Bool) -> Bool {
+  @wall_tree.any_near(Segment { from: point, to: point }, reach, matches)
+}
+
+// Returns the box around the ground, if there's any.
+pub fn Ground.bounds(self) -> grid.Bounds? { @wall_tree.bounds() }
+
 // Returns false if every way between two triangles crosses a wall, or an edge between walls that's
 // shorter than `width`. True only means that there may be a way. This floods from both ends, so it
 // stops as soon as they meet or the smaller side is full.

@@ -1,0 +1,144 @@
+// Finds the spots at which a body comes to rest when it's pulled toward a target, nearest first.
+//
+// If a body can't get to the target, the nearest spot that it can get to is a rest. There, it's
+// held back by one wall or wedged between two. The level is searched in boxes, nearest first, which
+// are halved until few walls are in reach of them. So the work depends on how far the search goes,
+// and not on the size of the level.
+
+import vectors { vec2 }
+import ./body { Body, Spot }
+import ./grid { Bounds, Point, Segment, Vector, nearest_point }
+import ./ground { Ground }
+import ./tracks { Track, tracks_around }
+
+// Distances from the target that differ by no more than this, in ticks, are a tie.
+pub const tie = 100.0
+
+// These only affect how long it takes.
+const walls_per_box = 6
+const smallest_reach = 1000
+
+pub data Rest { spot: Spot, distance: F64 }
+
+type Place = box(Bounds) | point(Point)
+
+// For a box, the distance is to its nearest point.
+type Lead { distance: F64, place: Place }
+
+pub type Rests {
+  ground: read Ground,
+  body: Body,
+  target: Point,
+  leads: Heap<Lead> = Heap(),
+  offered: Set<Point> = Set(),
+}
+
+pub fn Rests.new(ground: Ground, body: Body, target: Point) -> Rests {
+  var rests = Rests { ground, body, target }
+  if ground.bounds() is some(whole) { rests.offer_box(whole) }
+  rests
+}
+
+// Returns the next rest, unless it's farther than `limit` from the target.
+pub fn Rests.next_within(edit self, limit: F64) -> Rest? {
+  while @leads.peek() is some(lead) and lead.distance <= limit {
+    @leads.pop(is_nearer)
+    match lead.place {
+      :box(box) => @search(box)
+      :point(point) => {
+        if @body.can_walk(@ground, point, point) and @ground.triangle_at(point) is some(triangle) {
+          return Rest { spot: Spot { point, triangle }, distance: lead.distance }
+        }
+      }
+    }
+  }
+
+  none
+}
+
+fn is_nearer(a: Lead, b: Lead) -> Bool { a.distance < b.distance }
+
+// Returns the center and radius of a circle around a box, with room for rounding.
+fn circle_around(box: Bounds) -> (Point, Int) {
+  diagonal = vec2(F64(box.right - box.left), F64(box.top - box.bottom)).length()
+  reach = (diagonal / 2.0 + 3.0).to_int() else panic("a box isn't finite")
+  (Point { x: (box.left + box.right) / 2, y: (box.bottom + box.top) / 2 }, reach)
+}
+
+fn Rests.search(edit self, box: Bounds) {
+  (ground, body) = (@ground, @body)
+  (middle, reach) = circle_around(box)
+  can_halve = reach > max(body.radius / 16, smallest_reach)
+
+  // One wall may keep the body out of the whole box.
+  overlap = body.clearance() - reach
+  if overlap > 0 and not ground.is_clear(Segment { from: middle, to: middle }, overlap) { return }
+
+  var walls = List<Segment>()
+  is_crowded = ground.any_wall_near(middle, body.radius + reach, at => {
+    wall = ground.walls[at]
+    if wall.distance_to(middle.vector()) <= F64(body.radius + reach) { walls.push(wall) }
+    can_halve and walls.size > walls_per_box
+  })
+
+  if not is_crowded {
+    @offer_rests(box, walls)
+  } else if box.right - box.left > box.top - box.bottom {
+    @offer_box(Bounds { ..box, right: middle.x })
+    @offer_box(Bounds { ..box, left: middle.x })
+  } else {
+    @offer_box(Bounds { ..box, top: middle.y })
+    @offer_box(Bounds { ..box, bottom: middle.y })
+  }
+}
+
+// Offers the positions in a box at which one or two of these walls hold the body back.
+fn Rests.offer_rests(edit self, box: Bounds, walls: [Segment]) {
+  (middle, reach) = circle_around(box)
+  (radius, target) = (F64(@body.radius), @target.vector())
+  var near = List<Track>()
+  for wall in walls {
+    for track in tracks_around(wall, radius) {
+      if track.distance_to(middle.vector(), radius) <= F64(reach) { near.push_unique(track) }
+    }
+  }
+
+  for i, track in near {
+    if rest_on(track, target, radius) is some(position) { @offer_point(box, position) }
+    for other in near[..i] {
+      for crossing in track.crossings(other, radius) {
+        position = crossing else continue
+        if is_wedged(track.toward_wall(position), other.toward_wall(position), target - position) {
+          @offer_point(box, position)
+        }
+      }
+    }
+  }
+}
+
+// Returns where one wall holds the body back by itself.
+fn rest_on(track: Track, target: Vector, radius: F64) -> Vector? {
+  position = try track.abreast_of(target, radius)
+  if track.toward_wall(position).dot(target - position) >= 0.0 { position } else { none }
+}
+
+// Says whether a pull lies between the directions of two walls, so that the body slides along
+// neither.
+fn is_wedged(first: Vector, second: Vector, pull: Vector) -> Bool {
+  (right, left) = if first.cross(second) >= 0.0 { (first, second) } else { (second, first) }
+  right.cross(pull) >= -tie and pull.cross(left) >= -tie and (right + left).dot(pull) >= -2.0 * tie
+}
+
+fn Rests.offer_box(edit self, box: Bounds) {
+  dx = @target.x.clamp(box.left, box.right) - @target.x
+  dy = @target.y.clamp(box.bottom, box.top) - @target.y
+  @leads.push(Lead { distance: vec2(F64(dx), F64(dy)).length(), place: :box(box) }, is_nearer)
+}
+
+fn Rests.offer_point(edit self, box: Bounds, position: Vector) {
+  point = nearest_point(position)
+  if box.overlaps(point.bounds()) and @offered.add(point) {
+    distance = (point.vector() - @target.vector()).length()
+    @leads.push(Lead { distance, place: :point(point) }, is_nearer)
+  }
+}
