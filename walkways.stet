@@ -7,6 +7,7 @@ import ./src/grid { max_ticks, ticks_per_unit }
 import ./src/ground { Ground, Outline }
 import ./src/outlines { Outlines, avoids, is_on }
 import ./src/sketch { find_route }
+import ./src/toward { route_toward }
 import ./src/triangulation { edges_of }
 import ./src/weld { weld }
 
@@ -34,6 +35,17 @@ pub type NoPath =
   | goal_blocked
   // The character fits at both ends, but no way between them is wide enough.
   | no_way
+
+// A route that gets as near to a goal as it can.
+pub data Approach { waypoints: List<Point>, arrives: Bool }
+
+// Says why an approach has no route.
+pub type NoApproach =
+  // These two are as in NoPath.
+  | bad_position
+  | bad_width
+  // The character doesn't fit at the start.
+  | start_blocked
 
 // A barricade's outline has a coordinate that's out of range or isn't a number.
 pub type BadBarricade = bad_corner
@@ -169,10 +181,8 @@ export fn Level.find_path(self, start: Point, goal: Point, width: F64) -> List<P
   to = on_grid(goal) else fail NoPath.bad_position
   if not width.is_finite() or width < 0.0 { fail NoPath.bad_width }
 
-  // A character that's wider than the whole grid fits nowhere.
-  if width > F64(2 * max_coordinate) { fail NoPath.start_blocked }
-  radius = (width / 2.0 * F64(ticks_per_unit)).round().to_int() else panic("a width isn't finite")
-  route = @terrain.route(Body { radius: max(radius, min_radius) }, from, to)
+  body = body_of(width) else fail NoPath.start_blocked
+  route = @terrain.route(body, from, to)
   var waypoints = route.map(in_units)
 
   // The engine gets its own points back, so that it can compare them.
@@ -180,6 +190,33 @@ export fn Level.find_path(self, start: Point, goal: Point, width: F64) -> List<P
   waypoints[waypoints.size - 1] = goal
   prove waypoints.map(nearest) == route
   waypoints
+}
+
+// Returns find_path's route if there is one. Otherwise the route stops short, by the shortest way
+// to the reachable spot that's nearest the goal.
+export fn Level.approach(self, start: Point, goal: Point, width: F64) -> Approach fails NoApproach {
+  if on_grid(start) is none or on_grid(goal) is none { fail NoApproach.bad_position }
+  if not width.is_finite() or width < 0.0 { fail NoApproach.bad_width }
+
+  @approach_from(start, goal, width) else fail NoApproach.start_blocked
+}
+
+// Returns none unless the character fits at the start.
+fn Level.approach_from(self, start: Point, goal: Point, width: F64) -> Approach? {
+  waypoints = @find_path(start, goal, width) catch reason {
+    if reason is not :goal_blocked | :no_way { return none }
+    return Approach { waypoints: try @stop_short(start, goal, width), arrives: false }
+  }
+
+  Approach { waypoints, arrives: true }
+}
+
+fn Level.stop_short(self, start: Point, goal: Point, width: F64) -> List<Point>? {
+  from = try on_grid(start)
+  route = try @terrain.route_short_of(try body_of(width), from, try on_grid(goal))
+
+  // A character that stays where it is gets its own point twice.
+  route.map(point => if point == from { start } else { in_units(point) })
 }
 
 // A route has room if it starts and ends on a floor, and keeps its distance from every obstacle,
@@ -220,9 +257,33 @@ fn Terrain.route(self, body: Body, start: grid.Point, goal: grid.Point) -> List<
   route[route.size - 1] = goal
   proof clipping.nudged_route(found, route, @ground.walls, body.radius - 10)
 
-  if not @floors.cover(start) or not @floors.cover(goal) { panic("a route is off the floor") }
-  if not @obstacles.are_avoided_by(route, body.radius - 15) { panic("a route clips an obstacle") }
+  @check_outlines(body, route)
   route
+}
+
+// Returns none unless the body fits at the start.
+fn Terrain.route_short_of(
+  self,
+  body: Body,
+  start: grid.Point,
+  goal: grid.Point,
+) -> List<grid.Point>? {
+  from = try body.spot_at(@ground, start)
+  found = route_toward(@ground, @corners, body, from, goal)
+  route = found.map(point => if point == from.point { start } else { point })
+  if not clipping.is_safe(route, @ground.walls, body.radius - 15) { panic("a route clips a wall") }
+  @check_outlines(body, route)
+  route
+}
+
+fn Terrain.check_outlines(self, body: Body, route: [grid.Point]) {
+  require route.size >= 2
+
+  if not @floors.cover(route[0]) or not @floors.cover(route[route.size - 1]) {
+    panic("a route is off the floor")
+  }
+
+  if not @obstacles.are_avoided_by(route, body.radius - 15) { panic("a route clips an obstacle") }
 }
 
 // The route's ends are the spots beside the start and the goal at which the body fits.
@@ -265,6 +326,13 @@ export fn Level.triangles(self) -> List<Triangle> {
   }
 
   found
+}
+
+// A character that's wider than the whole grid fits nowhere, and gets none.
+fn body_of(width: F64) -> Body? {
+  if width > F64(2 * max_coordinate) { return none }
+  radius = (width / 2.0 * F64(ticks_per_unit)).round().to_int() else panic("a width isn't finite")
+  Body { radius: max(radius, min_radius) }
 }
 
 fn outline_on_grid(corners: [Point]) -> Outline? {

@@ -1,0 +1,86 @@
+// Approaches whose answers can be worked out by hand.
+
+import ../walkways { Approach, Level, Point }
+
+fn at(x: F64, y: F64) -> Point { Point { x, y } }
+
+fn rectangle(left: F64, bottom: F64, right: F64, top: F64) -> List<Point> {
+  [at(left, bottom), at(right, bottom), at(right, top), at(left, top)]
+}
+
+fn field(obstacles: [List<Point>]) -> Level { Level([rectangle(0.0, 0.0, 20.0, 10.0)], obstacles) }
+
+// A wall runs most of the way across the yard, and the gate shuts the rest.
+const wall = rectangle(9.0, 0.0, 11.0, 8.0)
+const gate = rectangle(9.0, 7.0, 11.0, 11.0)
+
+fn yard() -> Level { field([wall]) }
+
+fn Approach.end(self) -> Point { @waypoints[@waypoints.size - 1] }
+
+fn rounded(point: Point) -> Text { "({point.x.round_to(4)}, {point.y.round_to(4)})" }
+
+fn Approach.summary(self) -> Text {
+  verb = if @arrives { "arrives at" } else { "stops at" }
+  "{rounded(@waypoints[0])} {verb} {rounded(@end())}"
+}
+
+fn Approach.length(self) -> F64 {
+  var length = 0.0
+  for i in 1..@waypoints.size {
+    length += (@waypoints[i].x - @waypoints[i - 1].x).hypot(@waypoints[i].y - @waypoints[i - 1].y)
+  }
+
+  length
+}
+
+test "an approach takes the exact route, and stops at the wall while the gate is up" {
+  var level = yard()
+  (start, goal) = (at(2.0, 2.0), at(18.0, 2.0))
+  exact = Approach { waypoints: level.find_path(start, goal, 1.0), arrives: true }
+  expect level.approach(start, goal, 1.0) == exact
+
+  id = level.raise_barricade(gate)
+  expect level.approach(start, goal, 1.0).summary() == "(2, 2) stops at (8.5, 2)"
+  expect level.lower_barricade(id)
+  expect level.approach(start, goal, 1.0) == exact
+}
+
+test "the goal may be off the floor or inside an obstacle" {
+  expect yard().approach(at(2.0, 2.0), at(each(25.0, 1e6), 5.0), 1.0).summary()
+    == "(2, 2) stops at (19.5, 5)"
+
+  around = yard().approach(at(2.0, 2.0), at(10.1, 2.0), 1.0)
+  expect around.summary() == "(2, 2) stops at (11.5, 2)"
+  expect around.length().round_to(1) == 18.4
+}
+
+test "a character gets as near as its width allows, and then stays there" {
+  (goal, width, end) = each(
+    (at(19.7, 0.3), 2.0, "(19, 1)"),
+    (at(19.7, 0.3), 2.4, "(7.8, 1.2)"),
+    (at(18.0, 9.0), 2.4, "(8.1056, 8.8)"),
+  )
+
+  first = yard().approach(at(2.0, 2.0), goal, width)
+  expect first.summary() == "(2, 2) stops at {end}"
+  expect yard().approach(first.end(), goal, width)
+    == Approach { waypoints: [first.end(), first.end()], arrives: false }
+}
+
+test "a character that stays gets its own point twice, even if rounding has put it too near a wall" {
+  start = at(each(8.499_999_9, 8.500_009), 2.0 + 1.0 / 3.0)
+  expect yard().approach(start, at(9.5, start.y), 1.0).waypoints == [start, start]
+}
+
+test "a goal that's only just too near a wall isn't arrived at" {
+  expect yard().approach(at(2.0, 2.0), at(8.500_02, 2.0), 1.0)
+    == Approach { waypoints: [at(2.0, 2.0), at(8.5, 2.0)], arrives: false }
+}
+
+test "the largest characters approach across the largest level" {
+  level = Level([rectangle(-1e6, -1e6, 1e6, 1e6)], [])
+  expect level.approach(at(0.0, 0.0), at(1e6, -1e6), 1e6).end() == at(5e5, -5e5)
+  expect level.approach(at(0.0, 0.0), at(1e6, -1e6), 2e6).end() == at(0.0, 0.0)
+  expect level.approach(at(0.0, 0.0), at(1e6, -1e6), 1e308) fails :start_blocked
+}
