@@ -21,6 +21,8 @@ pub type Vector = Vec2<F64>
 
 pub fn Point.vector(self) -> Vector { vec2(F64(@x), F64(@y)) }
 
+pub fn Point.distance_to(self, other: Point) -> F64 { (other.vector() - @vector()).length() }
+
 pub fn nearest_point(position: Vector) -> Point {
   Point {
     x: position.x.round().to_int() else panic("a position isn't finite"),
@@ -93,6 +95,12 @@ pub fn Bounds.joined(self, other: Bounds) -> Bounds {
 
 pub fn Bounds.grown(self, by: Int) -> Bounds {
   Bounds { left: @left - by, bottom: @bottom - by, right: @right + by, top: @top + by }
+}
+
+pub fn Bounds.distance_to(self, point: Point) -> F64 {
+  dx = max(max(@left - point.x, point.x - @right), 0)
+  dy = max(max(@bottom - point.y, point.y - @top), 0)
+  vec2(F64(dx), F64(dy)).length()
 }
 
 pub fn Bounds.overlaps(self, other: Bounds) -> Bool {

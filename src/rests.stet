@@ -118,7 +118,9 @@ fn Rests.offer_rests(edit self, box: Bounds, walls: [Segment]) {
 
 // Returns where one wall holds the body back by itself.
 fn rest_on(track: Track, target: Vector, radius: F64) -> Vector? {
-  position = try track.abreast_of(target, radius)
+  // If the target is all but on a wall's end, the whole of that circle is a tie. The lines that
+  // lead onto it then have to give the rests at its ends.
+  position = try track.abreast_of(target, radius, tie)
   if track.toward_wall(position).dot(target - position) >= 0.0 { position } else { none }
 }
 
@@ -130,15 +132,12 @@ fn is_wedged(first: Vector, second: Vector, pull: Vector) -> Bool {
 }
 
 fn Rests.offer_box(edit self, box: Bounds) {
-  dx = @target.x.clamp(box.left, box.right) - @target.x
-  dy = @target.y.clamp(box.bottom, box.top) - @target.y
-  @leads.push(Lead { distance: vec2(F64(dx), F64(dy)).length(), place: :box(box) }, is_nearer)
+  @leads.push(Lead { distance: box.distance_to(@target), place: :box(box) }, is_nearer)
 }
 
 fn Rests.offer_point(edit self, box: Bounds, position: Vector) {
   point = nearest_point(position)
   if box.overlaps(point.bounds()) and @offered.add(point) {
-    distance = (point.vector() - @target.vector()).length()
-    @leads.push(Lead { distance, place: :point(point) }, is_nearer)
+    @leads.push(Lead { distance: point.distance_to(@target), place: :point(point) }, is_nearer)
   }
 }

@@ -7,7 +7,7 @@
 
 import ./body { Body, Pivot, Spot, Tangent }
 import ./corners { Corner, Corners }
-import ./grid { Point, Vector }
+import ./grid { Bounds, Point, Segment, Vector, nearest_point, turned_left }
 import ./ground { Ground }
 import ./rings { Rings }
 
@@ -15,13 +15,19 @@ import ./rings { Rings }
 // positive for a left turn.
 pub data Bend { center: Point, from: Vector, sweep: F64 }
 
+// Where a way may end. Its last leg heads for the spot, and stops `short_by` before it, so an end
+// is either the spot itself or anywhere on a circle around it.
+pub data End { spot: Spot, short_by: Int = 0 }
+
+pub data Way { bends: List<Bend>, end: Point }
+
 table Turn | sign: F64 {
   left     | 1.0
   right    | -1.0
 }
 
 // Where a leg starts or ends.
-type Stop = start | goal | corner(u32, Turn)
+type Stop = start | end(u32) | corner(u32, Turn)
 
 // A tangent that the route might follow. `angle` says where it leaves its corner. `cost` is the
 // shortest way found to its far end, which gets there from the leg `previous`.
@@ -62,8 +68,10 @@ type Search {
   body: Body,
   max_lean: F64,
   start: Point,
-  goal: Point,
-  sees_goal: Set<Int>,
+  ends: List<End>,
+  around_ends: Bounds,
+  // For each end, the corners that it sees.
+  in_sight: List<Set<Int>>,
   legs: List<Leg> = [],
   tangents_tried: Int = 0,
   queue: Heap<Candidate> = Heap(),
@@ -72,20 +80,31 @@ type Search {
   visit_of: List<u32?>,
 }
 
-// Returns the bends of the shortest way, in order, or none if there's no way. It asks `should_stop`
-// before each step, and returns none if that's true.
-pub fn find_bends(
+// Returns the shortest way to the goal or any of the other ends. If there's no way to the goal, it
+// may return none without trying those. It asks `should_stop` before each step, and returns none if
+// that's true.
+pub fn find_way(
   ground: Ground,
   corners: Corners,
   body: Body,
   start: Spot,
   goal: Spot,
+  others: [End],
   should_stop: fn(Work) -> Bool,
-) -> List<Bend>? {
-  if body.can_walk(ground, start.point, goal.point) { return [] }
+) -> Way? {
+  claim if others.is_empty() and result is some(way) { way.end == goal.point }
+
+  straight = nearest_end(start.point, goal.point, others)
+  if body.can_walk(ground, start.point, straight) { return Way { bends: [], end: straight } }
 
   // The search would have to try every corner that it can reach before it gave up.
   if not ground.may_connect(start.triangle, goal.triangle, 2 * body.clearance()) { return none }
+
+  var ends: List<End> = [End { spot: goal }], around_ends = goal.point.bounds()
+  for end in others {
+    ends.push(end)
+    around_ends = around_ends.joined(end.spot.point.bounds().grown(end.short_by))
+  }
 
   var search = Search {
     ground,
@@ -93,22 +112,45 @@ pub fn find_bends(
     body,
     max_lean: body.max_lean(),
     start: start.point,
-    goal: goal.point,
-    sees_goal: Set.of(corners.seen_from(ground, goal.point, goal.triangle)),
+    in_sight: ends.map(end => Set.of(corners.seen_from(ground, end.spot.point, end.spot.triangle))),
+    ends,
+    around_ends,
     visit_of: List.filled(corners.all.size, none),
   }
 
   search.add_legs(:start, corners.seen_from(ground, start.point, start.triangle))
+  if not others.is_empty() {
+    for end in 0..search.ends.size { search.add_leg(:start, :end(u32(end))) }
+  }
+
   for leg in 0..search.legs.size { search.offer(leg, 0.0, none) }
 
   last = try search.run(should_stop)
-  search.bends_before(last)
+  end = if others.is_empty() { goal.point } else { search.end_of(search.legs[last]) }
+  Way { bends: search.bends_before(last), end }
 }
 
-// Returns the leg that reaches the goal. Most legs are never needed, so whether one is clear of the
+// Returns where the shortest way would end if there were no walls.
+pub fn nearest_end(start: Point, goal: Point, others: [End]) -> Point {
+  claim if others.is_empty() { result == goal }
+
+  var nearest = goal
+  for end in others {
+    point = end.reached_along(Segment { from: start, to: end.spot.point }.direction())
+    if point.distance_to(start) < nearest.distance_to(start) { nearest = point }
+  }
+
+  nearest
+}
+
+fn End.reached_along(self, direction: Vector) -> Point {
+  nearest_point(@spot.point.vector() - direction.scale(F64(@short_by)))
+}
+
+// Returns the leg that reaches an end. Most legs are never needed, so whether one is clear of the
 // walls isn't tested until its turn comes.
 fn Search.run(edit self, should_stop: fn(Work) -> Bool) -> Int? {
-  var rings = Rings(@ground, @body, @start, @goal)
+  var rings = Rings(@ground, @body, @start, @ends[0].spot.point)
   while @queue.pop(is_better) is some(candidate) {
     if rings.find_cut(@tangents_tried / tangents_per_comparison) { return none }
     if should_stop(Work { tangents: @tangents_tried, corners: @visits.size }) { return none }
@@ -119,7 +161,7 @@ fn Search.run(edit self, should_stop: fn(Work) -> Bool) -> Int? {
     if @is_beaten(leg) { continue }
 
     from = @pivot(leg.from).contact(leg.tangent)
-    if not @body.can_walk(@ground, from, @pivot(leg.to).contact(leg.tangent)) { continue }
+    if not @body.can_walk(@ground, from, @end_of(leg)) { continue }
 
     :corner(corner, turn) = leg.to else return candidate.leg
     @go_around(
@@ -154,7 +196,7 @@ fn Search.offer(edit self, at: Int, cost_before: F64, previous: u32?) {
   if leg.cost >= @legs[at].cost or @is_beaten(leg) { return }
 
   @legs[at] = leg
-  remaining = (@goal.vector() - @pivot(leg.to).contact(leg.tangent).vector()).length()
+  remaining = @around_ends.distance_to(@pivot(leg.to).contact(leg.tangent))
   @queue.push(Candidate { estimate: leg.cost + remaining, leg: at }, is_better)
 }
 
@@ -185,7 +227,9 @@ fn Search.visit(edit self, index: u32) -> u32 {
   seen = @corners.seen_from(@ground, corner.point, corner.triangle)
   for turn in Turn.all {
     @add_legs(:corner(index, turn), seen)
-    if @sees_goal.has(index) { @add_leg(:corner(index, turn), :goal) }
+    for end in 0..@ends.size {
+      if @in_sight[end].has(index) { @add_leg(:corner(index, turn), :end(u32(end))) }
+    }
   }
 
   at = u32(@visits.size)
@@ -203,7 +247,12 @@ fn Search.add_legs(edit self, from: Stop, seen: [Int]) {
 
 fn Search.add_leg(edit self, from: Stop, to: Stop) {
   @tangents_tried += 1
-  tangent = @body.tangent(@pivot(from), @pivot(to)) else return
+  var tangent = @body.tangent(@pivot(from), @pivot(to)) else return
+  if to is :end(end) {
+    tangent.length -= F64(@ends[end].short_by)
+    if tangent.length < 0.0 { return }
+  }
+
   if @avoids_own_walls(from, tangent) and @avoids_own_walls(to, tangent) {
     @legs.push(Leg { from, to, tangent, angle: @angle_at(from, tangent) })
   }
@@ -221,9 +270,14 @@ fn Search.avoids_own_walls(self, stop: Stop, tangent: Tangent) -> Bool {
 fn Search.pivot(self, stop: Stop) -> Pivot {
   match stop {
     :start => Pivot { center: @start, radius: 0.0 }
-    :goal => Pivot { center: @goal, radius: 0.0 }
+    :end(at) => Pivot { center: @ends[at].spot.point, radius: 0.0 }
     :corner(at, turn) => Pivot { center: @corners.all[at].point, radius: turn.sign * @body.orbit() }
   }
+}
+
+fn Search.end_of(self, leg: Leg) -> Point {
+  :end(at) = leg.to else return @pivot(leg.to).contact(leg.tangent)
+  @ends[at].reached_along(-turned_left(leg.tangent.left))
 }
 
 fn Search.angle_at(self, stop: Stop, tangent: Tangent) -> F64 {

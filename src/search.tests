@@ -13,8 +13,8 @@ fn turns(
     Spot { point, triangle: ground.triangle_at(point) else panic("a spot is off the ground") }
   })
 
-  bends = try find_bends(ground, Corners(ground), Body { radius }, spots[0], spots[1], _ => false)
-  bends.map(bend => (bend.center.x, bend.center.y, bend.sweep.sign()))
+  way = try find_way(ground, Corners(ground), Body { radius }, spots[0], spots[1], [], _ => false)
+  way.bends.map(bend => (bend.center.x, bend.center.y, bend.sweep.sign()))
 }
 
 test "a clear line has no bends" { expect turns([], 500, (1000, 1000), (9000, 9000)) == [] }

@@ -10,7 +10,7 @@ import ./body { Body, Spot }
 import ./corners { Corners }
 import ./grid { Point, Segment }
 import ./ground { Ground }
-import ./search { Work, find_bends }
+import ./search { End, Work, find_way, nearest_end }
 import ./waypoints { trace_route }
 
 // These only affect how long a request takes, and are all counted in tangents tried.
@@ -26,20 +26,21 @@ const share = 4
 const cost_of_drawing_a_wall = 20
 
 // Returns the start, each point where the shortest route turns, and the goal, or none if there's no
-// way. The same request always takes the same steps, since work is counted and not timed.
+// way. It goes to one of the other ends instead if that's a shorter walk. The same request always
+// takes the same steps, since work is counted and not timed.
 pub fn find_route(
   ground: Ground,
   corners: Corners,
   body: Body,
   start: Spot,
   goal: Spot,
+  others: [End] = [],
 ) -> List<Point>? {
-  claim if result is some(route) {
-    route.size >= 2 and route[0] == start.point and route[route.size - 1] == goal.point
-  }
+  claim if result is some(route) { route.size >= 2 and route[0] == start.point }
+  claim if others.is_empty() and result is some(route) { route.last() == goal.point }
 
-  var sketch = Sketch(ground, body, start.point, goal.point), is_solved = false
-  bends = find_bends(ground, corners, body, start, goal, work => {
+  var sketch = Sketch(ground, body, start.point, goal.point, others), is_solved = false
+  found = find_way(ground, corners, body, start, goal, others, work => {
     excess = work.tangents - head_start - allowance_per_corner * work.corners
     if excess * share <= sketch.cost { return false }
     if not sketch.redraw() { return true }
@@ -48,7 +49,8 @@ pub fn find_route(
   })
 
   if is_solved { return sketch.route }
-  trace_route(ground, body, start.point, try bends, goal.point)
+  way = try found
+  trace_route(ground, body, start.point, way.bends, way.end)
 }
 
 type Sketch {
@@ -56,6 +58,7 @@ type Sketch {
   body: Body,
   start: Point,
   goal: Point,
+  others: [End],
   // Positions in the ground's walls.
   drawn: Set<Int> = Set(),
   // The shortest route among those.
@@ -65,13 +68,17 @@ type Sketch {
   margin: Int,
   cost: Int = 0,
 }
-  claim @route.size >= 2 and @route[0] == @start and @route[@route.size - 1] == @goal
-  claim every method { @start == old @start and @goal == old @goal }
+  claim @route.size >= 2 and @route[0] == @start
+  claim if @others.is_empty() { @route[@route.size - 1] == @goal }
+  claim every method {
+    @start == old @start and @goal == old @goal and @others == old @others
+  }
 
-fn Sketch.new(ground: Ground, body: Body, start: Point, goal: Point) -> Sketch {
-  claim result.start == start and result.goal == goal
+fn Sketch.new(ground: Ground, body: Body, start: Point, goal: Point, others: [End] = []) -> Sketch {
+  claim result.start == start and result.goal == goal and result.others == others
 
-  Sketch { ground, body, start, goal, route: [start, goal], margin: body.clearance() }
+  end = nearest_end(start, goal, others)
+  Sketch { ground, body, start, goal, others, route: [start, end], margin: body.clearance() }
 }
 
 // Says whether the route is clear of the walls that were left out.
@@ -84,18 +91,20 @@ fn Sketch.redraw(edit self) -> Bool {
 
   ground = @ground.with_only(@drawn.keys())
   (start, goal) = (spot_on(ground, @start), spot_on(ground, @goal))
+  others = @others.map(end => End { ..end, spot: spot_on(ground, end.spot.point) })
 
   // Minding the width slows each look a little. It pays in a sketch, whose triangles are long and
   // thin.
   corners = Corners(ground, 2 * @body.clearance())
   var tangents = 0
-  bends = find_bends(ground, corners, @body, start, goal, work => {
+  found = find_way(ground, corners, @body, start, goal, others, work => {
     tangents = work.tangents
     false
   })
 
   @cost += tangents + cost_of_drawing_a_wall * @drawn.size
-  @route = trace_route(ground, @body, @start, bends else return false, @goal)
+  way = found else return false
+  @route = trace_route(ground, @body, @start, way.bends, way.end)
   true
 }
 

@@ -51,16 +51,25 @@ test "sketches give as short a route as the whole level does, or none if it has 
     body = Body { radius }
     start = body.spot_at(ground, place(edit rng, 30, step)) else continue
     goal = body.spot_at(ground, place(edit rng, 30, step)) else continue
-    bends = find_bends(ground, Corners(ground), body, start, goal, _ => false)
+    if not expect_alike(ground, body, start, goal, []) { continue }
 
-    var sketch = Sketch(ground, body, start.point, goal.point)
-    sketched = by_sketches(edit sketch)
-    expect (sketched is none) == (bends is none)
-    route = sketched else continue
-    expect clipping.is_safe(route, ground.walls, radius - 10)
-    plain = trace_route(ground, body, start.point, bends else continue, goal.point)
-    expect curved_length(route, body).is_near(curved_length(plain, body), 100.0)
+    others = List.filled_by(3, _ => body.spot_at(ground, place(edit rng, 30, step)))
+    _ = expect_alike(ground, body, start, goal, others.filter_map(spot => End { spot: try spot }))
   }
+}
+
+// Returns whether there's a way.
+fn expect_alike(ground: Ground, body: Body, start: Spot, goal: Spot, others: [End]) -> Bool {
+  found = find_way(ground, Corners(ground), body, start, goal, others, _ => false)
+  var sketch = Sketch(ground, body, start.point, goal.point, others)
+  sketched = by_sketches(edit sketch)
+  expect (sketched is none) == (found is none)
+
+  (route, way) = (sketched else return false, found else return false)
+  expect clipping.is_safe(route, ground.walls, body.radius - 10)
+  plain = trace_route(ground, body, start.point, way.bends, way.end)
+  expect curved_length(route, body).is_near(curved_length(plain, body), 100.0)
+  true
 }
 
 // A fence of this many pieces runs up the middle of a hall, and stops 2 short of the top. There's a

@@ -2,16 +2,18 @@
 
 import ./body { Body, Spot }
 import ./corners { Corners }
-import ./grid { Point }
+import ./grid { Point, nearest_point }
 import ./ground { Ground }
-import ./rests { Rests, tie }
+import ./rests { Rest, Rests, tie }
+import ./search { End }
 import ./sketch { find_route }
 
 // A body stays where it is unless it can get this much nearer. That's more than a tie, so that it
 // never leaves one spot for another that it has passed over.
 const worth_moving = 2.0 * tie
 
-// Returns the shortest route to the reachable spot that's nearest the goal.
+// Returns the shortest route to the reachable spot that's nearest the goal. In a tie, it's to the
+// one that's the shortest walk.
 pub fn route_toward(
   ground: Ground,
   corners: Corners,
@@ -21,11 +23,40 @@ pub fn route_toward(
 ) -> List<Point> {
   claim result.size >= 2 and result[0] == start.point
 
-  limit = (goal.vector() - start.point.vector()).length() - worth_moving
-  var rests = Rests(ground, body, goal)
-  while rests.next_within(limit) is some(rest) {
-    if find_route(ground, corners, body, start, rest.spot) is some(route) { return route }
+  limit = start.point.distance_to(goal) - worth_moving
+  var rests = Rests(ground, body, goal), tied = Deque<Rest>()
+  loop {
+    nearest = tied.pop_front() else (rests.next_within(limit) else break)
+    while rests.next_within(min(nearest.distance + tie, limit)) is some(rest) {
+      tied.push_back(rest)
+    }
+
+    others = tied.map(rest => End { spot: rest.spot })
+      + circles_around(ground, corners, body, goal, nearest.distance)
+    if find_route(ground, corners, body, start, nearest.spot, others) is some(route) {
+      return route
+    }
   }
 
   [start.point, start.point]
+}
+
+// If the goal is on a corner or a post, then all the spots that touch that are a tie. This returns
+// the circles of those, if they're `distance` from the goal.
+fn circles_around(
+  ground: Ground,
+  corners: Corners,
+  body: Body,
+  goal: Point,
+  distance: F64,
+) -> List<End> {
+  if (distance - F64(body.radius)).abs() > tie { return [] }
+
+  corners.all.filter_map(corner => {
+    if corner.point.distance_to(goal) > tie / 2.0 { return none }
+
+    // The middle is put just in the open, so that it's plain which side of the walls it's on.
+    point = nearest_point(corner.point.vector() + corner.facing.scale(3.0))
+    End { spot: Spot { point, triangle: try ground.triangle_at(point) }, short_by: body.radius }
+  })
 }

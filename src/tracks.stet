@@ -41,17 +41,17 @@ pub fn Track.distance_to(self, position: Vector, radius: F64) -> F64 {
 }
 
 // Returns the position at which the track runs square to the way to a target, if there's just one
-// that's nearest.
-pub fn Track.abreast_of(self, target: Vector, radius: F64) -> Vector? {
+// that's nearest. It may be up to `overrun` beyond the end of a line.
+pub fn Track.abreast_of(self, target: Vector, radius: F64, overrun: F64) -> Vector? {
   match self {
-    :line(line) => line.at((target - line.from).dot(line.direction))
+    :line(line) => line.at((target - line.from).dot(line.direction), overrun)
     :circle(center) => center + (try (target - center).normalize()).scale(radius)
   }
 }
 
 // The extra tick keeps rounding from losing a position that's at the very end.
-fn Line.at(self, along: F64) -> Vector? {
-  if -1.0 <= along <= @length + 1.0 { @from + @direction.scale(along) } else { none }
+fn Line.at(self, along: F64, overrun: F64 = 1.0) -> Vector? {
+  if -overrun <= along <= @length + overrun { @from + @direction.scale(along) } else { none }
 }
 
 // Returns the positions that are on both tracks. Tracks that run together give none.

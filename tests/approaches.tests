@@ -55,6 +55,38 @@ test "the goal may be off the floor or inside an obstacle" {
   expect around.length().round_to(1) == 18.4
 }
 
+test "in a tie, the character takes the shorter walk" {
+  expect yard().approach(at(2.0, 2.0), at(10.0, 2.0), 1.0).summary() == "(2, 2) stops at (8.5, 2)"
+  expect yard().approach(at(18.0, 2.0), at(10.0, 2.0), 1.0).summary()
+    == "(18, 2) stops at (11.5, 2)"
+
+  // The spot on the near side of the pillar is the longer walk, around the fence.
+  level = field([rectangle(9.0, 4.0, 11.0, 6.0), [at(7.0, 0.0), at(7.0, 6.0), at(9.0, 6.0)]])
+  expect level.approach(at(2.0, 5.0), at(10.0, 5.0), 1.0).summary() == "(2, 5) stops at (10, 6.5)"
+}
+
+test "a tie is no reason to give up if one of its spots is out of reach" {
+  var level = yard()
+  _ = level.raise_barricade(gate)
+  expect level.approach(at(2.0, 2.0), at(10.0, 2.0), 1.0).end() == at(8.5, 2.0)
+  expect level.approach(at(18.0, 2.0), at(10.0, 2.0), 1.0).end() == at(11.5, 2.0)
+}
+
+test "a character heads straight for a goal that's on a post or a corner, and stops on touching it" {
+  expect field([wall, [at(5.0, 5.0)]]).approach(at(2.0, 1.0), at(5.0, 5.0), 1.0).summary()
+    == "(2, 1) stops at (4.7, 4.6)"
+  expect yard().approach(at(7.4, 9.2), at(9.0, 8.0), 1.0).summary()
+    == "(7.4, 9.2) stops at (8.6, 8.3)"
+
+  // It can't head straight for the corner from here, since the wall's side is in the way.
+  goal = at(9.0, each(8.0, 7.999_97, 8.000_03))
+  expect yard().approach(at(2.0, 2.0), goal, 1.0).summary() == "(2, 2) stops at (8.5, 8)"
+
+  // Its last leg leaves the wall's corner on a tangent.
+  expect field([wall, [at(14.0, 8.5)]]).approach(at(2.0, 2.0), at(14.0, 8.5), 1.0).summary()
+    == "(2, 2) stops at (13.5, 8.5)"
+}
+
 test "a character gets as near as its width allows, and then stays there" {
   (goal, width, end) = each(
     (at(19.7, 0.3), 2.0, "(19, 1)"),
