@@ -3,67 +3,11 @@
 import random { Rng }
 import vectors { vec2 }
 import ../walkways { Level, NoPath, Point }
+import ./levels {
+  Style, any_place, box, curved_length, lattice_place, level_of, made_up, moved, point, roomy_place,
+  tolerance, transform, turn_at,
+}
 import ./model { Model, Place }
-
-// README.md promises this.
-const tolerance = 0.00002
-
-type Style =
-  // Blocks on a lattice, which touch, line up and leave many gaps of just the same width.
-  | blocks
-  // Triangles, fences and posts at any position.
-  | rubble
-  // Floors and obstacles that cross themselves and each other.
-  | scribbles
-
-fn box(corner: Place, width: Int, height: Int) -> List<Place> {
-  [(0, 0), (width, 0), (width, height), (0, height)].map(((x, y)) => corner + vec2(F64(x), F64(y)))
-}
-
-fn lattice_place(edit rng: Rng) -> Place { vec2(F64(rng.below(13)), F64(rng.below(13))) }
-
-fn any_place(edit rng: Rng, size: F64) -> Place { vec2(rng.float(), rng.float()).scale(size) }
-
-fn made_up(edit rng: Rng, style: Style, obstacle_count: Int) -> Model {
-  var floors: List<List<Place>> = [box(vec2(0.0, 0.0), 12, 12)], obstacles = List<List<Place>>()
-  for _ in 0..obstacle_count {
-    obstacles.push(match style {
-      :blocks => box(lattice_place(edit rng) - vec2(1.0, 1.0), rng.below(4), rng.below(4))
-      :rubble => {
-        corner = any_place(edit rng, 12.0) - vec2(2.0, 2.0)
-        List.filled_by(rng.between(1, 3), _ => corner + any_place(edit rng, 4.0))
-      }
-      :scribbles => {
-        corner = lattice_place(edit rng)
-        List.filled_by(rng.below(6), _ => corner + lattice_place(edit rng).scale(0.25))
-      }
-    })
-  }
-
-  if style == :scribbles {
-    floors = List.filled_by(3, _ => List.filled_by(rng.between(3, 5), _ => lattice_place(edit rng)))
-    floors.push(box(lattice_place(edit rng).scale(0.5), 6, 6))
-  }
-
-  Model(floors, obstacles)
-}
-
-// Turns, scales and moves a level so that no corner is on the library's grid.
-fn Model.transformed(self, change: pure fn(Place) -> Place) -> Model {
-  Model(@floors.map(floor => floor.map(change)), @obstacles.map(obstacle => obstacle.map(change)))
-}
-
-// The roomiest of several places is chosen, so that it's usually a gap that limits the width.
-fn Model.roomy_place(self, edit rng: Rng) -> Place {
-  places = List.filled_by(5, _ => any_place(edit rng, 12.0))
-  places.max_by(place => @clearance(place, place)) else panic("there are five")
-}
-
-fn point(place: Place) -> Point { Point { x: place.x, y: place.y } }
-
-fn Model.level(self) -> Level {
-  Level(@floors.map(floor => floor.map(point)), @obstacles.map(obstacle => obstacle.map(point)))
-}
 
 // Expects a route that clips no wall, and returns it.
 fn expect_route(model: Model, level: Level, start: Place, goal: Place, width: F64) -> List<Place> {
@@ -94,8 +38,8 @@ fn expect_agreement(model: Model, level: Level, start: Place, goal: Place, share
 test "the widest character that fits gets a clear route, and a wider one gets none" (seed: u64) {
   var rng = random.new(seed)
   model = made_up(edit rng, each(Style.all), rng.below(25))
-  (start, goal) = (model.roomy_place(edit rng), model.roomy_place(edit rng))
-  expect_agreement(model, model.level(), start, goal, rng.float())
+  (start, goal) = (roomy_place(model, edit rng), roomy_place(model, edit rng))
+  expect_agreement(model, level_of(model), start, goal, rng.float())
 }
 
 test "the same holds at any angle and size, and far from the origin" (seed: u64) {
@@ -108,18 +52,14 @@ fn check_transformed(seed: u64, style: Style) {
   angle = rng.float() * 7.0
   across = vec2(angle.cos(), angle.sin()).scale(10.0.pow(rng.float() * 5.0 - 1.0))
   origin = any_place(edit rng, 700_000.0)
-  transformed = model.transformed(place => moved(place, origin, across))
+  transformed = transform(model, place => moved(place, origin, across))
   expect_agreement(
     transformed,
-    transformed.level(),
-    moved(model.roomy_place(edit rng), origin, across),
-    moved(model.roomy_place(edit rng), origin, across),
+    level_of(transformed),
+    moved(roomy_place(model, edit rng), origin, across),
+    moved(roomy_place(model, edit rng), origin, across),
     rng.float(),
   )
-}
-
-fn moved(place: Place, origin: Place, across: Place) -> Place {
-  origin + across.scale(place.x) + vec2(-across.y, across.x).scale(place.y)
 }
 
 // In an open level, a search that wrongly rules one way out usually finds another. Here, every way
@@ -136,13 +76,13 @@ test "the same holds for a hairpin turn through a crowd of posts" (seed: u64) {
   model = Model([box(vec2(0.0, 0.0), 26, 12)], obstacles)
   (start, goal) =
     (vec2(3.0, 2.0) + any_place(edit rng, 2.0), vec2(3.0, 8.0) + any_place(edit rng, 2.0))
-  expect_agreement(model, model.level(), start, goal, rng.float())
+  expect_agreement(model, level_of(model), start, goal, rng.float())
 }
 
 test "a refusal gives the right reason" (seed: u64) {
   var rng = random.new(seed)
   model = made_up(edit rng, each(Style.all), rng.below(25))
-  level = model.level()
+  level = level_of(model)
   for _ in 0..5 {
     (start, goal) = (any_place(edit rng, 13.0), any_place(edit rng, 13.0))
     (at_start, at_goal) = (2.0 * model.clearance(start, start), 2.0 * model.clearance(goal, goal))
@@ -172,11 +112,11 @@ fn refusal(level: Level, start: Place, goal: Place, width: F64) -> NoPath? {
 test "a route only turns around a wall, and is as short as the model's" (seed: u64) {
   var rng = random.new(seed)
   model = made_up(edit rng, each(Style.blocks, Style.rubble), 7)
-  (start, goal) = (model.roomy_place(edit rng), model.roomy_place(edit rng))
+  (start, goal) = (roomy_place(model, edit rng), roomy_place(model, edit rng))
   width = model.widest(start, goal) * rng.float()
   if width < 0.01 { return }
 
-  route = expect_route(model, model.level(), start, goal, width)
+  route = expect_route(model, level_of(model), start, goal, width)
   var length = 0.0
   for i in 1..route.size { length += (route[i] - route[i - 1]).length() }
 
@@ -207,7 +147,7 @@ test "a detour through a field of posts fits the widest character, and is taut" 
   for _ in 0..120 { obstacles.push([vec2(0.0, 5.0) + any_place(edit rng, 50.0)]) }
 
   model = Model([box(vec2(0.0, 0.0), 50, 50)], obstacles)
-  level = model.level()
+  level = level_of(model)
   (start, goal) = (vec2(15.0, 2.5), vec2(35.0, 2.5))
   expect_agreement(model, level, start, goal, rng.float())
 
@@ -217,29 +157,12 @@ test "a detour through a field of posts fits the widest character, and is taut" 
   }
 }
 
-// Returns the angle by which a route turns at one of its waypoints.
-fn turn_at(route: [Place], i: Int) -> F64 {
-  (before, after) = (route[i] - route[i - 1], route[i + 1] - route[i])
-  before.cross(after).atan2(before.dot(after)).abs()
-}
-
-// Returns a route's length if the legs at each turn were the arc that they go around.
-fn curved_length(route: [Place], width: F64) -> F64 {
-  var length = 0.0
-  for i in 1..route.size { length += (route[i] - route[i - 1]).length() }
-  for i in 1..route.size - 1 {
-    length -= width * ((turn_at(route, i) / 2.0).tan() - turn_at(route, i) / 2.0)
-  }
-
-  length
-}
-
 test "the narrowest character's route is just as short as the model's" (seed: u64) {
   var rng = random.new(seed)
   model = made_up(edit rng, :rubble, 10)
-  level = model.level()
+  level = level_of(model)
   for _ in 0..3 {
-    (start, goal) = (model.roomy_place(edit rng), model.roomy_place(edit rng))
+    (start, goal) = (roomy_place(model, edit rng), roomy_place(model, edit rng))
     if model.widest(start, goal) < 0.001 { continue }
     route = expect_route(model, level, start, goal, 0.0001)
     expect (curved_length(route, 0.0001) - model.rough_length(start, goal, 0.0001)).abs() < 0.001
@@ -252,11 +175,11 @@ test "the narrowest character's route is just as short as the model's" (seed: u6
 test "a step to the side changes the length of a route by no more than that step" (seed: u64) {
   var rng = random.new(seed)
   model = made_up(edit rng, each(Style.all), 10)
-  (start, first) = (model.roomy_place(edit rng), model.roomy_place(edit rng))
+  (start, first) = (roomy_place(model, edit rng), roomy_place(model, edit rng))
   width = model.widest(start, first) * (0.3 + 0.7 * rng.float())
   if width < 0.01 { return }
 
-  level = model.level()
+  level = level_of(model)
   step = (any_place(edit rng, 12.0) - first).normalize_or_zero().scale(0.05)
   var goal = first, length = curved_length(expect_route(model, level, start, goal, width), width)
   while model.clearance(goal, goal + step) >= width / 2.0 {
@@ -270,11 +193,11 @@ test "a step to the side changes the length of a route by no more than that step
 test "a route turns by about 22.5 degrees at most, and never repeats a waypoint" (seed: u64) {
   var rng = random.new(seed)
   model = made_up(edit rng, each(Style.all), rng.below(25))
-  (start, goal) = (model.roomy_place(edit rng), model.roomy_place(edit rng))
+  (start, goal) = (roomy_place(model, edit rng), roomy_place(model, edit rng))
   width = model.widest(start, goal) * each(1.0, 0.5)
   if width < 0.01 { return }
 
-  route = expect_route(model, model.level(), start, goal, width)
+  route = expect_route(model, level_of(model), start, goal, width)
   for i in 1..route.size - 1 {
     shorter = min((route[i] - route[i - 1]).length(), (route[i + 1] - route[i]).length())
     expect shorter > 0.0
@@ -291,7 +214,7 @@ test "a chase can go on from a point that rounding has put too near a wall" {
 test "routes respect just the barricades that are up" (seed: u64) {
   var rng = random.new(seed), standing = List<(Int, List<Place>)>()
   bare = made_up(edit rng, each(Style.all), 8)
-  var level = bare.level()
+  var level = level_of(bare)
   for outline in made_up(edit rng, rng.choice(Style.all) else panic("no styles"), 8).obstacles {
     standing.push((level.raise_barricade(outline.map(point)), outline))
     if rng.chance(0.4) {
@@ -300,11 +223,11 @@ test "routes respect just the barricades that are up" (seed: u64) {
   }
 
   model = Model(bare.floors, bare.obstacles + standing.map(((_, outline)) => outline))
-  (start, goal) = (model.roomy_place(edit rng), model.roomy_place(edit rng))
+  (start, goal) = (roomy_place(model, edit rng), roomy_place(model, edit rng))
   expect_agreement(model, level, start, goal, rng.float())
 
   for (id, _) in standing { expect level.lower_barricade(id) }
-  expect level.triangles() == bare.level().triangles()
+  expect level.triangles() == level_of(bare).triangles()
 }
 
 // Scales outlines, repeats some of their corners, and moves each by up to `size`.
@@ -331,8 +254,8 @@ fn check_smudged(seed: u64, smudge: F64) {
   var rng = random.new(seed)
   neat = made_up(edit rng, :blocks, rng.below(20))
   model = Model(neat.floors, smudged(edit rng, neat.obstacles, smudge))
-  (start, goal) = (model.roomy_place(edit rng), model.roomy_place(edit rng))
-  expect_agreement(model, model.level(), start, goal, rng.float())
+  (start, goal) = (roomy_place(model, edit rng), roomy_place(model, edit rng))
+  expect_agreement(model, level_of(model), start, goal, rng.float())
 }
 
 // The model can't judge these, since they're welded or are only a few ticks across. But a route
