@@ -58,6 +58,8 @@ fn Wall.fraction_at(self, place: Place) -> F64 {
   ((place - @from).dot(@to - @from) / (@to - @from).length_squared()).clamp(0.0, 1.0)
 }
 
+fn Wall.distance_to(self, place: Place) -> F64 { (@at(@fraction_at(place)) - place).length() }
+
 fn Wall.height_of(self, place: Place) -> F64 { (@to - @from).cross(place - @from) }
 
 fn Wall.is_crossed_by(self, other: Wall) -> Bool {
@@ -158,4 +160,57 @@ pub fn Model.rough_length(self, start: Place, goal: Place, width: F64) -> F64 {
       }
     }
   }
+}
+
+// Says whether a character fits at a place, to within what floats can tell.
+pub fn Model.fits(self, place: Place, width: F64) -> Bool {
+  @walls.all(wall => wall.distance_to(place) >= width / 2.0 - 1e-9) and @is_ground(place)
+}
+
+// Returns a sample of the places where a character would touch a wall, and that `is_allowed`. It
+// has those that are nearest a target, and those where the ones that are allowed begin and end.
+pub fn Model.touching_places(
+  self,
+  width: F64,
+  target: Place,
+  is_allowed: fn(Place) -> Bool,
+) -> List<Place> {
+  var found = List<Place>()
+  for wall in @walls {
+    foot = wall.at(wall.fraction_at(target))
+    away = (target - foot).normalize_or_zero().scale(width / 2.0)
+    found.append([foot + away, foot - away].filter(place => is_allowed(place)))
+
+    allowed = List.filled_by(32, i => is_allowed(wall.circled(width, F64(i) / 8.0)))
+    for i in 0..32 {
+      if not allowed[i] { continue }
+      found.push(wall.circled(width, F64(i) / 8.0))
+      for neighbor in [i - 1, i + 1] {
+        if allowed[neighbor.floor_mod(32)] { continue }
+
+        var inside = F64(i) / 8.0, outside = F64(neighbor) / 8.0
+        for _ in 0..16 {
+          middle = (inside + outside) / 2.0
+          if is_allowed(wall.circled(width, middle)) { inside = middle } else { outside = middle }
+        }
+
+        found.push(wall.circled(width, inside))
+      }
+    }
+  }
+
+  found
+}
+
+// Returns where a character is that walks around a wall and touches it all the way. Each side and
+// each end takes 1 of its progress.
+fn Wall.circled(self, width: F64, progress: F64) -> Place {
+  if progress < 0.0 { return @circled(width, progress + 4.0) }
+
+  along = (@to - @from).normalize() else vec2(1.0, 0.0)
+  (from, to, ahead) = if progress < 2.0 { (@from, @to, along) } else { (@to, @from, -along) }
+  part = progress - if progress < 2.0 { 0.0 } else { 2.0 }
+  angle = (180.0 * max(part - 1.0, 0.0)).to_radians()
+  outward = vec2(-ahead.y, ahead.x).scale(angle.cos()) + ahead.scale(angle.sin())
+  from.mix(to, min(part, 1.0)) + outward.scale(width / 2.0)
 }
