@@ -7,6 +7,7 @@ import ./src/grid { max_ticks, ticks_per_unit }
 import ./src/ground { Ground, Outline }
 import ./src/outlines { Outlines, avoids, is_on }
 import ./src/sketch { find_route }
+import ./src/steps { Limit, find_step, longest_step }
 import ./src/toward { route_toward }
 import ./src/triangulation { edges_of }
 import ./src/weld { weld }
@@ -44,7 +45,9 @@ pub type NoApproach =
   // These two are as in NoPath.
   | bad_position
   | bad_width
-  // The character doesn't fit at the start.
+  // The step limit is negative, or isn't a finite number.
+  | bad_limit
+  // The character doesn't fit at the start, and no step that's allowed takes it to where it does.
   | start_blocked
 
 // A barricade's outline has a coordinate that's out of range or isn't a number.
@@ -193,12 +196,55 @@ export fn Level.find_path(self, start: Point, goal: Point, width: F64) -> List<P
 }
 
 // Returns find_path's route if there is one. Otherwise the route stops short, by the shortest way
-// to the reachable spot that's nearest the goal.
-export fn Level.approach(self, start: Point, goal: Point, width: F64) -> Approach fails NoApproach {
-  if on_grid(start) is none or on_grid(goal) is none { fail NoApproach.bad_position }
+// to the reachable spot that's nearest the goal. If the character doesn't fit at the start, the
+// route begins at the nearest spot that one straight step, no longer than the limit, can take it
+// to.
+export fn Level.approach(
+  self,
+  start: Point,
+  goal: Point,
+  width: F64,
+  step_limit: F64 = 0.0,
+) -> Approach fails NoApproach {
+  from = on_grid(start) else fail NoApproach.bad_position
+  if on_grid(goal) is none { fail NoApproach.bad_position }
   if not width.is_finite() or width < 0.0 { fail NoApproach.bad_width }
+  if not step_limit.is_finite() or step_limit < 0.0 { fail NoApproach.bad_limit }
 
-  @approach_from(start, goal, width) else fail NoApproach.start_blocked
+  if @approach_from(start, goal, width) is some(approach) { return approach }
+
+  body = body_of(width) else fail NoApproach.start_blocked
+  begin = @step(body, from, limit_of(step_limit)) else fail NoApproach.start_blocked
+  @approach_from(in_units(begin), goal, width) else panic("a step ends where there's no room")
+}
+
+// Returns where the shortest step that's allowed would end.
+fn Level.step(self, body: Body, start: grid.Point, limit: Limit) -> grid.Point? {
+  (ground, outlines) = (@terrain.ground, @terrain.obstacles)
+  if limit == 0 or not @terrain.floors.cover(start) { return none }
+
+  // The obstacles come first, and only barricades can be stepped out of.
+  covering = outlines.covering(start)
+  if covering.any(at => at < @obstacles.size) { return none }
+
+  // Rounding can move a point that's on a rim this far from it.
+  if ground.rims_in(start.bounds().grown(2)).any(rim => rim.distance_to(start.vector()) < 2.0) {
+    return none
+  }
+
+  end = try find_step(
+    ground,
+    body,
+    start,
+    limit,
+    area => ground.rims_in(area) + outlines.sides_in(area, covering),
+  )
+  if not outlines.are_avoided_by([start, end], 1, covering)
+      or not clipping.is_safe([start, end], ground.rims, 1) {
+    panic("a step goes through a wall")
+  }
+
+  end
 }
 
 // Returns none unless the character fits at the start.
@@ -333,6 +379,11 @@ fn body_of(width: F64) -> Body? {
   if width > F64(2 * max_coordinate) { return none }
   radius = (width / 2.0 * F64(ticks_per_unit)).round().to_int() else panic("a width isn't finite")
   Body { radius: max(radius, min_radius) }
+}
+
+// A limit that's longer than any step is as good as none.
+fn limit_of(step_limit: F64) -> Limit {
+  (step_limit * F64(ticks_per_unit)).round().to_int_clamped(0, longest_step)
 }
 
 fn outline_on_grid(corners: [Point]) -> Outline? {

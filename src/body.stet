@@ -49,6 +49,12 @@ pub fn Body.spot_at(self, ground: Ground, wanted: Point) -> Spot? {
   none
 }
 
+// Like spot_at, but for a point that the library picks, which needs no nudge.
+pub fn Body.spot_exactly_at(self, ground: Ground, point: Point) -> Spot? {
+  if not @can_walk(ground, point, point) { return none }
+  Spot { point, triangle: try ground.triangle_at(point) }
+}
+
 // Returns where the body stands when it's on a corner's orbit, in a direction of length 1.
 pub fn Body.on_orbit(self, center: Point, direction: Vector) -> Point {
   nearest_point(center.vector() + direction.scale(@orbit()))

@@ -57,6 +57,16 @@ pub fn Segment.offset_from(self, position: Vector) -> Vector {
 
 pub fn Segment.distance_to(self, position: Vector) -> F64 { @offset_from(position).length() }
 
+// Says whether two segments come nearer to each other than a given distance.
+pub fn Segment.is_within(self, other: Segment, distance: F64) -> Bool {
+  limit = distance * distance
+  other.offset_from(@from.vector()).length_squared() < limit
+    or other.offset_from(@to.vector()).length_squared() < limit
+    or @offset_from(other.from.vector()).length_squared() < limit
+    or @offset_from(other.to.vector()).length_squared() < limit
+    or @crosses(other)
+}
+
 // Says whether two segments pass through each other. Touching or overlapping isn't crossing.
 pub fn Segment.crosses(self, other: Segment) -> Bool {
   @has_ends_either_side_of(other) and other.has_ends_either_side_of(self)

@@ -19,6 +19,8 @@ pub type Ground {
   is_on_wall: List<Bool>,
   pub readonly walls: List<Segment>,
   wall_tree: BoxTree,
+  // Where the floors end, even if that's under an obstacle.
+  pub readonly rims: List<Segment> = [],
 }
 
 // An outline may run either way around. If it crosses itself, it covers all that it winds around.
@@ -40,10 +42,28 @@ pub fn Ground.new(floors: [Outline], obstacles: [Outline]) -> Ground {
   var mesh = Triangulation(arrangement.points)
   mesh.constrain(arrangement.pieces.map(piece => (piece.from, piece.to)))
   borders = Borders(mesh, arrangement.pieces, outline_of)
-  is_walkable = find_walkable(mesh, borders, Cover(floors.size, obstacles.size))
+  (is_floor, is_walkable) = find_walkable(mesh, borders, Cover(floors.size, obstacles.size))
+  rims = find_rims(mesh, is_floor)
 
   // An obstacle that's only a line has ground on both sides, and still has to block the way.
-  with_walls(mesh, is_walkable, edge => borders.along(edge).any(outline => outline >= floors.size))
+  var ground = with_walls(
+    mesh,
+    is_walkable,
+    edge => borders.along(edge).any(outline => outline >= floors.size),
+  )
+  ground.rims = rims
+  ground
+}
+
+fn find_rims(mesh: Triangulation, is_floor: [Bool]) -> List<Segment> {
+  var rims = List<Segment>()
+  for edge in 0..mesh.edge_count() {
+    if not is_floor[triangle_of(edge)] and is_floor[triangle_of(mesh.twin(edge))] {
+      rims.push(mesh.segment(edge))
+    }
+  }
+
+  rims
 }
 
 // Returns a ground that has just some of these walls, given by their positions in `walls`. They
@@ -136,7 +156,13 @@ fn Cover.wind(edit self, outline: Int, turns: Int) {
 type Move = explore(Int) | go_back(Int)
 
 // Tours every triangle from the outside, depth first, counting the outlines that are crossed.
-fn find_walkable(mesh: Triangulation, borders: Borders, take cover: Cover) -> List<Bool> {
+// Returns which triangles are on a floor, and which of those are walkable.
+fn find_walkable(
+  mesh: Triangulation,
+  borders: Borders,
+  take cover: Cover,
+) -> (List<Bool>, List<Bool>) {
+  var is_floor = List.filled(mesh.triangle_count(), false)
   var is_walkable = List.filled(mesh.triangle_count(), false)
   var is_visited = List.filled_by(mesh.triangle_count(), triangle => triangle == outside)
   var moves: List<Move> = [:explore(edges_of(outside)[0])]
@@ -153,12 +179,13 @@ fn find_walkable(mesh: Triangulation, borders: Borders, take cover: Cover) -> Li
     for outline in borders.along(entry) { cover.wind(outline, 1) }
     if move is :explore(_) {
       is_visited[triangle] = true
+      is_floor[triangle] = cover.floors > 0
       is_walkable[triangle] = cover.floors > 0 and cover.obstacles == 0
       moves.extend([:go_back(entry), :explore(next(entry)), :explore(previous(entry))])
     }
   }
 
-  is_walkable
+  (is_floor, is_walkable)
 }
 
 // Returns the walkable area in square ticks, rounded down.
@@ -201,23 +228,14 @@ pub fn Ground.triangle_at(self, point: Point) -> Int? {
 
 // Says whether a segment stays at least a given distance from every wall.
 pub fn Ground.is_clear(self, leg: Segment, distance: Int) -> Bool {
-  not @wall_tree.any_near(leg, distance, at => are_within(leg, @walls[at], distance))
+  not @wall_tree.any_near(leg, distance, at => leg.is_within(@walls[at], F64(distance)))
 }
 
 // Visits the position in `walls` of each that's nearer than a given distance to a segment.
 pub fn Ground.each_wall_within(self, leg: Segment, distance: Int, visit: fn(Int)) {
   @wall_tree.each_near(leg, distance, at => {
-    if are_within(leg, @walls[at], distance) { visit(at) }
+    if leg.is_within(@walls[at], F64(distance)) { visit(at) }
   })
-}
-
-fn are_within(leg: Segment, wall: Segment, distance: Int) -> Bool {
-  limit = F64(distance) * F64(distance)
-  wall.offset_from(leg.from.vector()).length_squared() < limit
-    or wall.offset_from(leg.to.vector()).length_squared() < limit
-    or leg.offset_from(wall.from.vector()).length_squared() < limit
-    or leg.offset_from(wall.to.vector()).length_squared() < limit
-    or leg.crosses(wall)
 }
 
 // Visits the position in `walls` of each that's within reach of a point, or a little farther.
@@ -228,6 +246,11 @@ pub fn Ground.each_wall_near(self, point: Point, reach: Int, visit: fn(Int)) {
 // Like each_wall_near, but stops as soon as `matches` returns true.
 pub fn Ground.any_wall_near(self, point: Point, reach: Int, matches: fn(Int) -> Bool) -> Bool {
   @wall_tree.any_near(Segment { from: point, to: point }, reach, matches)
+}
+
+// Returns the rims whose boxes meet an area.
+pub fn Ground.rims_in(self, area: grid.Bounds) -> List<Segment> {
+  @rims.filter(rim => rim.bounds().overlaps(area))
 }
 
 // Returns the box around the ground, if there's any.

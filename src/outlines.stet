@@ -79,19 +79,56 @@ pub fn Outlines.cover(self, point: Point) -> Bool {
 
   near = point.bounds().grown(1)
   for i, box in @boxes {
-    if box.overlaps(near) and (count_windings(@all[i], point) != 0 or is_on_edge(@all[i], point)) {
-      return true
-    }
+    if box.overlaps(near) and is_covered(@all[i], point) { return true }
   }
 
   false
 }
 
-// Says whether a route keeps out of all of these obstacles, with `distance` to spare.
-pub fn Outlines.are_avoided_by(self, route: [Point], distance: Distance) -> Bool {
+// Returns the positions of the outlines that a point is in or on.
+pub fn Outlines.covering(self, point: Point) -> List<Int> {
+  claim every i in result { 0 <= i < @all.size and is_on(@all[i], point) }
+
+  near = point.bounds().grown(1)
+  var found = List<Int>()
+  for i, box in @boxes {
+    if box.overlaps(near) and is_covered(@all[i], point) { found.push(i) }
+  }
+
+  found
+}
+
+fn is_covered(outline: [Point], point: Point) -> Bool {
+  claim if result { is_on(outline, point) }
+
+  count_windings(outline, point) != 0 or is_on_edge(outline, point)
+}
+
+// Returns the sides whose boxes meet an area, apart from those of the outlines that are excused.
+pub fn Outlines.sides_in(self, area: Bounds, excused: [Int]) -> List<Segment> {
+  var found = List<Segment>()
+  for i, box in @boxes {
+    if not box.overlaps(area) or excused.has(i) { continue }
+    for k in 0..@all[i].size {
+      side = side_of(@all[i], k)
+      if side.bounds().overlaps(area) { found.push(side) }
+    }
+  }
+
+  found
+}
+
+// Says whether a route keeps out of these obstacles, with `distance` to spare. Those at the
+// positions in `excused` don't count.
+pub fn Outlines.are_avoided_by(
+  self,
+  route: [Point],
+  distance: Distance,
+  excused: [Int] = [],
+) -> Bool {
   require route.size >= 2
   claim if result {
-    every obstacle in @all { avoids(route, obstacle, distance) }
+    every i, obstacle in @all { excused.has(i) or avoids(route, obstacle, distance) }
   }
 
   (start, goal) = (route[0], route[route.size - 1])
@@ -99,12 +136,17 @@ pub fn Outlines.are_avoided_by(self, route: [Point], distance: Distance) -> Bool
   reach = bounds.grown(distance)
   var near = List<Segment>()
   for i, box in @boxes {
-    invariant every j in 0..i { winding(@all[j], start) == 0 and winding(@all[j], goal) == 0 }
-    invariant every j in 0..i, k in 0..@all[j].size {
-      near.has(side_at(@all[j], k)) or is_beyond(bounds, side_at(@all[j], k), distance)
+    invariant every j in 0..i {
+      excused.has(j) or (winding(@all[j], start) == 0 and winding(@all[j], goal) == 0)
     }
 
-    if box.overlaps(reach) {
+    invariant every j in 0..i, k in 0..@all[j].size {
+      excused.has(j)
+        or near.has(side_at(@all[j], k))
+        or is_beyond(bounds, side_at(@all[j], k), distance)
+    }
+
+    if box.overlaps(reach) and not excused.has(i) {
       if box.overlaps(start.bounds()) and count_windings(@all[i], start) != 0 { return false }
       if box.overlaps(goal.bounds()) and count_windings(@all[i], goal) != 0 { return false }
       for k in 0..@all[i].size { near.push(side_of(@all[i], k)) }
@@ -114,14 +156,15 @@ pub fn Outlines.are_avoided_by(self, route: [Point], distance: Distance) -> Bool
     proof outside_box(@all[i], box, goal)
   }
 
-  prove every i in 1..route.size, obstacle in @all, k in 0..obstacle.size {
-    near.has(side_at(obstacle, k))
-      or stays_away(Segment { from: route[i - 1], to: route[i] }, side_at(obstacle, k), distance)
+  prove every i in 1..route.size, j in 0..@all.size, k in 0..@all[j].size {
+    excused.has(j)
+      or near.has(side_at(@all[j], k))
+      or stays_away(Segment { from: route[i - 1], to: route[i] }, side_at(@all[j], k), distance)
   } by {
     clipping.beyond_bounds(
       bounds,
       Segment { from: route[i - 1], to: route[i] },
-      side_at(obstacle, k),
+      side_at(@all[j], k),
       distance,
     )
   }

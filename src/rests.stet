@@ -46,8 +46,8 @@ pub fn Rests.next_within(edit self, limit: F64) -> Rest? {
     match lead.place {
       :box(box) => @search(box)
       :point(point) => {
-        if @body.can_walk(@ground, point, point) and @ground.triangle_at(point) is some(triangle) {
-          return Rest { spot: Spot { point, triangle }, distance: lead.distance }
+        if @body.spot_exactly_at(@ground, point) is some(spot) {
+          return Rest { spot, distance: lead.distance }
         }
       }
     }

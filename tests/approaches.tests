@@ -116,3 +116,88 @@ test "the largest characters approach across the largest level" {
   expect level.approach(at(0.0, 0.0), at(1e6, -1e6), 2e6).end() == at(0.0, 0.0)
   expect level.approach(at(0.0, 0.0), at(1e6, -1e6), 1e308) fails :start_blocked
 }
+
+test "a character that overlaps a wall steps clear, if the limit allows" {
+  (level, goal) = (yard(), at(2.0, 2.0))
+  expect level.approach(at(8.7, 2.0), goal, 1.0, each(0.2, 0.25, 1e308)).summary()
+    == "(8.5, 2) arrives at (2, 2)"
+  expect level.approach(at(8.7, 0.1), goal, 1.0, 0.5).summary() == "(8.5, 0.5) arrives at (2, 2)"
+  for limit in [0.199_999, 0.1, 0.0, -0.0] {
+    expect level.approach(at(8.7, 2.0), goal, 1.0, limit) fails :start_blocked
+  }
+}
+
+test "a center that's off the floor, on its edge, or in or on an obstacle can't step" {
+  var level = yard()
+  start = each(at(9.1, 2.0), at(-0.1, 2.0), at(0.0, 2.0), at(9.0, 2.0), at(9.0, 8.0))
+  expect level.approach(start, at(2.0, 2.0), 1.0, 5.0) fails :start_blocked
+
+  _ = level.raise_barricade(rectangle(start.x - 1.0, start.y - 1.0, start.x + 1.0, start.y + 1.0))
+  expect level.approach(start, at(2.0, 2.0), 1.0, 5.0) fails :start_blocked
+}
+
+test "a character steps out of a barricade by the nearest side, wherever the goal is" {
+  var level = yard()
+  _ = level.raise_barricade(rectangle(4.0, 4.0, 6.0, 6.0))
+  around = level.approach(at(5.6, 5.0), at(2.0, 5.0), 1.0, 2.0)
+  expect around.summary() == "(6.5, 5) arrives at (2, 5)" and around.length().round_to(1) == 6.3
+  expect level.approach(at(5.6, 5.0), at(2.0, 5.0), 1.0, 0.8) fails :start_blocked
+  expect level.approach(at(6.0, 5.0), at(2.0, 5.0), 1.0, 2.0) == around
+
+  _ = level.raise_barricade(gate)
+  expect level.approach(at(10.2, 9.0), at(18.0, 9.0), 1.0, 2.0).summary()
+    == "(11.5, 9) arrives at (18, 9)"
+  expect level.approach(at(9.8, 9.0), at(18.0, 9.0), 1.0, 2.0)
+    == Approach { waypoints: [at(8.5, 9.0), at(8.5, 9.0)], arrives: false }
+}
+
+fn barricaded_fence(has_crack: Bool) -> Level {
+  crack = if has_crack { 0.15 } else { 0.0 }
+  var level =
+    field([[at(10.0, 0.0), at(10.0, 5.0 - crack)], [at(10.0, 5.0 + crack), at(10.0, 10.0)]])
+  _ = level.raise_barricade(rectangle(6.0, 0.0, 10.0, 10.0))
+  level
+}
+
+test "a step doesn't go through a fence under the barricade, or a crack that's too tight" {
+  (start, goal) = (at(9.4, 5.0), at(18.0, 5.0))
+  level = barricaded_fence(each(false, true))
+  expect level.approach(start, goal, 1.0, 2.0) fails :start_blocked
+  expect level.approach(start, goal, 1.0, 5.0).summary() == "(5.5, 5) stops at (5.5, 5)"
+  expect barricaded_fence(true).approach(start, goal, 0.2, 2.0).summary()
+    == "(10.1, 5) arrives at (18, 5)"
+}
+
+test "a step crosses a seam under the barricade, but not a gap between floors" {
+  (gap, begin) = each((0.0, "(11.5, 5)"), (0.000_5, "(11.5, 5)"), (0.1, "(4.5, 5)"))
+  var level = Level([rectangle(0.0, 0.0, 10.0, 10.0), rectangle(10.0 + gap, 0.0, 20.0, 10.0)], [])
+  _ = level.raise_barricade(rectangle(5.0, -1.0, 11.0, 11.0))
+  expect rounded(level.approach(at(9.0, 5.0), at(2.0, 2.0), 1.0, 9.0).waypoints[0]) == begin
+}
+
+test "a barricade that doesn't cover the center is a wall" {
+  var level = field([])
+  _ = level.raise_barricade(rectangle(2.0, 0.0, 10.0, 10.0))
+  _ = level.raise_barricade([at(9.5, 0.0), at(9.5, 10.0)])
+  expect level.approach(at(9.0, 5.0), at(1.0, 5.0), 1.0, 9.0).waypoints[0] == at(1.5, 5.0)
+  expect level.approach(at(9.5, 5.0), at(1.0, 5.0), 1.0, 9.0).waypoints[0] == at(10.5, 5.0)
+}
+
+test "a character that's stuck in a slot backs straight out, and one that's shut in stays stuck" {
+  var level = field([rectangle(0.0, 0.0, 15.0, 4.7), rectangle(0.0, 5.3, 15.0, 10.0)])
+  expect level.approach(at(1.0, 5.0), at(18.0, 5.0), 1.0, 1e9).summary()
+    == "(15.4, 5) arrives at (18, 5)"
+
+  _ = level.raise_barricade([at(14.0, 5.0)])
+  expect level.approach(at(1.0, 5.0), at(18.0, 5.0), 1.0, 1e9) fails :start_blocked
+}
+
+test "a bad limit is refused, after a bad position and a bad width" {
+  (start, goal) = (at(2.0, 2.0), at(18.0, 2.0))
+  bad = each(-1.0, F64.infinity(), F64.nan())
+  expect yard().approach(start, goal, 1.0, bad) fails :bad_limit
+  expect yard().approach(at(10.0, 2.0), goal, 1e308, bad) fails :bad_limit
+  expect yard().approach(start, goal, bad, bad) fails :bad_width
+  expect yard().approach(start, at(2e6, 2.0), each(1.0, bad), bad) fails :bad_position
+  expect yard().approach(at(2.0, F64.nan()), goal, 1.0, bad) fails :bad_position
+}

@@ -1,0 +1,157 @@
+// Finds the shortest straight step that takes a body to where it fits.
+//
+// Each wall casts a shadow in which a step can't end. So the step ends at a rest that's in no
+// shadow, or else it runs along the edge of one, as far as the first spot where the body fits.
+
+import math { tau }
+import ./body { Body }
+import ./box_tree { BoxTree }
+import ./grid { Bounds, Point, Segment, Vector, max_ticks, nearest_point, turned_left }
+import ./ground { Ground }
+import ./rests { Rests }
+import ./tracks { Line, Track, half_chord, tracks_around }
+
+// No two points are as far apart as this.
+pub const longest_step = 3 * max_ticks
+pub type Limit = Int where 0 <= it <= longest_step
+
+// Rounding can't tell a point that's this near a line from one that's on it.
+const touching = 1.01
+
+// `walls_in` returns at least those of the walls that hinder the step which meet a box.
+pub fn find_step(
+  ground: Ground,
+  body: Body,
+  start: Point,
+  limit: Limit,
+  walls_in: fn(Bounds) -> List<Segment>,
+) -> Point? {
+  // Most steps are short, whatever the limit, so this looks nearby first.
+  var reach = min(2 * body.radius, limit), rests = Rests(ground, body, start)
+  loop {
+    outlook =
+      Outlook(ground, body, start, reach, walls_in(start.bounds().grown(reach + body.radius)))
+    if outlook.nearest_end(edit rests) is some(end) { return end }
+    if reach == limit or outlook.is_all_in_shadow() { return none }
+    reach = min(4 * reach, limit)
+  }
+}
+
+// What decides the steps that are no longer than `reach`.
+type Outlook {
+  ground: read Ground,
+  body: Body,
+  start: Point,
+  reach: Int,
+  walls: List<Segment>,
+  wall_tree: BoxTree,
+  // How far a step has to stay from every wall.
+  room: F64,
+}
+
+fn Outlook.new(ground: Ground, body: Body, start: Point, reach: Int, near: [Segment]) -> Outlook {
+  walls = near.filter(wall => wall.distance_to(start.vector()) <= F64(reach + body.radius))
+  var room = F64(body.radius)
+  for wall in walls { room = min(room, wall.distance_to(start.vector())) }
+
+  wall_tree = BoxTree(walls.map(wall => wall.bounds()))
+  Outlook { ground, body, start, reach, walls, wall_tree, room }
+}
+
+// A step gets the same allowance for rounding as a route, but may never touch a wall.
+fn Outlook.clearance(self) -> F64 { max(@room - F64(@body.radius - @body.clearance()), touching) }
+
+fn Outlook.is_in_shadow(self, point: Point) -> Bool {
+  (step, clearance) = (Segment { from: @start, to: point }, @clearance())
+  @wall_tree.any_near(step, @body.radius, at => step.is_within(@walls[at], clearance))
+}
+
+fn Outlook.nearest_end(self, edit rests: Rests) -> Point? {
+  var nearest: Point? = none, length = F64(@reach)
+  while rests.next_within(length) is some(rest) {
+    if not @is_in_shadow(rest.spot.point) {
+      (nearest, length) = (rest.spot.point, rest.distance)
+      break
+    }
+  }
+
+  for corner in Set.of(@walls.flat_map(wall => [wall.from, wall.to])) {
+    for side in [1.0, -1.0] {
+      if @end_past(corner, side, length) is some(end) {
+        (nearest, length) = (end, end.distance_to(@start))
+      }
+    }
+  }
+
+  nearest
+}
+
+// Returns the end of the shortest step that just has room to pass a corner on one side, unless
+// that's longer than `length`.
+fn Outlook.end_past(self, corner: Point, side: F64, length: F64) -> Point? {
+  from = @start.vector()
+  offset = corner.vector() - from
+  ahead = half_chord(offset.length(), @room) else 0.0
+  direction = try (offset.scale(ahead) + turned_left(offset).scale(side * @room)).normalize()
+
+  // The shadow's edge begins abreast of the corner, unless that's hidden.
+  if ahead > length or @is_in_shadow(nearest_point(from + direction.scale(ahead))) { return none }
+
+  (ground, radius) = (@ground, F64(@body.radius))
+  edge = Track.line(Line { from, direction, length })
+  longest = Segment { from: @start, to: nearest_point(from + direction.scale(length)) }
+  var ends = List<Point>()
+  ground.each_wall_within(longest, @body.radius + 2, at => {
+    for track in tracks_around(ground.walls[at], radius) {
+      for crossing in edge.crossings(track, radius) {
+        ends.push(nearest_point(crossing else continue))
+      }
+    }
+  })
+
+  ends.sort_by(end => end.distance_to(@start))
+  ends.first_where(end => {
+    end.distance_to(@start) <= length
+      and not @is_in_shadow(end)
+      and @body.spot_exactly_at(ground, end) is not none
+  })
+}
+
+// Says whether a wall stops every step within reach, so that there's no use in looking farther.
+fn Outlook.is_all_in_shadow(self) -> Bool {
+  shadows = @walls.filter_map(wall => @shadow_of(wall)).sorted_by(shadow => shadow.from)
+
+  // Some shadows run on past a whole turn.
+  var covered = shadows.map(shadow => shadow.to - tau).max() else return false
+  for shadow in shadows {
+    if shadow.from > covered { return false }
+    covered = max(covered, shadow.to)
+  }
+
+  true
+}
+
+// A range of directions, as angles. It starts between 0 and a whole turn.
+type Shadow { from: F64, to: F64 }
+
+// Returns the shadow of the part of a wall that's within reach.
+fn Outlook.shadow_of(self, wall: Segment) -> Shadow? {
+  (from, to) = (wall.from.vector() - @start.vector(), wall.to.vector() - @start.vector())
+  if wall.distance_to(@start.vector()) > F64(@reach) { return none }
+
+  along = wall.direction()
+  half = try half_chord(F64(@reach), along.cross(from))
+  first = from + along.scale(max(-half - along.dot(from), 0.0))
+  last = to - along.scale(max(along.dot(to) - half, 0.0))
+
+  first_angle = first.y.atan2(first.x)
+  last_angle = first_angle + first.cross(last).atan2(first.dot(last))
+  low = min(first_angle - @spread_at(first), last_angle - @spread_at(last))
+  high = max(first_angle + @spread_at(first), last_angle + @spread_at(last))
+  Shadow { from: low.floor_mod(tau), to: low.floor_mod(tau) + (high - low) }
+}
+
+// Returns the angle by which a step has to miss a point at this offset from the start.
+fn Outlook.spread_at(self, offset: Vector) -> F64 {
+  min(@clearance() / offset.length(), 1.0).asin()
+}
