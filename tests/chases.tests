@@ -4,10 +4,10 @@ import random { Rng }
 import vectors { vec2 }
 import ../walkways { Approach, Level }
 import ./levels {
-  Style, any_place, curved_length, lattice_place, level_of, made_up, moved, point, roomy_place,
+  Style, any_place, box, curved_length, lattice_place, level_of, made_up, moved, point, roomy_place,
   tolerance, transform,
 }
-import ./model { Model, Place }
+import ./model { Model, Place, is_under }
 
 type Chase { model: Model, start: Place, goal: Place, width: F64 }
 
@@ -98,4 +98,128 @@ test "a character gets as near as it can by the shortest way, and then stays the
 test "the same holds at any angle and size, and far from the origin" (seed: u64) {
   var rng = random.new(seed)
   check_chase(any_chase(edit rng, each(Style.blocks, Style.rubble)).askew(edit rng))
+}
+
+// The last few of the chase's obstacles are barricades.
+fn check_step(chase: Chase, barricade_count: Int, limit: F64) {
+  Chase { model, start, goal, width } = chase
+  fixed = model.obstacles[..model.obstacles.size - barricade_count]
+  barricades = model.obstacles[fixed.size..]
+  var level = level_of(Model(model.floors, fixed))
+  for outline in barricades { _ = level.raise_barricade(outline.map(point)) }
+
+  hindering = Model(model.floors, copy fixed + barricades.filter(each => not is_under(each, start)))
+  room = min(hindering.clearance(start, start), width / 2.0)
+
+  // A start that's all but touching a wall, or all but clear of one, is too near to call.
+  overlap = width / 2.0 - model.clearance(start, start)
+  if 1e-9 < room < tolerance or 1e-9 < overlap < tolerance { return }
+
+  approach: Approach? = level.approach(
+    point(start),
+    point(goal),
+    width,
+    limit,
+  ) catch :start_blocked {
+    none
+  }
+
+  if room <= 1e-9 {
+    expect approach is none
+    return
+  }
+
+  var length = limit + 0.001 - tolerance
+  if approach is some(found) {
+    begin = vec2(found.waypoints[0].x, found.waypoints[0].y)
+    length = (begin - start).length()
+    expect (begin == start) == model.fits(start, width)
+    expect length <= limit + tolerance
+    expect hindering.clearance(start, begin) >= room - tolerance
+    chase.expect_best(level, found)
+  } else {
+    expect not model.fits(start, width)
+  }
+
+  shorter = model.touching_places(width, start, place => {
+    (place - start).length() < length - 0.001
+      and model.fits(place, width)
+      and hindering.clearance(start, place) >= room - 1e-9
+  })
+
+  expect shorter.is_empty()
+}
+
+fn check_any_step(edit rng: Rng, style: Style, is_askew: Bool) {
+  bare = made_up(edit rng, style, rng.below(20))
+  start = if rng.chance(0.3) {
+    lattice_place(edit rng).mix(lattice_place(edit rng), 0.25)
+  } else {
+    any_place(edit rng, 12.0)
+  }
+
+  // Some barricades land on the character, and others beside it.
+  barricades = List.filled_by(rng.below(4), _ => {
+    if rng.chance(0.5) {
+      return List.filled_by(
+        rng.between(1, 4),
+        _ => start + any_place(edit rng, 8.0) - vec2(4.0, 4.0),
+      )
+    }
+
+    corner = vec2(start.x.floor() - F64(rng.below(4)), start.y.floor() - F64(rng.below(4)))
+    box(corner, rng.below(7), rng.below(7))
+  })
+
+  model = Model(bare.floors, bare.obstacles + barricades)
+  width = if rng.chance(0.5) { F64(rng.between(1, 3)) } else { 0.001 + 3.0 * rng.float() }
+  chase = Chase { model, start, goal: any_place(edit rng, 12.0), width }
+  limit = if rng.chance(0.5) { 1e9 } else { 4.0 * rng.float() }
+  check_step(if is_askew { chase.askew(edit rng) } else { chase }, barricades.size, limit)
+}
+
+test "a step is the shortest that's allowed, and there's one whenever the model has one" (
+  seed: u64,
+) {
+  var rng = random.new(seed)
+  check_any_step(edit rng, each(Style.all), false)
+}
+
+test "so is a step at any angle and size, and far from the origin" (seed: u64) {
+  var rng = random.new(seed)
+  check_any_step(edit rng, each(Style.blocks, Style.rubble), true)
+}
+
+// The model's sample would miss this step, since just one direction will do.
+test "a character backs straight out of a slot at any angle" (seed: u64) {
+  var rng = random.new(seed)
+  model =
+    Model([box(vec2(0.0, 0.0), 20, 11)], [box(vec2(0.0, 0.0), 15, 5), box(vec2(0.0, 6.0), 15, 5)])
+  start = vec2(1.0 + 13.0 * rng.float(), 5.5)
+  chase = Chase { model, start, goal: vec2(16.2, 5.5), width: 2.6 }.askew(edit rng)
+  approach = level_of(chase.model).approach(point(chase.start), point(chase.goal), chase.width, 1e9)
+  expect (vec2(approach.waypoints[0].x, approach.waypoints[0].y) - chase.goal).length() < 0.001
+}
+
+fn in_32_bits(place: Place) -> Place { vec2(F64(F32(place.x)), F64(F32(place.y))) }
+
+test "a chase goes on from a 32-bit position on its route, 2,000 from the origin" (seed: u64) {
+  var rng = random.new(seed)
+  model = made_up(edit rng, each(Style.all), rng.below(25))
+  (start, goal) = (roomy_place(model, edit rng), roomy_place(model, edit rng))
+  width = model.widest(start, goal) * each(1.0, 0.5)
+  if width < 0.01 { return }
+
+  far = vec2(2000.0, -2000.0) + any_place(edit rng, 1.0)
+  level = level_of(transform(model, place => place + far))
+  route = exact_route(level, start + far, goal + far, width) else panic("there's no route")
+  for i in 1..route.size {
+    position = in_32_bits(route[i - 1].mix(route[i], rng.float()))
+    expect level.approach(point(position), point(goal + far), width, 0.05).arrives
+  }
+}
+
+test "a jog in an exact fit doesn't make one walk look shorter than another" {
+  var rng = random.new(1284)
+  check_any_step(edit rng, :blocks, true)
 }

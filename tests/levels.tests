@@ -86,6 +86,10 @@ pub fn curved_length(route: [Place], width: F64) -> F64 {
   var length = 0.0
   for i in 1..route.size { length += (route[i] - route[i - 1]).length() }
   for i in 1..route.size - 1 {
+    // An exact fit can leave a jog of a few millionths, whose legs are too short to be an arc's.
+    shorter = min((route[i] - route[i - 1]).length(), (route[i + 1] - route[i]).length())
+    if shorter < width / 4.0 * (turn_at(route, i) / 2.0).tan() { continue }
+
     length -= width * ((turn_at(route, i) / 2.0).tan() - turn_at(route, i) / 2.0)
   }
 

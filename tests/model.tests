@@ -214,3 +214,8 @@ fn Wall.circled(self, width: F64, progress: F64) -> Place {
   outward = vec2(-ahead.y, ahead.x).scale(angle.cos()) + ahead.scale(angle.sin())
   from.mix(to, min(part, 1.0)) + outward.scale(width / 2.0)
 }
+
+// Says whether a place is in an outline or on its edge.
+pub fn is_under(outline: List<Place>, place: Place) -> Bool {
+  covers([outline], place) or sides_of(outline).any(side => side.distance_to(place) < 1e-9)
+}
