@@ -78,6 +78,25 @@ static BarricadeId raise_gate(Level &level) {
 
 static Status crossing(const Level &level) { return level.find_path({2, 2}, {18, 2}, 1).status; }
 
+static bool is_at(Point point, double x, double y) { return point.x == x && point.y == y; }
+
+static void an_approach_or_a_reason_comes_back() {
+  Level level = yard();
+  const auto open = level.approach({2, 2}, {18, 2}, 1, 0);
+  EXPECT(open && open.value.arrives && is_at(open.value.waypoints.back(), 18, 2));
+
+  raise_gate(level);
+  const auto shut = level.approach({2, 0.3}, {18, 2}, 1, 0.25);
+  EXPECT(shut && !shut.value.arrives && shut.value.waypoints.size() == 2);
+  EXPECT(is_at(shut.value.waypoints[0], 2, 0.5) && is_at(shut.value.waypoints[1], 8.5, 2));
+
+  EXPECT(level.approach({2, 0.3}, {18, 2}, 1, 0.1).status == Status::start_blocked);
+  EXPECT(level.approach({2, 2}, {18, 2}, 1, NAN).status == Status::bad_limit);
+  EXPECT(level.approach({2, 2}, {18, 2}, -1, -1).status == Status::bad_width);
+  EXPECT(level.approach({2, 2}, {2e6, 2}, 1, -1).status == Status::bad_position);
+  EXPECT(Level().approach({2, 2}, {18, 2}, 1, 0).status == Status::aborted);
+}
+
 static void an_id_from_before_a_reload_is_unknown() {
   const auto old = yard().raise_barricade(rectangle(1, 8, 2, 9));
   EXPECT(old);
@@ -187,6 +206,23 @@ static void threads_share_a_level() {
   for (std::thread &thread : threads) thread.join();
 }
 
+static void threads_approach_at_once() {
+  const Level level = two_rooms();
+  std::vector<std::thread> threads;
+  for (double width : {0.1, 0.5, 1.0, 1.5}) {
+    threads.emplace_back([&level, width, alone = level.approach({0.2, 1}, {10.9, 1}, width, 1).value] {
+      for (int i = 0; i < 2000; i++) {
+        const auto found = level.approach({0.2, 1}, {10.9, 1}, width, 1);
+        EXPECT(found && found.value.arrives == alone.arrives && found.value.waypoints.size() == alone.waypoints.size());
+        for (std::size_t at = 0; at < alone.waypoints.size(); at++) {
+          EXPECT(is_at(found.value.waypoints[at], alone.waypoints[at].x, alone.waypoints[at].y));
+        }
+      }
+    });
+  }
+  for (std::thread &thread : threads) thread.join();
+}
+
 // If this is negative, there's no limit.
 static long allocations_left = -1;
 
@@ -223,10 +259,11 @@ static void every_call_gives_its_memory_back() {
   a_bad_outline_is_named();
   a_path_or_a_reason_comes_back();
   a_barricade_goes_up_and_comes_down();
+  an_approach_or_a_reason_comes_back();
   EXPECT(blocks_in_use == before);
 }
 
-// Memory runs out at each allocation in turn, until there's enough for both calls.
+// Memory runs out at each allocation in turn, until there's enough for every call.
 static void running_out_of_memory_is_survived() {
   for (long ration = 0;; ration++) {
     Level level = two_rooms();
@@ -236,12 +273,17 @@ static void running_out_of_memory_is_survived() {
     EXPECT(found == Status::ok || (found == Status::aborted && level.find_path({1, 1}, {10, 1}, 1)));
 
     allocations_left = ration;
+    const Status neared = level.approach({0.2, 1}, {10, 1}, 1.5, 1).status;
+    allocations_left = -1;
+    EXPECT(neared == Status::ok || (neared == Status::aborted && level.approach({0.2, 1}, {10, 1}, 1.5, 1)));
+
+    allocations_left = ration;
     const Status raised = level.raise_barricade(rectangle(2, 2, 3, 3)).status;
     allocations_left = -1;
     EXPECT(raised == Status::ok || (raised == Status::aborted && level.triangles().status == Status::aborted));
 
-    if (ration == 0) EXPECT(found == Status::aborted && raised == Status::aborted);
-    if (found == Status::ok && raised == Status::ok) return;
+    if (ration == 0) EXPECT(found == Status::aborted && neared == Status::aborted && raised == Status::aborted);
+    if (found == Status::ok && neared == Status::ok && raised == Status::ok) return;
   }
 }
 
@@ -251,11 +293,13 @@ int main() {
   a_bad_outline_is_named();
   a_path_or_a_reason_comes_back();
   a_barricade_goes_up_and_comes_down();
+  an_approach_or_a_reason_comes_back();
   for (unsigned seed = 0; seed < 100; seed++) a_barricade_comes_down_only_by_its_own_id(seed);
   an_id_from_before_a_reload_is_unknown();
   twin_levels_keep_their_own_ids_when_moved();
   for (int round = 0; round < 100; round++) levels_built_at_once_keep_their_own_ids();
   threads_share_a_level();
+  threads_approach_at_once();
   every_call_gives_its_memory_back();
   running_out_of_memory_is_survived();
   std::puts("The C++ tests passed.");

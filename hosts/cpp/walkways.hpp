@@ -39,7 +39,8 @@ enum class Status {
   bad_position,
   // The width is negative, or isn't a finite number.
   bad_width,
-  // There, the character would be off the ground or overlap a wall.
+  // There, the character would be off the ground or overlap a wall. For an approach, no step that's
+  // allowed would take it clear.
   start_blocked,
   goal_blocked,
   // The character fits at both ends, but no way between them is wide enough.
@@ -49,6 +50,14 @@ enum class Status {
   // The library ran out of memory or met a bug of its own, and walkways_stopped() says which. If it
   // was raising or lowering a barricade, the Level is now empty and has to be built again.
   aborted,
+  // An approach's step limit is negative, or isn't a finite number.
+  bad_limit,
+};
+
+struct Approach {
+  std::vector<Point> waypoints;
+  // If this is true, the last waypoint is exactly the goal. Otherwise the route stops short.
+  bool arrives = false;
 };
 
 // The value is empty unless the status is ok.
@@ -106,6 +115,22 @@ class Level {
     return {Status::ok, std::move(waypoints)};
   }
 
+  // Like find_path, but if the character can't get to the goal, its route stops at the nearest spot
+  // that it can get to. If it doesn't fit at the start, the route begins one straight step away, by
+  // no more than `step_limit`, and it's up to you to move the character to that first waypoint.
+  Result<Approach> approach(Point start, Point goal, double width, double step_limit) const {
+    walkways_ApproachOrNoApproach found;
+    if (!handle_ || !returns([&] { found = walkways_Level_approach(&*handle_, &start, &goal, width, step_limit); })) {
+      return {Status::aborted};
+    }
+    if (found.kind == walkways_ApproachOrNoApproach_failed) return {approach_status_of(found.failed)};
+
+    const walkways_PointList &route = found.ok.waypoints;
+    Approach approach{{route.data, route.data + route.size}, found.ok.arrives};
+    walkways_drop_Approach(&found.ok);
+    return {Status::ok, std::move(approach)};
+  }
+
   // Paths that were found earlier may now be blocked, so ask for them again.
   Result<BarricadeId> raise_barricade(const Outline &outline) {
     const walkways_PointSlice corners{outline.data(), outline.size()};
@@ -154,6 +179,16 @@ class Level {
       case walkways_NoPath_start_blocked: return Status::start_blocked;
       case walkways_NoPath_goal_blocked: return Status::goal_blocked;
       case walkways_NoPath_no_way: return Status::no_way;
+    }
+    return Status::aborted;
+  }
+
+  static Status approach_status_of(walkways_NoApproach reason) {
+    switch (reason) {
+      case walkways_NoApproach_bad_position: return Status::bad_position;
+      case walkways_NoApproach_bad_width: return Status::bad_width;
+      case walkways_NoApproach_bad_limit: return Status::bad_limit;
+      case walkways_NoApproach_start_blocked: return Status::start_blocked;
     }
     return Status::aborted;
   }
