@@ -83,6 +83,17 @@ pub fn BoxTree.each_near(self, segment: Segment, reach: Int, visit: fn(Int)) {
   })
 }
 
+// Visits each item whose box meets an area.
+pub fn BoxTree.each_in(self, area: Bounds, visit: fn(Int)) {
+  var at = 0
+  while at < @nodes.size {
+    node = @nodes[at]
+    is_in = area.overlaps(node.bounds)
+    if is_in and node.skip == at + 1 { visit(node.item) }
+    at = if is_in { at + 1 } else { Int(node.skip) }
+  }
+}
+
 // Returns the points in an order that keeps most neighbors together.
 pub fn in_spatial_order(points: [Point]) -> List<Point> {
   ranked(points.map(point => point.bounds())).map(entry => points[entry.item])

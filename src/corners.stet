@@ -18,7 +18,7 @@ pub data Corner {
 pub type Corners {
   pub readonly all: List<Corner>,
   // For each of the mesh's points. Only one corner there can have over half of the way around.
-  at_vertex: List<u32?>,
+  pub readonly at_vertex: List<u32?>,
   // If these are for just one body, its width, and otherwise 0.
   width: Int,
 }

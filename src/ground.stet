@@ -16,8 +16,10 @@ pub type Ground {
   // For each edge. Both twins are marked.
   pub readonly is_wall: List<Bool>,
   // For each of the mesh's points.
-  is_on_wall: List<Bool>,
+  pub readonly is_on_wall: List<Bool>,
   pub readonly walls: List<Segment>,
+  // For each wall, one of its two edges.
+  wall_edges: List<u32>,
   wall_tree: BoxTree,
   // Where the floors end, even if that's under an obstacle.
   pub readonly rims: List<Segment> = [],
@@ -93,7 +95,7 @@ fn with_walls(
   is_fence: fn(Int) -> Bool,
 ) -> Ground {
   var is_wall = List.filled(mesh.edge_count(), false), walls = List<Segment>()
-  var is_on_wall = List.filled(mesh.points.size, false)
+  var is_on_wall = List.filled(mesh.points.size, false), wall_edges = List<u32>()
   for edge in 0..mesh.edge_count() {
     twin = mesh.twin(edge)
     if not is_walkable[triangle_of(edge)] or is_wall[edge] { continue }
@@ -102,11 +104,12 @@ fn with_walls(
       (is_wall[edge], is_wall[twin]) = (true, true)
       (is_on_wall[mesh.origin(edge)], is_on_wall[mesh.origin(twin)]) = (true, true)
       walls.push(mesh.segment(edge))
+      wall_edges.push(u32(edge))
     }
   }
 
   wall_tree = BoxTree(walls.map(wall => wall.bounds()))
-  Ground { mesh, is_walkable, is_wall, is_on_wall, walls, wall_tree }
+  Ground { mesh, is_walkable, is_wall, is_on_wall, walls, wall_edges, wall_tree }
 }
 
 // An obstacle that's only a point becomes the shortest possible line, so that it still blocks.
@@ -246,6 +249,11 @@ pub fn Ground.each_wall_near(self, point: Point, reach: Int, visit: fn(Int)) {
 // Like each_wall_near, but stops as soon as `matches` returns true.
 pub fn Ground.any_wall_near(self, point: Point, reach: Int, matches: fn(Int) -> Bool) -> Bool {
   @wall_tree.any_near(Segment { from: point, to: point }, reach, matches)
+}
+
+// Visits an edge of each wall whose box meets an area.
+pub fn Ground.each_wall_edge_in(self, area: grid.Bounds, visit: fn(Int)) {
+  @wall_tree.each_in(area, at => visit(@wall_edges[at]))
 }
 
 // Returns the rims whose boxes meet an area.
