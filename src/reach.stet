@@ -1,0 +1,165 @@
+// Says which spots a body can get to, without finding the way to any of them.
+//
+// It floods the triangles, as Ground.may_connect does, but is also stopped by cuts, and keeps what
+// it has learned. So a whole region is ruled out once, however many spots are asked about.
+
+import ./body { Spot }
+import ./corners { Corners }
+import ./cuts { Cuts }
+import ./grid { Bounds, Point }
+import ./ground { Ground }
+import ./triangulation { edges_of, previous, triangle_of }
+
+// One flood spreads from the start, and the other from each spot in turn.
+type Source = start | spot
+
+// Cuts split a triangle into pieces. For each cut, this says whether the piece is on its left.
+type Piece { triangle: Int, sides: List<Bool> }
+
+// The pieces before `done` have spread to their neighbors. All of them are in `surveyed`.
+type Flood { pieces: List<u32> = [], done: Int = 0, surveyed: Bounds? = none }
+
+// A triangle that has no cuts is one piece, with the triangle's own number. The pieces of the
+// others are numbered after those.
+pub type Reach {
+  ground: read Ground,
+  width: Int,
+  cuts: Cuts,
+  cut_pieces: List<Piece> = [],
+  number_of: Map<Piece, Int> = Map(),
+  // For each piece. Between calls, one that's marked as a spot's is out of reach.
+  flooded_by: List<Source?>,
+  floods: [Flood; 2] = [Flood {}, Flood {}],
+  start: Spot,
+  // The pieces of the spots that were found to be in reach.
+  approved: Set<Int> = Set(),
+}
+
+// The body is stopped by any gap that's narrower than `width`.
+pub fn Reach.new(ground: Ground, corners: Corners, width: Int, start: Spot) -> Reach {
+  flooded_by = List<Source?>.filled(ground.mesh.triangle_count(), none)
+  Reach { ground, width, cuts: Cuts(ground, corners, width), flooded_by, start }
+}
+
+// Returns false only if there's no way to a spot. This floods from both ends, so it stops as soon
+// as they meet or the smaller side is full.
+pub fn Reach.may_include(edit self, spot: Spot) -> Bool {
+  @begin()
+  piece = @piece_at(:spot, spot)
+  if @flooded_by[piece] is some(source) { return source == :start }
+  if @approved.has(piece) { return true }
+
+  (@floods[Int(Source.spot)].pieces, @floods[Int(Source.spot)].done) = ([], 0)
+  _ = @fill(:spot, piece)
+  loop {
+    if @is_full(:start) or @is_full(:spot) { return false }
+    if @spread(:start) or @spread(:spot) { break }
+  }
+
+  for flooded in @floods[Int(Source.spot)].pieces {
+    if @flooded_by[flooded] == :spot { @flooded_by[flooded] = none }
+  }
+
+  @approved.add(piece)
+  true
+}
+
+// Nothing is flooded until it's needed.
+fn Reach.begin(edit self) {
+  if @floods[Int(Source.start)].pieces.is_empty() { _ = @fill(:start, @piece_at(:start, @start)) }
+}
+
+fn Reach.is_full(self, source: Source) -> Bool {
+  @floods[Int(source)].done == @floods[Int(source)].pieces.size
+}
+
+// Spreads a flood from one more of its pieces. Returns true if it meets the other flood.
+fn Reach.spread(edit self, source: Source) -> Bool {
+  (ground, mesh) = (@ground, @ground.mesh)
+  piece = Int(@floods[Int(source)].pieces[@floods[Int(source)].done])
+  @floods[Int(source)].done += 1
+
+  cut_piece = piece - mesh.triangle_count()
+  var has_met = false
+  for edge in edges_of(if cut_piece < 0 { piece } else { @cut_pieces[cut_piece].triangle }) {
+    entry = mesh.twin(edge)
+    if @flooded_by[triangle_of(entry)] == source or ground.is_too_narrow(edge, @width) { continue }
+
+    along = if cut_piece < 0 {
+      0.5
+    } else {
+      @border_along(@cut_pieces[cut_piece], edge) else continue
+    }
+
+    @survey(source, mesh.start(previous(entry)))
+    if @fill(source, @piece_beyond(edge, along)) { has_met = true }
+  }
+
+  has_met
+}
+
+// Returns true if the other flood has got there already. The start's then takes the piece over.
+fn Reach.fill(edit self, source: Source, piece: Int) -> Bool {
+  before = @flooded_by[piece]
+  if before is none or (before == :spot and source == :start) {
+    @flooded_by[piece] = source
+    @floods[Int(source)].pieces.push(u32(piece))
+  }
+
+  before is not none and before != source
+}
+
+// Finds the cuts out to a point. It goes a little farther, so that it's seldom needed.
+fn Reach.survey(edit self, source: Source, point: Point) {
+  before = @floods[Int(source)].surveyed
+  if before is some(area) and area.overlaps(point.bounds()) { return }
+
+  Bounds { left, bottom, right, top } = (before else point.bounds()).joined(point.bounds())
+  (dx, dy) = ((right - left) / 8, (top - bottom) / 8)
+  grown = Bounds { left: left - dx, bottom: bottom - dy, right: right + dx, top: top + dy }
+  @cuts.survey(grown)
+  @floods[Int(source)].surveyed = grown
+}
+
+// Returns how far along an edge the middle of a piece's part of it is, from 0 to 1, if it has one.
+fn Reach.border_along(self, piece: Piece, edge: Int) -> F64? {
+  line = @ground.mesh.segment(edge)
+  var low = 0.0, high = 1.0
+  for i, cut in @cuts.across(piece.triangle) {
+    has_start = cut.has_on_left(line.from) == piece.sides[i]
+    if cut.crossing(line) is some(along) {
+      if has_start { high = min(high, along) } else { low = max(low, along) }
+    } else if not has_start {
+      return none
+    }
+  }
+
+  if low < high { (low + high) / 2.0 } else { none }
+}
+
+// Returns the piece that's across an edge, at a given share of the way along it.
+fn Reach.piece_beyond(edit self, edge: Int, along: F64) -> Int {
+  triangle = triangle_of(@ground.mesh.twin(edge))
+  line = @ground.mesh.segment(edge)
+  @number(triangle, @cuts.across(triangle).map(cut => {
+    is_past = cut.crossing(line) is some(crossing) and along > crossing
+    cut.has_on_left(if is_past { line.to } else { line.from })
+  }))
+}
+
+fn Reach.piece_at(edit self, source: Source, spot: Spot) -> Int {
+  for edge in edges_of(spot.triangle) { @survey(source, @ground.mesh.start(edge)) }
+  @number(spot.triangle, @cuts.across(spot.triangle).map(cut => cut.has_on_left(spot.point)))
+}
+
+fn Reach.number(edit self, triangle: Int, take sides: List<Bool>) -> Int {
+  if sides.is_empty() { return triangle }
+
+  piece = Piece { triangle, sides }
+  if @number_of.get(piece) is some(known) { return known }
+
+  @number_of[piece] = @flooded_by.size
+  @cut_pieces.push(piece)
+  @flooded_by.push(none)
+  @flooded_by.size - 1
+}

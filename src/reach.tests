@@ -1,0 +1,56 @@
+import random { Rng }
+import ./body { Body }
+import ./search { find_way }
+import ./shapes { rectangle }
+
+const unit = 1_000_000
+
+// With a coarse step, walls line up and many gaps fit a body exactly.
+fn place(edit rng: Rng, size: Int, step: Int) -> Point {
+  Point { x: rng.below(size * unit / step) * step, y: rng.below(size * unit / step) * step }
+}
+
+fn check_reach(edit rng: Rng, step: Int, is_tiled: Bool) {
+  obstacles = List.filled_by(rng.below(40), _ => {
+    corner = place(edit rng, 20, step)
+    size = if rng.chance(0.3) { 16 } else { 2 }
+    List.filled_by(rng.between(1, 3), _ => {
+      offset = place(edit rng, size, step)
+      Point { x: corner.x + offset.x - size * unit / 2, y: corner.y + offset.y - size * unit / 2 }
+    })
+  })
+
+  side = if is_tiled { 20 } else { 1 }
+  tile = 20 * unit / side
+  floors = List.filled_by(side * side, i => {
+    (x, y) = (i % side * tile, i / side * tile)
+    rectangle(x, y, x + tile, y + tile)
+  })
+
+  ground = Ground(floors, obstacles)
+  corners = Corners(ground)
+  for radius in [50, unit / 4, unit / 2, unit, 3 * unit / 2] {
+    body = Body { radius }
+    spots =
+      List.filled_by(20, _ => place(edit rng, 20, step)).filter_map(at => body.spot_at(ground, at))
+    start = spots.first() else continue
+    var reach = Reach(ground, corners, 2 * body.clearance(), start)
+    for spot in spots {
+      way = find_way(ground, corners, body, start, spot, [], _ => false)
+
+      // The search may not find a way through a gap that's a few ticks too narrow.
+      thinner = Body { radius: max(radius - 10, 50) }
+      if reach.may_include(spot) {
+        expect way is not none
+          or find_way(ground, corners, thinner, start, spot, [], _ => false) is not none
+      } else {
+        expect way is none
+      }
+    }
+  }
+}
+
+test "a spot is in reach just if the search finds a way to it" (seed: u64) {
+  var rng = random.new(seed)
+  check_reach(edit rng, each(1, unit / 2), each(false, true))
+}
