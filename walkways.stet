@@ -352,7 +352,7 @@ fn Terrain.route_between_spots(
 
   from = body.spot_at(@ground, start) else fail NoPath.start_blocked
   to = body.spot_at(@ground, goal) else fail NoPath.goal_blocked
-  route = find_route(@ground, @corners, body, from, to) else fail NoPath.no_way
+  route = find_route(@ground, @corners, body, from, to, [], _ => false) else fail NoPath.no_way
   if not clipping.is_safe(route, @ground.walls, body.radius - 10) { panic("a route clips a wall") }
   route
 }

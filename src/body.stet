@@ -22,6 +22,9 @@ pub fn Body.orbit(self) -> F64 { F64(@radius + 3) }
 // ticks, and rounding may take 4 more.
 pub fn Body.clearance(self) -> Int { @radius - 7 }
 
+// The narrowest gap that a route can be sure to get through.
+pub fn Body.sure_gap(self) -> Int { 2 * @radius - 4 }
+
 // How much nearer than the orbit a wall may be.
 pub fn Body.slack(self) -> F64 { @orbit() - F64(@clearance()) }
 

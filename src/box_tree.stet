@@ -83,15 +83,17 @@ pub fn BoxTree.each_near(self, segment: Segment, reach: Int, visit: fn(Int)) {
   })
 }
 
-// Visits each item whose box meets an area.
-pub fn BoxTree.each_in(self, area: Bounds, visit: fn(Int)) {
+// Calls `matches` on each item whose box meets an area, until it returns true.
+pub fn BoxTree.any_in(self, area: Bounds, matches: fn(Int) -> Bool) -> Bool {
   var at = 0
   while at < @nodes.size {
     node = @nodes[at]
     is_in = area.overlaps(node.bounds)
-    if is_in and node.skip == at + 1 { visit(node.item) }
+    if is_in and node.skip == at + 1 and matches(node.item) { return true }
     at = if is_in { at + 1 } else { Int(node.skip) }
   }
+
+  false
 }
 
 // Returns the points in an order that keeps most neighbors together.

@@ -253,7 +253,10 @@ pub fn Ground.any_wall_near(self, point: Point, reach: Int, matches: fn(Int) -> 
 
 // Visits an edge of each wall whose box meets an area.
 pub fn Ground.each_wall_edge_in(self, area: grid.Bounds, visit: fn(Int)) {
-  @wall_tree.each_in(area, at => visit(@wall_edges[at]))
+  _ = @wall_tree.any_in(area, at => {
+    visit(@wall_edges[at])
+    false
+  })
 }
 
 // Returns the rims whose boxes meet an area.

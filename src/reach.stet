@@ -4,11 +4,17 @@
 // it has learned. So a whole region is ruled out once, however many spots are asked about.
 
 import ./body { Spot }
+import ./box_tree { BoxTree }
 import ./corners { Corners }
 import ./cuts { Cuts }
 import ./grid { Bounds, Point }
 import ./ground { Ground }
 import ./triangulation { edges_of, previous, triangle_of }
+
+// These only affect how long it takes. Searching a box for rests is about as much work as flooding
+// this many pieces, and a short search is left to finish by itself.
+const pieces_per_box = 16
+const free_boxes = 200
 
 // One flood spreads from the start, and the other from each spot in turn.
 type Source = start | spot
@@ -23,7 +29,7 @@ type Flood { pieces: List<u32> = [], done: Int = 0, surveyed: Bounds? = none }
 // others are numbered after those.
 pub type Reach {
   ground: read Ground,
-  width: Int,
+  pub readonly width: Int,
   cuts: Cuts,
   cut_pieces: List<Piece> = [],
   number_of: Map<Piece, Int> = Map(),
@@ -33,6 +39,9 @@ pub type Reach {
   start: Spot,
   // The pieces of the spots that were found to be in reach.
   approved: Set<Int> = Set(),
+  boxes_asked: Int = 0,
+  // This holds the start's pieces, once they're all known.
+  tree: BoxTree? = none,
 }
 
 // The body is stopped by any gap that's narrower than `width`.
@@ -64,6 +73,53 @@ pub fn Reach.may_include(edit self, spot: Spot) -> Bool {
   true
 }
 
+// Returns false only if there's no way to any spot in a box. Each call floods a little farther from
+// the start, so the answer gets better the more that it's asked.
+pub fn Reach.may_overlap(edit self, box: Bounds) -> Bool {
+  if @tree is some(tree) {
+    return tree.any_in(box, at => @is_in_box(@floods[Int(Source.start)].pieces[at], box))
+  }
+
+  @boxes_asked += 1
+  budget = (@boxes_asked - free_boxes) * pieces_per_box
+  if budget <= 0 { return true }
+
+  @begin()
+  while @floods[Int(Source.start)].done < budget {
+    if @is_full(:start) {
+      @tree = BoxTree(@floods[Int(Source.start)].pieces.map(piece => @bounds_of(piece)))
+      break
+    }
+
+    _ = @spread(:start)
+  }
+
+  true
+}
+
+fn Reach.triangle_with(self, piece: Int) -> Int {
+  count = @ground.mesh.triangle_count()
+  if piece < count { piece } else { @cut_pieces[piece - count].triangle }
+}
+
+fn Reach.bounds_of(self, piece: Int) -> Bounds {
+  [first, second, _] = edges_of(@triangle_with(piece))
+  @ground.mesh.start(first).bounds().joined(@ground.mesh.segment(second).bounds())
+}
+
+// The bounds of a long, slanted triangle take in far more than it does.
+fn Reach.is_in_box(self, piece: Int, box: Bounds) -> Bool {
+  corners = [
+    (box.left, box.bottom),
+    (box.right, box.bottom),
+    (box.right, box.top),
+    (box.left, box.top),
+  ]
+  edges_of(@triangle_with(piece)).all(edge => {
+    corners.any(((x, y)) => @ground.mesh.side(edge, Point { x, y }) >= 0)
+  })
+}
+
 // Nothing is flooded until it's needed.
 fn Reach.begin(edit self) {
   if @floods[Int(Source.start)].pieces.is_empty() { _ = @fill(:start, @piece_at(:start, @start)) }
@@ -81,7 +137,7 @@ fn Reach.spread(edit self, source: Source) -> Bool {
 
   cut_piece = piece - mesh.triangle_count()
   var has_met = false
-  for edge in edges_of(if cut_piece < 0 { piece } else { @cut_pieces[cut_piece].triangle }) {
+  for edge in edges_of(@triangle_with(piece)) {
     entry = mesh.twin(edge)
     if @flooded_by[triangle_of(entry)] == source or ground.is_too_narrow(edge, @width) { continue }
 

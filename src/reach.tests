@@ -37,6 +37,7 @@ fn check_reach(edit rng: Rng, step: Int, is_tiled: Bool) {
     var reach = Reach(ground, corners, 2 * body.clearance(), start)
     for spot in spots {
       way = find_way(ground, corners, body, start, spot, [], _ => false)
+      for _ in 0..20 { expect reach.may_overlap(spot.point.bounds()) or way is none }
 
       // The search may not find a way through a gap that's a few ticks too narrow.
       thinner = Body { radius: max(radius - 10, 50) }
@@ -53,4 +54,16 @@ fn check_reach(edit rng: Rng, step: Int, is_tiled: Bool) {
 test "a spot is in reach just if the search finds a way to it" (seed: u64) {
   var rng = random.new(seed)
   check_reach(edit rng, each(1, unit / 2), each(false, true))
+}
+
+test "a box that's beyond a slanted fence is ruled out, once enough have been asked about" {
+  fence: List<Point> = [Point { x: 0, y: 0 }, Point { x: 10_000, y: 10_000 }]
+  ground = Ground([rectangle(0, 0, 10_000, 10_000)], [fence])
+  corners = Corners(ground)
+  start = Body { radius: 500 }.spot_at(ground, Point { x: 8000, y: 2000 }) else panic("no room")
+  var reach = Reach(ground, corners, 1000, start)
+
+  beyond = Bounds { left: 1000, bottom: 5001, right: 5000, top: 9000 }
+  for _ in 0..=free_boxes { expect reach.may_overlap(beyond) }
+  expect not reach.may_overlap(beyond) and reach.may_overlap(beyond.grown(1))
 }

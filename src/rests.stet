@@ -39,12 +39,13 @@ pub fn Rests.new(ground: Ground, body: Body, target: Point) -> Rests {
   rests
 }
 
-// Returns the next rest, unless it's farther than `limit` from the target.
-pub fn Rests.next_within(edit self, limit: F64) -> Rest? {
+// Returns the next rest, unless it's farther than `limit` from the target. It may leave out those
+// in a box that isn't wanted.
+pub fn Rests.next_within(edit self, limit: F64, is_wanted: fn(Bounds) -> Bool) -> Rest? {
   while @leads.peek() is some(lead) and lead.distance <= limit {
     @leads.pop(is_nearer)
     match lead.place {
-      :box(box) => @search(box)
+      :box(box) => if is_wanted(box) { @search(box) }
       :point(point) => {
         if @body.spot_exactly_at(@ground, point) is some(spot) {
           return Rest { spot, distance: lead.distance }

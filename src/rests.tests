@@ -4,7 +4,7 @@ import ./shapes { outline, rectangle }
 fn all_rests(obstacles: [List<Point>], x: Int, y: Int, limit: F64 = 1e9) -> List<(Int, Int)> {
   ground = Ground([rectangle(0, 0, 10_000, 10_000)], obstacles)
   var rests = Rests(ground, Body { radius: 500 }, Point { x, y }), found = List<(Int, Int)>()
-  while rests.next_within(limit) is some(rest) {
+  while rests.next_within(limit, _ => true) is some(rest) {
     found.push((rest.spot.point.x, rest.spot.point.y))
   }
 

@@ -26,21 +26,24 @@ const share = 4
 const cost_of_drawing_a_wall = 20
 
 // Returns the start, each point where the shortest route turns, and the goal, or none if there's no
-// way. It goes to one of the other ends instead if that's a shorter walk. The same request always
-// takes the same steps, since work is counted and not timed.
+// way. It goes to one of the other ends instead if that's a shorter walk, and gives up if
+// `should_stop`. The same request always takes the same steps, since work is counted and not timed.
 pub fn find_route(
   ground: Ground,
   corners: Corners,
   body: Body,
   start: Spot,
   goal: Spot,
-  others: [End] = [],
+  others: [End],
+  should_stop: fn(Work) -> Bool,
 ) -> List<Point>? {
   claim if result is some(route) { route.size >= 2 and route[0] == start.point }
   claim if others.is_empty() and result is some(route) { route.last() == goal.point }
 
   var sketch = Sketch(ground, body, start.point, goal.point, others), is_solved = false
   found = find_way(ground, corners, body, start, goal, others, work => {
+    if should_stop(work) { return true }
+
     excess = work.tangents - head_start - allowance_per_corner * work.corners
     if excess * share <= sketch.cost { return false }
     if not sketch.redraw() { return true }

@@ -68,7 +68,7 @@ fn Outlook.is_in_shadow(self, point: Point) -> Bool {
 
 fn Outlook.nearest_end(self, edit rests: Rests) -> Point? {
   var nearest: Point? = none, length = F64(@reach)
-  while rests.next_within(length) is some(rest) {
+  while rests.next_within(length, _ => true) is some(rest) {
     if not @is_in_shadow(rest.spot.point) {
       (nearest, length) = (rest.spot.point, rest.distance)
       break
