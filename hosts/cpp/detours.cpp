@@ -3,13 +3,13 @@
 #include <cmath>
 #include <cstdio>
 #include <cstdlib>
-#include <ctime>
 #include <random>
 #include <string>
 
-#include "walkways.hpp"
+#include "levels.hpp"
 
 using namespace walkways;
+using levels::least_milliseconds, levels::trees;
 
 using Path = Result<std::vector<Point>>;
 
@@ -19,34 +19,8 @@ static void expect(bool is_true, const char *what) {
   std::exit(1);
 }
 
-// Returns the least processor time of three tries, so that a busy machine doesn't fail a test.
-template <typename Call>
-static double milliseconds(Call call) {
-  double least = INFINITY;
-  for (int i = 0; i < 3; i++) {
-    const std::clock_t start = std::clock();
-    call();
-    least = std::min(least, 1000.0 * (std::clock() - start) / CLOCKS_PER_SEC);
-  }
-  return least;
-}
-
 static Outline rectangle(double left, double bottom, double right, double top) {
   return {{left, bottom}, {right, bottom}, {right, top}, {left, top}};
-}
-
-// Returns 2,500 trees with this many corners each. A tree with one corner is a post.
-static std::vector<Outline> trees(int corners) {
-  std::vector<Outline> trees(2500);
-  for (int k = 0; k < 2500; k++) {
-    const double x = 7 * (k / 50) + 2 + k * k % 31 / 10.0, y = 7 * (k % 50) + 2 + k * k % 29 / 10.0;
-    const double radius = corners == 1 ? 0 : 0.5;
-    for (int corner = 0; corner < corners; corner++) {
-      const double angle = 2 * M_PI * corner / corners;
-      trees[k].push_back({x + radius * std::cos(angle), y + radius * std::sin(angle)});
-    }
-  }
-  return trees;
 }
 
 static Level wood(std::vector<Outline> obstacles, const std::vector<Outline> &walls = {}) {
@@ -71,12 +45,12 @@ static bool are_the_same(const Path &a, const Path &b) {
 
 // The time allowed is a multiple of this, so that it suits any machine. A search that tries every
 // corner takes 15 to 200 times as long.
-static const double build_time = milliseconds([] { wood(trees(8)); });
+static const double build_time = least_milliseconds([] { wood(trees(8)); });
 
 static Path expect_prompt(const std::string &name, const Level &level, Point start, Point goal, double width,
                           double builds) {
   const Path first = level.find_path(start, goal, width);
-  const double time = milliseconds([&] {
+  const double time = least_milliseconds([&] {
     expect(are_the_same(level.find_path(start, goal, width), first), "the same request gets the same route");
   });
   std::printf("%-26s %5.2f %8.1f %8.1f\n", name.c_str(), width, length_of(first), time);

@@ -4,82 +4,10 @@
 #include <cmath>
 #include <cstdio>
 #include <cstdlib>
-#include <random>
 
-#include "walkways.hpp"
+#include "levels.hpp"
 
-using namespace walkways;
-
-struct Plan {
-  const char *name;
-  double size;
-  std::vector<Outline> floors, obstacles;
-};
-
-static std::mt19937_64 dice(1);
-
-static double up_to(double limit) { return limit * static_cast<double>(dice() >> 11) * 0x1p-53; }
-
-static Outline box(double x, double y, double width, double height) {
-  return {{x, y}, {x + width, y}, {x + width, y + height}, {x, y + height}};
-}
-
-// Rooms that are 10 across. Most walls have a door, of any width up to 3.
-static Plan rooms(int side) {
-  Plan plan{"rooms", 10.0 * side, {box(0, 0, 10 * side, 10 * side)}, {}};
-  for (int i = 0; i < side * side; i++) {
-    const double x = i % side * 10, y = i / side * 10;
-    const double at = 1 + up_to(5), door = std::max(up_to(3.5) - 0.5, 0.0);
-    plan.obstacles.push_back(box(x, y, at, 0.5));
-    plan.obstacles.push_back(box(x + at + door, y, 10 - at - door, 0.5));
-    const double other_at = 1 + up_to(5), other_door = std::max(up_to(3.5) - 0.5, 0.0);
-    plan.obstacles.push_back(box(x, y, 0.5, other_at));
-    plan.obstacles.push_back(box(x, y + other_at + other_door, 0.5, 10 - other_at - other_door));
-  }
-  return plan;
-}
-
-// Long lines of sight, and many corners in line.
-static Plan pillars(int side) {
-  Plan plan{"pillars", 5.0 * side, {box(0, 0, 5 * side, 5 * side)}, {}};
-  for (int i = 0; i < side * side; i++) plan.obstacles.push_back(box(i % side * 5 + 2, i / side * 5 + 2, 1, 1));
-  return plan;
-}
-
-// A floor for each tile, with some missing.
-static Plan tiles(int side) {
-  Plan plan{"tiles", 2.0 * side, {}, {}};
-  for (int i = 0; i < side * side; i++) {
-    if (up_to(1) < 0.8) plan.floors.push_back(box(i % side * 2, i / side * 2, 2, 2));
-  }
-  return plan;
-}
-
-// One floor and one obstacle, which each cross themselves thousands of times.
-static Plan scribble(int corners) {
-  Plan plan{"scribble", 1000, {{}}, {{}}};
-  for (int i = 0; i < corners; i++) plan.floors[0].push_back({up_to(1000), up_to(1000)});
-  for (int i = 0; i < corners; i++) plan.obstacles[0].push_back({up_to(300), up_to(300)});
-  return plan;
-}
-
-// A round tower in a round yard, with all of their corners on two circles.
-static Plan tower(int corners) {
-  Plan plan{"tower", 100, {{}}, {{}}};
-  for (int i = 0; i < corners; i++) {
-    const double angle = 2 * M_PI * i / corners;
-    plan.floors[0].push_back({50 + 50 * std::cos(angle), 50 + 50 * std::sin(angle)});
-    plan.obstacles[0].push_back({50 + 20 * std::cos(angle), 50 + 20 * std::sin(angle)});
-  }
-  return plan;
-}
-
-// Long fences, side by side, whose ends are in two rows.
-static Plan fences(int count) {
-  Plan plan{"fences", 100, {box(0, 0, 100, 100)}, {}};
-  for (int i = 0; i < count; i++) plan.obstacles.push_back({{3 + i * 0.01, 3}, {50 + i * 0.01, 90}});
-  return plan;
-}
+using namespace levels;
 
 template <typename Call>
 static double milliseconds(Call call) {

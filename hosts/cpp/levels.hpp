@@ -1,0 +1,112 @@
+// Large made-up levels, and a clock, for the programs that time the library.
+#pragma once
+
+#include <algorithm>
+#include <cmath>
+#include <ctime>
+#include <random>
+
+#include "walkways.hpp"
+
+namespace levels {
+
+using namespace walkways;
+
+struct Plan {
+  const char *name;
+  double size;
+  std::vector<Outline> floors, obstacles;
+};
+
+inline std::mt19937_64 dice(1);
+
+inline double up_to(double limit) { return limit * static_cast<double>(dice() >> 11) * 0x1p-53; }
+
+inline Outline box(double x, double y, double width, double height) {
+  return {{x, y}, {x + width, y}, {x + width, y + height}, {x, y + height}};
+}
+
+// Rooms that are 10 across. Most walls have a door, of any width up to 3.
+inline Plan rooms(int side) {
+  Plan plan{"rooms", 10.0 * side, {box(0, 0, 10 * side, 10 * side)}, {}};
+  for (int i = 0; i < side * side; i++) {
+    const double x = i % side * 10, y = i / side * 10;
+    const double at = 1 + up_to(5), door = std::max(up_to(3.5) - 0.5, 0.0);
+    plan.obstacles.push_back(box(x, y, at, 0.5));
+    plan.obstacles.push_back(box(x + at + door, y, 10 - at - door, 0.5));
+    const double other_at = 1 + up_to(5), other_door = std::max(up_to(3.5) - 0.5, 0.0);
+    plan.obstacles.push_back(box(x, y, 0.5, other_at));
+    plan.obstacles.push_back(box(x, y + other_at + other_door, 0.5, 10 - other_at - other_door));
+  }
+  return plan;
+}
+
+// Long lines of sight, and many corners in line.
+inline Plan pillars(int side) {
+  Plan plan{"pillars", 5.0 * side, {box(0, 0, 5 * side, 5 * side)}, {}};
+  for (int i = 0; i < side * side; i++) plan.obstacles.push_back(box(i % side * 5 + 2, i / side * 5 + 2, 1, 1));
+  return plan;
+}
+
+// A floor for each tile, with some missing.
+inline Plan tiles(int side) {
+  Plan plan{"tiles", 2.0 * side, {}, {}};
+  for (int i = 0; i < side * side; i++) {
+    if (up_to(1) < 0.8) plan.floors.push_back(box(i % side * 2, i / side * 2, 2, 2));
+  }
+  return plan;
+}
+
+// One floor and one obstacle, which each cross themselves thousands of times.
+inline Plan scribble(int corners) {
+  Plan plan{"scribble", 1000, {{}}, {{}}};
+  for (int i = 0; i < corners; i++) plan.floors[0].push_back({up_to(1000), up_to(1000)});
+  for (int i = 0; i < corners; i++) plan.obstacles[0].push_back({up_to(300), up_to(300)});
+  return plan;
+}
+
+// A round tower in a round yard, with all of their corners on two circles.
+inline Plan tower(int corners) {
+  Plan plan{"tower", 100, {{}}, {{}}};
+  for (int i = 0; i < corners; i++) {
+    const double angle = 2 * M_PI * i / corners;
+    plan.floors[0].push_back({50 + 50 * std::cos(angle), 50 + 50 * std::sin(angle)});
+    plan.obstacles[0].push_back({50 + 20 * std::cos(angle), 50 + 20 * std::sin(angle)});
+  }
+  return plan;
+}
+
+// Long fences, side by side, whose ends are in two rows.
+inline Plan fences(int count) {
+  Plan plan{"fences", 100, {box(0, 0, 100, 100)}, {}};
+  for (int i = 0; i < count; i++) plan.obstacles.push_back({{3 + i * 0.01, 3}, {50 + i * 0.01, 90}});
+  return plan;
+}
+
+// Returns 2,500 trees with this many corners each. A tree with one corner is a post.
+inline std::vector<Outline> trees(int corners) {
+  std::vector<Outline> trees(2500);
+  for (int k = 0; k < 2500; k++) {
+    const double x = 7 * (k / 50) + 2 + k * k % 31 / 10.0, y = 7 * (k % 50) + 2 + k * k % 29 / 10.0;
+    const double radius = corners == 1 ? 0 : 0.5;
+    for (int corner = 0; corner < corners; corner++) {
+      const double angle = 2 * M_PI * corner / corners;
+      trees[k].push_back({x + radius * std::cos(angle), y + radius * std::sin(angle)});
+    }
+  }
+  return trees;
+}
+
+// Returns the least processor time of three tries, so that a busy machine doesn't fail a test.
+template <typename Call>
+inline double least_milliseconds(Call call) {
+  double least = INFINITY;
+  for (int i = 0; i < 3; i++) {
+    const std::clock_t start = std::clock();
+    call();
+    least = std::min(least, 1000.0 * (std::clock() - start) / CLOCKS_PER_SEC);
+  }
+  return least;
+}
+
+}  // namespace levels
