@@ -4,7 +4,7 @@
 // that's beyond a seam between floors. A body can never stand on one.
 
 import ./corners { Corner, Corners }
-import ./grid { Bounds, Point, Segment, turn }
+import ./grid { Bounds, Point, Segment, Vector, turn }
 import ./ground { Ground }
 import ./triangulation { edges_of, next, previous, triangle_of }
 
@@ -55,17 +55,26 @@ fn Cuts.look_around(edit self, corner: Corner) {
   mesh = @ground.mesh
   var spoke = first_spoke(@ground, corner)
   loop {
-    @look(corner, View {
-      edge: next(spoke),
-      right: mesh.start(next(spoke)),
-      left: mesh.start(previous(spoke)),
-    })
-
-    while @views.pop() is some(view) { @look(corner, view) }
+    (right, left) = (mesh.start(next(spoke)), mesh.start(previous(spoke)))
+    if not leans_on(corner, corner.first_wall, left, 1.0)
+        and not leans_on(corner, corner.last_wall, right, -1.0) {
+      @views.push(View { edge: next(spoke), right, left })
+      while @views.pop() is some(view) { @look(corner, view) }
+    }
 
     spoke = mesh.rotated(spoke)
     if @ground.is_wall[spoke] { return }
   }
+}
+
+// Says whether the way from a corner to a point is less than a right angle from one of its walls,
+// turning left if `side` is 1. A gap in such a direction is narrower somewhere along that wall.
+fn leans_on(corner: Corner, wall: Vector, point: Point, side: F64) -> Bool {
+  offset = point.vector() - corner.point.vector()
+  (along, across) = (wall.dot(offset), side * wall.cross(offset))
+
+  // Rounding mustn't make a right angle count, or the way along the other side of a fence.
+  min(along, across) > 1e-9 * (along.abs() + across.abs())
 }
 
 // Returns the edge that leaves a corner along its first wall.
@@ -120,9 +129,10 @@ fn Cuts.look(edit self, corner: Corner, view: View) {
 
 // Follows a cut through the triangles, until it meets a wall or the vertex that it ends at.
 fn Cuts.add(edit self, corner: Corner, cut: Cut, end: Point?) {
-  // If it leans toward one of the corner's own walls, the gap is narrower somewhere else.
-  heading = Segment { from: cut.from, to: cut.through }.direction()
-  if max(heading.dot(corner.first_wall), heading.dot(corner.last_wall)) > 1e-9 { return }
+  if leans_on(corner, corner.first_wall, cut.through, 1.0)
+      or leans_on(corner, corner.last_wall, cut.through, -1.0) {
+    return
+  }
 
   (ground, mesh) = (@ground, @ground.mesh)
   var spoke = first_spoke(ground, corner)

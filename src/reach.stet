@@ -3,7 +3,7 @@
 // It floods the triangles, as Ground.may_connect does, but is also stopped by cuts, and keeps what
 // it has learned. So a whole region is ruled out once, however many spots are asked about.
 
-import ./body { Spot }
+import ./body { Body, Spot }
 import ./box_tree { BoxTree }
 import ./corners { Corners }
 import ./cuts { Cuts }
@@ -11,10 +11,19 @@ import ./grid { Bounds, Point }
 import ./ground { Ground }
 import ./triangulation { edges_of, previous, triangle_of }
 
-// These only affect how long it takes. Searching a box for rests is about as much work as flooding
-// this many pieces, and a short search is left to finish by itself.
-const pieces_per_box = 16
-const free_boxes = 200
+// Searching a box for rests is about as much work as flooding this many pieces. It only affects how
+// long that takes.
+const pieces_per_box = 100
+
+// Says which gaps stop a flood. Each stops it at more of them than the one before.
+pub type Care =
+  // The edges that are too narrow. In most levels, that's every narrow door.
+  | edges
+  // The cuts as well, which take several times as long to find.
+  | cuts
+  // Also the gaps that are only a few ticks too narrow, which the search may or may not get
+  // through.
+  | doubtful_gaps
 
 // One flood spreads from the start, and the other from each spot in turn.
 type Source = start | spot
@@ -29,7 +38,8 @@ type Flood { pieces: List<u32> = [], done: Int = 0, surveyed: Bounds? = none }
 // others are numbered after those.
 pub type Reach {
   ground: read Ground,
-  pub readonly width: Int,
+  pub readonly care: Care,
+  width: Int,
   cuts: Cuts,
   cut_pieces: List<Piece> = [],
   number_of: Map<Piece, Int> = Map(),
@@ -39,15 +49,16 @@ pub type Reach {
   start: Spot,
   // The pieces of the spots that were found to be in reach.
   approved: Set<Int> = Set(),
-  boxes_asked: Int = 0,
+  // How many pieces the boxes that were asked about have paid for.
+  budget: Int = 0,
   // This holds the start's pieces, once they're all known.
   tree: BoxTree? = none,
 }
 
-// The body is stopped by any gap that's narrower than `width`.
-pub fn Reach.new(ground: Ground, corners: Corners, width: Int, start: Spot) -> Reach {
+pub fn Reach.new(ground: Ground, corners: Corners, body: Body, start: Spot, care: Care) -> Reach {
+  width = if care == :doubtful_gaps { body.sure_gap() } else { 2 * body.clearance() }
   flooded_by = List<Source?>.filled(ground.mesh.triangle_count(), none)
-  Reach { ground, width, cuts: Cuts(ground, corners, width), flooded_by, start }
+  Reach { ground, care, width, cuts: Cuts(ground, corners, width), flooded_by, start }
 }
 
 // Returns false only if there's no way to a spot. This floods from both ends, so it stops as soon
@@ -80,12 +91,9 @@ pub fn Reach.may_overlap(edit self, box: Bounds) -> Bool {
     return tree.any_in(box, at => @is_in_box(@floods[Int(Source.start)].pieces[at], box))
   }
 
-  @boxes_asked += 1
-  budget = (@boxes_asked - free_boxes) * pieces_per_box
-  if budget <= 0 { return true }
-
   @begin()
-  while @floods[Int(Source.start)].done < budget {
+  @budget += pieces_per_box
+  while @floods[Int(Source.start)].done < @budget {
     if @is_full(:start) {
       @tree = BoxTree(@floods[Int(Source.start)].pieces.map(piece => @bounds_of(piece)))
       break
@@ -135,20 +143,18 @@ fn Reach.spread(edit self, source: Source) -> Bool {
   piece = Int(@floods[Int(source)].pieces[@floods[Int(source)].done])
   @floods[Int(source)].done += 1
 
-  cut_piece = piece - mesh.triangle_count()
   var has_met = false
   for edge in edges_of(@triangle_with(piece)) {
     entry = mesh.twin(edge)
     if @flooded_by[triangle_of(entry)] == source or ground.is_too_narrow(edge, @width) { continue }
 
-    along = if cut_piece < 0 {
-      0.5
-    } else {
-      @border_along(@cut_pieces[cut_piece], edge) else continue
+    var beyond = triangle_of(entry)
+    if @care != :edges {
+      @survey(source, mesh.start(previous(entry)))
+      beyond = @piece_beyond(edge, @border_along(piece, edge) else continue)
     }
 
-    @survey(source, mesh.start(previous(entry)))
-    if @fill(source, @piece_beyond(edge, along)) { has_met = true }
+    if @fill(source, beyond) { has_met = true }
   }
 
   has_met
@@ -167,18 +173,23 @@ fn Reach.fill(edit self, source: Source, piece: Int) -> Bool {
 
 // Finds the cuts out to a point. It goes a little farther, so that it's seldom needed.
 fn Reach.survey(edit self, source: Source, point: Point) {
-  before = @floods[Int(source)].surveyed
-  if before is some(area) and area.overlaps(point.bounds()) { return }
+  surveyed = @floods[Int(source)].surveyed
+  if surveyed is some(area) and area.overlaps(point.bounds()) { return }
 
-  Bounds { left, bottom, right, top } = (before else point.bounds()).joined(point.bounds())
+  before = surveyed else point.bounds()
+  Bounds { left, bottom, right, top } = before.joined(point.bounds())
   (dx, dy) = ((right - left) / 8, (top - bottom) / 8)
-  grown = Bounds { left: left - dx, bottom: bottom - dy, right: right + dx, top: top + dy }
-  @cuts.survey(grown)
-  @floods[Int(source)].surveyed = grown
+  after = Bounds { left: left - dx, bottom: bottom - dy, right: right + dx, top: top + dy }
+  @cuts.survey(Bounds { ..after, right: before.left })
+  @cuts.survey(Bounds { ..after, left: before.right })
+  @cuts.survey(Bounds { ..before, bottom: after.bottom, top: before.bottom })
+  @cuts.survey(Bounds { ..before, bottom: before.top, top: after.top })
+  @floods[Int(source)].surveyed = after
 }
 
 // Returns how far along an edge the middle of a piece's part of it is, from 0 to 1, if it has one.
-fn Reach.border_along(self, piece: Piece, edge: Int) -> F64? {
+fn Reach.border_along(self, number: Int, edge: Int) -> F64? {
+  piece = @cut_pieces.get(number - @ground.mesh.triangle_count()) else return 0.5
   line = @ground.mesh.segment(edge)
   var low = 0.0, high = 1.0
   for i, cut in @cuts.across(piece.triangle) {
@@ -204,6 +215,8 @@ fn Reach.piece_beyond(edit self, edge: Int, along: F64) -> Int {
 }
 
 fn Reach.piece_at(edit self, source: Source, spot: Spot) -> Int {
+  if @care == :edges { return spot.triangle }
+
   for edge in edges_of(spot.triangle) { @survey(source, @ground.mesh.start(edge)) }
   @number(spot.triangle, @cuts.across(spot.triangle).map(cut => cut.has_on_left(spot.point)))
 }

@@ -34,7 +34,7 @@ fn check_reach(edit rng: Rng, step: Int, is_tiled: Bool) {
     spots =
       List.filled_by(20, _ => place(edit rng, 20, step)).filter_map(at => body.spot_at(ground, at))
     start = spots.first() else continue
-    var reach = Reach(ground, corners, 2 * body.clearance(), start)
+    var reach = Reach(ground, corners, body, start, :cuts)
     for spot in spots {
       way = find_way(ground, corners, body, start, spot, [], _ => false)
       for _ in 0..20 { expect reach.may_overlap(spot.point.bounds()) or way is none }
@@ -61,9 +61,14 @@ test "a box that's beyond a slanted fence is ruled out, once enough have been as
   ground = Ground([rectangle(0, 0, 10_000, 10_000)], [fence])
   corners = Corners(ground)
   start = Body { radius: 500 }.spot_at(ground, Point { x: 8000, y: 2000 }) else panic("no room")
-  var reach = Reach(ground, corners, 1000, start)
+  var reach = Reach(ground, corners, Body { radius: 500 }, start, :edges)
 
   beyond = Bounds { left: 1000, bottom: 5001, right: 5000, top: 9000 }
-  for _ in 0..=free_boxes { expect reach.may_overlap(beyond) }
+  expect reach.may_overlap(beyond)
   expect not reach.may_overlap(beyond) and reach.may_overlap(beyond.grown(1))
+}
+
+test "a gap is found beside the end of a fence" {
+  var rng = random.new(1906)
+  check_reach(edit rng, 1, true)
 }
