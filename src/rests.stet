@@ -14,8 +14,10 @@ import ./tracks { Track, tracks_around }
 // Distances from the target that differ by no more than this, in ticks, are a tie.
 pub const tie = 100.0
 
-// These only affect how long it takes.
+// These only affect how long it takes. Halving a box that's much smaller than the body drops few of
+// its walls, so that may have more.
 const walls_per_box = 6
+const walls_per_small_box = 24
 const smallest_reach = 1000
 
 pub data Rest { spot: Spot, distance: F64 }
@@ -69,7 +71,7 @@ fn circle_around(box: Bounds) -> (Point, Int) {
 fn Rests.search(edit self, box: Bounds) {
   (ground, body) = (@ground, @body)
   (middle, reach) = circle_around(box)
-  can_halve = reach > max(body.radius / 16, smallest_reach)
+  most_walls = if reach > body.radius / 16 { walls_per_box } else { walls_per_small_box }
 
   // One wall may keep the body out of the whole box.
   overlap = body.clearance() - reach
@@ -79,7 +81,7 @@ fn Rests.search(edit self, box: Bounds) {
   is_crowded = ground.any_wall_near(middle, body.radius + reach, at => {
     wall = ground.walls[at]
     if wall.distance_to(middle.vector()) <= F64(body.radius + reach) { walls.push(wall) }
-    can_halve and walls.size > walls_per_box
+    reach > smallest_reach and walls.size > most_walls
   })
 
   if not is_crowded {

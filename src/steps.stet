@@ -63,7 +63,8 @@ fn Outlook.clearance(self) -> F64 { max(@room - F64(@body.radius - @body.clearan
 
 fn Outlook.is_in_shadow(self, point: Point) -> Bool {
   (step, clearance) = (Segment { from: @start, to: point }, @clearance())
-  @wall_tree.any_near(step, @body.radius, at => step.is_within(@walls[at], clearance))
+  near = clearance.ceil().to_int() else panic("a clearance isn't finite")
+  @wall_tree.any_near(step, near, at => step.is_within(@walls[at], clearance))
 }
 
 fn Outlook.nearest_end(self, edit rests: Rests) -> Point? {
@@ -97,9 +98,15 @@ fn Outlook.end_past(self, corner: Point, side: F64, length: F64) -> Point? {
   // The shadow's edge begins abreast of the corner, unless that's hidden.
   if ahead > length or @is_in_shadow(nearest_point(from + direction.scale(ahead))) { return none }
 
+  // It may run into another wall long before that length.
+  var span = min(ahead + F64(@body.radius), length)
+  while span < length and not @is_in_shadow(nearest_point(from + direction.scale(span))) {
+    span = min(2.0 * span, length)
+  }
+
   (ground, radius) = (@ground, F64(@body.radius))
-  edge = Track.line(Line { from, direction, length })
-  longest = Segment { from: @start, to: nearest_point(from + direction.scale(length)) }
+  edge = Track.line(Line { from, direction, length: span })
+  longest = Segment { from: @start, to: nearest_point(from + direction.scale(span)) }
   var ends = List<Point>()
   ground.each_wall_within(longest, @body.radius + 2, at => {
     for track in tracks_around(ground.walls[at], radius) {
@@ -112,8 +119,8 @@ fn Outlook.end_past(self, corner: Point, side: F64, length: F64) -> Point? {
   ends.sort_by(end => end.distance_to(@start))
   ends.first_where(end => {
     end.distance_to(@start) <= length
-      and not @is_in_shadow(end)
       and @body.spot_exactly_at(ground, end) is not none
+      and not @is_in_shadow(end)
   })
 }
 
