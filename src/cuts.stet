@@ -27,14 +27,16 @@ pub type Cuts {
   ground: read Ground,
   corners: read Corners,
   width: Int,
+  // A cut that goes across more triangles than this is left out.
+  longest: Int,
   // For each corner.
   is_surveyed: List<Bool>,
   by_triangle: Map<Int, List<Cut>> = Map(),
   views: List<View> = [],
 }
 
-pub fn Cuts.new(ground: Ground, corners: Corners, width: Int) -> Cuts {
-  Cuts { ground, corners, width, is_surveyed: List.filled(corners.all.size, false) }
+pub fn Cuts.new(ground: Ground, corners: Corners, width: Int, longest: Int) -> Cuts {
+  Cuts { ground, corners, width, longest, is_surveyed: List.filled(corners.all.size, false) }
 }
 
 // Returns the cuts across a triangle. It has them all once the triangle has been surveyed.
@@ -142,12 +144,14 @@ fn Cuts.add(edit self, corner: Corner, cut: Cut, end: Point?) {
     if ground.is_wall[spoke] { return }
   }
 
-  var exit = next(spoke)
-  loop {
-    @by_triangle.get_or_insert(triangle_of(exit), []).push(cut)
-    if ground.is_wall[exit] or mesh.start(exit) == end { return }
+  var exit = next(spoke), crossed: List<Int> = [triangle_of(spoke)]
+  while not ground.is_wall[exit] and mesh.start(exit) != end {
+    if crossed.size == @longest { return }
 
     entry = mesh.twin(exit)
     exit = if cut.has_on_left(mesh.start(previous(entry))) { next(entry) } else { previous(entry) }
+    crossed.push(triangle_of(entry))
   }
+
+  for triangle in crossed { @by_triangle.get_or_insert(triangle, []).push(cut) }
 }

@@ -4,7 +4,7 @@ import ./shapes { outline, rectangle }
 fn are_parted(ground: Ground, width: Int, first: (Int, Int), second: (Int, Int)) -> Bool {
   corners = Corners(ground)
   points = outline([first, second])
-  var cuts = Cuts(ground, corners, width)
+  var cuts = Cuts(ground, corners, width, 100)
   cuts.survey(points[0].bounds())
   triangle = ground.triangle_at(points[0]) else panic("a point is off the ground")
   cuts.across(triangle).any(cut => cut.has_on_left(points[0]) != cut.has_on_left(points[1]))

@@ -107,6 +107,15 @@ pub fn Bounds.grown(self, by: Int) -> Bounds {
   Bounds { left: @left - by, bottom: @bottom - by, right: @right + by, top: @top + by }
 }
 
+pub fn Bounds.corners(self) -> [Point; 4] {
+  [
+    Point { x: @left, y: @bottom },
+    Point { x: @right, y: @bottom },
+    Point { x: @right, y: @top },
+    Point { x: @left, y: @top },
+  ]
+}
+
 pub fn Bounds.distance_to(self, point: Point) -> F64 {
   dx = max(max(@left - point.x, point.x - @right), 0)
   dy = max(max(@bottom - point.y, point.y - @top), 0)

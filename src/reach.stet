@@ -9,6 +9,7 @@ import ./corners { Corners }
 import ./cuts { Cuts }
 import ./grid { Bounds, Point }
 import ./ground { Ground }
+import ./pieces { Pieces }
 import ./triangulation { edges_of, previous, triangle_of }
 
 // Searching a box for rests is about as much work as flooding this many pieces. It only affects how
@@ -24,25 +25,23 @@ pub type Care =
   // Also the gaps that are only a few ticks too narrow, which the search may or may not get
   // through.
   | doubtful_gaps
+  // Also the cuts across many triangles. Where a row of posts stands along a wall, the work for
+  // those grows with the square of their number.
+  | long_cuts
+
+const longest_short_cut = 24
 
 // One flood spreads from the start, and the other from each spot in turn.
 type Source = start | spot
 
-// Cuts split a triangle into pieces. For each cut, this says whether the piece is on its left.
-type Piece { triangle: Int, sides: List<Bool> }
-
 // The pieces before `done` have spread to their neighbors. All of them are in `surveyed`.
 type Flood { pieces: List<u32> = [], done: Int = 0, surveyed: Bounds? = none }
 
-// A triangle that has no cuts is one piece, with the triangle's own number. The pieces of the
-// others are numbered after those.
 pub type Reach {
   ground: read Ground,
   pub readonly care: Care,
   width: Int,
-  cuts: Cuts,
-  cut_pieces: List<Piece> = [],
-  number_of: Map<Piece, Int> = Map(),
+  pieces: Pieces,
   // For each piece. Between calls, one that's marked as a spot's is out of reach.
   flooded_by: List<Source?>,
   floods: [Flood; 2] = [Flood {}, Flood {}],
@@ -56,9 +55,11 @@ pub type Reach {
 }
 
 pub fn Reach.new(ground: Ground, corners: Corners, body: Body, start: Spot, care: Care) -> Reach {
-  width = if care == :doubtful_gaps { body.sure_gap() } else { 2 * body.clearance() }
+  width = if care is :edges | :cuts { 2 * body.clearance() } else { body.sure_gap() }
+  longest = if care == :long_cuts { ground.mesh.triangle_count() } else { longest_short_cut }
+  pieces = Pieces(ground.mesh, Cuts(ground, corners, width, longest))
   flooded_by = List<Source?>.filled(ground.mesh.triangle_count(), none)
-  Reach { ground, care, width, cuts: Cuts(ground, corners, width), flooded_by, start }
+  Reach { ground, care, width, pieces, flooded_by, start }
 }
 
 // Returns false only if there's no way to a spot. This floods from both ends, so it stops as soon
@@ -105,27 +106,15 @@ pub fn Reach.may_overlap(edit self, box: Bounds) -> Bool {
   true
 }
 
-fn Reach.triangle_with(self, piece: Int) -> Int {
-  count = @ground.mesh.triangle_count()
-  if piece < count { piece } else { @cut_pieces[piece - count].triangle }
-}
-
 fn Reach.bounds_of(self, piece: Int) -> Bounds {
-  [first, second, _] = edges_of(@triangle_with(piece))
+  [first, second, _] = edges_of(@pieces.triangle_with(piece))
   @ground.mesh.start(first).bounds().joined(@ground.mesh.segment(second).bounds())
 }
 
 // The bounds of a long, slanted triangle take in far more than it does.
 fn Reach.is_in_box(self, piece: Int, box: Bounds) -> Bool {
-  corners = [
-    (box.left, box.bottom),
-    (box.right, box.bottom),
-    (box.right, box.top),
-    (box.left, box.top),
-  ]
-  edges_of(@triangle_with(piece)).all(edge => {
-    corners.any(((x, y)) => @ground.mesh.side(edge, Point { x, y }) >= 0)
-  })
+  edges_of(@pieces.triangle_with(piece))
+    .all(edge => box.corners().any(corner => @ground.mesh.side(edge, corner) >= 0))
 }
 
 // Nothing is flooded until it's needed.
@@ -144,14 +133,18 @@ fn Reach.spread(edit self, source: Source) -> Bool {
   @floods[Int(source)].done += 1
 
   var has_met = false
-  for edge in edges_of(@triangle_with(piece)) {
-    entry = mesh.twin(edge)
-    if @flooded_by[triangle_of(entry)] == source or ground.is_too_narrow(edge, @width) { continue }
+  var at = 0
+  while @pieces.border(piece, at) is some(border) {
+    at += 1
+    entry = mesh.twin(border.edge)
+    if @flooded_by[triangle_of(entry)] == source or ground.is_too_narrow(border.edge, @width) {
+      continue
+    }
 
     var beyond = triangle_of(entry)
     if @care != :edges {
       @survey(source, mesh.start(previous(entry)))
-      beyond = @piece_beyond(edge, @border_along(piece, edge) else continue)
+      beyond = @with_room_for(@pieces.beyond(border))
     }
 
     if @fill(source, beyond) { has_met = true }
@@ -180,55 +173,22 @@ fn Reach.survey(edit self, source: Source, point: Point) {
   Bounds { left, bottom, right, top } = before.joined(point.bounds())
   (dx, dy) = ((right - left) / 8, (top - bottom) / 8)
   after = Bounds { left: left - dx, bottom: bottom - dy, right: right + dx, top: top + dy }
-  @cuts.survey(Bounds { ..after, right: before.left })
-  @cuts.survey(Bounds { ..after, left: before.right })
-  @cuts.survey(Bounds { ..before, bottom: after.bottom, top: before.bottom })
-  @cuts.survey(Bounds { ..before, bottom: before.top, top: after.top })
+  @pieces.cuts.survey(Bounds { ..after, right: before.left })
+  @pieces.cuts.survey(Bounds { ..after, left: before.right })
+  @pieces.cuts.survey(Bounds { ..before, bottom: after.bottom, top: before.bottom })
+  @pieces.cuts.survey(Bounds { ..before, bottom: before.top, top: after.top })
   @floods[Int(source)].surveyed = after
 }
 
-// Returns how far along an edge the middle of a piece's part of it is, from 0 to 1, if it has one.
-fn Reach.border_along(self, number: Int, edge: Int) -> F64? {
-  piece = @cut_pieces.get(number - @ground.mesh.triangle_count()) else return 0.5
-  line = @ground.mesh.segment(edge)
-  var low = 0.0, high = 1.0
-  for i, cut in @cuts.across(piece.triangle) {
-    has_start = cut.has_on_left(line.from) == piece.sides[i]
-    if cut.crossing(line) is some(along) {
-      if has_start { high = min(high, along) } else { low = max(low, along) }
-    } else if not has_start {
-      return none
-    }
+fn Reach.piece_at(edit self, source: Source, spot: Spot) -> Int {
+  if @care != :edges {
+    for edge in edges_of(spot.triangle) { @survey(source, @ground.mesh.start(edge)) }
   }
 
-  if low < high { (low + high) / 2.0 } else { none }
+  @with_room_for(@pieces.at(spot.triangle, spot.point))
 }
 
-// Returns the piece that's across an edge, at a given share of the way along it.
-fn Reach.piece_beyond(edit self, edge: Int, along: F64) -> Int {
-  triangle = triangle_of(@ground.mesh.twin(edge))
-  line = @ground.mesh.segment(edge)
-  @number(triangle, @cuts.across(triangle).map(cut => {
-    is_past = cut.crossing(line) is some(crossing) and along > crossing
-    cut.has_on_left(if is_past { line.to } else { line.from })
-  }))
-}
-
-fn Reach.piece_at(edit self, source: Source, spot: Spot) -> Int {
-  if @care == :edges { return spot.triangle }
-
-  for edge in edges_of(spot.triangle) { @survey(source, @ground.mesh.start(edge)) }
-  @number(spot.triangle, @cuts.across(spot.triangle).map(cut => cut.has_on_left(spot.point)))
-}
-
-fn Reach.number(edit self, triangle: Int, take sides: List<Bool>) -> Int {
-  if sides.is_empty() { return triangle }
-
-  piece = Piece { triangle, sides }
-  if @number_of.get(piece) is some(known) { return known }
-
-  @number_of[piece] = @flooded_by.size
-  @cut_pieces.push(piece)
-  @flooded_by.push(none)
-  @flooded_by.size - 1
+fn Reach.with_room_for(edit self, piece: Int) -> Int {
+  if piece >= @flooded_by.size { @flooded_by.grow_to(piece + 1, none) }
+  piece
 }

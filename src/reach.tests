@@ -1,7 +1,7 @@
 import random { Rng }
 import ./body { Body }
 import ./search { find_way }
-import ./shapes { rectangle }
+import ./shapes { outline, rectangle }
 
 const unit = 1_000_000
 
@@ -71,4 +71,19 @@ test "a box that's beyond a slanted fence is ruled out, once enough have been as
 test "a gap is found beside the end of a fence" {
   var rng = random.new(1906)
   check_reach(edit rng, 1, true)
+}
+
+test "a gap amid a row of posts along a wall is only found with the most care" {
+  x = 10 * unit + unit / 2
+  var obstacles = List.filled_by(100, i => outline([((2 * i + 1) * unit, unit)]))
+  obstacles.push([Point { x, y: unit }, Point { x, y: 50 * unit }])
+  ground = Ground([rectangle(0, 0, 200 * unit, 50 * unit)], obstacles)
+  (corners, body) = (Corners(ground), Body { radius: 3 * unit / 5 })
+  spots = [5, 15].map(
+    at => body.spot_at(ground, Point { x: at * unit, y: 9 * unit }) else panic("no room")
+  )
+
+  care = each(Care.all)
+  var reach = Reach(ground, corners, body, spots[0], care)
+  expect reach.may_include(spots[1]) == (care != :long_cuts)
 }

@@ -61,15 +61,22 @@ fn Outlook.new(ground: Ground, body: Body, start: Point, reach: Int, near: [Segm
 // A step gets the same allowance for rounding as a route, but may never touch a wall.
 fn Outlook.clearance(self) -> F64 { max(@room - F64(@body.radius - @body.clearance()), touching) }
 
-fn Outlook.is_in_shadow(self, point: Point) -> Bool {
-  (step, clearance) = (Segment { from: @start, to: point }, @clearance())
+fn Outlook.is_in_shadow(self, point: Point) -> Bool { @is_one_shadow_on([point]) }
+
+fn Outlook.hides(self, box: Bounds) -> Bool { @is_one_shadow_on(box.corners()) }
+
+// A wall's shadow is convex, so this also covers all that's between the points.
+fn Outlook.is_one_shadow_on(self, points: [Point]) -> Bool {
+  clearance = @clearance()
   near = clearance.ceil().to_int() else panic("a clearance isn't finite")
-  @wall_tree.any_near(step, near, at => step.is_within(@walls[at], clearance))
+  @wall_tree.any_near(Segment { from: @start, to: points[0] }, near, at => {
+    points.all(point => Segment { from: @start, to: point }.is_within(@walls[at], clearance))
+  })
 }
 
 fn Outlook.nearest_end(self, edit rests: Rests) -> Point? {
   var nearest: Point? = none, length = F64(@reach)
-  while rests.next_within(length, _ => true) is some(rest) {
+  while rests.next_within(length, box => not @hides(box)) is some(rest) {
     if not @is_in_shadow(rest.spot.point) {
       (nearest, length) = (rest.spot.point, rest.distance)
       break

@@ -19,6 +19,9 @@ const worth_moving = 2.0 * tie
 const close_radii = 2
 const patience = 50
 
+// Long cuts can take as long to find as this many searches.
+const many_failures = 8
+
 // Returns the shortest route to the reachable spot that's nearest the goal. In a tie, it's to the
 // one that's the shortest walk. The caller has found that there's no route to the goal itself.
 pub fn route_toward(
@@ -35,7 +38,7 @@ pub fn route_toward(
 
   limit = start.point.distance_to(goal) - worth_moving
   while (tied.pop_front() else pursuit.next_rest(limit)) is some(nearest) {
-    if pursuit.has_failed and not pursuit.reach.may_include(nearest.spot) { continue }
+    if pursuit.failures > 0 and not pursuit.reach.may_include(nearest.spot) { continue }
     while pursuit.next_rest(min(nearest.distance + tie, limit)) is some(rest) {
       tied.push_back(rest)
     }
@@ -60,8 +63,8 @@ type Pursuit {
   goal: Point,
   rests: Rests,
   reach: Reach,
-  // Whether any spot has turned out to be cut off.
-  has_failed: Bool = false,
+  // How many searches have found no way.
+  failures: Int = 0,
 }
 
 fn Pursuit.new(ground: Ground, corners: Corners, body: Body, start: Spot, goal: Point) -> Pursuit {
@@ -70,7 +73,7 @@ fn Pursuit.new(ground: Ground, corners: Corners, body: Body, start: Spot, goal: 
 }
 
 fn Pursuit.next_rest(edit self, limit: F64) -> Rest? {
-  (goal, close) = (@goal, if @has_failed { 0 } else { close_radii * @body.radius })
+  (goal, close) = (@goal, if @failures > 0 { 0 } else { close_radii * @body.radius })
   @rests.next_within(limit, box => box.distance_to(goal) < F64(close) or @reach.may_overlap(box))
 }
 
@@ -82,9 +85,12 @@ fn Pursuit.is_hopeless(edit self, spot: Spot) -> Bool {
 // If the flood gets to a spot that the search didn't, it has leaked through some gap. That has to
 // be stopped, or every rest beyond it would cost a search too.
 fn Pursuit.learn_no_way_to(edit self, spot: Spot) {
-  @has_failed = true
+  @failures += 1
   if @reach.care == :edges and @reach.may_include(spot) { @flood_again(:cuts) }
   if @reach.care == :cuts and @reach.may_include(spot) { @flood_again(:doubtful_gaps) }
+  if @reach.care == :doubtful_gaps and @failures > many_failures and @reach.may_include(spot) {
+    @flood_again(:long_cuts)
+  }
 }
 
 fn Pursuit.flood_again(edit self, care: Care) {
