@@ -5,7 +5,7 @@ import vectors { vec2 }
 import ../walkways { Approach, Level }
 import ./levels {
   Style, any_place, box, curved_length, lattice_place, level_of, made_up, moved, point, roomy_place,
-  tolerance, transform,
+  smudged, tolerance, transform,
 }
 import ./model { Model, Place, is_under }
 
@@ -222,4 +222,36 @@ test "a chase goes on from a 32-bit position on its route, 2,000 from the origin
 test "a jog in an exact fit doesn't make one walk look shorter than another" {
   var rng = random.new(1284)
   check_any_step(edit rng, :blocks, true)
+}
+
+// The model can't judge these, since they're welded or are only a few ticks across. But a step or a
+// route that went through a wall would panic.
+fn check_smudged(edit rng: Rng, scale: F64) {
+  neat = made_up(edit rng, rng.choice(Style.all) else panic("no styles"), rng.below(16))
+  smudge = rng.choice([0.0, 0.000_003, 0.000_015, 0.002]) else panic("no sizes")
+  floors = smudged(edit rng, neat.floors, smudge, scale)
+  obstacles = smudged(edit rng, neat.obstacles, smudge, scale).map(outline => outline.map(point))
+  var level = Level(floors.map(floor => floor.map(point)), obstacles[..obstacles.size / 2])
+  for outline in obstacles[obstacles.size / 2..] { _ = level.raise_barricade(outline) }
+
+  for _ in 0..10 {
+    [start, goal] = List.filled_by(2, _ => {
+      place = lattice_place(edit rng).mix(lattice_place(edit rng), 0.25).scale(scale)
+      point(place + any_place(edit rng, smudge))
+    }) else panic("there are two")
+
+    width = F64(rng.below(9)) * scale / 4.0
+    approach = level.approach(start, goal, width, 1e9) catch :start_blocked { continue }
+    (begin, end) = (approach.waypoints[0], approach.waypoints[approach.waypoints.size - 1])
+    expect level.find_path(begin, begin, width) succeeds
+    expect level.find_path(end, end, width) succeeds
+    expect approach.arrives == (end == goal)
+  }
+}
+
+test "smudged and microscopic levels get an answer, whose ends the exact request accepts" (
+  seed: u64,
+) {
+  var rng = random.new(seed)
+  check_smudged(edit rng, each(0.000_001, 0.000_05, 0.001, 1.0, 50_000.0))
 }

@@ -95,3 +95,15 @@ pub fn curved_length(route: [Place], width: F64) -> F64 {
 
   length
 }
+
+// Scales outlines, repeats some of their corners, and moves each by up to `size`.
+pub fn smudged(
+  edit rng: Rng,
+  outlines: [List<Place>],
+  size: F64,
+  scale: F64 = 1.0,
+) -> List<List<Place>> {
+  outlines.map(outline => outline.flat_map(corner => {
+    List.filled_by(rng.between(1, 2), _ => corner.scale(scale) + any_place(edit rng, size))
+  }))
+}

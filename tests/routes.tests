@@ -1,11 +1,11 @@
 // Compares routes through made-up levels with the model.
 
-import random { Rng }
+import random
 import vectors { vec2 }
 import ../walkways { Level, NoPath, Point }
 import ./levels {
   Style, any_place, box, curved_length, lattice_place, level_of, made_up, moved, point, roomy_place,
-  tolerance, transform, turn_at,
+  smudged, tolerance, transform, turn_at,
 }
 import ./model { Model, Place }
 
@@ -228,18 +228,6 @@ test "routes respect just the barricades that are up" (seed: u64) {
 
   for (id, _) in standing { expect level.lower_barricade(id) }
   expect level.triangles() == level_of(bare).triangles()
-}
-
-// Scales outlines, repeats some of their corners, and moves each by up to `size`.
-fn smudged(
-  edit rng: Rng,
-  outlines: [List<Place>],
-  size: F64,
-  scale: F64 = 1.0,
-) -> List<List<Place>> {
-  outlines.map(outline => outline.flat_map(corner => {
-    List.filled_by(rng.between(1, 2), _ => corner.scale(scale) + any_place(edit rng, size))
-  }))
 }
 
 test "obstacles that miss each other by a hair are handled like any others" (seed: u64) {
