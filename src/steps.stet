@@ -83,7 +83,10 @@ fn Outlook.nearest_end(self, edit rests: Rests) -> Point? {
     }
   }
 
-  for corner in Set.of(@walls.flat_map(wall => [wall.from, wall.to])) {
+  // They're sorted so that a tie doesn't depend on the order in which the barricades went up.
+  var corners = @walls.flat_map(wall => [wall.from, wall.to]).sorted_by(point => (point.x, point.y))
+  corners.dedup()
+  for corner in corners {
     for side in [1.0, -1.0] {
       if @end_past(corner, side, length) is some(end) {
         (nearest, length) = (end, end.distance_to(@start))

@@ -201,3 +201,16 @@ test "a bad limit is refused, after a bad position and a bad width" {
   expect yard().approach(start, at(2e6, 2.0), each(1.0, bad), bad) fails :bad_position
   expect yard().approach(at(2.0, F64.nan()), goal, 1.0, bad) fails :bad_position
 }
+
+test "a tie between steps doesn't depend on the order in which the barricades went up" {
+  barricades = [
+    rectangle(2.0, 0.0, 11.0, 10.0),
+    rectangle(10.9, 5.0, 11.0, 5.1),
+    rectangle(10.9, 4.9, 11.0, 5.0),
+  ]
+  var first = field([]), second = field([])
+  for outline in barricades { _ = first.raise_barricade(outline) }
+  for outline in barricades.reversed() { _ = second.raise_barricade(outline) }
+  (start, goal) = (at(9.0, 5.0), at(18.0, 5.0))
+  expect first.approach(start, goal, 1.0, 9.0) == second.approach(start, goal, 1.0, 9.0)
+}
