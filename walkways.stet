@@ -206,6 +206,23 @@ export fn Level.approach(
   width: F64,
   step_limit: F64 = 0.0,
 ) -> Approach fails NoApproach {
+  // A request is only called bad if it is.
+  spec has_bad_position = on_grid(start) is none or on_grid(goal) is none
+  spec has_bad_width = not (width.is_finite() and width >= 0.0)
+  claim (fails NoApproach.bad_position) == has_bad_position
+  claim (fails NoApproach.bad_width) == (not has_bad_position and has_bad_width)
+  claim (fails NoApproach.bad_limit)
+    == (not has_bad_position
+      and not has_bad_width
+      and not (step_limit.is_finite() and step_limit >= 0.0))
+
+  claim if succeeds { @is_sound(result, goal, width) }
+  claim if succeeds {
+    identical(result.waypoints[0], start)
+      or (@has_room_to_step(nearest(start), nearest(result.waypoints[0]))
+        and is_no_longer(nearest(start), nearest(result.waypoints[0]), millionths(step_limit) + 1))
+  }
+
   from = on_grid(start) else fail NoApproach.bad_position
   if on_grid(goal) is none { fail NoApproach.bad_position }
   if not width.is_finite() or width < 0.0 { fail NoApproach.bad_width }
@@ -215,11 +232,16 @@ export fn Level.approach(
 
   body = body_of(width) else fail NoApproach.start_blocked
   begin = @step(body, from, limit_of(step_limit)) else fail NoApproach.start_blocked
+  proof within_longer_limit(from, begin, limit_of(step_limit) + 1, millionths(step_limit) + 1)
   @approach_from(in_units(begin), goal, width) else panic("a step ends where there's no room")
 }
 
 // Returns where the shortest step that's allowed would end.
 fn Level.step(self, body: Body, start: grid.Point, limit: Limit) -> grid.Point? {
+  claim if result is some(end) {
+    @has_room_to_step(start, end) and is_no_longer(start, end, limit + 1)
+  }
+
   (ground, outlines) = (@terrain.ground, @terrain.obstacles)
   if limit == 0 or not @terrain.floors.cover(start) { return none }
 
@@ -244,11 +266,21 @@ fn Level.step(self, body: Body, start: grid.Point, limit: Limit) -> grid.Point? 
     panic("a step goes through a wall")
   }
 
+  // The extra tick is for the floats that the step was measured in.
+  if grid.Segment { from: start, to: end }.progress(end) > i128(limit + 1) * (limit + 1) {
+    panic("a step is too long")
+  }
+
   end
 }
 
 // Returns none unless the character fits at the start.
 fn Level.approach_from(self, start: Point, goal: Point, width: F64) -> Approach? {
+  require width.is_finite() and width >= 0.0
+  claim if result is some(approach) {
+    @is_sound(approach, goal, width) and identical(approach.waypoints[0], start)
+  }
+
   waypoints = @find_path(start, goal, width) catch reason {
     if reason is not :goal_blocked | :no_way { return none }
     return Approach { waypoints: try @stop_short(start, goal, width), arrives: false }
@@ -258,11 +290,51 @@ fn Level.approach_from(self, start: Point, goal: Point, width: F64) -> Approach?
 }
 
 fn Level.stop_short(self, start: Point, goal: Point, width: F64) -> List<Point>? {
+  require width.is_finite() and width >= 0.0
+  claim if result is some(waypoints) {
+    @is_walkable(waypoints, width) and identical(waypoints[0], start)
+  }
+
   from = try on_grid(start)
   route = try @terrain.route_short_of(try body_of(width), from, try on_grid(goal))
 
   // A character that stays where it is gets its own point twice.
-  route.map(point => if point == from { start } else { in_units(point) })
+  waypoints = route.map(point => if point == from { start } else { in_units(point) })
+  prove waypoints.map(nearest) == route
+  waypoints
+}
+
+// An approach's route has room, and it only arrives if it ends exactly at the goal.
+spec fn Level.is_sound(self, approach: Approach, goal: Point, width: F64) -> Bool {
+  @is_walkable(approach.waypoints, width)
+    and (not approach.arrives or identical(approach.waypoints[approach.waypoints.size - 1], goal))
+}
+
+// This is what find_path claims of its route.
+spec fn Level.is_walkable(self, waypoints: [Point], width: F64) -> Bool {
+  width <= 4e6
+    and (every waypoint in waypoints { is_in_reach(waypoint) })
+    and @has_room_along(waypoints.map(nearest), room_for(width))
+}
+
+// A step starts on a floor, and never touches a rim, an obstacle or a barricade, apart from a
+// barricade that it starts in or on.
+spec fn Level.has_room_to_step(self, start: grid.Point, end: grid.Point) -> Bool {
+  (any floor in @floors { is_on(floor, start) })
+    and clipping.never_clips([start, end], @terrain.ground.rims, 1)
+    and (every obstacle in @obstacles { avoids([start, end], obstacle, 1) })
+    and (every barricade in @barricades {
+      is_on(barricade.outline, start) or avoids([start, end], barricade.outline, 1)
+    })
+}
+
+spec fn is_no_longer(from: grid.Point, to: grid.Point, length: Int) -> Bool {
+  (to.x - from.x) * (to.x - from.x) + (to.y - from.y) * (to.y - from.y) <= length * length
+}
+
+proof fn within_longer_limit(from: grid.Point, to: grid.Point, short: Int, long: Int) {
+  require 0 <= short <= long, is_no_longer(from, to, short)
+  claim is_no_longer(from, to, long)
 }
 
 // A route has room if it starts and ends on a floor, and keeps its distance from every obstacle,
@@ -314,6 +386,13 @@ fn Terrain.route_short_of(
   start: grid.Point,
   goal: grid.Point,
 ) -> List<grid.Point>? {
+  claim if result is some(route) {
+    route.size >= 2
+      and route[0] == start
+      and clipping.never_clips(route, @ground.walls, body.radius - 15)
+      and @respects_outlines(body, route)
+  }
+
   from = try body.spot_at(@ground, start)
   found = route_toward(@ground, @corners, body, from, goal)
   route = found.map(point => if point == from.point { start } else { point })
@@ -322,8 +401,16 @@ fn Terrain.route_short_of(
   route
 }
 
+spec fn Terrain.respects_outlines(self, body: Body, route: [grid.Point]) -> Bool {
+  route.size >= 2
+    and (any floor in @floors.all { is_on(floor, route[0]) })
+    and (any floor in @floors.all { is_on(floor, route[route.size - 1]) })
+    and (every obstacle in @obstacles.all { avoids(route, obstacle, body.radius - 15) })
+}
+
 fn Terrain.check_outlines(self, body: Body, route: [grid.Point]) {
   require route.size >= 2
+  claim @respects_outlines(body, route)
 
   if not @floors.cover(route[0]) or not @floors.cover(route[route.size - 1]) {
     panic("a route is off the floor")
