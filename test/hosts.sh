@@ -22,5 +22,8 @@ dist/large_levels
 compile detours
 dist/detours
 
+compile chases
+dist/chases
+
 compile demo
 dist/demo dist/routes.svg
