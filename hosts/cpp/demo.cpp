@@ -72,16 +72,18 @@ static void put_points(std::FILE *svg, const char *element, const std::vector<Po
 
 static void chase(std::FILE *svg, const Level &level, const Character &character, Point start, Point player) {
   std::fprintf(svg, "<circle cx='%g' cy='%g' r='%g' fill='%s'/>\n", start.x, start.y, character.width / 2, character.color);
-  auto found = level.find_path(start, player, character.width);
-  if (found.status == Status::no_way) {
-    std::printf("  The %s has no way through.\n", character.name);
-    return;
-  }
-
-  const std::vector<Point> path = must(std::move(found));
+  const Approach approach = must(level.approach(start, player, character.width, 1));
+  const std::vector<Point> &path = approach.waypoints;
   double length = 0;
   for (std::size_t i = 1; i < path.size(); i++) length += std::hypot(path[i].x - path[i - 1].x, path[i].y - path[i - 1].y);
   std::printf("  The %s walks %.1f, by %zu waypoints.\n", character.name, length, path.size());
+  if (!approach.arrives) {
+    const Point end = path.back();
+    std::printf("  It's shut out, and stops %.1f from the player.\n", std::hypot(player.x - end.x, player.y - end.y));
+    std::fprintf(svg, "<circle cx='%g' cy='%g' r='%g' fill='%s'/>\n", end.x, end.y, character.width / 2, character.color);
+    put_points(svg, "polyline", {end, player});
+    std::fprintf(svg, "stroke='%s' stroke-width='0.12' stroke-dasharray='0.3'/>\n", character.color);
+  }
 
   // The pale band is all that the character sweeps over.
   for (const auto &[width, opacity] : {std::pair{character.width, 0.3}, std::pair{0.12, 1.0}}) {
@@ -129,7 +131,7 @@ int main(int argument_count, char **arguments) {
 
   if (level.lower_barricade(door) != Status::ok) return 1;
   must(level.raise_barricade(across_gate));
-  show(svg, 2, "The door is cleared, and the gate is barricaded", level, start, player, {across_gate});
+  show(svg, 2, "The gate is barricaded instead, and the ogre gets as near as it can", level, start, player, {across_gate});
 
   show(svg, 3, "A cave of sloppy outlines", cave(), {5, 17}, {43, 18});
   std::fputs("</svg>\n", svg);
