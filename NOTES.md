@@ -1,7 +1,7 @@
 # Notes
 
 ## Open questions about the spec
-None.
+- A character that asks again from where it stopped should stay there, and should also get the exact request's route if there is one. These can clash at a gap that's too narrow by less than 0.00002, which `find_path` may get through from its mouth and not from farther off. The character then goes on through. Should such a gap be shut for everyone? That would change some of today's exact answers, so it isn't.
 
 ## What must always hold
 1. A character that follows its path never clips a wall or steps off the floor, even on a tight corner. It may overhang a welded edge by 0.002.
@@ -31,5 +31,6 @@ None.
 - A route always has at least two waypoints, even if the start is the goal.
 - A route turns by about 22.5 degrees at most at each waypoint.
 - For a step, a center that's within a millionth of an obstacle's or a barricade's side, in x and in y, is on it. So is one that's less than two millionths from the floor's edge.
+- To allow for rounding, a step may come up to 0.00002 nearer a wall than its rule says, but it never touches one.
 - A step that's exactly as long as the limit is allowed, and both are measured to the nearest millionth.
 - Spots whose distances from the goal differ by 0.0001 or less are a tie, and a character that can't arrive stays where it is unless it can get 0.0002 nearer.

@@ -2,8 +2,9 @@
 
 A navigation library for a C++ game engine. Give it floor and obstacle outlines, and it triangulates
 the walkable ground. Ask for a path by start, goal and character width, and you get the shortest way
-that the character fits through, as waypoints that curve tightly around each corner. Barricades can
-go up and come down during play.
+that the character fits through, as waypoints that curve tightly around each corner. Or ask for an
+approach, which steps clear of a wall and gets as near as it can. Barricades can go up and come down
+during play.
 
 ```cpp
 #include <cstdio>
@@ -27,6 +28,39 @@ int main() {
 }
 ```
 
+## A chase
+
+`find_path` refuses if the character overlaps a wall, or the player is where it can't go. For a
+chase, call `approach`, which also takes the longest step that the character may make to get clear.
+
+```cpp
+// Call this a few times a second.
+void chase(const walkways::Level &level, Ogre &ogre, walkways::Point player) {
+  auto found = level.approach(ogre.position, player, ogre.width, 2.0);
+  if (!found) return;  // With start_blocked, it's stuck.
+
+  // The step is up to you. If the ogre fits where it is, the route begins exactly there.
+  ogre.slide_to(found.value.waypoints.front());
+  ogre.follow(found.value.waypoints);
+  ogre.is_shut_out = !found.value.arrives;
+}
+```
+
+In the yard above, with the barricade up, a character of width 1 at (2, 0.3) steps to (2, 0.5). If the
+player is at (18, 2), it walks to (8.5, 2) and stops short.
+
+- **The step** is straight, and goes to the nearest spot where the character fits. It may leave
+  barricades that cover the character's center. From every other wall, the center stays as far as it
+  began from the nearest one, or half the width if that's less. The goal has no say.
+- **You get `start_blocked`** if there's no such step within the limit, or the center is off the floor,
+  on its edge, or in or on an obstacle. A limit of 0 allows no step, and one that's negative or not
+  finite gets `bad_limit`.
+- **It arrives** if `find_path` has a route from there, and the waypoints are the same.
+- **Otherwise it stops short,** at the reachable spot that's nearest the goal in a straight line, even
+  if that's a long way around. In a tie, it takes the shortest walk. The goal may be anywhere.
+  Asked again from that spot, it gives the spot twice.
+- **A spot that the library picks** may be off by 0.001, and `find_path` accepts it.
+
 ## Building
 
 ```sh
@@ -37,16 +71,16 @@ out/demo out/routes.svg
 ```
 
 The demo sends a rat, a knight and an ogre through a castle and a cave, and draws their routes in
-out/routes.svg. Build your own program in the same way, with GCC or Clang.
+out/routes.svg. Once the gate is barricaded, the ogre gets as near as it can. Build your own program
+in the same way, with GCC or Clang.
 [hosts/cpp/walkways.hpp](hosts/cpp/walkways.hpp) has every call and status.
 
 ## What to know
 
 - **A character is a disc,** and the waypoints are for its center. It has to fit at the start and at
-  the goal, or you get `start_blocked` or `goal_blocked`.
+  the goal, or `find_path` gives `start_blocked` or `goal_blocked`.
 - **Paths touch the corners that they go around.** If your characters stray from their paths, or you
-  keep positions in 32-bit floats, ask for a little more than the true width. If that gives
-  `start_blocked`, ask again with the true one.
+  keep positions in 32-bit floats, use `approach` with a small step limit.
 - **A path is the shortest in a level of any size,** and the same request on the same ground always
   gets the same one.
 - **Outlines can be sloppy.** They may run either way, touch, overlap or cross themselves. An
@@ -59,8 +93,8 @@ out/routes.svg. Build your own program in the same way, with GCC or Clang.
 - **Units are yours,** though the small numbers here suit meters. Coordinates can be up to 1,000,000
   either way, and are rounded to a millionth. A gap that's exactly as wide as the character is wide
   enough. To allow for that, a path may overlap a wall by up to 0.00002.
-- **Threads** may find paths on one level at once, but not while a barricade goes up or down.
-  Leave each call a megabyte of stack if you can, though the demo runs in 128 KB.
+- **Threads** may find paths and approaches on one level at once, but not while a barricade goes up
+  or down. Leave each call a megabyte of stack if you can, though the demo runs in 128 KB.
 - **A barricade rebuilds the level,** and doesn't change the paths that you already have.
 - **A barricade's id is unique in the running program,** so any other level refuses it. The ids come
   from one counter in walkways.hpp. If a plugin that you `dlopen` raises barricades too, link the
@@ -101,6 +135,43 @@ level's corners are nowhere near it. These are still slow:
   40,000, and 3.5 s among 160,000, or 6 s if they're posts.
 - **Hundreds of outlines that all cross in one spot** can take a second or more to build.
 
+Approaches, from hosts/cpp/chases.cpp. "Exact" is `find_path`'s refusal and its route between the
+approach's ends, together:
+
+| Chase | Approach | Exact |
+|-|-:|-:|
+| Among the trees, a player nearby who hugs the floor's edge | 0.04 | 0.02 |
+| The same, beyond the wall | 14 | 14 |
+| Too wide for that wall's gate | 13 | 2.8 |
+| In 6,400 rooms, a short way that arrives with no step | 0.19 | 0.19 |
+| A player nearby who hugs a wall | 0.34 | 0.19 |
+| A player nearby who hides in a closet | 1.1 | 0.3 |
+| A step out of a barricade | 0.6 | 0.2 |
+| A barricade that cuts the level in two | 18 | 5.6 |
+
+And for 50 random requests that `find_path` refuses, with widths from 1.2 to 2.6:
+
+| Level | Median | Slowest | Median, as a multiple of exact |
+|-|-:|-:|-:|
+| 25 rooms | 0.04 | 0.2 | 5 |
+| 625 rooms | 0.1 | 1.2 | 3 |
+| 6,400 rooms | 0.7 | 77 | 2 |
+| 625 rooms whose doors face the middle of a wall | 0.5 | 2.8 | 10 |
+| A round tower in a round yard, 2,000 corners each | 1.3 | 24 | 12 |
+
+An approach is slow wherever `find_path` is. Both check their route against every wall, so even a
+short one takes about 10 ms among 160,000 trees. These are slow too:
+
+- **A character that's shut out of a large area,** since it or the character's own side is flooded,
+  whichever is smaller. That takes several times as long if the gap is between a corner and the middle
+  of a wall, or if floors meet in it.
+- **A gap that's too narrow by less than 0.00002,** as 32-bit corners can leave in an exact fit. It
+  can take a whole search to find that out, which was 0.2 s in the 6,400 rooms.
+- **Round walls of thousands of corners.** A goal in the very middle of that tower takes 0.07 s, or
+  0.9 s for a character that's half as wide as the tower. One that all but fills a round room takes 1 s.
+- **A long step.** It takes 20 ms to get out from under a barricade that covers 1,300 trees. With a
+  huge limit, it took 9 s to find that a giant fits nowhere among 160,000. So give a real limit.
+
 ## What's proved, and what isn't
 
 The proofs are about the Stet library's calls that return, and not about the C++ class. They measure
@@ -108,7 +179,7 @@ on a grid of millionths, and it's proved that your coordinates and width are onl
 
 **Checked on every call, by checks that are proved.** The search isn't proved. Its route is checked
 in exact arithmetic, and if a check ever failed, you'd get `aborted` and no path. So for the
-waypoints that `find_path` returns, and the width that you asked for:
+waypoints that `find_path` or `approach` returns, and the width that you asked for:
 
 - No point of the path is nearer than half the width, less 0.000015, to a side of an obstacle or of
   a barricade that's up, and both ends are outside all of those. So the path never enters one. This
@@ -118,14 +189,22 @@ waypoints that `find_path` returns, and the width that you asked for:
   floors end is only tested, and so is the welding. So it's only tested that a path stays on the
   floor between its ends.
 
+An approach's step is checked in the same way:
+
+- It starts on a floor, and never touches an obstacle, or a barricade other than those that it starts
+  in or on. Nor does it touch an edge of the floors that was found. Finding those is only tested.
+- It's no longer than the limit, plus a millionth.
+
 **Proved.**
 
 - A path has at least two waypoints. The first is exactly your start, and the last your goal.
+- An approach has at least two too. The first is exactly your start, or else the end of such a step.
+  It says that it arrives only if the last is exactly your goal.
 - A level holds just the obstacles that you gave it, and what welding makes of your floors. Nothing
   is proved about what that is.
 - A level or a barricade is refused for its coordinates, and a request gets `bad_position`, only if
   a coordinate is out of range or isn't a number. Only a width that's negative or not finite gets
-  `bad_width`.
+  `bad_width`, and only such a limit gets `bad_limit`.
 - The ground is always what a fresh build from the floors, the obstacles and the standing
   barricades would give, so a lowered barricade leaves no trace. Raising one adds just that one,
   under an id that the level never used before, and lowering removes just the one with that id. A
@@ -141,6 +220,13 @@ separate, slow model (tests/model.tests), on random levels:
 - A path only turns around a wall, and is no longer than the model's, apart from the little that
   straight legs add to a curve.
 - Welding moves no edge by more than 0.002, and a character that fits inside a floor still does.
+
+Nothing proves that an approach gets near, or that a step is ever found. On random levels
+(tests/chases.tests), it's compared with a fine sample of the model's places along every wall:
+
+- No place that `find_path` can reach is nearer the goal by over 0.001, or as near by a shorter walk.
+- It arrives just when `find_path` does, by the same waypoints. Otherwise, asking again stays put.
+- A step keeps its distance from the walls, and the model has none that's shorter.
 
 That a route through sketches is as short as one through the whole level is tested on random levels
 too (src/sketch.tests). That a request gets the same route again, and promptly, is tested on the
@@ -162,6 +248,10 @@ The class's own `std::vector`s run out of memory as any of yours would, with `st
 | body, search | Run A* over the tangents between circles around those corners |
 | sketch | If that bogs down, search just the walls that get in the way, adding more until the route clears the rest |
 | rings | Find a ring of walls and narrow gaps, so that a hopeless search can stop early |
+| tracks, rests | List the spots where walls hold a character back from a target, nearest first |
+| toward | Take the first of those that's in reach, for an approach that stops short |
+| cuts, pieces, reach | Flood the triangles, to rule out the spots that aren't in reach |
+| steps | Find the shortest step that no wall is in the way of |
 | waypoints | Replace each arc with short legs around its outside |
 | clipping, outlines | Check the finished route against the walls, and against the outlines |
 | grid, box_tree | Exact geometry, and finding what's nearby |
