@@ -1,7 +1,8 @@
 # Notes
 
 ## Open questions about the spec
-- A character that asks again from where it stopped should stay there, and should also get the exact request's route if there is one. These can clash at a gap that's too narrow by less than 0.00002, which `find_path` may get through from its mouth and not from farther off. The character then goes on through. Should such a gap be shut for everyone? That would change some of today's exact answers, so it isn't.
+- The ticket for margins says that a route stays the whole margin from every wall. No route can if the start or the goal is nearer a wall than that, or if the only way is through a narrow door. Refusing would break rule 2, and stopping an approach a margin early would break rule 9. So those rules win, and the margin gives way just where there's no room for it. Is that what's wanted?
+- As that ticket says, a character goes a long way around to keep its whole margin, even past a door that it fits through. Should a margin that's only for looks be allowed to cost that much? Today it is.
 
 ## What must always hold
 1. A character that follows its path never clips a wall or steps off the floor, even on a tight corner. It may overhang a welded edge by 0.002.
@@ -14,6 +15,7 @@
 8. An approach's route never clips a wall, and its step never takes a character through one, except out of a barricade that covers its center.
 9. No spot that the character could walk to is nearer the goal than where an approach stops, by more than 0.002.
 10. An approach says that it arrives only when its last waypoint is exactly the goal.
+11. In an open courtyard, a character that follows its route passes every corner with its margin to spare.
 
 ## Other rules
 - A call has no time limit and never gives up. The owner would accept a taut route that's up to 5% longer than the shortest in a level of over 1,000 corners, if README.md said so, but today every route is the shortest.
@@ -34,3 +36,8 @@
 - To allow for rounding, a step may come up to 0.00002 nearer a wall than its rule says, but it never touches one.
 - A step that's exactly as long as the limit is allowed, and both are measured to the nearest millionth.
 - Spots whose distances from the goal differ by 0.0001 or less are a tie, and a character that can't arrive stays where it is unless it can get 0.0002 nearer.
+- A character that stopped at a gap that's too narrow by less than 0.00002 may go on through when it asks again.
+- If any route keeps the character's center half its width plus the margin from every wall, it gets the shortest of those.
+- A margin never changes whether there's a route, an approach's step, or where an approach stops. A tie between spots goes to the shortest walk with no margin.
+- If no route has the whole margin, a corner still gets all of it, unless the start or the goal is nearer to that corner, or the route goes through a narrow gap beside it. Then it gets as much as that end has, or half of the gap.
+- A margin that's negative or not finite gets `bad_margin`, after a bad position, width or limit, and before any other refusal.
