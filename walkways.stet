@@ -5,6 +5,7 @@ import ./src/clipping
 import ./src/corners { Corners }
 import ./src/grid { max_ticks, ticks_per_unit }
 import ./src/ground { Ground, Outline }
+import ./src/margins { Margin, with_margin }
 import ./src/outlines { Outlines, avoids, is_on }
 import ./src/sketch { find_route }
 import ./src/steps { Limit, find_step, longest_step }
@@ -36,6 +37,8 @@ pub type NoPath =
   | goal_blocked
   // The character fits at both ends, but no way between them is wide enough.
   | no_way
+  // The margin is negative, or isn't a finite number.
+  | bad_margin
 
 // A route that gets as near to a goal as it can.
 pub data Approach { waypoints: List<Point>, arrives: Bool }
@@ -161,13 +164,22 @@ export fn Level.lower_barricade(edit self, id: Int) -> Bool {
 
 // Returns the shortest route for a character that's a disc of the given width. Its first waypoint
 // is the start, its last is the goal, and the character's center goes straight from each to the
-// next. A width under 0.0001 counts as that.
-export fn Level.find_path(self, start: Point, goal: Point, width: F64) -> List<Point> fails NoPath {
+// next. A width under 0.0001 counts as that. The route keeps a margin between the character and
+// the walls, which gives way if the character couldn't get there otherwise.
+export fn Level.find_path(
+  self,
+  start: Point,
+  goal: Point,
+  width: F64,
+  margin: F64 = 0.0,
+) -> List<Point> fails NoPath {
   // A request is only called bad if it is.
   spec has_bad_position = on_grid(start) is none or on_grid(goal) is none
+  spec has_bad_width = not (width.is_finite() and width >= 0.0)
   claim (fails NoPath.bad_position) == has_bad_position
-  claim (fails NoPath.bad_width)
-    == (not has_bad_position and not (width.is_finite() and width >= 0.0))
+  claim (fails NoPath.bad_width) == (not has_bad_position and has_bad_width)
+  claim (fails NoPath.bad_margin)
+    == (not has_bad_position and not has_bad_width and not (margin.is_finite() and margin >= 0.0))
 
   claim if succeeds {
     result.size >= 2 and identical(result[0], start) and identical(result[result.size - 1], goal)
@@ -183,9 +195,10 @@ export fn Level.find_path(self, start: Point, goal: Point, width: F64) -> List<P
   from = on_grid(start) else fail NoPath.bad_position
   to = on_grid(goal) else fail NoPath.bad_position
   if not width.is_finite() or width < 0.0 { fail NoPath.bad_width }
+  if not margin.is_finite() or margin < 0.0 { fail NoPath.bad_margin }
 
   body = body_of(width) else fail NoPath.start_blocked
-  route = @terrain.route(body, from, to)
+  route = @terrain.route(body, margin_of(margin), from, to)
   var waypoints = route.map(in_units)
 
   // The engine gets its own points back, so that it can compare them.
@@ -348,7 +361,13 @@ spec fn Level.has_room_along(self, route: [grid.Point], room: Int) -> Bool {
     and clipping.never_clips(route, @terrain.ground.walls, room)
 }
 
-fn Terrain.route(self, body: Body, start: grid.Point, goal: grid.Point) -> List<grid.Point> {
+fn Terrain.route(
+  self,
+  body: Body,
+  margin: Margin,
+  start: grid.Point,
+  goal: grid.Point,
+) -> List<grid.Point> {
   claim if succeeds {
     result.size >= 2 and result[0] == start and result[result.size - 1] == goal
   }
@@ -369,7 +388,7 @@ fn Terrain.route(self, body: Body, start: grid.Point, goal: grid.Point) -> List<
     every obstacle in @obstacles.all { avoids(result, obstacle, body.radius - 15) }
   }
 
-  var route = @route_between_spots(body, start, goal)
+  var route = @route_between_spots(body, margin, start, goal)
   spec found = route
   route[0] = start
   route[route.size - 1] = goal
@@ -423,6 +442,7 @@ fn Terrain.check_outlines(self, body: Body, route: [grid.Point]) {
 fn Terrain.route_between_spots(
   self,
   body: Body,
+  margin: Margin,
   start: grid.Point,
   goal: grid.Point,
 ) -> List<grid.Point> {
@@ -439,7 +459,8 @@ fn Terrain.route_between_spots(
 
   from = body.spot_at(@ground, start) else fail NoPath.start_blocked
   to = body.spot_at(@ground, goal) else fail NoPath.goal_blocked
-  route = find_route(@ground, @corners, body, from, to, [], _ => false) else fail NoPath.no_way
+  bare = find_route(@ground, @corners, body, from, to, [], _ => false) else fail NoPath.no_way
+  route = with_margin(@ground, @corners, body, margin, bare)
   if not clipping.is_safe(route, @ground.walls, body.radius - 10) { panic("a route clips a wall") }
   route
 }
@@ -471,6 +492,11 @@ fn body_of(width: F64) -> Body? {
 // A limit that's longer than any step is as good as none.
 fn limit_of(step_limit: F64) -> Limit {
   (step_limit * F64(ticks_per_unit)).round().to_int_clamped(0, longest_step)
+}
+
+// No level has room for a margin that's any larger.
+fn margin_of(margin: F64) -> Margin {
+  (margin * F64(ticks_per_unit)).round().to_int_clamped(0, max_ticks)
 }
 
 fn outline_on_grid(corners: [Point]) -> Outline? {

@@ -58,7 +58,7 @@ fn Wall.fraction_at(self, place: Place) -> F64 {
   ((place - @from).dot(@to - @from) / (@to - @from).length_squared()).clamp(0.0, 1.0)
 }
 
-fn Wall.distance_to(self, place: Place) -> F64 { (@at(@fraction_at(place)) - place).length() }
+pub fn Wall.distance_to(self, place: Place) -> F64 { (@at(@fraction_at(place)) - place).length() }
 
 fn Wall.height_of(self, place: Place) -> F64 { (@to - @from).cross(place - @from) }
 

@@ -97,6 +97,20 @@ static void an_approach_or_a_reason_comes_back() {
   EXPECT(Level().approach({2, 2}, {18, 2}, 1, 0).status == Status::aborted);
 }
 
+static_assert(static_cast<int>(Status::aborted) == 10 && static_cast<int>(Status::bad_limit) == 11,
+              "The old statuses keep their numbers.");
+
+static bool passes_at(const std::vector<Point> &path, double y) {
+  return !path.empty() && std::abs(path[path.size() / 2].y - y) < 0.0001;
+}
+
+static void a_margin_is_optional() {
+  const Level level = yard();
+  EXPECT(passes_at(level.find_path({2, 2}, {18, 2}, 1).value, 8.5));
+  EXPECT(passes_at(level.find_path({2, 2}, {18, 2}, 1, 0.25).value, 8.75));
+  EXPECT(level.find_path({2, 2}, {18, 2}, 1, NAN).status == Status::bad_margin);
+}
+
 static void an_id_from_before_a_reload_is_unknown() {
   const auto old = yard().raise_barricade(rectangle(1, 8, 2, 9));
   EXPECT(old);
@@ -260,6 +274,7 @@ static void every_call_gives_its_memory_back() {
   a_path_or_a_reason_comes_back();
   a_barricade_goes_up_and_comes_down();
   an_approach_or_a_reason_comes_back();
+  a_margin_is_optional();
   EXPECT(blocks_in_use == before);
 }
 
@@ -294,6 +309,7 @@ int main() {
   a_path_or_a_reason_comes_back();
   a_barricade_goes_up_and_comes_down();
   an_approach_or_a_reason_comes_back();
+  a_margin_is_optional();
   for (unsigned seed = 0; seed < 100; seed++) a_barricade_comes_down_only_by_its_own_id(seed);
   an_id_from_before_a_reload_is_unknown();
   twin_levels_keep_their_own_ids_when_moved();

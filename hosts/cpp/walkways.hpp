@@ -52,6 +52,8 @@ enum class Status {
   aborted,
   // An approach's step limit is negative, or isn't a finite number.
   bad_limit,
+  // The margin is negative, or isn't a finite number.
+  bad_margin,
 };
 
 struct Approach {
@@ -103,9 +105,11 @@ class Level {
   }
 
   // Returns the waypoints for a character that's a disc of this width, from the start to the goal.
-  Result<std::vector<Point>> find_path(Point start, Point goal, double width) const {
+  // The route keeps `margin` between the character and the walls. That's only for looks, so it gives
+  // way if the character couldn't get there otherwise.
+  Result<std::vector<Point>> find_path(Point start, Point goal, double width, double margin = 0) const {
     walkways_PointListOrNoPath found;
-    if (!handle_ || !returns([&] { found = walkways_Level_find_path(&*handle_, &start, &goal, width); })) {
+    if (!handle_ || !returns([&] { found = walkways_Level_find_path(&*handle_, &start, &goal, width, margin); })) {
       return {Status::aborted};
     }
     if (found.kind == walkways_PointListOrNoPath_failed) return {status_of(found.failed)};
@@ -179,6 +183,7 @@ class Level {
       case walkways_NoPath_start_blocked: return Status::start_blocked;
       case walkways_NoPath_goal_blocked: return Status::goal_blocked;
       case walkways_NoPath_no_way: return Status::no_way;
+      case walkways_NoPath_bad_margin: return Status::bad_margin;
     }
     return Status::aborted;
   }

@@ -1,0 +1,119 @@
+// Routes with a margin, whose answers can be worked out by hand.
+
+import vectors { vec2 }
+import ../walkways { Level, Point }
+import ./levels { tolerance }
+import ./model { Wall }
+
+fn at(x: F64, y: F64) -> Point { Point { x, y } }
+
+fn rectangle(left: F64, bottom: F64, right: F64, top: F64) -> List<Point> {
+  [at(left, bottom), at(right, bottom), at(right, top), at(left, top)]
+}
+
+fn lawn(obstacles: [List<Point>]) -> Level { Level([rectangle(0.0, 0.0, 20.0, 10.0)], obstacles) }
+
+fn yard() -> Level { lawn([rectangle(9.0, 0.0, 11.0, 8.0)]) }
+
+fn length_of(route: [Point]) -> F64 {
+  var length = 0.0
+  for i in 1..route.size {
+    length += (route[i].x - route[i - 1].x).hypot(route[i].y - route[i - 1].y)
+  }
+
+  length
+}
+
+fn highest(route: [Point]) -> F64 { route.map(point => point.y).max() else panic("it's empty") }
+
+fn lowest(route: [Point]) -> F64 { route.map(point => point.y).min() else panic("it's empty") }
+
+// Returns how near a route comes to a point.
+fn berth(route: [Point], x: F64, y: F64) -> F64 {
+  places = route.map(point => vec2(point.x, point.y))
+  legs = List.filled_by(route.size - 1, i => Wall { from: places[i], to: places[i + 1] })
+  legs.map(leg => leg.distance_to(vec2(x, y))).min() else panic("it has no legs")
+}
+
+test "a route passes over the wall with its margin to spare" {
+  (start, goal) = (at(2.0, 2.0), at(18.0, 2.0))
+  (margin, height, length) = each((0.25, 8.75, 21.57), (0.5, 9.0, 21.97))
+  route = yard().find_path(start, goal, 1.0, margin)
+  expect route.first() == start and route.last() == goal
+  expect highest(route).is_near(height, tolerance) and length_of(route).is_near(length, 0.05)
+}
+
+test "a margin of 0 is the same as none" {
+  route = yard().find_path(at(2.0, 2.0), at(18.0, 2.0), 1.0, each(0.0, -0.0))
+  expect route == yard().find_path(at(2.0, 2.0), at(18.0, 2.0), 1.0)
+  expect highest(route).is_near(8.5, tolerance)
+}
+
+test "a route bends for a post only if that's within the margin" {
+  level = lawn([[at(5.0, 5.6)]])
+  (start, goal) = (at(2.0, 5.0), at(8.0, 5.0))
+  expect level.find_path(start, goal, 1.0, 0.05) == [start, goal]
+
+  route = level.find_path(start, goal, 1.0, 0.4)
+  expect lowest(route).is_near(4.7, 0.001) and length_of(route).is_near(6.03, 0.05)
+}
+
+test "a character with no width has its margin too" {
+  route = lawn([[at(5.0, 5.6)]]).find_path(at(2.0, 5.5), at(8.0, 5.5), 0.0, 0.5)
+  expect lowest(route).is_near(5.1, 0.001)
+}
+
+test "the floor's edges count" {
+  level = Level([rectangle(0.0, 0.0, 10.0, 4.0), rectangle(6.0, 0.0, 10.0, 10.0)], [])
+  route = level.find_path(at(2.0, 2.0), at(8.0, 8.0), 1.0, 1.0)
+  expect berth(route, 6.0, 4.0) >= 1.5 and length_of(route).is_near(10.43, 0.05)
+}
+
+test "a barricade counts while it's up" {
+  var level = lawn([])
+  (start, goal) = (at(2.0, 4.5), at(10.0, 4.5))
+  expect level.find_path(start, goal, 1.0, 0.5) == [start, goal]
+
+  id = level.raise_barricade(rectangle(4.0, 4.0, 6.0, 6.0))
+  route = level.find_path(start, goal, 1.0, 0.5)
+  expect lowest(route).is_near(3.0, tolerance) and length_of(route).is_near(8.84, 0.05)
+
+  expect level.lower_barricade(id)
+  expect level.find_path(start, goal, 1.0, 0.5) == [start, goal]
+}
+
+test "a request that's blocked without a margin is blocked with one" {
+  var level = yard()
+  expect level.find_path(at(10.0, 2.0), at(2.0, 2.0), 1.0, 0.25) fails :start_blocked
+  expect level.find_path(at(2.0, 2.0), at(10.0, 2.0), 1.0, 0.25) fails :goal_blocked
+
+  _ = level.raise_barricade(rectangle(9.0, 7.0, 11.0, 11.0))
+  expect level.find_path(at(2.0, 2.0), at(18.0, 2.0), 1.0, 0.25) fails :no_way
+}
+
+test "a margin never shuts out a character that fits" {
+  margin = each(0.000_001, 0.25, 5.0, 1e308)
+  expect yard().find_path(at(2.0, 2.0), at(18.0, 2.0), 2.0, margin) succeeds
+  expect yard().find_path(at(8.5, 2.0), at(19.5, 0.5), 1.0, margin) succeeds
+}
+
+// A wall across the lawn has a door at y = 2 that's 1.2 wide, and a gate at the top that's 3 wide.
+fn door_and_gate() -> Level {
+  lawn([rectangle(9.0, 0.0, 11.0, 1.4), rectangle(9.0, 2.6, 11.0, 7.0)])
+}
+
+test "a character passes a door by, if the gate has room for its margin and the door doesn't" {
+  (start, goal) = (at(2.0, 2.0), at(18.0, 2.0))
+  expect door_and_gate().find_path(start, goal, 1.0, 0.1) == [start, goal]
+  expect highest(door_and_gate().find_path(start, goal, 1.0, 0.25)).is_near(7.75, tolerance)
+  expect door_and_gate().find_path(start, goal, 1.0, 1.25) == [start, goal]
+}
+
+test "a bad margin is refused, after a bad position and a bad width" {
+  (start, goal) = (at(2.0, 2.0), at(18.0, 2.0))
+  bad = each(-1.0, F64.infinity(), F64.nan())
+  expect yard().find_path(start, goal, 1.0, bad) fails :bad_margin
+  expect yard().find_path(at(10.0, 2.0), goal, 1e308, bad) fails :bad_margin
+  expect yard().find_path(start, goal, -1.0, bad) fails :bad_width
+  expect yard().find_path(start, at(2e6, 2.0), 1.0, bad) fails :bad_position
+}
