@@ -52,6 +52,8 @@ pub type NoApproach =
   | bad_limit
   // The character doesn't fit at the start, and no step that's allowed takes it to where it does.
   | start_blocked
+  // This is as in NoPath.
+  | bad_margin
 
 // A barricade's outline has a coordinate that's out of range or isn't a number.
 pub type BadBarricade = bad_corner
@@ -211,23 +213,26 @@ export fn Level.find_path(
 // Returns find_path's route if there is one. Otherwise the route stops short, by the shortest way
 // to the reachable spot that's nearest the goal. If the character doesn't fit at the start, the
 // route begins at the nearest spot that one straight step, no longer than the limit, can take it
-// to.
+// to. The margin only shapes the route, and has no say in where that begins or ends.
 export fn Level.approach(
   self,
   start: Point,
   goal: Point,
   width: F64,
   step_limit: F64 = 0.0,
+  margin: F64 = 0.0,
 ) -> Approach fails NoApproach {
   // A request is only called bad if it is.
   spec has_bad_position = on_grid(start) is none or on_grid(goal) is none
   spec has_bad_width = not (width.is_finite() and width >= 0.0)
+  spec has_bad_limit = not (step_limit.is_finite() and step_limit >= 0.0)
   claim (fails NoApproach.bad_position) == has_bad_position
   claim (fails NoApproach.bad_width) == (not has_bad_position and has_bad_width)
   claim (fails NoApproach.bad_limit)
-    == (not has_bad_position
-      and not has_bad_width
-      and not (step_limit.is_finite() and step_limit >= 0.0))
+    == (not has_bad_position and not has_bad_width and has_bad_limit)
+  claim (fails NoApproach.bad_margin)
+    == (not (has_bad_position or has_bad_width or has_bad_limit)
+      and not (margin.is_finite() and margin >= 0.0))
 
   claim if succeeds { @is_sound(result, goal, width) }
   claim if succeeds {
@@ -240,13 +245,15 @@ export fn Level.approach(
   if on_grid(goal) is none { fail NoApproach.bad_position }
   if not width.is_finite() or width < 0.0 { fail NoApproach.bad_width }
   if not step_limit.is_finite() or step_limit < 0.0 { fail NoApproach.bad_limit }
+  if not margin.is_finite() or margin < 0.0 { fail NoApproach.bad_margin }
 
-  if @approach_from(start, goal, width) is some(approach) { return approach }
+  if @approach_from(start, goal, width, margin) is some(approach) { return approach }
 
   body = body_of(width) else fail NoApproach.start_blocked
   begin = @step(body, from, limit_of(step_limit)) else fail NoApproach.start_blocked
   proof within_longer_limit(from, begin, limit_of(step_limit) + 1, millionths(step_limit) + 1)
-  @approach_from(in_units(begin), goal, width) else panic("a step ends where there's no room")
+  @approach_from(in_units(begin), goal, width, margin)
+    else panic("a step ends where there's no room")
 }
 
 // Returns where the shortest step that's allowed would end.
@@ -288,28 +295,29 @@ fn Level.step(self, body: Body, start: grid.Point, limit: Limit) -> grid.Point? 
 }
 
 // Returns none unless the character fits at the start.
-fn Level.approach_from(self, start: Point, goal: Point, width: F64) -> Approach? {
+fn Level.approach_from(self, start: Point, goal: Point, width: F64, margin: F64) -> Approach? {
   require width.is_finite() and width >= 0.0
   claim if result is some(approach) {
     @is_sound(approach, goal, width) and identical(approach.waypoints[0], start)
   }
 
-  waypoints = @find_path(start, goal, width) catch reason {
+  waypoints = @find_path(start, goal, width, margin) catch reason {
     if reason is not :goal_blocked | :no_way { return none }
-    return Approach { waypoints: try @stop_short(start, goal, width), arrives: false }
+    return Approach { waypoints: try @stop_short(start, goal, width, margin), arrives: false }
   }
 
   Approach { waypoints, arrives: true }
 }
 
-fn Level.stop_short(self, start: Point, goal: Point, width: F64) -> List<Point>? {
+fn Level.stop_short(self, start: Point, goal: Point, width: F64, margin: F64) -> List<Point>? {
   require width.is_finite() and width >= 0.0
   claim if result is some(waypoints) {
     @is_walkable(waypoints, width) and identical(waypoints[0], start)
   }
 
   from = try on_grid(start)
-  route = try @terrain.route_short_of(try body_of(width), from, try on_grid(goal))
+  route =
+    try @terrain.route_short_of(try body_of(width), margin_of(margin), from, try on_grid(goal))
 
   // A character that stays where it is gets its own point twice.
   waypoints = route.map(point => if point == from { start } else { in_units(point) })
@@ -402,6 +410,7 @@ fn Terrain.route(
 fn Terrain.route_short_of(
   self,
   body: Body,
+  margin: Margin,
   start: grid.Point,
   goal: grid.Point,
 ) -> List<grid.Point>? {
@@ -413,7 +422,8 @@ fn Terrain.route_short_of(
   }
 
   from = try body.spot_at(@ground, start)
-  found = route_toward(@ground, @corners, body, from, goal)
+  bare = route_toward(@ground, @corners, body, from, goal)
+  found = with_margin(@ground, @corners, body, margin, bare)
   route = found.map(point => if point == from.point { start } else { point })
   if not clipping.is_safe(route, @ground.walls, body.radius - 15) { panic("a route clips a wall") }
   @check_outlines(body, route)

@@ -1,7 +1,7 @@
 // Routes with a margin, whose answers can be worked out by hand.
 
 import vectors { vec2 }
-import ../walkways { Level, Point }
+import ../walkways { Approach, Level, Point }
 import ./levels { tolerance }
 import ./model { Wall }
 
@@ -116,4 +116,33 @@ test "a bad margin is refused, after a bad position and a bad width" {
   expect yard().find_path(at(10.0, 2.0), goal, 1e308, bad) fails :bad_margin
   expect yard().find_path(start, goal, -1.0, bad) fails :bad_width
   expect yard().find_path(start, at(2e6, 2.0), 1.0, bad) fails :bad_position
+}
+
+test "an approach that arrives has the exact request's waypoints" {
+  (start, goal) = (at(2.0, 2.0), at(18.0, 2.0))
+  expect yard().approach(start, goal, 1.0, 2.0, 0.25)
+    == Approach { waypoints: yard().find_path(start, goal, 1.0, 0.25), arrives: true }
+}
+
+test "an approach steps and stops where it would with no margin" {
+  var level = yard()
+  _ = level.raise_barricade(rectangle(9.0, 7.0, 11.0, 11.0))
+  expect level.approach(at(2.0, 0.3), at(18.0, 2.0), 1.0, 0.2, 0.25)
+    == Approach { waypoints: [at(2.0, 0.5), at(8.5, 2.0)], arrives: false }
+  expect level.approach(at(8.5, 2.0), at(18.0, 2.0), 1.0, 2.0, 0.25)
+    == Approach { waypoints: [at(8.5, 2.0), at(8.5, 2.0)], arrives: false }
+
+  // A character that's only within its margin of a wall needs no step.
+  expect level.approach(at(2.0, 0.6), at(5.0, 5.0), 1.0, each(0.0, 2.0), 0.25)
+    == Approach { waypoints: [at(2.0, 0.6), at(5.0, 5.0)], arrives: true }
+}
+
+test "an approach refuses a bad margin, after a bad position, width and limit" {
+  (start, goal) = (at(2.0, 2.0), at(18.0, 2.0))
+  bad = each(-1.0, F64.infinity(), F64.nan())
+  expect yard().approach(start, goal, 1.0, 2.0, bad) fails :bad_margin
+  expect yard().approach(at(10.0, 2.0), goal, 1e308, 2.0, bad) fails :bad_margin
+  expect yard().approach(start, goal, 1.0, -1.0, bad) fails :bad_limit
+  expect yard().approach(start, goal, -1.0, 2.0, bad) fails :bad_width
+  expect yard().approach(start, at(2e6, 2.0), 1.0, 2.0, bad) fails :bad_position
 }

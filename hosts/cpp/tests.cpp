@@ -109,6 +109,11 @@ static void a_margin_is_optional() {
   EXPECT(passes_at(level.find_path({2, 2}, {18, 2}, 1).value, 8.5));
   EXPECT(passes_at(level.find_path({2, 2}, {18, 2}, 1, 0.25).value, 8.75));
   EXPECT(level.find_path({2, 2}, {18, 2}, 1, NAN).status == Status::bad_margin);
+
+  EXPECT(passes_at(level.approach({2, 2}, {18, 2}, 1, 2).value.waypoints, 8.5));
+  EXPECT(passes_at(level.approach({2, 2}, {18, 2}, 1, 2, 0.25).value.waypoints, 8.75));
+  EXPECT(level.approach({2, 2}, {18, 2}, 1, 2, -1).status == Status::bad_margin);
+  EXPECT(level.approach({2, 2}, {18, 2}, 1, -1, -1).status == Status::bad_limit);
 }
 
 static void an_id_from_before_a_reload_is_unknown() {

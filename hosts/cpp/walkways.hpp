@@ -122,9 +122,11 @@ class Level {
   // Like find_path, but if the character can't get to the goal, its route stops at the nearest spot
   // that it can get to. If it doesn't fit at the start, the route begins one straight step away, by
   // no more than `step_limit`, and it's up to you to move the character to that first waypoint.
-  Result<Approach> approach(Point start, Point goal, double width, double step_limit) const {
+  // The margin only shapes the route, and has no say in where that begins or ends.
+  Result<Approach> approach(Point start, Point goal, double width, double step_limit, double margin = 0) const {
     walkways_ApproachOrNoApproach found;
-    if (!handle_ || !returns([&] { found = walkways_Level_approach(&*handle_, &start, &goal, width, step_limit); })) {
+    if (!handle_ ||
+        !returns([&] { found = walkways_Level_approach(&*handle_, &start, &goal, width, step_limit, margin); })) {
       return {Status::aborted};
     }
     if (found.kind == walkways_ApproachOrNoApproach_failed) return {approach_status_of(found.failed)};
@@ -194,6 +196,7 @@ class Level {
       case walkways_NoApproach_bad_width: return Status::bad_width;
       case walkways_NoApproach_bad_limit: return Status::bad_limit;
       case walkways_NoApproach_start_blocked: return Status::start_blocked;
+      case walkways_NoApproach_bad_margin: return Status::bad_margin;
     }
     return Status::aborted;
   }
