@@ -1,7 +1,7 @@
 // The corners that stick out into the ground, which are the only places where a taut route bends,
 // and which of them can be seen from where.
 
-import ./grid { Point, Vector, turn, turned_left }
+import ./grid { Point, Segment, Vector, turn, turned_left }
 import ./ground { Ground }
 import ./triangulation { edges_of, next, previous, triangle_of }
 
@@ -51,6 +51,16 @@ pub fn Corners.new(ground: Ground, width: Int = 0) -> Corners {
   }
 
   corners
+}
+
+// Visits each corner that's within reach of a segment, some of them more than once.
+pub fn Corners.each_near(self, ground: Ground, leg: Segment, reach: Int, visit: fn(Int)) {
+  ground.each_wall_edge_near(leg, reach, wall => {
+    for edge in [wall, next(wall)] {
+      at = @at_vertex[ground.mesh.origin(edge)] else continue
+      if leg.distance_to(@all[at].point.vector()) <= F64(reach) { visit(at) }
+    }
+  })
 }
 
 // A line of sight, through a point. It ends at the first corner on it, since a route to one that's

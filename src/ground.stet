@@ -259,6 +259,11 @@ pub fn Ground.each_wall_edge_in(self, area: grid.Bounds, visit: fn(Int)) {
   })
 }
 
+// Visits an edge of each wall that's within reach of a segment, or a little farther.
+pub fn Ground.each_wall_edge_near(self, leg: Segment, reach: Int, visit: fn(Int)) {
+  @wall_tree.each_near(leg, reach, at => visit(@wall_edges[at]))
+}
+
 // Returns the rims whose boxes meet an area.
 pub fn Ground.rims_in(self, area: grid.Bounds) -> List<Segment> {
   @rims.filter(rim => rim.bounds().overlaps(area))

@@ -11,9 +11,9 @@ import ./grid { Bounds, Point, Segment, Vector, nearest_point, turned_left }
 import ./ground { Ground }
 import ./rings { Rings }
 
-// An arc of a corner's orbit. It starts in the direction `from`, and `sweep` is its angle, which is
-// positive for a left turn.
-pub data Bend { center: Point, from: Vector, sweep: F64 }
+// An arc of a body's orbit around a corner. It starts in the direction `from`, and `sweep` is its
+// angle, which is positive for a left turn.
+pub data Bend { center: Point, body: Body, from: Vector, sweep: F64 }
 
 // Where a way may end. Its last leg heads for the spot, and stops `short_by` before it, so an end
 // is either the spot itself or anywhere on a circle around it.
@@ -296,6 +296,7 @@ fn Search.bends_before(self, last: Int) -> List<Bend> {
     pivot = @pivot(arriving.to)
     bends.push(Bend {
       center: pivot.center,
+      body: @body,
       from: pivot.toward(arriving.tangent),
       sweep: leaving.angle - @angle_at(arriving.to, arriving.tangent),
     })

@@ -25,7 +25,7 @@ pub fn trace_route(
 
   var stops = List<Stop>()
   for bend in bends {
-    stops.push(Stop { point: body.on_orbit(bend.center, bend.from), is_needed: false })
+    stops.push(Stop { point: bend.body.on_orbit(bend.center, bend.from), is_needed: false })
     pieces = ((bend.sweep.abs() - angle_noise) / max_turn).ceil().to_int()
       else panic("a sweep isn't finite")
 
@@ -33,7 +33,7 @@ pub fn trace_route(
     for piece in 1..=pieces {
       angle = bend.sweep * F64(piece) / F64(pieces)
       to = bend.from.scale(angle.cos()) + turned_left(bend.from).scale(angle.sin())
-      go_around(ground, body, bend.center, from, to, edit stops)
+      go_around(ground, body, bend, from, to, edit stops)
       from = to
     }
   }
@@ -57,26 +57,29 @@ pub fn trace_route(
 fn go_around(
   ground: Ground,
   body: Body,
-  center: Point,
+  bend: Bend,
   from: Vector,
   to: Vector,
   edit stops: List<Stop>,
 ) {
   // The tangents at the arc's two ends meet here.
   toward_apex = (from + to).scale(1.0 / (1.0 + from.dot(to)))
-  apex = body.on_orbit(center, toward_apex)
-  end = body.on_orbit(center, to)
+  begin = bend.body.on_orbit(bend.center, from)
+  apex = bend.body.on_orbit(bend.center, toward_apex)
+  end = bend.body.on_orbit(bend.center, to)
+
+  // A bend that's wider than the body keeps its spare room on the outside too, where there's any.
+  is_roomy = bend.body != body and [begin, end].all(at => bend.body.can_walk(ground, at, at))
+  minded = if is_roomy { bend.body } else { body }
 
   // The search found the arc itself to be clear, so legs this close to it need no test.
-  hugs_arc = (toward_apex.length() - 1.0) * body.orbit() < 0.25
-  if hugs_arc
-      or (body.can_walk(ground, body.on_orbit(center, from), apex)
-        and body.can_walk(ground, apex, end)) {
+  hugs_arc = (toward_apex.length() - 1.0) * bend.body.orbit() < 0.25
+  if hugs_arc or (minded.can_walk(ground, begin, apex) and minded.can_walk(ground, apex, end)) {
     stops.extend([Stop { point: apex, is_needed: true }, Stop { point: end, is_needed: false }])
     return
   }
 
   middle = toward_apex.scale(1.0 / toward_apex.length())
-  go_around(ground, body, center, from, middle, edit stops)
-  go_around(ground, body, center, middle, to, edit stops)
+  go_around(ground, body, bend, from, middle, edit stops)
+  go_around(ground, body, bend, middle, to, edit stops)
 }

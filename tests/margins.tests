@@ -146,3 +146,57 @@ test "an approach refuses a bad margin, after a bad position, width and limit" {
   expect yard().approach(start, goal, -1.0, 2.0, bad) fails :bad_width
   expect yard().approach(start, at(2e6, 2.0), 1.0, 2.0, bad) fails :bad_position
 }
+
+test "a character that starts or ends by a wall still gives the corners its margin" {
+  start = each(at(2.0, 2.0), at(8.5, 2.0), at(8.4, 2.0), at(0.5, 0.5))
+  goal = each(at(11.5, 2.0), at(19.5, 0.5))
+  route = yard().find_path(start, goal, 1.0, 0.25)
+  expect berth(route, 9.0, 8.0).is_near(0.75, tolerance)
+  expect berth(route, 11.0, 8.0).is_near(0.75, tolerance)
+
+  // It doesn't step away from the wall first.
+  expect lowest(route[1..route.size - 1]) > 7.9
+}
+
+test "a character by a wall takes the same way as one that's clear of it" {
+  (start, goal) = (each(at(2.0, 0.749_9), at(0.5, 0.5)), at(19.5, 2.0))
+  expect highest(door_and_gate().find_path(start, goal, 1.0, 0.25)).is_near(7.75, tolerance)
+}
+
+test "a corner that's near the start or the goal gets as much room as that has" {
+  (near, far) = (at(8.4, 8.0), at(18.0, 2.0))
+  (start, goal) = each((near, far), (far, near))
+  route = yard().find_path(start, goal, 1.0, 0.4)
+  expect berth(route, 9.0, 8.0).is_near(0.6, tolerance)
+  expect berth(route, 11.0, 8.0).is_near(0.9, tolerance)
+}
+
+test "a character takes the middle of a narrow door, and has its margin in the courtyard beyond" {
+  half = each(0.5, 0.6)
+  jambs = [rectangle(4.0, 0.0, 5.0, 5.0 - half), rectangle(4.0, 5.0 + half, 5.0, 10.0)]
+  level = lawn(jambs + [rectangle(11.0, 4.0, 13.0, 7.0)])
+  route = level.find_path(at(2.0, 2.0), at(18.0, 5.0), 1.0, 0.5)
+  expect berth(route, each(4.0, 5.0), 5.0 - half).is_near(half, tolerance)
+  expect berth(route, each(11.0, 13.0), 4.0).is_near(1.0, tolerance)
+}
+
+test "a narrow gap on a corner's far side doesn't cost it its margin" {
+  level = lawn([[at(10.0, 1.1)], rectangle(16.0, 0.0, 17.0, 2.4), rectangle(16.0, 3.6, 17.0, 10.0)])
+  route = level.find_path(at(2.0, 2.5), at(18.0, 3.0), 1.0, 2.0)
+  expect berth(route, 10.0, 1.1).is_near(2.5, tolerance)
+}
+
+test "a route doesn't bend for a post that's behind a fence, or for the inside of a corner" {
+  level = lawn([[at(0.0, 5.0), at(20.0, 5.0)], [at(10.0, 5.1)]])
+  expect level.find_path(at(2.0, 4.5), at(18.0, 4.5), 1.0, 1.0).size == 2
+
+  bent = lawn([[at(2.0, 2.0), at(2.0, 9.0)], [at(2.0, 2.0), at(9.0, 2.0)]])
+  expect bent.find_path(at(2.5, 4.0), at(4.0, 2.5), 1.0, 2.0).size == 2
+}
+
+test "an approach that steps or stops short gives the corners its margin" {
+  approach = yard().approach(at(8.7, 2.0), at(10.1, 2.0), 1.0, 2.0, 0.25)
+  route = approach.waypoints
+  expect route.first() == at(8.5, 2.0) and route.last() == at(11.5, 2.0) and not approach.arrives
+  expect berth(route, each(9.0, 11.0), 8.0).is_near(0.75, tolerance)
+}
