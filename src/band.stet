@@ -4,86 +4,111 @@
 // into another peg, it's laid around that one first. If it has to bend the wrong way around one, it
 // lets go of that.
 
-import math { pi, tau }
+import math { pi }
+import vectors { vec2 }
 import ./body { Body, Tangent }
-import ./grid { Point, Vector, turned_left }
+import ./grid { Point, turned_left }
 import ./pegs { Peg, heading_of }
 import ./search { Bend, angle_noise }
 
-// A peg that the band is on, with the tangent and the heading by which it gets there.
-type Hold { peg: Peg, tangent: Tangent, heading: F64 }
+type Hold {
+  peg: Peg,
+  // The heading by which the band gets to the peg, and its arc around the one before.
+  heading: F64,
+  bends: List<Bend>,
+  // The station of the last peg that this one has swallowed, or else its own.
+  until: F64,
+}
 
 // A peg that's cut into by no more than this, in ticks, is left alone. In an exact fit, the orbits
 // on the two sides overlap by a little less.
 const graze = 8.0
 
+// The legs around an arc stay within this many radii of its center.
+const bulge = 1.02
+
+// It takes a few steps for each peg, so this many would mean that it's going around in circles.
 const steps_per_peg = 50
 
-// `touched` is how near a peg the route came if it bent around it. Returns none if the band can't
-// be laid.
+// The pegs are along a route that was found for `guided`. Returns none if the band can't be laid.
 pub fn pull_taut(
   body: Body,
   wide: Body,
   start: Point,
   goal: Point,
   pegs: [Peg],
-  touched: F64,
+  guided: Body,
 ) -> List<Bend>? {
   (first, last) = (pegs.first() else return [], pegs.last() else return [])
-  var ahead: List<Peg> = [Peg { ..last, center: goal, side: 0.0 }]
-  ahead.append(pegs.filter(peg => peg.distance <= touched).reversed())
+  touched = pegs.filter(peg => {
+    not peg.is_beyond and (peg.distance - guided.orbit()).abs() <= 2.0 * guided.slack()
+  })
 
-  origin = Peg { ..first, center: start, side: 0.0 }
+  // The next peg is the last of these. Each one's heading is roughly the band's on the way to it.
+  end = Peg { ..last, center: goal, side: 0.0, heading: touched.last()?.heading else last.heading }
+  var ahead = [end] + touched.reversed()
   var holds: List<Hold> = [
-    Hold { peg: origin, tangent: Tangent { left: Vector.zero(), length: 0.0 }, heading: 0.0 },
+    Hold { peg: Peg { ..first, center: start, side: 0.0 }, heading: 0.0, bends: [], until: 0.0 },
   ]
   for _ in 0..steps_per_peg * pegs.size {
-    next = ahead.pop() else return bends_of(holds)
+    next = ahead.pop() else return holds.flat_map(hold => hold.bends)
     hold = holds[holds.size - 1]
-    tangent = body.tangent(hold.peg.pivot(), next.pivot()) else {
-      // Two orbits on the same side have no tangent if one is inside the other.
-      if hold.peg.side != next.side or next.side == 0.0 { return none }
-      if hold.peg.body.radius < next.body.radius {
-        holds.pop()
-        ahead.push(next)
-      } else {
-        holds[holds.size - 1].peg = Peg { ..hold.peg, station: next.station, heading: next.heading }
-      }
-
+    if swallows(hold.peg, next) {
+      holds[holds.size - 1].until = next.station
       continue
     }
 
-    heading = heading_of(-turned_left(tangent.left), (hold.peg.heading + next.heading) / 2.0)
-    onward = Hold { peg: next, tangent, heading }
-    if hold.sweep_to(onward) < -angle_noise {
+    if swallows(next, hold.peg) {
       holds.pop()
-      ahead.push(next)
+      ahead.push(Peg { ..next, heading: hold.heading })
+      continue
+    }
+
+    tangent = body.tangent(hold.peg.pivot(), next.pivot()) else return none
+    heading = heading_of(-turned_left(tangent.left), next.heading)
+    if hold.peg.side * (heading - hold.heading) < -angle_noise {
+      holds.pop()
+      ahead.push(Peg { ..next, heading: (hold.heading + heading) / 2.0 })
       continue
     }
 
     reach = 2.0 * wide.orbit()
-    near = pegs[
-      pegs.partition_point(peg => peg.station < hold.peg.station - reach)..pegs.partition_point(
-        peg => peg.station <= next.station + reach
-      )
-    ]
-    if deepest(near, peg => hold.arc_depth(onward, peg)) is some(peg) {
-      ahead.extend([
-        next,
-        hold.peg,
-        Peg { ..peg, station: hold.peg.station, heading: hold.heading_toward(peg) },
-      ])
-    } else if deepest(near, peg => hold.leg_depth(onward, peg)) is some(peg) {
-      ahead.extend([
-        next,
-        Peg { ..peg, station: peg.station.clamp(hold.peg.station, next.station), heading },
-      ])
+    from = pegs.partition_point(peg => peg.station < hold.peg.station - reach)
+    near = pegs[from..pegs.partition_point(peg => peg.station <= next.station + reach)]
+    if deepest(near, peg => hold.arc_depth(heading, peg)) is some(peg) {
+      ahead.push(Peg { ..next, heading })
+      ahead.push(Peg {
+        ..peg,
+        station: hold.until,
+        heading: (hold.heading + hold.heading_toward(peg)) / 2.0,
+      })
+    } else if deepest(near, peg => hold.leg_depth(tangent, Peg { ..next, heading }, peg))
+        is some(peg) {
+      ahead.push(Peg { ..next, heading })
+      ahead.push(Peg { ..peg, station: peg.station.clamp(hold.until, next.station), heading })
     } else {
-      holds.push(onward)
+      holds.push(Hold {
+        peg: next,
+        heading,
+        bends: hold.bends_to(heading, near),
+        until: next.station,
+      })
     }
   }
 
   none
+}
+
+fn swallows(outer: Peg, inner: Peg) -> Bool {
+  outer.side == inner.side
+    and outer.side != 0.0
+    and outer.center.distance_to(inner.center) + inner.body.orbit() <= outer.body.orbit() + graze
+}
+
+// Says whether there's no way between two pegs that the band would have to go between.
+fn shuts(a: Peg, b: Peg) -> Bool {
+  a.side * b.side < 0.0
+    and a.center.distance_to(b.center) < a.body.orbit() + b.body.orbit() - a.body.slack()
 }
 
 fn deepest(pegs: [Peg], depth_of: fn(Peg) -> F64) -> Peg? {
@@ -91,43 +116,60 @@ fn deepest(pegs: [Peg], depth_of: fn(Peg) -> F64) -> Peg? {
   if depth_of(peg) > graze { peg } else { none }
 }
 
-fn Hold.sweep_to(self, next: Hold) -> F64 { @peg.side * (next.heading - @heading) }
-
 // Returns the heading that the band would have, going on around this peg, when it faced another.
 fn Hold.heading_toward(self, other: Peg) -> F64 {
   offset = other.center.vector() - @peg.center.vector()
   heading_of(turned_left(offset).scale(@peg.side), @heading + @peg.side * pi)
 }
 
-// Returns how far a peg sticks out of the arc that leads on to the next hold.
-fn Hold.arc_depth(self, next: Hold, peg: Peg) -> F64 {
-  distance = peg.center.distance_to(@peg.center)
-  depth = peg.body.orbit() - (distance - @peg.body.orbit()).abs()
-  if peg.side != @peg.side or depth <= graze { return 0.0 }
-  if @peg.side * (next.heading - @heading_toward(peg)) > 0.0 { depth } else { 0.0 }
+// Says whether the band faces a peg as it goes around this one, before it leaves on a heading.
+fn Hold.passes(self, leaving: F64, peg: Peg) -> Bool {
+  @peg.side * (leaving - @heading_toward(peg)) > 0.0
 }
 
-// Returns how far a peg sticks out across the leg to the next hold.
-fn Hold.leg_depth(self, next: Hold, peg: Peg) -> F64 {
-  left = next.tangent.left
+// Returns how far a peg sticks out of the arc around this one.
+fn Hold.arc_depth(self, leaving: F64, peg: Peg) -> F64 {
+  distance = peg.center.distance_to(@peg.center)
+  depth = peg.body.orbit() - (distance - @peg.body.orbit()).abs()
+  if peg.side == @peg.side and depth > 0.0 and @passes(leaving, peg) { depth } else { 0.0 }
+}
+
+// Returns how far a peg sticks out across the leg to the next one.
+fn Hold.leg_depth(self, tangent: Tangent, next: Peg, peg: Peg) -> F64 {
+  left = tangent.left
   offset = peg.center.vector() - @peg.center.vector() + left.scale(@peg.pivot().radius)
-  if not 0.0 < offset.cross(left) < next.tangent.length { return 0.0 }
+  if not 0.0 < offset.cross(left) < tangent.length { return 0.0 }
+
+  // This is only so of a leg that runs on past the goal, or back past the start, and won't be kept.
+  if shuts(@peg, peg) or shuts(peg, next) { return 0.0 }
 
   // If it seems to be on the wrong side, it may belong to another stretch of a winding route.
   aside = peg.side * offset.dot(left)
-  is_here = @peg.station <= peg.station <= next.peg.station
+  is_here = not peg.is_beyond
+    and @until <= peg.station <= next.station
     and (peg.heading - next.heading).abs() < pi / 2.0
   if aside > 0.0 or is_here { peg.body.orbit() - aside } else { 0.0 }
 }
 
-fn bends_of(holds: [Hold]) -> List<Bend> {
-  List.filled_by(holds.size - 2, i => {
-    (hold, next) = (holds[i + 1], holds[i + 2])
-    Bend {
-      center: hold.peg.center,
-      body: hold.peg.body,
-      from: hold.peg.pivot().toward(hold.tangent),
-      sweep: next.heading - hold.heading,
-    }
+// Returns the arc around this peg. Its legs will bulge a little, so it's split where it faces a peg
+// on the other side that they might cut into. They don't bulge at a split.
+fn Hold.bends_to(self, leaving: F64, pegs: [Peg]) -> List<Bend> {
+  Peg { center, side, body, .. } = @peg
+  if side == 0.0 { return [] }
+
+  var splits: List<F64> = [@heading, leaving]
+  for peg in pegs {
+    is_near = center.distance_to(peg.center) < bulge * body.orbit() + peg.body.orbit()
+    if not is_near or peg.side == side or shuts(@peg, peg) or not @passes(leaving, peg) { continue }
+
+    // Just beside another split, they bulge by less than a tick.
+    facing = @heading_toward(peg)
+    if splits.all(split => (split - facing).powi(2) * body.orbit() > 1.0) { splits.push(facing) }
+  }
+
+  splits.sort_by(split => side * split)
+  List.filled_by(splits.size - 1, i => {
+    from = vec2(splits[i].sin(), -splits[i].cos()).scale(side)
+    Bend { center, body, from, sweep: splits[i + 1] - splits[i] }
   })
 }

@@ -77,7 +77,7 @@ fn eased(
 
   (start, goal) = (guide[0], guide[guide.size - 1])
   pegs = pegs_along(ground, corners, body, wide, guide)
-  bends = try pull_taut(body, wide, start, goal, pegs, guided.orbit() + guided.slack())
+  bends = try pull_taut(body, wide, start, goal, pegs, guided)
   route = trace_route(ground, body, start, bends, goal)
   for i in 1..route.size {
     if not ground.is_clear(Segment { from: route[i - 1], to: route[i] }, body.clearance() - 2) {

@@ -8,7 +8,7 @@ import math { tau }
 import ./body { Body, Pivot }
 import ./box_tree { BoxTree }
 import ./corners { Corner, Corners }
-import ./grid { Point, Segment, Vector, nearest_point }
+import ./grid { Point, Segment, Vector, nearest_point, turn }
 import ./ground { Ground }
 
 // A corner that a route passes, once for each time that it does.
@@ -22,6 +22,8 @@ pub data Peg {
   station: F64,
   distance: F64,
   heading: F64,
+  // Whether it's behind the start or past the goal. It then has a peg for either side.
+  is_beyond: Bool,
 }
 
 pub fn Peg.pivot(self) -> Pivot { Pivot { center: @center, radius: @side * @body.orbit() } }
@@ -34,6 +36,10 @@ pub fn heading_of(direction: Vector, about: F64) -> F64 {
 
 // Less than this, in ticks, may be just rounding.
 const hair = 20.0
+
+// Rounding can bend a straight wall by this angle. That's no corner to the eye, so it gets no
+// margin.
+const kink = 0.000_1
 
 type Survey {
   ground: read Ground,
@@ -71,14 +77,29 @@ pub fn pegs_along(
       offset = leg.offset_from(corner.point.vector())
       if not survey.sees(corner, offset) { continue }
 
-      pegs.push(Peg {
+      is_beyond = (at == 0 and leg.progress(corner.point) <= 0)
+        or (at == legs.size - 1 and leg.progress(corner.point) >= leg.progress(leg.to))
+
+      // A corner that's past the end of a leg is on the outside of the turn there.
+      is_past = not is_beyond and leg.progress(corner.point) > leg.progress(leg.to)
+      is_left = if is_past {
+        turn(leg.from, leg.to, legs[at + 1].to) < 0
+      } else {
+        turn(leg.from, leg.to, corner.point) > 0
+      }
+
+      peg = Peg {
         center: corner.point,
-        side: if offset.cross(leg.direction()) > 0.0 { 1.0 } else { -1.0 },
-        body: bodies.get_or_insert_by(index, () => survey.widest_around(corner.point, route)),
+        side: if is_left { 1.0 } else { -1.0 },
+        body: bodies.get_or_insert_by(index, () => survey.widest_around(corner, route)),
         station: station + (corner.point.vector() + offset - leg.from.vector()).length(),
         distance: offset.length(),
         heading,
-      })
+        is_beyond,
+      }
+
+      pegs.push(peg)
+      if is_beyond { pegs.push(Peg { ..peg, side: -peg.side }) }
     }
 
     station += leg.from.distance_to(leg.to)
@@ -121,7 +142,12 @@ fn Survey.sees(self, corner: Corner, offset: Vector) -> Bool {
     and @ground.is_clear(sight, 1)
 }
 
-fn Survey.widest_around(self, center: Point, route: [Point]) -> Body {
+fn is_kink(corner: Corner) -> Bool { (corner.first_wall + corner.last_wall).length() < kink }
+
+fn Survey.widest_around(self, corner: Corner, route: [Point]) -> Body {
+  if is_kink(corner) { return @body }
+
+  center = corner.point
   to_ends = min(center.distance_to(route[0]), center.distance_to(route[route.size - 1]))
   var across = 2.0 * min(@wide.orbit(), to_ends)
 
@@ -130,17 +156,18 @@ fn Survey.widest_around(self, center: Point, route: [Point]) -> Body {
   while F64(reach) < across {
     reach = min(max(4 * reach, 16 * @body.radius), 2 * @wide.radius + 8)
     @ground.each_wall_near(center, reach, at => {
-      gap = @ground.walls[at].offset_from(center.vector())
-      if gap.length() < across and @goes_between(center, nearest_point(center.vector() + gap)) {
+      wall = @ground.walls[at]
+      gap = wall.offset_from(center.vector())
+      is_square = gap.length() < across and gap.dot(wall.direction()).abs() <= kink * gap.length()
+      if is_square and @goes_between(center, nearest_point(center.vector() + gap)) {
         across = gap.length()
       }
     })
 
     @corners.each_near(@ground, Segment { from: center, to: center }, reach, index => {
-      other = @corners.all[index].point
-      if center.distance_to(other) < across and @goes_between(center, other) {
-        across = center.distance_to(other)
-      }
+      other = @corners.all[index]
+      gap = center.distance_to(other.point)
+      if gap < across and not is_kink(other) and @goes_between(center, other.point) { across = gap }
     })
   }
 

@@ -64,17 +64,14 @@ fn go_around(
 ) {
   // The tangents at the arc's two ends meet here.
   toward_apex = (from + to).scale(1.0 / (1.0 + from.dot(to)))
-  begin = bend.body.on_orbit(bend.center, from)
   apex = bend.body.on_orbit(bend.center, toward_apex)
   end = bend.body.on_orbit(bend.center, to)
 
-  // A bend that's wider than the body keeps its spare room on the outside too, where there's any.
-  is_roomy = bend.body != body and [begin, end].all(at => bend.body.can_walk(ground, at, at))
-  minded = if is_roomy { bend.body } else { body }
-
   // The search found the arc itself to be clear, so legs this close to it need no test.
   hugs_arc = (toward_apex.length() - 1.0) * bend.body.orbit() < 0.25
-  if hugs_arc or (minded.can_walk(ground, begin, apex) and minded.can_walk(ground, apex, end)) {
+  if hugs_arc
+      or (body.can_walk(ground, bend.body.on_orbit(bend.center, from), apex)
+        and body.can_walk(ground, apex, end)) {
     stops.extend([Stop { point: apex, is_needed: true }, Stop { point: end, is_needed: false }])
     return
   }

@@ -51,9 +51,9 @@ fn covers(outlines: [List<Place>], place: Place) -> Bool {
   })
 }
 
-fn Wall.at(self, fraction: F64) -> Place { @from.mix(@to, fraction) }
+pub fn Wall.at(self, fraction: F64) -> Place { @from.mix(@to, fraction) }
 
-fn Wall.fraction_at(self, place: Place) -> F64 {
+pub fn Wall.fraction_at(self, place: Place) -> F64 {
   if @from == @to { return 0.0 }
   ((place - @from).dot(@to - @from) / (@to - @from).length_squared()).clamp(0.0, 1.0)
 }
@@ -218,4 +218,32 @@ fn Wall.circled(self, width: F64, progress: F64) -> Place {
 // Says whether a place is in an outline or on its edge.
 pub fn is_under(outline: List<Place>, place: Place) -> Bool {
   covers([outline], place) or sides_of(outline).any(side => side.distance_to(place) < 1e-9)
+}
+
+// Returns the width of the narrowest gap that a route goes through, between a corner and a wall.
+pub fn Model.gap_beside(self, corner: Place, route: [Place]) -> F64 {
+  var narrowest = F64.infinity()
+  for across in @walls.flat_map(wall => [wall.from, wall.to, wall.at(wall.fraction_at(corner))]) {
+    for i in 1..route.size {
+      if (across - corner).length() >= narrowest { break }
+      leg = Wall { from: route[i - 1], to: route[i] }
+      (p, q) = closest_places(Wall { from: corner, to: across }, leg)
+      if (p - q).length() < 0.000_01 { narrowest = (across - corner).length() }
+    }
+  }
+
+  narrowest
+}
+
+// Returns the outlines' corners, and the places where their sides cross.
+pub fn Model.joints(self) -> List<Place> {
+  sides = (@floors + @obstacles).flat_map(sides_of)
+  var joints = sides.map(side => side.from)
+  for i, a in sides {
+    for b in sides[..i] {
+      if a.is_crossed_by(b) { joints.push(closest_places(a, b).0) }
+    }
+  }
+
+  joints
 }

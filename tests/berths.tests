@@ -1,0 +1,255 @@
+// Compares routes with a margin, through made-up levels, with the model.
+
+import random { Rng }
+import vectors { vec2 }
+import ../walkways { Level, NoPath, Point }
+import ./levels {
+  Style, any_place, box, curved_length, lattice_place, level_of, made_up, moved, point, roomy_place,
+  smudged, tolerance, transform, turn_at,
+}
+import ./model { Model, Place, Wall }
+
+type Request { model: Model, start: Place, goal: Place, width: F64, margin: F64 }
+
+fn places(route: [Point]) -> List<Place> { route.map(stop => vec2(stop.x, stop.y)) }
+
+// Many widths fit a gap exactly, and many margins are far wider than the character.
+fn any_request(edit rng: Rng, style: Style) -> Request {
+  model = made_up(edit rng, style, rng.below(25))
+  (start, goal) = (roomy_place(model, edit rng), roomy_place(model, edit rng))
+  share = rng.choice([1.0, rng.float(), 0.1 * rng.float()]) else panic("no shares")
+  margin =
+    rng.choice([0.000_003, 0.25, 0.5, rng.float(), 4.0 * rng.float(), 1e9]) else panic("none")
+  Request { model, start, goal, width: max(model.widest(start, goal) * share, 0.001), margin }
+}
+
+// Turns, scales and moves a request so that no corner is on the library's grid.
+fn Request.askew(self, edit rng: Rng) -> Request {
+  (angle, scale) = (rng.float() * 7.0, 10.0.pow(rng.float() * 3.0))
+  (origin, across) = (any_place(edit rng, 5000.0), vec2(angle.cos(), angle.sin()).scale(scale))
+  Request {
+    model: transform(@model, place => moved(place, origin, across)),
+    start: moved(@start, origin, across),
+    goal: moved(@goal, origin, across),
+    width: @width * scale,
+    margin: @margin * scale,
+  }
+}
+
+fn Request.wanted(self) -> F64 { @width / 2.0 + @margin }
+
+// Expects a route that's as safe as the bare one, which has no margin, and has what room there is.
+fn Request.expect_good(self, route: [Place], bare: [Place]) {
+  expect route[0] == bare[0] and route.last() == bare.last()
+  for i in 1..route.size {
+    leg = Wall { from: route[i - 1], to: route[i] }
+    expect @model.clearance(leg.from, leg.to) >= @width / 2.0 - tolerance
+    for corner in @model.walls.flat_map(wall => [wall.from, wall.to]) {
+      if leg.distance_to(corner) >= @wanted() - tolerance or not @passes(leg, corner) { continue }
+
+      gap = min(@model.gap_beside(corner, route), @model.gap_beside(corner, bare))
+      at_ends = min((route[0] - corner).length(), (route[route.size - 1] - corner).length())
+      expect leg.distance_to(corner) >= min(gap / 2.0, at_ends) - tolerance
+    }
+  }
+
+  @expect_taut(route)
+}
+
+// A leg passes a corner that sticks out beside it, if no wall is any nearer there.
+fn Request.passes(self, leg: Wall, corner: Place) -> Bool {
+  (distance, abreast) = (leg.distance_to(corner), leg.at(leg.fraction_at(corner)))
+  along = (leg.to - leg.from).normalize_or_zero().scale(0.001 * distance)
+  0.0 < leg.fraction_at(corner) < 1.0
+    and @model.clearance(abreast, abreast) >= distance - 1e-9
+    and [corner - along, corner + along].any(by => @model.clearance(by, by) > 0.01 * along.length())
+}
+
+// Each turn is gentle, and is around a corner on its inside that's no farther off than the margin.
+fn Request.expect_taut(self, route: [Place]) {
+  joints = @model.joints()
+  for i in 1..route.size - 1 {
+    (back, on) = (route[i - 1] - route[i], route[i + 1] - route[i])
+    expect min(back.length(), on.length()) > 0.0
+
+    // Rounding its ends to a millionth swings a short leg around.
+    swing = 2.0 * tolerance / min(back.length(), on.length())
+    expect turn_at(route, i) <= 22.5.to_radians() + swing
+    if turn_at(route, i) < swing { continue }
+
+    inward = (back.normalize_or_zero() + on.normalize_or_zero()).normalize_or_zero()
+    expect joints.any(joint => {
+      offset = joint - route[i]
+      offset.length() <= 1.02 * @wanted() + tolerance
+        and offset.dot(inward) >= 0.97 * offset.length()
+    })
+  }
+}
+
+fn Request.refusal(self, level: Level, margin: F64) -> NoPath? {
+  _ = level.find_path(point(@start), point(@goal), @width, margin) catch reason { return reason }
+  none
+}
+
+fn check_path(request: Request) {
+  Request { model, start, goal, width, margin } = request
+  level = level_of(model)
+  expect request.refusal(level, margin) == request.refusal(level, 0.0)
+
+  bare = level.find_path(point(start), point(goal), width) catch _ { return }
+  route = places(level.find_path(point(start), point(goal), width, margin))
+  request.expect_good(route, places(bare))
+
+  // If there's room for the whole margin, it's the way that a character that wide would go.
+  wide = 2.0 * request.wanted()
+  if model.widest(start, goal) < wide { return }
+  for i in 1..route.size {
+    expect model.clearance(route[i - 1], route[i]) >= wide / 2.0 - tolerance
+  }
+
+  shortest = places(level.find_path(point(start), point(goal), wide))
+  expect curved_length(route, wide).is_near(curved_length(shortest, wide), 0.001)
+}
+
+fn check_any_path(seed: u64, style: Style, is_askew: Bool) {
+  var rng = random.new(seed)
+  request = any_request(edit rng, style)
+  check_path(if is_askew { request.askew(edit rng) } else { request })
+}
+
+test "a margin shuts nobody out, and each corner gets as much of it as there's room for" (
+  seed: u64,
+) {
+  check_any_path(seed, each(Style.all), false)
+}
+
+test "the same holds at any angle and size, and far from the origin" (seed: u64) {
+  check_any_path(seed, each(Style.blocks, Style.rubble), true)
+}
+
+test "the same holds among corners that crowd the start or the goal" {
+  (seed, style, is_askew) = each(
+    (22, Style.rubble, false),
+    (97, Style.rubble, true),
+    (834, Style.blocks, false),
+    (13148, Style.scribbles, false),
+    (62138, Style.scribbles, false),
+    (138708, Style.blocks, false),
+    (154394, Style.scribbles, false),
+    (223883, Style.scribbles, false),
+  )
+
+  check_any_path(u64(seed), style, is_askew)
+}
+
+test "a route doesn't bend for a kink that rounding has put in a wall" {
+  check_any_path(1161, :blocks, true)
+}
+
+test "a long arc's legs don't cut into the margin of a corner across the gap" {
+  check_any_path(175611, :blocks, true)
+}
+
+fn check_approach(seed: u64, style: Style) {
+  var rng = random.new(seed)
+  request = any_request(edit rng, style)
+  (level, width, margin) = (level_of(request.model), request.width, request.margin)
+  (start, goal) = (point(any_place(edit rng, 12.0)), point(any_place(edit rng, 13.0)))
+  bare = level.approach(start, goal, width, 2.0) catch :start_blocked {
+    expect level.approach(start, goal, width, 2.0, margin) fails :start_blocked
+    return
+  }
+
+  found = level.approach(start, goal, width, 2.0, margin)
+  expect found.arrives == bare.arrives
+  request.expect_good(places(found.waypoints), places(bare.waypoints))
+  if found.arrives {
+    expect found.waypoints == level.find_path(found.waypoints[0], goal, width, margin)
+  }
+}
+
+test "an approach begins and ends where it would with no margin, and has room between" (seed: u64) {
+  check_approach(seed, each(Style.all))
+}
+
+// The character starts against the wall of a closet, whose door is too narrow for its margin. The
+// pillars are far apart, and the goal is against the far wall.
+fn check_courtyard(seed: u64) {
+  var rng = random.new(seed)
+  (width, margin) = (rng.float(), rng.float())
+  (sill, door) = (2.0 + 20.0 * rng.float(), max(width, 0.001) + 2.0 * margin * rng.float())
+  pillars = List.filled_by(16, i => {
+    center = vec2(F64(10 + i % 4 * 8), F64(5 + i / 4 * 8)) + any_place(edit rng, 1.0)
+    List.filled_by(rng.between(1, 6), _ => center + any_place(edit rng, 3.0) - vec2(1.5, 1.5))
+  })
+
+  closet: List<List<Place>> = [
+    [vec2(4.0, 0.0), vec2(4.0, sill)],
+    [vec2(4.0, sill + door), vec2(4.0, 36.0)],
+  ]
+  level = level_of(Model([box(vec2(0.0, 0.0), 42, 36)], closet + pillars))
+  start = vec2(width / 2.0 + tolerance + 0.000_05, 1.0 + 34.0 * rng.float())
+  approach = level.approach(point(start), point(vec2(43.0, 36.0 * rng.float())), width, 0.0, margin)
+  route = places(approach.waypoints)
+  expect route[route.size - 1].x > 41.0
+
+  courtyard = Model([box(vec2(-9.0, -9.0), 60, 60)], pillars)
+  for i in 1..route.size {
+    expect courtyard.clearance(route[i - 1], route[i]) >= width / 2.0 + margin - tolerance
+  }
+}
+
+test "every pillar in a courtyard gets the whole margin, however tight the way in" (seed: u64) {
+  check_courtyard(seed)
+}
+
+// A chase asks again as it goes. If it were sent another way each time, it might never arrive.
+fn check_following(seed: u64, style: Style) {
+  var rng = random.new(seed)
+  Request { model, start, goal, width, margin } = any_request(edit rng, style)
+  level = level_of(model)
+  var route = places(level.find_path(point(start), point(goal), width, margin) catch _ { return })
+  for _ in 0..400 {
+    var position = route[0], stride = 0.3
+    for next in route[1..] {
+      step = min(stride, (next - position).length())
+      (position, stride) =
+        (position + (next - position).normalize_or_zero().scale(step), stride - step)
+    }
+
+    if stride > 0.0 { return }
+    strayed = position + any_place(edit rng, 0.000_2) - vec2(0.000_1, 0.000_1)
+    route = places(level.approach(point(strayed), point(goal), width, 0.05, margin).waypoints)
+  }
+
+  panic("it never arrives")
+}
+
+test "a character that keeps asking again, and strays a little, arrives" (seed: u64) {
+  check_following(seed, each(Style.all))
+}
+
+// The model can't judge these, since they're welded or are only a few ticks across. But a route
+// that clipped a wall would panic.
+fn check_smudged(seed: u64, scale: F64) {
+  var rng = random.new(seed)
+  neat = made_up(edit rng, rng.choice(Style.all) else panic("no styles"), rng.below(16))
+  smudge = rng.choice([0.0, 0.000_003, 0.000_015, 0.002]) else panic("no sizes")
+  level = Level(
+    smudged(edit rng, neat.floors, smudge, scale).map(floor => floor.map(point)),
+    smudged(edit rng, neat.obstacles, smudge, scale).map(obstacle => obstacle.map(point)),
+  )
+
+  for _ in 0..10 {
+    start = point(lattice_place(edit rng).mix(lattice_place(edit rng), 0.25).scale(scale))
+    (goal, width) = (point(any_place(edit rng, 12.0 * scale)), F64(rng.below(5)) * scale / 4.0)
+    margin = rng.choice([0.000_001, 0.25 * scale, scale, 1e308]) else panic("no margins")
+    bare = (level.approach(start, goal, width, 1e9) catch :start_blocked { continue }).waypoints
+    route = level.approach(start, goal, width, 1e9, margin).waypoints
+    expect route.first() == bare.first() and route.last() == bare.last()
+  }
+}
+
+test "smudged and microscopic levels get an answer, with the same ends" (seed: u64) {
+  check_smudged(seed, each(0.000_001, 0.000_05, 0.001, 1.0, 50_000.0))
+}
