@@ -25,5 +25,8 @@ dist/detours
 compile chases
 dist/chases
 
+compile margins
+dist/margins
+
 compile demo
 dist/demo dist/routes.svg
