@@ -10,10 +10,11 @@ using namespace walkways;
 
 struct Character {
   const char *name, *color;
-  double width;
+  double width, margin = 0;
 };
 
 static const Character characters[] = {{"ogre", "#2f9e44", 2.6}, {"knight", "#1c7ed6", 1.0}, {"rat", "#e8590c", 0.3}};
+static const Character cloaked_knight{"knight with a margin", "#d6336c", 1.0, 1.0};
 
 static Outline rectangle(double left, double top, double right, double bottom) {
   return {{left, top}, {right, top}, {right, bottom}, {left, bottom}};
@@ -72,7 +73,7 @@ static void put_points(std::FILE *svg, const char *element, const std::vector<Po
 
 static void chase(std::FILE *svg, const Level &level, const Character &character, Point start, Point player) {
   std::fprintf(svg, "<circle cx='%g' cy='%g' r='%g' fill='%s'/>\n", start.x, start.y, character.width / 2, character.color);
-  const Approach approach = must(level.approach(start, player, character.width, 1));
+  const Approach approach = must(level.approach(start, player, character.width, 1, character.margin));
   const std::vector<Point> &path = approach.waypoints;
   double length = 0;
   for (std::size_t i = 1; i < path.size(); i++) length += std::hypot(path[i].x - path[i - 1].x, path[i].y - path[i - 1].y);
@@ -94,7 +95,7 @@ static void chase(std::FILE *svg, const Level &level, const Character &character
 }
 
 static void show(std::FILE *svg, int panel, const char *title, const Level &level, Point start, Point player,
-                 const std::vector<Outline> &barricades = {}) {
+                 const std::vector<Outline> &barricades = {}, const Character *guest = nullptr) {
   std::printf("%s\n", title);
   std::fprintf(svg, "<text x='%d' y='%d' font-family='sans-serif' font-size='20' fill='white'>%s</text>\n",
                panel % 2 * 750 + 15, panel / 2 * 525 + 30, title);
@@ -108,6 +109,7 @@ static void show(std::FILE *svg, int panel, const char *title, const Level &leve
     std::fputs("fill='#c92a2a'/>\n", svg);
   }
   for (const Character &character : characters) chase(svg, level, character, start, player);
+  if (guest) chase(svg, level, *guest, start, player);
   std::fprintf(svg, "<circle cx='%g' cy='%g' r='0.5' fill='#862e9c'/>\n</g>\n", player.x, player.y);
 }
 
@@ -131,7 +133,8 @@ int main(int argument_count, char **arguments) {
 
   if (level.lower_barricade(door) != Status::ok) return 1;
   must(level.raise_barricade(across_gate));
-  show(svg, 2, "The gate is barricaded instead, and the ogre gets as near as it can", level, start, player, {across_gate});
+  show(svg, 2, "The gate is shut: the ogre gets near, and the pink knight has a margin", level, start, player,
+       {across_gate}, &cloaked_knight);
 
   show(svg, 3, "A cave of sloppy outlines", cave(), {5, 17}, {43, 18});
   std::fputs("</svg>\n", svg);
