@@ -32,6 +32,9 @@ pub fn with_margin(
 
   // No level has room for more than the largest body.
   wide = Body { radius: min(body.radius + margin, max_ticks) }
+
+  // An end that's by a wall mustn't change which way the character goes, or one that strayed into
+  // its margin would turn back for a narrow door.
   if spot_beside(ground, body, wide, start) is some(from)
       and spot_beside(ground, body, wide, goal) is some(to)
       and find_route(ground, corners, wide, from, to, [], _ => false) is some(route) {
@@ -62,6 +65,8 @@ fn spot_beside(ground: Ground, body: Body, wide: Body, wanted: Point) -> Spot? {
   wide.spot_exactly_at(ground, point)
 }
 
+// Returns a route that goes the same way as one that was found for `guided`, and is taut around the
+// widest berth that each corner has room for. Among very crowded corners, there may be none.
 fn eased(
   ground: Ground,
   corners: Corners,
@@ -79,6 +84,8 @@ fn eased(
   pegs = pegs_along(ground, corners, body, wide, guide)
   bends = try pull_taut(body, wide, start, goal, pegs, guided)
   route = trace_route(ground, body, start, bends, goal)
+
+  // The band only minds the corners. The 2 ticks are for rounding in an exact fit.
   for i in 1..route.size {
     if not ground.is_clear(Segment { from: route[i - 1], to: route[i] }, body.clearance() - 2) {
       return none
