@@ -39,5 +39,7 @@
 - A character that stopped at a gap that's too narrow by less than 0.00002 may go on through when it asks again.
 - If any route keeps the character's center half its width plus the margin from every wall, it gets the shortest of those.
 - A margin never changes whether there's a route, an approach's step, or where an approach stops. A tie between spots goes to the shortest walk with no margin.
-- If no route has the whole margin, a corner still gets all of it, unless the start or the goal is nearer to that corner, or the route goes through a narrow gap beside it. Then it gets as much as that end has, or half of the gap.
+- If no route has the whole margin, a corner still gets all of it, unless the start or the goal is nearer to that corner, or the route goes through a narrow gap beside it. Then it gets as much as that end has, or half of the gap. The route doesn't bend to keep its margin from a flat wall, from a kink of under 0.0001 radians, or from a corner that's behind a wall.
+- Such a route goes the way that has the whole margin from just clear of the walls by its ends, if there's one. Otherwise it goes the way that it would with no margin, through any narrow gaps on that.
+- A margin is rounded to a millionth, and one that's over 1,000,000 counts as that.
 - A margin that's negative or not finite gets `bad_margin`, after a bad position, width or limit, and before any other refusal.

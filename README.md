@@ -3,8 +3,8 @@
 A navigation library for a C++ game engine. Give it floor and obstacle outlines, and it triangulates
 the walkable ground. Ask for a path by start, goal and character width, and you get the shortest way
 that the character fits through, as waypoints that curve tightly around each corner. Or ask for an
-approach, which steps clear of a wall and gets as near as it can. Barricades can go up and come down
-during play.
+approach, which steps clear of a wall and gets as near as it can. Either can leave a margin between
+the character and the walls. Barricades can go up and come down during play.
 
 ```cpp
 #include <cstdio>
@@ -61,6 +61,29 @@ player is at (18, 2), it walks to (8.5, 2) and stops short.
   Asked again from that spot, it gives the spot twice.
 - **A spot that the library picks** may be off by 0.001, and `find_path` accepts it.
 
+## A margin
+
+A route touches the corners that it goes around, which can look wrong. Both requests take a margin,
+which is spare room between the character and the walls. It's 0 if you leave it out.
+
+```cpp
+auto path = level.find_path({2, 2}, {18, 2}, 1.0, 0.25);       // It passes the wall at y = 8.75.
+auto found = level.approach({2, 2}, {18, 2}, 1.0, 2.0, 0.25);  // These are the same waypoints.
+```
+
+- **The route is the shortest that has the whole margin,** so its center stays half the width plus
+  the margin from every wall. That may be a long way around, past a door that the character fits
+  through but its margin doesn't.
+- **A margin is only for looks, so it never shuts a character out.** Whether there's a route, an
+  approach's step and the spot where it stops are all the same as with no margin.
+- **If no route has the whole margin, it gives way just where it has to.** The route is still taut,
+  and each corner gets the whole margin unless there's no room. It takes the middle of a narrow
+  door, and a corner that's near the start or the goal gets as much room as that has. It doesn't
+  bend to get away from a flat wall.
+- **That route goes the way that it would** if its ends were just clear of the walls beside them.
+  If the whole margin doesn't fit from there either, it goes the way that it would with none.
+- **A margin that's negative or not finite** gets `bad_margin`, after a bad position, width or limit.
+
 ## Building
 
 ```sh
@@ -71,16 +94,17 @@ out/demo out/routes.svg
 ```
 
 The demo sends a rat, a knight and an ogre through a castle and a cave, and draws their routes in
-out/routes.svg. Once the gate is barricaded, the ogre gets as near as it can. Build your own program
-in the same way, with GCC or Clang.
+out/routes.svg. Once the gate is barricaded, the ogre gets as near as it can, and the knight is
+drawn again with a margin. Build your own program in the same way, with GCC or Clang.
 [hosts/cpp/walkways.hpp](hosts/cpp/walkways.hpp) has every call and status.
 
 ## What to know
 
 - **A character is a disc,** and the waypoints are for its center. It has to fit at the start and at
   the goal, or `find_path` gives `start_blocked` or `goal_blocked`.
-- **Paths touch the corners that they go around.** If your characters stray from their paths, or you
-  keep positions in 32-bit floats, use `approach` with a small step limit.
+- **Paths touch the corners that they go around,** unless they have a margin. If your characters
+  stray from their paths, or you keep positions in 32-bit floats, use `approach` with a small step
+  limit.
 - **A path is the shortest in a level of any size,** and the same request on the same ground always
   gets the same one.
 - **Outlines can be sloppy.** They may run either way, touch, overlap or cross themselves. An
@@ -172,6 +196,21 @@ short one takes about 10 ms among 160,000 trees. These are slow too:
 - **A long step.** It takes 20 ms to get out from under a barricade that covers 1,300 trees. With a
   huge limit, it took 9 s to find that a giant fits nowhere among 160,000. So give a real limit.
 
+Margins, from hosts/cpp/margins.cpp. These are medians for 30 random requests, with widths from 0.2
+to 1.5, as a multiple of the same request's time with no margin:
+
+| Level | Margin 0.25 | Margin 1 |
+|-|-:|-:|
+| 625 rooms | 1.2 | 1.1 |
+| 256 pillars in one hall | 2.5 | 4.6 |
+| 2,500 trees | 2.2 | 4 |
+| The round tower | 1.3 | 2.1 |
+
+The route with no margin is found first, and then one for a character that's wider by the margin. So
+a margin is slow wherever that character would be, and the worst of those requests took 50 times as
+long. **A margin that's as large as the level** is slow too, since every corner in sight has a say.
+It took 0.8 s among 2,500 trees, and 37 s among 160,000.
+
 ## What's proved, and what isn't
 
 The proofs are about the Stet library's calls that return, and not about the C++ class. They measure
@@ -179,7 +218,7 @@ on a grid of millionths, and it's proved that your coordinates and width are onl
 
 **Checked on every call, by checks that are proved.** The search isn't proved. Its route is checked
 in exact arithmetic, and if a check ever failed, you'd get `aborted` and no path. So for the
-waypoints that `find_path` or `approach` returns, and the width that you asked for:
+waypoints that `find_path` or `approach` returns, and the width that you asked for, with any margin:
 
 - No point of the path is nearer than half the width, less 0.000015, to a side of an obstacle or of
   a barricade that's up, and both ends are outside all of those. So the path never enters one. This
@@ -204,7 +243,7 @@ An approach's step is checked in the same way:
   is proved about what that is.
 - A level or a barricade is refused for its coordinates, and a request gets `bad_position`, only if
   a coordinate is out of range or isn't a number. Only a width that's negative or not finite gets
-  `bad_width`, and only such a limit gets `bad_limit`.
+  `bad_width`, and only such a limit or margin gets `bad_limit` or `bad_margin`.
 - The ground is always what a fresh build from the floors, the obstacles and the standing
   barricades would give, so a lowered barricade leaves no trace. Raising one adds just that one,
   under an id that the level never used before, and lowering removes just the one with that id. A
@@ -227,6 +266,16 @@ Nothing proves that an approach gets near, or that a step is ever found. On rand
 - No place that `find_path` can reach is nearer the goal by over 0.001, or as near by a shorter walk.
 - It arrives just when `find_path` does, by the same waypoints. Otherwise, asking again stays put.
 - A step keeps its distance from the walls, and the model has none that's shorter.
+
+Nothing proves that a route has any of its margin. On random levels (tests/berths.tests):
+
+- A margin changes no refusal, and neither end of a route.
+- If the model has room for the whole margin, the route has it, and is as short as that of a
+  character that's wider by so much.
+- Otherwise each corner gets the room that's described above, and the route only turns around one.
+  If the library couldn't lay such a route, you'd get the one with no margin. That didn't happen in
+  half a million random requests.
+- A character that keeps asking again as it goes, and strays a little, arrives.
 
 That a route through sketches is as short as one through the whole level is tested on random levels
 too (src/sketch.tests). That a request gets the same route again, and promptly, is tested on the
@@ -252,6 +301,8 @@ The class's own `std::vector`s run out of memory as any of yours would, with `st
 | toward | Take the first of those that's in reach, for an approach that stops short |
 | cuts, pieces, reach | Flood the triangles, to rule out the spots that aren't in reach |
 | steps | Find the shortest step that no wall is in the way of |
+| margins | Search again for a wider body, or else ease the route out as far as there's room |
+| pegs, band | Find how wide a berth each corner beside a route can have, and pull it taut around those |
 | waypoints | Replace each arc with short legs around its outside |
 | clipping, outlines | Check the finished route against the walls, and against the outlines |
 | grid, box_tree | Exact geometry, and finding what's nearby |
