@@ -216,31 +216,31 @@ It took 0.8 s among 2,500 trees, and 37 s among 160,000.
 The proofs are about the Stet library's calls that return, and not about the C++ class. They measure
 on a grid of millionths, and it's proved that your coordinates and width are only rounded to that.
 
-**Checked on every call, by checks that are proved.** The search isn't proved. Its route is checked
-in exact arithmetic, and if a check ever failed, you'd get `aborted` and no path. So for the
-waypoints that `find_path` or `approach` returns, and the width that you asked for, with any margin:
+**Checked on every call, by checks that are proved.** The search isn't proved. Its answer is checked
+in exact arithmetic, and if a check ever failed, you'd get `aborted` and no path. The checks cover
+the character's width, and not its margin. For every path from `find_path` or `approach`:
 
-- No point of the path is nearer than half the width, less 0.000015, to a side of an obstacle or of
-  a barricade that's up, and both ends are outside all of those. So the path never enters one. This
-  is checked against the outlines themselves.
-- Both ends are on a floor, as welded, to within a millionth in x and in y.
-- The path keeps that same distance from every wall that was found. Finding the walls where the
-  floors end is only tested, and so is the welding. So it's only tested that a path stays on the
-  floor between its ends.
+- The character's center stays half its width, less 0.000015, from the sides of every obstacle and
+  every barricade that's up, and both ends are outside all of those. So it never enters one.
+- It stays as far from the floor's edges, and both ends are on the floor, to within a millionth in x
+  and in y.
 
-An approach's step is checked in the same way:
+And for an approach's step:
 
-- It starts on a floor, and never touches an obstacle, or a barricade other than those that it starts
-  in or on. Nor does it touch an edge of the floors that was found. Finding those is only tested.
-- It's no longer than the limit, plus a millionth.
+- The center starts on the floor. It never touches the floor's edge, an obstacle or a barricade,
+  except a barricade that it starts in or on. That it keeps any more distance is only tested.
+- The step is no longer than the limit, plus a millionth.
+
+Obstacles and barricades are checked against your own outlines. The floor is the one that the
+library works out, by welding your floors and finding their edges, and that work is only tested. So
+it's only tested that a character stays on the floors as you gave them.
 
 **Proved.**
 
 - A path has at least two waypoints. The first is exactly your start, and the last your goal.
-- An approach has at least two too. The first is exactly your start, or else the end of such a step.
-  It says that it arrives only if the last is exactly your goal.
-- A level holds just the obstacles that you gave it, and what welding makes of your floors. Nothing
-  is proved about what that is.
+- An approach has at least two waypoints. The first is exactly your start, or else the end of its
+  step. It says that it arrives only if the last is exactly your goal.
+- A level holds just the obstacles that you gave it, and your floors after welding.
 - A level or a barricade is refused for its coordinates, and a request gets `bad_position`, only if
   a coordinate is out of range or isn't a number. Only a width that's negative or not finite gets
   `bad_width`, and only such a limit or margin gets `bad_limit` or `bad_margin`.
@@ -275,7 +275,9 @@ Nothing proves that a route has any of its margin. On random levels (tests/berth
 - Otherwise each corner gets the room that's described above, and the route only turns around one.
   If the library couldn't lay such a route, you'd get the one with no margin. That didn't happen in
   half a million random requests.
-- A character that keeps asking again as it goes, and strays a little, arrives.
+- A character that keeps asking again as it goes, and strays a little, arrives in those tests. **It
+  doesn't always:** beside a gap that's too narrow for its margin, it can be sent back and forth
+  forever. See [REVIEWS.md](REVIEWS.md).
 
 That a route through sketches is as short as one through the whole level is tested on random levels
 too (src/sketch.tests). That a request gets the same route again, and promptly, is tested on the
