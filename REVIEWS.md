@@ -74,3 +74,67 @@ These follow the written rules, but a player could notice them.
   it came from.
 - **Nothing limits the time that a mistaken margin takes.** Across the 2,500 trees, an approach that
   takes 4 ms took 2.6 s with a margin of 1,000.
+
+## 2027-01-07, a second look, at eef7c57
+
+I called the release build from C++, and looked where the review above didn't. The code is the same,
+so its two bugs are still open, and the numbers here go on from them.
+
+What I tried:
+- About 1,000,000 approaches and 50,000 steps against a separate search on a lattice of 0.1. The
+  floors had holes, overlapped or crossed themselves, and some goals were on walls or far outside.
+  None missed a way, a nearer spot or a shorter step, or took a longer route than it should. In 6 of
+  4,500 levels, a route went over a pinhole or a sliver of the size that welding fills.
+- About 3,500,000 approaches with a margin, measuring the room at each corner that stands clear of
+  other walls. That found bug 4. None aborted, crossed itself or turned sharply at a waypoint.
+- 12,000 barricades raised or lowered in any order, some empty, repeated or larger than the level.
+  After each, four threads got exactly the answers of a fresh level.
+- A caller that traps floating-point errors, rounds upward or flushes to zero. Each got its route.
+- Times in other kinds of level: towns, spirals, ragged shores, hexagons, planks and fans of
+  triangles. That found bug 3.
+
+### Bug 3: one path across a large town takes minutes and gigabytes
+
+**Input.** A town has n by n square blocks, with streets that are 3 wide. The floor is (0, 0) to
+(10n + 3, 10n + 3). For each i and j from 0 to n - 1, there's an obstacle (10i + 3, 10j + 3) to
+(10i + 10, 10j + 10). Call `find_path` from (1.5, 1.5) to (10n + 1.5, 10n + 1.5), with width 1 and no
+margin.
+
+**Right answer.** The route, in a few seconds at most. README.md gives 0.12 s as the slowest of 50
+paths among 100,000 corners of rooms, and 3.5 s for a detour among 160,000 trees. It does say that
+those aren't the worst, but its slow cases wouldn't warn anyone off this one. There's no barrier or
+detour, and the character is a third as wide as the streets.
+
+**What it did.** It gave a route each time, but the call took this long:
+
+| n | Corners | Time | The process's peak memory |
+|-:|-:|-:|-:|
+| 30 | 3,600 | 0.17 s | 16 MB |
+| 50 | 10,000 | 0.74 s | 52 MB |
+| 100 | 40,000 | 11 to 15 s | 435 MB |
+| 150 | 90,000 | 70 s | 1.5 GB |
+| 200 | 160,000 | 250 s | 4 GB |
+
+The last two ran beside other calls, on four cores. With n = 100, a character of width 0 takes 19 s,
+so it isn't a matter of being wide for the gaps. It's as slow if the streets are given as floors,
+and takes 6 s if the blocks' sides are moved at random by up to 0.3. Between 31 random pairs of
+crossroads, with n = 100, the median was 0.3 s and the slowest was 10 s.
+
+### Bug 4 (minor): a small character that starts or ends against a wall loses room at that wall's corner
+
+**Input.** The floor is (0, 0) to (20, 20), with the obstacle (12.5, 6) to (13.5, 9). Call `find_path`
+from (4, 13) to (12.45, 7), or the other way, with width 0.1 and margin 2. An approach to (12.5, 7)
+ends at the same spot.
+
+**Right answer.** It curves to stay 2.0 from the corner at (12.5, 9). README.md and NOTES.md say that
+a corner near the goal gets as much room as the goal has, which is 2.001. With the goal at (12.42, 7),
+it does stay 2.002 away.
+
+**What it did.** It went straight, and passed 1.66 from the corner. The worst cases that I found all
+had a margin that was at least ten times the width.
+
+### For the owner to decide
+
+- **A floor that's given as a large fan of triangles is slow to build.** A round floor of radius 50,
+  cut into triangles that all share one corner on its edge, takes 0.3 s with 1,000 corners and 28 s
+  with 10,000. README.md warns only of outlines that cross in one spot, and of "a second or more".
