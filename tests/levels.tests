@@ -107,3 +107,15 @@ pub fn smudged(
     List.filled_by(rng.between(1, 2), _ => corner.scale(scale) + any_place(edit rng, size))
   }))
 }
+
+// Returns where a character is after it has walked this far along a route, or to its end.
+pub fn walked(route: [Place], stride: F64) -> Place {
+  var left = stride
+  for i in 1..route.size {
+    length = (route[i] - route[i - 1]).length()
+    if left < length { return route[i - 1].mix(route[i], left / length) }
+    left -= length
+  }
+
+  route[route.size - 1]
+}

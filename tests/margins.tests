@@ -2,7 +2,7 @@
 
 import vectors { vec2 }
 import ../walkways { Approach, Level, Point }
-import ./levels { tolerance }
+import ./levels { point, tolerance, walked }
 import ./model { Wall }
 
 fn at(x: F64, y: F64) -> Point { Point { x, y } }
@@ -12,6 +12,8 @@ fn rectangle(left: F64, bottom: F64, right: F64, top: F64) -> List<Point> {
 }
 
 fn lawn(obstacles: [List<Point>]) -> Level { Level([rectangle(0.0, 0.0, 20.0, 10.0)], obstacles) }
+
+fn square(obstacles: [List<Point>]) -> Level { Level([rectangle(0.0, 0.0, 20.0, 20.0)], obstacles) }
 
 fn yard() -> Level { lawn([rectangle(9.0, 0.0, 11.0, 8.0)]) }
 
@@ -24,13 +26,13 @@ fn length_of(route: [Point]) -> F64 {
   length
 }
 
-fn highest(route: [Point]) -> F64 { route.map(point => point.y).max() else panic("it's empty") }
+fn highest(route: [Point]) -> F64 { route.map(stop => stop.y).max() else panic("it's empty") }
 
-fn lowest(route: [Point]) -> F64 { route.map(point => point.y).min() else panic("it's empty") }
+fn lowest(route: [Point]) -> F64 { route.map(stop => stop.y).min() else panic("it's empty") }
 
 // Returns how near a route comes to a point.
 fn berth(route: [Point], x: F64, y: F64) -> F64 {
-  places = route.map(point => vec2(point.x, point.y))
+  places = route.map(stop => vec2(stop.x, stop.y))
   legs = List.filled_by(route.size - 1, i => Wall { from: places[i], to: places[i + 1] })
   legs.map(leg => leg.distance_to(vec2(x, y))).min() else panic("it has no legs")
 }
@@ -199,4 +201,50 @@ test "an approach that steps or stops short gives the corners its margin" {
   route = approach.waypoints
   expect route.first() == at(8.5, 2.0) and route.last() == at(11.5, 2.0) and not approach.arrives
   expect berth(route, each(9.0, 11.0), 8.0).is_near(0.75, tolerance)
+}
+
+type Kind = exact | approach
+
+fn Kind.route(
+  self,
+  level: Level,
+  start: Point,
+  goal: Point,
+  width: F64,
+  margin: F64,
+) -> List<Point> {
+  match self {
+    :exact => level.find_path(start, goal, width, margin)
+    :approach => level.approach(start, goal, width, 2.0, margin).waypoints
+  }
+}
+
+// Returns where a character with a width and a margin of 1 is at first, and after each call.
+fn Kind.chase(
+  self,
+  level: Level,
+  start: Point,
+  goal: Point,
+  stride: F64,
+  calls: Int,
+) -> List<Point> {
+  var trail: List<Point> = [start]
+  for i in 0..calls {
+    route = @route(level, trail[i], goal, 1.0, 1.0)
+    trail.push(point(walked(route.map(stop => vec2(stop.x, stop.y)), stride)))
+  }
+
+  trail
+}
+
+test "a chase goes on under an obstacle, though there's more room over it" {
+  (level, goal) = (lawn([rectangle(9.0, 1.2, 11.0, 6.0)]), at(18.0, 2.0))
+  trail = each(Kind.all).chase(level, at(8.5, 0.8), goal, 0.5, 22)
+  expect trail.last() == goal and highest(trail) <= 2.0
+}
+
+test "a chase in short strides goes on through a door that it just fits" {
+  jambs = [rectangle(10.0, 0.0, 10.5, 8.0), rectangle(10.0, 9.0, 10.5, 15.0)]
+  (level, goal) = (square(jambs + [[at(17.0, 11.0), at(10.5, 9.5)]]), at(4.7, 0.5))
+  expect each(Kind.all).chase(level, at(11.0, 8.6), goal, 0.1, 115).last() == goal
 }
