@@ -5,7 +5,7 @@ import vectors { vec2 }
 import ../walkways { Level, NoPath, Point }
 import ./levels {
   Style, any_place, box, curved_length, lattice_place, level_of, made_up, moved, point, roomy_place,
-  smudged, tolerance, transform, turn_at,
+  smudged, tolerance, transform, turn_at, walked,
 }
 import ./model { Model, Place, Wall }
 
@@ -210,14 +210,8 @@ fn check_following(seed: u64, style: Style) {
   level = level_of(model)
   var route = places(level.find_path(point(start), point(goal), width, margin) catch _ { return })
   for _ in 0..400 {
-    var position = route[0], stride = 0.3
-    for next in route[1..] {
-      step = min(stride, (next - position).length())
-      (position, stride) =
-        (position + (next - position).normalize_or_zero().scale(step), stride - step)
-    }
-
-    if stride > 0.0 { return }
+    position = walked(route, 0.3)
+    if position == route.last() { return }
     strayed = position + any_place(edit rng, 0.000_2) - vec2(0.000_1, 0.000_1)
     route = places(level.approach(point(strayed), point(goal), width, 0.05, margin).waypoints)
   }
@@ -227,6 +221,35 @@ fn check_following(seed: u64, style: Style) {
 
 test "a character that keeps asking again, and strays a little, arrives" (seed: u64) {
   check_following(seed, each(Style.all))
+}
+
+// If no stride takes a character farther from its goal, by the shortest way, then it can't be sent
+// back and forth. Each stride ends somewhere new, often beside a wall or in a gap.
+fn check_progress(seed: u64, style: Style) {
+  var rng = random.new(seed)
+  request = any_request(edit rng, style)
+  Request { model, goal, width, margin, .. } = request
+  level = level_of(model)
+  var position = request.start, left = request.length_left(level, position) else return
+  for _ in 0..20 {
+    route = places(level.find_path(point(position), point(goal), width, margin))
+    stride = 0.01 + 2.0 * rng.float() * rng.float()
+    position = walked(route, stride)
+    if position == goal { return }
+
+    // The legs around an arc drift outward, by a fifth of their length at most.
+    before = replace(edit left, request.length_left(level, position) else panic("it's stranded"))
+    expect left < before + min(0.2 * stride, 0.02 * request.wanted())
+  }
+}
+
+fn Request.length_left(self, level: Level, from: Place) -> F64? {
+  bare = level.find_path(point(from), point(@goal), @width) catch _ { return none }
+  curved_length(places(bare), @width)
+}
+
+test "no stride along a route takes a character farther from its goal" (seed: u64) {
+  check_progress(seed, each(Style.all))
 }
 
 // The model can't judge these, since they're welded or are only a few ticks across. But a route
