@@ -104,11 +104,9 @@ fn door_and_gate() -> Level {
   lawn([rectangle(9.0, 0.0, 11.0, 1.4), rectangle(9.0, 2.6, 11.0, 7.0)])
 }
 
-test "a character passes a door by, if the gate has room for its margin and the door doesn't" {
+test "a character takes the door, though only the gate has room for its margin" {
   (start, goal) = (at(2.0, 2.0), at(18.0, 2.0))
-  expect door_and_gate().find_path(start, goal, 1.0, 0.1) == [start, goal]
-  expect highest(door_and_gate().find_path(start, goal, 1.0, 0.25)).is_near(7.75, tolerance)
-  expect door_and_gate().find_path(start, goal, 1.0, 1.25) == [start, goal]
+  expect door_and_gate().find_path(start, goal, 1.0, each(0.1, 0.25, 1.25)) == [start, goal]
 }
 
 test "a bad margin is refused, after a bad position and a bad width" {
@@ -162,7 +160,8 @@ test "a character that starts or ends by a wall still gives the corners its marg
 
 test "a character by a wall takes the same way as one that's clear of it" {
   (start, goal) = (each(at(2.0, 0.749_9), at(0.5, 0.5)), at(19.5, 2.0))
-  expect highest(door_and_gate().find_path(start, goal, 1.0, 0.25)).is_near(7.75, tolerance)
+  route = door_and_gate().find_path(start, goal, 1.0, 0.25)
+  expect berth(route, 9.0, each(1.4, 2.6)).is_near(0.6, tolerance)
 }
 
 test "a corner that's near the start or the goal gets as much room as that has" {
@@ -247,4 +246,27 @@ test "a chase in short strides goes on through a door that it just fits" {
   jambs = [rectangle(10.0, 0.0, 10.5, 8.0), rectangle(10.0, 9.0, 10.5, 15.0)]
   (level, goal) = (square(jambs + [[at(17.0, 11.0), at(10.5, 9.5)]]), at(4.7, 0.5))
   expect each(Kind.all).chase(level, at(11.0, 8.6), goal, 0.1, 115).last() == goal
+}
+
+test "a margin doesn't send a character the length of a hall, past a door" {
+  jambs = [rectangle(9.0, 0.0, 11.0, 4.4), rectangle(9.0, 5.6, 11.0, 95.0)]
+  level = Level([rectangle(0.0, 0.0, 20.0, 100.0)], jambs)
+  (start, goal) = (at(5.0, 5.0), at(15.0, 5.0))
+  expect each(Kind.all).route(level, start, goal, 1.0, each(0.1, 0.11, 0.25)) == [start, goal]
+}
+
+test "a margin doesn't send a character around a block, to a goal in plain sight" {
+  level = square([rectangle(13.0, 9.0, 14.5, 13.0), rectangle(15.0, 3.5, 16.0, 7.5)])
+  route = each(Kind.all).route(level, at(15.5, 8.3), at(13.7, 7.8), 1.0, 1.0)
+  expect length_of(route).is_near(1.9, 0.05)
+}
+
+test "a character takes the middle of the door, and the gate once the door is barricaded" {
+  var level = lawn([rectangle(9.0, 0.0, 10.0, 1.0), rectangle(9.0, 2.2, 10.0, 8.0)])
+  (kind, start, goal) = (each(Kind.all), at(0.85, 0.76), at(18.0, 2.0))
+  route = kind.route(level, start, goal, 1.0, 0.25)
+  expect berth(route, 9.5, 1.6) < 0.001 and length_of(route).is_near(17.2, 0.05)
+
+  _ = level.raise_barricade(rectangle(9.0, 0.0, 10.0, 3.0))
+  expect highest(kind.route(level, start, goal, 1.0, 0.25)).is_near(8.75, tolerance)
 }
