@@ -38,12 +38,16 @@ fn Request.askew(self, edit rng: Rng) -> Request {
 
 fn Request.wanted(self) -> F64 { @width / 2.0 + @margin }
 
-// Expects a route that's as safe as the bare one, which has no margin, and has what room there is.
+// Expects a route that goes the same way as the bare one, which has no margin, and that has what
+// room there is. If that's the whole margin, then it's the shortest that does, since it's taut.
 fn Request.expect_good(self, route: [Place], bare: [Place]) {
   expect route[0] == bare[0] and route.last() == bare.last()
+  expect @model.is_same_way(route, bare)
+
+  room = if @model.widest_along(bare) >= 2.0 * @wanted() { @wanted() } else { @width / 2.0 }
   for i in 1..route.size {
     leg = Wall { from: route[i - 1], to: route[i] }
-    expect @model.clearance(leg.from, leg.to) >= @width / 2.0 - tolerance
+    expect @model.clearance(leg.from, leg.to) >= room - tolerance
     for corner in @model.walls.flat_map(wall => [wall.from, wall.to]) {
       if leg.distance_to(corner) >= @wanted() - tolerance or not @passes(leg, corner) { continue }
 
@@ -100,14 +104,16 @@ fn check_path(request: Request) {
   route = places(level.find_path(point(start), point(goal), width, margin))
   request.expect_good(route, places(bare))
 
-  // If there's room for the whole margin, it's the way that a character that wide would go.
+  // If a character that's wider by the margin would go the same way, it has the same route.
   wide = 2.0 * request.wanted()
   if model.widest(start, goal) < wide { return }
+  shortest = places(level.find_path(point(start), point(goal), wide))
+  if not model.is_same_way(shortest, places(bare)) { return }
+
   for i in 1..route.size {
     expect model.clearance(route[i - 1], route[i]) >= wide / 2.0 - tolerance
   }
 
-  shortest = places(level.find_path(point(start), point(goal), wide))
   expect curved_length(route, wide).is_near(curved_length(shortest, wide), 0.001)
 }
 
@@ -117,7 +123,7 @@ fn check_any_path(seed: u64, style: Style, is_askew: Bool) {
   check_path(if is_askew { request.askew(edit rng) } else { request })
 }
 
-test "a margin shuts nobody out, and each corner gets as much of it as there's room for" (
+test "a margin never changes the way, and each corner gets as much of it as there's room for" (
   seed: u64,
 ) {
   check_any_path(seed, each(Style.all), false)

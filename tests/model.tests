@@ -220,9 +220,10 @@ pub fn is_under(outline: List<Place>, place: Place) -> Bool {
   covers([outline], place) or sides_of(outline).any(side => side.distance_to(place) < 1e-9)
 }
 
-// Returns the width of the narrowest gap that a route goes through, between a corner and a wall.
-pub fn Model.gap_beside(self, corner: Place, route: [Place]) -> F64 {
-  var narrowest = F64.infinity()
+// Returns the width of the narrowest gap that a route goes through, between a corner and a wall,
+// or else `at_most`.
+pub fn Model.gap_beside(self, corner: Place, route: [Place], at_most: F64 = F64.infinity()) -> F64 {
+  var narrowest = at_most
   for across in @walls.flat_map(wall => [wall.from, wall.to, wall.at(wall.fraction_at(corner))]) {
     for i in 1..route.size {
       if (across - corner).length() >= narrowest { break }
@@ -246,4 +247,40 @@ pub fn Model.joints(self) -> List<Place> {
   }
 
   joints
+}
+
+// Says whether two routes between the same ends pass every wall on the same side. Imagine a line
+// drawn straight up from each wall's start. Two such routes cross the same lines in the same order,
+// apart from any that they cross and then come straight back over.
+pub fn Model.is_same_way(self, first: [Place], second: [Place]) -> Bool {
+  feet = @walls.map(wall => wall.from).sorted_by(foot => foot.x)
+  lines_crossed(feet, first) == lines_crossed(feet, second)
+}
+
+fn lines_crossed(feet: [Place], route: [Place]) -> List<Int> {
+  var crossed = List<Int>()
+  for i in 1..route.size {
+    leg = Wall { from: route[i - 1], to: route[i] }
+    is_rightward = leg.from.x < leg.to.x
+    for step in 0..feet.size {
+      line = if is_rightward { step } else { feet.size - 1 - step }
+      foot = feet[line]
+      if (leg.from.x < foot.x) == (leg.to.x < foot.x) { continue }
+      if (leg.height_of(foot) < 0.0) != is_rightward { continue }
+      if crossed.last() == line { crossed.pop() } else { crossed.push(line) }
+    }
+  }
+
+  crossed
+}
+
+// Returns the width of the widest character that can go the same way as a taut route.
+pub fn Model.widest_along(self, route: [Place]) -> F64 {
+  var widest = F64.infinity()
+  for end in [route[0], route[route.size - 1]] { widest = min(widest, 2.0 * @clearance(end, end)) }
+  for wall in @walls {
+    for corner in [wall.from, wall.to] { widest = @gap_beside(corner, route, widest) }
+  }
+
+  widest
 }
