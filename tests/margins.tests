@@ -270,3 +270,11 @@ test "a character takes the middle of the door, and the gate once the door is ba
   _ = level.raise_barricade(rectangle(9.0, 0.0, 10.0, 3.0))
   expect highest(kind.route(level, start, goal, 1.0, 0.25)).is_near(8.75, tolerance)
 }
+
+test "a small character that starts or ends against a wall has room at that wall's corner" {
+  level = square([rectangle(12.5, 6.0, 13.5, 9.0)])
+  (far, near) = (at(4.0, 13.0), at(12.45, 7.0))
+  (start, goal) = each((far, near), (near, far))
+  route = each(Kind.all).route(level, start, goal, 0.1, 2.0)
+  expect berth(route, 12.5, 9.0).is_near(2.0, 0.002) and length_of(route).is_near(10.44, 0.05)
+}
