@@ -49,7 +49,8 @@ fn Request.expect_good(self, route: [Place], bare: [Place]) {
     leg = Wall { from: route[i - 1], to: route[i] }
     expect @model.clearance(leg.from, leg.to) >= room - tolerance
     for corner in @model.walls.flat_map(wall => [wall.from, wall.to]) {
-      if leg.distance_to(corner) >= @wanted() - tolerance or not @passes(leg, corner) { continue }
+      if leg.distance_to(corner) >= @wanted() - tolerance { continue }
+      if not @model.sees_corner(leg.at(leg.fraction_at(corner)), corner) { continue }
 
       gap = min(@model.gap_beside(corner, route), @model.gap_beside(corner, bare))
       at_ends = min((route[0] - corner).length(), (route[route.size - 1] - corner).length())
@@ -58,15 +59,6 @@ fn Request.expect_good(self, route: [Place], bare: [Place]) {
   }
 
   @expect_taut(route)
-}
-
-// A leg passes a corner that sticks out beside it, if no wall is any nearer there.
-fn Request.passes(self, leg: Wall, corner: Place) -> Bool {
-  (distance, abreast) = (leg.distance_to(corner), leg.at(leg.fraction_at(corner)))
-  along = (leg.to - leg.from).normalize_or_zero().scale(0.001 * distance)
-  0.0 < leg.fraction_at(corner) < 1.0
-    and @model.clearance(abreast, abreast) >= distance - 1e-9
-    and [corner - along, corner + along].any(by => @model.clearance(by, by) > 0.01 * along.length())
 }
 
 // Each turn is gentle, and is around a corner on its inside that's no farther off than the margin.
@@ -131,6 +123,25 @@ test "a margin never changes the way, and each corner gets as much of it as ther
 
 test "the same holds at any angle and size, and far from the origin" (seed: u64) {
   check_any_path(seed, each(Style.blocks, Style.rubble), true)
+}
+
+// The character is small for its margin, so it sees along the wall at a very slight angle.
+fn check_against_walls(seed: u64, style: Style) {
+  var rng = random.new(seed)
+  model = made_up(edit rng, style, 1 + rng.below(12))
+  (width, margin) = (0.001 + 0.3 * rng.float() * rng.float(), 3.0 * rng.float())
+  [start, goal] = List.filled_by(2, _ => {
+    wall = rng.choice(model.walls) else panic("there are no walls")
+    aside = vec2(wall.from.y - wall.to.y, wall.to.x - wall.from.x).normalize_or_zero()
+    sides = [1.0, -1.0].map(side => wall.at(rng.float()) + aside.scale(side * width / 2.0))
+    sides.first_where(place => model.fits(place, width)) else roomy_place(model, edit rng)
+  }) else panic("there are two")
+
+  check_path(Request { model, start, goal, width, margin })
+}
+
+test "the same holds for a small character that starts and ends against a wall" (seed: u64) {
+  check_against_walls(seed, each(Style.all))
 }
 
 test "the same holds among corners that crowd the start or the goal" {

@@ -1,6 +1,7 @@
 // A slow, plain model of a level, written from the spec. It works on the outlines as they were
 // given, with no grid, triangles or search, and calls nothing of the library's.
 
+import math { pi, tau }
 import vectors { Vec2, vec2 }
 
 pub type Place = Vec2<F64>
@@ -283,4 +284,25 @@ pub fn Model.widest_along(self, route: [Place]) -> F64 {
   }
 
   widest
+}
+
+// Says whether a place has a clear view of a corner that sticks out, by more than a kink.
+pub fn Model.sees_corner(self, place: Place, corner: Place) -> Bool {
+  sight = Wall { from: corner, to: place }
+  var angles = List<F64>()
+  for wall in @walls {
+    if wall.distance_to(corner) > 0.000_01 {
+      (p, q) = closest_places(sight, wall)
+      if (p - q).length() < 0.000_01 { return false }
+      continue
+    }
+
+    for along in [wall.from - corner, wall.to - corner] {
+      angle = (place - corner).cross(along).atan2((place - corner).dot(along))
+      if along.length() > 0.000_01 { angles.push(angle.floor_mod(tau)) }
+    }
+  }
+
+  // A post has no walls that lead away from it.
+  (angles.max() else 0.0) - (angles.min() else 0.0) < pi - 0.000_2
 }
