@@ -1,8 +1,7 @@
 # Notes
 
 ## Open questions about the spec
-- The ticket for margins says that a route stays the whole margin from every wall. No route can if the start or the goal is nearer a wall than that, or if the only way is through a narrow door. Refusing would break rule 2, and stopping an approach a margin early would break rule 9. So those rules win, and the margin gives way just where there's no room for it. Is that what's wanted?
-- As that ticket says, a character goes a long way around to keep its whole margin, even past a door that it fits through. Should a margin that's only for looks be allowed to cost that much? Today it is.
+None.
 
 ## What must always hold
 1. A character that follows its path never clips a wall or steps off the floor, even on a tight corner. It may overhang a welded edge by 0.002.
@@ -16,6 +15,8 @@
 9. No spot that the character could walk to is nearer the goal than where an approach stops, by more than 0.002.
 10. An approach says that it arrives only when its last waypoint is exactly the goal.
 11. In an open courtyard, a character that follows its route passes every corner with its margin to spare.
+12. A character that follows its route and keeps asking again gets to a goal that it can reach and that stays put, with any margin or none.
+13. A margin never changes which way a character goes. Its route passes every obstacle and barricade on the same side as with none, even if another way has more room.
 
 ## Other rules
 - A call has no time limit and never gives up. The owner would accept a taut route that's up to 5% longer than the shortest in a level of over 1,000 corners, if README.md said so, but today every route is the shortest.
@@ -37,9 +38,8 @@
 - A step that's exactly as long as the limit is allowed, and both are measured to the nearest millionth.
 - Spots whose distances from the goal differ by 0.0001 or less are a tie, and a character that can't arrive stays where it is unless it can get 0.0002 nearer.
 - A character that stopped at a gap that's too narrow by less than 0.00002 may go on through when it asks again.
-- If any route keeps the character's center half its width plus the margin from every wall, it gets the shortest of those.
+- If a route that goes the same way as with no margin can keep the character's center half its width plus the margin from every wall, it gets the shortest of those.
 - A margin never changes whether there's a route, an approach's step, or where an approach stops. A tie between spots goes to the shortest walk with no margin.
-- If no route has the whole margin, a corner still gets all of it, unless the start or the goal is nearer to that corner, or the route goes through a narrow gap beside it. Then it gets as much as that end has, or half of the gap. The route doesn't bend to keep its margin from a flat wall, from a kink of under 0.0001 radians, or from a corner that's behind a wall.
-- Such a route goes the way that has the whole margin from just clear of the walls by its ends, if there's one. Otherwise it goes the way that it would with no margin, through any narrow gaps on that.
+- If that way has no room for the whole margin, a corner still gets all of it, unless the start or the goal is nearer to that corner, or the route goes through a narrow gap beside it. Then it gets as much as that end has, or half of the gap. The route doesn't bend to keep its margin from a flat wall, from a kink of under 0.0001 radians, or from a corner that's behind a wall.
 - A margin is rounded to a millionth, and one that's over 1,000,000 counts as that.
 - A margin that's negative or not finite gets `bad_margin`, after a bad position, width or limit, and before any other refusal.

@@ -71,17 +71,16 @@ auto path = level.find_path({2, 2}, {18, 2}, 1.0, 0.25);       // It passes the 
 auto found = level.approach({2, 2}, {18, 2}, 1.0, 2.0, 0.25);  // These are the same waypoints.
 ```
 
-- **The route is the shortest that has the whole margin,** so its center stays half the width plus
-  the margin from every wall. That may be a long way around, past a door that the character fits
-  through but its margin doesn't.
+- **A margin never changes which way a character goes.** The route passes every obstacle and
+  barricade on the same side as with none, and takes the same doors, even if another way has more room.
+- **If that way has room for the whole margin,** the route is the shortest that goes that way and keeps
+  its center half the width plus the margin from every wall.
 - **A margin is only for looks, so it never shuts a character out.** Whether there's a route, an
   approach's step and the spot where it stops are all the same as with no margin.
-- **If no route has the whole margin, it gives way just where it has to.** The route is still taut,
+- **If its way has too little room, the margin gives way just where it has to.** The route is still taut,
   and each corner gets the whole margin unless there's no room. It takes the middle of a narrow
   door, and a corner that's near the start or the goal gets as much room as that has. It doesn't
   bend to get away from a flat wall.
-- **That route goes the way that it would** if its ends were just clear of the walls beside them.
-  If the whole margin doesn't fit from there either, it goes the way that it would with none.
 - **A margin that's negative or not finite** gets `bad_margin`, after a bad position, width or limit.
 
 ## Building
@@ -269,15 +268,14 @@ Nothing proves that an approach gets near, or that a step is ever found. On rand
 
 Nothing proves that a route has any of its margin. On random levels (tests/berths.tests):
 
-- A margin changes no refusal, and neither end of a route.
-- If the model has room for the whole margin, the route has it, and is as short as that of a
-  character that's wider by so much.
+- A margin changes no refusal, neither end of a route, and not the side on which it passes any wall.
+- If the model has room for the whole margin along that way, the route has it. It's as short as that
+  of a character that's wider by so much, if that one goes the same way.
 - Otherwise each corner gets the room that's described above, and the route only turns around one.
   If the library couldn't lay such a route, you'd get the one with no margin. That didn't happen in
   half a million random requests.
-- A character that keeps asking again as it goes, and strays a little, arrives in those tests. **It
-  doesn't always:** beside a gap that's too narrow for its margin, it can be sent back and forth
-  forever. See [REVIEWS.md](REVIEWS.md).
+- No stride takes a character farther from its goal by the shortest way, apart from the little that
+  straight legs add to a curve. One that keeps asking again as it goes, and strays a little, arrives.
 
 That a route through sketches is as short as one through the whole level is tested on random levels
 too (src/sketch.tests). That a request gets the same route again, and promptly, is tested on the
@@ -303,7 +301,7 @@ The class's own `std::vector`s run out of memory as any of yours would, with `st
 | toward | Take the first of those that's in reach, for an approach that stops short |
 | cuts, pieces, reach | Flood the triangles, to rule out the spots that aren't in reach |
 | steps | Find the shortest step that no wall is in the way of |
-| margins | Search again for a wider body, or else ease the route out as far as there's room |
+| margins | Ease the route out from the corners, as far as there's room |
 | pegs, band | Find how wide a berth each corner beside a route can have, and pull it taut around those |
 | waypoints | Replace each arc with short legs around its outside |
 | clipping, outlines | Check the finished route against the walls, and against the outlines |

@@ -30,18 +30,11 @@ const bulge = 1.02
 // It takes a few steps for each peg, so this many would mean that it's going around in circles.
 const steps_per_peg = 50
 
-// The pegs are along a route that was found for `guided`. Returns none if the band can't be laid.
-pub fn pull_taut(
-  body: Body,
-  wide: Body,
-  start: Point,
-  goal: Point,
-  pegs: [Peg],
-  guided: Body,
-) -> List<Bend>? {
+// The pegs are along a route that was found for `body`. Returns none if the band can't be laid.
+pub fn pull_taut(body: Body, wide: Body, start: Point, goal: Point, pegs: [Peg]) -> List<Bend>? {
   (first, last) = (pegs.first() else return [], pegs.last() else return [])
   touched = pegs.filter(peg => {
-    not peg.is_beyond and (peg.distance - guided.orbit()).abs() <= 2.0 * guided.slack()
+    not peg.is_beyond and (peg.distance - body.orbit()).abs() <= 2.0 * body.slack()
   })
 
   // The next peg is the last of these. Each one's heading is roughly the band's on the way to it.
@@ -151,20 +144,18 @@ fn Hold.leg_depth(self, tangent: Tangent, next: Peg, peg: Peg) -> F64 {
   if aside > 0.0 or is_here { peg.body.orbit() - aside } else { 0.0 }
 }
 
-// Returns the arc around this peg. Its legs will bulge a little, so it's split where it faces a peg
-// on the other side that they might cut into. They don't bulge at a split.
+// Returns the arc around this peg. Its legs will bulge a little, but not where it's split.
 fn Hold.bends_to(self, leaving: F64, pegs: [Peg]) -> List<Bend> {
   Peg { center, side, body, .. } = @peg
   if side == 0.0 { return [] }
 
   var splits: List<F64> = [@heading, leaving]
   for peg in pegs {
-    is_near = center.distance_to(peg.center) < bulge * body.orbit() + peg.body.orbit()
-    if not is_near or peg.side == side or shuts(@peg, peg) or not @passes(leaving, peg) { continue }
+    at = @split_for(peg) else continue
+    if side * (leaving - at) <= 0.0 { continue }
 
     // Just beside another split, they bulge by less than a tick.
-    facing = @heading_toward(peg)
-    if splits.all(split => (split - facing).powi(2) * body.orbit() > 1.0) { splits.push(facing) }
+    if splits.all(split => (split - at).powi(2) * body.orbit() > 1.0) { splits.push(at) }
   }
 
   splits.sort_by(split => side * split)
@@ -172,4 +163,22 @@ fn Hold.bends_to(self, leaving: F64, pegs: [Peg]) -> List<Bend> {
     from = vec2(splits[i].sin(), -splits[i].cos()).scale(side)
     Bend { center, body, from, sweep: splits[i + 1] - splits[i] }
   })
+}
+
+// Returns the heading at which the arc around this peg is split for another, if it gets so far.
+fn Hold.split_for(self, other: Peg) -> F64? {
+  offset = other.center.vector() - @peg.center.vector()
+
+  // A post is two pegs. As with no margin, the route touches the line from one to the other.
+  if offset.length() > 0.0 and swallows(@peg, other) and swallows(other, @peg) {
+    return @heading + @peg.side * (@peg.side * (heading_of(offset, 0.0) - @heading)).floor_mod(pi)
+  }
+
+  // The legs mustn't cut into a peg on the other side.
+  is_near = offset.length() < bulge * @peg.body.orbit() + other.body.orbit()
+  if is_near and other.side != @peg.side and not shuts(@peg, other) {
+    @heading_toward(other)
+  } else {
+    none
+  }
 }

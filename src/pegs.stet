@@ -24,6 +24,7 @@ pub data Peg {
   heading: F64,
   // Whether it's behind the start or past the goal. It then has a peg for either side.
   is_beyond: Bool,
+  is_kink: Bool,
 }
 
 pub fn Peg.pivot(self) -> Pivot { Pivot { center: @center, radius: @side * @body.orbit() } }
@@ -37,8 +38,7 @@ pub fn heading_of(direction: Vector, about: F64) -> F64 {
 // Less than this, in ticks, may be just rounding.
 const hair = 20.0
 
-// Rounding can bend a straight wall by this angle. That's no corner to the eye, so it gets no
-// margin.
+// Rounding can bend a straight wall by this angle. That's no corner to the eye.
 const kink = 0.000_1
 
 type Survey {
@@ -96,6 +96,7 @@ pub fn pegs_along(
         distance: offset.length(),
         heading,
         is_beyond,
+        is_kink: is_kink(corner),
       }
 
       pegs.push(peg)
@@ -145,8 +146,6 @@ fn Survey.sees(self, corner: Corner, offset: Vector) -> Bool {
 fn is_kink(corner: Corner) -> Bool { (corner.first_wall + corner.last_wall).length() < kink }
 
 fn Survey.widest_around(self, corner: Corner, route: [Point]) -> Body {
-  if is_kink(corner) { return @body }
-
   center = corner.point
   to_ends = min(center.distance_to(route[0]), center.distance_to(route[route.size - 1]))
   var across = 2.0 * min(@wide.orbit(), to_ends)

@@ -167,6 +167,11 @@ test "a long arc's legs don't cut into the margin of a corner across the gap" {
   check_any_path(175611, :blocks, true)
 }
 
+test "nor into the margin of a flat wall, if the way has room for it all" {
+  check_any_path(each(1599, 3543), :rubble, false)
+  check_any_path(5596, :blocks, false)
+}
+
 fn check_approach(seed: u64, style: Style) {
   var rng = random.new(seed)
   request = any_request(edit rng, style)

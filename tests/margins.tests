@@ -195,6 +195,14 @@ test "a route doesn't bend for a post that's behind a fence, or for the inside o
   expect bent.find_path(at(2.5, 4.0), at(4.0, 2.5), 1.0, 2.0).size == 2
 }
 
+test "a route bends for a kink in a wall only if that wins it the whole margin" {
+  wall = [at(0.0, 0.0), at(500.0, 0.02), at(1000.0, 0.0)]
+  level = Level([rectangle(0.0, 0.0, 1000.0, 10.0)], [wall])
+  roomy = level.find_path(at(2.0, 1.001), at(998.0, 1.001), 1.0, 0.5)
+  expect berth(roomy, 500.0, 0.02).is_near(1.0, tolerance)
+  expect level.find_path(at(2.0, 0.9), at(998.0, 0.9), 1.0, 0.5).size == 2
+}
+
 test "an approach that steps or stops short gives the corners its margin" {
   approach = yard().approach(at(8.7, 2.0), at(10.1, 2.0), 1.0, 2.0, 0.25)
   route = approach.waypoints
