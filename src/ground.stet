@@ -234,6 +234,14 @@ pub fn Ground.is_clear(self, leg: Segment, distance: Int) -> Bool {
   not @wall_tree.any_near(leg, distance, at => leg.is_within(@walls[at], F64(distance)))
 }
 
+// Says whether a line of sight touches a wall, other than one that ends where it starts.
+pub fn Ground.any_wall_across(self, sight: Segment) -> Bool {
+  @wall_tree.any_near(sight, 1, at => {
+    wall = @walls[at]
+    wall.from != sight.from and wall.to != sight.from and sight.is_within(wall, 0.01)
+  })
+}
+
 // Visits the position in `walls` of each that's nearer than a given distance to a segment.
 pub fn Ground.each_wall_within(self, leg: Segment, distance: Int, visit: fn(Int)) {
   @wall_tree.each_near(leg, distance, at => {

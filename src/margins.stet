@@ -9,7 +9,7 @@ import ./body { Body }
 import ./corners { Corners }
 import ./grid { Point, Segment, max_ticks }
 import ./ground { Ground }
-import ./pegs { Peg, pegs_along }
+import ./pegs { Peg, Survey }
 import ./waypoints { trace_route }
 
 pub type Margin = Int where 0 <= it <= max_ticks
@@ -32,23 +32,38 @@ pub fn with_margin(
 
   // No level has room for more than the largest body.
   wide = Body { radius: min(body.radius + margin, max_ticks) }
-  var pegs = pegs_along(ground, corners, body, wide, bare)
-  has_room = [start, goal].all(end => wide.can_walk(ground, end, end))
-    and pegs.all(peg => peg.body.radius >= wide.clearance())
+  var survey = Survey(ground, corners, body, wide, bare)
+  loop {
+    route = eased(ground, body, wide, start, goal, survey.pegs) else return bare
+    if not survey.look_from(route) { return route }
+  }
+}
 
-  // Flat walls only count if the way has room for the whole margin.
-  if not has_room {
-    pegs = pegs.map(peg => if peg.is_kink { Peg { ..peg, body } } else { peg })
+// Among very crowded corners, there may be no such route.
+fn eased(
+  ground: Ground,
+  body: Body,
+  wide: Body,
+  start: Point,
+  goal: Point,
+  found: [Peg],
+) -> List<Point>? {
+  claim if result is some(route) {
+    route.size >= 2 and route[0] == start and route.last() == goal
   }
 
-  // Among very crowded corners, the band may not be laid.
-  bends = pull_taut(body, wide, start, goal, pegs) else return bare
+  has_room = [start, goal].all(end => wide.can_walk(ground, end, end))
+    and found.all(peg => peg.body.radius >= wide.clearance())
+
+  // Flat walls and their kinks only count if the way has room for the whole margin.
+  pegs = found.map(peg => if peg.is_kink and not has_room { Peg { ..peg, body } } else { peg })
+  bends = try pull_taut(body, wide, start, goal, pegs)
   route = trace_route(ground, if has_room { wide } else { body }, start, bends, goal)
 
   // The band only minds the corners. The 2 ticks are for rounding in an exact fit.
   for i in 1..route.size {
     if not ground.is_clear(Segment { from: route[i - 1], to: route[i] }, body.clearance() - 2) {
-      return bare
+      return none
     }
   }
 

@@ -41,42 +41,108 @@ const hair = 20.0
 // Rounding can bend a straight wall by this angle. That's no corner to the eye.
 const kink = 0.000_1
 
-type Survey {
+// A route, without its jogs.
+type Course { legs: List<Segment>, tree: BoxTree }
+
+fn Course.new(route: [Point]) -> Course {
+  legs = legs_of(route)
+  Course { tree: BoxTree(legs.map(leg => leg.bounds())), legs }
+}
+
+// A corner that the route comes abreast of, and the offset from it to the route. Its peg's berth
+// isn't worked out until it's in view.
+type Passing { corner: Int, offset: Vector, peg: Peg }
+
+pub type Survey {
   ground: read Ground,
   corners: read Corners,
   body: Body,
   wide: Body,
-  legs: List<Segment>,
-  leg_tree: BoxTree,
+  ends: [Point; 2],
+  course: Course,
+  // In the order that they're passed. Each has a body from `body` up to `wide`.
+  pub readonly pegs: List<Peg> = [],
+  hidden: List<Passing> = [],
+  // By corner.
+  berths: Map<Int, Body> = Map(),
 }
 
-// Returns the pegs in the order that they're passed. Each has a body from `body` up to `wide`.
-pub fn pegs_along(
+pub fn Survey.new(
   ground: Ground,
   corners: Corners,
   body: Body,
   wide: Body,
   route: [Point],
-) -> List<Peg> {
-  legs = legs_of(route)
-  leg_tree = BoxTree(legs.map(leg => leg.bounds()))
-  survey = Survey { ground, corners, body, wide, legs, leg_tree }
+) -> Survey {
+  ends = [route[0], route[route.size - 1]]
+  var survey = Survey { ground, corners, body, wide, ends, course: Course(route) }
+  for passing in survey.passings() {
+    corner = corners.all[passing.corner]
+    if survey.sees(corner, passing.offset) {
+      survey.add(passing)
+    } else {
+      survey.hidden.push(passing)
+    }
+  }
 
-  var pegs = List<Peg>(), bodies = Map<Int, Body>(), station = 0.0, heading = 0.0
+  survey.pegs.sort_by(peg => peg.station)
+  survey
+}
+
+// An eased route may have a view of corners that the first one didn't. This adds pegs for those
+// that it passes too closely, and returns false if there are none.
+pub fn Survey.look_from(edit self, eased: [Point]) -> Bool {
+  if @hidden.is_empty() { return false }
+
+  (course, count) = (Course(eased), @pegs.size)
+  for passing in replace(edit @hidden, []) {
+    if @is_cut(passing, course) { @add(passing) } else { @hidden.push(passing) }
+  }
+
+  @pegs.sort_by(peg => peg.station)
+  @pegs.size > count
+}
+
+fn Survey.is_cut(edit self, passing: Passing, course: Course) -> Bool {
+  Peg { center, side, is_beyond, .. } = passing.peg
+  reach = min(F64(@wide.radius), @distance_to_ends(center))
+  course.tree.any_near(Segment { from: center, to: center }, @wide.radius, at => {
+    leg = course.legs[at]
+    offset = leg.offset_from(center.vector())
+    offset.length() < reach
+      and course.is_abreast(at, center)
+      and (is_beyond or (turn(leg.from, leg.to, center) > 0) == (side > 0.0))
+      and @sees(@corners.all[passing.corner], offset)
+      and offset.length() < @berth_of(passing.corner).orbit() - hair
+  })
+}
+
+fn Survey.add(edit self, passing: Passing) {
+  peg = Peg { ..passing.peg, body: @berth_of(passing.corner) }
+  @pegs.push(peg)
+  if peg.is_beyond { @pegs.push(Peg { ..peg, side: -peg.side }) }
+}
+
+fn Survey.berth_of(edit self, corner: Int) -> Body {
+  if not @berths.has(corner) { @berths[corner] = @widest_around(@corners.all[corner]) }
+  @berths[corner]
+}
+
+fn Survey.passings(self) -> List<Passing> {
+  legs = @course.legs
+  var found = List<Passing>(), station = 0.0, heading = 0.0
   for at, leg in legs {
     heading = heading_of(leg.direction(), heading)
     var near = List<Int>()
-    corners.each_near(ground, leg, 2 * wide.radius, index => {
-      if survey.is_abreast(at, corners.all[index].point) { near.push(index) }
+    @corners.each_near(@ground, leg, 2 * @wide.radius, index => {
+      if @course.is_abreast(at, @corners.all[index].point) { near.push(index) }
     })
 
     near.sort()
     near.dedup()
     for index in near {
-      corner = corners.all[index]
+      corner = @corners.all[index]
       offset = leg.offset_from(corner.point.vector())
-      if not survey.sees(corner, offset) { continue }
-
       is_beyond = (at == 0 and leg.progress(corner.point) <= 0)
         or (at == legs.size - 1 and leg.progress(corner.point) >= leg.progress(leg.to))
 
@@ -91,7 +157,7 @@ pub fn pegs_along(
       peg = Peg {
         center: corner.point,
         side: if is_left { 1.0 } else { -1.0 },
-        body: bodies.get_or_insert_by(index, () => survey.widest_around(corner, route)),
+        body: @body,
         station: station + (corner.point.vector() + offset - leg.from.vector()).length(),
         distance: offset.length(),
         heading,
@@ -99,14 +165,13 @@ pub fn pegs_along(
         is_kink: is_kink(corner),
       }
 
-      pegs.push(peg)
-      if is_beyond { pegs.push(Peg { ..peg, side: -peg.side }) }
+      found.push(Passing { corner: index, offset, peg })
     }
 
     station += leg.from.distance_to(leg.to)
   }
 
-  pegs.sorted_by(peg => peg.station)
+  found
 }
 
 // An exact fit can leave a jog that heads any which way, so that's left out.
@@ -123,7 +188,7 @@ fn legs_of(route: [Point]) -> List<Segment> {
 }
 
 // Says whether the route stops getting nearer to a point on this leg.
-fn Survey.is_abreast(self, at: Int, point: Point) -> Bool {
+fn Course.is_abreast(self, at: Int, point: Point) -> Bool {
   leg = @legs[at]
   if leg.progress(point) <= 0 { return at == 0 }
   leg.progress(point) <= leg.progress(leg.to)
@@ -131,24 +196,24 @@ fn Survey.is_abreast(self, at: Int, point: Point) -> Bool {
     or @legs[at + 1].progress(point) <= 0
 }
 
-// A corner that's behind a wall is no reason to bend.
+// A corner that's behind a wall is no reason to bend. The line of sight may all but run along one
+// of the corner's own walls, so those only hide it by their directions.
 fn Survey.sees(self, corner: Corner, offset: Vector) -> Bool {
-  (center, direction) = (corner.point.vector(), offset.normalize_or_zero())
-  sight = Segment {
-    from: nearest_point(center + direction.scale(hair)),
-    to: nearest_point(center + offset),
-  }
-
-  direction.dot(corner.facing) >= corner.first_wall.dot(corner.facing)
-    and @ground.is_clear(sight, 1)
+  center = corner.point
+  sight = Segment { from: center, to: nearest_point(center.vector() + offset) }
+  offset.normalize_or_zero().dot(corner.facing) >= corner.first_wall.dot(corner.facing)
+    and not @ground.any_wall_across(sight)
 }
 
 fn is_kink(corner: Corner) -> Bool { (corner.first_wall + corner.last_wall).length() < kink }
 
-fn Survey.widest_around(self, corner: Corner, route: [Point]) -> Body {
+fn Survey.distance_to_ends(self, point: Point) -> F64 {
+  min(point.distance_to(@ends[0]), point.distance_to(@ends[1]))
+}
+
+fn Survey.widest_around(self, corner: Corner) -> Body {
   center = corner.point
-  to_ends = min(center.distance_to(route[0]), center.distance_to(route[route.size - 1]))
-  var across = 2.0 * min(@wide.orbit(), to_ends)
+  var across = 2.0 * min(@wide.orbit(), @distance_to_ends(center))
 
   // A margin may be far wider than any gap, so this looks nearby first.
   var reach = 0
@@ -177,5 +242,5 @@ fn Survey.widest_around(self, corner: Corner, route: [Point]) -> Body {
 fn Survey.goes_between(self, from: Point, to: Point) -> Bool {
   gap = Segment { from, to }
   from.distance_to(to) > F64(@body.radius)
-    and @leg_tree.any_near(gap, 1, at => gap.is_within(@legs[at], 1.0))
+    and @course.tree.any_near(gap, 1, at => gap.is_within(@course.legs[at], 1.0))
 }

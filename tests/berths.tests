@@ -49,7 +49,10 @@ fn Request.expect_good(self, route: [Place], bare: [Place]) {
     leg = Wall { from: route[i - 1], to: route[i] }
     expect @model.clearance(leg.from, leg.to) >= room - tolerance
     for corner in @model.walls.flat_map(wall => [wall.from, wall.to]) {
-      if leg.distance_to(corner) >= @wanted() - tolerance { continue }
+      if leg.distance_to(corner) >= @wanted() - tolerance or not passes(route, i, corner) {
+        continue
+      }
+
       if not @model.sees_corner(leg.at(leg.fraction_at(corner)), corner) { continue }
 
       gap = min(@model.gap_beside(corner, route), @model.gap_beside(corner, bare))
@@ -59,6 +62,13 @@ fn Request.expect_good(self, route: [Place], bare: [Place]) {
   }
 
   @expect_taut(route)
+}
+
+// Says whether a route stops getting nearer to a corner on the leg that ends at waypoint i.
+fn passes(route: [Place], i: Int, corner: Place) -> Bool {
+  fraction = Wall { from: route[i - 1], to: route[i] }.fraction_at(corner)
+  onward = Wall { from: route[i], to: route.get(i + 1) else route[i] }
+  fraction > 0.0 and (fraction < 1.0 or onward.fraction_at(corner) == 0.0)
 }
 
 // Each turn is gentle, and is around a corner on its inside that's no farther off than the margin.
@@ -142,6 +152,12 @@ fn check_against_walls(seed: u64, style: Style) {
 
 test "the same holds for a small character that starts and ends against a wall" (seed: u64) {
   check_against_walls(seed, each(Style.all))
+}
+
+test "a corner gets its room, though it only comes into view once the route is eased out" {
+  check_against_walls(1301, :blocks)
+  check_against_walls(each(3990, 4635), :rubble)
+  check_any_path(3068, :scribbles, false)
 }
 
 test "the same holds among corners that crowd the start or the goal" {
