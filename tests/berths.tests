@@ -4,8 +4,8 @@ import random { Rng }
 import vectors { vec2 }
 import ../walkways { Level, NoPath, Point }
 import ./levels {
-  Style, any_place, box, curved_length, lattice_place, level_of, made_up, moved, point, roomy_place,
-  smudged, tolerance, transform, turn_at, walked,
+  Style, any_place, box, curved_length, lattice_place, level_of, made_up, moved, point, ring,
+  roomy_place, smudged, speck, tolerance, transform, turn_at, walked,
 }
 import ./model { Model, Place, Wall }
 
@@ -158,6 +158,48 @@ test "a corner gets its room, though it only comes into view once the route is e
   check_against_walls(1301, :blocks)
   check_against_walls(each(3990, 4635), :rubble)
   check_any_path(3068, :scribbles, false)
+}
+
+// Round pillars have many corners close together, and the margin is just what the way has room for.
+fn check_exact_margin(seed: u64, style: Style) {
+  var rng = random.new(seed)
+  bare = made_up(edit rng, style, rng.below(12))
+  pillars = List.filled_by(rng.below(3), _ => {
+    ring(any_place(edit rng, 12.0), 10.0.pow(-5.0 * rng.float()), rng.between(3, 24))
+  })
+
+  model = Model(bare.floors, bare.obstacles + pillars)
+  (start, goal) = (roomy_place(model, edit rng), roomy_place(model, edit rng))
+  width = max(model.widest(start, goal) * rng.float(), 0.001)
+  route = level_of(model).find_path(point(start), point(goal), width) catch _ { return }
+  margin = max(model.widest_along(places(route)) - width - 1e-9, 0.0) / 2.0
+  check_path(Request { model, start, goal, width, margin })
+}
+
+test "a margin that fits the way exactly is kept whole" (seed: u64) {
+  check_exact_margin(seed, each(Style.all))
+}
+
+// Sloppy exports have specks, whose corners all but coincide. These are in the straight line's way.
+fn check_specks(seed: u64, style: Style) {
+  var rng = random.new(seed)
+  request = any_request(edit rng, style)
+  specks = List.filled_by(rng.between(1, 3), _ => {
+    center = request.start.mix(request.goal, rng.float())
+    speck(edit rng, center + any_place(edit rng, request.width * rng.float()))
+  })
+
+  model = Model(request.model.floors, request.model.obstacles + specks)
+  width = request.width * if rng.chance(0.3) { 10.0.pow(-4.0 * rng.float()) } else { 0.5 }
+  check_path(Request { ..request, model, width: max(width, 0.000_1) })
+}
+
+test "a route goes around specks as it would around posts" (seed: u64) {
+  check_specks(seed, each(Style.all))
+}
+
+test "a route neither circles a speck nor loses its margin there" {
+  check_exact_margin(each(639, 349, 904), :blocks)
 }
 
 test "the same holds among corners that crowd the start or the goal" {

@@ -1,5 +1,6 @@
 // Made-up levels, and ways to measure the routes through them.
 
+import math { tau }
 import random { Rng }
 import vectors { vec2 }
 import ../walkways { Level, Point }
@@ -18,6 +19,20 @@ pub type Style =
 
 pub fn box(corner: Place, width: Int, height: Int) -> List<Place> {
   [(0, 0), (width, 0), (width, height), (0, height)].map(((x, y)) => corner + vec2(F64(x), F64(y)))
+}
+
+pub fn ring(center: Place, radius: F64, corners: Int) -> List<Place> {
+  List.filled_by(corners, i => {
+    angle = tau * F64(i) / F64(corners)
+    center + vec2(angle.cos(), angle.sin()).scale(radius)
+  })
+}
+
+// Returns a ring or a scribble that's from a few millionths to a hundredth across.
+pub fn speck(edit rng: Rng, center: Place) -> List<Place> {
+  size = 0.01 * 10.0.pow(-3.5 * rng.float())
+  if rng.chance(0.5) { return ring(center, size / 2.0, rng.between(3, 32)) }
+  List.filled_by(rng.between(2, 10), _ => center + any_place(edit rng, size))
 }
 
 pub fn lattice_place(edit rng: Rng) -> Place { vec2(F64(rng.below(13)), F64(rng.below(13))) }
