@@ -39,7 +39,7 @@ pub fn pull_taut(body: Body, wide: Body, start: Point, goal: Point, pegs: [Peg])
 
   // The next peg is the last of these. Each one's heading is roughly the band's on the way to it.
   end = Peg { ..last, center: goal, side: 0.0, heading: touched.last()?.heading else last.heading }
-  var ahead = [end] + touched.reversed()
+  var ahead = [end] + spaced_out(touched, body).reversed()
   var holds: List<Hold> = [
     Hold { peg: Peg { ..first, center: start, side: 0.0 }, heading: 0.0, bends: [], until: 0.0 },
   ]
@@ -90,6 +90,22 @@ pub fn pull_taut(body: Body, wide: Body, start: Point, goal: Point, pegs: [Peg])
   }
 
   none
+}
+
+// A route touches several of a speck's corners at each waypoint, and a band that went back and
+// forth among those would wind around it. So it starts on just one, and finds the others itself.
+fn spaced_out(touched: [Peg], body: Body) -> List<Peg> {
+  var kept = List<Peg>()
+  for peg in touched {
+    if kept.last() is some(last) and last.side == peg.side {
+      offset = peg.center.vector() - last.center.vector()
+      if offset.dot(vec2(peg.heading.cos(), peg.heading.sin())) < body.orbit() { continue }
+    }
+
+    kept.push(peg)
+  }
+
+  kept
 }
 
 fn swallows(outer: Peg, inner: Peg) -> Bool {
