@@ -22,6 +22,9 @@ dist/large_levels
 compile detours
 dist/detours
 
+compile towns
+dist/towns
+
 compile chases
 dist/chases
 

@@ -48,6 +48,20 @@ inline Plan pillars(int side) {
   return plan;
 }
 
+// Square blocks that are 10 apart, with streets between and around them. Each side of each block is
+// moved at random by up to `jitter`.
+inline Plan town(int side, double street = 3, double jitter = 0) {
+  const double size = 10 * side + street;
+  Plan plan{"town", size, {box(0, 0, size, size)}, {}};
+  const auto moved = [&](double at) { return at + up_to(2 * jitter) - jitter; };
+  for (int i = 0; i < side * side; i++) {
+    const double x = i / side * 10, y = i % side * 10;
+    const double left = moved(x + street), bottom = moved(y + street), right = moved(x + 10), top = moved(y + 10);
+    plan.obstacles.push_back(box(left, bottom, right - left, top - bottom));
+  }
+  return plan;
+}
+
 // A floor for each tile, with some missing.
 inline Plan tiles(int side) {
   Plan plan{"tiles", 2.0 * side, {}, {}};

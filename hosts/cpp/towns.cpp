@@ -1,0 +1,56 @@
+// Sends characters across towns, where every corner sees hundreds of others down the streets.
+#include <sys/resource.h>
+
+#include <cstdio>
+#include <cstdlib>
+
+#include "levels.hpp"
+
+using namespace levels;
+
+static void expect(bool is_true, const char *what) {
+  if (is_true) return;
+  std::printf("FAILED: %s\n", what);
+  std::exit(1);
+}
+
+// The time allowed is a multiple of the build's, so that it suits any machine and any size of town.
+// Returns the route's length.
+static double expect_prompt(const char *name, const Plan &plan, Point start, Point goal, double width,
+                            double builds) {
+  Result<Level> built{Status::aborted};
+  const double build = least_milliseconds([&] { built = Level::build(plan.floors, plan.obstacles); });
+  Result<std::vector<Point>> path{Status::aborted};
+  const double time = least_milliseconds([&] { path = built.value.find_path(start, goal, width); });
+  expect(bool(path), "there's a route");
+
+  double length = 0;
+  for (std::size_t i = 1; i < path.value.size(); i++) {
+    length += std::hypot(path.value[i].x - path.value[i - 1].x, path.value[i].y - path.value[i - 1].y);
+  }
+  std::printf("%-18s %7zu %6.2f %9.2f %8.1f %8.1f\n", name, plan.obstacles.size(), width, length, build, time);
+  expect(time < builds * build, "the answer is prompt");
+  return length;
+}
+
+static void corner_to_corner(int side, double width, double jitter, double shortest) {
+  const Point goal{10 * side + 1.5, 10 * side + 1.5};
+  const char *name = jitter > 0 ? "uneven blocks" : "square blocks";
+  const double length = expect_prompt(name, town(side, 3, jitter), {1.5, 1.5}, goal, width, 12);
+  expect(std::abs(length - shortest) < 0.05, "the route is the shortest");
+}
+
+int main() {
+  std::puts("Times are in milliseconds.");
+  std::puts("town                blocks  width    length    build     path");
+  corner_to_corner(100, 1, 0.3, 1614.84);
+  corner_to_corner(4, 1, 0, 66.3);
+  corner_to_corner(100, 1, 0, 1615.19);
+  corner_to_corner(100, 0, 0, 1525.19);
+  corner_to_corner(200, 1, 0, 3228.6);
+
+  rusage usage;
+  getrusage(RUSAGE_SELF, &usage);
+  std::printf("The most memory in use was %ld MB.\n", usage.ru_maxrss / 1024);
+  expect(usage.ru_maxrss < 1024 * 1024, "the largest town fits in 1 GB");
+}
