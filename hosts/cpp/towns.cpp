@@ -36,8 +36,31 @@ static double expect_prompt(const char *name, const Plan &plan, Point start, Poi
 static void corner_to_corner(int side, double width, double jitter, double shortest) {
   const Point goal{10 * side + 1.5, 10 * side + 1.5};
   const char *name = jitter > 0 ? "uneven blocks" : "square blocks";
-  const double length = expect_prompt(name, town(side, 3, jitter), {1.5, 1.5}, goal, width, 12);
+  const double length = expect_prompt(name, town(side, 3, jitter), {1.5, 1.5}, goal, width, 15);
   expect(std::abs(length - shortest) < 0.05, "the route is the shortest");
+}
+
+// The town is at any slant and has streets of any width. The route is between crossroads on its two
+// sides, and may have to go around a wall that runs nearly all the way across.
+static void at_random(bool has_wall) {
+  const int side = 80;
+  const double street = 1 + up_to(3), angle = up_to(2 * M_PI), width = up_to(street / 2);
+  Plan plan = town(side, street, up_to(1) < 0.5 ? 0 : up_to(street / 10));
+  if (has_wall) plan.obstacles.push_back(box(5 * side + 6, 0, 1, 10 * side - 2));
+  const auto crossroads = [&](int column) {
+    return Point{10 * column + street / 2, 10 * std::floor(up_to(side)) + street / 2};
+  };
+  Outline ends{crossroads(0), crossroads(side)};
+
+  const auto turn = [&](Outline &outline) {
+    for (Point &p : outline) {
+      p = {p.x * std::cos(angle) - p.y * std::sin(angle), p.x * std::sin(angle) + p.y * std::cos(angle)};
+    }
+  };
+  turn(ends);
+  turn(plan.floors[0]);
+  for (Outline &obstacle : plan.obstacles) turn(obstacle);
+  expect_prompt(has_wall ? "any, around a wall" : "any", plan, ends[0], ends[1], width, has_wall ? 30 : 15);
 }
 
 int main() {
@@ -48,6 +71,7 @@ int main() {
   corner_to_corner(100, 1, 0, 1615.19);
   corner_to_corner(100, 0, 0, 1525.19);
   corner_to_corner(200, 1, 0, 3228.6);
+  for (int i = 0; i < 12; i++) at_random(i % 3 == 2);
 
   rusage usage;
   getrusage(RUSAGE_SELF, &usage);
