@@ -32,6 +32,22 @@ pub fn Body.can_walk(self, ground: Ground, from: Point, to: Point) -> Bool {
   ground.is_clear(Segment { from, to }, @clearance())
 }
 
+// A doubtful gap is a few ticks too narrow, so it lets some legs through and not others.
+pub type Passage = sure | doubtful | blocked
+
+pub fn Body.passage(self, ground: Ground, leg: Segment) -> Passage {
+  if ground.is_clear(leg, @sure_gap() / 2) { return :sure }
+  if not @can_walk(ground, leg.from, leg.to) { return :blocked }
+
+  var beside = List<Segment>()
+  ground.each_wall_within(leg, @radius + 4, at => beside.push(ground.walls[at]))
+  is_tight = beside.any(a => beside.any(b => {
+    a.is_within(b, F64(@sure_gap())) and not a.is_within(b, F64(2 * @clearance() - 1))
+  }))
+
+  if is_tight { :doubtful } else { :sure }
+}
+
 // A point where the body fits, and its triangle.
 pub data Spot { point: Point, triangle: Int }
 

@@ -71,18 +71,49 @@ type Ray { through: Point, has_ended: Bool }
 // from the eye than `reach`.
 type View { edge: Int, right: Ray, left: Ray, reach: F64? = none }
 
+// The part of an edge that's between the rays from an eye through two points.
+pub data Window { edge: Segment, right: Point, left: Point }
+
+// A look around from a point, which can be put off partway and taken up again.
+pub type Gaze { eye: Point, views: List<View> }
+
 // Returns the corners that can be seen from a point in or on a walkable triangle, some of them more
 // than once. A line of sight may run along a wall. It may leave out those that are seen through
 // a gap that's narrower than `width`, since a body that wide can't go straight to them.
 pub fn Corners.seen_from(self, ground: Ground, eye: Point, triangle: Int) -> List<Int> {
-  mesh = ground.mesh
-  var seen = List<Int>(), views = List<View>()
+  var seen = List<Int>(), gaze = @gaze_from(ground, eye, triangle, edit seen)
+  @look_on(ground, edit gaze, edit seen, _ => false)
+  seen
+}
+
+// Begins what seen_from does, and adds the nearest corners to `seen`.
+pub fn Corners.gaze_from(
+  self,
+  ground: Ground,
+  eye: Point,
+  triangle: Int,
+  edit seen: List<Int>,
+) -> Gaze {
+  var views = List<View>()
   for edge in edges_around(ground, eye, triangle) {
     right = @look_at(ground, edge, edit seen)
     left = @look_at(ground, next(edge), edit seen)
     views.push(View { edge, right, left })
   }
 
+  Gaze { eye, views }
+}
+
+// Adds more of a gaze's corners to `seen`. What's beyond an edge that `can_wait` is left for later.
+pub fn Corners.look_on(
+  self,
+  ground: Ground,
+  edit gaze: Gaze,
+  edit seen: List<Int>,
+  can_wait: fn(Window) -> Bool,
+) {
+  (mesh, eye) = (ground.mesh, gaze.eye)
+  var views = replace(edit gaze.views, [])
   while views.pop() is some(widest) {
     var view = copy widest
     while not ground.is_wall[view.edge] {
@@ -104,6 +135,14 @@ pub fn Corners.seen_from(self, ground: Ground, eye: Point, triangle: Int) -> Lis
         }
 
         view.edge = next(entry)
+      } else if can_wait(Window {
+        edge: mesh.segment(view.edge),
+        right: view.right.through,
+        left: view.left.through,
+      }) {
+        gaze.views.push(view)
+
+        break
       } else {
         middle = @look_at(ground, apex, edit seen)
         views.push(View { ..view, edge: apex, right: middle })
@@ -111,8 +150,31 @@ pub fn Corners.seen_from(self, ground: Ground, eye: Point, triangle: Int) -> Lis
       }
     }
   }
+}
 
-  seen
+pub fn Gaze.view_count(self) -> Int { @views.size }
+
+// Gives up on what can only be seen across a line between two corners.
+pub fn Gaze.screen(edit self, ground: Ground, line: Segment) {
+  eye = @eye
+  (right, left) = if turn(eye, line.from, line.to) > 0 {
+    (line.from, line.to)
+  } else {
+    (line.to, line.from)
+  }
+
+  // Rounding could put a corner that's this near the line on either side of it.
+  (origin, along) = (right.vector(), left.vector() - right.vector())
+  near = 20.0 * along.length()
+  if along.cross(eye.vector() - origin) < near { return }
+
+  @views.retain(view => {
+    is_spanned =
+      turn(eye, right, view.right.through) >= 0 and turn(eye, view.left.through, left) >= 0
+    not is_spanned or [view.edge, next(view.edge)].any(edge => {
+      along.cross(ground.mesh.start(edge).vector() - origin) > -near
+    })
+  })
 }
 
 // Ends a view soon after it passes through a narrow gap, or else every post in a palisade would see

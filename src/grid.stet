@@ -122,6 +122,13 @@ pub fn Bounds.distance_to(self, point: Point) -> F64 {
   vec2(F64(dx), F64(dy)).length()
 }
 
+// Returns the center and radius of a circle around the box, with room for rounding.
+pub fn Bounds.circle(self) -> (Point, Int) {
+  diagonal = vec2(F64(@right - @left), F64(@top - @bottom)).length()
+  reach = (diagonal / 2.0 + 3.0).to_int() else panic("a box isn't finite")
+  (Point { x: (@left + @right) / 2, y: (@bottom + @top) / 2 }, reach)
+}
+
 pub fn Bounds.overlaps(self, other: Bounds) -> Bool {
   (@left <= other.right) & (other.left <= @right) & (@bottom <= other.top) & (other.bottom <= @top)
 }

@@ -5,7 +5,6 @@
 // are halved until few walls are in reach of them. So the work depends on how far the search goes,
 // and not on the size of the level.
 
-import vectors { vec2 }
 import ./body { Body, Spot }
 import ./grid { Bounds, Point, Segment, Vector, nearest_point }
 import ./ground { Ground }
@@ -61,16 +60,9 @@ pub fn Rests.next_within(edit self, limit: F64, is_wanted: fn(Bounds) -> Bool) -
 
 fn is_nearer(a: Lead, b: Lead) -> Bool { a.distance < b.distance }
 
-// Returns the center and radius of a circle around a box, with room for rounding.
-fn circle_around(box: Bounds) -> (Point, Int) {
-  diagonal = vec2(F64(box.right - box.left), F64(box.top - box.bottom)).length()
-  reach = (diagonal / 2.0 + 3.0).to_int() else panic("a box isn't finite")
-  (Point { x: (box.left + box.right) / 2, y: (box.bottom + box.top) / 2 }, reach)
-}
-
 fn Rests.search(edit self, box: Bounds) {
   (ground, body) = (@ground, @body)
-  (middle, reach) = circle_around(box)
+  (middle, reach) = box.circle()
   most_walls = if reach > body.radius / 16 { walls_per_box } else { walls_per_small_box }
 
   // One wall may keep the body out of the whole box.
@@ -97,7 +89,7 @@ fn Rests.search(edit self, box: Bounds) {
 
 // Offers the positions in a box at which one or two of these walls hold the body back.
 fn Rests.offer_rests(edit self, box: Bounds, walls: [Segment]) {
-  (middle, reach) = circle_around(box)
+  (middle, reach) = box.circle()
   (radius, target) = (F64(@body.radius), @target.vector())
   var near = List<Track>()
   for wall in walls {

@@ -5,8 +5,10 @@
 // Searching the triangles themselves would be quicker, but a chain of triangles that are each wide
 // enough may have no way through it, and its taut path may clip a corner from outside the chain.
 
+part looks
+
 import ./body { Body, Pivot, Spot, Tangent }
-import ./corners { Corner, Corners }
+import ./corners { Corner, Corners, Gaze, Window }
 import ./grid { Bounds, Point, Segment, Vector, nearest_point, turned_left }
 import ./ground { Ground }
 import ./rings { Rings }
@@ -29,27 +31,47 @@ table Turn | sign: F64 {
 // Where a leg starts or ends.
 type Stop = start | end(u32) | corner(u32, Turn)
 
-// A tangent that the route might follow. `angle` says where it leaves its corner. `cost` is the
+// A tangent that the route might follow. The angles say where it touches its corners. `cost` is the
 // shortest way found to its far end, which gets there from the leg `previous`.
 type Leg {
   from: Stop,
   to: Stop,
   tangent: Tangent,
   angle: F64,
+  end_angle: F64,
   cost: F64 = F64.infinity(),
   previous: u32? = none,
   is_tried: Bool = false,
+  // Whether that way has been found to be clear, and goes through no doubtful gap. Only then is the
+  // search sure to find any shortcut that there is along it.
+  is_sure: Bool = false,
 }
 
-// What's known of a corner that the search has reached. Its legs are first_leg..last_leg. All
-// angles are measured counterclockwise from the way that the corner faces.
-type Visit { first_leg: Int, last_leg: Int, pinches: List<F64>, arrivals: List<Arrival> }
-type Arrival { angle: F64, turn: Turn, cost: F64 }
+// What's known of a corner that the search has reached. All angles are measured counterclockwise
+// from the way that the corner faces.
+type Visit {
+  corner: u32,
+  // The search's estimate when it first got here.
+  estimate: F64,
+  pinches: List<F64>,
+  arrivals: List<Arrival>,
+  gaze: Gaze,
+  // The legs that leave it, of those that the gaze has found so far.
+  legs: List<u32> = [],
+  // The corners that the gaze has passed, and that haven't yet been tried as a screen.
+  passed: List<Int> = [],
+}
+
+// A leg that's clear, and the point where it meets its corner's orbit.
+type Arrival { leg: u32, point: Point, angle: F64, turn: Turn, cost: F64, is_sure: Bool }
 
 // How many tangents a search has tried so far, and from how many corners.
 pub data Work { tangents: Int, corners: Int }
 
-type Candidate { estimate: F64, leg: Int }
+type Step = follow(u32) | look_on(u32)
+
+// No way that depends on the step is shorter than its estimate.
+type Candidate { estimate: F64, step: Step }
 
 // Rounding can turn an arc of nothing, between corners that are in line, into one this far
 // backward.
@@ -57,6 +79,9 @@ pub const angle_noise = 1e-9
 
 // Costs that differ by less than this, in ticks, are a tie.
 const cost_noise = 0.01
+
+// A way that's shorter by this much, in ticks, isn't just so by rounding.
+const clear_lead = 100.0
 
 // In the open, trying every corner takes time that grows with the square of their number. So the
 // search spends about a tenth of its time looking for a ring of walls that would let it give up.
@@ -67,6 +92,7 @@ type Search {
   corners: read Corners,
   body: Body,
   max_lean: F64,
+  eager_tangents: Int,
   start: Point,
   ends: List<End>,
   around_ends: Bounds,
@@ -75,6 +101,8 @@ type Search {
   legs: List<Leg> = [],
   tangents_tried: Int = 0,
   queue: Heap<Candidate> = Heap(),
+  // That of the step that's being taken. It only grows, apart from rounding.
+  estimate: F64 = 0.0,
   visits: List<Visit> = [],
   // For each corner, its position in `visits`.
   visit_of: List<u32?>,
@@ -82,7 +110,7 @@ type Search {
 
 // Returns the shortest way to the goal or any of the other ends. If there's no way to the goal, it
 // may return none without trying those. It asks `should_stop` before each step, and returns none if
-// that's true.
+// that's true. `eager_tangents` only affects how long it takes.
 pub fn find_way(
   ground: Ground,
   corners: Corners,
@@ -91,6 +119,7 @@ pub fn find_way(
   goal: Spot,
   others: [End],
   should_stop: fn(Work) -> Bool,
+  eager_tangents: Int = long_search,
 ) -> Way? {
   claim if others.is_empty() and result is some(way) { way.end == goal.point }
 
@@ -111,6 +140,7 @@ pub fn find_way(
     corners,
     body,
     max_lean: body.max_lean(),
+    eager_tangents,
     start: start.point,
     in_sight: ends.map(end => Set.of(corners.seen_from(ground, end.spot.point, end.spot.triangle))),
     ends,
@@ -118,12 +148,13 @@ pub fn find_way(
     visit_of: List.filled(corners.all.size, none),
   }
 
-  search.add_legs(:start, corners.seen_from(ground, start.point, start.triangle))
-  if not others.is_empty() {
-    for end in 0..search.ends.size { search.add_leg(:start, :end(u32(end))) }
+  for corner in corners.seen_from(ground, start.point, start.triangle) {
+    for turn in Turn.all { search.set_out(:corner(u32(corner), turn)) }
   }
 
-  for leg in 0..search.legs.size { search.offer(leg, 0.0, none) }
+  if not others.is_empty() {
+    for end in 0..search.ends.size { search.set_out(:end(u32(end))) }
+  }
 
   last = try search.run(should_stop)
   end = if others.is_empty() { goal.point } else { search.end_of(search.legs[last]) }
@@ -155,20 +186,16 @@ fn Search.run(edit self, should_stop: fn(Work) -> Bool) -> Int? {
     if rings.find_cut(@tangents_tried / tangents_per_comparison) { return none }
     if should_stop(Work { tangents: @tangents_tried, corners: @visits.size }) { return none }
 
-    leg = @legs[candidate.leg]
-    if leg.is_tried { continue }
-    @legs[candidate.leg].is_tried = true
-    if @is_beaten(leg) { continue }
-
-    from = @pivot(leg.from).contact(leg.tangent)
-    if not @body.can_walk(@ground, from, @end_of(leg)) { continue }
-
-    :corner(corner, turn) = leg.to else return candidate.leg
-    @go_around(
-      corner,
-      Arrival { angle: @angle_at(leg.to, leg.tangent), turn, cost: leg.cost },
-      candidate.leg,
-    )
+    @estimate = candidate.estimate
+    match candidate.step {
+      :look_on(visit) => {
+        @screen(visit)
+        var seen = List<Int>()
+        @look_on(visit, edit seen)
+        @add_legs(visit, seen, [])
+      }
+      :follow(leg) => if @follow(leg) { return leg }
+    }
   }
 
   none
@@ -176,43 +203,86 @@ fn Search.run(edit self, should_stop: fn(Work) -> Bool) -> Int? {
 
 fn is_better(a: Candidate, b: Candidate) -> Bool { a.estimate < b.estimate }
 
-// Offers each leg that can be reached by following a corner's orbit onward from an arrival.
-fn Search.go_around(edit self, corner: u32, arrival: Arrival, previous: Int) {
-  at = @visit_of[corner] else @visit(corner)
-  @visits[at].arrivals.push(arrival)
-  for next in @visits[at].first_leg..@visits[at].last_leg {
-    leg = @legs[next]
-    if leg.is_tried or leg.from != :corner(corner, arrival.turn) { continue }
+// Returns true if the leg gets to an end.
+fn Search.follow(edit self, at: u32) -> Bool {
+  leg = @legs[at]
+  if leg.is_tried { return false }
+  @legs[at].is_tried = true
+  if @is_beaten(leg) { return false }
 
-    sweep = arrival.turn.sign * (leg.angle - arrival.angle)
-    if sweep >= -angle_noise and @visits[at].is_open(arrival.angle, leg.angle) {
-      @offer(next, arrival.cost + sweep.abs() * @body.orbit(), u32(previous))
+  line = Segment { from: @pivot(leg.from).contact(leg.tangent), to: @end_of(leg) }
+  passage = @body.passage(@ground, line)
+  if passage == :blocked { return false }
+
+  :corner(corner, turn) = leg.to else return true
+  is_sure = passage == :sure and (leg.previous.map(previous => @legs[previous].is_sure) else true)
+  @legs[at].is_sure = is_sure
+  @go_around(corner, Arrival {
+    leg: at,
+    point: line.to,
+    angle: leg.end_angle,
+    turn,
+    cost: leg.cost,
+    is_sure,
+  })
+
+  false
+}
+
+// Offers each leg that can be reached by following a corner's orbit onward from an arrival.
+fn Search.go_around(edit self, corner: u32, arrival: Arrival) {
+  at = @visit_of[corner] else return @visit(corner, arrival)
+  @visits[at].arrivals.push(arrival)
+  if @visits[at].gaze.view_count() > 0 {
+    @queue.push(Candidate { estimate: @estimate, step: :look_on(at) }, is_better)
+  }
+
+  for i in 0..@visits[at].legs.size {
+    next = @visits[at].legs[i]
+    if @legs[next].is_tried { continue }
+
+    leg = @continued(@visits[at], arrival, @legs[next]) else continue
+    if not @is_beaten(leg) {
+      @legs[next] = leg
+      @offer(next)
     }
   }
 }
 
-fn Search.offer(edit self, at: Int, cost_before: F64, previous: u32?) {
-  leg = Leg { ..@legs[at], cost: cost_before + @legs[at].tangent.length, previous }
-  if leg.cost >= @legs[at].cost or @is_beaten(leg) { return }
+// Returns a leg as it's reached from an arrival, if it can be, and that's the best way yet.
+fn Search.continued(self, visit: Visit, arrival: Arrival, leg: Leg) -> Leg? {
+  if leg.from != :corner(visit.corner, arrival.turn) { return none }
 
-  @legs[at] = leg
-  remaining = @around_ends.distance_to(@pivot(leg.to).contact(leg.tangent))
-  @queue.push(Candidate { estimate: leg.cost + remaining, leg: at }, is_better)
+  sweep = arrival.turn.sign * (leg.angle - arrival.angle)
+  if sweep < -angle_noise or not visit.is_open(arrival.angle, leg.angle) { return none }
+
+  cost = arrival.cost + sweep.abs() * @body.orbit() + leg.tangent.length
+  if cost < leg.cost { Leg { ..leg, cost, previous: arrival.leg } } else { none }
 }
 
-// Says whether a leg's end can be reached as cheaply by going on around its corner from an earlier
-// arrival. Doubling back from one mustn't count. That arrival may have come through a gap that's a
-// few ticks too narrow, which can let one tangent through and not the one that's needed.
+fn Search.offer(edit self, at: u32) {
+  leg = @legs[at]
+  remaining = @around_ends.distance_to(@pivot(leg.to).contact(leg.tangent))
+  @queue.push(Candidate { estimate: leg.cost + remaining, step: :follow(at) }, is_better)
+}
+
+// Says whether a leg's end can be reached as cheaply by going around its corner from an earlier
+// arrival. A way that doubles back has a shortcut, so that only counts if the arrival is sure.
+// Even so, it can lose a lucky tangent through a doubtful gap, so a short search does without it.
 fn Search.is_beaten(self, leg: Leg) -> Bool {
   :corner(corner, turn) = leg.to else return false
   visit = @visits[@visit_of[corner] else return false]
-  angle = @angle_at(leg.to, leg.tangent)
   visit.arrivals.any(earlier => {
-    sweep = turn.sign * (angle - earlier.angle)
-    earlier.turn == turn
-      and sweep >= -angle_noise / 100.0
-      and earlier.cost + sweep * @body.orbit() <= leg.cost + cost_noise
-      and visit.is_open(earlier.angle, angle)
+    sweep = turn.sign * (leg.end_angle - earlier.angle)
+    lead = leg.cost - (earlier.cost + sweep.abs() * @body.orbit())
+    is_onward = earlier.turn == turn and sweep >= -angle_noise / 100.0
+    is_cheaper = if is_onward {
+      lead >= -cost_noise
+    } else {
+      @is_long() and earlier.is_sure and lead > clear_lead
+    }
+
+    is_cheaper and visit.is_open(earlier.angle, leg.end_angle)
   })
 }
 
@@ -220,42 +290,82 @@ fn Visit.is_open(self, from: F64, to: F64) -> Bool {
   not @pinches.any(pinch => min(from, to) <= pinch <= max(from, to))
 }
 
-// Finds the legs that leave a corner, and returns its position in `visits`.
-fn Search.visit(edit self, index: u32) -> u32 {
-  corner = @corners.all[index]
-  first_leg = @legs.size
-  seen = @corners.seen_from(@ground, corner.point, corner.triangle)
-  for turn in Turn.all {
-    @add_legs(:corner(index, turn), seen)
-    for end in 0..@ends.size {
-      if @in_sight[end].has(index) { @add_leg(:corner(index, turn), :end(u32(end))) }
-    }
-  }
-
-  at = u32(@visits.size)
-  pinches = @body.pinches(@ground, corner).map(pinch => angle_from_facing(corner, pinch))
-  @visits.push(Visit { first_leg, last_leg: @legs.size, pinches, arrivals: [] })
-  @visit_of[index] = at
-  at
-}
-
-fn Search.add_legs(edit self, from: Stop, seen: [Int]) {
-  for corner in seen {
-    for turn in Turn.all { @add_leg(from, :corner(u32(corner), turn)) }
-  }
-}
-
-fn Search.add_leg(edit self, from: Stop, to: Stop) {
+fn Search.set_out(edit self, to: Stop) {
   @tangents_tried += 1
-  var tangent = @body.tangent(@pivot(from), @pivot(to)) else return
+  leg = @leg_between(:start, to) else return
+  @legs.push(Leg { ..leg, cost: leg.tangent.length })
+  @offer(u32(@legs.size - 1))
+}
+
+// Begins to find the legs that leave a corner.
+fn Search.visit(edit self, index: u32, arrival: Arrival) {
+  (corner, at) = (@corners.all[index], u32(@visits.size))
+  var seen = List<Int>()
+  @visit_of[index] = at
+  @visits.push(Visit {
+    corner: index,
+    estimate: @estimate,
+    gaze: @corners.gaze_from(@ground, corner.point, corner.triangle, edit seen),
+    pinches: @body.pinches(@ground, corner).map(pinch => angle_from_facing(corner, pinch)),
+    arrivals: [arrival],
+  })
+
+  var ends = List<Stop>()
+  for end, in_sight in @in_sight {
+    if in_sight.has(index) { ends.push(:end(u32(end))) }
+  }
+
+  @look_on(at, edit seen)
+  @add_legs(at, seen, ends)
+}
+
+fn Search.add_legs(edit self, at: u32, seen: [Int], ends: [Stop]) {
+  index = @visits[at].corner
+  eye = @corners.all[index].point.vector()
+  for leaving in Turn.all {
+    @tangents_tried += Turn.all.size * seen.size + ends.size
+    for other in seen {
+      line = @corners.all[other].point.vector() - eye
+      if @runs_into_walls(index, leaving, line) { continue }
+      for turn in Turn.all {
+        if @runs_into_walls(other, turn, line) { continue }
+        @add_leg(at, :corner(index, leaving), :corner(u32(other), turn))
+      }
+    }
+
+    for end in ends { @add_leg(at, :corner(index, leaving), end) }
+  }
+}
+
+// Rules out most of the tangents that avoids_own_walls would, from just the line between corners.
+fn Search.runs_into_walls(self, index: Int, turn: Turn, line: Vector) -> Bool {
+  corner = @corners.all[index]
+  limit = 3.0 * @body.orbit() + @max_lean * (line.x.abs() + line.y.abs())
+  max(turn.sign * corner.first_wall.cross(line), turn.sign * corner.last_wall.cross(line)) > limit
+}
+
+fn Search.add_leg(edit self, at: u32, from: Stop, to: Stop) {
+  var leg = @leg_between(from, to) else return
+  for arrival in @visits[at].arrivals { leg = @continued(@visits[at], arrival, leg) else continue }
+
+  // Most legs are beaten already, however they're reached, and would only fill memory.
+  later = @least_new_cost(@pivot(from).contact(leg.tangent)) + leg.tangent.length
+  if @is_beaten(Leg { ..leg, cost: min(leg.cost, later) }) { return }
+
+  @visits[at].legs.push(u32(@legs.size))
+  @legs.push(leg)
+  if leg.cost.is_finite() and not @is_beaten(leg) { @offer(u32(@legs.size - 1)) }
+}
+
+fn Search.leg_between(self, from: Stop, to: Stop) -> Leg? {
+  var tangent = try @body.tangent(@pivot(from), @pivot(to))
   if to is :end(end) {
     tangent.length -= F64(@ends[end].short_by)
-    if tangent.length < 0.0 { return }
+    if tangent.length < 0.0 { return none }
   }
 
-  if @avoids_own_walls(from, tangent) and @avoids_own_walls(to, tangent) {
-    @legs.push(Leg { from, to, tangent, angle: @angle_at(from, tangent) })
-  }
+  if not @avoids_own_walls(from, tangent) or not @avoids_own_walls(to, tangent) { return none }
+  Leg { from, to, tangent, angle: @angle_at(from, tangent), end_angle: @angle_at(to, tangent) }
 }
 
 fn Search.avoids_own_walls(self, stop: Stop, tangent: Tangent) -> Bool {
@@ -298,7 +408,7 @@ fn Search.bends_before(self, last: Int) -> List<Bend> {
       center: pivot.center,
       body: @body,
       from: pivot.toward(arriving.tangent),
-      sweep: leaving.angle - @angle_at(arriving.to, arriving.tangent),
+      sweep: leaving.angle - arriving.end_angle,
     })
 
     leaving = arriving

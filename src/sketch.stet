@@ -25,6 +25,17 @@ const allowance_per_corner = 200
 const share = 4
 const cost_of_drawing_a_wall = 20
 
+// Sketches that have cost this much, and this much more for each of the level's corners, are
+// unlikely to win, as in a town, where every block matters. The shares are then reversed.
+const patience = 1_000_000
+const patience_per_corner = 50
+
+// Returns how much work sketches may have done by now.
+fn budget_for(work: Work, corner_count: Int) -> Int {
+  excess = work.tangents - head_start - allowance_per_corner * work.corners
+  min(excess * share, patience + patience_per_corner * corner_count + excess / share)
+}
+
 // Returns the start, each point where the shortest route turns, and the goal, or none if there's no
 // way. It goes to one of the other ends instead if that's a shorter walk, and gives up if
 // `should_stop`. The same request always takes the same steps, since work is counted and not timed.
@@ -44,8 +55,7 @@ pub fn find_route(
   found = find_way(ground, corners, body, start, goal, others, work => {
     if should_stop(work) { return true }
 
-    excess = work.tangents - head_start - allowance_per_corner * work.corners
-    if excess * share <= sketch.cost { return false }
+    if budget_for(work, corners.all.size) <= sketch.cost { return false }
     if not sketch.redraw() { return true }
     is_solved = sketch.is_enough()
     is_solved

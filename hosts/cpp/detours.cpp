@@ -137,6 +137,21 @@ static void around_any_barrier(int corners, int pieces, double thickness) {
   expect(std::abs(length_of(there) - length_of(back)) < 0.001, "the way back is as long");
 }
 
+// Sixteen woods, side by side. The whole level's search is a long one here, and must still leave
+// time for sketches.
+static void through_a_forest() {
+  std::vector<Outline> obstacles{rectangle(699.5, 0, 700.5, 1398.5)};
+  for (int i = 0; i < 16; i++) {
+    for (Outline tree : trees(8)) {
+      const double dx = 350 * (i % 4) + between(-1, 1), dy = 350 * (i / 4) + between(-0.5, 0.5);
+      for (Point &corner : tree) corner = {corner.x + dx, corner.y + dy};
+      obstacles.push_back(tree);
+    }
+  }
+  const auto built = Level::build({rectangle(0, 0, 1400, 1400)}, obstacles);
+  expect(bool(expect_prompt("forest, one wall", built.value, {675, 0.5}, {725, 0.5}, 0.8, 50)), "there's a way around");
+}
+
 int main() {
   std::printf("Times are in milliseconds. The wood takes %.1f to build.\n", build_time);
   std::puts("detour                     width   length     time");
@@ -153,4 +168,5 @@ int main() {
   around_a_palisade("field", 1, 690.03601, 25);
   with_a_giant("wood", 8, 693.25942);
   with_a_giant("field", 1, 680.28276);
+  through_a_forest();
 }

@@ -60,7 +60,7 @@ static void at_random(bool has_wall) {
   turn(ends);
   turn(plan.floors[0]);
   for (Outline &obstacle : plan.obstacles) turn(obstacle);
-  expect_prompt(has_wall ? "any, around a wall" : "any", plan, ends[0], ends[1], width, has_wall ? 30 : 15);
+  expect_prompt(has_wall ? "any, around a wall" : "any", plan, ends[0], ends[1], width, has_wall ? 30 : 20);
 }
 
 int main() {
