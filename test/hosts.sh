@@ -28,6 +28,9 @@ dist/towns
 compile chases
 dist/chases
 
+compile specks
+dist/specks
+
 compile margins
 dist/margins
 
