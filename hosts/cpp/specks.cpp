@@ -55,10 +55,46 @@ static void steps_away() {
   expect(std::abs(distance(found.value.waypoints.front(), start) - 49.999) < 0.002, "it steps just clear");
 }
 
+static Point near_center(double reach) { return {center.x + up_to(2 * reach) - reach, center.y + up_to(2 * reach) - reach}; }
+
+static Point around_center(double radius) {
+  const double angle = up_to(2 * M_PI);
+  return {center.x + radius * std::cos(angle), center.y + radius * std::sin(angle)};
+}
+
+// Returns a ring, a scribble, a fence that ends in one, a cluster of posts or a sheaf of fences.
+static std::vector<Outline> any_speck(int kind, double size) {
+  const int corners = 2 + up_to(40);
+  if (kind == 0) return {ring(corners, size)};
+
+  const Point far = around_center(std::pow(10, up_to(5)));
+  std::vector<Outline> outlines(kind < 3 ? 1 : corners);
+  for (int i = 0; i < corners; i++) outlines[kind < 3 ? 0 : i].push_back(near_center(size));
+  for (Outline &outline : outlines) {
+    if (kind == 2 || kind == 4) outline.push_back({far.x + up_to(size), far.y + up_to(size)});
+  }
+  return outlines;
+}
+
+// Each end is in the speck, beside it, within the character's reach of it or clear of it.
+static void at_random(int kind) {
+  const double size = std::pow(10, -2 - up_to(3.7)), width = std::pow(10, up_to(9.3) - 4);
+  const auto any_end = [&] {
+    const double reach[] = {0, size, 4 * size, width / 2};
+    const int which = up_to(6);
+    return which < 4 ? near_center(reach[which]) : around_center(width * (0.6 + up_to(1)) + 2 * size);
+  };
+
+  const std::vector<Outline> speck = any_speck(kind, size);
+  const Point start = any_end(), goal = any_end();
+  (void)expect_prompt(large_floor, speck, start, goal, width, 1e9, up_to(1) < 0.25 ? up_to(2 * width) : 0);
+}
+
 int main() {
   stops_short(small_floor, {100, 100}, 1);
   stops_short(small_floor, {100, 100}, 100);
   steps_away();
   stops_short(large_floor, {-300000, -200000}, 100000);
+  for (int i = 0; i < 500; i++) at_random(i % 5);
   std::printf("The slowest approach beside a speck took %.1f ms.\n", slowest);
 }
