@@ -2,7 +2,7 @@
 //
 // If a body can't get to the target, the nearest spot that it can get to is a rest. There, it's
 // held back by one wall or wedged between two. The level is searched in boxes, nearest first, which
-// are halved until few walls are in reach of them. So the work depends on how far the search goes,
+// are halved until few walls matter in them. So the work depends on how far the search goes,
 // and not on the size of the level.
 
 import ./body { Body, Spot }
@@ -14,9 +14,9 @@ import ./tracks { Track, tracks_around }
 pub const tie = 100.0
 
 // These only affect how long it takes. Halving a box that's much smaller than the body drops few of
-// its walls, so that may have more.
+// its walls, and none of a speck's, so what counts there is the tracks that the body could be on.
 const walls_per_box = 6
-const walls_per_small_box = 24
+const tracks_per_small_box = 24
 const smallest_reach = 1000
 
 pub data Rest { spot: Spot, distance: F64 }
@@ -63,21 +63,13 @@ fn is_nearer(a: Lead, b: Lead) -> Bool { a.distance < b.distance }
 fn Rests.search(edit self, box: Bounds) {
   (ground, body) = (@ground, @body)
   (middle, reach) = box.circle()
-  most_walls = if reach > body.radius / 16 { walls_per_box } else { walls_per_small_box }
 
   // One wall may keep the body out of the whole box.
   overlap = body.clearance() - reach
   if overlap > 0 and not ground.is_clear(Segment { from: middle, to: middle }, overlap) { return }
 
-  var walls = List<Segment>()
-  is_crowded = ground.any_wall_near(middle, body.radius + reach, at => {
-    wall = ground.walls[at]
-    if wall.distance_to(middle.vector()) <= F64(body.radius + reach) { walls.push(wall) }
-    reach > smallest_reach and walls.size > most_walls
-  })
-
-  if not is_crowded {
-    @offer_rests(box, walls)
+  if @few_tracks_near(middle, reach) is some(near) {
+    @offer_rests(box, near)
   } else if box.right - box.left > box.top - box.bottom {
     @offer_box(Bounds { ..box, right: middle.x })
     @offer_box(Bounds { ..box, left: middle.x })
@@ -87,17 +79,43 @@ fn Rests.search(edit self, box: Bounds) {
   }
 }
 
-// Offers the positions in a box at which one or two of these walls hold the body back.
-fn Rests.offer_rests(edit self, box: Bounds, walls: [Segment]) {
-  (middle, reach) = box.circle()
-  (radius, target) = (F64(@body.radius), @target.vector())
+// Returns the tracks that the body could be on within reach of a point, unless there are many, and
+// would be far fewer in a smaller box.
+fn Rests.few_tracks_near(self, middle: Point, reach: Int) -> List<Track>? {
+  (ground, position, radius) = (@ground, middle.vector(), F64(@body.radius))
+  (is_large, can_halve) = (reach > @body.radius / 4, reach > smallest_reach)
+  var walls = List<Segment>()
+  is_crowded = ground.any_wall_near(middle, @body.radius + reach, at => {
+    wall = ground.walls[at]
+    if wall.distance_to(position) <= radius + F64(reach) { walls.push(wall) }
+    can_halve and is_large and walls.size > walls_per_box
+  })
+
+  if is_crowded { return none }
+  nearest = walls.min_by(wall => wall.distance_to(position)) else return []
+
+  // The 3 ticks are for rounding.
+  room = F64(@body.clearance() - 3)
   var near = List<Track>()
   for wall in walls {
     for track in tracks_around(wall, radius) {
-      if track.distance_to(middle.vector(), radius) <= F64(reach) { near.push_unique(track) }
+      if track.distance_to(position, radius) <= F64(reach)
+          and not track.is_buried(position, F64(reach), radius, nearest, room) {
+        near.push_unique(track)
+      }
     }
   }
 
+  // No box is small enough to part the tracks that all but run together.
+  gap = nearest.offset_from(position)
+  touching = position + gap - gap.normalize_or_zero().scale(radius)
+  together = near.count(track => track.distance_to(touching, radius) <= @body.slack())
+  if can_halve and near.size > tracks_per_small_box + 2 * together { none } else { near }
+}
+
+// Offers the positions in a box at which one or two of these tracks hold the body back.
+fn Rests.offer_rests(edit self, box: Bounds, near: [Track]) {
+  (radius, target) = (F64(@body.radius), @target.vector())
   for i, track in near {
     if rest_on(track, target, radius) is some(position) { @offer_point(box, position) }
     for other in near[..i] {

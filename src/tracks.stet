@@ -40,6 +40,33 @@ pub fn Track.distance_to(self, position: Vector, radius: F64) -> F64 {
   }
 }
 
+// Says whether all of the track that's within reach of a position is nearer than `room` to a wall.
+// It may say no if that's only just so.
+pub fn Track.is_buried(
+  self,
+  position: Vector,
+  reach: F64,
+  radius: F64,
+  wall: Segment,
+  room: F64,
+) -> Bool {
+  match self {
+    :line(line) => {
+      along = (position - line.from).dot(line.direction)
+      [along - reach, along + reach].all(end => {
+        wall.distance_to(line.from + line.direction.scale(end.clamp(0.0, line.length))) < room
+      })
+    }
+    :circle(center) => {
+      // How much farther a point is from the wall than from the center, in squares, is linear.
+      (to_center, to_wall) = (center - position, wall.offset_from(position))
+      apart = to_wall - to_center
+      apart.dot(to_wall + to_center) + 2.0 * reach * apart.length()
+        < (room - radius) * (room + radius)
+    }
+  }
+}
+
 // Returns the position at which the track runs square to the way to a target, if there's just one
 // that's nearest. It may be up to `overrun` beyond the end of a line.
 pub fn Track.abreast_of(self, target: Vector, radius: F64, overrun: F64) -> Vector? {

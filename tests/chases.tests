@@ -1,15 +1,16 @@
 // Compares approaches through made-up levels with the model.
 
+import math { pi }
 import random { Rng }
 import vectors { vec2 }
 import ../walkways { Approach, Level }
 import ./levels {
   Style, any_place, box, curved_length, lattice_place, level_of, made_up, moved, point, roomy_place,
-  smudged, tolerance, transform,
+  smudged, speck, tolerance, transform,
 }
 import ./model { Model, Place, is_under }
 
-type Chase { model: Model, start: Place, goal: Place, width: F64 }
+type Chase { model: Model, start: Place, goal: Place, width: F64, is_at_speck: Bool = false }
 
 // Many goals are on a wall or a corner, or halfway between two, and many widths fit a gap exactly.
 fn any_chase(edit rng: Rng, style: Style) -> Chase {
@@ -76,8 +77,10 @@ fn Chase.expect_best(self, level: Level, approach: Approach) {
     other = exact_route(level, begin, rival, @width) else continue
     expect (rival - @goal).length() >= distance - 0.001
 
-    // Along a wall, the distance grows so slowly that a tie has some length.
-    expect walk <= curved_length(other, @width) + 0.001 + (0.0004 * distance).sqrt()
+    // Along a wall, the distance grows so slowly that a tie has some length. Around a speck at the
+    // goal, that can be half of the circle.
+    tie_length = (0.0004 * distance).sqrt() + if @is_at_speck { pi * @width / 2.0 } else { 0.0 }
+    expect walk <= curved_length(other, @width) + 0.001 + tie_length
   }
 }
 
@@ -100,9 +103,18 @@ test "the same holds at any angle and size, and far from the origin" (seed: u64)
   check_chase(any_chase(edit rng, each(Style.blocks, Style.rubble)).askew(edit rng))
 }
 
+test "the same holds for a goal in or beside a speck" (seed: u64) {
+  var rng = random.new(seed)
+  chase = any_chase(edit rng, each(Style.all))
+  is_at_speck = each(true, false)
+  near = chase.goal + if is_at_speck { vec2(0.0, 0.0) } else { vec2(0.3 * chase.width, 0.0) }
+  model = Model(chase.model.floors, chase.model.obstacles + [speck(edit rng, near)])
+  check_chase(Chase { ..chase, model, is_at_speck })
+}
+
 // The last few of the chase's obstacles are barricades.
 fn check_step(chase: Chase, barricade_count: Int, limit: F64) {
-  Chase { model, start, goal, width } = chase
+  Chase { model, start, goal, width, .. } = chase
   fixed = model.obstacles[..model.obstacles.size - barricade_count]
   barricades = model.obstacles[fixed.size..]
   var level = level_of(Model(model.floors, fixed))

@@ -64,7 +64,8 @@ static Point around_center(double radius) {
 
 // Returns a ring, a scribble, a fence that ends in one, a cluster of posts or a sheaf of fences.
 static std::vector<Outline> any_speck(int kind, double size) {
-  const int corners = 2 + up_to(40);
+  // Each two fences may cross, so a sheaf has many more corners than this.
+  const int corners = 2 + up_to(kind == 4 ? 10 : 40);
   if (kind == 0) return {ring(corners, size)};
 
   const Point far = around_center(std::pow(10, up_to(5)));
