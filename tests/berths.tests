@@ -202,6 +202,40 @@ test "a route neither circles a speck nor loses its margin there" {
   check_exact_margin(each(639, 349, 904), :blocks)
 }
 
+// A fence runs from a pillar to the floor's edge, and the ends are close by on its two sides. So
+// the route wraps nearly all the way around the pillar, and around any others that stand beside it.
+fn check_wrapping(seed: u64, style: Style) {
+  var rng = random.new(seed)
+  center = vec2(8.0, 8.0)
+  pillars = List.filled_by(rng.between(1, 3), i => {
+    aside = if i == 0 { vec2(0.0, 0.0) } else { any_place(edit rng, 3.0) - vec2(1.5, 1.5) }
+    ring(center + aside, 2.0 * 10.0.pow(-2.0 * rng.float()), rng.between(3, 32))
+  })
+
+  fence: List<Place> = [center, vec2(8.0, 0.0)]
+  clutter = made_up(edit rng, style, rng.below(4)).obstacles
+  model = Model([box(vec2(0.0, 0.0), 16, 16)], pillars + [fence] + clutter)
+  width = 0.001 + 3.0 * rng.float()
+  [start, goal] = [-1.0, 1.0].map(side => {
+    vec2(8.0 + side * (width / 2.0 + 2.0 * rng.float()), 2.0 + 5.0 * rng.float())
+  }) else panic("there are two")
+
+  check_path(Request { model, start, goal, width, margin: 3.0 * 10.0.pow(-3.0 * rng.float()) })
+}
+
+test "a route keeps its margin all the way around round pillars" (seed: u64) {
+  check_wrapping(seed, each(Style.all))
+}
+
+test "the same holds where it wraps far past the last corner that it's sure of" {
+  check_exact_margin(44494, :rubble)
+}
+
+test "the same holds among a speck's corners, whose berths all but swallow each other" {
+  check_specks(12913, :scribbles)
+  check_specks(22558, :blocks)
+}
+
 test "the same holds among corners that crowd the start or the goal" {
   (seed, style, is_askew) = each(
     (22, Style.rubble, false),
