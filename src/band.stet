@@ -43,16 +43,21 @@ pub fn pull_taut(body: Body, wide: Body, start: Point, goal: Point, pegs: [Peg])
   var holds: List<Hold> = [
     Hold { peg: Peg { ..first, center: start, side: 0.0 }, heading: 0.0, bends: [], until: 0.0 },
   ]
+  var has_let_go = false
   for _ in 0..steps_per_peg * pegs.size {
     next = ahead.pop() else return holds.flat_map(hold => hold.bends)
     hold = holds[holds.size - 1]
-    if swallows(hold.peg, next) {
+
+    // If the band has just let go of a peg for this one, then passing it over would bring that
+    // back.
+    if swallows(hold.peg, next, if replace(edit has_let_go, false) { 0.0 } else { graze }) {
       holds[holds.size - 1].until = next.station
       continue
     }
 
     if swallows(next, hold.peg) {
       holds.pop()
+      has_let_go = true
       ahead.push(Peg { ..next, heading: hold.heading })
       continue
     }
@@ -61,6 +66,7 @@ pub fn pull_taut(body: Body, wide: Body, start: Point, goal: Point, pegs: [Peg])
     heading = heading_of(-turned_left(tangent.left), next.heading)
     if hold.peg.side * (heading - hold.heading) < -angle_noise {
       holds.pop()
+      has_let_go = true
       ahead.push(Peg { ..next, heading: (hold.heading + heading) / 2.0 })
       continue
     }
@@ -72,7 +78,7 @@ pub fn pull_taut(body: Body, wide: Body, start: Point, goal: Point, pegs: [Peg])
       ahead.push(Peg { ..next, heading })
       ahead.push(Peg {
         ..peg,
-        station: hold.until,
+        station: peg.station.clamp(hold.until, next.station),
         heading: (hold.heading + hold.heading_toward(peg)) / 2.0,
       })
     } else if deepest(near, peg => hold.leg_depth(tangent, Peg { ..next, heading }, peg))
@@ -108,10 +114,10 @@ fn spaced_out(touched: [Peg], body: Body) -> List<Peg> {
   kept
 }
 
-fn swallows(outer: Peg, inner: Peg) -> Bool {
+fn swallows(outer: Peg, inner: Peg, leeway: F64 = graze) -> Bool {
   outer.side == inner.side
     and outer.side != 0.0
-    and outer.center.distance_to(inner.center) + inner.body.orbit() <= outer.body.orbit() + graze
+    and outer.center.distance_to(inner.center) + inner.body.orbit() <= outer.body.orbit() + leeway
 }
 
 // Says whether there's no way between two pegs that the band would have to go between.
@@ -147,7 +153,9 @@ fn Hold.arc_depth(self, leaving: F64, peg: Peg) -> F64 {
 fn Hold.leg_depth(self, tangent: Tangent, next: Peg, peg: Peg) -> F64 {
   left = tangent.left
   offset = peg.center.vector() - @peg.center.vector() + left.scale(@peg.pivot().radius)
-  if not 0.0 < offset.cross(left) < tangent.length { return 0.0 }
+
+  // The extra ticks take in a peg that's exactly abreast of an end, which an arc may leave out.
+  if tangent.length == 0.0 or not -1.0 < offset.cross(left) < tangent.length + 1.0 { return 0.0 }
 
   // This is only so of a leg that runs on past the goal, or back past the start, and won't be kept.
   if shuts(@peg, peg) or shuts(peg, next) { return 0.0 }

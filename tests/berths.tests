@@ -236,6 +236,40 @@ test "the same holds among a speck's corners, whose berths all but swallow each 
   check_specks(22558, :blocks)
 }
 
+// All is on a lattice of quarters, so legs run exactly along walls, and corners are exactly
+// abreast.
+fn check_square(seed: u64, _style: Style) {
+  var rng = random.new(seed)
+  walls = List.filled_by(rng.between(1, 12), _ => {
+    (corner, thin, long) = (lattice_place(edit rng), rng.below(4), rng.below(24))
+    shape = if rng.chance(0.5) {
+      box(vec2(0.0, 0.0), thin, long)
+    } else {
+      box(vec2(0.0, 0.0), long, thin)
+    }
+
+    shape.map(place => corner + place.scale(0.25))
+  })
+
+  model = Model([box(vec2(0.0, 0.0), 14, 14)], walls)
+  [start, goal] =
+    List.filled_by(2, _ => lattice_place(edit rng) + vec2(0.5, 0.5)) else panic("there are two")
+  (width, margin) = (0.5 * F64(rng.between(1, 4)), 0.25 * F64(rng.between(1, 8)))
+  check_path(Request { model, start, goal, width, margin })
+}
+
+test "the same holds around thin walls that are exactly square" (seed: u64) {
+  check_square(seed, :blocks)
+}
+
+test "the same holds where two berths touch, and the leg between them has no length" {
+  check_any_path(each(4480, 8727), :rubble, false)
+}
+
+test "a corner that's exactly abreast of where the route leaves another gets its room" {
+  check_wrapping(each(5211, 5764), :scribbles)
+}
+
 test "the same holds among corners that crowd the start or the goal" {
   (seed, style, is_askew) = each(
     (22, Style.rubble, false),
