@@ -94,27 +94,46 @@ pub fn Survey.new(
 pub fn Survey.look_from(edit self, eased: [Point]) -> Bool {
   if @hidden.is_empty() { return false }
 
-  (course, count) = (Course(eased), @pegs.size)
+  course = Course(eased)
+  var cut = List<Passing>()
   for passing in replace(edit @hidden, []) {
-    if @is_cut(passing, course) { @add(passing) } else { @hidden.push(passing) }
+    if @is_cut(passing, course) { cut.push(passing) } else { @hidden.push(passing) }
   }
 
+  for passing in cut { @add(passing) }
   @pegs.sort_by(peg => peg.station)
-  @pegs.size > count
+  not cut.is_empty()
 }
 
 fn Survey.is_cut(edit self, passing: Passing, course: Course) -> Bool {
   Peg { center, side, is_beyond, .. } = passing.peg
-  reach = min(F64(@wide.radius), @distance_to_ends(center))
-  course.tree.any_near(Segment { from: center, to: center }, @wide.radius, at => {
+  reach = @most_berth_for(passing.peg)
+  course.tree.any_near(Segment { from: center, to: center }, reach, at => {
     leg = course.legs[at]
     offset = leg.offset_from(center.vector())
-    offset.length() < reach
+    offset.length() < F64(reach)
       and course.is_abreast(at, center)
       and (is_beyond or (turn(leg.from, leg.to, center) > 0) == (side > 0.0))
       and @sees(@corners.all[passing.corner], offset)
       and offset.length() < @berth_of(passing.corner).orbit() - hair
   })
+}
+
+// A berth that's far from the route is slow to work out. This only looks at the gaps to a few pegs.
+fn Survey.most_berth_for(self, peg: Peg) -> Int {
+  at = @pegs.partition_point(other => other.station < peg.station)
+  var across = 2.0 * @distance_to_ends(peg.center)
+  for other in @pegs[max(at - 16, 0)..].first_items(32) {
+    gap = peg.center.distance_to(other.center)
+    if gap < min(across, 2.0 * @wide.orbit())
+        and other.side != peg.side
+        and not other.is_kink
+        and @goes_between(peg.center, other.center) {
+      across = gap
+    }
+  }
+
+  (across / 2.0).ceil().to_int_clamped(0, @wide.radius)
 }
 
 fn Survey.add(edit self, passing: Passing) {
