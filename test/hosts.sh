@@ -22,14 +22,8 @@ dist/large_levels
 compile detours
 dist/detours
 
-compile towns
-dist/towns
-
 compile chases
 dist/chases
-
-compile specks
-dist/specks
 
 compile margins
 dist/margins
