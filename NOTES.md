@@ -19,7 +19,7 @@ None.
 13. A margin never changes which way a character goes. Its route passes every obstacle and barricade on the same side as with none, even if another way has more room.
 
 ## Other rules
-- A call has no time limit and never gives up. The owner would accept a taut route that's up to 5% longer than the shortest in a level of over 1,000 corners, if README.md said so, but today every route is the shortest.
+- A call has no time limit and never gives up. The owner would accept a taut route that's up to 5% longer than the shortest in a level of over 1,000 corners, if README.md said so, but today every route is the shortest, and rule 12 depends on that.
 - A level is flat, and floors that overlap are one floor.
 - The weld distance is fixed, so the engine can't change it or turn welding off.
 - An id that a level didn't give gets `unknown_barricade`, even if it's from a level with the same outlines. A level that's moved or assigned keeps its ids. An id means nothing in another run of the game.
@@ -37,6 +37,8 @@ None.
 - To allow for rounding, a step may come up to 0.00002 nearer a wall than its rule says, but it never touches one.
 - A step that's exactly as long as the limit is allowed, and both are measured to the nearest millionth.
 - Spots whose distances from the goal differ by 0.0001 or less are a tie, and a character that can't arrive stays where it is unless it can get 0.0002 nearer.
+- Along one smooth stretch of wall, or around a speck, only the very nearest spot counts in a tie.
+- A gap that's too narrow by less than 0.00002 may or may not let a route through, but never costs a character a way that's wide enough.
 - A character that stopped at a gap that's too narrow by less than 0.00002 may go on through when it asks again.
 - If a route that goes the same way as with no margin can keep the character's center half its width plus the margin from every wall, it gets the shortest of those.
 - A margin never changes whether there's a route, an approach's step, or where an approach stops. A tie between spots goes to the shortest walk with no margin.

@@ -59,6 +59,8 @@ player is at (18, 2), it walks to (8.5, 2) and stops short.
 - **Otherwise it stops short,** at the reachable spot that's nearest the goal in a straight line, even
   if that's a long way around. In a tie, it takes the shortest walk. The goal may be anywhere.
   Asked again from that spot, it gives the spot twice.
+- **A character that follows its route and keeps asking again** gets to a goal that it can reach and
+  that stays put, with any margin or none.
 - **A spot that the library picks** may be off by 0.001, and `find_path` accepts it.
 
 ## A margin
@@ -72,15 +74,16 @@ auto found = level.approach({2, 2}, {18, 2}, 1.0, 2.0, 0.25);  // These are the 
 ```
 
 - **A margin never changes which way a character goes.** The route passes every obstacle and
-  barricade on the same side as with none, and takes the same doors, even if another way has more room.
-- **If that way has room for the whole margin,** the route is the shortest that goes that way and keeps
-  its center half the width plus the margin from every wall.
-- **A margin is only for looks, so it never shuts a character out.** Whether there's a route, an
-  approach's step and the spot where it stops are all the same as with no margin.
-- **If its way has too little room, the margin gives way just where it has to.** The route is still taut,
-  and each corner gets the whole margin unless there's no room. It takes the middle of a narrow
-  door, and a corner that's near the start or the goal gets as much room as that has. It doesn't
-  bend to get away from a flat wall.
+  barricade on the same side as with none, and takes the same doors, even if another way has more
+  room.
+- **It never shuts a character out.** Whether there's a route, an approach's step and the spot where
+  it stops are all the same as with no margin.
+- **If the way has room for the whole margin,** the route is the shortest that goes that way with its
+  center half the width plus the margin from every wall.
+- **Otherwise the margin gives way just where it has to.** The route is still taut, and each corner
+  gets the whole margin unless there's no room. It takes the middle of a narrow door, and a corner
+  that's near the start or the goal gets as much room as that has. It doesn't bend to get away from a
+  flat wall.
 - **A margin that's negative or not finite** gets `bad_margin`, after a bad position, width or limit.
 
 ## Building
@@ -142,20 +145,32 @@ as many posts, about 7 apart:
 | The same, when it's too narrow (`no_way`) | 1.6 | 3 | 5 |
 | Around two such barricades, in a zigzag | 0.8 | 60 | 7 |
 | Around a wall or a fence at any slant, slowest of 10 | up to 1.2 | 40 | 22 |
-| Around a palisade of 690 posts | 0.8 | 620 | 95 |
-| A giant, around one wall | 4 | 450 | 260 |
+| Around a palisade of 690 posts | 0.8 | 310 | 95 |
+| A giant, around one wall | 4 | 290 | 230 |
+
+Towns, from hosts/cpp/towns.cpp. The blocks are 7 across and the streets 3, and the path goes from
+one corner of the town to the other:
+
+| Town | Width | Path | Memory |
+|-|-:|-:|-:|
+| 100 by 100 blocks | 1 | 400 | 45 MB |
+| The same | 0 | 350 | 50 MB |
+| The same, with each side moved at random by up to 0.3 | 1 | 350 | 40 MB |
+| 200 by 200 blocks | 1 | 2,100 | 190 MB |
 
 **Those aren't the worst cases, and a call has no time limit.** A detour is quick when most of the
 level's corners are nowhere near it. These are still slow:
 
 - **A character that's wide for the gaps around it,** like the giant, since nearly every tree then
   matters. That can take a second or more among thousands of obstacles, and the time and memory can
-  grow with the square of the number of corners that see each other.
+  grow with the square of the number of corners that see each other. Across 100 by 100 blocks, a
+  character of width 2.5 takes 4 s, and one that just fits the streets takes 7 s.
 - **A barrier of hundreds of separate posts,** like the palisade. Give it as one fence if nobody is
   meant to slip through.
-- **A route that winds through the whole level.** Around nine walls among those trees, it takes 0.35 s.
-- **A much larger wood.** The detour around one wall takes 0.1 s among 10,000 trees, 1 s among
-  40,000, and 3.5 s among 160,000, or 6 s if they're posts.
+- **A route that winds through the whole level.** Around nine walls among those trees, it takes 0.2 s.
+  Around a wall across 100 by 100 blocks, it takes 1.5 s.
+- **A much larger wood.** The detour around one wall takes 0.1 s among 10,000 trees, 0.4 s among
+  40,000, and 1.4 s among 160,000, or 3.3 s if they're posts.
 - **Hundreds of outlines that all cross in one spot** can take a second or more to build.
 
 Approaches, from hosts/cpp/chases.cpp. "Exact" is `find_path`'s refusal and its route between the
@@ -192,6 +207,9 @@ short one takes about 10 ms among 160,000 trees. These are slow too:
   can take a whole search to find that out, which was 0.2 s in the 6,400 rooms.
 - **Round walls of thousands of corners.** A goal in the very middle of that tower takes 0.07 s, or
   0.9 s for a character that's half as wide as the tower. One that all but fills a round room takes 1 s.
+- **A speck of hundreds of corners.** A speck is an outline whose corners all but coincide. Beside
+  one of up to 40, an approach takes under 10 ms at any width (hosts/cpp/specks.cpp). Into the middle
+  of a ring of 256, it can take 80 ms, and of 1,000, 1.5 s. A scribble counts each crossing as a corner.
 - **A long step.** It takes 20 ms to get out from under a barricade that covers 1,300 trees. With a
   huge limit, it took 9 s to find that a giant fits nowhere among 160,000. So give a real limit.
 
@@ -200,15 +218,15 @@ to 1.5, as a multiple of the same request's time with no margin:
 
 | Level | Margin 0.25 | Margin 1 |
 |-|-:|-:|
-| 625 rooms | 1.2 | 1.1 |
-| 256 pillars in one hall | 2.5 | 4.6 |
-| 2,500 trees | 2.2 | 4 |
-| The round tower | 1.3 | 2.1 |
+| 625 rooms | 1.1 | 1.2 |
+| 256 pillars in one hall | 1.1 | 1.2 |
+| 2,500 trees | 1 | 1.1 |
+| The round tower | 1 | 1.5 |
 
-The route with no margin is found first, and then one for a character that's wider by the margin. So
-a margin is slow wherever that character would be, and the worst of those requests took 50 times as
-long. **A margin that's as large as the level** is slow too, since every corner in sight has a say.
-It took 0.8 s among 2,500 trees, and 37 s among 160,000.
+The route with no margin is found first, and is then eased away from the corners that are near it.
+That's slow if there are very many of those. Beside the round tower, the worst of those requests took
+50 times as long. **A margin that's as large as the level** is slow too, since every corner in sight
+has a say. It took 2 s across 2,500 trees, and takes far longer in a larger wood.
 
 ## What's proved, and what isn't
 
@@ -266,20 +284,22 @@ Nothing proves that an approach gets near, or that a step is ever found. On rand
 - It arrives just when `find_path` does, by the same waypoints. Otherwise, asking again stays put.
 - A step keeps its distance from the walls, and the model has none that's shorter.
 
-Nothing proves that a route has any of its margin. On random levels (tests/berths.tests):
+Nothing proves that a route has any of its margin, or that it goes the same way. On random levels,
+some with specks and round pillars (tests/berths.tests):
 
 - A margin changes no refusal, neither end of a route, and not the side on which it passes any wall.
 - If the model has room for the whole margin along that way, the route has it. It's as short as that
   of a character that's wider by so much, if that one goes the same way.
-- Otherwise each corner gets the room that's described above, and the route only turns around one.
-  If the library couldn't lay such a route, you'd get the one with no margin. That didn't happen in
-  half a million random requests.
+- Otherwise each corner that the route passes in view of gets the room that's described above, and the
+  route only turns around one. If the library couldn't lay such a route, you'd get the one with no
+  margin. That didn't happen in 300,000 random requests.
 - No stride takes a character farther from its goal by the shortest way, apart from the little that
   straight legs add to a curve. One that keeps asking again as it goes, and strays a little, arrives.
 
 That a route through sketches is as short as one through the whole level is tested on random levels
-too (src/sketch.tests). That a request gets the same route again, and promptly, is tested on the
-detours in the table above.
+too (src/sketch.tests). So is that a long search, which leaves out most legs, finds as short a way as
+one that tries them all (src/search.tests). That a request gets the same route again, and promptly,
+is tested on the detours in the table above.
 
 Other tests send characters over slanted tiles that were kept in 32-bit floats, that overlap, or that
 miss each other by up to 0.001, and over pinholes (tests/seams.tests). That sloppy outlines never
@@ -295,6 +315,7 @@ The class's own `std::vector`s run out of memory as any of yours would, with `st
 | triangulation, ground | Make a constrained Delaunay triangulation, and find its walkable part and the walls |
 | corners | Find the corners that stick out, and look through the triangles for those in sight |
 | body, search | Run A* over the tangents between circles around those corners |
+| looks | In a long search, look from each corner only as far as a leg could be needed |
 | sketch | If that bogs down, search just the walls that get in the way, adding more until the route clears the rest |
 | rings | Find a ring of walls and narrow gaps, so that a hopeless search can stop early |
 | tracks, rests | List the spots where walls hold a character back from a target, nearest first |

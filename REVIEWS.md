@@ -1,5 +1,8 @@
 # Reviews
 
+Nothing here is still open. Bugs 1, 3 and 4 are fixed. A margin no longer changes which way a route
+goes, so the door is the right answer to bug 2, and the owner has settled the questions.
+
 ## 2027-01-07, at 225d1e4
 
 I called the release build from C++. A rectangle below is given by two opposite corners.

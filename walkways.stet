@@ -167,7 +167,7 @@ export fn Level.lower_barricade(edit self, id: Int) -> Bool {
 // Returns the shortest route for a character that's a disc of the given width. Its first waypoint
 // is the start, its last is the goal, and the character's center goes straight from each to the
 // next. A width under 0.0001 counts as that. The route keeps a margin between the character and
-// the walls, which gives way if the character couldn't get there otherwise.
+// the walls, which never changes the way that it goes, and gives way where that has no room.
 export fn Level.find_path(
   self,
   start: Point,

@@ -65,7 +65,8 @@ type Visit {
 // A leg that's clear, and the point where it meets its corner's orbit.
 type Arrival { leg: u32, point: Point, angle: F64, turn: Turn, cost: F64, is_sure: Bool }
 
-// How many tangents a search has tried so far, and from how many corners.
+// How many tangents a search has tried so far, and from how many corners. A look that's put off
+// counts as some.
 pub data Work { tangents: Int, corners: Int }
 
 type Step = follow(u32) | look_on(u32)
@@ -110,7 +111,7 @@ type Search {
 
 // Returns the shortest way to the goal or any of the other ends. If there's no way to the goal, it
 // may return none without trying those. It asks `should_stop` before each step, and returns none if
-// that's true. `eager_tangents` only affects how long it takes.
+// that's true. It becomes a long search once it has tried `eager_tangents`.
 pub fn find_way(
   ground: Ground,
   corners: Corners,

@@ -105,8 +105,8 @@ class Level {
   }
 
   // Returns the waypoints for a character that's a disc of this width, from the start to the goal.
-  // The route keeps `margin` between the character and the walls. That's only for looks, so it gives
-  // way if the character couldn't get there otherwise.
+  // The route keeps `margin` between the character and the walls. That's only for looks, so it never
+  // changes which way the character goes, and gives way where there's no room.
   Result<std::vector<Point>> find_path(Point start, Point goal, double width, double margin = 0) const {
     walkways_PointListOrNoPath found;
     if (!handle_ || !returns([&] { found = walkways_Level_find_path(&*handle_, &start, &goal, width, margin); })) {
