@@ -172,3 +172,19 @@ test "a barricade that's refused changes nothing" {
   expect level.raise_barricade([at(1.0, 1.0), at(F64.nan(), 2.0)]) fails :bad_corner
   expect level.barricades.is_empty() and level.triangles() == castle().triangles()
 }
+
+test "a barricade with no corners blocks nothing, and comes down once by its id" {
+  var level = Level([rectangle(0.0, 0.0, 20.0, 10.0)], [rectangle(9.0, 0.0, 11.0, 8.0)])
+  before = level.find_path(at(2.0, 2.0), at(18.0, 2.0), 1.0)
+  id = level.raise_barricade([])
+  expect level.find_path(at(2.0, 2.0), at(18.0, 2.0), 1.0) == before
+  expect level.lower_barricade(id)
+  expect not level.lower_barricade(id)
+}
+
+test "a level with no floor builds, and blocks every start" {
+  level = Level([], [rectangle(9.0, 0.0, 11.0, 8.0)])
+  expect level.triangles().is_empty()
+  expect level.find_path(at(2.0, 2.0), at(18.0, 2.0), 0.0) fails :start_blocked
+  expect level.approach(at(2.0, 2.0), at(18.0, 2.0), 0.0, 100.0) fails :start_blocked
+}

@@ -214,3 +214,27 @@ test "a tie between steps doesn't depend on the order in which the barricades we
   (start, goal) = (at(9.0, 5.0), at(18.0, 5.0))
   expect first.approach(start, goal, 1.0, 9.0) == second.approach(start, goal, 1.0, 9.0)
 }
+
+test "a spot that's nearer by 0.00008 is a tie, and one that's nearer by 0.0002 isn't" {
+  expect yard().approach(at(2.0, 2.0), at(10.000_04, 2.0), 1.0).summary()
+    == "(2, 2) stops at (8.5, 2)"
+
+  around = yard().approach(at(2.0, 2.0), at(10.000_1, 2.0), 1.0)
+  expect around.summary() == "(2, 2) stops at (11.5, 2)" and around.length().round_to(1) == 18.4
+}
+
+test "a character moves to get 0.0003 nearer, but not to get 0.0001 nearer" {
+  (near, far, goal) = (at(8.499_9, 2.0), at(8.499_7, 2.0), at(9.5, 2.0))
+  expect yard().approach(near, goal, 1.0) == Approach { waypoints: [near, near], arrives: false }
+  expect yard().approach(far, goal, 1.0)
+    == Approach { waypoints: [far, at(8.5, 2.0)], arrives: false }
+}
+
+test "a center can step from two millionths off a wall, and not from one" {
+  goal = at(2.0, 2.0)
+  expect yard().approach(at(each(0.000_001, 8.999_999), 2.0), goal, 1.0, 1.0) fails :start_blocked
+
+  (x, clear) = each((0.000_002, 0.5), (8.999_998, 8.5))
+  expect yard().approach(at(x, 2.0), goal, 1.0, 1.0)
+    == Approach { waypoints: [at(clear, 2.0), goal], arrives: true }
+}

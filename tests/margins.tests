@@ -286,3 +286,22 @@ test "a small character that starts or ends against a wall has room at that wall
   route = each(Kind.all).route(level, start, goal, 0.1, 2.0)
   expect berth(route, 12.5, 9.0).is_near(2.0, 0.002) and length_of(route).is_near(10.44, 0.05)
 }
+
+test "a margin is rounded to a millionth, and one that's over 1,000,000 counts as that" {
+  (start, goal) = (at(2.0, 2.0), at(18.0, 2.0))
+  expect yard().find_path(start, goal, 1.0, 0.000_000_4) == yard().find_path(start, goal, 1.0)
+
+  widest = yard().find_path(start, goal, 1.0, 1e6)
+  expect yard().find_path(start, goal, 1.0, each(2e6, 1e308)) == widest
+  expect highest(widest).is_near(9.0, 0.001)
+}
+
+test "a character that's at its goal stays against the wall, whatever its margin" {
+  start = at(8.5, 2.0)
+  expect yard().find_path(start, start, 1.0, 5.0) == [start, start]
+}
+
+test "a route doesn't bend away from a flat wall" {
+  (start, goal) = (at(1.0, 0.5), at(19.0, 0.5))
+  expect lawn([]).find_path(start, goal, 1.0, 0.5) == [start, goal]
+}
