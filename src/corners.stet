@@ -82,7 +82,7 @@ pub type Gaze { eye: Point, views: List<View> }
 // a gap that's narrower than `width`, since a body that wide can't go straight to them.
 pub fn Corners.seen_from(self, ground: Ground, eye: Point, triangle: Int) -> List<Int> {
   var seen = List<Int>(), gaze = @gaze_from(ground, eye, triangle, edit seen)
-  @look_on(ground, edit gaze, edit seen, _ => false)
+  @extend_gaze(ground, edit gaze, edit seen, _ => false)
   seen
 }
 
@@ -105,7 +105,7 @@ pub fn Corners.gaze_from(
 }
 
 // Adds more of a gaze's corners to `seen`. What's beyond an edge that `can_wait` is left for later.
-pub fn Corners.look_on(
+pub fn Corners.extend_gaze(
   self,
   ground: Ground,
   edit gaze: Gaze,

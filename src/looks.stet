@@ -6,16 +6,13 @@
 
 part of search
 
-// Putting off a look only pays in a search that has tried this many tangents.
-const long_search = 200_000
+// A view that's put off counts as this much effort, as if a few corners had been seen there.
+const effort_per_view = 8
 
-// A view that's put off counts as this much work, as if a few corners had been seen there.
-const tangents_per_view = 8
-
-fn Search.is_long(self) -> Bool { @tangents_tried >= @eager_tangents }
+fn Search.is_long(self) -> Bool { @effort >= @long_after }
 
 // Adds to `seen` the corners whose legs from here may soon be needed, and puts off the rest.
-fn Search.look_on(edit self, at: u32, edit seen: List<Int>) {
+fn Search.look(edit self, at: u32, edit seen: List<Int>) {
   (corner, first) = (@corners.all[@visits[at].corner], @visits[at].estimate)
   (eye, body, arrivals) = (corner.point.vector(), @body, @visits[at].arrivals)
   is_eager = not @is_long()
@@ -28,7 +25,7 @@ fn Search.look_on(edit self, at: u32, edit seen: List<Int>) {
   base = first - @around_ends.distance_to(corner.point) - F64(radius) - 4.0 * body.orbit()
 
   var resume = F64.infinity()
-  @corners.look_on(@ground, edit @visits[at].gaze, edit seen, window => {
+  @corners.extend_gaze(@ground, edit @visits[at].gaze, edit seen, window => {
     if is_eager { return false }
 
     // This has to wait for another arrival.
@@ -40,9 +37,9 @@ fn Search.look_on(edit self, at: u32, edit seen: List<Int>) {
   })
 
   // The more that's put off, the more open the level is, and the likelier that a sketch will pay.
-  @tangents_tried += tangents_per_view * @visits[at].gaze.view_count()
+  @effort += effort_per_view * @visits[at].gaze.view_count()
   if resume.is_finite() {
-    @queue.push(Candidate { estimate: resume, step: :look_on(at) }, is_better)
+    @queue.push(Candidate { estimate: resume, step: :look_farther(at) }, is_better)
     @visits[at].passed.extend(seen)
   } else {
     @visits[at].passed = []

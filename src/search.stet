@@ -65,11 +65,11 @@ type Visit {
 // A leg that's clear, and the point where it meets its corner's orbit.
 type Arrival { leg: u32, point: Point, angle: F64, turn: Turn, cost: F64, is_sure: Bool }
 
-// How many tangents a search has tried so far, and from how many corners. A look that's put off
-// counts as some.
-pub data Work { tangents: Int, corners: Int }
+// How much a search has done so far, and from how many corners. One unit of effort is about the
+// time that it takes to try a tangent.
+pub data Work { effort: Int, corners: Int }
 
-type Step = follow(u32) | look_on(u32)
+type Step = follow(u32) | look_farther(u32)
 
 // No way that depends on the step is shorter than its estimate.
 type Candidate { estimate: F64, step: Step }
@@ -77,6 +77,11 @@ type Candidate { estimate: F64, step: Step }
 // Rounding can turn an arc of nothing, between corners that are in line, into one this far
 // backward.
 pub const angle_noise = 1e-9
+
+// Arrivals whose angles differ by less than this are at the same place on an orbit. If one beats
+// another that's just behind it, it has to be able to leave by all of that one's legs, and each of
+// those is then farther backward by so much. So this is a small part of `angle_noise`.
+const same_angle = angle_noise / 100.0
 
 // Costs that differ by less than this, in ticks, are a tie.
 const cost_noise = 0.01
@@ -86,21 +91,21 @@ const clear_lead = 100.0
 
 // In the open, trying every corner takes time that grows with the square of their number. So the
 // search spends about a tenth of its time looking for a ring of walls that would let it give up.
-const tangents_per_comparison = 24
+const effort_per_comparison = 24
 
 type Search {
   ground: read Ground,
   corners: read Corners,
   body: Body,
   max_lean: F64,
-  eager_tangents: Int,
+  long_after: Int,
   start: Point,
   ends: List<End>,
   around_ends: Bounds,
   // For each end, the corners that it sees.
   in_sight: List<Set<Int>>,
   legs: List<Leg> = [],
-  tangents_tried: Int = 0,
+  effort: Int = 0,
   queue: Heap<Candidate> = Heap(),
   // That of the step that's being taken. It only grows, apart from rounding.
   estimate: F64 = 0.0,
@@ -111,7 +116,8 @@ type Search {
 
 // Returns the shortest way to the goal or any of the other ends. If there's no way to the goal, it
 // may return none without trying those. It asks `should_stop` before each step, and returns none if
-// that's true. It becomes a long search once it has tried `eager_tangents`.
+// that's true. It becomes a long search when its effort gets to `long_after`, since putting off
+// looks only pays in a search that's as long as that.
 pub fn find_way(
   ground: Ground,
   corners: Corners,
@@ -120,7 +126,7 @@ pub fn find_way(
   goal: Spot,
   others: [End],
   should_stop: fn(Work) -> Bool,
-  eager_tangents: Int = long_search,
+  long_after: Int = 200_000,
 ) -> Way? {
   claim if others.is_empty() and result is some(way) { way.end == goal.point }
 
@@ -141,7 +147,7 @@ pub fn find_way(
     corners,
     body,
     max_lean: body.max_lean(),
-    eager_tangents,
+    long_after,
     start: start.point,
     in_sight: ends.map(end => Set.of(corners.seen_from(ground, end.spot.point, end.spot.triangle))),
     ends,
@@ -184,15 +190,15 @@ fn End.reached_along(self, direction: Vector) -> Point {
 fn Search.run(edit self, should_stop: fn(Work) -> Bool) -> Int? {
   var rings = Rings(@ground, @body, @start, @ends[0].spot.point)
   while @queue.pop(is_better) is some(candidate) {
-    if rings.find_cut(@tangents_tried / tangents_per_comparison) { return none }
-    if should_stop(Work { tangents: @tangents_tried, corners: @visits.size }) { return none }
+    if rings.find_cut(@effort / effort_per_comparison) { return none }
+    if should_stop(Work { effort: @effort, corners: @visits.size }) { return none }
 
     @estimate = candidate.estimate
     match candidate.step {
-      :look_on(visit) => {
+      :look_farther(visit) => {
         @screen(visit)
         var seen = List<Int>()
-        @look_on(visit, edit seen)
+        @look(visit, edit seen)
         @add_legs(visit, seen, [])
       }
       :follow(leg) => if @follow(leg) { return leg }
@@ -235,7 +241,7 @@ fn Search.go_around(edit self, corner: u32, arrival: Arrival) {
   at = @visit_of[corner] else return @visit(corner, arrival)
   @visits[at].arrivals.push(arrival)
   if @visits[at].gaze.view_count() > 0 {
-    @queue.push(Candidate { estimate: @estimate, step: :look_on(at) }, is_better)
+    @queue.push(Candidate { estimate: @estimate, step: :look_farther(at) }, is_better)
   }
 
   for i in 0..@visits[at].legs.size {
@@ -276,7 +282,7 @@ fn Search.is_beaten(self, leg: Leg) -> Bool {
   visit.arrivals.any(earlier => {
     sweep = turn.sign * (leg.end_angle - earlier.angle)
     lead = leg.cost - (earlier.cost + sweep.abs() * @body.orbit())
-    is_onward = earlier.turn == turn and sweep >= -angle_noise / 100.0
+    is_onward = earlier.turn == turn and sweep >= -same_angle
     is_cheaper = if is_onward {
       lead >= -cost_noise
     } else {
@@ -292,7 +298,7 @@ fn Visit.is_open(self, from: F64, to: F64) -> Bool {
 }
 
 fn Search.set_out(edit self, to: Stop) {
-  @tangents_tried += 1
+  @effort += 1
   leg = @leg_between(:start, to) else return
   @legs.push(Leg { ..leg, cost: leg.tangent.length })
   @offer(u32(@legs.size - 1))
@@ -316,7 +322,7 @@ fn Search.visit(edit self, index: u32, arrival: Arrival) {
     if in_sight.has(index) { ends.push(:end(u32(end))) }
   }
 
-  @look_on(at, edit seen)
+  @look(at, edit seen)
   @add_legs(at, seen, ends)
 }
 
@@ -324,7 +330,7 @@ fn Search.add_legs(edit self, at: u32, seen: [Int], ends: [Stop]) {
   index = @visits[at].corner
   eye = @corners.all[index].point.vector()
   for leaving in Turn.all {
-    @tangents_tried += Turn.all.size * seen.size + ends.size
+    @effort += Turn.all.size * seen.size + ends.size
     for other in seen {
       line = @corners.all[other].point.vector() - eye
       if @runs_into_walls(index, leaving, line) { continue }

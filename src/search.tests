@@ -52,7 +52,7 @@ test "the way comes back to a corner that it couldn't get around the first time"
 }
 
 // A way's length in ticks, or none if there's no way.
-fn length_by(ground: Ground, body: Body, ends: [Spot], eager_tangents: Int) -> F64? {
+fn length_by(ground: Ground, body: Body, ends: [Spot], long_after: Int) -> F64? {
   others = ends[2..].map(spot => End { spot })
   way = try find_way(
     ground,
@@ -62,7 +62,7 @@ fn length_by(ground: Ground, body: Body, ends: [Spot], eager_tangents: Int) -> F
     ends[1],
     others,
     _ => false,
-    eager_tangents,
+    long_after,
   )
   var length = 0.0, at = ends[0].point
   for bend in way.bends {

@@ -13,7 +13,7 @@ import ./ground { Ground }
 import ./search { End, Work, find_way, nearest_end }
 import ./waypoints { trace_route }
 
-// These only affect how long a request takes, and are all counted in tangents tried.
+// These only affect how long a request takes, and are all counted in the search's effort.
 //
 // Among rooms, a corner sees few others and nearly every wall matters, so sketches would only waste
 // time. The whole level's search therefore gets a head start, and an allowance for each corner.
@@ -32,7 +32,7 @@ const patience_per_corner = 50
 
 // Returns how much work sketches may have done by now.
 fn budget_for(work: Work, corner_count: Int) -> Int {
-  excess = work.tangents - head_start - allowance_per_corner * work.corners
+  excess = work.effort - head_start - allowance_per_corner * work.corners
   min(excess * share, patience + patience_per_corner * corner_count + excess / share)
 }
 
@@ -109,13 +109,13 @@ fn Sketch.redraw(edit self) -> Bool {
   // Minding the width slows each look a little. It pays in a sketch, whose triangles are long and
   // thin.
   corners = Corners(ground, 2 * @body.clearance())
-  var tangents = 0
+  var effort = 0
   found = find_way(ground, corners, @body, start, goal, others, work => {
-    tangents = work.tangents
+    effort = work.effort
     false
   })
 
-  @cost += tangents + cost_of_drawing_a_wall * @drawn.size
+  @cost += effort + cost_of_drawing_a_wall * @drawn.size
   way = found else return false
   @route = trace_route(ground, @body, @start, way.bends, way.end)
   true
