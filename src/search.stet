@@ -4,10 +4,13 @@
 // whose steps are those tangents. The triangulation says which corners are in sight of each other.
 // Searching the triangles themselves would be quicker, but a chain of triangles that are each wide
 // enough may have no way through it, and its taut path may clip a corner from outside the chain.
+//
+// The plain search, which is here, tries a leg to every corner in sight. If that takes too long, it
+// stops, and the one in long_search.stet carries on from there.
 
-part looks
+part long_search
 
-import ./body { Body, Pivot, Spot, Tangent }
+import ./body { Body, Passage, Pivot, Spot, Tangent }
 import ./corners { Corner, Corners, Gaze, Window }
 import ./grid { Bounds, Point, Segment, Vector, nearest_point, turned_left }
 import ./ground { Ground }
@@ -42,33 +45,25 @@ type Leg {
   cost: F64 = F64.infinity(),
   previous: u32? = none,
   is_tried: Bool = false,
-  // Whether that way has been found to be clear, and goes through no doubtful gap. Only then is the
-  // search sure to find any shortcut that there is along it.
-  is_sure: Bool = false,
 }
 
 // What's known of a corner that the search has reached. All angles are measured counterclockwise
 // from the way that the corner faces.
-type Visit {
-  corner: u32,
-  // The search's estimate when it first got here.
-  estimate: F64,
-  pinches: List<F64>,
-  arrivals: List<Arrival>,
-  gaze: Gaze,
-  // The legs that leave it, of those that the gaze has found so far.
-  legs: List<u32> = [],
-  // The corners that the gaze has passed, and that haven't yet been tried as a screen.
-  passed: List<Int> = [],
-}
+type Visit { corner: u32, pinches: List<F64>, arrivals: List<Arrival>, legs: List<u32> = [] }
 
 // A leg that's clear, and the point where it meets its corner's orbit.
-type Arrival { leg: u32, point: Point, angle: F64, turn: Turn, cost: F64, is_sure: Bool }
+type Arrival { leg: u32, corner: u32, point: Point, angle: F64, turn: Turn, cost: F64 }
+
+// The legs that may leave a visited corner after one kind of turn, for corners and ends in sight.
+type Fan { visit: u32, leaving: Turn, corners: List<Int>, ends: List<Stop> }
+
+fn Fan.effort(self) -> Int { Turn.all.size * @corners.size + @ends.size }
 
 // How much a search has done so far, and from how many corners. One unit of effort is about the
 // time that it takes to try a tangent.
 pub data Work { effort: Int, corners: Int }
 
+// A plain search only follows legs.
 type Step = follow(u32) | look_farther(u32)
 
 // No way that depends on the step is shorter than its estimate.
@@ -98,14 +93,16 @@ type Search {
   corners: read Corners,
   body: Body,
   max_lean: F64,
-  long_after: Int,
   start: Point,
   ends: List<End>,
   around_ends: Bounds,
   // For each end, the corners that it sees.
   in_sight: List<Set<Int>>,
+  rings: Rings,
   legs: List<Leg> = [],
   effort: Int = 0,
+  // These are added to `legs` before the next step is taken.
+  fans: Deque<Fan> = Deque(),
   queue: Heap<Candidate> = Heap(),
   // That of the step that's being taken. It only grows, apart from rounding.
   estimate: F64 = 0.0,
@@ -147,11 +144,11 @@ pub fn find_way(
     corners,
     body,
     max_lean: body.max_lean(),
-    long_after,
     start: start.point,
     in_sight: ends.map(end => Set.of(corners.seen_from(ground, end.spot.point, end.spot.triangle))),
     ends,
     around_ends,
+    rings: Rings(ground, body, start.point, goal.point),
     visit_of: List.filled(corners.all.size, none),
   }
 
@@ -163,7 +160,12 @@ pub fn find_way(
     for end in 0..search.ends.size { search.set_out(:end(u32(end))) }
   }
 
-  last = try search.run(should_stop)
+  last = match search.run(long_after, should_stop) {
+    :found(leg) => leg
+    :no_way => return none
+    :too_long => try finish_long_search(edit search, should_stop)
+  }
+
   end = if others.is_empty() { goal.point } else { search.end_of(search.legs[last]) }
   Way { bends: search.bends_before(last), end }
 }
@@ -185,71 +187,79 @@ fn End.reached_along(self, direction: Vector) -> Point {
   nearest_point(@spot.point.vector() - direction.scale(F64(@short_by)))
 }
 
-// Returns the leg that reaches an end. Most legs are never needed, so whether one is clear of the
-// walls isn't tested until its turn comes.
-fn Search.run(edit self, should_stop: fn(Work) -> Bool) -> Int? {
-  var rings = Rings(@ground, @body, @start, @ends[0].spot.point)
-  while @queue.pop(is_better) is some(candidate) {
-    if rings.find_cut(@effort / effort_per_comparison) { return none }
-    if should_stop(Work { effort: @effort, corners: @visits.size }) { return none }
+// The leg that's found is the one that reaches an end.
+type Outcome = found(u32) | no_way | too_long
 
-    @estimate = candidate.estimate
-    match candidate.step {
-      :look_farther(visit) => {
-        @screen(visit)
-        var seen = List<Int>()
-        @look(visit, edit seen)
-        @add_legs(visit, seen, [])
-      }
-      :follow(leg) => if @follow(leg) { return leg }
+// Runs the plain search, and stops before its effort would get to `long_after`.
+fn Search.run(edit self, long_after: Int, should_stop: fn(Work) -> Bool) -> Outcome {
+  while @effort + (@fans.first().map(fan => fan.effort()) else 0) < long_after {
+    if @fans.pop_front() is some(fan) {
+      @add_legs(fan, beats_onward)
+      continue
     }
+
+    step = @next_step(should_stop) else return :no_way
+    :follow(leg) = step else panic("a plain search has put off a look")
+    if @follow(leg) { return :found(leg) }
   }
 
-  none
+  :too_long
 }
 
-fn is_better(a: Candidate, b: Candidate) -> Bool { a.estimate < b.estimate }
+// Returns true if the leg gets to an end. Most legs are never needed, so whether one is clear of
+// the walls isn't tested until now.
+fn Search.follow(edit self, leg: u32) -> Bool {
+  line = @try_leg(leg, beats_onward) else return false
+  if not @body.can_walk(@ground, line.from, line.to) { return false }
 
-// Returns true if the leg gets to an end.
-fn Search.follow(edit self, at: u32) -> Bool {
-  leg = @legs[at]
-  if leg.is_tried { return false }
-  @legs[at].is_tried = true
-  if @is_beaten(leg) { return false }
-
-  line = Segment { from: @pivot(leg.from).contact(leg.tangent), to: @end_of(leg) }
-  passage = @body.passage(@ground, line)
-  if passage == :blocked { return false }
-
-  :corner(corner, turn) = leg.to else return true
-  is_sure = passage == :sure and (leg.previous.map(previous => @legs[previous].is_sure) else true)
-  @legs[at].is_sure = is_sure
-  @go_around(corner, Arrival {
-    leg: at,
-    point: line.to,
-    angle: leg.end_angle,
-    turn,
-    cost: leg.cost,
-    is_sure,
-  })
+  arrival = @arrival_by(leg, line.to) else return true
+  if @visit_of[arrival.corner] is some(visit) {
+    @go_around(visit, arrival, beats_onward)
+  } else {
+    corner = @corners.all[arrival.corner]
+    seen = @corners.seen_from(@ground, corner.point, corner.triangle)
+    @fan_out(@add_visit(arrival), seen, @ends_seen_from(arrival.corner))
+  }
 
   false
 }
 
-// Offers each leg that can be reached by following a corner's orbit onward from an arrival.
-fn Search.go_around(edit self, corner: u32, arrival: Arrival) {
-  at = @visit_of[corner] else return @visit(corner, arrival)
-  @visits[at].arrivals.push(arrival)
-  if @visits[at].gaze.view_count() > 0 {
-    @queue.push(Candidate { estimate: @estimate, step: :look_farther(at) }, is_better)
-  }
+// Returns none if there's no way, or if the search is told to stop.
+fn Search.next_step(edit self, should_stop: fn(Work) -> Bool) -> Step? {
+  candidate = try @queue.pop(is_better)
+  if @rings.find_cut(@effort / effort_per_comparison) { return none }
+  if should_stop(Work { effort: @effort, corners: @visits.size }) { return none }
 
+  @estimate = candidate.estimate
+  candidate.step
+}
+
+fn is_better(a: Candidate, b: Candidate) -> Bool { a.estimate < b.estimate }
+
+// Marks a leg as tried, and returns its line, unless it was tried before or is beaten.
+fn Search.try_leg(edit self, at: u32, beats: fn(Search, Arrival, Leg) -> Bool) -> Segment? {
+  if replace(edit @legs[at].is_tried, true) { return none }
+
+  leg = @legs[at]
+  if @is_beaten(leg, beats) { none } else { @line_of(leg) }
+}
+
+// Returns none if the leg goes to an end, and not to a corner.
+fn Search.arrival_by(self, at: u32, point: Point) -> Arrival? {
+  leg = @legs[at]
+  :corner(corner, turn) = leg.to else return none
+  Arrival { leg: at, corner, point, angle: leg.end_angle, turn, cost: leg.cost }
+}
+
+// Offers each leg that can be reached by following a corner's orbit onward from an arrival.
+fn Search.go_around(edit self, at: u32, arrival: Arrival, beats: fn(Search, Arrival, Leg) -> Bool) {
+  @visits[at].arrivals.push(arrival)
   for i in 0..@visits[at].legs.size {
     next = @visits[at].legs[i]
     if @legs[next].is_tried { continue }
 
     leg = @continued(@visits[at], arrival, @legs[next]) else continue
-    if not @is_beaten(leg) {
+    if not @is_beaten(leg, beats) {
       @legs[next] = leg
       @offer(next)
     }
@@ -273,24 +283,27 @@ fn Search.offer(edit self, at: u32) {
   @queue.push(Candidate { estimate: leg.cost + remaining, step: :follow(at) }, is_better)
 }
 
-// Says whether a leg's end can be reached as cheaply by going around its corner from an earlier
-// arrival. A way that doubles back has a shortcut, so that only counts if the arrival is sure.
-// Even so, it can lose a lucky tangent through a doubtful gap, so a short search does without it.
-fn Search.is_beaten(self, leg: Leg) -> Bool {
-  :corner(corner, turn) = leg.to else return false
+// Says whether a leg is of no use, because an earlier arrival at its corner `beats` it, and can go
+// around the orbit to its end.
+fn Search.is_beaten(self, leg: Leg, beats: fn(Search, Arrival, Leg) -> Bool) -> Bool {
+  :corner(corner, _) = leg.to else return false
   visit = @visits[@visit_of[corner] else return false]
   visit.arrivals.any(earlier => {
-    sweep = turn.sign * (leg.end_angle - earlier.angle)
-    lead = leg.cost - (earlier.cost + sweep.abs() * @body.orbit())
-    is_onward = earlier.turn == turn and sweep >= -same_angle
-    is_cheaper = if is_onward {
-      lead >= -cost_noise
-    } else {
-      @is_long() and earlier.is_sure and lead > clear_lead
-    }
-
-    is_cheaper and visit.is_open(earlier.angle, leg.end_angle)
+    beats(self, earlier, leg) and visit.is_open(earlier.angle, leg.end_angle)
   })
+}
+
+// Says whether an arrival gets to a leg's end as cheaply, by going on in the way that both turn.
+fn beats_onward(search: Search, earlier: Arrival, leg: Leg) -> Bool {
+  leg.to is :corner(_, turn)
+    and turn == earlier.turn
+    and turn.sign * (leg.end_angle - earlier.angle) >= -same_angle
+    and search.lead_of(earlier, leg) >= -cost_noise
+}
+
+// Returns how much shorter it is to get to a leg's end by going around the orbit from an arrival.
+fn Search.lead_of(self, earlier: Arrival, leg: Leg) -> F64 {
+  leg.cost - (earlier.cost + (leg.end_angle - earlier.angle).abs() * @body.orbit())
 }
 
 fn Visit.is_open(self, from: F64, to: F64) -> Bool {
@@ -304,44 +317,43 @@ fn Search.set_out(edit self, to: Stop) {
   @offer(u32(@legs.size - 1))
 }
 
-// Begins to find the legs that leave a corner.
-fn Search.visit(edit self, index: u32, arrival: Arrival) {
-  (corner, at) = (@corners.all[index], u32(@visits.size))
-  var seen = List<Int>()
-  @visit_of[index] = at
-  @visits.push(Visit {
-    corner: index,
-    estimate: @estimate,
-    gaze: @corners.gaze_from(@ground, corner.point, corner.triangle, edit seen),
-    pinches: @body.pinches(@ground, corner).map(pinch => angle_from_facing(corner, pinch)),
-    arrivals: [arrival],
-  })
-
-  var ends = List<Stop>()
-  for end, in_sight in @in_sight {
-    if in_sight.has(index) { ends.push(:end(u32(end))) }
-  }
-
-  @look(at, edit seen)
-  @add_legs(at, seen, ends)
+// Records the first arrival at a corner, and returns the visit's position in `visits`.
+fn Search.add_visit(edit self, arrival: Arrival) -> u32 {
+  (corner, at) = (@corners.all[arrival.corner], u32(@visits.size))
+  pinches = @body.pinches(@ground, corner).map(pinch => angle_from_facing(corner, pinch))
+  @visit_of[arrival.corner] = at
+  @visits.push(Visit { corner: arrival.corner, pinches, arrivals: [arrival] })
+  at
 }
 
-fn Search.add_legs(edit self, at: u32, seen: [Int], ends: [Stop]) {
-  index = @visits[at].corner
-  eye = @corners.all[index].point.vector()
-  for leaving in Turn.all {
-    @effort += Turn.all.size * seen.size + ends.size
-    for other in seen {
-      line = @corners.all[other].point.vector() - eye
-      if @runs_into_walls(index, leaving, line) { continue }
-      for turn in Turn.all {
-        if @runs_into_walls(other, turn, line) { continue }
-        @add_leg(at, :corner(index, leaving), :corner(u32(other), turn))
-      }
-    }
-
-    for end in ends { @add_leg(at, :corner(index, leaving), end) }
+fn Search.ends_seen_from(self, corner: u32) -> List<Stop> {
+  var ends = List<Stop>()
+  for end, in_sight in @in_sight {
+    if in_sight.has(corner) { ends.push(:end(u32(end))) }
   }
+
+  ends
+}
+
+fn Search.fan_out(edit self, visit: u32, take corners: List<Int>, take ends: List<Stop>) {
+  @fans.push_back(Fan { visit, leaving: :left, corners, ends })
+  @fans.push_back(Fan { visit, leaving: :right, corners, ends })
+}
+
+fn Search.add_legs(edit self, fan: Fan, beats: fn(Search, Arrival, Leg) -> Bool) {
+  @effort += fan.effort()
+  index = @visits[fan.visit].corner
+  (eye, from) = (@corners.all[index].point.vector(), Stop.corner(index, fan.leaving))
+  for other in fan.corners {
+    line = @corners.all[other].point.vector() - eye
+    if @runs_into_walls(index, fan.leaving, line) { continue }
+    for turn in Turn.all {
+      if @runs_into_walls(other, turn, line) { continue }
+      @add_leg(fan.visit, from, :corner(u32(other), turn), beats)
+    }
+  }
+
+  for end in fan.ends { @add_leg(fan.visit, from, end, beats) }
 }
 
 // Rules out most of the tangents that avoids_own_walls would, from just the line between corners.
@@ -351,17 +363,28 @@ fn Search.runs_into_walls(self, index: Int, turn: Turn, line: Vector) -> Bool {
   max(turn.sign * corner.first_wall.cross(line), turn.sign * corner.last_wall.cross(line)) > limit
 }
 
-fn Search.add_leg(edit self, at: u32, from: Stop, to: Stop) {
+fn Search.add_leg(
+  edit self,
+  at: u32,
+  from: Stop,
+  to: Stop,
+  beats: fn(Search, Arrival, Leg) -> Bool,
+) {
   var leg = @leg_between(from, to) else return
   for arrival in @visits[at].arrivals { leg = @continued(@visits[at], arrival, leg) else continue }
 
   // Most legs are beaten already, however they're reached, and would only fill memory.
   later = @least_new_cost(@pivot(from).contact(leg.tangent)) + leg.tangent.length
-  if @is_beaten(Leg { ..leg, cost: min(leg.cost, later) }) { return }
+  if @is_beaten(Leg { ..leg, cost: min(leg.cost, later) }, beats) { return }
 
   @visits[at].legs.push(u32(@legs.size))
   @legs.push(leg)
-  if leg.cost.is_finite() and not @is_beaten(leg) { @offer(u32(@legs.size - 1)) }
+  if leg.cost.is_finite() and not @is_beaten(leg, beats) { @offer(u32(@legs.size - 1)) }
+}
+
+// No way to a point that's yet to be found is shorter than this.
+fn Search.least_new_cost(self, point: Point) -> F64 {
+  @estimate - @around_ends.distance_to(point) - clear_lead
 }
 
 fn Search.leg_between(self, from: Stop, to: Stop) -> Leg? {
@@ -390,6 +413,10 @@ fn Search.pivot(self, stop: Stop) -> Pivot {
     :end(at) => Pivot { center: @ends[at].spot.point, radius: 0.0 }
     :corner(at, turn) => Pivot { center: @corners.all[at].point, radius: turn.sign * @body.orbit() }
   }
+}
+
+fn Search.line_of(self, leg: Leg) -> Segment {
+  Segment { from: @pivot(leg.from).contact(leg.tangent), to: @end_of(leg) }
 }
 
 fn Search.end_of(self, leg: Leg) -> Point {
