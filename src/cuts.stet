@@ -4,7 +4,7 @@
 // that's beyond a seam between floors. A body can never stand on one.
 
 import ./corners { Corner, Corners }
-import ./grid { Bounds, Point, Segment, Vector, turn }
+import ./grid { Bounds, Point, Segment, Turn, Vector, turn }
 import ./ground { Ground }
 import ./triangulation { edges_of, next, previous, triangle_of }
 
@@ -58,8 +58,8 @@ fn Cuts.look_around(edit self, corner: Corner) {
   var spoke = first_spoke(@ground, corner)
   loop {
     (right, left) = (mesh.start(next(spoke)), mesh.start(previous(spoke)))
-    if not leans_on(corner, corner.first_wall, left, 1.0)
-        and not leans_on(corner, corner.last_wall, right, -1.0) {
+    if not leans_on(corner, corner.first_wall, left, :left)
+        and not leans_on(corner, corner.last_wall, right, :right) {
       @views.push(View { edge: next(spoke), right, left })
       while @views.pop() is some(view) { @look(corner, view) }
     }
@@ -70,10 +70,10 @@ fn Cuts.look_around(edit self, corner: Corner) {
 }
 
 // Says whether the way from a corner to a point is less than a right angle from one of its walls,
-// turning left if `side` is 1. A gap in such a direction is narrower somewhere along that wall.
-fn leans_on(corner: Corner, wall: Vector, point: Point, side: F64) -> Bool {
+// turning to the given side. A gap in such a direction is narrower somewhere along that wall.
+fn leans_on(corner: Corner, wall: Vector, point: Point, side: Turn) -> Bool {
   offset = point.vector() - corner.point.vector()
-  (along, across) = (wall.dot(offset), side * wall.cross(offset))
+  (along, across) = (wall.dot(offset), side.sign * wall.cross(offset))
 
   // Rounding mustn't make a right angle count, or the way along the other side of a fence.
   min(along, across) > 1e-9 * (along.abs() + across.abs())
@@ -131,8 +131,8 @@ fn Cuts.look(edit self, corner: Corner, view: View) {
 
 // Follows a cut through the triangles, until it meets a wall or the vertex that it ends at.
 fn Cuts.add(edit self, corner: Corner, cut: Cut, end: Point?) {
-  if leans_on(corner, corner.first_wall, cut.through, 1.0)
-      or leans_on(corner, corner.last_wall, cut.through, -1.0) {
+  if leans_on(corner, corner.first_wall, cut.through, :left)
+      or leans_on(corner, corner.last_wall, cut.through, :right) {
     return
   }
 

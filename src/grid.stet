@@ -30,6 +30,16 @@ pub fn nearest_point(position: Vector) -> Point {
   }
 }
 
+// Which way a route turns around something, which is also the side that it passes that on.
+pub table Turn | sign: F64 {
+  left         | 1.0
+  right        | -1.0
+}
+
+pub fn Turn.opposite(self) -> Turn {
+  if self == :left { :right } else { :left }
+}
+
 pub fn turned_left(vector: Vector) -> Vector { vec2(-vector.y, vector.x) }
 
 // Returns twice the area of a triangle, which is positive if c is to the left of the line from a

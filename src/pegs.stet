@@ -8,14 +8,14 @@ import math { tau }
 import ./body { Body, Pivot }
 import ./box_tree { BoxTree }
 import ./corners { Corner, Corners }
-import ./grid { Point, Segment, Vector, nearest_point, turn }
+import ./grid { Point, Segment, Turn, Vector, nearest_point, turn }
 import ./ground { Ground }
 
 // A corner that a route passes, once for each time that it does.
 pub data Peg {
   center: Point,
-  // 1 if it's on the route's left, and -1 if it's on the right.
-  side: F64,
+  // The side of the route that it's on.
+  side: Turn,
   // The body whose orbit is the berth.
   body: Body,
   // How far along the route it's passed, at what distance, and which way the route then heads.
@@ -27,7 +27,9 @@ pub data Peg {
   is_kink: Bool,
 }
 
-pub fn Peg.pivot(self) -> Pivot { Pivot { center: @center, radius: @side * @body.orbit() } }
+pub fn Peg.pivot(self) -> Pivot {
+  Pivot { center: @center, radius: @side.sign * @body.orbit() }
+}
 
 // A heading is an angle that counts whole turns too. This returns the one that's nearest `about`.
 pub fn heading_of(direction: Vector, about: F64) -> F64 {
@@ -40,6 +42,10 @@ const hair = 20.0
 
 // Rounding can bend a straight wall by this angle. That's no corner to the eye.
 const kink = 0.000_1
+
+// How many pegs most_berth_for looks at. Any number gives a true limit, and more give a lower one,
+// so this only affects how long it takes.
+const nearby_pegs = 32
 
 // A route, without its jogs.
 type Course { legs: List<Segment>, tree: BoxTree }
@@ -113,17 +119,18 @@ fn Survey.is_cut(edit self, passing: Passing, course: Course) -> Bool {
     offset = leg.offset_from(center.vector())
     offset.length() < F64(reach)
       and course.is_abreast(at, center)
-      and (is_beyond or (turn(leg.from, leg.to, center) > 0) == (side > 0.0))
+      and (is_beyond or (turn(leg.from, leg.to, center) > 0) == (side == :left))
       and @sees(@corners.all[passing.corner], offset)
       and offset.length() < @berth_of(passing.corner).orbit() - hair
   })
 }
 
-// A berth that's far from the route is slow to work out. This only looks at the gaps to a few pegs.
+// Returns a limit on a peg's berth, which is slow to work out if it's far from the route. This only
+// looks at the gaps to the pegs that are passed just before and after it.
 fn Survey.most_berth_for(self, peg: Peg) -> Int {
   at = @pegs.partition_point(other => other.station < peg.station)
   var across = 2.0 * @distance_to_ends(peg.center)
-  for other in @pegs[max(at - 16, 0)..].first_items(32) {
+  for other in @pegs[max(at - nearby_pegs / 2, 0)..].first_items(nearby_pegs) {
     gap = peg.center.distance_to(other.center)
     if gap < min(across, 2.0 * @wide.orbit())
         and other.side != peg.side
@@ -139,7 +146,7 @@ fn Survey.most_berth_for(self, peg: Peg) -> Int {
 fn Survey.add(edit self, passing: Passing) {
   peg = Peg { ..passing.peg, body: @berth_of(passing.corner) }
   @pegs.push(peg)
-  if peg.is_beyond { @pegs.push(Peg { ..peg, side: -peg.side }) }
+  if peg.is_beyond { @pegs.push(Peg { ..peg, side: peg.side.opposite() }) }
 }
 
 fn Survey.berth_of(edit self, corner: Int) -> Body {
@@ -175,7 +182,7 @@ fn Survey.passings(self) -> List<Passing> {
 
       peg = Peg {
         center: corner.point,
-        side: if is_left { 1.0 } else { -1.0 },
+        side: if is_left { :left } else { :right },
         body: @body,
         station: station + (corner.point.vector() + offset - leg.from.vector()).length(),
         distance: offset.length(),

@@ -12,7 +12,7 @@ part long_search
 
 import ./body { Body, Passage, Pivot, Spot, Tangent }
 import ./corners { Corner, Corners, Gaze, Window }
-import ./grid { Bounds, Point, Segment, Vector, nearest_point, turned_left }
+import ./grid { Bounds, Point, Segment, Turn, Vector, nearest_point, turned_left }
 import ./ground { Ground }
 import ./rings { Rings }
 
@@ -25,11 +25,6 @@ pub data Bend { center: Point, body: Body, from: Vector, sweep: F64 }
 pub data End { spot: Spot, short_by: Int = 0 }
 
 pub data Way { bends: List<Bend>, end: Point }
-
-table Turn | sign: F64 {
-  left     | 1.0
-  right    | -1.0
-}
 
 // Where a leg starts or ends.
 type Stop = start | end(u32) | corner(u32, Turn)

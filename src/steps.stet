@@ -6,7 +6,7 @@
 import math { tau }
 import ./body { Body }
 import ./box_tree { BoxTree }
-import ./grid { Bounds, Point, Segment, Vector, max_ticks, nearest_point, turned_left }
+import ./grid { Bounds, Point, Segment, Turn, Vector, max_ticks, nearest_point, turned_left }
 import ./ground { Ground }
 import ./rests { Rests }
 import ./tracks { Line, Track, half_chord, tracks_around }
@@ -87,7 +87,7 @@ fn Outlook.nearest_end(self, edit rests: Rests) -> Point? {
   var corners = @walls.flat_map(wall => [wall.from, wall.to]).sorted_by(point => (point.x, point.y))
   corners.dedup()
   for corner in corners {
-    for side in [1.0, -1.0] {
+    for side in Turn.all {
       if @end_past(corner, side, length) is some(end) {
         (nearest, length) = (end, end.distance_to(@start))
       }
@@ -99,11 +99,11 @@ fn Outlook.nearest_end(self, edit rests: Rests) -> Point? {
 
 // Returns the end of the shortest step that just has room to pass a corner on one side, unless
 // that's longer than `length`.
-fn Outlook.end_past(self, corner: Point, side: F64, length: F64) -> Point? {
+fn Outlook.end_past(self, corner: Point, side: Turn, length: F64) -> Point? {
   from = @start.vector()
   offset = corner.vector() - from
   ahead = half_chord(offset.length(), @room) else 0.0
-  direction = try (offset.scale(ahead) + turned_left(offset).scale(side * @room)).normalize()
+  direction = try (offset.scale(ahead) + turned_left(offset).scale(side.sign * @room)).normalize()
 
   // The shadow's edge begins abreast of the corner, unless that's hidden.
   if ahead > length or @is_in_shadow(nearest_point(from + direction.scale(ahead))) { return none }
