@@ -1,5 +1,6 @@
 // Turns a level's outlines into walkable ground, and finds routes that fit a character's width.
 
+import ./src/allowances { drift, float_error }
 import ./src/body { Body, min_radius }
 import ./src/clipping
 import ./src/corners { Corners }
@@ -251,7 +252,12 @@ export fn Level.approach(
 
   body = body_of(width) else fail NoApproach.start_blocked
   begin = @step(body, from, limit_of(step_limit)) else fail NoApproach.start_blocked
-  proof within_longer_limit(from, begin, limit_of(step_limit) + 1, millionths(step_limit) + 1)
+  proof within_longer_limit(
+    from,
+    begin,
+    limit_of(step_limit) + float_error,
+    millionths(step_limit) + 1,
+  )
   @approach_from(in_units(begin), goal, width, margin)
     else panic("a step ends where there's no room")
 }
@@ -259,7 +265,7 @@ export fn Level.approach(
 // Returns where the shortest step that's allowed would end.
 fn Level.step(self, body: Body, start: grid.Point, limit: Limit) -> grid.Point? {
   claim if result is some(end) {
-    @has_room_to_step(start, end) and is_no_longer(start, end, limit + 1)
+    @has_room_to_step(start, end) and is_no_longer(start, end, limit + float_error)
   }
 
   (ground, outlines) = (@terrain.ground, @terrain.obstacles)
@@ -270,7 +276,8 @@ fn Level.step(self, body: Body, start: grid.Point, limit: Limit) -> grid.Point? 
   if covering.any(at => at < @obstacles.size) { return none }
 
   // Rounding can move a point that's on a rim this far from it.
-  if ground.rims_in(start.bounds().grown(2)).any(rim => rim.distance_to(start.vector()) < 2.0) {
+  if ground.rims_in(start.bounds().grown(drift))
+      .any(rim => rim.distance_to(start.vector()) < F64(drift)) {
     return none
   }
 
@@ -286,8 +293,8 @@ fn Level.step(self, body: Body, start: grid.Point, limit: Limit) -> grid.Point? 
     panic("a step goes through a wall")
   }
 
-  // The extra tick is for the floats that the step was measured in.
-  if grid.Segment { from: start, to: end }.progress(end) > i128(limit + 1) * (limit + 1) {
+  if grid.Segment { from: start, to: end }.progress(end)
+      > i128(limit + float_error) * (limit + float_error) {
     panic("a step is too long")
   }
 
@@ -381,7 +388,7 @@ fn Terrain.route(
   }
 
   claim if succeeds {
-    clipping.never_clips(result, @ground.walls, body.radius - 15)
+    clipping.never_clips(result, @ground.walls, body.final_clearance())
   }
 
   claim if succeeds {
@@ -393,14 +400,14 @@ fn Terrain.route(
   }
 
   claim if succeeds {
-    every obstacle in @obstacles.all { avoids(result, obstacle, body.radius - 15) }
+    every obstacle in @obstacles.all { avoids(result, obstacle, body.final_clearance()) }
   }
 
   var route = @route_between_spots(body, margin, start, goal)
   spec found = route
   route[0] = start
   route[route.size - 1] = goal
-  proof clipping.nudged_route(found, route, @ground.walls, body.radius - 10)
+  proof clipping.nudged_route(found, route, @ground.walls, body.checked_clearance())
 
   @check_outlines(body, route)
   route
@@ -417,7 +424,7 @@ fn Terrain.route_short_of(
   claim if result is some(route) {
     route.size >= 2
       and route[0] == start
-      and clipping.never_clips(route, @ground.walls, body.radius - 15)
+      and clipping.never_clips(route, @ground.walls, body.final_clearance())
       and @respects_outlines(body, route)
   }
 
@@ -425,7 +432,10 @@ fn Terrain.route_short_of(
   bare = route_toward(@ground, @corners, body, from, goal)
   found = with_margin(@ground, @corners, body, margin, bare)
   route = found.map(point => if point == from.point { start } else { point })
-  if not clipping.is_safe(route, @ground.walls, body.radius - 15) { panic("a route clips a wall") }
+  if not clipping.is_safe(route, @ground.walls, body.final_clearance()) {
+    panic("a route clips a wall")
+  }
+
   @check_outlines(body, route)
   route
 }
@@ -434,7 +444,7 @@ spec fn Terrain.respects_outlines(self, body: Body, route: [grid.Point]) -> Bool
   route.size >= 2
     and (any floor in @floors.all { is_on(floor, route[0]) })
     and (any floor in @floors.all { is_on(floor, route[route.size - 1]) })
-    and (every obstacle in @obstacles.all { avoids(route, obstacle, body.radius - 15) })
+    and (every obstacle in @obstacles.all { avoids(route, obstacle, body.final_clearance()) })
 }
 
 fn Terrain.check_outlines(self, body: Body, route: [grid.Point]) {
@@ -445,7 +455,9 @@ fn Terrain.check_outlines(self, body: Body, route: [grid.Point]) {
     panic("a route is off the floor")
   }
 
-  if not @obstacles.are_avoided_by(route, body.radius - 15) { panic("a route clips an obstacle") }
+  if not @obstacles.are_avoided_by(route, body.final_clearance()) {
+    panic("a route clips an obstacle")
+  }
 }
 
 // The route's ends are the spots beside the start and the goal at which the body fits.
@@ -462,16 +474,18 @@ fn Terrain.route_between_spots(
       and clipping.is_beside(result[result.size - 1], goal)
   }
 
-  // The 10 ticks allow for rounding, and are a hundred-thousandth of a unit.
   claim if succeeds {
-    clipping.never_clips(result, @ground.walls, body.radius - 10)
+    clipping.never_clips(result, @ground.walls, body.checked_clearance())
   }
 
   from = body.spot_at(@ground, start) else fail NoPath.start_blocked
   to = body.spot_at(@ground, goal) else fail NoPath.goal_blocked
   bare = find_route(@ground, @corners, body, from, to, [], _ => false) else fail NoPath.no_way
   route = with_margin(@ground, @corners, body, margin, bare)
-  if not clipping.is_safe(route, @ground.walls, body.radius - 10) { panic("a route clips a wall") }
+  if not clipping.is_safe(route, @ground.walls, body.checked_clearance()) {
+    panic("a route clips a wall")
+  }
+
   route
 }
 

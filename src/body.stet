@@ -1,29 +1,42 @@
 // How a round character fits among the walls, and how it swings around a corner.
-//
-// Rounding to the grid moves walls and waypoints by a tick or two. The margins here are chosen so
-// that this neither makes a route cut a corner nor closes a door that fits the character exactly.
 
+import ./allowances { drift, float_error }
 import ./clipping
 import ./corners { Corner }
 import ./grid { Point, Segment, Vector, max_ticks, nearest_point }
 import ./ground { Ground }
 
-// The smallest radius is well above the margins.
+// The smallest radius is well above the allowances for rounding.
 pub const min_radius = 50
 pub type Radius = Int where min_radius <= it <= max_ticks
 
 pub data Body { radius: Radius }
 
-// The radius of the circle that a route follows around a corner. It's a little more than the
-// body's, to cover the rounding of both the corner and the waypoints.
-pub fn Body.orbit(self) -> F64 { F64(@radius + 3) }
+// The radius of the circle that a route follows around a corner.
+pub fn Body.orbit(self) -> F64 { F64(@radius + allowances.orbit_padding) }
 
-// How near a wall a route may pass. In an exact fit, it's pushed toward one side by the orbit's 3
-// ticks, and rounding may take 4 more.
-pub fn Body.clearance(self) -> Int { @radius - 7 }
+// How near a wall a route may pass: when it's found, once it's eased for a margin, when it's
+// checked, and once its ends are put back.
+pub fn Body.clearance(self) -> Int { @radius - allowances.for_search }
+pub fn Body.eased_clearance(self) -> Int { @clearance() - allowances.for_easing }
+pub fn Body.checked_clearance(self) -> Int { @eased_clearance() - allowances.for_check }
+pub fn Body.final_clearance(self) -> Int { @checked_clearance() - allowances.for_nudge }
 
 // The narrowest gap that a route can be sure to get through.
-pub fn Body.sure_gap(self) -> Int { 2 * @radius - 4 }
+pub fn Body.sure_gap(self) -> Int { 2 * (@radius - drift) }
+
+// A line across a gap that's narrower than this is clear of wherever the body fits, even if its
+// ends are rounded.
+pub fn Body.shut_gap(self) -> Int { 2 * (@clearance() - drift) }
+
+// Any wall that the body touches is within this distance of its rounded center.
+pub fn Body.touching_reach(self) -> Int { @radius + drift }
+
+// Anything that's within two orbits of a corner is within this distance, even if it's rounded.
+pub fn Body.orbit_span(self) -> Int { 2 * (@radius + allowances.orbit_padding) + drift }
+
+// A position that's nearer a wall than this can't be rounded to a spot where the body fits.
+pub fn Body.buried_within(self) -> Int { @clearance() - allowances.for_rest }
 
 // How much nearer than the orbit a wall may be.
 pub fn Body.slack(self) -> F64 { @orbit() - F64(@clearance()) }
@@ -39,10 +52,12 @@ pub fn Body.passage(self, ground: Ground, leg: Segment) -> Passage {
   if ground.is_clear(leg, @sure_gap() / 2) { return :sure }
   if not @can_walk(ground, leg.from, leg.to) { return :blocked }
 
+  // The leg is clear of a gap's near side, so the far side is no farther off than the rest of it.
+  reach = @sure_gap() - @clearance() + float_error
   var beside = List<Segment>()
-  ground.each_wall_within(leg, @radius + 4, at => beside.push(ground.walls[at]))
+  ground.each_wall_within(leg, reach, at => beside.push(ground.walls[at]))
   is_tight = beside.any(a => beside.any(b => {
-    a.is_within(b, F64(@sure_gap())) and not a.is_within(b, F64(2 * @clearance() - 1))
+    a.is_within(b, F64(@sure_gap())) and not a.is_within(b, F64(2 * @clearance() - float_error))
   }))
 
   if is_tight { :doubtful } else { :sure }

@@ -60,9 +60,9 @@ fn eased(
   bends = try pull_taut(body, wide, start, goal, pegs)
   route = trace_route(ground, if has_room { wide } else { body }, start, bends, goal)
 
-  // The band only minds the corners. The 2 ticks are for rounding in an exact fit.
+  // The band only minds the corners.
   for i in 1..route.size {
-    if not ground.is_clear(Segment { from: route[i - 1], to: route[i] }, body.clearance() - 2) {
+    if not ground.is_clear(Segment { from: route[i - 1], to: route[i] }, body.eased_clearance()) {
       return none
     }
   }

@@ -5,6 +5,7 @@
 // gap that the route goes through.
 
 import math { tau }
+import ./allowances
 import ./body { Body, Pivot }
 import ./box_tree { BoxTree }
 import ./corners { Corner, Corners }
@@ -244,7 +245,7 @@ fn Survey.widest_around(self, corner: Corner) -> Body {
   // A margin may be far wider than any gap, so this looks nearby first.
   var reach = 0
   while F64(reach) < across {
-    reach = min(max(4 * reach, 16 * @body.radius), 2 * @wide.radius + 8)
+    reach = min(max(4 * reach, 16 * @body.radius), @wide.orbit_span())
     @ground.each_wall_near(center, reach, at => {
       wall = @ground.walls[at]
       gap = wall.offset_from(center.vector())
@@ -261,7 +262,7 @@ fn Survey.widest_around(self, corner: Corner) -> Body {
     })
   }
 
-  radius = across / 2.0 - (@body.orbit() - F64(@body.radius))
+  radius = across / 2.0 - F64(allowances.orbit_padding)
   Body { radius: radius.floor().to_int_clamped(@body.radius, @wide.radius) }
 }
 

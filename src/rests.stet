@@ -94,8 +94,7 @@ fn Rests.few_tracks_near(self, middle: Point, reach: Int) -> List<Track>? {
   if is_crowded { return none }
   nearest = walls.min_by(wall => wall.distance_to(position)) else return []
 
-  // The 3 ticks are for rounding.
-  room = F64(@body.clearance() - 3)
+  room = F64(@body.buried_within())
   var near = List<Track>()
   for wall in walls {
     for track in tracks_around(wall, radius) {

@@ -19,10 +19,9 @@ pub type Rings {
   comparisons: Int = 0,
 }
 
-// The body has to fit at the start and at the goal.
+// The body has to fit at the start and at the goal, so that no join touches those.
 pub fn Rings.new(ground: Ground, body: Body, start: Point, goal: Point) -> Rings {
-  // The 4 ticks keep a join clear of both of those, though one of its ends is rounded.
-  Rings { ground, line: Segment { from: start, to: goal }, width: 2 * body.clearance() - 4 }
+  Rings { ground, line: Segment { from: start, to: goal }, width: body.shut_gap() }
 }
 
 // Goes on joining walls until it has compared about `budget` pairs since it was made. Returns true

@@ -78,7 +78,7 @@ type Sketch {
   route: List<Point>,
   // Walls this near the route are drawn next. It grows, since a route that's put off one wall often
   // runs into its neighbor, and finding those one by one would take a round each.
-  margin: Int,
+  reach: Int,
   cost: Int = 0,
 }
   claim @route.size >= 2 and @route[0] == @start
@@ -91,7 +91,7 @@ fn Sketch.new(ground: Ground, body: Body, start: Point, goal: Point, others: [En
   claim result.start == start and result.goal == goal and result.others == others
 
   end = nearest_end(start, goal, others)
-  Sketch { ground, body, start, goal, others, route: [start, end], margin: body.clearance() }
+  Sketch { ground, body, start, goal, others, route: [start, end], reach: body.clearance() }
 }
 
 // Says whether the route is clear of the walls that were left out.
@@ -99,8 +99,8 @@ fn Sketch.is_enough(self) -> Bool { @undrawn_within(@body.clearance()).is_empty(
 
 // Draws the walls in the route's way, and finds a new route. Returns false if there's no way.
 fn Sketch.redraw(edit self) -> Bool {
-  @draw(@undrawn_within(@margin))
-  @margin += @margin / 2
+  @draw(@undrawn_within(@reach))
+  @reach += @reach / 2
 
   ground = @ground.with_only(@drawn.keys())
   (start, goal) = (spot_on(ground, @start), spot_on(ground, @goal))

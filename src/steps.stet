@@ -4,6 +4,7 @@
 // shadow, or else it runs along the edge of one, as far as the first spot where the body fits.
 
 import math { tau }
+import ./allowances
 import ./body { Body }
 import ./box_tree { BoxTree }
 import ./grid { Bounds, Point, Segment, Turn, Vector, max_ticks, nearest_point, turned_left }
@@ -59,7 +60,7 @@ fn Outlook.new(ground: Ground, body: Body, start: Point, reach: Int, near: [Segm
 }
 
 // A step gets the same allowance for rounding as a route, but may never touch a wall.
-fn Outlook.clearance(self) -> F64 { max(@room - F64(@body.radius - @body.clearance()), touching) }
+fn Outlook.clearance(self) -> F64 { max(@room - F64(allowances.for_search), touching) }
 
 fn Outlook.is_in_shadow(self, point: Point) -> Bool { @is_one_shadow_on([point]) }
 
@@ -118,7 +119,7 @@ fn Outlook.end_past(self, corner: Point, side: Turn, length: F64) -> Point? {
   edge = Track.line(Line { from, direction, length: span })
   longest = Segment { from: @start, to: nearest_point(from + direction.scale(span)) }
   var ends = List<Point>()
-  ground.each_wall_within(longest, @body.radius + 2, at => {
+  ground.each_wall_within(longest, @body.touching_reach(), at => {
     for track in tracks_around(ground.walls[at], radius) {
       for crossing in edge.crossings(track, radius) {
         ends.push(nearest_point(crossing else continue))

@@ -185,8 +185,8 @@ fn is_pinhole(hole: [Point]) -> Bool {
 
 // A plug is a few ticks larger than its hole, whose corners have been rounded.
 fn plug_for(hole: [Point]) -> List<Point> {
-  margins: List<(Int, Int)> = [(3, 0), (0, 3), (-3, 0), (0, -3)]
-  hull_of(hole.flat_map(corner => margins.map(((x, y)) => Point {
+  offsets: List<(Int, Int)> = [(3, 0), (0, 3), (-3, 0), (0, -3)]
+  hull_of(hole.flat_map(corner => offsets.map(((x, y)) => Point {
     x: corner.x + x,
     y: corner.y + y,
   })))
