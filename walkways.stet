@@ -3,14 +3,12 @@
 import ./src/allowances { drift, float_error }
 import ./src/body { Body, min_radius }
 import ./src/clipping
-import ./src/corners { Corners }
 import ./src/grid { max_ticks, ticks_per_unit }
-import ./src/ground { Ground, Outline }
-import ./src/margins { Margin, with_margin }
-import ./src/outlines { Outlines, avoids, is_on }
-import ./src/sketch { find_route }
+import ./src/ground { Outline }
+import ./src/margins { Margin }
+import ./src/outlines { avoids, is_on }
 import ./src/steps { Limit, find_step, longest_step }
-import ./src/toward { route_toward }
+import ./src/terrain { Barricade, NoRoute, Terrain }
 import ./src/triangulation { edges_of }
 import ./src/weld { weld }
 
@@ -59,8 +57,6 @@ pub type NoApproach =
 // A barricade's outline has a coordinate that's out of range or isn't a number.
 pub type BadBarricade = bad_corner
 
-type Barricade { id: Int, outline: Outline }
-
 // A triangulated level. Any number of threads may read one at the same time.
 pub type Level {
   floors: List<Outline>,
@@ -78,25 +74,6 @@ pub type Level {
   claim every barricade in @barricades { barricade.id < @next_id }
   claim every method { @next_id >= old @next_id }
   claim every method { @floors == old @floors and @obstacles == old @obstacles }
-
-// All that's worked out from the outlines. It's made afresh for each change. Patching it would be
-// quicker, but each patch would round the walls that it crosses again, and they'd drift. Its
-// obstacles include the barricades.
-type Terrain { ground: Ground, corners: Corners, floors: Outlines, obstacles: Outlines }
-
-fn Terrain.new(floors: [Outline], obstacles: [Outline], barricades: [Barricade]) -> Terrain {
-  claim result.floors.all == floors
-  claim result.obstacles.all == obstacles + barricades.map(barricade => barricade.outline)
-
-  in_the_way = copy obstacles + barricades.map(barricade => barricade.outline)
-  walkable = Ground(floors, in_the_way)
-  Terrain {
-    corners: Corners(walkable),
-    ground: walkable,
-    floors: Outlines(floors),
-    obstacles: Outlines(in_the_way),
-  }
-}
 
 // The ground is whatever is inside some floor and outside every obstacle. An outline is a list of
 // corners, in either direction, and its last corner is joined to its first. Outlines may touch,
@@ -201,7 +178,10 @@ export fn Level.find_path(
   if not margin.is_finite() or margin < 0.0 { fail NoPath.bad_margin }
 
   body = body_of(width) else fail NoPath.start_blocked
-  route = @terrain.route(body, margin_of(margin), from, to)
+  route = @terrain.route(body, margin_of(margin), from, to) catch reason {
+    fail no_path_for(reason)
+  }
+
   var waypoints = route.map(in_units)
 
   // The engine gets its own points back, so that it can compare them.
@@ -376,119 +356,6 @@ spec fn Level.has_room_along(self, route: [grid.Point], room: Int) -> Bool {
     and clipping.never_clips(route, @terrain.ground.walls, room)
 }
 
-fn Terrain.route(
-  self,
-  body: Body,
-  margin: Margin,
-  start: grid.Point,
-  goal: grid.Point,
-) -> List<grid.Point> {
-  claim if succeeds {
-    result.size >= 2 and result[0] == start and result[result.size - 1] == goal
-  }
-
-  claim if succeeds {
-    clipping.never_clips(result, @ground.walls, body.final_clearance())
-  }
-
-  claim if succeeds {
-    any floor in @floors.all { is_on(floor, start) }
-  }
-
-  claim if succeeds {
-    any floor in @floors.all { is_on(floor, goal) }
-  }
-
-  claim if succeeds {
-    every obstacle in @obstacles.all { avoids(result, obstacle, body.final_clearance()) }
-  }
-
-  var route = @route_between_spots(body, margin, start, goal)
-  spec found = route
-  route[0] = start
-  route[route.size - 1] = goal
-  proof clipping.nudged_route(found, route, @ground.walls, body.checked_clearance())
-
-  @check_outlines(body, route)
-  route
-}
-
-// Returns none unless the body fits at the start.
-fn Terrain.route_short_of(
-  self,
-  body: Body,
-  margin: Margin,
-  start: grid.Point,
-  goal: grid.Point,
-) -> List<grid.Point>? {
-  claim if result is some(route) {
-    route.size >= 2
-      and route[0] == start
-      and clipping.never_clips(route, @ground.walls, body.final_clearance())
-      and @respects_outlines(body, route)
-  }
-
-  from = try body.spot_at(@ground, start)
-  bare = route_toward(@ground, @corners, body, from, goal)
-  found = with_margin(@ground, @corners, body, margin, bare)
-  route = found.map(point => if point == from.point { start } else { point })
-  if not clipping.is_safe(route, @ground.walls, body.final_clearance()) {
-    panic("a route clips a wall")
-  }
-
-  @check_outlines(body, route)
-  route
-}
-
-spec fn Terrain.respects_outlines(self, body: Body, route: [grid.Point]) -> Bool {
-  route.size >= 2
-    and (any floor in @floors.all { is_on(floor, route[0]) })
-    and (any floor in @floors.all { is_on(floor, route[route.size - 1]) })
-    and (every obstacle in @obstacles.all { avoids(route, obstacle, body.final_clearance()) })
-}
-
-fn Terrain.check_outlines(self, body: Body, route: [grid.Point]) {
-  require route.size >= 2
-  claim @respects_outlines(body, route)
-
-  if not @floors.cover(route[0]) or not @floors.cover(route[route.size - 1]) {
-    panic("a route is off the floor")
-  }
-
-  if not @obstacles.are_avoided_by(route, body.final_clearance()) {
-    panic("a route clips an obstacle")
-  }
-}
-
-// The route's ends are the spots beside the start and the goal at which the body fits.
-fn Terrain.route_between_spots(
-  self,
-  body: Body,
-  margin: Margin,
-  start: grid.Point,
-  goal: grid.Point,
-) -> List<grid.Point> {
-  claim if succeeds {
-    result.size >= 2
-      and clipping.is_beside(result[0], start)
-      and clipping.is_beside(result[result.size - 1], goal)
-  }
-
-  claim if succeeds {
-    clipping.never_clips(result, @ground.walls, body.checked_clearance())
-  }
-
-  from = body.spot_at(@ground, start) else fail NoPath.start_blocked
-  to = body.spot_at(@ground, goal) else fail NoPath.goal_blocked
-  bare = find_route(@ground, @corners, body, from, to, [], _ => false) else fail NoPath.no_way
-  route = with_margin(@ground, @corners, body, margin, bare)
-  if not clipping.is_safe(route, @ground.walls, body.checked_clearance()) {
-    panic("a route clips a wall")
-  }
-
-  route
-}
-
 // Returns the walkable ground, for the engine to draw.
 export fn Level.triangles(self) -> List<Triangle> {
   mesh = @terrain.ground.mesh
@@ -504,6 +371,12 @@ export fn Level.triangles(self) -> List<Triangle> {
   }
 
   found
+}
+
+table no_path_for(reason: NoRoute) -> NoPath {
+  :start_blocked => :start_blocked
+  :goal_blocked  => :goal_blocked
+  :no_way        => :no_way
 }
 
 // A character that's wider than the whole grid fits nowhere, and gets none.
