@@ -1,13 +1,13 @@
 // Turns a level's outlines into walkable ground, and finds routes that fit a character's width.
 
-import ./src/allowances { drift, float_error }
+import ./src/allowances { float_error }
 import ./src/body { Body, min_radius }
 import ./src/clipping
 import ./src/grid { max_ticks, ticks_per_unit }
 import ./src/ground { Outline }
 import ./src/margins { Margin }
 import ./src/outlines { avoids, is_on }
-import ./src/steps { Limit, find_step, longest_step }
+import ./src/steps { Limit, find_step, is_no_longer, longest_step }
 import ./src/terrain { Barricade, NoRoute, Terrain }
 import ./src/triangulation { edges_of }
 import ./src/weld { weld }
@@ -242,43 +242,34 @@ export fn Level.approach(
     else panic("a step ends where there's no room")
 }
 
+// Returns the walkable ground, for the engine to draw.
+export fn Level.triangles(self) -> List<Triangle> {
+  mesh = @terrain.ground.mesh
+  var found = List<Triangle>()
+  for triangle, is_walkable in @terrain.ground.is_walkable {
+    if not is_walkable { continue }
+    [a, b, c] = edges_of(triangle)
+    found.push(Triangle {
+      a: in_units(mesh.start(a)),
+      b: in_units(mesh.start(b)),
+      c: in_units(mesh.start(c)),
+    })
+  }
+
+  found
+}
+
+// Those are all of the public calls. Next come their workings, and then the terms of their claims.
+
 // Returns where the shortest step that's allowed would end.
 fn Level.step(self, body: Body, start: grid.Point, limit: Limit) -> grid.Point? {
   claim if result is some(end) {
     @has_room_to_step(start, end) and is_no_longer(start, end, limit + float_error)
   }
 
-  (ground, outlines) = (@terrain.ground, @terrain.obstacles)
-  if limit == 0 or not @terrain.floors.cover(start) { return none }
-
-  // The obstacles come first, and only barricades can be stepped out of.
-  covering = outlines.covering(start)
-  if covering.any(at => at < @obstacles.size) { return none }
-
-  // Rounding can move a point that's on a rim this far from it.
-  if ground.rims_in(start.bounds().grown(drift))
-      .any(rim => rim.distance_to(start.vector()) < F64(drift)) {
-    return none
-  }
-
-  end = try find_step(
-    ground,
-    body,
-    start,
-    limit,
-    area => ground.rims_in(area) + outlines.sides_in(area, covering),
-  )
-  if not outlines.are_avoided_by([start, end], 1, covering)
-      or not clipping.is_safe([start, end], ground.rims, 1) {
-    panic("a step goes through a wall")
-  }
-
-  if grid.Segment { from: start, to: end }.progress(end)
-      > i128(limit + float_error) * (limit + float_error) {
-    panic("a step is too long")
-  }
-
-  end
+  // The terrain's obstacles are the level's, and then its barricades.
+  Terrain { ground, floors, obstacles, .. } = @terrain
+  find_step(ground, floors, obstacles, @obstacles.size, body, start, limit)
 }
 
 // Returns none unless the character fits at the start.
@@ -310,67 +301,6 @@ fn Level.stop_short(self, start: Point, goal: Point, width: F64, margin: F64) ->
   waypoints = route.map(point => if point == from { start } else { in_units(point) })
   prove waypoints.map(nearest) == route
   waypoints
-}
-
-// An approach's route has room, and it only arrives if it ends exactly at the goal.
-spec fn Level.is_sound(self, approach: Approach, goal: Point, width: F64) -> Bool {
-  @is_walkable(approach.waypoints, width)
-    and (not approach.arrives or identical(approach.waypoints[approach.waypoints.size - 1], goal))
-}
-
-// This is what find_path claims of its route.
-spec fn Level.is_walkable(self, waypoints: [Point], width: F64) -> Bool {
-  width <= 4e6
-    and (every waypoint in waypoints { is_in_reach(waypoint) })
-    and @has_room_along(waypoints.map(nearest), room_for(width))
-}
-
-// A step starts on a floor, and never touches a rim, an obstacle or a barricade, apart from a
-// barricade that it starts in or on.
-spec fn Level.has_room_to_step(self, start: grid.Point, end: grid.Point) -> Bool {
-  (any floor in @floors { is_on(floor, start) })
-    and clipping.never_clips([start, end], @terrain.ground.rims, 1)
-    and (every obstacle in @obstacles { avoids([start, end], obstacle, 1) })
-    and (every barricade in @barricades {
-      is_on(barricade.outline, start) or avoids([start, end], barricade.outline, 1)
-    })
-}
-
-spec fn is_no_longer(from: grid.Point, to: grid.Point, length: Int) -> Bool {
-  (to.x - from.x) * (to.x - from.x) + (to.y - from.y) * (to.y - from.y) <= length * length
-}
-
-proof fn within_longer_limit(from: grid.Point, to: grid.Point, short: Int, long: Int) {
-  require 0 <= short <= long, is_no_longer(from, to, short)
-  claim is_no_longer(from, to, long)
-}
-
-// A route has room if it starts and ends on a floor, and keeps its distance from every obstacle,
-// every barricade that's up, and every wall. Only the walls say where the floors end.
-spec fn Level.has_room_along(self, route: [grid.Point], room: Int) -> Bool {
-  route.size >= 2
-    and (any floor in @floors { is_on(floor, route[0]) })
-    and (any floor in @floors { is_on(floor, route[route.size - 1]) })
-    and (every obstacle in @obstacles { avoids(route, obstacle, room) })
-    and (every barricade in @barricades { avoids(route, barricade.outline, room) })
-    and clipping.never_clips(route, @terrain.ground.walls, room)
-}
-
-// Returns the walkable ground, for the engine to draw.
-export fn Level.triangles(self) -> List<Triangle> {
-  mesh = @terrain.ground.mesh
-  var found = List<Triangle>()
-  for triangle, is_walkable in @terrain.ground.is_walkable {
-    if not is_walkable { continue }
-    [a, b, c] = edges_of(triangle)
-    found.push(Triangle {
-      a: in_units(mesh.start(a)),
-      b: in_units(mesh.start(b)),
-      c: in_units(mesh.start(c)),
-    })
-  }
-
-  found
 }
 
 table no_path_for(reason: NoRoute) -> NoPath {
@@ -418,6 +348,46 @@ fn in_units(point: grid.Point) -> Point {
   claim is_in_reach(result) and nearest(result) == point
 
   Point { x: F64(point.x) / F64(ticks_per_unit), y: F64(point.y) / F64(ticks_per_unit) }
+}
+
+// An approach's route has room, and it only arrives if it ends exactly at the goal.
+spec fn Level.is_sound(self, approach: Approach, goal: Point, width: F64) -> Bool {
+  @is_walkable(approach.waypoints, width)
+    and (not approach.arrives or identical(approach.waypoints[approach.waypoints.size - 1], goal))
+}
+
+// This is what find_path claims of its route.
+spec fn Level.is_walkable(self, waypoints: [Point], width: F64) -> Bool {
+  width <= 4e6
+    and (every waypoint in waypoints { is_in_reach(waypoint) })
+    and @has_room_along(waypoints.map(nearest), room_for(width))
+}
+
+// A step starts on a floor, and never touches a rim, an obstacle or a barricade, apart from a
+// barricade that it starts in or on.
+spec fn Level.has_room_to_step(self, start: grid.Point, end: grid.Point) -> Bool {
+  (any floor in @floors { is_on(floor, start) })
+    and clipping.never_clips([start, end], @terrain.ground.rims, 1)
+    and (every obstacle in @obstacles { avoids([start, end], obstacle, 1) })
+    and (every barricade in @barricades {
+      is_on(barricade.outline, start) or avoids([start, end], barricade.outline, 1)
+    })
+}
+
+proof fn within_longer_limit(from: grid.Point, to: grid.Point, short: Int, long: Int) {
+  require 0 <= short <= long, is_no_longer(from, to, short)
+  claim is_no_longer(from, to, long)
+}
+
+// A route has room if it starts and ends on a floor, and keeps its distance from every obstacle,
+// every barricade that's up, and every wall. Only the walls say where the floors end.
+spec fn Level.has_room_along(self, route: [grid.Point], room: Int) -> Bool {
+  route.size >= 2
+    and (any floor in @floors { is_on(floor, route[0]) })
+    and (any floor in @floors { is_on(floor, route[route.size - 1]) })
+    and (every obstacle in @obstacles { avoids(route, obstacle, room) })
+    and (every barricade in @barricades { avoids(route, barricade.outline, room) })
+    and clipping.never_clips(route, @terrain.ground.walls, room)
 }
 
 // The claims measure in millionths of a unit. They have README.md's numbers written out, so that a

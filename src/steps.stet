@@ -4,11 +4,13 @@
 // shadow, or else it runs along the edge of one, as far as the first spot where the body fits.
 
 import math { tau }
-import ./allowances
+import ./allowances { drift, float_error }
 import ./body { Body }
 import ./box_tree { BoxTree }
+import ./clipping { never_clips }
 import ./grid { Bounds, Point, Segment, Turn, Vector, max_ticks, nearest_point, turned_left }
 import ./ground { Ground }
+import ./outlines { Outlines, avoids, is_on }
 import ./rests { Rests }
 import ./tracks { Line, Track, half_chord, tracks_around }
 
@@ -19,8 +21,61 @@ pub type Limit = Int where 0 <= it <= longest_step
 // Rounding can't tell a point that's this near a line from one that's on it.
 const touching = 1.01
 
-// `walls_in` returns at least those of the walls that hinder the step which meet a box.
+// Returns where the shortest step that's allowed would end, and checks it in exact arithmetic. The
+// obstacles from `first_barricade` on are barricades.
 pub fn find_step(
+  ground: Ground,
+  floors: Outlines,
+  obstacles: Outlines,
+  first_barricade: Int,
+  body: Body,
+  start: Point,
+  limit: Limit,
+) -> Point? {
+  claim if result is some(end) {
+    (any floor in floors.all { is_on(floor, start) })
+      and never_clips([start, end], ground.rims, 1)
+      and (every i, outline in obstacles.all {
+        (i >= first_barricade and is_on(outline, start)) or avoids([start, end], outline, 1)
+      })
+      and is_no_longer(start, end, limit + float_error)
+  }
+
+  if limit == 0 or not floors.cover(start) { return none }
+
+  // Only barricades can be stepped out of.
+  covering = obstacles.covering(start)
+  if covering.any(at => at < first_barricade) or is_on_rim(ground, start) { return none }
+
+  end = try shortest_step(ground, body, start, limit, area => {
+    ground.rims_in(area) + obstacles.sides_in(area, covering)
+  })
+
+  if not obstacles.are_avoided_by([start, end], 1, covering)
+      or not clipping.is_safe([start, end], ground.rims, 1) {
+    panic("a step goes through a wall")
+  }
+
+  longest = limit + float_error
+  if Segment { from: start, to: end }.progress(end) > i128(longest) * longest {
+    panic("a step is too long")
+  }
+
+  end
+}
+
+pub spec fn is_no_longer(from: Point, to: Point, length: Int) -> Bool {
+  (to.x - from.x) * (to.x - from.x) + (to.y - from.y) * (to.y - from.y) <= length * length
+}
+
+// Rounding can move a point that's on a rim a little way from it.
+fn is_on_rim(ground: Ground, point: Point) -> Bool {
+  ground.rims_in(point.bounds().grown(drift))
+    .any(rim => rim.distance_to(point.vector()) < F64(drift))
+}
+
+// `walls_in` returns at least those of the walls that hinder the step which meet a box.
+fn shortest_step(
   ground: Ground,
   body: Body,
   start: Point,
