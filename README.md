@@ -278,14 +278,14 @@ separate, slow model (tests/model.tests), on random levels:
 - Welding moves no edge by more than 0.002, and a character that fits inside a floor still does.
 
 Nothing proves that an approach gets near, or that a step is ever found. On random levels
-(tests/chases.tests), it's compared with a fine sample of the model's places along every wall:
+(tests/approaches_random.tests), it's compared with a fine sample of the model's places along every wall:
 
 - No place that `find_path` can reach is nearer the goal by over 0.001, or as near by a shorter walk.
 - It arrives just when `find_path` does, by the same waypoints. Otherwise, asking again stays put.
 - A step keeps its distance from the walls, and the model has none that's shorter.
 
 Nothing proves that a route has any of its margin, or that it goes the same way. On random levels,
-some with specks and round pillars (tests/berths.tests):
+some with specks and round pillars (tests/margins_random.tests):
 
 - A margin changes no refusal, neither end of a route, and not the side on which it passes any wall.
 - If the model has room for the whole margin along that way, the route has it. It's as short as that

@@ -93,7 +93,7 @@ test "tiles that overlap, or miss each other by less than 0.001, are one floor" 
   check_grown(seed, each(-0.000_49, 0.000_01), each(0.000_02, 0.000_5, 0.001, 0.002))
 }
 
-test "so are triangles, whose sides meet at sharp angles" (seed: u64) {
+test "triangles that nearly meet are one floor, though their angles are sharp" (seed: u64) {
   set_time_limit(120s)
   var rng = random.new(seed), triangles = List<List<Place>>()
   hall = Placement(edit rng, 10.0)

@@ -42,7 +42,9 @@ test "the widest character that fits gets a clear route, and a wider one gets no
   expect_agreement(model, level_of(model), start, goal, rng.float())
 }
 
-test "the same holds at any angle and size, and far from the origin" (seed: u64) {
+test "just the characters that fit get a route at any angle and size, and far from the origin" (
+  seed: u64,
+) {
   check_transformed(seed, each(Style.blocks, Style.rubble))
 }
 
@@ -64,7 +66,9 @@ fn check_transformed(seed: u64, style: Style) {
 
 // In an open level, a search that wrongly rules one way out usually finds another. Here, every way
 // doubles back around the end of one long fence, and there are posts crowded around that.
-test "the same holds for a hairpin turn through a crowd of posts" (seed: u64) {
+test "just the characters that fit get a route around a hairpin turn through a crowd of posts" (
+  seed: u64,
+) {
   var rng = random.new(seed)
   tip = vec2(20.0, 5.0) + any_place(edit rng, 2.0)
   var obstacles: List<List<Place>> = [[vec2(-1.0, 6.0), tip]]

@@ -131,7 +131,9 @@ test "a margin never changes the way, and each corner gets as much of it as ther
   check_any_path(seed, each(Style.all), false)
 }
 
-test "the same holds at any angle and size, and far from the origin" (seed: u64) {
+test "a margin keeps its way and its room at any angle and size, and far from the origin" (
+  seed: u64,
+) {
   check_any_path(seed, each(Style.blocks, Style.rubble), true)
 }
 
@@ -150,7 +152,7 @@ fn check_against_walls(seed: u64, style: Style) {
   check_path(Request { model, start, goal, width, margin })
 }
 
-test "the same holds for a small character that starts and ends against a wall" (seed: u64) {
+test "a small character that starts and ends against a wall has room at each corner" (seed: u64) {
   check_against_walls(seed, each(Style.all))
 }
 
@@ -227,18 +229,18 @@ test "a route keeps its margin all the way around round pillars" (seed: u64) {
   check_wrapping(seed, each(Style.all))
 }
 
-test "the same holds where it wraps far past the last corner that it's sure of" {
+test "a route keeps its margin where it wraps far past the last corner that it's sure of" {
   check_exact_margin(44494, :rubble)
 }
 
-test "the same holds among a speck's corners, whose berths all but swallow each other" {
+test "a route keeps its margin among a speck's corners, whose berths all but swallow each other" {
   check_specks(12913, :scribbles)
   check_specks(22558, :blocks)
 }
 
 // All is on a lattice of quarters, so legs run exactly along walls, and corners are exactly
 // abreast.
-fn check_square(seed: u64, _style: Style) {
+fn check_square(seed: u64) {
   var rng = random.new(seed)
   walls = List.filled_by(rng.between(1, 12), _ => {
     (corner, thin, long) = (lattice_place(edit rng), rng.below(4), rng.below(24))
@@ -258,11 +260,11 @@ fn check_square(seed: u64, _style: Style) {
   check_path(Request { model, start, goal, width, margin })
 }
 
-test "the same holds around thin walls that are exactly square" (seed: u64) {
-  check_square(seed, :blocks)
+test "a margin keeps its way and its room around thin walls that are exactly square" (seed: u64) {
+  check_square(seed)
 }
 
-test "the same holds where two berths touch, and the leg between them has no length" {
+test "a route keeps its margin where two berths touch, and the leg between them has no length" {
   check_any_path(each(4480, 8727), :rubble, false)
 }
 
@@ -270,7 +272,7 @@ test "a corner that's exactly abreast of where the route leaves another gets its
   check_wrapping(each(5211, 5764), :scribbles)
 }
 
-test "the same holds among corners that crowd the start or the goal" {
+test "corners that crowd the start or the goal get as much room as there is" {
   (seed, style, is_askew) = each(
     (22, Style.rubble, false),
     (97, Style.rubble, true),
@@ -293,7 +295,7 @@ test "a long arc's legs don't cut into the margin of a corner across the gap" {
   check_any_path(175611, :blocks, true)
 }
 
-test "nor into the margin of a flat wall, if the way has room for it all" {
+test "an arc's legs don't cut into the margin of a flat wall, if the way has room for it all" {
   check_any_path(each(1599, 3543), :rubble, false)
   check_any_path(5596, :blocks, false)
 }

@@ -98,12 +98,14 @@ test "a character gets as near as it can by the shortest way, and then stays the
   check_chase(any_chase(edit rng, each(Style.all)))
 }
 
-test "the same holds at any angle and size, and far from the origin" (seed: u64) {
+test "a character gets as near as it can at any angle and size, and far from the origin" (
+  seed: u64,
+) {
   var rng = random.new(seed)
   check_chase(any_chase(edit rng, each(Style.blocks, Style.rubble)).askew(edit rng))
 }
 
-test "the same holds for a goal in or beside a speck" (seed: u64) {
+test "a character gets as near as it can to a goal in or beside a speck" (seed: u64) {
   var rng = random.new(seed)
   chase = any_chase(edit rng, each(Style.all))
   is_at_speck = each(true, false)
@@ -197,7 +199,7 @@ test "a step is the shortest that's allowed, and there's one whenever the model 
   check_any_step(edit rng, each(Style.all), false)
 }
 
-test "so is a step at any angle and size, and far from the origin" (seed: u64) {
+test "a step is the shortest at any angle and size, and far from the origin" (seed: u64) {
   var rng = random.new(seed)
   check_any_step(edit rng, each(Style.blocks, Style.rubble), true)
 }
