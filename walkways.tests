@@ -1,8 +1,4 @@
-fn at(x: F64, y: F64) -> Point { Point { x, y } }
-
-fn rectangle(left: F64, bottom: F64, right: F64, top: F64) -> List<Point> {
-  [at(left, bottom), at(right, bottom), at(right, top), at(left, top)]
-}
+import ./tests/by_hand { at, rectangle, wall, yard }
 
 fn Level.area(self) -> F64 {
   var area = 0.0
@@ -174,7 +170,7 @@ test "a barricade that's refused changes nothing" {
 }
 
 test "a barricade with no corners blocks nothing, and comes down once by its id" {
-  var level = Level([rectangle(0.0, 0.0, 20.0, 10.0)], [rectangle(9.0, 0.0, 11.0, 8.0)])
+  var level = yard()
   before = level.find_path(at(2.0, 2.0), at(18.0, 2.0), 1.0)
   id = level.raise_barricade([])
   expect level.find_path(at(2.0, 2.0), at(18.0, 2.0), 1.0) == before
@@ -183,7 +179,7 @@ test "a barricade with no corners blocks nothing, and comes down once by its id"
 }
 
 test "a level with no floor builds, and blocks every start" {
-  level = Level([], [rectangle(9.0, 0.0, 11.0, 8.0)])
+  level = Level([], [wall])
   expect level.triangles().is_empty()
   expect level.find_path(at(2.0, 2.0), at(18.0, 2.0), 0.0) fails :start_blocked
   expect level.approach(at(2.0, 2.0), at(18.0, 2.0), 0.0, 100.0) fails :start_blocked

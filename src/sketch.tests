@@ -1,4 +1,5 @@
 import random { Rng }
+import ../tests/measures { curved_length }
 import ./clipping
 import ./shapes { outline, rectangle }
 
@@ -13,19 +14,8 @@ fn by_sketches(edit sketch: Sketch) -> List<Point>? {
   sketch.route
 }
 
-// Returns a route's length if the legs at each turn were the arc that they go around.
-fn curved_length(route: [Point], body: Body) -> F64 {
-  legs = List.filled_by(route.size - 1, i => route[i + 1].vector() - route[i].vector())
-  var length = legs.sum(leg => leg.length())
-  for i in 1..legs.size {
-    // An exact fit can leave a jog of a few ticks, which isn't an arc.
-    if min(legs[i - 1].length(), legs[i].length()) < 1000.0 { continue }
-
-    half_turn = legs[i - 1].cross(legs[i]).atan2(legs[i - 1].dot(legs[i])).abs() / 2.0
-    length -= 2.0 * body.orbit() * (half_turn.tan() - half_turn)
-  }
-
-  length
+fn length_for(body: Body, route: [Point]) -> F64 {
+  curved_length(route.map(point => point.vector()), 2.0 * body.orbit())
 }
 
 // With a coarse step, walls line up and many gaps fit a body exactly.
@@ -68,7 +58,7 @@ fn expect_alike(ground: Ground, body: Body, start: Spot, goal: Spot, others: [En
   (route, way) = (sketched else return false, found else return false)
   expect clipping.is_safe(route, ground.walls, body.radius - 10)
   plain = trace_route(ground, body, start.point, way.bends, way.end)
-  expect curved_length(route, body).is_near(curved_length(plain, body), 100.0)
+  expect length_for(body, route).is_near(length_for(body, plain), 100.0)
   true
 }
 

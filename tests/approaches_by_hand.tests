@@ -1,20 +1,7 @@
 // Approaches whose answers can be worked out by hand.
 
 import ../walkways { Approach, Level, Point }
-
-fn at(x: F64, y: F64) -> Point { Point { x, y } }
-
-fn rectangle(left: F64, bottom: F64, right: F64, top: F64) -> List<Point> {
-  [at(left, bottom), at(right, bottom), at(right, top), at(left, top)]
-}
-
-fn field(obstacles: [List<Point>]) -> Level { Level([rectangle(0.0, 0.0, 20.0, 10.0)], obstacles) }
-
-// A wall runs most of the way across the yard, and the gate shuts the rest.
-const wall = rectangle(9.0, 0.0, 11.0, 8.0)
-const gate = rectangle(9.0, 7.0, 11.0, 11.0)
-
-fn yard() -> Level { field([wall]) }
+import ./by_hand { at, field, gate, length_of, rectangle, wall, yard }
 
 fn Approach.end(self) -> Point { @waypoints[@waypoints.size - 1] }
 
@@ -23,15 +10,6 @@ fn rounded(point: Point) -> Text { "({point.x.round_to(4)}, {point.y.round_to(4)
 fn Approach.summary(self) -> Text {
   verb = if @arrives { "arrives at" } else { "stops at" }
   "{rounded(@waypoints[0])} {verb} {rounded(@end())}"
-}
-
-fn Approach.length(self) -> F64 {
-  var length = 0.0
-  for i in 1..@waypoints.size {
-    length += (@waypoints[i].x - @waypoints[i - 1].x).hypot(@waypoints[i].y - @waypoints[i - 1].y)
-  }
-
-  length
 }
 
 test "an approach takes the exact route, and stops at the wall while the gate is up" {
@@ -52,7 +30,7 @@ test "the goal may be off the floor or inside an obstacle" {
 
   around = yard().approach(at(2.0, 2.0), at(10.1, 2.0), 1.0)
   expect around.summary() == "(2, 2) stops at (11.5, 2)"
-  expect around.length().round_to(1) == 18.4
+  expect length_of(around.waypoints).round_to(1) == 18.4
 }
 
 test "in a tie, the character takes the shorter walk" {
@@ -140,7 +118,8 @@ test "a character steps out of a barricade by the nearest side, wherever the goa
   var level = yard()
   _ = level.raise_barricade(rectangle(4.0, 4.0, 6.0, 6.0))
   around = level.approach(at(5.6, 5.0), at(2.0, 5.0), 1.0, 2.0)
-  expect around.summary() == "(6.5, 5) arrives at (2, 5)" and around.length().round_to(1) == 6.3
+  expect around.summary() == "(6.5, 5) arrives at (2, 5)"
+    and length_of(around.waypoints).round_to(1) == 6.3
   expect level.approach(at(5.6, 5.0), at(2.0, 5.0), 1.0, 0.8) fails :start_blocked
   expect level.approach(at(6.0, 5.0), at(2.0, 5.0), 1.0, 2.0) == around
 
@@ -220,7 +199,8 @@ test "a spot that's nearer by 0.00008 is a tie, and one that's nearer by 0.0002 
     == "(2, 2) stops at (8.5, 2)"
 
   around = yard().approach(at(2.0, 2.0), at(10.000_1, 2.0), 1.0)
-  expect around.summary() == "(2, 2) stops at (11.5, 2)" and around.length().round_to(1) == 18.4
+  expect around.summary() == "(2, 2) stops at (11.5, 2)"
+    and length_of(around.waypoints).round_to(1) == 18.4
 }
 
 test "a character moves to get 0.0003 nearer, but not to get 0.0001 nearer" {

@@ -5,9 +5,10 @@ import random { Rng }
 import vectors { vec2 }
 import ../walkways { Approach, Level }
 import ./levels {
-  Style, any_place, box, curved_length, lattice_place, level_of, made_up, moved, point, roomy_place,
+  Style, any_place, box, lattice_place, level_of, made_up, moved, places, point, roomy_place,
   smudged, speck, tolerance, transform,
 }
+import ./measures { curved_length }
 import ./model { Model, Place, is_under }
 
 type Chase { model: Model, start: Place, goal: Place, width: F64, is_at_speck: Bool = false }
@@ -42,12 +43,12 @@ fn Chase.askew(self, edit rng: Rng) -> Chase {
 
 fn exact_route(level: Level, start: Place, goal: Place, width: F64) -> List<Place>? {
   route = level.find_path(point(start), point(goal), width) catch _ { return none }
-  route.map(stop => vec2(stop.x, stop.y))
+  places(route)
 }
 
 // Expects all that's promised of an approach, from where its route begins.
 fn Chase.expect_best(self, level: Level, approach: Approach) {
-  route = approach.waypoints.map(stop => vec2(stop.x, stop.y))
+  route = places(approach.waypoints)
   (begin, end) = (route[0], route[route.size - 1])
   for i in 1..route.size {
     expect @model.clearance(route[i - 1], route[i]) >= @width / 2.0 - tolerance

@@ -1,4 +1,4 @@
-// Made-up levels, and ways to measure the routes through them.
+// Made-up levels, and how to pass them to the library.
 
 import math { tau }
 import random { Rng }
@@ -17,8 +17,12 @@ pub type Style =
   // Floors and obstacles that cross themselves and each other.
   | scribbles
 
+pub fn rectangle(left: F64, bottom: F64, right: F64, top: F64) -> List<Place> {
+  [vec2(left, bottom), vec2(right, bottom), vec2(right, top), vec2(left, top)]
+}
+
 pub fn box(corner: Place, width: Int, height: Int) -> List<Place> {
-  [(0, 0), (width, 0), (width, height), (0, height)].map(((x, y)) => corner + vec2(F64(x), F64(y)))
+  rectangle(corner.x, corner.y, corner.x + F64(width), corner.y + F64(height))
 }
 
 pub fn ring(center: Place, radius: F64, corners: Int) -> List<Place> {
@@ -73,11 +77,13 @@ pub fn transform(model: Model, change: pure fn(Place) -> Place) -> Model {
 
 // The roomiest of several places is chosen, so that it's usually a gap that limits the width.
 pub fn roomy_place(model: Model, edit rng: Rng) -> Place {
-  places = List.filled_by(5, _ => any_place(edit rng, 12.0))
-  places.max_by(place => model.clearance(place, place)) else panic("there are five")
+  tried = List.filled_by(5, _ => any_place(edit rng, 12.0))
+  tried.max_by(place => model.clearance(place, place)) else panic("there are five")
 }
 
 pub fn point(place: Place) -> Point { Point { x: place.x, y: place.y } }
+
+pub fn places(route: [Point]) -> List<Place> { route.map(stop => vec2(stop.x, stop.y)) }
 
 pub fn level_of(model: Model) -> Level {
   Level(
@@ -90,27 +96,6 @@ pub fn moved(place: Place, origin: Place, across: Place) -> Place {
   origin + across.scale(place.x) + vec2(-across.y, across.x).scale(place.y)
 }
 
-// Returns the angle by which a route turns at one of its waypoints.
-pub fn turn_at(route: [Place], i: Int) -> F64 {
-  (before, after) = (route[i] - route[i - 1], route[i + 1] - route[i])
-  before.cross(after).atan2(before.dot(after)).abs()
-}
-
-// Returns a route's length if the legs at each turn were the arc that they go around.
-pub fn curved_length(route: [Place], width: F64) -> F64 {
-  var length = 0.0
-  for i in 1..route.size { length += (route[i] - route[i - 1]).length() }
-  for i in 1..route.size - 1 {
-    // An exact fit can leave a jog of a few millionths, whose legs are too short to be an arc's.
-    shorter = min((route[i] - route[i - 1]).length(), (route[i + 1] - route[i]).length())
-    if shorter < width / 4.0 * (turn_at(route, i) / 2.0).tan() { continue }
-
-    length -= width * ((turn_at(route, i) / 2.0).tan() - turn_at(route, i) / 2.0)
-  }
-
-  length
-}
-
 // Scales outlines, repeats some of their corners, and moves each by up to `size`.
 pub fn smudged(
   edit rng: Rng,
@@ -121,16 +106,4 @@ pub fn smudged(
   outlines.map(outline => outline.flat_map(corner => {
     List.filled_by(rng.between(1, 2), _ => corner.scale(scale) + any_place(edit rng, size))
   }))
-}
-
-// Returns where a character is after it has walked this far along a route, or to its end.
-pub fn walked(route: [Place], stride: F64) -> Place {
-  var left = stride
-  for i in 1..route.size {
-    length = (route[i] - route[i - 1]).length()
-    if left < length { return route[i - 1].mix(route[i], left / length) }
-    left -= length
-  }
-
-  route[route.size - 1]
 }

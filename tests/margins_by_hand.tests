@@ -2,29 +2,12 @@
 
 import vectors { vec2 }
 import ../walkways { Approach, Level, Point }
-import ./levels { point, tolerance, walked }
+import ./by_hand { at, field, gate, length_of, rectangle, yard }
+import ./levels { places, point, tolerance }
+import ./measures { walked }
 import ./model { Wall }
 
-fn at(x: F64, y: F64) -> Point { Point { x, y } }
-
-fn rectangle(left: F64, bottom: F64, right: F64, top: F64) -> List<Point> {
-  [at(left, bottom), at(right, bottom), at(right, top), at(left, top)]
-}
-
-fn lawn(obstacles: [List<Point>]) -> Level { Level([rectangle(0.0, 0.0, 20.0, 10.0)], obstacles) }
-
 fn square(obstacles: [List<Point>]) -> Level { Level([rectangle(0.0, 0.0, 20.0, 20.0)], obstacles) }
-
-fn yard() -> Level { lawn([rectangle(9.0, 0.0, 11.0, 8.0)]) }
-
-fn length_of(route: [Point]) -> F64 {
-  var length = 0.0
-  for i in 1..route.size {
-    length += (route[i].x - route[i - 1].x).hypot(route[i].y - route[i - 1].y)
-  }
-
-  length
-}
 
 fn highest(route: [Point]) -> F64 { route.map(stop => stop.y).max() else panic("it's empty") }
 
@@ -32,8 +15,8 @@ fn lowest(route: [Point]) -> F64 { route.map(stop => stop.y).min() else panic("i
 
 // Returns how near a route comes to a point.
 fn berth(route: [Point], x: F64, y: F64) -> F64 {
-  places = route.map(stop => vec2(stop.x, stop.y))
-  legs = List.filled_by(route.size - 1, i => Wall { from: places[i], to: places[i + 1] })
+  stops = places(route)
+  legs = List.filled_by(route.size - 1, i => Wall { from: stops[i], to: stops[i + 1] })
   legs.map(leg => leg.distance_to(vec2(x, y))).min() else panic("it has no legs")
 }
 
@@ -52,7 +35,7 @@ test "a margin of 0 is the same as none" {
 }
 
 test "a route bends for a post only if that's within the margin" {
-  level = lawn([[at(5.0, 5.6)]])
+  level = field([[at(5.0, 5.6)]])
   (start, goal) = (at(2.0, 5.0), at(8.0, 5.0))
   expect level.find_path(start, goal, 1.0, 0.05) == [start, goal]
 
@@ -61,7 +44,7 @@ test "a route bends for a post only if that's within the margin" {
 }
 
 test "a character with no width has its margin too" {
-  route = lawn([[at(5.0, 5.6)]]).find_path(at(2.0, 5.5), at(8.0, 5.5), 0.0, 0.5)
+  route = field([[at(5.0, 5.6)]]).find_path(at(2.0, 5.5), at(8.0, 5.5), 0.0, 0.5)
   expect lowest(route).is_near(5.1, 0.001)
 }
 
@@ -72,7 +55,7 @@ test "the floor's edges count" {
 }
 
 test "a barricade counts while it's up" {
-  var level = lawn([])
+  var level = field([])
   (start, goal) = (at(2.0, 4.5), at(10.0, 4.5))
   expect level.find_path(start, goal, 1.0, 0.5) == [start, goal]
 
@@ -89,7 +72,7 @@ test "a request that's blocked without a margin is blocked with one" {
   expect level.find_path(at(10.0, 2.0), at(2.0, 2.0), 1.0, 0.25) fails :start_blocked
   expect level.find_path(at(2.0, 2.0), at(10.0, 2.0), 1.0, 0.25) fails :goal_blocked
 
-  _ = level.raise_barricade(rectangle(9.0, 7.0, 11.0, 11.0))
+  _ = level.raise_barricade(gate)
   expect level.find_path(at(2.0, 2.0), at(18.0, 2.0), 1.0, 0.25) fails :no_way
 }
 
@@ -99,9 +82,9 @@ test "a margin never shuts out a character that fits" {
   expect yard().find_path(at(8.5, 2.0), at(19.5, 0.5), 1.0, margin) succeeds
 }
 
-// A wall across the lawn has a door at y = 2 that's 1.2 wide, and a gate at the top that's 3 wide.
+// A wall across the field has a door at y = 2 that's 1.2 wide, and a gate at the top that's 3 wide.
 fn door_and_gate() -> Level {
-  lawn([rectangle(9.0, 0.0, 11.0, 1.4), rectangle(9.0, 2.6, 11.0, 7.0)])
+  field([rectangle(9.0, 0.0, 11.0, 1.4), rectangle(9.0, 2.6, 11.0, 7.0)])
 }
 
 test "a character takes the door, though only the gate has room for its margin" {
@@ -126,7 +109,7 @@ test "an approach that arrives has the exact request's waypoints" {
 
 test "an approach steps and stops where it would with no margin" {
   var level = yard()
-  _ = level.raise_barricade(rectangle(9.0, 7.0, 11.0, 11.0))
+  _ = level.raise_barricade(gate)
   expect level.approach(at(2.0, 0.3), at(18.0, 2.0), 1.0, 0.2, 0.25)
     == Approach { waypoints: [at(2.0, 0.5), at(8.5, 2.0)], arrives: false }
   expect level.approach(at(8.5, 2.0), at(18.0, 2.0), 1.0, 2.0, 0.25)
@@ -175,23 +158,24 @@ test "a corner that's near the start or the goal gets as much room as that has" 
 test "a character takes the middle of a narrow door, and has its margin in the courtyard beyond" {
   half = each(0.5, 0.6)
   jambs = [rectangle(4.0, 0.0, 5.0, 5.0 - half), rectangle(4.0, 5.0 + half, 5.0, 10.0)]
-  level = lawn(jambs + [rectangle(11.0, 4.0, 13.0, 7.0)])
+  level = field(jambs + [rectangle(11.0, 4.0, 13.0, 7.0)])
   route = level.find_path(at(2.0, 2.0), at(18.0, 5.0), 1.0, 0.5)
   expect berth(route, each(4.0, 5.0), 5.0 - half).is_near(half, tolerance)
   expect berth(route, each(11.0, 13.0), 4.0).is_near(1.0, tolerance)
 }
 
 test "a narrow gap on a corner's far side doesn't cost it its margin" {
-  level = lawn([[at(10.0, 1.1)], rectangle(16.0, 0.0, 17.0, 2.4), rectangle(16.0, 3.6, 17.0, 10.0)])
+  level =
+    field([[at(10.0, 1.1)], rectangle(16.0, 0.0, 17.0, 2.4), rectangle(16.0, 3.6, 17.0, 10.0)])
   route = level.find_path(at(2.0, 2.5), at(18.0, 3.0), 1.0, 2.0)
   expect berth(route, 10.0, 1.1).is_near(2.5, tolerance)
 }
 
 test "a route doesn't bend for a post that's behind a fence, or for the inside of a corner" {
-  level = lawn([[at(0.0, 5.0), at(20.0, 5.0)], [at(10.0, 5.1)]])
+  level = field([[at(0.0, 5.0), at(20.0, 5.0)], [at(10.0, 5.1)]])
   expect level.find_path(at(2.0, 4.5), at(18.0, 4.5), 1.0, 1.0).size == 2
 
-  bent = lawn([[at(2.0, 2.0), at(2.0, 9.0)], [at(2.0, 2.0), at(9.0, 2.0)]])
+  bent = field([[at(2.0, 2.0), at(2.0, 9.0)], [at(2.0, 2.0), at(9.0, 2.0)]])
   expect bent.find_path(at(2.5, 4.0), at(4.0, 2.5), 1.0, 2.0).size == 2
 }
 
@@ -238,14 +222,14 @@ fn Kind.chase(
   var trail: List<Point> = [start]
   for i in 0..calls {
     route = @route(level, trail[i], goal, 1.0, 1.0)
-    trail.push(point(walked(route.map(stop => vec2(stop.x, stop.y)), stride)))
+    trail.push(point(walked(places(route), stride)))
   }
 
   trail
 }
 
 test "a chase goes on under an obstacle, though there's more room over it" {
-  (level, goal) = (lawn([rectangle(9.0, 1.2, 11.0, 6.0)]), at(18.0, 2.0))
+  (level, goal) = (field([rectangle(9.0, 1.2, 11.0, 6.0)]), at(18.0, 2.0))
   trail = each(Kind.all).chase(level, at(8.5, 0.8), goal, 0.5, 22)
   expect trail.last() == goal and highest(trail) <= 2.0
 }
@@ -270,7 +254,7 @@ test "a margin doesn't send a character around a block, to a goal in plain sight
 }
 
 test "a character takes the middle of the door, and the gate once the door is barricaded" {
-  var level = lawn([rectangle(9.0, 0.0, 10.0, 1.0), rectangle(9.0, 2.2, 10.0, 8.0)])
+  var level = field([rectangle(9.0, 0.0, 10.0, 1.0), rectangle(9.0, 2.2, 10.0, 8.0)])
   (kind, start, goal) = (each(Kind.all), at(0.85, 0.76), at(18.0, 2.0))
   route = kind.route(level, start, goal, 1.0, 0.25)
   expect berth(route, 9.5, 1.6) < 0.001 and length_of(route).is_near(17.2, 0.05)
@@ -303,5 +287,5 @@ test "a character that's at its goal stays against the wall, whatever its margin
 
 test "a route doesn't bend away from a flat wall" {
   (start, goal) = (at(1.0, 0.5), at(19.0, 0.5))
-  expect lawn([]).find_path(start, goal, 1.0, 0.5) == [start, goal]
+  expect field([]).find_path(start, goal, 1.0, 0.5) == [start, goal]
 }

@@ -2,16 +2,15 @@
 
 import random { Rng }
 import vectors { vec2 }
-import ../walkways { Level, NoPath, Point }
+import ../walkways { Level, NoPath }
 import ./levels {
-  Style, any_place, box, curved_length, lattice_place, level_of, made_up, moved, point, ring,
-  roomy_place, smudged, speck, tolerance, transform, turn_at, walked,
+  Style, any_place, box, lattice_place, level_of, made_up, moved, places, point, ring, roomy_place,
+  smudged, speck, tolerance, transform,
 }
+import ./measures { curved_length, turn_at, walked }
 import ./model { Model, Place, Wall }
 
 type Request { model: Model, start: Place, goal: Place, width: F64, margin: F64 }
-
-fn places(route: [Point]) -> List<Place> { route.map(stop => vec2(stop.x, stop.y)) }
 
 // Many widths fit a gap exactly, and many margins are far wider than the character.
 fn any_request(edit rng: Rng, style: Style) -> Request {

@@ -4,14 +4,15 @@ import random
 import vectors { vec2 }
 import ../walkways { Level, NoPath, Point }
 import ./levels {
-  Style, any_place, box, curved_length, lattice_place, level_of, made_up, moved, point, roomy_place,
-  smudged, tolerance, transform, turn_at,
+  Style, any_place, box, lattice_place, level_of, made_up, moved, places, point, roomy_place,
+  smudged, tolerance, transform,
 }
+import ./measures { curved_length, length_of, turn_at }
 import ./model { Model, Place }
 
 // Expects a route that clips no wall, and returns it.
 fn expect_route(model: Model, level: Level, start: Place, goal: Place, width: F64) -> List<Place> {
-  route = level.find_path(point(start), point(goal), width).map(stop => vec2(stop.x, stop.y))
+  route = places(level.find_path(point(start), point(goal), width))
   expect route[0] == start and route[route.size - 1] == goal
   for i in 1..route.size {
     expect model.clearance(route[i - 1], route[i]) >= width / 2.0 - tolerance
@@ -121,11 +122,9 @@ test "a route only turns around a wall, and is as short as the model's" (seed: u
   if width < 0.01 { return }
 
   route = expect_route(model, level_of(model), start, goal, width)
-  var length = 0.0
-  for i in 1..route.size { length += (route[i] - route[i - 1]).length() }
 
   // Legs around the outside of an arc are up to 1.3% longer than it.
-  expect length
+  expect length_of(route)
     <= model.rough_length(start, goal, width)
       + 0.013 * width * F64(route.size - 2) / 4.0
       + tolerance
@@ -188,7 +187,7 @@ test "a step to the side changes the length of a route by no more than that step
   var goal = first, length = curved_length(expect_route(model, level, start, goal, width), width)
   while model.clearance(goal, goal + step) >= width / 2.0 {
     goal += step
-    route = level.find_path(point(start), point(goal), width).map(stop => vec2(stop.x, stop.y))
+    route = places(level.find_path(point(start), point(goal), width))
     expect (curved_length(route, width) - length).abs() <= 0.05 + 0.001
     length = curved_length(route, width)
   }

@@ -5,15 +5,10 @@ import math { tau }
 import random { Rng }
 import vectors { vec2 }
 import ../walkways { Level, Point }
+import ./levels { point, rectangle }
 import ./model { Model, Place }
 
-fn point(place: Place) -> Point { Point { x: place.x, y: place.y } }
-
 fn level_of(floors: [List<Place>]) -> Level { Level(floors.map(floor => floor.map(point)), []) }
-
-fn rectangle(left: F64, bottom: F64, right: F64, top: F64) -> List<Place> {
-  [vec2(left, bottom), vec2(right, bottom), vec2(right, top), vec2(left, top)]
-}
 
 // Paves a hall of 12 by 8 with rows of tiles. Their lengths differ, so that some of their corners
 // meet other corners, and some meet the middle of a side.
