@@ -1,25 +1,19 @@
 import random { Rng }
 import ./body { Body }
 import ./search { find_way }
-import ./shapes { outline, rectangle }
+import ./shapes { Clutter, outline, place, rectangle, unit }
 
-const unit = 1_000_000
-
-// With a coarse step, walls line up and many gaps fit a body exactly.
-fn place(edit rng: Rng, size: Int, step: Int) -> Point {
-  Point { x: rng.below(size * unit / step) * step, y: rng.below(size * unit / step) * step }
+const clutter = Clutter {
+  size: 20,
+  fewer_than: 40,
+  most_corners: 3,
+  small_size: 2,
+  large_size: 16,
+  chance_of_large: 0.3,
 }
 
 fn check_reach(edit rng: Rng, step: Int, is_tiled: Bool) {
-  obstacles = List.filled_by(rng.below(40), _ => {
-    corner = place(edit rng, 20, step)
-    size = if rng.chance(0.3) { 16 } else { 2 }
-    List.filled_by(rng.between(1, 3), _ => {
-      offset = place(edit rng, size, step)
-      Point { x: corner.x + offset.x - size * unit / 2, y: corner.y + offset.y - size * unit / 2 }
-    })
-  })
-
+  obstacles = clutter.any_obstacles(edit rng, step)
   side = if is_tiled { 20 } else { 1 }
   tile = 20 * unit / side
   floors = List.filled_by(side * side, i => {

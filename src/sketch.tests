@@ -1,9 +1,16 @@
-import random { Rng }
+import random
 import ../tests/measures { curved_length }
 import ./clipping
-import ./shapes { outline, rectangle }
+import ./shapes { Clutter, outline, place, rectangle, unit }
 
-const unit = 1_000_000
+const clutter = Clutter {
+  size: 30,
+  fewer_than: 50,
+  most_corners: 4,
+  small_size: 3,
+  large_size: 20,
+  chance_of_large: 0.1,
+}
 
 // Returns none if there's no way.
 fn by_sketches(edit sketch: Sketch) -> List<Point>? {
@@ -18,23 +25,10 @@ fn length_for(body: Body, route: [Point]) -> F64 {
   curved_length(route.map(point => point.vector()), 2.0 * body.orbit())
 }
 
-// With a coarse step, walls line up and many gaps fit a body exactly.
-fn place(edit rng: Rng, size: Int, step: Int) -> Point {
-  Point { x: rng.below(size * unit / step) * step, y: rng.below(size * unit / step) * step }
-}
-
 test "sketches give as short a route as the whole level does, or none if it has none" (seed: u64) {
   var rng = random.new(seed)
   step = each(1, unit / 2)
-  obstacles = List.filled_by(rng.below(50), _ => {
-    corner = place(edit rng, 30, step)
-    size = if rng.chance(0.1) { 20 } else { 3 }
-    List.filled_by(rng.between(1, 4), _ => {
-      offset = place(edit rng, size, step)
-      Point { x: corner.x + offset.x - size * unit / 2, y: corner.y + offset.y - size * unit / 2 }
-    })
-  })
-
+  obstacles = clutter.any_obstacles(edit rng, step)
   floors = [rectangle(0, 0, 30 * unit, 20 * unit), rectangle(0, 0, 20 * unit, 30 * unit)]
   ground = Ground(floors, obstacles)
   for radius in [50, unit / 4, unit / 2, unit] {

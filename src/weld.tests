@@ -1,8 +1,6 @@
 import random
 import ./ground { Ground }
-import ./shapes { outline, rectangle }
-
-const unit = ticks_per_unit
+import ./shapes { outline, rectangle, unit }
 
 test "floors that are well apart are left alone" {
   floors = [rectangle(0, 0, unit, unit), rectangle(unit + weld_distance + 1, 0, 2 * unit, unit)]

@@ -5,16 +5,15 @@ import random { Rng }
 import vectors { vec2 }
 import ../walkways { Approach, Level }
 import ./levels {
-  Style, any_place, box, lattice_place, level_of, made_up, moved, places, point, roomy_place,
-  smudged, speck, tolerance, transform,
+  Smudged, Style, any_place, any_smudged, box, in_32_bits, lattice_place, level_of, made_up, places,
+  point, roomy_place, speck, tolerance, transform,
 }
 import ./measures { curved_length }
 import ./model { Model, Place, is_under }
-
-type Chase { model: Model, start: Place, goal: Place, width: F64, is_at_speck: Bool = false }
+import ./requests { Request }
 
 // Many goals are on a wall or a corner, or halfway between two, and many widths fit a gap exactly.
-fn any_chase(edit rng: Rng, style: Style) -> Chase {
+fn any_chase(edit rng: Rng, style: Style) -> Request {
   model = made_up(edit rng, style, rng.below(20))
   start = roomy_place(model, edit rng)
   goal = match rng.below(4) {
@@ -26,19 +25,7 @@ fn any_chase(edit rng: Rng, style: Style) -> Chase {
 
   widest = model.widest(start, if rng.chance(0.5) { start } else { roomy_place(model, edit rng) })
   width = max(widest * if rng.chance(0.5) { 1.0 } else { rng.float() }, 0.001)
-  Chase { model, start, goal, width }
-}
-
-// Turns, scales and moves a chase so that no corner is on the library's grid.
-fn Chase.askew(self, edit rng: Rng) -> Chase {
-  (angle, scale) = (rng.float() * 7.0, 10.0.pow(rng.float() * 3.0 - 1.0))
-  (origin, across) = (any_place(edit rng, 5000.0), vec2(angle.cos(), angle.sin()).scale(scale))
-  Chase {
-    model: transform(@model, place => moved(place, origin, across)),
-    start: moved(@start, origin, across),
-    goal: moved(@goal, origin, across),
-    width: @width * scale,
-  }
+  Request { model, start, goal, width }
 }
 
 fn exact_route(level: Level, start: Place, goal: Place, width: F64) -> List<Place>? {
@@ -47,7 +34,7 @@ fn exact_route(level: Level, start: Place, goal: Place, width: F64) -> List<Plac
 }
 
 // Expects all that's promised of an approach, from where its route begins.
-fn Chase.expect_best(self, level: Level, approach: Approach) {
+fn Request.expect_best(self, level: Level, approach: Approach, is_at_speck: Bool = false) {
   route = places(approach.waypoints)
   (begin, end) = (route[0], route[route.size - 1])
   for i in 1..route.size {
@@ -80,18 +67,18 @@ fn Chase.expect_best(self, level: Level, approach: Approach) {
 
     // Along a wall, the distance grows so slowly that a tie has some length. Around a speck at the
     // goal, that can be half of the circle.
-    tie_length = (0.0004 * distance).sqrt() + if @is_at_speck { pi * @width / 2.0 } else { 0.0 }
+    tie_length = (0.0004 * distance).sqrt() + if is_at_speck { pi * @width / 2.0 } else { 0.0 }
     expect walk <= curved_length(other, @width) + 0.001 + tie_length
   }
 }
 
-fn check_chase(chase: Chase) {
+fn check_chase(chase: Request, is_at_speck: Bool = false) {
   if not chase.model.fits(chase.start, chase.width) { return }
 
   level = level_of(chase.model)
   approach = level.approach(point(chase.start), point(chase.goal), chase.width)
   expect approach.waypoints[0] == point(chase.start)
-  chase.expect_best(level, approach)
+  chase.expect_best(level, approach, is_at_speck)
 }
 
 test "a character gets as near as it can by the shortest way, and then stays there" (seed: u64) {
@@ -103,7 +90,9 @@ test "a character gets as near as it can at any angle and size, and far from the
   seed: u64,
 ) {
   var rng = random.new(seed)
-  check_chase(any_chase(edit rng, each(Style.blocks, Style.rubble)).askew(edit rng))
+  check_chase(
+    any_chase(edit rng, each(Style.blocks, Style.rubble)).askew(edit rng, least_power: -1.0)
+  )
 }
 
 test "a character gets as near as it can to a goal in or beside a speck" (seed: u64) {
@@ -112,12 +101,12 @@ test "a character gets as near as it can to a goal in or beside a speck" (seed: 
   is_at_speck = each(true, false)
   near = chase.goal + if is_at_speck { vec2(0.0, 0.0) } else { vec2(0.3 * chase.width, 0.0) }
   model = Model(chase.model.floors, chase.model.obstacles + [speck(edit rng, near)])
-  check_chase(Chase { ..chase, model, is_at_speck })
+  check_chase(Request { ..chase, model }, is_at_speck)
 }
 
 // The last few of the chase's obstacles are barricades.
-fn check_step(chase: Chase, barricade_count: Int, limit: F64) {
-  Chase { model, start, goal, width, .. } = chase
+fn check_step(chase: Request, barricade_count: Int, limit: F64) {
+  Request { model, start, goal, width, .. } = chase
   fixed = model.obstacles[..model.obstacles.size - barricade_count]
   barricades = model.obstacles[fixed.size..]
   var level = level_of(Model(model.floors, fixed))
@@ -188,9 +177,13 @@ fn check_any_step(edit rng: Rng, style: Style, is_askew: Bool) {
 
   model = Model(bare.floors, bare.obstacles + barricades)
   width = if rng.chance(0.5) { F64(rng.between(1, 3)) } else { 0.001 + 3.0 * rng.float() }
-  chase = Chase { model, start, goal: any_place(edit rng, 12.0), width }
+  chase = Request { model, start, goal: any_place(edit rng, 12.0), width }
   limit = if rng.chance(0.5) { 1e9 } else { 4.0 * rng.float() }
-  check_step(if is_askew { chase.askew(edit rng) } else { chase }, barricades.size, limit)
+  check_step(
+    if is_askew { chase.askew(edit rng, least_power: -1.0) } else { chase },
+    barricades.size,
+    limit,
+  )
 }
 
 test "a step is the shortest that's allowed, and there's one whenever the model has one" (
@@ -211,12 +204,11 @@ test "a character backs straight out of a slot at any angle" (seed: u64) {
   model =
     Model([box(vec2(0.0, 0.0), 20, 11)], [box(vec2(0.0, 0.0), 15, 5), box(vec2(0.0, 6.0), 15, 5)])
   start = vec2(1.0 + 13.0 * rng.float(), 5.5)
-  chase = Chase { model, start, goal: vec2(16.2, 5.5), width: 2.6 }.askew(edit rng)
+  chase =
+    Request { model, start, goal: vec2(16.2, 5.5), width: 2.6 }.askew(edit rng, least_power: -1.0)
   approach = level_of(chase.model).approach(point(chase.start), point(chase.goal), chase.width, 1e9)
   expect (vec2(approach.waypoints[0].x, approach.waypoints[0].y) - chase.goal).length() < 0.001
 }
-
-fn in_32_bits(place: Place) -> Place { vec2(F64(F32(place.x)), F64(F32(place.y))) }
 
 test "a chase goes on from a 32-bit position on its route, 2,000 from the origin" (seed: u64) {
   var rng = random.new(seed)
@@ -239,14 +231,9 @@ test "a jog in an exact fit doesn't make one walk look shorter than another" {
   check_any_step(edit rng, :blocks, true)
 }
 
-// The model can't judge these, since they're welded or are only a few ticks across. But a step or a
-// route that went through a wall would panic.
-fn check_smudged(edit rng: Rng, scale: F64) {
-  neat = made_up(edit rng, rng.choice(Style.all) else panic("no styles"), rng.below(16))
-  smudge = rng.choice([0.0, 0.000_003, 0.000_015, 0.002]) else panic("no sizes")
-  floors = smudged(edit rng, neat.floors, smudge, scale)
-  obstacles = smudged(edit rng, neat.obstacles, smudge, scale).map(outline => outline.map(point))
-  var level = Level(floors.map(floor => floor.map(point)), obstacles[..obstacles.size / 2])
+fn check_ends_are_accepted(edit rng: Rng, scale: F64) {
+  Smudged { floors, obstacles, smudge } = any_smudged(edit rng, scale)
+  var level = Level(floors, obstacles[..obstacles.size / 2])
   for outline in obstacles[obstacles.size / 2..] { _ = level.raise_barricade(outline) }
 
   for _ in 0..10 {
@@ -268,5 +255,5 @@ test "smudged and microscopic levels get an answer, whose ends the exact request
   seed: u64,
 ) {
   var rng = random.new(seed)
-  check_smudged(edit rng, each(0.000_001, 0.000_05, 0.001, 1.0, 50_000.0))
+  check_ends_are_accepted(edit rng, each(0.000_001, 0.000_05, 0.001, 1.0, 50_000.0))
 }

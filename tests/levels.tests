@@ -67,7 +67,6 @@ pub fn made_up(edit rng: Rng, style: Style, obstacle_count: Int) -> Model {
   Model(floors, obstacles)
 }
 
-// Turns, scales and moves a level so that no corner is on the library's grid.
 pub fn transform(model: Model, change: pure fn(Place) -> Place) -> Model {
   Model(
     model.floors.map(floor => floor.map(change)),
@@ -92,8 +91,21 @@ pub fn level_of(model: Model) -> Level {
   )
 }
 
-pub fn moved(place: Place, origin: Place, across: Place) -> Place {
-  origin + across.scale(place.x) + vec2(-across.y, across.x).scale(place.y)
+pub fn in_32_bits(place: Place) -> Place { vec2(F64(F32(place.x)), F64(F32(place.y))) }
+
+// Where a level is put in the world. Its x axis goes in the direction `along`, which has length 1.
+pub data Placement { origin: Place, along: Place, scale: F64 = 1.0 }
+
+pub fn Placement.of(self, place: Place) -> Place {
+  across = @along.scale(@scale)
+  @origin + across.scale(place.x) + vec2(-across.y, across.x).scale(place.y)
+}
+
+// Its scale is between two powers of 10, and its origin is up to `reach` away in x and in y.
+pub fn any_placement(edit rng: Rng, least_power: F64, most_power: F64, reach: F64) -> Placement {
+  angle = rng.float() * 7.0
+  scale = 10.0.pow(rng.float() * (most_power - least_power) + least_power)
+  Placement { origin: any_place(edit rng, reach), along: vec2(angle.cos(), angle.sin()), scale }
 }
 
 // Scales outlines, repeats some of their corners, and moves each by up to `size`.
@@ -106,4 +118,22 @@ pub fn smudged(
   outlines.map(outline => outline.flat_map(corner => {
     List.filled_by(rng.between(1, 2), _ => corner.scale(scale) + any_place(edit rng, size))
   }))
+}
+
+// The model can't judge these levels, since they're welded or are only a few ticks across. But a
+// step or a route that went through a wall would panic.
+pub data Smudged { floors: List<List<Point>>, obstacles: List<List<Point>>, smudge: F64 }
+
+pub fn Smudged.new(edit rng: Rng, neat: Model, smudges: [F64], scale: F64) -> Smudged {
+  smudge = rng.choice(smudges) else panic("no smudges")
+  Smudged {
+    floors: smudged(edit rng, neat.floors, smudge, scale).map(floor => floor.map(point)),
+    obstacles: smudged(edit rng, neat.obstacles, smudge, scale).map(outline => outline.map(point)),
+    smudge,
+  }
+}
+
+pub fn any_smudged(edit rng: Rng, scale: F64) -> Smudged {
+  neat = made_up(edit rng, rng.choice(Style.all) else panic("no styles"), rng.below(16))
+  Smudged(edit rng, neat, [0.0, 0.000_003, 0.000_015, 0.002], scale)
 }

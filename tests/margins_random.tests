@@ -2,15 +2,14 @@
 
 import random { Rng }
 import vectors { vec2 }
-import ../walkways { Level, NoPath }
+import ../walkways { Level }
 import ./levels {
-  Style, any_place, box, lattice_place, level_of, made_up, moved, places, point, ring, roomy_place,
-  smudged, speck, tolerance, transform,
+  Smudged, Style, any_place, any_smudged, box, lattice_place, level_of, made_up, places, point,
+  ring, roomy_place, speck, tolerance,
 }
 import ./measures { curved_length, turn_at, walked }
 import ./model { Model, Place, Wall }
-
-type Request { model: Model, start: Place, goal: Place, width: F64, margin: F64 }
+import ./requests { Request }
 
 // Many widths fit a gap exactly, and many margins are far wider than the character.
 fn any_request(edit rng: Rng, style: Style) -> Request {
@@ -21,21 +20,6 @@ fn any_request(edit rng: Rng, style: Style) -> Request {
     rng.choice([0.000_003, 0.25, 0.5, rng.float(), 4.0 * rng.float(), 1e9]) else panic("none")
   Request { model, start, goal, width: max(model.widest(start, goal) * share, 0.001), margin }
 }
-
-// Turns, scales and moves a request so that no corner is on the library's grid.
-fn Request.askew(self, edit rng: Rng) -> Request {
-  (angle, scale) = (rng.float() * 7.0, 10.0.pow(rng.float() * 3.0))
-  (origin, across) = (any_place(edit rng, 5000.0), vec2(angle.cos(), angle.sin()).scale(scale))
-  Request {
-    model: transform(@model, place => moved(place, origin, across)),
-    start: moved(@start, origin, across),
-    goal: moved(@goal, origin, across),
-    width: @width * scale,
-    margin: @margin * scale,
-  }
-}
-
-fn Request.wanted(self) -> F64 { @width / 2.0 + @margin }
 
 // Expects a route that goes the same way as the bare one, which has no margin, and that has what
 // room there is. If that's the whole margin, then it's the shortest that does, since it's taut.
@@ -91,15 +75,10 @@ fn Request.expect_taut(self, route: [Place]) {
   }
 }
 
-fn Request.refusal(self, level: Level, margin: F64) -> NoPath? {
-  _ = level.find_path(point(@start), point(@goal), @width, margin) catch reason { return reason }
-  none
-}
-
 fn check_path(request: Request) {
   Request { model, start, goal, width, margin } = request
   level = level_of(model)
-  expect request.refusal(level, margin) == request.refusal(level, 0.0)
+  expect request.refusal(level) == Request { ..request, margin: 0.0 }.refusal(level)
 
   bare = level.find_path(point(start), point(goal), width) catch _ { return }
   route = places(level.find_path(point(start), point(goal), width, margin))
@@ -121,7 +100,7 @@ fn check_path(request: Request) {
 fn check_any_path(seed: u64, style: Style, is_askew: Bool) {
   var rng = random.new(seed)
   request = any_request(edit rng, style)
-  check_path(if is_askew { request.askew(edit rng) } else { request })
+  check_path(if is_askew { request.askew(edit rng, least_power: 0.0) } else { request })
 }
 
 test "a margin never changes the way, and each corner gets as much of it as there's room for" (
@@ -401,17 +380,10 @@ test "no stride along a route takes a character farther from its goal" (seed: u6
   check_progress(seed, each(Style.all))
 }
 
-// The model can't judge these, since they're welded or are only a few ticks across. But a route
-// that clipped a wall would panic.
-fn check_smudged(seed: u64, scale: F64) {
+fn check_same_ends(seed: u64, scale: F64) {
   var rng = random.new(seed)
-  neat = made_up(edit rng, rng.choice(Style.all) else panic("no styles"), rng.below(16))
-  smudge = rng.choice([0.0, 0.000_003, 0.000_015, 0.002]) else panic("no sizes")
-  level = Level(
-    smudged(edit rng, neat.floors, smudge, scale).map(floor => floor.map(point)),
-    smudged(edit rng, neat.obstacles, smudge, scale).map(obstacle => obstacle.map(point)),
-  )
-
+  Smudged { floors, obstacles, .. } = any_smudged(edit rng, scale)
+  level = Level(floors, obstacles)
   for _ in 0..10 {
     start = point(lattice_place(edit rng).mix(lattice_place(edit rng), 0.25).scale(scale))
     (goal, width) = (point(any_place(edit rng, 12.0 * scale)), F64(rng.below(5)) * scale / 4.0)
@@ -423,5 +395,5 @@ fn check_smudged(seed: u64, scale: F64) {
 }
 
 test "smudged and microscopic levels get an answer, with the same ends" (seed: u64) {
-  check_smudged(seed, each(0.000_001, 0.000_05, 0.001, 1.0, 50_000.0))
+  check_same_ends(seed, each(0.000_001, 0.000_05, 0.001, 1.0, 50_000.0))
 }

@@ -2,13 +2,14 @@
 
 import random
 import vectors { vec2 }
-import ../walkways { Level, NoPath, Point }
+import ../walkways { Level, NoPath }
 import ./levels {
-  Style, any_place, box, lattice_place, level_of, made_up, moved, places, point, roomy_place,
-  smudged, tolerance, transform,
+  Smudged, Style, any_place, any_placement, box, lattice_place, level_of, made_up, places, point,
+  roomy_place, smudged, tolerance, transform,
 }
 import ./measures { curved_length, length_of, turn_at }
 import ./model { Model, Place }
+import ./requests { Request }
 
 // Expects a route that clips no wall, and returns it.
 fn expect_route(model: Model, level: Level, start: Place, goal: Place, width: F64) -> List<Place> {
@@ -52,15 +53,13 @@ test "just the characters that fit get a route at any angle and size, and far fr
 fn check_transformed(seed: u64, style: Style) {
   var rng = random.new(seed)
   model = made_up(edit rng, style, rng.below(25))
-  angle = rng.float() * 7.0
-  across = vec2(angle.cos(), angle.sin()).scale(10.0.pow(rng.float() * 5.0 - 1.0))
-  origin = any_place(edit rng, 700_000.0)
-  transformed = transform(model, place => moved(place, origin, across))
+  placement = any_placement(edit rng, -1.0, 4.0, 700_000.0)
+  transformed = transform(model, place => placement.of(place))
   expect_agreement(
     transformed,
     level_of(transformed),
-    moved(roomy_place(model, edit rng), origin, across),
-    moved(roomy_place(model, edit rng), origin, across),
+    placement.of(roomy_place(model, edit rng)),
+    placement.of(roomy_place(model, edit rng)),
     rng.float(),
   )
 }
@@ -104,14 +103,9 @@ test "a refusal gives the right reason" (seed: u64) {
         :no_way
       }
 
-      expect refusal(level, start, goal, width) == reason
+      expect Request { model, start, goal, width }.refusal(level) == reason
     }
   }
-}
-
-fn refusal(level: Level, start: Place, goal: Place, width: F64) -> NoPath? {
-  _ = level.find_path(point(start), point(goal), width) catch reason { return reason }
-  none
 }
 
 test "a route only turns around a wall, and is as short as the model's" (seed: u64) {
@@ -234,14 +228,14 @@ test "routes respect just the barricades that are up" (seed: u64) {
 }
 
 test "obstacles that miss each other by a hair are handled like any others" (seed: u64) {
-  check_smudged(seed, each(0.000_002, 0.000_015, 0.001))
+  check_near_misses(seed, each(0.000_002, 0.000_015, 0.001))
 }
 
 test "a gap that's a hair too narrow doesn't hide the way around it" {
-  check_smudged(6511903010007596852, 0.000_015)
+  check_near_misses(6511903010007596852, 0.000_015)
 }
 
-fn check_smudged(seed: u64, smudge: F64) {
+fn check_near_misses(seed: u64, smudge: F64) {
   var rng = random.new(seed)
   neat = made_up(edit rng, :blocks, rng.below(20))
   model = Model(neat.floors, smudged(edit rng, neat.obstacles, smudge))
@@ -249,18 +243,12 @@ fn check_smudged(seed: u64, smudge: F64) {
   expect_agreement(model, level_of(model), start, goal, rng.float())
 }
 
-// The model can't judge these, since they're welded or are only a few ticks across. But a route
-// that clipped a wall would panic.
 test "smudged and microscopic scribbles get an answer" (seed: u64) {
   var rng = random.new(seed)
   neat = made_up(edit rng, :scribbles, rng.below(12))
   scale = each(0.000_001, 0.000_05, 0.001, 1.0, 50_000.0)
-  smudge = rng.choice([0.0, 0.000_003, 0.002]) else panic("no sizes")
-  level = Level(
-    smudged(edit rng, neat.floors, smudge, scale).map(floor => floor.map(point)),
-    smudged(edit rng, neat.obstacles, smudge, scale).map(obstacle => obstacle.map(point)),
-  )
-
+  Smudged { floors, obstacles, .. } = Smudged(edit rng, neat, [0.0, 0.000_003, 0.002], scale)
+  level = Level(floors, obstacles)
   for _ in 0..10 {
     (start, goal) = (lattice_place(edit rng).scale(scale), any_place(edit rng, 12.0 * scale))
     width = F64(rng.below(5)) * scale / 4.0

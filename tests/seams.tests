@@ -5,7 +5,7 @@ import math { tau }
 import random { Rng }
 import vectors { vec2 }
 import ../walkways { Level, Point }
-import ./levels { point, rectangle }
+import ./levels { Placement, in_32_bits, point, rectangle }
 import ./model { Model, Place }
 
 fn level_of(floors: [List<Place>]) -> Level { Level(floors.map(floor => floor.map(point)), []) }
@@ -28,22 +28,14 @@ fn paving(edit rng: Rng) -> List<List<Place>> {
   tiles
 }
 
-// Where a hall is put in the world.
-type Placement { origin: Place, along: Place }
-
-fn Placement.new(edit rng: Rng, reach: F64) -> Placement {
+// Returns where a hall is put, at its own size and within reach of the origin in x and in y.
+fn any_hall(edit rng: Rng, reach: F64) -> Placement {
   angle = rng.float() * tau
   Placement {
     origin: vec2(rng.float() - 0.5, rng.float() - 0.5).scale(2.0 * reach),
     along: vec2(angle.cos(), angle.sin()),
   }
 }
-
-fn Placement.of(self, place: Place) -> Place {
-  @origin + @along.scale(place.x) + vec2(-@along.y, @along.x).scale(place.y)
-}
-
-fn in_32_bits(place: Place) -> Place { vec2(F64(F32(place.x)), F64(F32(place.y))) }
 
 // A character that all but fills the hall sweeps over every seam, so any crack would stop it.
 fn expect_open_hall(tiles: [List<Place>], hall: Placement) {
@@ -60,7 +52,7 @@ fn expect_open_hall(tiles: [List<Place>], hall: Placement) {
 
 test "slanted tiles that were kept in 32-bit floats are one floor" (seed: u64) {
   var rng = random.new(seed)
-  hall = Placement(edit rng, each(10.0, 500.0, 8000.0))
+  hall = any_hall(edit rng, each(10.0, 500.0, 8000.0))
   expect_open_hall(
     paving(edit rng).map(tile => tile.map(corner => in_32_bits(hall.of(corner)))),
     hall,
@@ -78,7 +70,7 @@ fn grown(edit rng: Rng, tile: [Place], least: F64, most: F64) -> List<Place> {
 
 fn check_grown(seed: u64, least: F64, most: F64) {
   var rng = random.new(seed)
-  hall = Placement(edit rng, 10.0)
+  hall = any_hall(edit rng, 10.0)
   tiles = paving(edit rng).map(tile => grown(edit rng, tile, least, most))
   expect_open_hall(tiles.map(tile => tile.map(corner => hall.of(corner))), hall)
 }
@@ -91,7 +83,7 @@ test "tiles that overlap, or miss each other by less than 0.001, are one floor" 
 test "triangles that nearly meet are one floor, though their angles are sharp" (seed: u64) {
   set_time_limit(120s)
   var rng = random.new(seed), triangles = List<List<Place>>()
-  hall = Placement(edit rng, 10.0)
+  hall = any_hall(edit rng, 10.0)
   overlap = each(0.0, 0.001, 0.003)
   for tile in paving(edit rng) {
     for triangle in [[tile[0], tile[1], tile[2]], [tile[2], tile[3], tile[0]]] {
@@ -186,7 +178,7 @@ test "a floor with no area doesn't narrow a corridor" {
 
 test "floors with no area change nothing, wherever they are in the list" (seed: u64) {
   var rng = random.new(seed)
-  hall = Placement(edit rng, 10.0)
+  hall = any_hall(edit rng, 10.0)
   tiles = paving(edit rng)[..8].map(tile => tile.map(corner => hall.of(corner)))
   corners = tiles.flat_map(tile => grown(edit rng, tile, -0.002, 0.002))
 
@@ -212,7 +204,7 @@ test "a side passage that overlaps a corridor almost to its far wall doesn't nar
 
 test "a character that just fits a floor still does, whatever other floors are drawn" (seed: u64) {
   var rng = random.new(seed)
-  hall = Placement(edit rng, 10.0)
+  hall = any_hall(edit rng, 10.0)
   width = each(0.000_5, 0.01, 1.0)
   corridor = rectangle(0.0, 0.0, 10.0, width)
 
@@ -268,7 +260,7 @@ test "plugging a hole doesn't open the end of it that rounding had shut" {
 
 fn check_hole(seed: u64, across: F64, length: F64) {
   var rng = random.new(seed)
-  hall = Placement(edit rng, 10.0)
+  hall = any_hall(edit rng, 10.0)
   var hole: List<Place> = [vec2(0.0, across), vec2(-length, 0.0), vec2(length, 0.0)]
   if rng.chance(0.5) { hole.push(vec2(length, across * (0.2 + 0.6 * rng.float()))) }
   level = level_of(floors_around(hole).map(floor => floor.map(corner => hall.of(corner))))
