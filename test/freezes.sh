@@ -1,14 +1,8 @@
 #!/bin/sh
-# Times the levels that could freeze a game: towns and specks. It runs in the package's folder, beside
-# hosts.sh, so it has its own build.
+# Times the levels that could freeze a game: towns and specks. It runs in the package's folder.
 set -eu
+. hosts/cpp/build.sh
 
-out=dist/freezes
-stet build --lib c walkways.stet -o $out
-cc -O2 -c $out/walkways_rt.c -o $out/walkways_rt.o
-
-for name in towns specks; do
-  c++ -std=c++17 -O2 -Wall -Wextra -Werror -fno-exceptions -I$out "hosts/cpp/$name.cpp" \
-    $out/walkways_rt.o $out/libwalkways.a -pthread -o "$out/$name"
-  "$out/$name"
-done
+build_library dist/freezes
+compile_and_run towns
+compile_and_run specks

@@ -1,18 +1,10 @@
 // Times approaches in large levels, against the exact requests that they stand in for.
 #include <cstdio>
-#include <cstdlib>
 
 #include "levels.hpp"
+#include "timing.hpp"
 
 using namespace levels;
-
-static void expect(bool is_true, const char *what) {
-  if (is_true) return;
-  std::printf("FAILED: %s\n", what);
-  std::exit(1);
-}
-
-static double distance(Point a, Point b) { return std::hypot(a.x - b.x, a.y - b.y); }
 
 static Level built(const Plan &plan) {
   auto level = Level::build(plan.floors, plan.obstacles);
@@ -31,9 +23,7 @@ static Timed timed(const Level &level, Point start, Point goal, double width, do
   expect(timed.found || timed.found.status == Status::start_blocked, "an approach is answered");
   const std::vector<Point> &route = timed.found.value.waypoints;
   timed.time = least_milliseconds([&] {
-    const std::vector<Point> again = level.approach(start, goal, width, step_limit).value.waypoints;
-    expect(std::equal(route.begin(), route.end(), again.begin(), again.end(),
-                      [](Point a, Point b) { return distance(a, b) == 0; }),
+    expect(are_the_same(level.approach(start, goal, width, step_limit).value.waypoints, route),
            "the same approach gets the same answer");
   });
 
@@ -67,11 +57,7 @@ static void through_the_wood() {
 
   const Approach around = expect_prompt("wood, the same beyond the wall", level, start, {200, 0.1}, 0.8, 4);
   expect_stop(around, {200, 0.4});
-  double length = 0;
-  for (std::size_t i = 1; i < around.waypoints.size(); i++) {
-    length += distance(around.waypoints[i - 1], around.waypoints[i]);
-  }
-  expect(std::abs(length - 699.9) < 0.05, "it takes the shortest way around");
+  expect(std::abs(length_of(around.waypoints) - 699.9) < 0.05, "it takes the shortest way around");
 
   expect_stop(expect_prompt("wood, too wide for the gate", level, start, {200, 1}, 1.6, 10), {173.7, 1});
 
@@ -89,39 +75,29 @@ static void add_closet(Plan &plan, double x, double y) {
   }
 }
 
-static Point turned(Point point) { return {0.8 * point.x - 0.6 * point.y, 0.6 * point.x + 0.8 * point.y}; }
-
-static Plan askew(Plan plan) {
-  for (auto *outlines : {&plan.floors, &plan.obstacles}) {
-    for (Outline &outline : *outlines) std::transform(outline.begin(), outline.end(), outline.begin(), turned);
-  }
-  return plan;
-}
-
 // The rooms are turned, so that no wall is upright.
 static void among_many_rooms() {
   Plan plan = rooms(80);
   add_closet(plan, 404, 403);
-  Level level = built(askew(plan));
-  const Point start = turned({402, 402});
-  expect(expect_prompt("rooms, a plain arrival", level, start, turned({408, 401.5}), 1, 2).arrives, "it arrives");
-  expect_stop(expect_prompt("rooms, a player who hugs a wall", level, start, turned({409.9, 401.5}), 1, 5),
-              turned({409.5, 401.5}));
-  expect_stop(expect_prompt("rooms, a player in a closet", level, start, turned({407.7, 406.6}), 1, 10),
-              turned({408.5, 406.6}));
-  expect_stop(expect_prompt("rooms, shut in that closet", level, turned({406, 405}), turned({795, 795}), 1, 15),
-              turned({407.5, 406.5}));
+  const Rotation turn{0.8, 0.6};
+  Level level = built(turned(plan, turn));
+  const Point start = turn({402, 402});
+  expect(expect_prompt("rooms, a plain arrival", level, start, turn({408, 401.5}), 1, 2).arrives, "it arrives");
+  expect_stop(expect_prompt("rooms, a player who hugs a wall", level, start, turn({409.9, 401.5}), 1, 5),
+              turn({409.5, 401.5}));
+  expect_stop(expect_prompt("rooms, a player in a closet", level, start, turn({407.7, 406.6}), 1, 10),
+              turn({408.5, 406.6}));
+  expect_stop(expect_prompt("rooms, shut in that closet", level, turn({406, 405}), turn({795, 795}), 1, 15),
+              turn({407.5, 406.5}));
 
-  Outline crate = box(401, 401, 2, 2);
-  for (Point &corner : crate) corner = turned(corner);
-  expect(bool(level.raise_barricade(crate)), "a barricade goes up");
+  expect(bool(level.raise_barricade(turn(box(401, 401, 2, 2)))), "a barricade goes up");
   const Approach out =
-      expect_prompt("rooms, a step out of a barricade", level, start, turned({401.5, 405}), 1, 10, 1e9);
+      expect_prompt("rooms, a step out of a barricade", level, start, turn({401.5, 405}), 1, 10, 1e9);
   expect(out.arrives && std::abs(distance(start, out.waypoints[0]) - 1.5) < 0.001, "it steps out and arrives");
 
-  expect(bool(level.raise_barricade({turned({0, 394}), turned({800, 394})})), "a barricade goes up");
-  expect_stop(expect_prompt("rooms, cut in two", level, turned({402, 395}), turned({402.5, 5}), 0.3, 10),
-              turned({402.5, 394.15}));
+  expect(bool(level.raise_barricade({turn({0, 394}), turn({800, 394})})), "a barricade goes up");
+  expect_stop(expect_prompt("rooms, cut in two", level, turn({402, 395}), turn({402.5, 5}), 0.3, 10),
+              turn({402.5, 394.15}));
 }
 
 // Each post is too near the wall to pass behind, and so is the end of the fence.

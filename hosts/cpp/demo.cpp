@@ -4,8 +4,10 @@
 #include <cstdio>
 #include <cstdlib>
 
+#include "geometry.hpp"
 #include "walkways.hpp"
 
+using namespace geometry;
 using namespace walkways;
 
 struct Character {
@@ -15,10 +17,6 @@ struct Character {
 
 static const Character characters[] = {{"ogre", "#2f9e44", 2.6}, {"knight", "#1c7ed6", 1.0}, {"rat", "#e8590c", 0.3}};
 static const Character cloaked_knight{"knight with a margin", "#d6336c", 1.0, 1.0};
-
-static Outline rectangle(double left, double top, double right, double bottom) {
-  return {{left, top}, {right, top}, {right, bottom}, {left, bottom}};
-}
 
 static Outline blob(double x, double y, double radius, double roughness = 0) {
   Outline corners;
@@ -75,12 +73,10 @@ static void chase(std::FILE *svg, const Level &level, const Character &character
   std::fprintf(svg, "<circle cx='%g' cy='%g' r='%g' fill='%s'/>\n", start.x, start.y, character.width / 2, character.color);
   const Approach approach = must(level.approach(start, player, character.width, 1, character.margin));
   const std::vector<Point> &path = approach.waypoints;
-  double length = 0;
-  for (std::size_t i = 1; i < path.size(); i++) length += std::hypot(path[i].x - path[i - 1].x, path[i].y - path[i - 1].y);
-  std::printf("  The %s walks %.1f, by %zu waypoints.\n", character.name, length, path.size());
+  std::printf("  The %s walks %.1f, by %zu waypoints.\n", character.name, length_of(path), path.size());
   if (!approach.arrives) {
     const Point end = path.back();
-    std::printf("  It's shut out, and stops %.1f from the player.\n", std::hypot(player.x - end.x, player.y - end.y));
+    std::printf("  It's shut out, and stops %.1f from the player.\n", distance(player, end));
     std::fprintf(svg, "<circle cx='%g' cy='%g' r='%g' fill='%s'/>\n", end.x, end.y, character.width / 2, character.color);
     put_points(svg, "polyline", {end, player});
     std::fprintf(svg, "stroke='%s' stroke-width='0.12' stroke-dasharray='0.3'/>\n", character.color);

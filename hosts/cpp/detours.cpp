@@ -1,27 +1,14 @@
 // Sends characters the long way through open woods, and checks that they're answered promptly.
-#include <algorithm>
 #include <cmath>
 #include <cstdio>
-#include <cstdlib>
-#include <random>
 #include <string>
 
 #include "levels.hpp"
+#include "timing.hpp"
 
-using namespace walkways;
-using levels::least_milliseconds, levels::trees;
+using namespace levels;
 
 using Path = Result<std::vector<Point>>;
-
-static void expect(bool is_true, const char *what) {
-  if (is_true) return;
-  std::printf("FAILED: %s\n", what);
-  std::exit(1);
-}
-
-static Outline rectangle(double left, double bottom, double right, double top) {
-  return {{left, bottom}, {right, bottom}, {right, top}, {left, top}};
-}
 
 static Level wood(std::vector<Outline> obstacles, const std::vector<Outline> &walls = {}) {
   obstacles.insert(obstacles.end(), walls.begin(), walls.end());
@@ -30,17 +17,8 @@ static Level wood(std::vector<Outline> obstacles, const std::vector<Outline> &wa
   return std::move(built.value);
 }
 
-static double length_of(const Path &path) {
-  double length = 0;
-  for (std::size_t i = 1; i < path.value.size(); i++) {
-    length += std::hypot(path.value[i].x - path.value[i - 1].x, path.value[i].y - path.value[i - 1].y);
-  }
-  return length;
-}
-
-static bool are_the_same(const Path &a, const Path &b) {
-  return a.status == b.status && std::equal(a.value.begin(), a.value.end(), b.value.begin(), b.value.end(),
-                                            [](Point p, Point q) { return p.x == q.x && p.y == q.y; });
+static bool is_same_answer(const Path &a, const Path &b) {
+  return a.status == b.status && are_the_same(a.value, b.value);
 }
 
 // The time allowed is a multiple of this, so that it suits any machine. A search that tries every
@@ -51,9 +29,9 @@ static Path expect_prompt(const std::string &name, const Level &level, Point sta
                           double builds) {
   const Path first = level.find_path(start, goal, width);
   const double time = least_milliseconds([&] {
-    expect(are_the_same(level.find_path(start, goal, width), first), "the same request gets the same route");
+    expect(is_same_answer(level.find_path(start, goal, width), first), "the same request gets the same route");
   });
-  std::printf("%-26s %5.2f %8.1f %8.1f\n", name.c_str(), width, length_of(first), time);
+  std::printf("%-26s %5.2f %8.1f %8.1f\n", name.c_str(), width, length_of(first.value), time);
   expect(time < builds * build_time, "the answer is prompt");
   return first;
 }
@@ -62,7 +40,7 @@ static Path expect_prompt(const std::string &name, const Level &level, Point sta
 static void around_a_wall(const std::string &name, int corners, double shortest) {
   const Level level = wood(trees(corners), {rectangle(174.5, 0, 175.5, 348.5)});
   const Path path = expect_prompt(name + ", one wall", level, {150, 1}, {200, 1}, 0.8, 4);
-  expect(path && std::abs(length_of(path) - shortest) < 0.0001, "the way around the wall is the shortest");
+  expect(path && std::abs(length_of(path.value) - shortest) < 0.0001, "the way around the wall is the shortest");
   expect(bool(expect_prompt(name + ", exact fit", level, {150, 1}, {200, 1}, 1.5, 8)), "the gate is wide enough");
   expect(expect_prompt(name + ", too wide", level, {150, 1}, {200, 1}, 1.6, 1).status == Status::no_way,
          "the gate is too narrow");
@@ -74,11 +52,11 @@ static void around_two_barricades(const std::string &name, int corners, double s
   const auto first = level.raise_barricade(rectangle(118.5, 0, 119.5, 348.5));
   const auto second = level.raise_barricade(rectangle(230.5, 1.5, 231.5, 350));
   const Path path = expect_prompt(name + ", two barricades", level, {100, 1}, {250, 349}, 0.8, 4);
-  expect(path && std::abs(length_of(path) - shortest) < 0.0001, "the way around the barricades is the shortest");
+  expect(path && std::abs(length_of(path.value) - shortest) < 0.0001, "the way around the barricades is the shortest");
 
   expect(level.lower_barricade(first.value) == Status::ok && level.lower_barricade(second.value) == Status::ok,
          "the barricades come down");
-  expect(before && are_the_same(level.find_path({100, 1}, {250, 349}, 0.8), before), "they leave no trace");
+  expect(before && is_same_answer(level.find_path({100, 1}, {250, 349}, 0.8), before), "they leave no trace");
 }
 
 // Its posts are nearly in line, and too close together to pass between.
@@ -86,19 +64,15 @@ static void around_a_palisade(const std::string &name, int corners, double short
   std::vector<Outline> posts;
   for (double y = 0; y < 345; y += 0.5) posts.push_back({{175 + 0.1 * std::sin(y), y}});
   const Path path = expect_prompt(name + ", palisade", wood(trees(corners), posts), {150, 1}, {200, 1}, 0.8, builds);
-  expect(path && std::abs(length_of(path) - shortest) < 0.0001, "the way around the palisade is the shortest");
+  expect(path && std::abs(length_of(path.value) - shortest) < 0.0001, "the way around the palisade is the shortest");
 }
 
 // The giant is over half as wide as the trees are apart, so few of them can be left out of a sketch.
 static void with_a_giant(const std::string &name, int corners, double shortest) {
   const Level level = wood(trees(corners), {rectangle(174.5, 0, 175.5, 340)});
   const Path path = expect_prompt(name + ", giant", level, {147, 7}, {203, 7}, 4, 60);
-  expect(path && std::abs(length_of(path) - shortest) < 0.0001, "the giant's way is the shortest");
+  expect(path && std::abs(length_of(path.value) - shortest) < 0.0001, "the giant's way is the shortest");
 }
-
-static std::mt19937_64 dice(1);
-
-static double between(double low, double high) { return low + (high - low) * static_cast<double>(dice() >> 11) * 0x1p-53; }
 
 // Returns a barrier from the wood's bottom side nearly to its top, at any slant. It's made of this
 // many pieces, whose joints wander, and it's a fence if it has no thickness.
@@ -116,25 +90,22 @@ static std::vector<Outline> barrier(int pieces, double thickness) {
 
 static void around_any_barrier(int corners, int pieces, double thickness) {
   const double angle = between(0, 2 * M_PI), width = between(0, 1.2);
-  const auto turned = [&](Outline outline) {
-    for (Point &p : outline) p = {p.x * std::cos(angle) - p.y * std::sin(angle), p.x * std::sin(angle) + p.y * std::cos(angle)};
-    return outline;
-  };
+  const Rotation turn = Rotation::by(angle);
 
   // The barrier's last piece is a barricade.
   std::vector<Outline> obstacles = trees(corners);
   for (const Outline &piece : barrier(pieces, thickness)) obstacles.push_back(piece);
-  for (Outline &obstacle : obstacles) obstacle = turned(obstacle);
-  Level level = Level::build({turned(rectangle(0, 0, 350, 350))}, {obstacles.begin(), obstacles.end() - 1}).value;
+  obstacles = turn(obstacles);
+  Level level = Level::build({turn(rectangle(0, 0, 350, 350))}, {obstacles.begin(), obstacles.end() - 1}).value;
   expect(bool(level.raise_barricade(obstacles.back())), "the barricade goes up");
 
-  const Outline ends = turned({{between(1, 120), 0.7}, {between(230, 349), 0.7}});
+  const Outline ends = turn(Outline{{between(1, 120), 0.7}, {between(230, 349), 0.7}});
   const std::string name = std::string(corners == 1 ? "field, " : "wood, ") + (thickness > 0 ? "wall" : "fence") +
                            " of " + std::to_string(pieces);
   const Path there = expect_prompt(name, level, ends[0], ends[1], width, 4);
   const Path back = level.find_path(ends[1], ends[0], width);
-  expect(there && back && length_of(there) > 690, "there's a way around");
-  expect(std::abs(length_of(there) - length_of(back)) < 0.001, "the way back is as long");
+  expect(there && back && length_of(there.value) > 690, "there's a way around");
+  expect(std::abs(length_of(there.value) - length_of(back.value)) < 0.001, "the way back is as long");
 }
 
 // Sixteen woods, side by side. The whole level's search is a long one here, and must still leave

@@ -1,26 +1,12 @@
 // Runs large and hostile levels through the built library, and prints how long the calls take.
 #include <algorithm>
-#include <chrono>
 #include <cmath>
 #include <cstdio>
-#include <cstdlib>
 
 #include "levels.hpp"
+#include "timing.hpp"
 
 using namespace levels;
-
-template <typename Call>
-static double milliseconds(Call call) {
-  const auto start = std::chrono::steady_clock::now();
-  call();
-  return std::chrono::duration<double, std::milli>(std::chrono::steady_clock::now() - start).count();
-}
-
-static void expect(bool is_true, const char *what) {
-  if (is_true) return;
-  std::printf("FAILED: %s\n", what);
-  std::exit(1);
-}
 
 static void run(const Plan &plan) {
   Result<Level> built{Status::aborted};
@@ -87,10 +73,7 @@ static Plan field(int corners) {
   Plan plan{"field", 250, {box(0, 0, 250, 250)}, std::vector<Outline>(2500)};
   for (int i = 0; i < 2500; i++) {
     const double x = i % 2 * 130 + up_to(120), y = up_to(250);
-    for (int corner = 0; corner < corners; corner++) {
-      const double angle = 2 * M_PI * corner / corners;
-      plan.obstacles[i].push_back({x + 0.1 * std::cos(angle), y + 0.1 * std::sin(angle)});
-    }
+    plan.obstacles[i] = ring({x, y}, 0.1, corners);
   }
   return plan;
 }

@@ -1,16 +1,15 @@
-// Large made-up levels, and a clock, for the programs that time the library.
+// Large made-up levels for the programs that time the library.
 #pragma once
 
 #include <algorithm>
 #include <cmath>
-#include <ctime>
 #include <random>
 
-#include "walkways.hpp"
+#include "geometry.hpp"
 
 namespace levels {
 
-using namespace walkways;
+using namespace geometry;
 
 struct Plan {
   const char *name;
@@ -22,8 +21,10 @@ inline std::mt19937_64 dice(1);
 
 inline double up_to(double limit) { return limit * static_cast<double>(dice() >> 11) * 0x1p-53; }
 
-inline Outline box(double x, double y, double width, double height) {
-  return {{x, y}, {x + width, y}, {x + width, y + height}, {x, y + height}};
+inline double between(double low, double high) { return low + up_to(high - low); }
+
+inline Plan turned(const Plan &plan, Rotation turn) {
+  return {plan.name, plan.size, turn(plan.floors), turn(plan.obstacles)};
 }
 
 // Rooms that are 10 across. Most walls have a door, of any width up to 3.
@@ -81,13 +82,7 @@ inline Plan scribble(int corners) {
 
 // A round tower in a round yard, with all of their corners on two circles.
 inline Plan tower(int corners) {
-  Plan plan{"tower", 100, {{}}, {{}}};
-  for (int i = 0; i < corners; i++) {
-    const double angle = 2 * M_PI * i / corners;
-    plan.floors[0].push_back({50 + 50 * std::cos(angle), 50 + 50 * std::sin(angle)});
-    plan.obstacles[0].push_back({50 + 20 * std::cos(angle), 50 + 20 * std::sin(angle)});
-  }
-  return plan;
+  return {"tower", 100, {ring({50, 50}, 50, corners)}, {ring({50, 50}, 20, corners)}};
 }
 
 // Long fences, side by side, whose ends are in two rows.
@@ -102,25 +97,9 @@ inline std::vector<Outline> trees(int corners) {
   std::vector<Outline> trees(2500);
   for (int k = 0; k < 2500; k++) {
     const double x = 7 * (k / 50) + 2 + k * k % 31 / 10.0, y = 7 * (k % 50) + 2 + k * k % 29 / 10.0;
-    const double radius = corners == 1 ? 0 : 0.5;
-    for (int corner = 0; corner < corners; corner++) {
-      const double angle = 2 * M_PI * corner / corners;
-      trees[k].push_back({x + radius * std::cos(angle), y + radius * std::sin(angle)});
-    }
+    trees[k] = ring({x, y}, corners == 1 ? 0 : 0.5, corners);
   }
   return trees;
-}
-
-// Returns the least processor time of three tries, so that a busy machine doesn't fail a test.
-template <typename Call>
-inline double least_milliseconds(Call call) {
-  double least = INFINITY;
-  for (int i = 0; i < 3; i++) {
-    const std::clock_t start = std::clock();
-    call();
-    least = std::min(least, 1000.0 * (std::clock() - start) / CLOCKS_PER_SEC);
-  }
-  return least;
 }
 
 }  // namespace levels

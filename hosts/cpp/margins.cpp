@@ -1,18 +1,10 @@
 // Times requests with a margin in large levels, against the same requests without one.
 #include <cstdio>
-#include <cstdlib>
 
 #include "levels.hpp"
+#include "timing.hpp"
 
 using namespace levels;
-
-static void expect(bool is_true, const char *what) {
-  if (is_true) return;
-  std::printf("FAILED: %s\n", what);
-  std::exit(1);
-}
-
-static bool is_same(Point a, Point b) { return a.x == b.x && a.y == b.y; }
 
 // An approach that arrives with no step is just find_path, so this times both kinds of request. The
 // limit is on the median ratio, and is about twice what was measured, or more.

@@ -2,32 +2,15 @@
 #include <unistd.h>
 
 #include <cstdio>
-#include <cstdlib>
 
 #include "levels.hpp"
+#include "timing.hpp"
 
 using namespace levels;
-
-static void expect(bool is_true, const char *what) {
-  if (is_true) return;
-  std::printf("FAILED: %s\n", what);
-  std::exit(1);
-}
-
-static double distance(Point a, Point b) { return std::hypot(a.x - b.x, a.y - b.y); }
 
 static const Point center{500, 500};
 static const Outline small_floor = box(0, 0, 1000, 1000), large_floor = box(-5e5, -5e5, 1e6, 1e6);
 static double slowest = 0;
-
-static Outline ring(int corners, double radius) {
-  Outline outline;
-  for (int i = 0; i < corners; i++) {
-    const double angle = 2 * M_PI * i / corners;
-    outline.push_back({center.x + radius * std::cos(angle), center.y + radius * std::sin(angle)});
-  }
-  return outline;
-}
 
 static Result<Approach> expect_prompt(const Outline &floor, const std::vector<Outline> &obstacles, Point start,
                                       Point goal, double width, double step_limit, double margin = 0) {
@@ -43,14 +26,14 @@ static Result<Approach> expect_prompt(const Outline &floor, const std::vector<Ou
 }
 
 static void stops_short(const Outline &floor, Point start, double width) {
-  const auto found = expect_prompt(floor, {ring(32, 0.001)}, start, center, width, 0);
+  const auto found = expect_prompt(floor, {ring(center, 0.001, 32)}, start, center, width, 0);
   expect(found && !found.value.arrives, "it stops short");
   expect(std::abs(distance(found.value.waypoints.back(), center) - (width / 2 + 0.001)) < 0.002, "it touches the speck");
 }
 
 static void steps_away() {
   const Point start{500.002, 500};
-  const auto found = expect_prompt(small_floor, {ring(32, 0.001)}, start, {100, 100}, 100, 100);
+  const auto found = expect_prompt(small_floor, {ring(center, 0.001, 32)}, start, {100, 100}, 100, 100);
   expect(found && found.value.arrives, "it arrives");
   expect(std::abs(distance(found.value.waypoints.front(), start) - 49.999) < 0.002, "it steps just clear");
 }
@@ -66,7 +49,7 @@ static Point around_center(double radius) {
 static std::vector<Outline> any_speck(int kind, double size) {
   // Each two fences may cross, so a sheaf has many more corners than this.
   const int corners = 2 + up_to(kind == 4 ? 10 : 40);
-  if (kind == 0) return {ring(corners, size)};
+  if (kind == 0) return {ring(center, size, corners)};
 
   const Point far = around_center(std::pow(10, up_to(5)));
   std::vector<Outline> outlines(kind < 3 ? 1 : corners);

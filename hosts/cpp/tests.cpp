@@ -7,8 +7,10 @@
 #include <random>
 #include <thread>
 
+#include "geometry.hpp"
 #include "walkways.hpp"
 
+using namespace geometry;
 using namespace walkways;
 
 #define EXPECT(condition)                                               \
@@ -18,10 +20,6 @@ using namespace walkways;
       std::exit(1);                                                     \
     }                                                                   \
   } while (false)
-
-static Outline rectangle(double left, double bottom, double right, double top) {
-  return {{left, bottom}, {right, bottom}, {right, top}, {left, top}};
-}
 
 static void a_level_is_built_and_can_be_moved() {
   auto built = Level::build({rectangle(0, 0, 10, 10), {}}, {rectangle(4, 4, 6, 6)});

@@ -2,17 +2,11 @@
 #include <sys/resource.h>
 
 #include <cstdio>
-#include <cstdlib>
 
 #include "levels.hpp"
+#include "timing.hpp"
 
 using namespace levels;
-
-static void expect(bool is_true, const char *what) {
-  if (is_true) return;
-  std::printf("FAILED: %s\n", what);
-  std::exit(1);
-}
 
 // The time allowed is a multiple of the build's, so that it suits any machine and any size of town.
 // Returns the route's length.
@@ -24,10 +18,7 @@ static double expect_prompt(const char *name, const Plan &plan, Point start, Poi
   const double time = least_milliseconds([&] { path = built.value.find_path(start, goal, width); });
   expect(bool(path), "there's a route");
 
-  double length = 0;
-  for (std::size_t i = 1; i < path.value.size(); i++) {
-    length += std::hypot(path.value[i].x - path.value[i - 1].x, path.value[i].y - path.value[i - 1].y);
-  }
+  const double length = length_of(path.value);
   std::printf("%-18s %7zu %6.2f %9.2f %8.1f %8.1f\n", name, plan.obstacles.size(), width, length, build, time);
   expect(time < builds * build, "the answer is prompt");
   return length;
@@ -50,17 +41,10 @@ static void at_random(bool has_wall) {
   const auto crossroads = [&](int column) {
     return Point{10 * column + street / 2, 10 * std::floor(up_to(side)) + street / 2};
   };
-  Outline ends{crossroads(0), crossroads(side)};
-
-  const auto turn = [&](Outline &outline) {
-    for (Point &p : outline) {
-      p = {p.x * std::cos(angle) - p.y * std::sin(angle), p.x * std::sin(angle) + p.y * std::cos(angle)};
-    }
-  };
-  turn(ends);
-  turn(plan.floors[0]);
-  for (Outline &obstacle : plan.obstacles) turn(obstacle);
-  expect_prompt(has_wall ? "any, around a wall" : "any", plan, ends[0], ends[1], width, has_wall ? 30 : 20);
+  const Rotation turn = Rotation::by(angle);
+  const Outline ends = turn(Outline{crossroads(0), crossroads(side)});
+  expect_prompt(has_wall ? "any, around a wall" : "any", turned(plan, turn), ends[0], ends[1], width,
+                has_wall ? 30 : 20);
 }
 
 int main() {
