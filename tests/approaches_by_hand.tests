@@ -218,3 +218,10 @@ test "a center can step from two millionths off a wall, and not from one" {
   expect yard().approach(at(x, 2.0), goal, 1.0, 1.0)
     == Approach { waypoints: [at(clear, 2.0), goal], arrives: true }
 }
+
+test "a step can come out on a barricade's far side" {
+  var level = field([])
+  _ = level.raise_barricade(rectangle(9.0, -1.0, 11.0, 11.0))
+  expect level.approach(at(10.1, 5.0), at(2.0, 5.0), 1.0, 2.0).summary()
+    == "(11.5, 5) stops at (11.5, 5)"
+}
