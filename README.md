@@ -69,9 +69,9 @@ It steps to (2, 0.5), and stops short at (8.5, 2).
 The way is open again.
 ```
 
-Build your own program in the same way. When you ship it, use `stet release` in place of
-`stet build`, which also runs the proofs and the tests. For a picture, build hosts/cpp/demo.cpp in
-place of the example. It draws routes through a castle and a cave in routes.svg.
+Build your own program in the same way. When you ship it, change `stet build` to `stet release`,
+which also runs the proofs and the tests. For a picture, build hosts/cpp/demo.cpp in place of the
+example. It draws routes through a castle and a cave in routes.svg.
 
 ## The calls
 
@@ -85,10 +85,9 @@ has the fine rules.
   same ground always gets the same path.
 - **`approach`** is for a chase, so call it a few times a second. If the character overlaps a wall,
   the route begins one straight step away, at the nearest spot where it fits, and you move it there.
-  You get `start_blocked` if that's farther than your limit, or its center is off the floor or in an
-  obstacle. From there, it takes `find_path`'s route if there is one. Otherwise it stops short, at
-  the reachable spot that's nearest the goal in a straight line, even if that's a long way around.
-  The goal may be anywhere.
+  The rest is `find_path`'s route if there is one. Otherwise it stops short, at the reachable spot
+  that's nearest the goal in a straight line, even if that's a long way around. The goal may be
+  anywhere. You get `start_blocked` if no step within your limit gets the character clear.
 - **A margin** is an optional last argument of both requests. Without one, a route touches the
   corners that it goes around. With one, it leaves that much spare room at each corner that has it,
   but never goes another way. So `level.find_path(ogre, player, 1.0, 0.25)` passes the example's
